@@ -1,0 +1,51 @@
+// Schemas for the tests, written by hand or drawn at random.
+
+import normalform { Dependency, Schema }
+import random
+
+// Reads names such as "a b".
+pub fn names(text: Str) -> List<Text> { text.words().map(word => copy word) }
+
+// Reads lists such as "a b; b c", which may be record types or rows.
+pub fn lists(text: Str) -> List<List<Text>> {
+  if text.is_empty() { [] } else { text.split(';').map(each => names(each)) }
+}
+
+// Reads dependencies such as "a b > c; c > d".
+pub fn dependencies(text: Str) -> List<Dependency> {
+  if text.is_empty() { return [] }
+  text.split(';').map(each => {
+    (from, to) = each.cut('>')
+    Dependency(names(from), names(to else panic("a dependency needs a >")))
+  })
+}
+
+pub fn schema_of(fields: Str, declared: Str) -> Schema {
+  Schema(names(fields), dependencies(declared))
+}
+
+pub fn orders() -> Schema {
+  schema_of(
+    "order product quantity customer address price",
+    "order product > quantity price; order > customer address; customer > address; product > price",
+  )
+}
+
+// Draws up to six fields, so that dependencies often overlap and the model can try every subset. A
+// side of a dependency is sometimes empty, and sometimes names a field twice.
+pub fn random_schema(edit rng: random.Rng) -> Schema {
+  fields = names("a b c d e f")[..1 + rng.below(6)].map(name => name)
+  var declared = List<Dependency>()
+  for _ in 0..rng.below(9) {
+    declared.push(Dependency(random_side(edit rng, fields), random_side(edit rng, fields)))
+  }
+
+  Schema(fields, declared)
+}
+
+fn random_side(edit rng: random.Rng, fields: [Text]) -> List<Text> {
+  var side = List<Text>()
+  size = if rng.below(25) == 0 { 0 } else { 1 + rng.below(2) + rng.below(4) / 3 }
+  for _ in 0..size { side.push(fields[rng.below(fields.size)]) }
+  side
+}
