@@ -2,6 +2,7 @@
 
 pub module
 
+import ./core/cover { grouped, minimal_cover }
 import ./core/rules { Rule, all_fields, closure, key_of }
 
 // Says that two rows with the same values in `from` have the same values in `to`. If `from` is
@@ -57,6 +58,12 @@ pub fn Schema.determined_by(self, names: [Text]) -> List<Text> fails FieldError 
   @names(all_fields(@fields.size).filter(field => known[field]))
 }
 
+// Returns dependencies that say just what the declared ones do, with no field to spare on either
+// side. No two of them have the same `from`.
+pub fn Schema.minimal_dependencies(self) -> List<Dependency> {
+  @named(grouped(minimal_cover(@fields.size, @rules)))
+}
+
 // Returns fields that together determine all the others, with none to spare. Where there's a
 // choice, it does without the fields that were listed last.
 pub fn Schema.key(self) -> List<Text> {
@@ -64,6 +71,10 @@ pub fn Schema.key(self) -> List<Text> {
 }
 
 fn Schema.names(self, fields: [Size]) -> List<Text> { fields.map(field => @fields[field]) }
+
+fn Schema.named(self, rules: [Rule]) -> List<Dependency> {
+  rules.map(rule => Dependency { from: @names(rule.from), to: @names(rule.to) })
+}
 
 fn positions(fields: [Text], names: [Text]) -> List<Size> fails FieldError {
   names.map(name => Size(fields.find(name) else fail FieldError.unknown(name)))

@@ -26,6 +26,28 @@ pub fn follows(fields: [Text], given: [Dependency], from: [Text], to: [Text]) ->
   })
 }
 
+pub fn all_follow(fields: [Text], given: [Dependency], wanted: [Dependency]) -> Bool {
+  wanted.all(each => follows(fields, given, each.from, each.to))
+}
+
+// Whether taking any one field from either side of a dependency would change what they all say.
+pub fn is_minimal(fields: [Text], given: [Dependency]) -> Bool {
+  for at, each in given {
+    if each.to.is_empty() { return false }
+    for i, _ in each.from {
+      if follows(fields, given, each.from[..i] + each.from[i + 1..], each.to) { return false }
+    }
+
+    for i, field in each.to {
+      var weaker = copy given
+      _ = weaker[at].to.remove(i)
+      if follows(fields, weaker, each.from, [field]) { return false }
+    }
+  }
+
+  true
+}
+
 // Whether `key` determines all of `part`, and has no field to spare.
 pub fn is_key(fields: [Text], given: [Dependency], key: [Text], part: [Text]) -> Bool {
   is_subset(key, part)
