@@ -2,8 +2,11 @@
 
 pub module
 
+part decomposition
+
 import ./core/cover { grouped, minimal_cover }
 import ./core/rules { Rule, all_fields, closure, key_of }
+import ./core/synthesis { synthesize }
 
 // Says that two rows with the same values in `from` have the same values in `to`. If `from` is
 // empty, then all rows do.

@@ -4,6 +4,11 @@
 // Two rows that agree on every field of `from` also agree on every field of `to`.
 pub data Rule { from: List<Size>, to: List<Size> }
 
+// Whether a record with just these fields has all that the rule names.
+pub fn Rule.fits_in(self, part: [Size]) -> Bool {
+  @from.all(field => part.has(field)) and @to.all(field => part.has(field))
+}
+
 pub fn all_fields(width: Size) -> List<Size> { List.filled_by(width, field => field) }
 
 // Returns a flag for each field, which says whether `start` determines it.

@@ -54,3 +54,14 @@ pub fn is_key(fields: [Text], given: [Dependency], key: [Text], part: [Text]) ->
     and follows(fields, given, key, part)
     and key.all(field => not follows(fields, given, without(key, field), part))
 }
+
+// Whenever some of the part's fields determine another, either they determine all of the part, or
+// that field belongs to one of its keys.
+pub fn is_third_normal_form(fields: [Text], given: [Dependency], part: [Text]) -> Bool {
+  keys = subsets(part).filter(key => is_key(fields, given, key, part))
+  others = part.filter(field => not keys.any(key => key.has(field)))
+  subsets(part).all(from => {
+    others.all(field => from.has(field) or not follows(fields, given, from, [field]))
+      or follows(fields, given, from, part)
+  })
+}

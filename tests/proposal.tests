@@ -1,0 +1,67 @@
+import normalform { RecordType, Schema }
+import random
+import ./model
+import ./samples { dependencies, lists, names, orders, random_schema, schema_of }
+
+fn proposed(fields: Str, declared: Str) -> Text {
+  schema_of(fields, declared).propose().types.map(each => each.fields.join(" ")).join("; ")
+}
+
+test proposed {
+  "a", ""                       => "a"
+  "a b c", "a > b c"            => "a b c"
+  "a b c", "a > b; b > c"       => "a b; b c"
+  "a b c", "c > b; b > a"       => "b a; c b"
+  "a b c d", "a > b; c > d"     => "a b; a c; c d"
+  "a b c", "a b > c; c > b"     => "a b c"
+  "a b c", "> c"                => "a b; c"
+  "a b", "> a b"                => "a b"
+  "a b c d", "a > b c; b > a d" => "a b c d"
+}
+
+test "a customer's address is stored once" {
+  types = orders().propose().types
+  expect types.map(each => each.fields)
+    == lists("order product quantity; order customer; product price; customer address")
+  expect types.map(each => each.key) == lists("order product; order; product; customer")
+  expect types.flat_map(each => each.dependencies) == dependencies(
+    "order product > quantity; order > customer; product > price; customer > address"
+  )
+}
+
+// This is the example in Bernstein's paper. Joining the types of the keys "x y" and "c d" as they
+// stand would put `a` beside `c`, which determines it and isn't a key.
+test "keys that determine each other share a type, which stays in third normal form" {
+  schema = schema_of("x y a b c d", "x y > a d; c d > x y; a x > b; b y > c; c > a")
+  expect schema.propose().types.map(each => each.fields) == lists("x y c d; x a b; y b c; c a")
+  check_proposal(schema)
+}
+
+fn check_proposal(schema: Schema) {
+  (fields, declared) = (schema.fields, schema.dependencies)
+  types = schema.propose().types
+  kept = types.flat_map(each => each.dependencies)
+  expect model.all_follow(fields, kept, declared) and model.all_follow(fields, declared, kept)
+  expect fields.all(field => types.any(each => each.fields.has(field)))
+
+  for each in types {
+    expect model.is_third_normal_form(fields, declared, each.fields)
+    expect model.is_key(fields, declared, each.key, each.fields)
+    expect each.fields[..each.key.size] == each.key
+    expect Set.of(each.fields).size == each.fields.size
+    expect each.dependencies.all(rule => model.is_subset(rule.from + rule.to, each.fields))
+    expect types.count(other => model.is_subset(each.fields, other.fields)) == 1
+  }
+}
+
+test "a proposal is in third normal form, and keeps every dependency" (seed: u32) {
+  var rng = random.new(seed)
+  for _ in 0..10 { check_proposal(random_schema(edit rng)) }
+}
+
+test "the model knows a type that isn't in third normal form" {
+  fields = names("a b c")
+  expect not model.is_third_normal_form(fields, dependencies("a > b; b > c"), fields)
+  expect not model.is_third_normal_form(fields, dependencies("a > c"), fields)
+  expect model.is_third_normal_form(fields, dependencies("a b > c; c > b"), fields)
+}
