@@ -2,9 +2,10 @@
 
 pub module
 
-part decomposition
+part decomposition, violations
 
 import ./core/cover { grouped, minimal_cover }
+import ./core/rows { conflicts }
 import ./core/rules { Rule, all_fields, closure, key_of }
 import ./core/synthesis { synthesize }
 

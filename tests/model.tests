@@ -65,3 +65,17 @@ pub fn is_third_normal_form(fields: [Text], given: [Dependency], part: [Text]) -
       or follows(fields, given, from, part)
   })
 }
+
+// Returns the row's values for these names.
+pub fn values<V: Copy>(fields: [Text], row: [V], names: [Text]) -> List<V> {
+  names.map(name => row[fields.find(name) else panic("no such field")])
+}
+
+pub fn breaks<V: Equal + Copy>(fields: [Text], given: Dependency, a: [V], b: [V]) -> Bool {
+  values(fields, a, given.from) == values(fields, b, given.from)
+    and values(fields, a, given.to) != values(fields, b, given.to)
+}
+
+pub fn obeys<V: Equal + Copy>(fields: [Text], given: [Dependency], rows: [List<V>]) -> Bool {
+  given.all(each => rows.all(a => rows.all(b => not breaks(fields, each, a, b))))
+}

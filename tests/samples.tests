@@ -49,3 +49,11 @@ fn random_side(edit rng: random.Rng, fields: [Text]) -> List<Text> {
   for _ in 0..size { side.push(fields[rng.below(fields.size)]) }
   side
 }
+
+// Draws rows from so few values that they often agree, and sometimes repeat.
+pub fn random_rows(edit rng: random.Rng, width: Size, count: Int) -> List<List<Int>> {
+  var rows = List<List<Int>>()
+  choices = 2 + rng.below(3)
+  for _ in 0..count { rows.push(List.filled_by(width, _ => rng.below(choices))) }
+  rows
+}

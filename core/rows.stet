@@ -1,0 +1,19 @@
+// Compares rows, and finds those that break a rule. A row has one value for each field.
+
+import ./rules { Rule }
+
+pub fn project<V: Key + Copy>(row: [V], fields: [Size]) -> List<V> {
+  fields.map(field => row[field])
+}
+
+// Pairs each row with the first one that has its values on the rule's left, if the two differ on
+// its right. Listing every such pair would take quadratic space, and show no other mistakes.
+pub fn conflicts<V: Key + Copy + Owned>(rows: [List<V>], rule: Rule) -> List<(Size, Size)> {
+  var firsts = Map<List<V>, Size>(), pairs = List<(Size, Size)>()
+  for at, row in rows {
+    first = firsts.get_or_insert(project(row, rule.from), at)
+    if rule.to.any(field => rows[first][field] != row[field]) { pairs.push((first, at)) }
+  }
+
+  pairs
+}

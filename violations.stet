@@ -1,0 +1,47 @@
+// Checks rows against the declared dependencies.
+
+part of normalform
+
+// A declared dependency, and pairs of rows that agree on its `from` but not on its `to`. Rows are
+// counted from 0.
+pub data Violation { dependency: Dependency, pairs: List<(Size, Size)> } where pairs.size > 0
+
+Violation is Shown {
+  fn text(self) -> Text {
+    (first, second) = @pairs[0]
+    others = @pairs.size - 1
+    more = if others == 0 { "" } else { " (and {others.with_noun("more pair", "more pairs")})" }
+    "rows {first} and {second} break {@dependency}{more}"
+  }
+}
+
+// A row that doesn't have one value for each field.
+pub data WrongSize { row: Size, size: Size, expected: Size }
+
+WrongSize is Shown {
+  fn text(self) -> Text {
+    "row {@row} has {@size.with_noun("value", "values")}, but needs {@expected}"
+  }
+}
+
+// Returns each declared dependency that the rows break. A row is reported if it contradicts the
+// first row that has the same values in `from`, and is paired with that one.
+pub fn Schema.violations<V: Key + Copy + Owned>(self, rows: [List<V>]) -> List<Violation>
+    fails WrongSize {
+  if wrong_size(rows, @fields.size) is some(wrong) { fail wrong }
+
+  var found = List<Violation>()
+  for at, rule in @rules {
+    pairs = conflicts(rows, rule)
+    if not pairs.is_empty() {
+      found.push(Violation { dependency: @dependencies[at], pairs })
+    }
+  }
+
+  found
+}
+
+fn wrong_size<V: Key + Copy>(rows: [List<V>], expected: Size) -> WrongSize? {
+  row = try rows.find_where(values => values.size != expected)
+  WrongSize { row, size: rows[row].size, expected }
+}
