@@ -2,10 +2,10 @@
 
 pub module
 
-part decomposition, violations
+part decomposition, tables, violations
 
 import ./core/cover { grouped, minimal_cover }
-import ./core/rows { conflicts }
+import ./core/rows { conflicts, projection }
 import ./core/rules { Rule, all_fields, closure, key_of }
 import ./core/synthesis { synthesize }
 

@@ -1,9 +1,16 @@
-// Compares rows, and finds those that break a rule. A row has one value for each field.
+// Cuts rows into pieces, and finds those that break a rule. A row has one value for each field.
 
 import ./rules { Rule }
 
 pub fn project<V: Key + Copy>(row: [V], fields: [Size]) -> List<V> {
   fields.map(field => row[field])
+}
+
+// Keeps just these fields of each row, and then each distinct row once.
+pub fn projection<V: Key + Copy + Owned>(rows: [List<V>], fields: [Size]) -> List<List<V>> {
+  var pieces = Set<List<V>>()
+  for row in rows { pieces.put(project(row, fields)) }
+  pieces.into_list()
 }
 
 // Pairs each row with the first one that has its values on the rule's left, if the two differ on

@@ -79,3 +79,10 @@ pub fn breaks<V: Equal + Copy>(fields: [Text], given: Dependency, a: [V], b: [V]
 pub fn obeys<V: Equal + Copy>(fields: [Text], given: [Dependency], rows: [List<V>]) -> Bool {
   given.all(each => rows.all(a => rows.all(b => not breaks(fields, each, a, b))))
 }
+
+// Returns the values that the rows have for one part, without repeats.
+pub fn pieces(fields: [Text], rows: [List<Int>], part: [Text]) -> List<List<Int>> {
+  var found = List<List<Int>>()
+  for row in rows { found.push_unique(values(fields, row, part)) }
+  found
+}

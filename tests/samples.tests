@@ -2,6 +2,7 @@
 
 import normalform { Dependency, Schema }
 import random
+import ./model
 
 // Reads names such as "a b".
 pub fn names(text: Str) -> List<Text> { text.words().map(word => copy word) }
@@ -56,4 +57,22 @@ pub fn random_rows(edit rng: random.Rng, width: Size, count: Int) -> List<List<I
   choices = 2 + rng.below(3)
   for _ in 0..count { rows.push(List.filled_by(width, _ => rng.below(choices))) }
   rows
+}
+
+// Draws rows, and keeps each one that contradicts none before it.
+pub fn obedient_rows(edit rng: random.Rng, schema: Schema) -> List<List<Int>> {
+  var rows = List<List<Int>>()
+  for row in random_rows(edit rng, schema.fields.size, rng.below(25)) {
+    fits = schema.dependencies.all(each => {
+      rows.all(other => not model.breaks(schema.fields, each, row, other))
+    })
+
+    if fits { rows.push(row) }
+  }
+
+  rows
+}
+
+pub fn order_rows() -> List<List<Text>> {
+  lists("1 pen 2 ann elm 3; 1 ink 1 ann elm 5; 2 pen 9 bob oak 3; 3 ink 4 ann elm 5")
 }
