@@ -1,0 +1,27 @@
+fn rule(take from: List<Size>, take to: List<Size>) -> Rule { Rule { from, to } }
+
+fn tables_in_order(width: Size, rules: [Rule], parts: [List<Size>]) -> List<Size> {
+  plan(width, rules, parts).map(step => step.table)
+}
+
+test "a join begins at the key, and follows the rules from there" {
+  rules = [rule([2], [3]), rule([1], [2]), rule([0], [1])]
+  expect tables_in_order(4, rules, [[2, 3], [1, 2], [0, 1]]) == [2, 1, 0]
+}
+
+test "a table that can give one row goes before one that shares more fields" {
+  rules = [rule([0, 1, 3], [4]), rule([2], [3])]
+  expect tables_in_order(5, rules, [[0, 1, 3, 4], [2, 3], [0, 1, 2]]) == [2, 1, 0]
+}
+
+test "without rules, tables that share fields are joined in turn" {
+  expect tables_in_order(5, [], [[0, 1, 2], [3, 4], [2, 3]]) == [0, 2, 1]
+}
+
+// The fields are a zip code, a building, a city, a district and a street. The zip code gives the
+// city, but joining all of that table would try every street that has this zip code.
+test "a table is looked in twice, if at first only some of its columns are settled" {
+  rules = [rule([4, 2], [0]), rule([0], [2]), rule([2], [3]), rule([3, 1], [4])]
+  expect plan(5, rules, [[0, 1], [4, 2, 0], [2, 3], [3, 1, 4]])[..2]
+    == [Step { table: 0, columns: [0, 1] }, Step { table: 1, columns: [1, 2] }]
+}
