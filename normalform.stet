@@ -5,7 +5,8 @@ pub module
 part decomposition, tables, violations
 
 import ./core/cover { grouped, minimal_cover }
-import ./core/rows { conflicts, projection }
+import ./core/join { join }
+import ./core/rows { conflicts, find_unused, projection }
 import ./core/rules { Rule, all_fields, closure, key_of }
 import ./core/synthesis { synthesize }
 

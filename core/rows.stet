@@ -8,9 +8,23 @@ pub fn project<V: Key + Copy>(row: [V], fields: [Size]) -> List<V> {
 
 // Keeps just these fields of each row, and then each distinct row once.
 pub fn projection<V: Key + Copy + Owned>(rows: [List<V>], fields: [Size]) -> List<List<V>> {
+  piece_set(rows, fields).into_list()
+}
+
+// Returns the position of a piece that none of the rows has in these fields.
+pub fn find_unused<V: Key + Copy + Owned>(
+  pieces: [List<V>],
+  rows: [List<V>],
+  fields: [Size],
+) -> Int? {
+  used = piece_set(rows, fields)
+  pieces.find_where(piece => not used.has(piece))
+}
+
+fn piece_set<V: Key + Copy + Owned>(rows: [List<V>], fields: [Size]) -> Set<List<V>> {
   var pieces = Set<List<V>>()
   for row in rows { pieces.put(project(row, fields)) }
-  pieces.into_list()
+  pieces
 }
 
 // Pairs each row with the first one that has its values on the rule's left, if the two differ on

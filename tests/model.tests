@@ -1,6 +1,6 @@
 // Slow, obvious versions of the textbook definitions. They call nothing of the package's.
 
-import normalform { Dependency }
+import normalform { Dependency, Table }
 
 pub fn subsets(fields: [Text]) -> List<List<Text>> {
   var found: List<List<Text>> = [[]]
@@ -85,4 +85,17 @@ pub fn pieces(fields: [Text], rows: [List<Int>], part: [Text]) -> List<List<Int>
   var found = List<List<Int>>()
   for row in rows { found.push_unique(values(fields, row, part)) }
   found
+}
+
+// Tries every row that the tables' values could make, and returns in sorted order those that have a
+// piece in each table.
+pub fn join(fields: [Text], tables: [Table<Int>]) -> List<List<Int>> {
+  var rows: List<List<Int>> = [[]]
+  for field in fields {
+    holder = tables.first_where(each => each.fields.has(field)) else panic("no table has it")
+    choices = pieces(holder.fields, holder.rows, [field])
+    rows = rows.flat_map(row => choices.map(choice => row + choice))
+  }
+
+  rows.filter(row => tables.all(each => each.rows.has(values(fields, row, each.fields)))).sorted()
 }

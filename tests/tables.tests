@@ -1,7 +1,9 @@
-import normalform { Contradictions, Table, WrongSize }
+import normalform { Contradictions, Table, Unmatched, WrongSize }
 import random
 import ./model
-import ./samples { lists, names, obedient_rows, order_rows, orders, random_schema }
+import ./samples {
+  lists, names, obedient_rows, order_rows, orders, random_rows, random_schema, schema_of,
+}
 
 fn table_of(fields: Str, rows: Str) -> Table<Text> {
   Table { fields: names(fields), rows: lists(rows) }
@@ -36,4 +38,70 @@ test "each table has what the model says" (seed: u32) {
   expect proposal.split(rows) == proposal.types.map(each => {
     Table { fields: each.fields, rows: model.pieces(schema.fields, rows, each.fields) }
   })
+}
+
+test "rows rejoin as they were, without their repeats" {
+  proposal = orders().propose()
+  expect proposal.rejoin(proposal.split(order_rows() + order_rows())) == order_rows()
+  expect proposal.rejoin(proposal.split(lists(""))).is_empty()
+}
+
+test "an address that's changed once changes on every order" {
+  proposal = schema_of("order customer address", "order > customer; customer > address").propose()
+  var tables = proposal.split(lists("1 ann elm; 2 bob oak; 3 ann elm"))
+  tables[1].rows[0][1] = "ash"
+  expect proposal.rejoin(tables) == lists("1 ann ash; 2 bob oak; 3 ann ash")
+}
+
+test "a row that has no match is only left out on request" {
+  proposal = schema_of("a b c", "a > b; b > c").propose()
+  tables = [table_of("a b", "1 x; 2 y"), table_of("b c", "x p")]
+  expect proposal.rejoin(tables) fails Unmatched { table: 0, row: 1 }
+  expect proposal.rejoin_matched(tables) == lists("1 x p")
+  expect proposal.rejoin([table_of("a b", ""), tables[1]]) fails Unmatched { table: 1, row: 0 }
+  expect "{Unmatched { table: 1, row: 0 }}" == "in table 1, row 0 has no match in the other tables"
+}
+
+test "tables of the wrong shape are refused" {
+  proposal = schema_of("a b c", "a > b; b > c").propose()
+  (first, second) = (table_of("a b", "1 x"), table_of("b c", "x p"))
+  expect proposal.rejoin([first]) fails :wrong_count(1)
+  expect proposal.rejoin([second, first]) fails :wrong_fields(0)
+  expect proposal.rejoin([first, table_of("c b", "p x")]) fails :wrong_fields(1)
+  expect proposal.rejoin([first, table_of("b c", "x p; y")]) fails :wrong_size(1, WrongSize {
+    row: 1,
+    size: 1,
+    expected: 2,
+  })
+}
+
+test "rows that obey the dependencies rejoin to the same set" (seed: u32) {
+  var rng = random.new(seed)
+  for _ in 0..5 {
+    schema = random_schema(edit rng)
+    rows = obedient_rows(edit rng, schema)
+    proposal = schema.propose()
+    expect proposal.rejoin(proposal.split(rows)).sorted() == Set.of(rows).into_list().sorted()
+  }
+}
+
+test "any tables at all join as the model says" (seed: u32) {
+  var rng = random.new(seed)
+  schema = random_schema(edit rng)
+  proposal = schema.propose()
+  var tables = List<Table<Int>>()
+  for each in proposal.types {
+    rows = random_rows(edit rng, each.fields.size, rng.below(12))
+    tables.push(Table { fields: each.fields, rows })
+  }
+
+  joined = model.join(schema.fields, tables)
+  expect proposal.rejoin_matched(tables).sorted() == joined
+  if tables.all(
+    each => Set.of(each.rows) == Set.of(model.pieces(schema.fields, joined, each.fields))
+  ) {
+    expect proposal.rejoin(tables).sorted() == joined
+  } else {
+    expect proposal.rejoin(tables) fails Unmatched { .. }
+  }
 }
