@@ -16,8 +16,11 @@ pub type Decomposition {
 // key's fields first.
 pub fn Schema.propose(self) -> Decomposition {
   design = synthesize(@fields.size, @rules)
-  types = design.parts.map(part => @record_type(part, design.kept))
-  Decomposition { schema: self, types, parts: design.parts }
+  @decomposition(design.parts, design.kept)
+}
+
+fn Schema.decomposition(self, parts: [List<Size>], kept: [Rule]) -> Decomposition {
+  Decomposition { schema: self, types: parts.map(part => @record_type(part, kept)), parts }
 }
 
 fn Schema.record_type(self, part: [Size], kept: [Rule]) -> RecordType {

@@ -2,8 +2,9 @@
 
 pub module
 
-part decomposition, tables, violations
+part decomposition, own_split, tables, violations
 
+import ./core/chase { chase }
 import ./core/cover { grouped, minimal_cover }
 import ./core/join { join }
 import ./core/rows { conflicts, find_unused, projection }
@@ -27,7 +28,7 @@ fn listed(names: [Text]) -> Text {
 }
 
 // A mistake in a list of field names.
-pub type FieldError = no_fields | repeated(Text) | unknown(Text)
+pub type FieldError = no_fields | repeated(Text) | unknown(Text) | left_out(Text)
 
 FieldError is Shown {
   fn text(self) -> Text {
@@ -35,6 +36,7 @@ FieldError is Shown {
       :no_fields => "the record has no fields"
       :repeated(name) => "the field '{name}' is listed twice"
       :unknown(name) => "the record has no field '{name}'"
+      :left_out(name) => "the field '{name}' isn't in any of the record types"
     }
   }
 }

@@ -99,3 +99,7 @@ pub fn join(fields: [Text], tables: [Table<Int>]) -> List<List<Int>> {
 
   rows.filter(row => tables.all(each => each.rows.has(values(fields, row, each.fields)))).sorted()
 }
+
+pub fn split_and_rejoin(fields: [Text], rows: [List<Int>], parts: [List<Text>]) -> List<List<Int>> {
+  join(fields, parts.map(part => Table { fields: part, rows: pieces(fields, rows, part) }))
+}

@@ -76,3 +76,15 @@ pub fn obedient_rows(edit rng: random.Rng, schema: Schema) -> List<List<Int>> {
 pub fn order_rows() -> List<List<Text>> {
   lists("1 pen 2 ann elm 3; 1 ink 1 ann elm 5; 2 pen 9 bob oak 3; 3 ink 4 ann elm 5")
 }
+
+// Draws up to four record types, which have every field between them. One may be empty, or
+// repeated.
+pub fn random_parts(edit rng: random.Rng, fields: [Text]) -> List<List<Text>> {
+  var parts = List.filled(1 + rng.below(4), List<Text>())
+  for field in fields {
+    for _ in 0..1 + rng.below(3) { parts[rng.below(parts.size)].push_unique(field) }
+  }
+
+  for edit part in parts { rng.shuffle(edit part) }
+  parts
+}

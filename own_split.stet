@@ -1,0 +1,41 @@
+// Tests a split that the user proposes. It's given as `parts`, which list each record type's
+// fields.
+
+part of normalform
+
+pub type Verdict = lossless(Decomposition) | lossy(Counterexample)
+
+// Made-up rows that obey every dependency. Splitting and rejoining them also gives `invented`,
+// which isn't one of them. The numbers only show which values in a column are the same.
+pub data Counterexample { fields: List<Text>, rows: List<List<Int>>, invented: List<Int> }
+
+Counterexample is Shown {
+  fn text(self) -> Text {
+    rows = @rows.map(row => labeled(@fields, row)).join(" and ")
+    "rejoining {rows} would invent {labeled(@fields, @invented)}"
+  }
+}
+
+fn labeled(fields: [Text], row: [Int]) -> Text {
+  "({List.filled_by(fields.size, at => "{fields[at]}={row[at]}").join(", ")})"
+}
+
+// Says whether all rows that obey the dependencies would survive this split. If so, the result can
+// split and rejoin them, and its types have the fields of `parts`, in the same order.
+pub fn Schema.check(self, parts: [List<Text>]) -> Verdict fails FieldError {
+  placed = @part_positions(parts)
+  rows = chase(@fields.size, @rules, placed)
+  invented = List.filled(@fields.size, 0)
+  if rows.has(invented) { return :lossless(@decomposition(placed, @rules)) }
+  :lossy(Counterexample { fields: @fields, rows: Set.of(rows).into_list(), invented })
+}
+
+fn Schema.part_positions(self, parts: [List<Text>]) -> List<List<Size>> fails FieldError {
+  for part in parts { refuse_repeats(part) }
+  placed = parts.map(part => positions(@fields, part))
+  for field, name in @fields {
+    if not placed.any(part => part.has(field)) { fail :left_out(name) }
+  }
+
+  placed
+}
