@@ -7,6 +7,7 @@ part decomposition, own_split, tables, violations
 import ./core/chase { chase }
 import ./core/cover { grouped, minimal_cover }
 import ./core/join { join }
+import ./core/preservation { kept_rules, unmet }
 import ./core/rows { conflicts, find_unused, projection }
 import ./core/rules { Rule, all_fields, closure, key_of }
 import ./core/synthesis { synthesize }

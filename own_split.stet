@@ -26,7 +26,10 @@ pub fn Schema.check(self, parts: [List<Text>]) -> Verdict fails FieldError {
   placed = @part_positions(parts)
   rows = chase(@fields.size, @rules, placed)
   invented = List.filled(@fields.size, 0)
-  if rows.has(invented) { return :lossless(@decomposition(placed, @rules)) }
+  if rows.has(invented) {
+    return :lossless(@decomposition(placed, kept_rules(@fields.size, @rules, placed)))
+  }
+
   :lossy(Counterexample { fields: @fields, rows: Set.of(rows).into_list(), invented })
 }
 

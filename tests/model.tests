@@ -48,6 +48,17 @@ pub fn is_minimal(fields: [Text], given: [Dependency]) -> Bool {
   true
 }
 
+// Lists every dependency that follows from the given ones, and names only one part's fields.
+pub fn local_dependencies(
+  fields: [Text],
+  given: [Dependency],
+  parts: [List<Text>],
+) -> List<Dependency> {
+  parts.flat_map(part => subsets(part).map(from => {
+    Dependency { from, to: part.filter(field => follows(fields, given, from, [field])) }
+  }))
+}
+
 // Whether `key` determines all of `part`, and has no field to spare.
 pub fn is_key(fields: [Text], given: [Dependency], key: [Text], part: [Text]) -> Bool {
   is_subset(key, part)

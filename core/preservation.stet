@@ -1,0 +1,49 @@
+// Finds the rules that a split's parts can each enforce by themselves.
+
+import ./cover { drop_redundant, reduced }
+import ./rules { Rule, closure, determines }
+
+// Returns true rules that each fit in a part. If any such rules would imply some of the given ones,
+// then these do. Listing all that's true in a part could take exponential time, so it only looks
+// for what leads to a given rule.
+pub fn kept_rules(width: Size, rules: [Rule], parts: [List<Size>]) -> List<Rule> {
+  var wanted = rules.filter(rule => parts.any(part => rule.fits_in(part)))
+  for rule in rules {
+    if not determines(width, wanted, rule.from, rule.to) {
+      wanted.append(steps_from(width, rules, parts, rule.from))
+    }
+  }
+
+  var kept = reduced(width, rules, wanted)
+  drop_redundant(width, edit kept, 0)
+  kept
+}
+
+// Finds all that `start` determines by looking in one part at a time, and returns each step.
+fn steps_from(width: Size, rules: [Rule], parts: [List<Size>], start: [Size]) -> List<Rule> {
+  var known = Set.of(start), steps = List<Rule>()
+  loop {
+    count = steps.size
+    for part in parts {
+      from = part.filter(field => known.has(field))
+      determined = closure(width, rules, from)
+      to = part.filter(field => determined[field] and not known.has(field))
+      known.extend(to)
+      if not to.is_empty() { steps.push(Rule { from, to }) }
+    }
+
+    if steps.size == count { return steps }
+  }
+}
+
+// Returns what each wanted rule says that doesn't follow from the given ones.
+pub fn unmet(width: Size, given: [Rule], wanted: [Rule]) -> List<Rule> {
+  var rest = List<Rule>()
+  for rule in wanted {
+    known = closure(width, given, rule.from)
+    to = rule.to.filter(field => not known[field])
+    if not to.is_empty() { rest.push(Rule { from: rule.from, to }) }
+  }
+
+  rest
+}

@@ -1,0 +1,54 @@
+import normalform { Decomposition, Dependency }
+import random
+import ./model
+import ./samples { dependencies, lists, random_parts, random_schema, schema_of }
+
+fn own_split(fields: Str, declared: Str, parts: Str) -> Decomposition {
+  :lossless(own) = schema_of(fields, declared).check(lists(parts)) else panic("it's lossless")
+  own
+}
+
+test "a lossless split can still lose a dependency" {
+  own = own_split("street city zip", "street city > zip; zip > city", "street zip; zip city")
+  expect own.lost_dependencies() == dependencies("street city > zip")
+}
+
+test "only the part of a dependency that's lost is reported" {
+  own = own_split("a b c d", "a > b d; b > c d", "a b c; a d")
+  expect own.lost_dependencies() == dependencies("b > d")
+}
+
+test "a dependency that fits in no type may follow from ones that weren't declared" {
+  own = own_split("a b c", "a > b; b > c; c > a", "a b; b c")
+  expect own.lost_dependencies().is_empty()
+  expect own.types.map(each => each.dependencies)
+    == [dependencies("a > b; b > a"), dependencies("b > c; c > b")]
+}
+
+test "the types keep true dependencies, and lose only those that they must" (seed: u32) {
+  var rng = random.new(seed)
+  for _ in 0..5 {
+    schema = random_schema(edit rng)
+    (fields, declared) = (schema.fields, schema.dependencies)
+    parts = random_parts(edit rng, fields)
+    :lossless(own) = schema.check(parts) else continue
+
+    local = model.local_dependencies(fields, declared, parts)
+    kept = own.types.flat_map(each => each.dependencies)
+    lost = declared.map(each => {
+      to = each.to.filter(field => not model.follows(fields, local, each.from, [field]))
+      Dependency { from: each.from, to }
+    })
+
+    expect own.lost_dependencies() == lost.filter(each => not each.to.is_empty())
+    expect model.all_follow(fields, local, kept)
+    for at, each in declared {
+      expect model.follows(
+        fields,
+        kept,
+        each.from,
+        each.to.filter(field => not lost[at].to.has(field)),
+      )
+    }
+  }
+}
