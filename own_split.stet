@@ -33,6 +33,26 @@ pub fn Schema.check(self, parts: [List<Text>]) -> Verdict fails FieldError {
   :lossy(Counterexample { fields: @fields, rows: Set.of(rows).into_list(), invented })
 }
 
+// Splits these rows and rejoins them, and returns the rows that weren't there before. There can be
+// vastly more of those than of the real ones, so it stops at `limit`. Finding none says nothing
+// about other rows, for which there's `check`.
+pub fn Schema.invented_rows<V: Key + Copy + Owned>(
+  self,
+  parts: [List<Text>],
+  rows: [List<V>],
+  limit: Size,
+) -> List<List<V>> fails FieldError | WrongSize | Contradictions {
+  placed = @part_positions(parts)
+  @refuse_contradictions(rows)
+
+  tables = placed.map(part => projection(rows, part))
+  real = Set.of(rows)
+  var joined = join(@fields.size, @rules, placed, tables.map(each => each[..]), real.size + limit)
+  joined.retain(row => not real.has(row))
+  joined.truncate(limit)
+  joined
+}
+
 fn Schema.part_positions(self, parts: [List<Text>]) -> List<List<Size>> fails FieldError {
   for part in parts { refuse_repeats(part) }
   placed = parts.map(part => positions(@fields, part))
