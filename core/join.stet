@@ -65,6 +65,8 @@ fn complete<V: Key + Copy + Owned>(
   edit found: List<List<V>>,
   limit: Int,
 ) {
+  decreases rest.size
+
   if found.size >= limit { return }
   index = rest.first() else {
     found.push(row)

@@ -1,0 +1,75 @@
+// Times each call on many rows and on many fields, and checks its answer.
+
+import normalform { Dependency, Schema }
+
+fn timed<T: Owned, E>(label: Str, work: fn() -> T fails E) -> T fails E {
+  start = Clock.monotonic()
+  result = work()
+  Console.print("  {label}: {(Clock.monotonic() - start).ms()} ms")
+  result
+}
+
+fn many_rows(count: Size) {
+  Console.print("{count} rows of 6 fields")
+  schema = Schema(
+    ["order", "product", "quantity", "customer", "address", "price"],
+    [
+      Dependency(["order", "product"], ["quantity"]),
+      Dependency(["order"], ["customer"]),
+      Dependency(["customer"], ["address"]),
+      Dependency(["product"], ["price"]),
+    ],
+  )
+
+  rows: List<List<Text>> = List.filled_by(count, at => {
+    (order, product) = (at / 4, at % 1000)
+    customer = order % 50_000
+    ["{order}", "p{product}", "{at % 9}", "c{customer}", "{customer} Elm Street", "{product}.99"]
+  })
+
+  proposal = schema.propose()
+  tables = timed("split", () => proposal.split(rows))
+  if timed("rejoin", () => proposal.rejoin(tables)) != rows { panic("the rows changed") }
+
+  parts: List<List<Text>> = [
+    ["order", "customer", "address", "quantity"],
+    ["quantity", "product", "price"],
+  ]
+  invented = timed("invented_rows", () => schema.invented_rows(parts, rows, 100))
+  if invented.size != 100 { panic("the split is lossy") }
+}
+
+// Each field determines the next. Declaring those from the end is the slowest order to follow.
+fn chain(width: Size) {
+  Console.print("a chain of {width} fields, declared backward")
+  fields = List.filled_by(width, at => "f{at}")
+  declared = List.filled_by(width - 1, at => Dependency([fields[at]], [fields[at + 1]]))
+  time_design(Schema(fields, declared.reversed()))
+}
+
+// One id determines those of other subjects, and each of those determines nine more fields.
+fn star(width: Size) {
+  Console.print("a star of {width} fields")
+  fields = List.filled_by(width, at => "f{at}")
+  var declared: List<Dependency> = [Dependency([fields[0]], fields)]
+  for subject in fields[10..].chunks(10) { declared.push(Dependency([subject[0]], subject[1..])) }
+  time_design(Schema(fields, declared))
+}
+
+fn time_design(schema: Schema) {
+  proposal = timed("propose", () => schema.propose())
+  verdict = timed("check", () => schema.check(proposal.types.map(each => each.fields)))
+  if verdict is :lossy(_) { panic("the proposal is lossy") }
+
+  rows = List.filled_by(100, at => List.filled(schema.fields.size, at))
+  if timed("split and rejoin 100 rows", () => proposal.rejoin(proposal.split(rows))) != rows {
+    panic("the rows changed")
+  }
+}
+
+fn main() {
+  many_rows(1_000_000)
+  star(2000)
+  chain(200)
+  chain(600)
+}
