@@ -1,7 +1,7 @@
 // Chooses the order in which a join looks in its tables. Every order gives the same rows, but a bad
 // one tries far more combinations than it keeps.
 
-import ./rules { Rule, all_fields, closure }
+import ./rules { Rule, all_fields, closure, reach }
 
 // Looks in one table for the values of some of its columns, given those that earlier steps found.
 pub data Step { table: Size, columns: List<Size> }
@@ -18,8 +18,7 @@ fn Waiting.has_more_settled(self) -> Bool { @settled.size > @shared }
 // rule, then each step after the first finds at most one row.
 pub fn plan(width: Size, rules: [Rule], parts: [List<Size>]) -> List<Step> {
   // The part that determines the most goes first. In a lossless split, it holds a key.
-  first = parts.find_max_by(part => closure(width, rules, part).count(is_known => is_known))
-    else return []
+  first = parts.find_max_by(part => reach(width, rules, part)) else return []
   var steps: List<Step> = [Step { table: first, columns: all_fields(parts[first].size) }]
   var filled = List.filled(width, false)
   for field in parts[first] { filled[field] = true }

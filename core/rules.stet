@@ -38,6 +38,11 @@ fn mark(edit known: List<Bool>, fields: [Size]) -> Bool {
   has_grown
 }
 
+// Counts the fields that `start` determines.
+pub fn reach(width: Size, rules: [Rule], start: [Size]) -> Int {
+  closure(width, rules, start).count(is_known => is_known)
+}
+
 pub fn determines(width: Size, rules: [Rule], from: [Size], to: [Size]) -> Bool {
   known = closure(width, rules, from)
   to.all(field => known[field])
