@@ -76,6 +76,8 @@ fn complete<V: Key + Copy + Owned>(
   pieces = index.groups.get(project(row, index.shared)) else return
   for piece in pieces {
     for column, field in index.fields { row[field] = piece[column] }
+
+    // allow(deep-input): it goes one level deeper for each step of the plan, however many rows there are.
     complete(rest[1..], edit row, edit found, limit)
   }
 }

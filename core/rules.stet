@@ -1,6 +1,8 @@
 // Dependencies between fields, and what follows from them. A field is its position in the wide
 // record, and `width` is the number of fields that the record has.
 
+import ./meaning { allows, follows, has_all, is_subset, more_determine_as_much, needs_all }
+
 // Two rows that agree on every field of `from` also agree on every field of `to`.
 pub data Rule { from: List<Size>, to: List<Size> }
 
@@ -9,15 +11,33 @@ pub fn Rule.fits_in(self, part: [Size]) -> Bool {
   @from.all(field => part.has(field)) and @to.all(field => part.has(field))
 }
 
-pub fn all_fields(width: Size) -> List<Size> { List.filled_by(width, field => field) }
+pub fn all_fields(width: Size) -> List<Size> {
+  claim result.size == width and every at, field in result { field == at }
+
+  List.filled_by(width, field => field)
+}
 
 // Returns a flag for each field, which says whether `start` determines it.
 pub fn closure(width: Size, rules: [Rule], start: [Size]) -> List<Bool> {
+  claim result.size == width and has_all(result, start) and allows(rules, result)
+  claim is_forced(rules, start, result)
+
   var known = List.filled(width, false)
   _ = mark(edit known, start)
   loop {
+    invariant known.size == width and has_all(known, start) and is_forced(rules, start, known)
+    decreases unknown(known)
+
+    spec before = known
     var has_grown = false
-    for rule in rules {
+    for at, rule in rules {
+      invariant known.size == width and has_all(known, start) and is_forced(rules, start, known)
+      invariant if has_grown {
+        unknown(known) < unknown(before)
+      } else {
+        known == before and allows(rules[..at], known)
+      }
+
       if rule.from.all(field => known[field]) and mark(edit known, rule.to) { has_grown = true }
     }
 
@@ -25,10 +45,34 @@ pub fn closure(width: Size, rules: [Rule], start: [Size]) -> List<Bool> {
   }
 }
 
+// Any two rows that obey the rules and agree on `start` also agree on each known field.
+pub spec fn is_forced(rules: [Rule], start: [Size], known: [Bool]) -> Bool {
+  every agreed: List<Bool> {
+    if allows(rules, agreed) and has_all(agreed, start) {
+      every field in 0..known.size {
+        if known[field] { agreed.get(field) == true }
+      }
+    }
+  }
+}
+
+spec fn unknown(known: [Bool]) -> Int { known.count(is_known => not is_known) }
+
 // Sets the flags of these fields, and returns whether any of them was new.
 fn mark(edit known: List<Bool>, fields: [Size]) -> Bool {
+  claim known.size == old known.size and has_all(known, fields)
+  claim every field in 0..known.size { known[field] == ((old known)[field] or fields.has(field)) }
+  claim if result { unknown(known) < unknown(old known) } else { known == old known }
+
   var has_grown = false
-  for field in fields {
+  for at, field in fields {
+    invariant known.size == old known.size and has_all(known, fields[..at])
+    invariant every each in 0..known.size {
+      known[each] == ((old known)[each] or fields[..at].has(each))
+    }
+
+    invariant if has_grown { unknown(known) < unknown(old known) } else { known == old known }
+
     if not known[field] {
       known[field] = true
       has_grown = true
@@ -44,6 +88,8 @@ pub fn reach(width: Size, rules: [Rule], start: [Size]) -> Int {
 }
 
 pub fn determines(width: Size, rules: [Rule], from: [Size], to: [Size]) -> Bool {
+  claim result == follows(rules, from, to)
+
   known = closure(width, rules, from)
   to.all(field => known[field])
 }
@@ -51,9 +97,33 @@ pub fn determines(width: Size, rules: [Rule], from: [Size], to: [Size]) -> Bool 
 // Drops fields of `from` until each one that's left is needed to determine `to`. It tries the last
 // ones first, so that it prefers to keep those that were listed earlier.
 pub fn shrink(width: Size, rules: [Rule], from: [Size], to: [Size]) -> List<Size> {
+  claim is_subset(result, from) and needs_all(rules, result, to)
+  claim if follows(rules, from, to) { follows(rules, result, to) }
+
   var needed = copy from
-  for field in reverse from {
+  for at, field in reverse from {
+    invariant is_subset(needed, from)
+    invariant if follows(rules, from, to) { follows(rules, needed, to) }
+    invariant every tried in from[at..] {
+      if needed.has(tried) {
+        not follows(rules, needed.filter(other => other != tried), to)
+      }
+    }
+
     others = needed.filter(other => other != field)
+    prove every tried in from[at + 1..] {
+      if others.has(tried) {
+        not follows(rules, others.filter(other => other != tried), to)
+      }
+    } by {
+      more_determine_as_much(
+        rules,
+        others.filter(other => other != tried),
+        needed.filter(other => other != tried),
+        to,
+      )
+    }
+
     if determines(width, rules, others, to) { needed = others }
   }
 
@@ -62,5 +132,9 @@ pub fn shrink(width: Size, rules: [Rule], from: [Size], to: [Size]) -> List<Size
 
 // Returns some of these fields that determine all of them, with none to spare.
 pub fn key_of(width: Size, rules: [Rule], fields: [Size]) -> List<Size> {
+  claim is_subset(result, fields)
+    and follows(rules, result, fields)
+    and needs_all(rules, result, fields)
+
   shrink(width, rules, fields, fields)
 }

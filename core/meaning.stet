@@ -1,0 +1,45 @@
+// What rules mean, for claims to use. None of this is built.
+//
+// A rule is about two rows at a time, and only asks which fields they agree on. So a list of flags,
+// with one for each field, stands for any pair of rows.
+
+import ./rules { Rule }
+
+pub spec fn has_all(agreed: [Bool], fields: [Size]) -> Bool {
+  every field in fields { agreed.get(field) == true }
+}
+
+// Two rows can agree on just these fields, without breaking a rule.
+pub spec fn allows(rules: [Rule], agreed: [Bool]) -> Bool {
+  every rule in rules {
+    if has_all(agreed, rule.from) { has_all(agreed, rule.to) }
+  }
+}
+
+// Any two rows that obey the rules and agree on `from` also agree on `to`.
+pub spec fn follows(rules: [Rule], from: [Size], to: [Size]) -> Bool {
+  every agreed: List<Bool> {
+    if allows(rules, agreed) and has_all(agreed, from) { has_all(agreed, to) }
+  }
+}
+
+// Any two rows that obey the given rules also obey the wanted ones.
+pub spec fn implies(given: [Rule], wanted: [Rule]) -> Bool {
+  every agreed: List<Bool> {
+    if allows(given, agreed) { allows(wanted, agreed) }
+  }
+}
+
+pub spec fn is_subset(fields: [Size], larger: [Size]) -> Bool {
+  every field in fields { larger.has(field) }
+}
+
+// No field can be left out of `from`, if it's to determine `to`.
+pub spec fn needs_all(rules: [Rule], from: [Size], to: [Size]) -> Bool {
+  every field in from { not follows(rules, from.filter(other => other != field), to) }
+}
+
+// What follows from some fields also follows from more.
+pub proof fn more_determine_as_much(rules: [Rule], from: [Size], larger: [Size], to: [Size]) {
+  claim if is_subset(from, larger) and follows(rules, from, to) { follows(rules, larger, to) }
+}
