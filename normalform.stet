@@ -2,11 +2,12 @@
 
 pub module
 
-part decomposition, own_split, tables, violations
+part decomposition, own_split, tables, terms, violations, proofs/names
 
 import ./core/chase { chase }
 import ./core/cover { grouped, minimal_cover }
 import ./core/join { join }
+import ./core/meaning { allows, has_all }
 import ./core/preservation { kept_rules, unmet }
 import ./core/rows { conflicts, find_unused, projection }
 import ./core/rules { Rule, all_fields, closure, key_of }
@@ -48,8 +49,19 @@ pub type Schema {
   pub readonly dependencies: List<Dependency>,
   rules: List<Rule>,
 }
+  claim @fields.size > 0 and are_distinct(@fields)
+  claim are_named(@fields, @rules, @dependencies)
 
 pub fn Schema.new(fields: [Text], dependencies: [Dependency]) -> Schema fails FieldError {
+  claim if succeeds {
+    result.fields == fields and result.dependencies == dependencies
+  }
+
+  claim succeeds
+    == (fields.size > 0 and are_distinct(fields) and every each in dependencies {
+      are_among(each.from, fields) and are_among(each.to, fields)
+    })
+
   if fields.is_empty() { fail :no_fields }
   refuse_repeats(fields)
 
@@ -69,26 +81,59 @@ pub fn Schema.determined_by(self, names: [Text]) -> List<Text> fails FieldError 
 // Returns dependencies that say just what the declared ones do, with no field to spare on either
 // side. No two of them have the same `from`.
 pub fn Schema.minimal_dependencies(self) -> List<Dependency> {
-  @named(grouped(minimal_cover(@fields.size, @rules)))
+  claim every agreed: List<Text> { permit(result, agreed) == permit(@dependencies, agreed) }
+
+  cover = grouped(minimal_cover(@fields.size, @rules))
+  minimal = @named(cover)
+  prove every agreed: List<Text> { permit(minimal, agreed) == permit(@dependencies, agreed) } by {
+    named_rules_agree(@fields, cover, minimal, agreed)
+    named_rules_agree(@fields, @rules, @dependencies, agreed)
+  }
+
+  minimal
 }
 
 // Returns fields that together determine all the others, with none to spare. Where there's a
 // choice, it does without the fields that were listed last.
 pub fn Schema.key(self) -> List<Text> {
-  @names(key_of(@fields.size, @rules, all_fields(@fields.size)))
+  claim are_among(result, @fields) and entail(@dependencies, result, @fields)
+
+  everything = all_fields(@fields.size)
+  key = key_of(@fields.size, @rules, everything)
+  names = @names(key)
+  prove every agreed: List<Text> {
+    if permit(@dependencies, agreed) and are_among(names, agreed) { are_among(@fields, agreed) }
+  } by {
+    named_rules_agree(@fields, @rules, @dependencies, agreed)
+    named_fields_agree(@fields, key, names, agreed)
+    named_fields_agree(@fields, everything, @fields, agreed)
+  }
+
+  names
 }
 
-fn Schema.names(self, fields: [Size]) -> List<Text> { fields.map(field => @fields[field]) }
+fn Schema.names(self, fields: [Size]) -> List<Text> {
+  claim is_named(@fields, fields, result)
+
+  fields.map(field => @fields[field])
+}
 
 fn Schema.named(self, rules: [Rule]) -> List<Dependency> {
+  claim are_named(@fields, rules, result)
+
   rules.map(rule => Dependency { from: @names(rule.from), to: @names(rule.to) })
 }
 
 fn positions(fields: [Text], names: [Text]) -> List<Size> fails FieldError {
+  claim succeeds == are_among(names, fields)
+  claim if succeeds { is_named(fields, result, names) }
+
   names.map(name => Size(fields.find(name) else fail FieldError.unknown(name)))
 }
 
 fn refuse_repeats(names: [Text]) fails FieldError {
+  claim succeeds == are_distinct(names)
+
   var seen = Set<Text>()
   for name in names {
     if not seen.add(name) { fail :repeated(name) }

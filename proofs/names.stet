@@ -1,0 +1,40 @@
+// Carries what core/ proves about positions over to the fields' names.
+
+part of normalform
+
+spec fn is_named(fields: [Text], places: [Size], names: [Text]) -> Bool {
+  places.size == names.size
+    and every at, place in places { place < fields.size and fields[place] == names[at] }
+}
+
+spec fn are_named(fields: [Text], rules: [Rule], dependencies: [Dependency]) -> Bool {
+  rules.size == dependencies.size and every at, rule in rules {
+    is_named(fields, rule.from, dependencies[at].from)
+      and is_named(fields, rule.to, dependencies[at].to)
+  }
+}
+
+spec fn flags(fields: [Text], agreed: [Text]) -> [Bool] { fields.map(name => agreed.has(name)) }
+
+proof fn named_fields_agree(fields: [Text], places: [Size], names: [Text], agreed: [Text]) {
+  require is_named(fields, places, names)
+  claim has_all(flags(fields, agreed), places) == are_among(names, agreed)
+}
+
+proof fn named_rules_agree(
+  fields: [Text],
+  rules: [Rule],
+  dependencies: [Dependency],
+  agreed: [Text],
+) {
+  require are_named(fields, rules, dependencies)
+  claim allows(rules, flags(fields, agreed)) == permit(dependencies, agreed)
+
+  prove every at, rule in rules {
+    has_all(flags(fields, agreed), rule.from) == are_among(dependencies[at].from, agreed)
+      and has_all(flags(fields, agreed), rule.to) == are_among(dependencies[at].to, agreed)
+  } by {
+    named_fields_agree(fields, rule.from, dependencies[at].from, agreed)
+    named_fields_agree(fields, rule.to, dependencies[at].to, agreed)
+  }
+}
