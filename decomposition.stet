@@ -17,8 +17,22 @@ pub type Decomposition {
 // Proposes record types in third normal form, which keep every declared dependency. Each lists its
 // key's fields first.
 pub fn Schema.propose(self) -> Decomposition {
+  claim result.schema == self
+
+  // The types' dependencies together say just what the declared ones do.
+  claim every agreed: List<Text> {
+    all_permit(result.types, agreed) == permit(@dependencies, agreed)
+  }
+
   design = synthesize(@fields.size, @rules)
-  @decomposition(design.parts, design.kept)
+  proposal = @decomposition(design.parts, design.kept)
+  prove every agreed: List<Text> {
+    allows(design.kept, flags(@fields, agreed)) == permit(@dependencies, agreed)
+  } by {
+    named_rules_agree(@fields, @rules, @dependencies, agreed)
+  }
+
+  proposal
 }
 
 // Returns the declared dependencies that no longer follow from those of the types, each with just
@@ -29,13 +43,30 @@ pub fn Decomposition.lost_dependencies(self) -> List<Dependency> {
 }
 
 fn Schema.decomposition(self, parts: [List<Size>], kept: [Rule]) -> Decomposition {
+  claim result.schema == self and result.parts == parts
+  claim every agreed: List<Text> {
+    if all_fit(kept, parts) {
+      all_permit(result.types, agreed) == allows(kept, flags(@fields, agreed))
+    }
+  }
+
   Decomposition { schema: self, types: parts.map(part => @record_type(part, kept)), parts, kept }
 }
 
 fn Schema.record_type(self, part: [Size], kept: [Rule]) -> RecordType {
-  RecordType {
-    fields: @names(part),
-    key: @names(key_of(@fields.size, @rules, part)),
-    dependencies: @named(grouped(kept.filter(rule => rule.fits_in(part)))),
+  claim is_named(@fields, part, result.fields)
+  claim every agreed: List<Text> {
+    permit(result.dependencies, agreed)
+      == allows(kept.filter(rule => fits(rule, part)), flags(@fields, agreed))
   }
+
+  rules = grouped(kept.filter(rule => rule.fits_in(part)))
+  dependencies = @named(rules)
+  prove every agreed: List<Text> {
+    permit(dependencies, agreed) == allows(rules, flags(@fields, agreed))
+  } by {
+    named_rules_agree(@fields, rules, dependencies, agreed)
+  }
+
+  RecordType { fields: @names(part), key: @names(key_of(@fields.size, @rules, part)), dependencies }
 }

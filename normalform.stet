@@ -7,7 +7,7 @@ part decomposition, own_split, tables, terms, violations, proofs/names
 import ./core/chase { chase }
 import ./core/cover { grouped, minimal_cover }
 import ./core/join { join }
-import ./core/meaning { allows, has_all }
+import ./core/meaning { all_fit, allows, fits, has_all, implies }
 import ./core/preservation { kept_rules, unmet }
 import ./core/rows { conflicts, find_unused, projection }
 import ./core/rules { Rule, all_fields, closure, key_of }

@@ -25,3 +25,7 @@ spec fn entail(dependencies: [Dependency], from: [Text], to: [Text]) -> Bool {
     if permit(dependencies, agreed) and are_among(from, agreed) { are_among(to, agreed) }
   }
 }
+
+spec fn all_permit(types: [RecordType], agreed: [Text]) -> Bool {
+  every each in types { permit(each.dependencies, agreed) }
+}

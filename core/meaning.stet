@@ -34,6 +34,17 @@ pub spec fn is_subset(fields: [Size], larger: [Size]) -> Bool {
   every field in fields { larger.has(field) }
 }
 
+pub spec fn fits(rule: Rule, part: [Size]) -> Bool {
+  is_subset(rule.from, part) and is_subset(rule.to, part)
+}
+
+// Each rule names only the fields of one part.
+pub spec fn all_fit(rules: [Rule], parts: [List<Size>]) -> Bool {
+  every rule in rules {
+    any part in parts { fits(rule, part) }
+  }
+}
+
 // No field can be left out of `from`, if it's to determine `to`.
 pub spec fn needs_all(rules: [Rule], from: [Size], to: [Size]) -> Bool {
   every field in from { not follows(rules, from.filter(other => other != field), to) }
@@ -42,4 +53,23 @@ pub spec fn needs_all(rules: [Rule], from: [Size], to: [Size]) -> Bool {
 // What follows from some fields also follows from more.
 pub proof fn more_determine_as_much(rules: [Rule], from: [Size], larger: [Size], to: [Size]) {
   claim if is_subset(from, larger) and follows(rules, from, to) { follows(rules, larger, to) }
+}
+
+pub proof fn larger_parts_fit(rules: [Rule], parts: [List<Size>], larger: [List<Size>]) {
+  require all_fit(rules, parts)
+  require every part in parts {
+    any other in larger { is_subset(part, other) }
+  }
+
+  claim all_fit(rules, larger)
+
+  prove every rule in rules {
+    any other in larger { fits(rule, other) }
+  } by {
+    if parts.first_where(part => fits(rule, part)) is some(part) {
+      if larger.first_where(other => is_subset(part, other)) is some(other) {
+        prove fits(rule, other)
+      }
+    }
+  }
 }

@@ -1,13 +1,15 @@
 // Dependencies between fields, and what follows from them. A field is its position in the wide
 // record, and `width` is the number of fields that the record has.
 
-import ./meaning { allows, follows, has_all, is_subset, more_determine_as_much, needs_all }
+import ./meaning { allows, fits, follows, has_all, is_subset, more_determine_as_much, needs_all }
 
 // Two rows that agree on every field of `from` also agree on every field of `to`.
 pub data Rule { from: List<Size>, to: List<Size> }
 
 // Whether a record with just these fields has all that the rule names.
 pub fn Rule.fits_in(self, part: [Size]) -> Bool {
+  claim result == fits(self, part)
+
   @from.all(field => part.has(field)) and @to.all(field => part.has(field))
 }
 

@@ -2,12 +2,16 @@
 // one smaller record type has.
 
 import ./cover { drop_redundant, grouped, minimal_cover }
-import ./rules { Rule, all_fields, closure, determines, key_of }
+import ./meaning { all_fit, allows, fits, follows, has_all, implies, is_subset, larger_parts_fit }
+import ./rules { Rule, all_fields, closure, determines, is_forced, key_of }
 
-// Each rule of `kept` fits in one of the parts.
 pub data Design { parts: List<List<Size>>, kept: List<Rule> }
 
 pub fn synthesize(width: Size, rules: [Rule]) -> Design {
+  claim implies(rules, result.kept) and implies(result.kept, rules)
+  claim all_fit(result.kept, result.parts)
+  claim any part in result.parts { follows(rules, part, all_fields(width)) }
+
   cover = minimal_cover(width, rules)
 
   // Keys that determine each other, such as a customer's number and e-mail address, share a part.
@@ -17,8 +21,17 @@ pub fn synthesize(width: Size, rules: [Rule]) -> Design {
   var kept = links + cover
   drop_redundant(width, edit kept, links.size)
 
-  var parts = by_subject(width, kept).map(group => fields_of(group))
+  prove implies(rules, kept) and implies(kept, rules)
+  groups = by_subject(width, kept)
+  var parts = groups.map(group => fields_of(group))
+  prove every at, group in groups {
+    every rule in group { fits(rule, parts[at]) }
+  }
+
+  prove all_fit(kept, parts)
+  spec before = parts
   drop_contained(edit parts)
+  proof larger_parts_fit(kept, before, parts)
 
   // Without a part that holds a key, nothing says which rows of the other parts go together.
   everything = all_fields(width)
@@ -26,19 +39,45 @@ pub fn synthesize(width: Size, rules: [Rule]) -> Design {
     parts.push(key_of(width, rules, everything))
   }
 
+  prove all_fit(kept, parts)
+  prove any part in parts { follows(rules, part, everything) }
   Design { parts: parts.sorted(), kept }
 }
 
 // Groups the rules whose left sides determine each other.
 fn by_subject(width: Size, rules: [Rule]) -> List<List<Rule>> {
-  rules.group_by(rule => closure(width, rules, rule.from)).values()
+  claim every rule in rules {
+    any group in result { group.has(rule) }
+  }
+
+  claim every group in result {
+    every a in group {
+      every b in group { follows(rules, a.from, b.from) }
+    }
+  }
+
+  groups = rules.group_by(rule => closure(width, rules, rule.from))
+  prove every known, group in groups {
+    every rule in group {
+      has_all(known, rule.from) and is_forced(rules, rule.from, known)
+    }
+  }
+
+  groups.values()
 }
 
 // Returns rules that lead from each subject's first key to its other keys, and back.
 fn links_between_keys(width: Size, cover: [Rule]) -> List<Rule> {
+  claim implies(cover, result)
+
   var links = List<Rule>()
   for group in by_subject(width, grouped(cover)) {
+    invariant implies(cover, links)
+
     for other in group[1..] {
+      invariant implies(cover, links)
+
+      prove follows(cover, group[0].from, other.from) and follows(cover, other.from, group[0].from)
       links.push(link(group[0].from, other.from))
       links.push(link(other.from, group[0].from))
     }
@@ -48,18 +87,30 @@ fn links_between_keys(width: Size, cover: [Rule]) -> List<Rule> {
 }
 
 fn link(from: [Size], to: [Size]) -> Rule {
+  claim result.from == from and is_subset(result.to, to)
+
   Rule { from, to: to.filter(field => not from.has(field)) }
 }
 
 // Lists the fields that these rules name, beginning with the first one's left side.
 fn fields_of(group: [Rule]) -> List<Size> {
+  claim every rule in group { fits(rule, result) }
+
   named = group.flat_map(rule => rule.from + rule.to)
   Set.of(group[0].from + named.sorted()).into_list()
 }
 
 // Removes each part whose fields are all in another.
 fn drop_contained(edit parts: List<List<Size>>) {
+  claim every part in old parts {
+    any other in parts { is_subset(part, other) }
+  }
+
   for at in reverse 0..parts.size {
+    invariant every each in old parts {
+      any other in parts { is_subset(each, other) }
+    }
+
     part = parts.remove(at)
     if not parts.any(other => part.all(field => other.has(field))) { parts.insert(at, part) }
   }
