@@ -29,3 +29,52 @@ spec fn entail(dependencies: [Dependency], from: [Text], to: [Text]) -> Bool {
 spec fn all_permit(types: [RecordType], agreed: [Text]) -> Bool {
   every each in types { permit(each.dependencies, agreed) }
 }
+
+// The two rows have the same values for these names. A row has its values in the order of `fields`.
+spec fn agree_on<V: Exact + Equal>(fields: [Text], a: [V], b: [V], names: [Text]) -> Bool {
+  every at, name in fields {
+    if names.has(name) { a.get(at) == b.get(at) }
+  }
+}
+
+spec fn violate<V: Exact + Equal>(fields: [Text], dependency: Dependency, a: [V], b: [V]) -> Bool {
+  agree_on(fields, a, b, dependency.from) and not agree_on(fields, a, b, dependency.to)
+}
+
+spec fn have_size<V: Exact>(rows: [List<V>], size: Int) -> Bool {
+  every row in rows { row.size == size }
+}
+
+// Each row has a value for every field, and no two rows break a declared dependency.
+spec fn Schema.accepts<V: Exact + Equal>(self, rows: [List<V>]) -> Bool {
+  have_size(rows, @fields.size) and every dependency in @dependencies {
+    every a in rows {
+      every b in rows { not violate(@fields, dependency, a, b) }
+    }
+  }
+}
+
+spec fn Schema.is_true_of<V: Exact + Equal>(self, violation: Violation, rows: [List<V>]) -> Bool {
+  @dependencies.has(violation.dependency) and every pair in violation.pairs {
+    pair.0 < pair.1 < rows.size
+      and violate(@fields, violation.dependency, rows[pair.0], rows[pair.1])
+  }
+}
+
+spec fn Schema.is_reported<V: Exact + Equal>(
+  self,
+  dependency: Dependency,
+  rows: [List<V>],
+  violations: [Violation],
+) -> Bool {
+  every i, a in rows {
+    every j, b in rows {
+      if violate(@fields, dependency, a, b) {
+        any violation in violations {
+          violation.dependency == dependency
+            and any pair in violation.pairs { pair.1 == i or pair.1 == j }
+        }
+      }
+    }
+  }
+}

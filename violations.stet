@@ -28,10 +28,27 @@ WrongSize is Shown {
 // first row that has the same values in `from`, and is paired with that one.
 pub fn Schema.violations<V: Key + Copy + Owned>(self, rows: [List<V>]) -> List<Violation>
     fails WrongSize {
+  claim succeeds == have_size(rows, @fields.size)
+  claim if succeeds { result.is_empty() == @accepts(rows) }
+
+  // Each pair that's reported really breaks a declared dependency.
+  claim if succeeds {
+    every violation in result { @is_true_of(violation, rows) }
+  }
+
+  // Of any two rows that break one, at least one is reported for it.
+  claim if succeeds {
+    every dependency in @dependencies { @is_reported(dependency, rows, result) }
+  }
+
   if wrong_size(rows, @fields.size) is some(wrong) { fail wrong }
 
   var found = List<Violation>()
+  proof named_rows_agree(self, rows)
   for at, rule in @rules {
+    invariant every violation in found { @is_true_of(violation, rows) }
+    invariant every dependency in @dependencies[..at] { @is_reported(dependency, rows, found) }
+
     pairs = conflicts(rows, rule)
     if not pairs.is_empty() {
       found.push(Violation { dependency: @dependencies[at], pairs })
@@ -42,6 +59,8 @@ pub fn Schema.violations<V: Key + Copy + Owned>(self, rows: [List<V>]) -> List<V
 }
 
 fn wrong_size<V: Key + Copy>(rows: [List<V>], expected: Size) -> WrongSize? {
+  claim (result is none) == have_size(rows, expected)
+
   row = try rows.find_where(values => values.size != expected)
   WrongSize { row, size: rows[row].size, expected }
 }

@@ -2,7 +2,28 @@
 
 import ./rules { Rule }
 
+pub spec fn agree<V: Exact + Equal>(a: [V], b: [V], fields: [Size]) -> Bool {
+  every field in fields { a.get(field) == b.get(field) }
+}
+
+pub spec fn contradict<V: Exact + Equal>(rule: Rule, a: [V], b: [V]) -> Bool {
+  agree(a, b, rule.from) and not agree(a, b, rule.to)
+}
+
+pub spec fn obey<V: Exact + Equal>(rows: [List<V>], rule: Rule) -> Bool {
+  every a in rows {
+    every b in rows { not contradict(rule, a, b) }
+  }
+}
+
+// The piece has the row's values for these fields.
+pub spec fn is_piece<V: Exact + Equal>(piece: [V], row: [V], fields: [Size]) -> Bool {
+  piece.size == fields.size and every column, field in fields { row.get(field) == piece[column] }
+}
+
 pub fn project<V: Key + Copy>(row: [V], fields: [Size]) -> List<V> {
+  claim is_piece(result, row, fields)
+
   fields.map(field => row[field])
 }
 
@@ -30,10 +51,43 @@ fn piece_set<V: Key + Copy + Owned>(rows: [List<V>], fields: [Size]) -> Set<List
 // Pairs each row with the first one that has its values on the rule's left, if the two differ on
 // its right. Listing every such pair would take quadratic space, and show no other mistakes.
 pub fn conflicts<V: Key + Copy + Owned>(rows: [List<V>], rule: Rule) -> List<(Size, Size)> {
+  claim every pair in result {
+    pair.0 < pair.1 < rows.size and contradict(rule, rows[pair.0], rows[pair.1])
+  }
+
+  claim every i, a in rows {
+    every j, b in rows {
+      if contradict(rule, a, b) {
+        any pair in result { pair.1 == i or pair.1 == j }
+      }
+    }
+  }
+
   var firsts = Map<List<V>, Size>(), pairs = List<(Size, Size)>()
+  spec var keys = List<List<V>>()
   for at, row in rows {
-    first = firsts.get_or_insert(project(row, rule.from), at)
+    invariant every seen, i in firsts { i < at and is_piece(seen, rows[i], rule.from) }
+    invariant every pair in pairs {
+      pair.0 < pair.1 < rows.size and contradict(rule, rows[pair.0], rows[pair.1])
+    }
+
+    invariant keys.size == at and every i, seen in keys {
+      is_piece(seen, rows[i], rule.from)
+        and firsts.get(seen) is some(j)
+        and j < at
+        and (agree(rows[j], rows[i], rule.to) or any pair in pairs { pair.1 == i })
+    }
+
+    key = project(row, rule.from)
+    spec keys = keys + [key]
+    first = firsts.get_or_insert(key, at)
     if rule.to.any(field => rows[first][field] != row[field]) { pairs.push((first, at)) }
+  }
+
+  prove every i, a in rows {
+    every j, b in rows {
+      if agree(a, b, rule.from) { keys[i] == keys[j] }
+    }
   }
 
   pairs

@@ -38,3 +38,27 @@ proof fn named_rules_agree(
     named_fields_agree(fields, rule.to, dependencies[at].to, agreed)
   }
 }
+
+proof fn named_values_agree<V: Exact + Equal>(
+  fields: [Text],
+  places: [Size],
+  names: [Text],
+  a: [V],
+  b: [V],
+) {
+  require are_distinct(fields) and is_named(fields, places, names)
+  claim agree(a, b, places) == agree_on(fields, a, b, names)
+}
+
+proof fn named_rows_agree<V: Exact + Equal>(schema: Schema, rows: [List<V>]) {
+  claim every at, rule in schema.rules {
+    every a in rows {
+      every b in rows {
+        contradict(rule, a, b) == violate(schema.fields, schema.dependencies[at], a, b)
+      }
+    }
+  } by {
+    named_values_agree(schema.fields, rule.from, schema.dependencies[at].from, a, b)
+    named_values_agree(schema.fields, rule.to, schema.dependencies[at].to, a, b)
+  }
+}
