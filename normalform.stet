@@ -9,7 +9,7 @@ import ./core/cover { grouped, minimal_cover }
 import ./core/join { join }
 import ./core/meaning { all_fit, allows, fits, has_all, implies }
 import ./core/preservation { kept_rules, unmet }
-import ./core/rows { agree, conflicts, contradict, find_unused, projection }
+import ./core/rows { agree, conflicts, contradict, find_unused, have_size, projection }
 import ./core/rules { Rule, all_fields, closure, key_of }
 import ./core/synthesis { synthesize }
 

@@ -41,10 +41,6 @@ spec fn violate<V: Exact + Equal>(fields: [Text], dependency: Dependency, a: [V]
   agree_on(fields, a, b, dependency.from) and not agree_on(fields, a, b, dependency.to)
 }
 
-spec fn have_size<V: Exact>(rows: [List<V>], size: Int) -> Bool {
-  every row in rows { row.size == size }
-}
-
 // Each row has a value for every field, and no two rows break a declared dependency.
 spec fn Schema.accepts<V: Exact + Equal>(self, rows: [List<V>]) -> Bool {
   have_size(rows, @fields.size) and every dependency in @dependencies {

@@ -34,6 +34,12 @@ pub spec fn is_subset(fields: [Size], larger: [Size]) -> Bool {
   every field in fields { larger.has(field) }
 }
 
+pub spec fn has_no_repeats(fields: [Size]) -> Bool {
+  every j in 0..fields.size {
+    every i in 0..j { fields[i] != fields[j] }
+  }
+}
+
 pub spec fn fits(rule: Rule, part: [Size]) -> Bool {
   is_subset(rule.from, part) and is_subset(rule.to, part)
 }

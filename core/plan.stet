@@ -1,14 +1,34 @@
 // Chooses the order in which a join looks in its tables. Every order gives the same rows, but a bad
 // one tries far more combinations than it keeps.
 
+import ./meaning { has_no_repeats }
 import ./rules { Rule, all_fields, closure, reach }
 
 // Looks in one table for the values of some of its columns, given those that earlier steps found.
 pub data Step { table: Size, columns: List<Size> }
 
+pub spec fn Step.is_valid(self, parts: [List<Size>]) -> Bool {
+  @table < parts.size
+    and has_no_repeats(@columns)
+    and every column in @columns { column < parts[@table].size }
+}
+
+pub spec fn Step.is_whole(self, parts: [List<Size>]) -> Bool {
+  @table < parts.size
+    and @columns.size == parts[@table].size
+    and every at, column in @columns { column == at }
+}
+
 // A table that hasn't been joined yet. Earlier steps have filled `shared` of its columns, and their
 // values determine the `settled` ones.
 data Waiting { table: Size, column_count: Size, shared: Size, settled: List<Size> }
+
+spec fn Waiting.is_valid(self, parts: [List<Size>]) -> Bool {
+  @table < parts.size
+    and @column_count == parts[@table].size
+    and has_no_repeats(@settled)
+    and every column in @settled { column < @column_count }
+}
 
 fn Waiting.is_settled(self) -> Bool { @settled.size == @column_count }
 
@@ -17,6 +37,11 @@ fn Waiting.has_more_settled(self) -> Bool { @settled.size > @shared }
 // Returns steps that include all the columns of each part. If the parts are lossless and keep every
 // rule, then each step after the first finds at most one row.
 pub fn plan(width: Size, rules: [Rule], parts: [List<Size>]) -> List<Step> {
+  claim every step in result { step.is_valid(parts) }
+  claim every table in 0..parts.size {
+    any step in result { step.table == table and step.is_whole(parts) }
+  }
+
   // The part that determines the most goes first. In a lossless split, it holds a key.
   first = parts.find_max_by(part => reach(width, rules, part)) else return []
   var steps: List<Step> = [Step { table: first, columns: all_fields(parts[first].size) }]
@@ -27,10 +52,21 @@ pub fn plan(width: Size, rules: [Rule], parts: [List<Size>]) -> List<Step> {
     .map(table => assess(rules, parts[table], table, filled))
 
   while not waiting.is_empty() {
-    step = next_step(edit waiting)
+    invariant every each in waiting { each.is_valid(parts) }
+    invariant every each in steps { each.is_valid(parts) }
+    invariant every table in 0..parts.size {
+      (any each in waiting { each.table == table })
+        or any each in steps { each.table == table and each.is_whole(parts) }
+    }
+
+    step = next_step(edit waiting, proof_only(parts))
     for column in step.columns { filled[parts[step.table][column]] = true }
     steps.push(step)
+    spec before = waiting
     for edit each in waiting {
+      invariant waiting.size == before.size
+        and every at, other in waiting { other.is_valid(parts) and other.table == before[at].table }
+
       part = parts[each.table]
       if part.count(field => filled[field]) > each.shared {
         each = assess(rules, part, each.table, filled)
@@ -42,6 +78,9 @@ pub fn plan(width: Size, rules: [Rule], parts: [List<Size>]) -> List<Step> {
 }
 
 fn assess(rules: [Rule], part: [Size], table: Size, filled: [Bool]) -> Waiting {
+  claim result.table == table and result.column_count == part.size
+  claim has_no_repeats(result.settled) and every column in result.settled { column < part.size }
+
   shared = part.filter(field => filled[field])
   known = closure(filled.size, rules, shared)
   settled = all_fields(part.size).filter(column => known[part[column]])
@@ -50,7 +89,13 @@ fn assess(rules: [Rule], part: [Size], table: Size, filled: [Bool]) -> Waiting {
 
 // Prefers a step that can find only one row, even if it takes just some of a table's columns. That
 // table then goes on waiting, for the rest.
-fn next_step(edit waiting: List<Waiting>) -> Step {
+fn next_step(edit waiting: List<Waiting>, parts: ProofOnly<List<List<Size>>>) -> Step {
+  proved require every each in waiting { each.is_valid(parts) }
+  claim result.is_valid(parts) and every each in waiting { each.is_valid(parts) }
+  claim every each in old waiting {
+    waiting.has(each) or (result.table == each.table and result.is_whole(parts))
+  }
+
   best = waiting.find_max_by(each => (each.is_settled(), each.has_more_settled(), each.shared))
     else panic("a table is waiting")
   if waiting[best].has_more_settled() and not waiting[best].is_settled() {

@@ -21,6 +21,29 @@ pub spec fn is_piece<V: Exact + Equal>(piece: [V], row: [V], fields: [Size]) -> 
   piece.size == fields.size and every column, field in fields { row.get(field) == piece[column] }
 }
 
+pub spec fn has_piece<V: Exact + Equal>(pieces: [List<V>], row: [V], fields: [Size]) -> Bool {
+  any piece in pieces { is_piece(piece, row, fields) }
+}
+
+// These are the pieces that the rows have in these fields, and no others.
+pub spec fn is_projection<V: Exact + Equal>(
+  pieces: [List<V>],
+  rows: [List<V>],
+  fields: [Size],
+) -> Bool {
+  (every row in rows { has_piece(pieces, row, fields) }) and are_used(pieces, rows, fields)
+}
+
+pub spec fn are_used<V: Exact + Equal>(pieces: [List<V>], rows: [List<V>], fields: [Size]) -> Bool {
+  every piece in pieces {
+    any row in rows { is_piece(piece, row, fields) }
+  }
+}
+
+pub spec fn have_size<V: Exact>(rows: [List<V>], size: Int) -> Bool {
+  every row in rows { row.size == size }
+}
+
 pub fn project<V: Key + Copy>(row: [V], fields: [Size]) -> List<V> {
   claim is_piece(result, row, fields)
 
@@ -29,6 +52,8 @@ pub fn project<V: Key + Copy>(row: [V], fields: [Size]) -> List<V> {
 
 // Keeps just these fields of each row, and then each distinct row once.
 pub fn projection<V: Key + Copy + Owned>(rows: [List<V>], fields: [Size]) -> List<List<V>> {
+  claim is_projection(result, rows, fields)
+
   piece_set(rows, fields).into_list()
 }
 
@@ -38,11 +63,21 @@ pub fn find_unused<V: Key + Copy + Owned>(
   rows: [List<V>],
   fields: [Size],
 ) -> Int? {
+  claim (result is none) == are_used(pieces, rows, fields)
+
   used = piece_set(rows, fields)
   pieces.find_where(piece => not used.has(piece))
 }
 
 fn piece_set<V: Key + Copy + Owned>(rows: [List<V>], fields: [Size]) -> Set<List<V>> {
+  claim every row in rows {
+    any piece in result { is_piece(piece, row, fields) }
+  }
+
+  claim every piece in result {
+    any row in rows { is_piece(piece, row, fields) }
+  }
+
   var pieces = Set<List<V>>()
   for row in rows { pieces.put(project(row, fields)) }
   pieces
