@@ -13,6 +13,10 @@ pub type Decomposition {
   parts: List<List<Size>>,
   kept: List<Rule>,
 }
+  claim is_split(@schema.fields.size, @parts)
+  claim every part in @parts {
+    every field in part { field < @schema.fields.size }
+  }
 
 // Proposes record types in third normal form, which keep every declared dependency. Each lists its
 // key's fields first.
@@ -43,6 +47,7 @@ pub fn Decomposition.lost_dependencies(self) -> List<Dependency> {
 }
 
 fn Schema.decomposition(self, parts: [List<Size>], kept: [Rule]) -> Decomposition {
+  proved require is_split(@fields.size, parts)
   claim result.schema == self and result.parts == parts
   claim every agreed: List<Text> {
     if all_fit(kept, parts) {

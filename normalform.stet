@@ -7,7 +7,7 @@ part decomposition, own_split, tables, terms, violations, proofs/names
 import ./core/chase { chase }
 import ./core/cover { grouped, minimal_cover }
 import ./core/join { join }
-import ./core/meaning { all_fit, allows, fits, has_all, implies }
+import ./core/meaning { all_fit, allows, fits, has_all, implies, is_split }
 import ./core/preservation { kept_rules, unmet }
 import ./core/rows { agree, conflicts, contradict, find_unused, have_size, projection }
 import ./core/rules { Rule, all_fields, closure, key_of }

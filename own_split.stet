@@ -54,6 +54,11 @@ pub fn Schema.invented_rows<V: Key + Copy + Owned>(
 }
 
 fn Schema.part_positions(self, parts: [List<Text>]) -> List<List<Size>> fails FieldError {
+  claim if succeeds { is_split(@fields.size, result) and result.size == parts.size }
+  claim if succeeds {
+    every at, part in result { is_named(@fields, part, parts[at]) }
+  }
+
   for part in parts { refuse_repeats(part) }
   placed = parts.map(part => positions(@fields, part))
   for field, name in @fields {

@@ -1,8 +1,11 @@
 // Joins tables back into wide rows. `tables[i]` holds rows that have the fields `parts[i]`.
 
-import ./plan { plan }
-import ./rows { project, projection }
-import ./rules { Rule, all_fields }
+part proofs/join
+
+import ./meaning { has_no_repeats, is_split, is_subset }
+import ./plan { Step, plan }
+import ./rows { has_piece, have_size, is_piece, is_projection, project, projection }
+import ./rules { Rule, all_fields, mark }
 
 // The pieces of rows that one step can add, by their values for the fields that are filled already.
 type Index<V: Key + Copy + Owned> {
@@ -10,9 +13,25 @@ type Index<V: Key + Copy + Owned> {
   shared: List<Size>,
   groups: Map<List<V>, List<List<V>>>,
 }
+  claim has_no_repeats(@fields) and is_subset(@shared, @fields)
+  claim every key, group in @groups {
+    every piece in group { is_keyed(@fields, @shared, key, piece) }
+  }
+
+pub spec fn have_shape<V: Exact>(tables: [[List<V>]], parts: [List<Size>]) -> Bool {
+  tables.size == parts.size and every at, part in parts { have_size(tables[at], part.size) }
+}
+
+pub spec fn is_joined<V: Exact + Equal>(
+  parts: [List<Size>],
+  tables: [[List<V>]],
+  row: [V],
+) -> Bool {
+  tables.size == parts.size and every at, part in parts { has_piece(tables[at], row, part) }
+}
 
 // Returns each wide row that has a piece in every table, or the first `limit` of them. The rules
-// only affect the speed, and the order of the rows. Every field has to be in some part.
+// only affect the speed, and the order of the rows.
 pub fn join<V: Key + Copy + Owned>(
   width: Size,
   rules: [Rule],
@@ -20,14 +39,24 @@ pub fn join<V: Key + Copy + Owned>(
   tables: [[List<V>]],
   limit: Int,
 ) -> List<List<V>> {
+  proved require is_split(width, parts) and have_shape(tables, parts)
+  claim every row in result { row.size == width and is_joined(parts, tables, row) }
+  claim result.size >= limit or every row: List<V> {
+    if row.size == width and is_joined(parts, tables, row) { result.has(row) }
+  }
+
   // Any value will do to start a row with, since each field is filled before it's read.
   filler = any_value(tables) else return []
   var row = List.filled(width, filler), found = List<List<V>>()
-  complete(indexes(width, rules, parts, tables), edit row, edit found, limit)
+  complete(indexes_for(width, rules, parts, tables), 0, edit row, edit found, limit)
   found
 }
 
 fn any_value<V: Key + Copy + Owned>(tables: [[List<V>]]) -> V? {
+  claim if result is none {
+    every rows in tables { rows.is_empty() or rows[0].is_empty() }
+  }
+
   for rows in tables {
     if rows.first() is some(row) and row.first() is some(value) { return value }
   }
@@ -35,23 +64,77 @@ fn any_value<V: Key + Copy + Owned>(tables: [[List<V>]]) -> V? {
   none
 }
 
-fn indexes<V: Key + Copy + Owned>(
+fn indexes_for<V: Key + Copy + Owned>(
   width: Size,
   rules: [Rule],
   parts: [List<Size>],
   tables: [[List<V>]],
 ) -> List<Index<V>> {
+  proved require is_split(width, parts) and have_shape(tables, parts)
+  claim is_chain(result) and every field in 0..width { is_filled(result, result.size, field) }
+  claim every row: List<V> {
+    is_joined(parts, tables, row) == every index in result { index.matches(row) }
+  }
+
   var made = List<Index<V>>(), filled = List.filled(width, false)
-  for step in plan(width, rules, parts) {
-    fields = project(parts[step.table], step.columns)
-    made.push(Index.of(fields, projection(tables[step.table], step.columns), filled))
-    for field in fields { filled[field] = true }
+  steps = plan(width, rules, parts)
+  for at, step in steps {
+    invariant made.size == at and filled.size == width and is_chain(made)
+    invariant every field in 0..width { filled[field] == is_filled(made, at, field) }
+    invariant every done, index in made { index.stands_for(steps[done], parts, tables) }
+
+    index = Index.of_step(step, parts, tables, filled)
+    spec before = made
+    spec was_filled = filled
+    _ = mark(edit filled, index.fields)
+    made.push(index)
+    prove every depth in 0..at + 1 {
+      every field: Size {
+        is_filled(made, depth, field) == is_filled(before, depth, field)
+      }
+    }
+
+    prove every field in 0..width {
+      is_filled(made, at + 1, field) == (is_filled(before, at, field) or made[at].fields.has(field))
+    }
   }
 
   made
 }
 
+fn Index.of_step(step: Step, parts: [List<Size>], tables: [[List<V>]], filled: [Bool]) -> Index<V> {
+  proved require step.is_valid(parts)
+    and has_no_repeats(parts[step.table])
+    and have_shape(tables, parts)
+  claim every field in result.fields {
+    field < filled.size and result.shared.has(field) == filled[field]
+  }
+
+  claim result.stands_for(step, parts, tables)
+
+  fields = project(parts[step.table], step.columns)
+  pieces = projection(tables[step.table], step.columns)
+  prove every row: List<V> {
+    (if has_piece(tables[step.table], row, parts[step.table]) { has_piece(pieces, row, fields) })
+      and if step.is_whole(parts) and has_piece(pieces, row, fields) {
+        has_piece(tables[step.table], row, parts[step.table])
+      }
+  } by {
+    columns_match(tables[step.table], parts[step.table], step.columns, fields, pieces, row)
+  }
+
+  Index.of(fields, pieces, filled)
+}
+
 fn Index.of(fields: [Size], pieces: [List<V>], filled: [Bool]) -> Index<V> {
+  proved require has_no_repeats(fields) and have_size(pieces, fields.size)
+  claim result.fields == fields
+  claim every field in fields {
+    field < filled.size and result.shared.has(field) == filled[field]
+  }
+
+  claim every row: List<V> { result.matches(row) == has_piece(pieces, row, fields) }
+
   columns = all_fields(fields.size).filter(column => filled[fields[column]])
   groups = pieces.group_by(piece => project(piece, columns))
   Index { fields, shared: project(fields, columns), groups }
@@ -60,24 +143,68 @@ fn Index.of(fields: [Size], pieces: [List<V>], filled: [Bool]) -> Index<V> {
 // Adds each way to fill in the rest of the row. It goes depth first, so that it can stop at the
 // limit without having built the rest of what may be a huge join.
 fn complete<V: Key + Copy + Owned>(
-  rest: [Index<V>],
+  indexes: [Index<V>],
+  depth: Size,
   edit row: List<V>,
   edit found: List<List<V>>,
   limit: Int,
 ) {
-  decreases rest.size
+  require depth <= indexes.size
+  proved require is_chain(indexes)
+    and every field in 0..row.size { is_filled(indexes, indexes.size, field) }
+  decreases indexes.size - depth
+  claim start_alike(indexes, depth, old row, row)
+  claim found.size >= old found.size and every whole in old found { found.has(whole) }
+  claim every whole in found {
+    (old found).has(whole) or completes(indexes, depth, old row, whole)
+  }
+
+  claim found.size >= limit or every whole: List<V> {
+    if completes(indexes, depth, old row, whole) { found.has(whole) }
+  }
 
   if found.size >= limit { return }
-  index = rest.first() else {
+  index = indexes.get(depth) else {
     found.push(row)
     return
   }
 
-  pieces = index.groups.get(project(row, index.shared)) else return
-  for piece in pieces {
-    for column, field in index.fields { row[field] = piece[column] }
-
-    // allow(deep-input): it goes one level deeper for each step of the plan, however many rows there are.
-    complete(rest[1..], edit row, edit found, limit)
+  key = project(row, index.shared)
+  prove every whole: List<V> {
+    if completes(indexes, depth, row, whole) {
+      index.groups.get(key) is some(group) and has_piece(group, whole, index.fields)
+    }
+  } by {
+    group_is_found(indexes, depth, row, key, whole)
   }
+
+  pieces = index.groups.get(key) else return
+  for at, piece in pieces {
+    invariant start_alike(indexes, depth, old row, row)
+    invariant found.size >= old found.size and every whole in old found { found.has(whole) }
+    invariant every whole in found {
+      (old found).has(whole) or completes(indexes, depth, old row, whole)
+    }
+
+    invariant found.size >= limit or every whole: List<V> {
+      if completes(indexes, depth, old row, whole)
+          and has_piece(pieces[..at], whole, index.fields) {
+        found.has(whole)
+      }
+    }
+
+    write(edit row, index.fields, piece)
+    proof piece_is_written(indexes, depth, old row, key, piece, row)
+
+    // allow(deep-input): it goes one level deeper for each step of the plan, and not for each row.
+    complete(indexes, depth + 1, edit row, edit found, limit)
+  }
+}
+
+fn write<V: Key + Copy + Owned>(edit row: List<V>, fields: [Size], piece: [V]) {
+  proved require has_no_repeats(fields) and piece.size == fields.size
+  claim row.size == old row.size and is_piece(piece, row, fields)
+  claim every field in 0..row.size { fields.has(field) or row[field] == (old row)[field] }
+
+  for column, field in fields { row[field] = piece[column] }
 }

@@ -40,6 +40,19 @@ pub spec fn has_no_repeats(fields: [Size]) -> Bool {
   }
 }
 
+// Every field is in some part, and no part has one twice.
+pub spec fn is_split(width: Size, parts: [List<Size>]) -> Bool {
+  width > 0 and (every part in parts { has_no_repeats(part) }) and every field in 0..width {
+    any part in parts { part.has(field) }
+  }
+}
+
+pub spec fn are_within(rules: [Rule], width: Size) -> Bool {
+  every rule in rules {
+    every field in rule.to { field < width }
+  }
+}
+
 pub spec fn fits(rule: Rule, part: [Size]) -> Bool {
   is_subset(rule.from, part) and is_subset(rule.to, part)
 }
@@ -78,4 +91,26 @@ pub proof fn larger_parts_fit(rules: [Rule], parts: [List<Size>], larger: [List<
       }
     }
   }
+}
+
+// The rules lead from one part to every field, and only name fields that are in parts.
+pub proof fn no_field_is_left_out(
+  width: Size,
+  rules: [Rule],
+  parts: [List<Size>],
+  everything: [Size],
+) {
+  require everything.size == width and every at, field in everything { field == at }
+  require are_within(rules, width) and all_fit(rules, parts)
+  require any part in parts {
+    follows(rules, part, everything) and every field in part { field < width }
+  }
+
+  claim every field in 0..width {
+    any part in parts { part.has(field) }
+  }
+
+  placed = everything.map(field => parts.any(part => part.has(field)))
+  prove allows(rules, placed)
+  prove has_all(placed, everything)
 }

@@ -1,7 +1,9 @@
 // Dependencies between fields, and what follows from them. A field is its position in the wide
 // record, and `width` is the number of fields that the record has.
 
-import ./meaning { allows, fits, follows, has_all, is_subset, more_determine_as_much, needs_all }
+import ./meaning {
+  allows, fits, follows, has_all, has_no_repeats, is_subset, more_determine_as_much, needs_all,
+}
 
 // Two rows that agree on every field of `from` also agree on every field of `to`.
 pub data Rule { from: List<Size>, to: List<Size> }
@@ -61,7 +63,7 @@ pub spec fn is_forced(rules: [Rule], start: [Size], known: [Bool]) -> Bool {
 spec fn unknown(known: [Bool]) -> Int { known.count(is_known => not is_known) }
 
 // Sets the flags of these fields, and returns whether any of them was new.
-fn mark(edit known: List<Bool>, fields: [Size]) -> Bool {
+pub fn mark(edit known: List<Bool>, fields: [Size]) -> Bool {
   claim known.size == old known.size and has_all(known, fields)
   claim every field in 0..known.size { known[field] == ((old known)[field] or fields.has(field)) }
   claim if result { unknown(known) < unknown(old known) } else { known == old known }
@@ -91,6 +93,7 @@ pub fn reach(width: Size, rules: [Rule], start: [Size]) -> Int {
 
 pub fn determines(width: Size, rules: [Rule], from: [Size], to: [Size]) -> Bool {
   claim result == follows(rules, from, to)
+  claim every field in from { field < width }
 
   known = closure(width, rules, from)
   to.all(field => known[field])
@@ -99,12 +102,13 @@ pub fn determines(width: Size, rules: [Rule], from: [Size], to: [Size]) -> Bool 
 // Drops fields of `from` until each one that's left is needed to determine `to`. It tries the last
 // ones first, so that it prefers to keep those that were listed earlier.
 pub fn shrink(width: Size, rules: [Rule], from: [Size], to: [Size]) -> List<Size> {
+  claim if has_no_repeats(from) { has_no_repeats(result) }
   claim is_subset(result, from) and needs_all(rules, result, to)
   claim if follows(rules, from, to) { follows(rules, result, to) }
 
   var needed = copy from
   for at, field in reverse from {
-    invariant is_subset(needed, from)
+    invariant is_subset(needed, from) and if has_no_repeats(from) { has_no_repeats(needed) }
     invariant if follows(rules, from, to) { follows(rules, needed, to) }
     invariant every tried in from[at..] {
       if needed.has(tried) {
@@ -134,6 +138,7 @@ pub fn shrink(width: Size, rules: [Rule], from: [Size], to: [Size]) -> List<Size
 
 // Returns some of these fields that determine all of them, with none to spare.
 pub fn key_of(width: Size, rules: [Rule], fields: [Size]) -> List<Size> {
+  claim if has_no_repeats(fields) { has_no_repeats(result) }
   claim is_subset(result, fields)
     and follows(rules, result, fields)
     and needs_all(rules, result, fields)

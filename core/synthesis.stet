@@ -2,7 +2,10 @@
 // one smaller record type has.
 
 import ./cover { drop_redundant, grouped, minimal_cover }
-import ./meaning { all_fit, allows, fits, follows, has_all, implies, is_subset, larger_parts_fit }
+import ./meaning {
+  all_fit, are_within, fits, follows, has_all, has_no_repeats, implies, is_split, is_subset,
+  larger_parts_fit, no_field_is_left_out,
+}
 import ./rules { Rule, all_fields, closure, determines, is_forced, key_of }
 
 pub data Design { parts: List<List<Size>>, kept: List<Rule> }
@@ -10,7 +13,7 @@ pub data Design { parts: List<List<Size>>, kept: List<Rule> }
 pub fn synthesize(width: Size, rules: [Rule]) -> Design {
   claim implies(rules, result.kept) and implies(result.kept, rules)
   claim all_fit(result.kept, result.parts)
-  claim any part in result.parts { follows(rules, part, all_fields(width)) }
+  claim if width > 0 { is_split(width, result.parts) }
 
   cover = minimal_cover(width, rules)
 
@@ -40,12 +43,18 @@ pub fn synthesize(width: Size, rules: [Rule]) -> Design {
   }
 
   prove all_fit(kept, parts)
-  prove any part in parts { follows(rules, part, everything) }
+  prove any part in parts {
+    follows(kept, part, everything) and every field in part { field < width }
+  }
+
+  proof no_field_is_left_out(width, kept, parts, everything)
   Design { parts: parts.sorted(), kept }
 }
 
 // Groups the rules whose left sides determine each other.
 fn by_subject(width: Size, rules: [Rule]) -> List<List<Rule>> {
+  claim are_within(rules, width)
+
   claim every rule in rules {
     any group in result { group.has(rule) }
   }
@@ -94,7 +103,7 @@ fn link(from: [Size], to: [Size]) -> Rule {
 
 // Lists the fields that these rules name, beginning with the first one's left side.
 fn fields_of(group: [Rule]) -> List<Size> {
-  claim every rule in group { fits(rule, result) }
+  claim has_no_repeats(result) and every rule in group { fits(rule, result) }
 
   named = group.flat_map(rule => rule.from + rule.to)
   Set.of(group[0].from + named.sorted()).into_list()
@@ -102,11 +111,14 @@ fn fields_of(group: [Rule]) -> List<Size> {
 
 // Removes each part whose fields are all in another.
 fn drop_contained(edit parts: List<List<Size>>) {
+  claim every part in parts { (old parts).has(part) }
+
   claim every part in old parts {
     any other in parts { is_subset(part, other) }
   }
 
   for at in reverse 0..parts.size {
+    invariant every each in parts { (old parts).has(each) }
     invariant every each in old parts {
       any other in parts { is_subset(each, other) }
     }
