@@ -14,9 +14,9 @@ pub type Decomposition {
   kept: List<Rule>,
 }
   claim is_split(@schema.fields.size, @parts)
-  claim every part in @parts {
-    every field in part { field < @schema.fields.size }
-  }
+    and is_lossless(@schema.fields.size, @schema.rules, @parts)
+  claim @types.size == @parts.size
+    and every at, part in @parts { is_named(@schema.fields, part, @types[at].fields) }
 
 // Proposes record types in third normal form, which keep every declared dependency. Each lists its
 // key's fields first.
@@ -47,7 +47,7 @@ pub fn Decomposition.lost_dependencies(self) -> List<Dependency> {
 }
 
 fn Schema.decomposition(self, parts: [List<Size>], kept: [Rule]) -> Decomposition {
-  proved require is_split(@fields.size, parts)
+  proved require is_split(@fields.size, parts) and is_lossless(@fields.size, @rules, parts)
   claim result.schema == self and result.parts == parts
   claim every agreed: List<Text> {
     if all_fit(kept, parts) {

@@ -4,12 +4,16 @@ pub module
 
 part decomposition, own_split, tables, terms, violations, proofs/names
 
-import ./core/chase { chase }
+import ./core/chase { chase, zero_row_is_lossless }
 import ./core/cover { grouped, minimal_cover }
-import ./core/join { join }
+import ./core/join { is_joined, join }
+import ./core/lossless { is_lossless, is_pieced_from, obey_all }
 import ./core/meaning { all_fit, allows, fits, has_all, implies, is_split }
 import ./core/preservation { kept_rules, unmet }
-import ./core/rows { agree, conflicts, contradict, find_unused, have_size, projection }
+import ./core/rows {
+  agree, conflicts, contradict, are_used, find_unused, has_piece, is_piece, is_projection,
+  have_size, projection,
+}
 import ./core/rules { Rule, all_fields, closure, key_of }
 import ./core/synthesis { synthesize }
 

@@ -27,6 +27,7 @@ pub fn Schema.check(self, parts: [List<Text>]) -> Verdict fails FieldError {
   rows = chase(@fields.size, @rules, placed)
   invented = List.filled(@fields.size, 0)
   if rows.has(invented) {
+    proof zero_row_is_lossless(@fields.size, @rules, placed, rows, invented)
     return :lossless(@decomposition(placed, kept_rules(@fields.size, @rules, placed)))
   }
 

@@ -16,12 +16,19 @@ Contradictions is Shown {
 // rows against all of the declared dependencies.
 pub fn Decomposition.split<V: Key + Copy + Owned>(self, rows: [List<V>]) -> List<Table<V>>
     fails WrongSize | Contradictions {
+  claim succeeds == @schema.accepts(rows)
+  claim if have_size(rows, @schema.fields.size) { succeeds or fails Contradictions }
+  claim if succeeds { @fit(result) and @are_split_from(result, rows) }
+
   @schema.refuse_contradictions(rows)
   @parts.map(part => Table { fields: @schema.names(part), rows: projection(rows, part) })
 }
 
 fn Schema.refuse_contradictions<V: Key + Copy + Owned>(self, rows: [List<V>])
     fails WrongSize | Contradictions {
+  claim succeeds == @accepts(rows)
+  claim if have_size(rows, @fields.size) { succeeds or fails Contradictions }
+
   violations = @violations(rows)
   if not violations.is_empty() { fail Contradictions { violations } }
 }
@@ -53,8 +60,15 @@ Unmatched is Shown {
 // dependencies, which `Schema.violations` can do on the result.
 pub fn Decomposition.rejoin<V: Key + Copy + Owned>(self, tables: [Table<V>]) -> List<List<V>>
     fails TableError | Unmatched {
+  claim succeeds == (@fit(tables) and @all_match(tables))
+  claim if succeeds {
+    every row: List<V> { result.has(row) == @hold(tables, row) }
+  }
+
   rows = @rejoin_matched(tables)
   for at, part in @parts {
+    invariant every done in 0..at { are_used(tables[done].rows, rows, @parts[done]) }
+
     if find_unused(tables[at].rows, rows, part) is some(row) { fail Unmatched { table: at, row } }
   }
 
@@ -66,6 +80,11 @@ pub fn Decomposition.rejoin_matched<V: Key + Copy + Owned>(
   self,
   tables: [Table<V>],
 ) -> List<List<V>> fails TableError {
+  claim succeeds == @fit(tables)
+  claim if succeeds {
+    every row: List<V> { result.has(row) == @hold(tables, row) }
+  }
+
   if tables.size != @parts.size { fail :wrong_count(tables.size) }
   for at, part in @parts {
     if tables[at].fields != @schema.names(part) { fail :wrong_fields(at) }

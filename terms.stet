@@ -42,7 +42,7 @@ spec fn violate<V: Exact + Equal>(fields: [Text], dependency: Dependency, a: [V]
 }
 
 // Each row has a value for every field, and no two rows break a declared dependency.
-spec fn Schema.accepts<V: Exact + Equal>(self, rows: [List<V>]) -> Bool {
+pub spec fn Schema.accepts<V: Exact + Equal>(self, rows: [List<V>]) -> Bool {
   have_size(rows, @fields.size) and every dependency in @dependencies {
     every a in rows {
       every b in rows { not violate(@fields, dependency, a, b) }
@@ -71,6 +71,39 @@ spec fn Schema.is_reported<V: Exact + Equal>(
             and any pair in violation.pairs { pair.1 == i or pair.1 == j }
         }
       }
+    }
+  }
+}
+
+// There's a table for each record type, and its rows have that type's fields.
+spec fn Decomposition.fit<V: Key + Copy + Owned>(self, tables: [Table<V>]) -> Bool {
+  tables.size == @types.size and every at, each in tables {
+    each.fields == @types[at].fields and have_size(each.rows, each.fields.size)
+  }
+}
+
+// Each table has the pieces that the rows have in its type's fields, and no others.
+spec fn Decomposition.are_split_from<V: Key + Copy + Owned>(
+  self,
+  tables: [Table<V>],
+  rows: [List<V>],
+) -> Bool {
+  tables.size == @parts.size
+    and every at, part in @parts { is_projection(tables[at].rows, rows, part) }
+}
+
+// This wide row has a piece in every table.
+spec fn Decomposition.hold<V: Key + Copy + Owned>(self, tables: [Table<V>], row: [V]) -> Bool {
+  row.size == @schema.fields.size
+    and tables.size == @parts.size
+    and every at, part in @parts { has_piece(tables[at].rows, row, part) }
+}
+
+// Each row of each table is a piece of a wide row that the tables hold.
+spec fn Decomposition.all_match<V: Key + Copy + Owned>(self, tables: [Table<V>]) -> Bool {
+  tables.size == @parts.size and every at, part in @parts {
+    every piece in tables[at].rows {
+      any row: List<V> { @hold(tables, row) and is_piece(piece, row, part) }
     }
   }
 }

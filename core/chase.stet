@@ -1,22 +1,65 @@
 // Tests whether a split can invent rows, by the chase.
 
-import ./rows { conflicts }
+part proofs/chase
+
+import ./lossless { is_lossless, is_pieced_from, obey_all }
+import ./rows { agree, conflicts, have_size }
 import ./rules { Rule, reach }
 
 // Returns a row for each part, which has 0 in that part's fields, so that rejoining them makes a
 // row that's all 0. Their other values are as different as the rules allow. So the split is
 // lossless if one of them is all 0, and otherwise they show that it isn't.
 pub fn chase(width: Size, rules: [Rule], parts: [List<Size>]) -> List<List<Int>> {
+  claim result.size == parts.size and have_size(result, width) and obey_all(result, rules)
+  claim start_at_zero(width, parts, result)
+  claim is_forced(width, rules, parts, result)
+
   var rows = List.filled_by(parts.size, at => {
     List.filled_by(width, field => if parts[at].has(field) { 0 } else { at + 1 })
   })
 
   ordered = upstream_first(width, rules)
   loop {
+    invariant rows.size == parts.size
+      and have_size(rows, width)
+      and start_at_zero(width, parts, rows)
+    invariant is_forced(width, rules, parts, rows)
+
     var has_changed = false
-    for rule in ordered {
-      for (first, second) in conflicts(rows, rule) {
-        for field in rule.to { equate(edit rows, field, first, second) }
+    for at, rule in ordered {
+      invariant rows.size == parts.size
+        and have_size(rows, width)
+        and start_at_zero(width, parts, rows)
+      invariant is_forced(width, rules, parts, rows)
+      invariant has_changed or obey_all(rows, ordered[..at])
+
+      pairs = conflicts(rows, rule)
+      prove every pair in pairs {
+        pair.0 < pair.1 < parts.size and must_agree(width, rules, parts, pair.0, pair.1, rule.to)
+      } by {
+        rule_applies(width, rules, parts, rows, rule, pair.0, pair.1)
+      }
+
+      spec before = rows
+      spec had_changed = has_changed
+      for done, (first, second) in pairs {
+        invariant rows.size == parts.size
+          and have_size(rows, width)
+          and start_at_zero(width, parts, rows)
+        invariant is_forced(width, rules, parts, rows)
+        invariant has_changed or (done == 0 and rows == before and not had_changed)
+
+        for field in rule.to {
+          invariant rows.size == parts.size
+            and have_size(rows, width)
+            and start_at_zero(width, parts, rows)
+          invariant is_forced(width, rules, parts, rows)
+
+          spec was = rows
+          equate(edit rows, field, first, second)
+          proof equating_is_forced(width, rules, parts, was, rows, field, first, second, rule.to)
+        }
+
         has_changed = true
       }
     }
@@ -27,6 +70,8 @@ pub fn chase(width: Size, rules: [Rule], parts: [List<Size>]) -> List<List<Int>>
 
 // Puts each rule before those that it leads to, so that one pass follows a whole chain of them.
 fn upstream_first(width: Size, rules: [Rule]) -> List<Rule> {
+  claim (every rule in rules { result.has(rule) }) and every rule in result { rules.has(rule) }
+
   var ranked = rules.map(rule => (reach(width, rules, rule.from), rule))
   ranked.sort_by_int(each => -each.0)
   ranked.map(each => each.1)
@@ -35,6 +80,8 @@ fn upstream_first(width: Size, rules: [Rule]) -> List<Rule> {
 // Makes two rows' values for a field the same, wherever they appear. The smaller one stays, so a 0
 // is never replaced.
 fn equate(edit rows: List<List<Int>>, field: Size, first: Size, second: Size) {
+  claim is_equated(old rows, rows, field, first, second)
+
   kept = min(rows[first][field], rows[second][field])
   replaced = max(rows[first][field], rows[second][field])
   if kept == replaced { return }

@@ -2,6 +2,7 @@
 // one smaller record type has.
 
 import ./cover { drop_redundant, grouped, minimal_cover }
+import ./lossless { is_lossless, kept_key_is_lossless }
 import ./meaning {
   all_fit, are_within, fits, follows, has_all, has_no_repeats, implies, is_split, is_subset,
   larger_parts_fit, no_field_is_left_out,
@@ -14,6 +15,7 @@ pub fn synthesize(width: Size, rules: [Rule]) -> Design {
   claim implies(rules, result.kept) and implies(result.kept, rules)
   claim all_fit(result.kept, result.parts)
   claim if width > 0 { is_split(width, result.parts) }
+  claim if are_within(rules, width) { is_lossless(width, rules, result.parts) }
 
   cover = minimal_cover(width, rules)
 
@@ -42,13 +44,18 @@ pub fn synthesize(width: Size, rules: [Rule]) -> Design {
     parts.push(key_of(width, rules, everything))
   }
 
+  parts.sort()
   prove all_fit(kept, parts)
   prove any part in parts {
     follows(kept, part, everything) and every field in part { field < width }
   }
 
   proof no_field_is_left_out(width, kept, parts, everything)
-  Design { parts: parts.sorted(), kept }
+  prove if are_within(rules, width) { is_lossless(width, rules, parts) } by {
+    kept_key_is_lossless(width, rules, kept, parts, everything)
+  }
+
+  Design { parts, kept }
 }
 
 // Groups the rules whose left sides determine each other.

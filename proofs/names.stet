@@ -62,3 +62,22 @@ proof fn named_rows_agree<V: Exact + Equal>(schema: Schema, rows: [List<V>]) {
     named_values_agree(schema.fields, rule.to, schema.dependencies[at].to, a, b)
   }
 }
+
+// Tables that were split from acceptable rows hold just those rows.
+internal proof fn split_tables_hold_their_rows(
+  decomposition: Decomposition,
+  tables: [Table<Text>],
+  rows: [List<Text>],
+) {
+  require decomposition.schema.accepts(rows) and decomposition.are_split_from(tables, rows)
+  claim every row: List<Text> { decomposition.hold(tables, row) == rows.has(row) }
+  claim decomposition.all_match(tables)
+
+  named_rows_agree(decomposition.schema, rows)
+  prove obey_all(rows, decomposition.schema.rules)
+  prove every row: List<Text> {
+    if decomposition.hold(tables, row) { is_pieced_from(rows, decomposition.parts, row) }
+  }
+
+  prove every row in rows { decomposition.hold(tables, row) }
+}
