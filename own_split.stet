@@ -23,6 +23,16 @@ fn labeled(fields: [Text], row: [Int]) -> Text {
 // Says whether all rows that obey the dependencies would survive this split. If so, the result can
 // split and rejoin them, and its types have the fields of `parts`, in the same order.
 pub fn Schema.check(self, parts: [List<Text>]) -> Verdict fails FieldError {
+  claim succeeds == @is_divided_by(parts)
+  claim if succeeds and result is :lossless(own) {
+    own.schema == self and own.types.map(each => each.fields) == parts
+  }
+
+  // The example's rows obey the dependencies, and rejoining them really gives a new row.
+  claim if succeeds and result is :lossy(example) {
+    @accepts(example.rows) and @is_invented(example.invented, parts, example.rows)
+  }
+
   placed = @part_positions(parts)
   rows = chase(@fields.size, @rules, placed)
   invented = List.filled(@fields.size, 0)
@@ -31,7 +41,12 @@ pub fn Schema.check(self, parts: [List<Text>]) -> Verdict fails FieldError {
     return :lossless(@decomposition(placed, kept_rules(@fields.size, @rules, placed)))
   }
 
-  :lossy(Counterexample { fields: @fields, rows: Set.of(rows).into_list(), invented })
+  distinct = Set.of(rows).into_list()
+  prove (every row in rows { distinct.has(row) }) and every row in distinct { rows.has(row) }
+  proof named_rows_agree(self, distinct)
+  prove every at, part in placed { agree(rows[at], invented, part) }
+  proof named_pieces_agree(self, placed, parts, distinct, invented)
+  :lossy(Counterexample { fields: @fields, rows: distinct, invented })
 }
 
 // Splits these rows and rejoins them, and returns the rows that weren't there before. There can be
@@ -43,18 +58,29 @@ pub fn Schema.invented_rows<V: Key + Copy + Owned>(
   rows: [List<V>],
   limit: Size,
 ) -> List<List<V>> fails FieldError | WrongSize | Contradictions {
+  claim succeeds == (@is_divided_by(parts) and @accepts(rows))
+  claim if succeeds {
+    result.size <= limit and every row in result { @is_invented(row, parts, rows) }
+  }
+
   placed = @part_positions(parts)
   @refuse_contradictions(rows)
 
   tables = placed.map(part => projection(rows, part))
   real = Set.of(rows)
   var joined = join(@fields.size, @rules, placed, tables.map(each => each[..]), real.size + limit)
+  prove every row in joined { is_pieced_from(rows, placed, row) }
+  prove every row in joined { @is_pieced_together(row, parts, rows) } by {
+    named_pieces_agree(self, placed, parts, rows, row)
+  }
+
   joined.retain(row => not real.has(row))
   joined.truncate(limit)
   joined
 }
 
 fn Schema.part_positions(self, parts: [List<Text>]) -> List<List<Size>> fails FieldError {
+  claim succeeds == @is_divided_by(parts)
   claim if succeeds { is_split(@fields.size, result) and result.size == parts.size }
   claim if succeeds {
     every at, part in result { is_named(@fields, part, parts[at]) }
@@ -63,6 +89,10 @@ fn Schema.part_positions(self, parts: [List<Text>]) -> List<List<Size>> fails Fi
   for part in parts { refuse_repeats(part) }
   placed = parts.map(part => positions(@fields, part))
   for field, name in @fields {
+    prove every at, part in parts {
+      if part.has(name) { placed[at].has(field) }
+    }
+
     if not placed.any(part => part.has(field)) { fail :left_out(name) }
   }
 

@@ -63,6 +63,27 @@ proof fn named_rows_agree<V: Exact + Equal>(schema: Schema, rows: [List<V>]) {
   }
 }
 
+proof fn named_pieces_agree<V: Exact + Equal>(
+  schema: Schema,
+  placed: [List<Size>],
+  parts: [List<Text>],
+  rows: [List<V>],
+  whole: [V],
+) {
+  require placed.size == parts.size
+    and every at, part in placed { is_named(schema.fields, part, parts[at]) }
+  require whole.size == schema.fields.size and is_pieced_from(rows, placed, whole)
+  claim schema.is_pieced_together(whole, parts, rows)
+
+  prove every at, part in placed {
+    every row in rows {
+      agree(row, whole, part) == agree_on(schema.fields, row, whole, parts[at])
+    }
+  } by {
+    named_values_agree(schema.fields, part, parts[at], row, whole)
+  }
+}
+
 // Tables that were split from acceptable rows hold just those rows.
 internal proof fn split_tables_hold_their_rows(
   decomposition: Decomposition,
