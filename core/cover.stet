@@ -1,12 +1,14 @@
 // Removes what's redundant from a list of rules, without changing what they say.
 
-import ./meaning { allows, follows, has_all, implies }
+import ./meaning {
+  allows, follows, has_all, implies, is_needed, is_reduced, more_rules_say_as_much,
+}
 import ./rules { Rule, determines, shrink }
 
-// Returns rules that say the same as these. Each has one field on its right, and neither a rule nor
-// a field on its left can be spared.
+// Returns rules that say the same as these, with nothing to spare.
 pub fn minimal_cover(width: Size, rules: [Rule]) -> List<Rule> {
   claim implies(rules, result) and implies(result, rules)
+  claim every rule in result { is_reduced(rules, rule) and is_needed(result, rule) }
 
   // The left sides go first, since shrinking one can make another rule redundant.
   var cover = reduced(width, rules, rules)
@@ -17,23 +19,25 @@ pub fn minimal_cover(width: Size, rules: [Rule]) -> List<Rule> {
 // Makes a rule for each field on the right of a `wanted` one, with as little on its left as the
 // `given` rules allow.
 pub fn reduced(width: Size, given: [Rule], wanted: [Rule]) -> List<Rule> {
-  claim implies(result, wanted)
+  claim implies(result, wanted) and every rule in result { is_reduced(given, rule) }
   claim if implies(given, wanted) { implies(given, result) }
 
   var singles = List<Rule>()
   for at, rule in wanted {
     invariant implies(singles, wanted[..at])
+    invariant every single in singles { is_reduced(given, single) }
     invariant if implies(given, wanted) { implies(given, singles) }
 
-    from = Set.of(rule.from).into_list()
+    from = Set.of(rule.from).into_list().sorted()
     prove every field in from { rule.from.has(field) }
     prove every field in rule.from { from.has(field) }
     for done, field in rule.to {
       invariant implies(singles, wanted[..at]) and follows(singles, rule.from, rule.to[..done])
+      invariant every single in singles { is_reduced(given, single) }
       invariant if implies(given, wanted) { implies(given, singles) }
 
       if not from.has(field) {
-        singles.push(Rule { from: shrink(width, given, from, [field]).sorted(), to: [field] })
+        singles.push(Rule { from: shrink(width, given, from, [field]), to: [field] })
       }
     }
   }
@@ -44,12 +48,30 @@ pub fn reduced(width: Size, given: [Rule], wanted: [Rule]) -> List<Rule> {
 // Removes each rule that follows from the rest, apart from the first `fixed` ones. It tries the
 // last ones first, so that it prefers to keep those that were declared earlier.
 pub fn drop_redundant(width: Size, edit rules: List<Rule>, fixed: Size) {
+  require fixed <= rules.size
   claim implies(rules, old rules) and implies(old rules, rules)
+  claim rules.size >= fixed and rules[..fixed] == (old rules)[..fixed]
+  claim (every rule in rules { (old rules).has(rule) })
+    and every rule in rules[fixed..] { is_needed(rules, rule) }
 
   for at in reverse fixed..rules.size {
     invariant implies(rules, old rules) and implies(old rules, rules)
+    invariant rules.size >= at and rules[..at] == (old rules)[..at]
+    invariant (every each in rules { (old rules).has(each) })
+      and every each in rules[at..] { is_needed(rules, each) }
 
+    spec before = rules
     rule = rules.remove(at)
+    proof more_rules_say_as_much(before.filter(other => other != rule), rules, rule.from, rule.to)
+    prove every each in before[at + 1..] { is_needed(rules, each) } by {
+      more_rules_say_as_much(
+        rules.filter(other => other != each),
+        before.filter(other => other != each),
+        each.from,
+        each.to,
+      )
+    }
+
     if not determines(width, rules, rule.from, rule.to) { rules.insert(at, rule) }
   }
 }

@@ -69,6 +69,21 @@ pub spec fn needs_all(rules: [Rule], from: [Size], to: [Size]) -> Bool {
   every field in from { not follows(rules, from.filter(other => other != field), to) }
 }
 
+// The rule doesn't follow from the others.
+pub spec fn is_needed(rules: [Rule], rule: Rule) -> Bool {
+  not follows(rules.filter(other => other != rule), rule.from, rule.to)
+}
+
+// The rule has one field on its right, and needs all that's on its left.
+pub spec fn is_reduced(given: [Rule], rule: Rule) -> Bool {
+  rule.to.size == 1 and needs_all(given, rule.from, rule.to)
+}
+
+pub proof fn more_rules_say_as_much(rules: [Rule], more: [Rule], from: [Size], to: [Size]) {
+  require every rule in rules { more.has(rule) }
+  claim if follows(rules, from, to) { follows(more, from, to) }
+}
+
 // What follows from some fields also follows from more.
 pub proof fn more_determine_as_much(rules: [Rule], from: [Size], larger: [Size], to: [Size]) {
   claim if is_subset(from, larger) and follows(rules, from, to) { follows(rules, larger, to) }
