@@ -1,19 +1,24 @@
 // Proposes parts in third normal form, by Bernstein's synthesis. A part is the list of fields that
 // one smaller record type has.
 
-import ./cover { drop_redundant, grouped, minimal_cover }
+import ./cover { drop_redundant, minimal_cover }
 import ./lossless { is_lossless, kept_key_is_lossless }
 import ./meaning {
-  all_fit, are_within, fits, follows, has_all, has_no_repeats, implies, is_split, is_subset,
+  all_fit, allows, are_within, fits, follows, has_all, has_no_repeats, implies, is_split, is_subset,
   larger_parts_fit, no_field_is_left_out,
 }
 import ./rules { Rule, all_fields, closure, determines, is_forced, key_of }
+import ./third_form {
+  are_linked, are_links, is_made_of, is_subject, is_third_normal_form, kept_rules_are_tidy,
+  key_is_third_normal_form, same_rules_same_form, share_a_subject, subject_is_third_normal_form,
+}
 
 pub data Design { parts: List<List<Size>>, kept: List<Rule> }
 
 pub fn synthesize(width: Size, rules: [Rule]) -> Design {
   claim implies(rules, result.kept) and implies(result.kept, rules)
   claim all_fit(result.kept, result.parts)
+  claim every part in result.parts { is_third_normal_form(rules, part) }
   claim if width > 0 { is_split(width, result.parts) }
   claim if are_within(rules, width) { is_lossless(width, rules, result.parts) }
 
@@ -23,10 +28,12 @@ pub fn synthesize(width: Size, rules: [Rule]) -> Design {
   // The links between them can make other rules redundant, and those have to go, or a part could
   // hold a field that depends on its keys only by way of another field.
   links = links_between_keys(width, cover)
+  spec minimal = cover
   var kept = links + cover
   drop_redundant(width, edit kept, links.size)
 
   prove implies(rules, kept) and implies(kept, rules)
+  proof kept_rules_are_tidy(rules, minimal, links, kept)
   groups = by_subject(width, kept)
   var parts = groups.map(group => fields_of(group))
   prove every at, group in groups {
@@ -34,6 +41,11 @@ pub fn synthesize(width: Size, rules: [Rule]) -> Design {
   }
 
   prove all_fit(kept, parts)
+  prove every at, part in parts { is_third_normal_form(rules, part) } by {
+    subject_is_third_normal_form(kept, links, groups[at], part)
+    same_rules_same_form(rules, kept, part)
+  }
+
   spec before = parts
   drop_contained(edit parts)
   proof larger_parts_fit(kept, before, parts)
@@ -41,7 +53,9 @@ pub fn synthesize(width: Size, rules: [Rule]) -> Design {
   // Without a part that holds a key, nothing says which rows of the other parts go together.
   everything = all_fields(width)
   if not parts.any(part => determines(width, rules, part, everything)) {
-    parts.push(key_of(width, rules, everything))
+    key = key_of(width, rules, everything)
+    proof key_is_third_normal_form(rules, key, everything)
+    parts.push(key)
   }
 
   parts.sort()
@@ -66,11 +80,7 @@ fn by_subject(width: Size, rules: [Rule]) -> List<List<Rule>> {
     any group in result { group.has(rule) }
   }
 
-  claim every group in result {
-    every a in group {
-      every b in group { follows(rules, a.from, b.from) }
-    }
-  }
+  claim every group in result { group.size > 0 and is_subject(rules, group) }
 
   groups = rules.group_by(rule => closure(width, rules, rule.from))
   prove every known, group in groups {
@@ -79,24 +89,67 @@ fn by_subject(width: Size, rules: [Rule]) -> List<List<Rule>> {
     }
   }
 
+  prove every known, _ in groups { known.size == width and allows(rules, known) }
+  prove every known, group in groups {
+    every other_known, other_group in groups {
+      every a in group {
+        every b in other_group { share_a_subject(rules, a, b) == (known == other_known) }
+      }
+    }
+  } by {
+    closures_are_alike(rules, a, b, known, other_known)
+  }
+
   groups.values()
 }
 
 // Returns rules that lead from each subject's first key to its other keys, and back.
 fn links_between_keys(width: Size, cover: [Rule]) -> List<Rule> {
-  claim implies(cover, result)
+  claim implies(cover, result) and are_links(cover, result) and are_linked(cover, result)
 
   var links = List<Rule>()
-  for group in by_subject(width, grouped(cover)) {
-    invariant implies(cover, links)
-
-    for other in group[1..] {
-      invariant implies(cover, links)
-
-      prove follows(cover, group[0].from, other.from) and follows(cover, other.from, group[0].from)
-      links.push(link(group[0].from, other.from))
-      links.push(link(other.from, group[0].from))
+  groups = by_subject(width, cover)
+  for at, group in groups {
+    invariant implies(cover, links) and are_links(cover, links)
+    invariant every done in groups[..at] {
+      every a in done {
+        every b in done { follows(links, a.from, b.from) }
+      }
     }
+
+    links.append(links_within(group, proof_only(cover)))
+  }
+
+  links
+}
+
+fn links_within(group: [Rule], cover: ProofOnly<List<Rule>>) -> List<Rule> {
+  proved require is_subject(cover, group)
+  claim implies(cover, result) and are_links(cover, result)
+  claim every a in group {
+    every b in group { follows(result, a.from, b.from) }
+  }
+
+  first = group[0].from
+  keys = Set.of(group.map(rule => rule.from)).into_list().filter(key => key != first)
+  prove every key in keys {
+    any rule in group { rule.from == key }
+  }
+
+  prove every rule in group { rule.from == first or keys.has(rule.from) }
+  var links = List<Rule>()
+  for at, key in keys {
+    invariant implies(cover, links) and are_links(cover, links)
+    invariant every done in keys[..at] {
+      follows(links, first, done) and follows(links, done, first)
+    }
+
+    prove follows(cover, first, key) and follows(cover, key, first)
+    prove (any rule in cover { rule.from == key }) and any rule in cover { rule.from == first }
+    (there, back) = (link(first, key), link(key, first))
+    prove share_a_subject(cover, there, back) and share_a_subject(cover, back, there)
+    links.push(there)
+    links.push(back)
   }
 
   links
@@ -104,13 +157,14 @@ fn links_between_keys(width: Size, cover: [Rule]) -> List<Rule> {
 
 fn link(from: [Size], to: [Size]) -> Rule {
   claim result.from == from and is_subset(result.to, to)
+  claim every field in to { from.has(field) or result.to.has(field) }
 
   Rule { from, to: to.filter(field => not from.has(field)) }
 }
 
 // Lists the fields that these rules name, beginning with the first one's left side.
 fn fields_of(group: [Rule]) -> List<Size> {
-  claim has_no_repeats(result) and every rule in group { fits(rule, result) }
+  claim has_no_repeats(result) and is_made_of(result, group)
 
   named = group.flat_map(rule => rule.from + rule.to)
   Set.of(group[0].from + named.sorted()).into_list()
@@ -133,4 +187,17 @@ fn drop_contained(edit parts: List<List<Size>>) {
     part = parts.remove(at)
     if not parts.any(other => part.all(field => other.has(field))) { parts.insert(at, part) }
   }
+}
+
+proof fn closures_are_alike(
+  rules: [Rule],
+  a: Rule,
+  b: Rule,
+  from_a: List<Bool>,
+  from_b: List<Bool>,
+) {
+  require from_a.size == from_b.size and allows(rules, from_a) and allows(rules, from_b)
+  require has_all(from_a, a.from) and is_forced(rules, a.from, from_a)
+  require has_all(from_b, b.from) and is_forced(rules, b.from, from_b)
+  claim share_a_subject(rules, a, b) == (from_a == from_b)
 }
