@@ -15,6 +15,11 @@ pub type Decomposition {
 }
   claim is_split(@schema.fields.size, @parts)
     and is_lossless(@schema.fields.size, @schema.rules, @parts)
+  claim every each in @types {
+    @schema.is_key_of(each.key, each.fields) and every dependency in each.dependencies {
+      are_among(dependency.from, each.fields) and are_among(dependency.to, each.fields)
+    }
+  }
   claim @types.size == @parts.size
     and every at, part in @parts { is_named(@schema.fields, part, @types[at].fields) }
 
@@ -22,6 +27,7 @@ pub type Decomposition {
 // key's fields first.
 pub fn Schema.propose(self) -> Decomposition {
   claim result.schema == self
+  claim every each in result.types { @has_third_normal_form(each.fields) }
 
   // The types' dependencies together say just what the declared ones do.
   claim every agreed: List<Text> {
@@ -34,6 +40,10 @@ pub fn Schema.propose(self) -> Decomposition {
     allows(design.kept, flags(@fields, agreed)) == permit(@dependencies, agreed)
   } by {
     named_rules_agree(@fields, @rules, @dependencies, agreed)
+  }
+
+  prove every at, each in proposal.types { @has_third_normal_form(each.fields) } by {
+    same_fields_are_normal(self, proposal.parts[at], each.fields)
   }
 
   proposal
@@ -59,7 +69,11 @@ fn Schema.decomposition(self, parts: [List<Size>], kept: [Rule]) -> Decompositio
 }
 
 fn Schema.record_type(self, part: [Size], kept: [Rule]) -> RecordType {
-  claim is_named(@fields, part, result.fields)
+  claim is_named(@fields, part, result.fields) and @is_key_of(result.key, result.fields)
+  claim every each in result.dependencies {
+    are_among(each.from, result.fields) and are_among(each.to, result.fields)
+  }
+
   claim every agreed: List<Text> {
     permit(result.dependencies, agreed)
       == allows(kept.filter(rule => fits(rule, part)), flags(@fields, agreed))
@@ -73,5 +87,14 @@ fn Schema.record_type(self, part: [Size], kept: [Rule]) -> RecordType {
     named_rules_agree(@fields, rules, dependencies, agreed)
   }
 
-  RecordType { fields: @names(part), key: @names(key_of(@fields.size, @rules, part)), dependencies }
+  fields = @names(part)
+  prove every rule in rules { fits(rule, part) }
+  prove every at, _ in rules {
+    are_among(dependencies[at].from, fields) and are_among(dependencies[at].to, fields)
+  } by {
+    prove every place in part { fields.has(@fields[place]) }
+  }
+
+  key = @key_names(part, proof_only(fields))
+  RecordType { fields, key, dependencies }
 }

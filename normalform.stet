@@ -2,13 +2,13 @@
 
 pub module
 
-part decomposition, own_split, tables, terms, violations, proofs/names
+part decomposition, own_split, tables, terms, violations, proofs/keys, proofs/names
 
 import ./core/chase { chase, zero_row_is_lossless }
 import ./core/cover { grouped, minimal_cover }
 import ./core/join { is_joined, join }
 import ./core/lossless { is_lossless, is_pieced_from, obey_all }
-import ./core/meaning { all_fit, allows, fits, has_all, implies, is_split }
+import ./core/meaning { all_fit, allows, fits, follows, has_all, implies, is_split, is_subset }
 import ./core/preservation { kept_rules, unmet }
 import ./core/rows {
   agree, conflicts, contradict, are_used, find_unused, has_piece, is_piece, is_projection,
@@ -16,6 +16,7 @@ import ./core/rows {
 }
 import ./core/rules { Rule, all_fields, closure, key_of }
 import ./core/synthesis { synthesize }
+import ./core/third_form { is_in_a_key, is_key, is_third_normal_form, needs_a_key }
 
 // Says that two rows with the same values in `from` have the same values in `to`. If `from` is
 // empty, then all rows do.
@@ -100,20 +101,19 @@ pub fn Schema.minimal_dependencies(self) -> List<Dependency> {
 // Returns fields that together determine all the others, with none to spare. Where there's a
 // choice, it does without the fields that were listed last.
 pub fn Schema.key(self) -> List<Text> {
-  claim are_among(result, @fields) and entail(@dependencies, result, @fields)
+  claim @is_key_of(result, @fields)
 
-  everything = all_fields(@fields.size)
-  key = key_of(@fields.size, @rules, everything)
-  names = @names(key)
-  prove every agreed: List<Text> {
-    if permit(@dependencies, agreed) and are_among(names, agreed) { are_among(@fields, agreed) }
-  } by {
-    named_rules_agree(@fields, @rules, @dependencies, agreed)
-    named_fields_agree(@fields, key, names, agreed)
-    named_fields_agree(@fields, everything, @fields, agreed)
-  }
+  @key_names(all_fields(@fields.size), proof_only(@fields))
+}
 
-  names
+fn Schema.key_names(self, part: [Size], names: ProofOnly<List<Text>>) -> List<Text> {
+  proved require is_named(@fields, part, names)
+  claim @is_key_of(result, names)
+
+  key = key_of(@fields.size, @rules, part)
+  found = @names(key)
+  proof same_fields_are_a_key(self, key, found, part, names)
+  found
 }
 
 fn Schema.names(self, fields: [Size]) -> List<Text> {

@@ -26,6 +26,28 @@ spec fn entail(dependencies: [Dependency], from: [Text], to: [Text]) -> Bool {
   }
 }
 
+// The key is among these fields and determines them all, but wouldn't without any one of its own.
+spec fn Schema.is_key_of(self, key: [Text], names: [Text]) -> Bool {
+  are_among(key, names) and entail(@dependencies, key, names) and every name in key {
+    not entail(@dependencies, key.filter(other => other != name), names)
+  }
+}
+
+spec fn Schema.is_in_key_of(self, name: Text, names: [Text]) -> Bool {
+  any key: List<Text> { key.has(name) and @is_key_of(key, names) }
+}
+
+// Each of these fields is in one of their keys, or else any others that determine it determine all.
+spec fn Schema.has_third_normal_form(self, names: [Text]) -> Bool {
+  every name in names {
+    @is_in_key_of(name, names) or every from: List<Text> {
+      if are_among(from, names) and not from.has(name) and entail(@dependencies, from, [name]) {
+        entail(@dependencies, from, names)
+      }
+    }
+  }
+}
+
 spec fn all_permit(types: [RecordType], agreed: [Text]) -> Bool {
   every each in types { permit(each.dependencies, agreed) }
 }

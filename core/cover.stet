@@ -79,6 +79,11 @@ pub fn drop_redundant(width: Size, edit rules: List<Rule>, fixed: Size) {
 // Joins the rules that have the same left side.
 pub fn grouped(rules: [Rule]) -> List<Rule> {
   claim implies(rules, result) and implies(result, rules)
+  claim every joined in result {
+    (any rule in rules { rule.from == joined.from }) and every field in joined.to {
+      any rule in rules { rule.to.has(field) }
+    }
+  }
 
   rules
     .group_by(rule => rule.from)
