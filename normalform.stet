@@ -6,13 +6,13 @@ part decomposition, own_split, tables, terms, violations, proofs/keys, proofs/na
 
 import ./core/chase { chase, zero_row_is_lossless }
 import ./core/cover { grouped, minimal_cover }
-import ./core/join { is_joined, join }
-import ./core/lossless { is_lossless, is_pieced_from, obey_all }
-import ./core/meaning { all_fit, allows, fits, follows, has_all, implies, is_split, is_subset }
+import ./core/join { join }
+import ./core/lossless { is_lossless, is_pieced_from }
+import ./core/meaning { all_fit, allows, fits, follows, has_all, is_split }
 import ./core/preservation { kept_rules, unmet }
 import ./core/rows {
-  agree, conflicts, contradict, are_used, find_unused, has_piece, is_piece, is_projection,
-  have_size, projection,
+  agree, conflicts, contradict, find_unused, has_piece, have_size, is_piece, is_projection,
+  projection,
 }
 import ./core/rules { Rule, all_fields, closure, key_of }
 import ./core/synthesis { synthesize }
@@ -92,7 +92,6 @@ pub fn Schema.minimal_dependencies(self) -> List<Dependency> {
   minimal = @named(cover)
   prove every agreed: List<Text> { permit(minimal, agreed) == permit(@dependencies, agreed) } by {
     named_rules_agree(@fields, cover, minimal, agreed)
-    named_rules_agree(@fields, @rules, @dependencies, agreed)
   }
 
   minimal

@@ -70,9 +70,7 @@ pub fn Schema.invented_rows<V: Key + Copy + Owned>(
   real = Set.of(rows)
   var joined = join(@fields.size, @rules, placed, tables.map(each => each[..]), real.size + limit)
   prove every row in joined { is_pieced_from(rows, placed, row) }
-  prove every row in joined { @is_pieced_together(row, parts, rows) } by {
-    named_pieces_agree(self, placed, parts, rows, row)
-  }
+  prove every row in joined { @is_pieced_together(row, parts, rows) }
 
   joined.retain(row => not real.has(row))
   joined.truncate(limit)

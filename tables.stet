@@ -67,8 +67,6 @@ pub fn Decomposition.rejoin<V: Key + Copy + Owned>(self, tables: [Table<V>]) -> 
 
   rows = @rejoin_matched(tables)
   for at, part in @parts {
-    invariant every done in 0..at { are_used(tables[done].rows, rows, @parts[done]) }
-
     if find_unused(tables[at].rows, rows, part) is some(row) { fail Unmatched { table: at, row } }
   }
 

@@ -20,17 +20,10 @@ pub fn chase(width: Size, rules: [Rule], parts: [List<Size>]) -> List<List<Int>>
 
   ordered = upstream_first(width, rules)
   loop {
-    invariant rows.size == parts.size
-      and have_size(rows, width)
-      and start_at_zero(width, parts, rows)
     invariant is_forced(width, rules, parts, rows)
 
     var has_changed = false
     for at, rule in ordered {
-      invariant rows.size == parts.size
-        and have_size(rows, width)
-        and start_at_zero(width, parts, rows)
-      invariant is_forced(width, rules, parts, rows)
       invariant has_changed or obey_all(rows, ordered[..at])
 
       pairs = conflicts(rows, rule)
@@ -43,18 +36,9 @@ pub fn chase(width: Size, rules: [Rule], parts: [List<Size>]) -> List<List<Int>>
       spec before = rows
       spec had_changed = has_changed
       for done, (first, second) in pairs {
-        invariant rows.size == parts.size
-          and have_size(rows, width)
-          and start_at_zero(width, parts, rows)
-        invariant is_forced(width, rules, parts, rows)
         invariant has_changed or (done == 0 and rows == before and not had_changed)
 
         for field in rule.to {
-          invariant rows.size == parts.size
-            and have_size(rows, width)
-            and start_at_zero(width, parts, rows)
-          invariant is_forced(width, rules, parts, rows)
-
           spec was = rows
           equate(edit rows, field, first, second)
           proof equating_is_forced(width, rules, parts, was, rows, field, first, second, rule.to)

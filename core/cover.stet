@@ -1,8 +1,6 @@
 // Removes what's redundant from a list of rules, without changing what they say.
 
-import ./meaning {
-  allows, follows, has_all, implies, is_needed, is_reduced, more_rules_say_as_much,
-}
+import ./meaning { follows, implies, is_needed, is_reduced, more_rules_say_as_much }
 import ./rules { Rule, determines, shrink }
 
 // Returns rules that say the same as these, with nothing to spare.
@@ -24,16 +22,11 @@ pub fn reduced(width: Size, given: [Rule], wanted: [Rule]) -> List<Rule> {
 
   var singles = List<Rule>()
   for at, rule in wanted {
-    invariant implies(singles, wanted[..at])
-    invariant every single in singles { is_reduced(given, single) }
-    invariant if implies(given, wanted) { implies(given, singles) }
-
     from = Set.of(rule.from).into_list().sorted()
     prove every field in from { rule.from.has(field) }
     prove every field in rule.from { from.has(field) }
     for done, field in rule.to {
       invariant implies(singles, wanted[..at]) and follows(singles, rule.from, rule.to[..done])
-      invariant every single in singles { is_reduced(given, single) }
       invariant if implies(given, wanted) { implies(given, singles) }
 
       if not from.has(field) {
@@ -55,8 +48,6 @@ pub fn drop_redundant(width: Size, edit rules: List<Rule>, fixed: Size) {
     and every rule in rules[fixed..] { is_needed(rules, rule) }
 
   for at in reverse fixed..rules.size {
-    invariant implies(rules, old rules) and implies(old rules, rules)
-    invariant rules.size >= at and rules[..at] == (old rules)[..at]
     invariant (every each in rules { (old rules).has(each) })
       and every each in rules[at..] { is_needed(rules, each) }
 

@@ -4,7 +4,7 @@ part proofs/join
 
 import ./meaning { has_no_repeats, is_split, is_subset }
 import ./plan { Step, plan }
-import ./rows { has_piece, have_size, is_piece, is_projection, project, projection }
+import ./rows { has_piece, have_size, is_piece, project, projection }
 import ./rules { Rule, all_fields, mark }
 
 // The pieces of rows that one step can add, by their values for the fields that are filled already.
@@ -84,19 +84,8 @@ fn indexes_for<V: Key + Copy + Owned>(
     invariant every done, index in made { index.stands_for(steps[done], parts, tables) }
 
     index = Index.of_step(step, parts, tables, filled)
-    spec before = made
-    spec was_filled = filled
     _ = mark(edit filled, index.fields)
     made.push(index)
-    prove every depth in 0..at + 1 {
-      every field: Size {
-        is_filled(made, depth, field) == is_filled(before, depth, field)
-      }
-    }
-
-    prove every field in 0..width {
-      is_filled(made, at + 1, field) == (is_filled(before, at, field) or made[at].fields.has(field))
-    }
   }
 
   made
@@ -114,15 +103,6 @@ fn Index.of_step(step: Step, parts: [List<Size>], tables: [[List<V>]], filled: [
 
   fields = project(parts[step.table], step.columns)
   pieces = projection(tables[step.table], step.columns)
-  prove every row: List<V> {
-    (if has_piece(tables[step.table], row, parts[step.table]) { has_piece(pieces, row, fields) })
-      and if step.is_whole(parts) and has_piece(pieces, row, fields) {
-        has_piece(tables[step.table], row, parts[step.table])
-      }
-  } by {
-    columns_match(tables[step.table], parts[step.table], step.columns, fields, pieces, row)
-  }
-
   Index.of(fields, pieces, filled)
 }
 
@@ -174,18 +154,11 @@ fn complete<V: Key + Copy + Owned>(
     if completes(indexes, depth, row, whole) {
       index.groups.get(key) is some(group) and has_piece(group, whole, index.fields)
     }
-  } by {
-    group_is_found(indexes, depth, row, key, whole)
   }
 
   pieces = index.groups.get(key) else return
   for at, piece in pieces {
     invariant start_alike(indexes, depth, old row, row)
-    invariant found.size >= old found.size and every whole in old found { found.has(whole) }
-    invariant every whole in found {
-      (old found).has(whole) or completes(indexes, depth, old row, whole)
-    }
-
     invariant found.size >= limit or every whole: List<V> {
       if completes(indexes, depth, old row, whole)
           and has_piece(pieces[..at], whole, index.fields) {

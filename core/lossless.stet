@@ -2,7 +2,7 @@
 //
 // A type's claim has to be about one type of value, so this is about rows of Text.
 
-import ./meaning { all_fit, allows, follows, has_all, implies, are_within, fits }
+import ./meaning { all_fit, allows, are_within, fits, follows, has_all, implies }
 import ./rows { agree, have_size, obey }
 import ./rules { Rule }
 

@@ -84,11 +84,6 @@ pub proof fn more_rules_say_as_much(rules: [Rule], more: [Rule], from: [Size], t
   claim if follows(rules, from, to) { follows(more, from, to) }
 }
 
-// What follows from some fields also follows from more.
-pub proof fn more_determine_as_much(rules: [Rule], from: [Size], larger: [Size], to: [Size]) {
-  claim if is_subset(from, larger) and follows(rules, from, to) { follows(rules, larger, to) }
-}
-
 pub proof fn larger_parts_fit(rules: [Rule], parts: [List<Size>], larger: [List<Size>]) {
   require all_fit(rules, parts)
   require every part in parts {
@@ -96,16 +91,6 @@ pub proof fn larger_parts_fit(rules: [Rule], parts: [List<Size>], larger: [List<
   }
 
   claim all_fit(rules, larger)
-
-  prove every rule in rules {
-    any other in larger { fits(rule, other) }
-  } by {
-    if parts.first_where(part => fits(rule, part)) is some(part) {
-      if larger.first_where(other => is_subset(part, other)) is some(other) {
-        prove fits(rule, other)
-      }
-    }
-  }
 }
 
 // The rules lead from one part to every field, and only name fields that are in parts.

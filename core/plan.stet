@@ -52,8 +52,6 @@ pub fn plan(width: Size, rules: [Rule], parts: [List<Size>]) -> List<Step> {
     .map(table => assess(rules, parts[table], table, filled))
 
   while not waiting.is_empty() {
-    invariant every each in waiting { each.is_valid(parts) }
-    invariant every each in steps { each.is_valid(parts) }
     invariant every table in 0..parts.size {
       (any each in waiting { each.table == table })
         or any each in steps { each.table == table and each.is_whole(parts) }
@@ -62,11 +60,7 @@ pub fn plan(width: Size, rules: [Rule], parts: [List<Size>]) -> List<Step> {
     step = next_step(edit waiting, proof_only(parts))
     for column in step.columns { filled[parts[step.table][column]] = true }
     steps.push(step)
-    spec before = waiting
     for edit each in waiting {
-      invariant waiting.size == before.size
-        and every at, other in waiting { other.is_valid(parts) and other.table == before[at].table }
-
       part = parts[each.table]
       if part.count(field => filled[field]) > each.shared {
         each = assess(rules, part, each.table, filled)

@@ -102,9 +102,6 @@ pub fn conflicts<V: Key + Copy + Owned>(rows: [List<V>], rule: Rule) -> List<(Si
   spec var keys = List<List<V>>()
   for at, row in rows {
     invariant every seen, i in firsts { i < at and is_piece(seen, rows[i], rule.from) }
-    invariant every pair in pairs {
-      pair.0 < pair.1 < rows.size and contradict(rule, rows[pair.0], rows[pair.1])
-    }
 
     invariant keys.size == at and every i, seen in keys {
       is_piece(seen, rows[i], rule.from)

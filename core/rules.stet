@@ -1,9 +1,7 @@
 // Dependencies between fields, and what follows from them. A field is its position in the wide
 // record, and `width` is the number of fields that the record has.
 
-import ./meaning {
-  allows, fits, follows, has_all, has_no_repeats, is_subset, more_determine_as_much, needs_all,
-}
+import ./meaning { allows, fits, follows, has_all, has_no_repeats, is_subset, needs_all }
 
 // Two rows that agree on every field of `from` also agree on every field of `to`.
 pub data Rule { from: List<Size>, to: List<Size> }
@@ -69,14 +67,7 @@ pub fn mark(edit known: List<Bool>, fields: [Size]) -> Bool {
   claim if result { unknown(known) < unknown(old known) } else { known == old known }
 
   var has_grown = false
-  for at, field in fields {
-    invariant known.size == old known.size and has_all(known, fields[..at])
-    invariant every each in 0..known.size {
-      known[each] == ((old known)[each] or fields[..at].has(each))
-    }
-
-    invariant if has_grown { unknown(known) < unknown(old known) } else { known == old known }
-
+  for field in fields {
     if not known[field] {
       known[field] = true
       has_grown = true
@@ -108,8 +99,6 @@ pub fn shrink(width: Size, rules: [Rule], from: [Size], to: [Size]) -> List<Size
 
   var needed = copy from
   for at, field in reverse from {
-    invariant is_subset(needed, from) and if has_no_repeats(from) { has_no_repeats(needed) }
-    invariant if follows(rules, from, to) { follows(rules, needed, to) }
     invariant every tried in from[at..] {
       if needed.has(tried) {
         not follows(rules, needed.filter(other => other != tried), to)
@@ -121,13 +110,6 @@ pub fn shrink(width: Size, rules: [Rule], from: [Size], to: [Size]) -> List<Size
       if others.has(tried) {
         not follows(rules, others.filter(other => other != tried), to)
       }
-    } by {
-      more_determine_as_much(
-        rules,
-        others.filter(other => other != tried),
-        needed.filter(other => other != tried),
-        to,
-      )
     }
 
     if determines(width, rules, others, to) { needed = others }

@@ -4,7 +4,7 @@
 import ./cover { drop_redundant, minimal_cover }
 import ./lossless { is_lossless, kept_key_is_lossless }
 import ./meaning {
-  all_fit, allows, are_within, fits, follows, has_all, has_no_repeats, implies, is_split, is_subset,
+  all_fit, allows, are_within, follows, has_all, has_no_repeats, implies, is_split, is_subset,
   larger_parts_fit, no_field_is_left_out,
 }
 import ./rules { Rule, all_fields, closure, determines, is_forced, key_of }
@@ -32,15 +32,10 @@ pub fn synthesize(width: Size, rules: [Rule]) -> Design {
   var kept = links + cover
   drop_redundant(width, edit kept, links.size)
 
-  prove implies(rules, kept) and implies(kept, rules)
   proof kept_rules_are_tidy(rules, minimal, links, kept)
   groups = by_subject(width, kept)
   var parts = groups.map(group => fields_of(group))
-  prove every at, group in groups {
-    every rule in group { fits(rule, parts[at]) }
-  }
 
-  prove all_fit(kept, parts)
   prove every at, part in parts { is_third_normal_form(rules, part) } by {
     subject_is_third_normal_form(kept, links, groups[at], part)
     same_rules_same_form(rules, kept, part)
@@ -60,9 +55,6 @@ pub fn synthesize(width: Size, rules: [Rule]) -> Design {
 
   parts.sort()
   prove all_fit(kept, parts)
-  prove any part in parts {
-    follows(kept, part, everything) and every field in part { field < width }
-  }
 
   proof no_field_is_left_out(width, kept, parts, everything)
   prove if are_within(rules, width) { is_lossless(width, rules, parts) } by {
@@ -96,8 +88,6 @@ fn by_subject(width: Size, rules: [Rule]) -> List<List<Rule>> {
         every b in other_group { share_a_subject(rules, a, b) == (known == other_known) }
       }
     }
-  } by {
-    closures_are_alike(rules, a, b, known, other_known)
   }
 
   groups.values()
@@ -139,15 +129,12 @@ fn links_within(group: [Rule], cover: ProofOnly<List<Rule>>) -> List<Rule> {
   prove every rule in group { rule.from == first or keys.has(rule.from) }
   var links = List<Rule>()
   for at, key in keys {
-    invariant implies(cover, links) and are_links(cover, links)
     invariant every done in keys[..at] {
       follows(links, first, done) and follows(links, done, first)
     }
 
     prove follows(cover, first, key) and follows(cover, key, first)
-    prove (any rule in cover { rule.from == key }) and any rule in cover { rule.from == first }
     (there, back) = (link(first, key), link(key, first))
-    prove share_a_subject(cover, there, back) and share_a_subject(cover, back, there)
     links.push(there)
     links.push(back)
   }
@@ -187,17 +174,4 @@ fn drop_contained(edit parts: List<List<Size>>) {
     part = parts.remove(at)
     if not parts.any(other => part.all(field => other.has(field))) { parts.insert(at, part) }
   }
-}
-
-proof fn closures_are_alike(
-  rules: [Rule],
-  a: Rule,
-  b: Rule,
-  from_a: List<Bool>,
-  from_b: List<Bool>,
-) {
-  require from_a.size == from_b.size and allows(rules, from_a) and allows(rules, from_b)
-  require has_all(from_a, a.from) and is_forced(rules, a.from, from_a)
-  require has_all(from_b, b.from) and is_forced(rules, b.from, from_b)
-  claim share_a_subject(rules, a, b) == (from_a == from_b)
 }

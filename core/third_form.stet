@@ -80,10 +80,6 @@ pub proof fn same_rules_same_form(rules: [Rule], kept: [Rule], part: [Size]) {
   prove every key: List<Size> {
     if is_key(kept, key, part) { is_key(rules, key, part) }
   }
-
-  prove every field in part {
-    if needs_a_key(kept, field, part) { needs_a_key(rules, field, part) }
-  }
 }
 
 pub proof fn key_is_third_normal_form(rules: [Rule], key: List<Size>, everything: [Size]) {
@@ -138,12 +134,6 @@ proof fn left_side_is_a_key(kept: [Rule], group: [Rule], part: [Size], rule: Rul
   require is_subject(kept, group) and is_made_of(part, group) and group.has(rule)
   require needs_all(kept, rule.from, rule.from)
   claim is_key(kept, rule.from, part)
-
-  prove every other in group {
-    follows(kept, rule.from, other.from) and follows(kept, rule.from, other.to)
-  }
-
-  prove follows(kept, rule.from, part)
 }
 
 // If something less than a key determined the field, then the rule that gives it would be
@@ -167,10 +157,6 @@ proof fn needed_rule_needs_a_key(
   prove rule.to == [field] and not follows(others, rule.from, [field])
   prove every other in group { follows(links, rule.from, other.from) }
   prove implies(others, links)
-  prove every other in group {
-    follows(others, rule.from, other.from)
-      and (other == rule or follows(others, rule.from, other.to))
-  }
 
   prove every from: List<Size> {
     if is_subset(from, part) and not from.has(field) and follows(kept, from, [field]) {
@@ -206,9 +192,6 @@ proof fn rule_is_unused(rules: [Rule], others: [Rule], rule: Rule, from: [Size],
     prove every each: Size {
       (both.get(each) == true) == (agreed.get(each) == true and short.get(each) == true)
     }
-
-    prove allows(rules, both) and has_all(both, from)
-    prove has_all(both, to)
   }
 }
 
@@ -232,14 +215,9 @@ pub proof fn kept_rules_are_tidy(rules: [Rule], cover: [Rule], links: [Rule], ke
     every b in kept { share_a_subject(kept, a, b) == share_a_subject(cover, a, b) }
   }
 
-  prove every rule in cover { needs_all(kept, rule.from, rule.from) } by {
-    prove follows(rules, rule.from, rule.to)
-  }
-
   prove every each in kept {
     any rule in cover { rule.from == each.from }
   }
 
-  prove are_links(kept, links)
   prove are_linked(kept, links)
 }

@@ -31,11 +31,6 @@ proof fn same_fields_agree(
 proof fn same_rules_agree(schema: Schema, flagged: [Bool], agreed: [Text]) {
   require every place, name in schema.fields { agreed.has(name) == (flagged.get(place) == true) }
   claim allows(schema.rules, flagged) == permit(schema.dependencies, agreed)
-
-  prove every at, rule in schema.rules {
-    has_all(flagged, rule.from) == are_among(schema.dependencies[at].from, agreed)
-      and has_all(flagged, rule.to) == are_among(schema.dependencies[at].to, agreed)
-  }
 }
 
 proof fn same_fields_follow(
@@ -56,8 +51,6 @@ proof fn same_fields_follow(
     }
   } by {
     same_rules_agree(schema, flags(schema.fields, agreed), agreed)
-    same_fields_agree(schema, from, from_names, flags(schema.fields, agreed), agreed)
-    same_fields_agree(schema, to, to_names, flags(schema.fields, agreed), agreed)
   }
 
   prove every flagged: List<Bool> {
@@ -67,7 +60,6 @@ proof fn same_fields_follow(
       has_all(flagged, to)
     }
   } by {
-    same_rules_agree(schema, flagged, schema.names_where(flagged))
     same_fields_agree(schema, from, from_names, flagged, schema.names_where(flagged))
     same_fields_agree(schema, to, to_names, flagged, schema.names_where(flagged))
   }
@@ -85,7 +77,6 @@ proof fn same_fields_are_a_key(
     and is_key(schema.rules, key, part)
   claim schema.is_key_of(key_names, names)
 
-  same_fields_follow(schema, key, key_names, part, names)
   prove every place, name in schema.fields {
     if key.has(place) {
       not entail(schema.dependencies, key_names.filter(other => other != name), names)
@@ -112,7 +103,6 @@ proof fn same_fields_are_normal(schema: Schema, part: [Size], names: [Text]) {
   } by {
     key_names = schema.names_where(range_list(0, schema.fields.size).map(each => key.has(each)))
     same_fields_are_a_key(schema, key, key_names, part, names)
-    prove key_names.has(name)
   }
 
   prove every place, name in schema.fields {
@@ -127,8 +117,6 @@ proof fn same_fields_are_normal(schema: Schema, part: [Size], names: [Text]) {
   } by {
     from = part.filter(each => from_names.has(schema.fields[each]))
     same_fields_follow(schema, from, from_names, [place], [name])
-    same_fields_follow(schema, from, from_names, part, names)
-    prove is_subset(from, part) and not from.has(place)
   }
 
   prove every place, name in schema.fields {

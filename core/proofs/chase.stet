@@ -89,22 +89,6 @@ proof fn rule_applies(
   require rows.size == parts.size and is_forced(width, rules, parts, rows) and rules.has(rule)
   require first < second < rows.size and agree(rows[first], rows[second], rule.from)
   claim must_agree(width, rules, parts, first, second, rule.to)
-
-  prove every joined: Joined {
-    if joined.is_possible(width, rules, parts) {
-      agree(joined.sources[first], joined.sources[second], rule.to)
-    }
-  } by {
-    prove joined.is_like(width, rows)
-    prove every field in rule.from {
-      if field < width {
-        rows[first][field] == rows[second][field]
-          and joined.sources[first][field] == joined.sources[second][field]
-      }
-    }
-
-    prove agree(joined.sources[first], joined.sources[second], rule.from)
-  }
 }
 
 proof fn equating_is_forced(
@@ -137,7 +121,6 @@ pub proof fn zero_row_is_lossless(
   require chased.has(zeros) and every value in zeros { value == 0 }
   claim is_lossless(width, rules, parts)
 
-  at = chased.find(zeros) else return
   prove every rows: List<List<Text>> {
     every whole: List<Text> {
       if have_size(rows, width)
@@ -153,10 +136,5 @@ pub proof fn zero_row_is_lossless(
     prove every row in sources { rows.has(row) }
     prove joined.is_possible(width, rules, parts)
     prove joined.is_like(width, chased)
-    prove every field in 0..width {
-      chased[at][field] == 0 and sources[at][field] == whole[field]
-    }
-
-    prove sources[at] == whole
   }
 }

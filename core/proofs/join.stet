@@ -64,30 +64,6 @@ spec fn completes<V: Key + Copy + Owned>(
   }
 }
 
-// Every way to finish the row has a piece in the group that the row's own values lead to.
-proof fn group_is_found<V: Key + Copy + Owned>(
-  indexes: [Index<V>],
-  depth: Size,
-  row: [V],
-  key: List<V>,
-  whole: [V],
-) {
-  require is_chain(indexes) and depth < indexes.size and is_piece(key, row, indexes[depth].shared)
-  require completes(indexes, depth, row, whole)
-  claim indexes[depth].groups.get(key) is some(group)
-    and has_piece(group, whole, indexes[depth].fields)
-
-  index = indexes[depth]
-  prove is_piece(key, whole, index.shared)
-  prove every other, group in index.groups {
-    every piece in group {
-      if is_piece(piece, whole, index.fields) { other == key }
-    }
-  } by {
-    if is_piece(piece, whole, index.fields) { prove is_piece(other, whole, index.shared) }
-  }
-}
-
 // Writing a piece of that group leaves the filled fields as they were, and then the ways to finish
 // the row are those that have this piece.
 proof fn piece_is_written<V: Key + Copy + Owned>(
@@ -111,60 +87,5 @@ proof fn piece_is_written<V: Key + Copy + Owned>(
   claim every whole: List<V> {
     completes(indexes, depth + 1, next, whole)
       == (completes(indexes, depth, row, whole) and is_piece(piece, whole, indexes[depth].fields))
-  }
-
-  index = indexes[depth]
-  prove is_keyed(index.fields, index.shared, key, piece)
-  prove start_alike(indexes, depth, row, next)
-  prove every field in 0..row.size {
-    is_filled(indexes, depth + 1, field)
-      == (is_filled(indexes, depth, field) or index.fields.has(field))
-  }
-
-  prove every whole: List<V> {
-    start_alike(indexes, depth + 1, next, whole)
-      == (start_alike(indexes, depth, row, whole) and is_piece(piece, whole, index.fields))
-  }
-
-  prove every whole: List<V> {
-    if is_piece(piece, whole, index.fields) { index.matches(whole) }
-  }
-}
-
-// A row that has a piece in a table also has one in some of that table's columns.
-proof fn columns_match<V: Key + Copy + Owned>(
-  table: [List<V>],
-  part: [Size],
-  columns: [Size],
-  fields: [Size],
-  pieces: [List<V>],
-  row: [V],
-) {
-  require is_projection(pieces, table, columns) and is_piece(fields, part, columns)
-  require have_size(table, part.size)
-  claim if has_piece(table, row, part) { has_piece(pieces, row, fields) }
-  claim if columns.size == part.size
-      and (every at, column in columns { column == at })
-      and has_piece(pieces, row, fields) {
-    has_piece(table, row, part)
-  }
-
-  prove every full in table {
-    every piece in pieces {
-      if is_piece(full, row, part) and is_piece(piece, full, columns) {
-        is_piece(piece, row, fields)
-      }
-    }
-  }
-
-  prove every full in table {
-    every piece in pieces {
-      if columns.size == part.size
-          and (every at, column in columns { column == at })
-          and is_piece(piece, row, fields)
-          and is_piece(piece, full, columns) {
-        is_piece(full, row, part)
-      }
-    }
   }
 }
