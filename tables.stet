@@ -18,6 +18,7 @@ pub fn Decomposition.split<V: Key + Copy + Owned>(self, rows: [List<V>]) -> List
     fails WrongSize | Contradictions {
   claim succeeds == @schema.accepts(rows)
   claim if have_size(rows, @schema.fields.size) { succeeds or fails Contradictions }
+  claim if fails Contradictions(found) { found.violations == @schema.violations(rows) }
   claim if succeeds { @fit(result) and @are_split_from(result, rows) }
 
   @schema.refuse_contradictions(rows)
@@ -28,6 +29,7 @@ fn Schema.refuse_contradictions<V: Key + Copy + Owned>(self, rows: [List<V>])
     fails WrongSize | Contradictions {
   claim succeeds == @accepts(rows)
   claim if have_size(rows, @fields.size) { succeeds or fails Contradictions }
+  claim if fails Contradictions(found) { found.violations == @violations(rows) }
 
   violations = @violations(rows)
   if not violations.is_empty() { fail Contradictions { violations } }
