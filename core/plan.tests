@@ -1,3 +1,7 @@
+import random
+import ./rules { determines }
+import ./synthesis { synthesize }
+
 fn rule(take from: List<Size>, take to: List<Size>) -> Rule { Rule { from, to } }
 
 fn tables_in_order(width: Size, rules: [Rule], parts: [List<Size>]) -> List<Size> {
@@ -24,4 +28,19 @@ test "a table is looked in twice, if at first only some of its columns are settl
   rules = [rule([4, 2], [0]), rule([0], [2]), rule([2], [3]), rule([3, 1], [4])]
   expect plan(5, rules, [[0, 1], [4, 2, 0], [2, 3], [3, 1, 4]])[..2]
     == [Step { table: 0, columns: [0, 1] }, Step { table: 1, columns: [1, 2] }]
+}
+
+test "in a proposal, each step after the first can find only one row" (seed: u32) {
+  var rng = random.new(seed), rules = List<Rule>()
+  for _ in 0..rng.below(10) {
+    rules.push(rule(List.filled_by(1 + rng.below(2), _ => rng.below(7)), [rng.below(7)]))
+  }
+
+  parts = synthesize(7, rules).parts
+  var filled = List<Size>()
+  for at, step in plan(7, rules, parts) {
+    fields = step.columns.map(column => parts[step.table][column])
+    expect at == 0 or determines(7, rules, fields.filter(field => filled.has(field)), fields)
+    filled.extend(fields)
+  }
 }

@@ -1,4 +1,4 @@
-import normalform { Dependency }
+import normalform { Dependency, FieldError }
 import random
 import ./model
 import ./samples { names, orders, random_schema, schema_of }
@@ -9,6 +9,13 @@ test "a mistake in the names is refused" {
   expect schema_of("a b", "c > a") fails :unknown("c")
   expect schema_of("a b", "a > B") fails :unknown("B")
   expect orders().determined_by(names("name")) fails :unknown("name")
+}
+
+test "a mistake in the names is put in words" {
+  expect "{FieldError.no_fields}" == "the record has no fields"
+  expect "{FieldError.repeated("a")}" == "the field 'a' is listed twice"
+  expect "{FieldError.unknown("a")}" == "the record has no field 'a'"
+  expect "{FieldError.left_out("a")}" == "the field 'a' isn't in any of the record types"
 }
 
 test "a dependency prints with an arrow" {

@@ -1,4 +1,4 @@
-import normalform { Contradictions, Table, Unmatched, WrongSize }
+import normalform { Contradictions, Table, TableError, Unmatched, WrongSize }
 import random
 import ./model
 import ./samples {
@@ -73,6 +73,15 @@ test "tables of the wrong shape are refused" {
     size: 1,
     expected: 2,
   })
+}
+
+test "a wrong shape is put in words" {
+  expect "{TableError.wrong_count(3)}"
+    == "there has to be one table for each record type, and not 3"
+  expect "{TableError.wrong_fields(1)}"
+    == "table 1 doesn't have the fields of record type 1, in their order"
+  expect "{TableError.wrong_size(1, WrongSize { row: 4, size: 3, expected: 2 })}"
+    == "in table 1, row 4 has 3 values, but needs 2"
 }
 
 test "rows that obey the dependencies rejoin to the same set" (seed: u32) {

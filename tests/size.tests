@@ -1,0 +1,29 @@
+// Larger cases than the model can check. bench/ times far larger ones.
+
+import normalform { Dependency, Schema }
+import ./samples { orders }
+
+test "20,000 rows split and rejoin" {
+  rows = List.filled_by(20_000, at => {
+    (order, product) = (at / 4, at % 100)
+    [order, product, at % 9, order % 500, order % 500 + 7, product * 3].map(value => value)
+  })
+
+  proposal = orders().propose()
+  tables = proposal.split(rows)
+  expect tables.map(each => each.rows.size) == [20_000, 5000, 100, 500]
+  expect proposal.rejoin(tables) == rows
+}
+
+test "a chain of 100 fields becomes 99 record types" {
+  fields = List.filled_by(100, at => "f{at}")
+  declared = List.filled_by(99, at => Dependency([fields[at]], fields[at + 1..min(at + 3, 100)]))
+  schema = Schema(fields, declared.reversed())
+  proposal = schema.propose()
+  parts = proposal.types.map(each => each.fields)
+  expect parts == List.filled_by(99, at => copy fields[at..at + 2])
+  expect schema.check(parts) is :lossless(_)
+
+  rows = List.filled_by(50, row => List.filled_by(100, field => max(row, field)))
+  expect proposal.rejoin(proposal.split(rows)) == rows
+}
