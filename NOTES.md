@@ -12,3 +12,14 @@
 5. The key determines every field, and has no field to spare.
 6. Every proposed type is in third normal form.
 7. My own split is accepted only if it can never invent a row. Otherwise I'm shown rows that obey my dependencies, and a row that rejoining them invents.
+
+## Other rules that a user would notice
+- Field names are compared exactly, with their case and spaces. Values are compared with `==`, so none equals none, unlike SQL's NULL.
+- A dependency with nothing on its left says that its fields have the same values in every row. One that says nothing, or names a field twice, is accepted.
+- Where there's a choice of keys or of dependencies to keep, those that were listed earlier are preferred. So a key has no field to spare, but a smaller one may exist.
+- Keys that determine each other, such as a customer's number and e-mail address, share one proposed type.
+- A proposal keeps every dependency, even where a fact then has to repeat: with `street, city -> zip` and `zip -> city`, all three fields stay in one type.
+- Proposed types have no names. Each lists its key first and then its other fields in the schema's order, and they're sorted by those lists.
+- The user's own split has to have every field, and none twice in one type. It's tested for invented rows and lost dependencies, and not for a normal form.
+- Rows are a set, so a repeated row is stored once. Rows and tables are counted from 0.
+- `rejoin` needs the tables in the order of the types, each with its type's fields in order. It doesn't check edited tables against the dependencies.
