@@ -8,7 +8,7 @@ import ./core/chase { chase, zero_row_is_lossless }
 import ./core/cover { grouped, minimal_cover }
 import ./core/join { join }
 import ./core/lossless { is_lossless, is_pieced_from }
-import ./core/meaning { all_fit, allows, fits, follows, has_all, is_split }
+import ./core/meaning { all_fit, allows, fits, follows, has_all, is_split, is_subset }
 import ./core/preservation { kept_rules, unmet }
 import ./core/rows {
   agree, conflicts, contradict, find_unused, has_piece, have_size, is_piece, is_projection,

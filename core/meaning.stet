@@ -93,6 +93,11 @@ pub proof fn larger_parts_fit(rules: [Rule], parts: [List<Size>], larger: [List<
   claim all_fit(rules, larger)
 }
 
+proof fn agreement_follows(rules: [Rule], from: [Size], to: [Size], agreed: List<Bool>) {
+  require follows(rules, from, to) and allows(rules, agreed) and has_all(agreed, from)
+  claim has_all(agreed, to)
+}
+
 // The rules lead from one part to every field, and only name fields that are in parts.
 pub proof fn no_field_is_left_out(
   width: Size,
@@ -100,7 +105,7 @@ pub proof fn no_field_is_left_out(
   parts: [List<Size>],
   everything: [Size],
 ) {
-  require everything.size == width and every at, field in everything { field == at }
+  require everything.size == width <= 1 << 48 and every at, field in everything { field == at }
   require are_within(rules, width) and all_fit(rules, parts)
   require any part in parts {
     follows(rules, part, everything) and every field in part { field < width }
@@ -112,5 +117,11 @@ pub proof fn no_field_is_left_out(
 
   placed = everything.map(field => parts.any(part => part.has(field)))
   prove allows(rules, placed)
-  prove has_all(placed, everything)
+
+  // Two rows that agree on every part agree on the key's part, and so on everything.
+  if parts.first_where(
+    part => follows(rules, part, everything) and part.all(field => field < width)
+  ) is some(key) {
+    agreement_follows(rules, key, everything, placed)
+  }
 }

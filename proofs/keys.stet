@@ -26,6 +26,12 @@ proof fn same_fields_agree(
   require schema.are_same(places, names)
   require every place, name in schema.fields { agreed.has(name) == (flagged.get(place) == true) }
   claim has_all(flagged, places) == are_among(names, agreed)
+
+  // Each position has a name, and each name has a position.
+  prove every place in places { names.has(schema.fields[place]) }
+  prove every name in names {
+    schema.fields.find(name) is some(place) and places.has(place)
+  }
 }
 
 proof fn same_rules_agree(schema: Schema, flagged: [Bool], agreed: [Text]) {
@@ -50,7 +56,10 @@ proof fn same_fields_follow(
       are_among(to_names, agreed)
     }
   } by {
+    // Names stand for flags, and below, flags stand for names.
     same_rules_agree(schema, flags(schema.fields, agreed), agreed)
+    same_fields_agree(schema, from, from_names, flags(schema.fields, agreed), agreed)
+    same_fields_agree(schema, to, to_names, flags(schema.fields, agreed), agreed)
   }
 
   prove every flagged: List<Bool> {
@@ -60,6 +69,7 @@ proof fn same_fields_follow(
       has_all(flagged, to)
     }
   } by {
+    same_rules_agree(schema, flagged, schema.names_where(flagged))
     same_fields_agree(schema, from, from_names, flagged, schema.names_where(flagged))
     same_fields_agree(schema, to, to_names, flagged, schema.names_where(flagged))
   }
@@ -92,8 +102,16 @@ proof fn same_fields_are_a_key(
   }
 }
 
+proof fn only_a_key_determines(rules: [Rule], field: Size, part: [Size], from: List<Size>) {
+  require needs_a_key(rules, field, part) and is_subset(from, part) and not from.has(field)
+  require follows(rules, from, [field])
+  claim follows(rules, from, part)
+}
+
 proof fn same_fields_are_normal(schema: Schema, part: [Size], names: [Text]) {
-  require schema.are_same(part, names) and is_third_normal_form(schema.rules, part)
+  require part.size <= 1 << 48
+    and schema.are_same(part, names)
+    and is_third_normal_form(schema.rules, part)
   claim schema.has_third_normal_form(names)
 
   prove every place, name in schema.fields {
@@ -117,6 +135,10 @@ proof fn same_fields_are_normal(schema: Schema, part: [Size], names: [Text]) {
   } by {
     from = part.filter(each => from_names.has(schema.fields[each]))
     same_fields_follow(schema, from, from_names, [place], [name])
+
+    // By position, these fields determine the whole part, and so they do by name.
+    only_a_key_determines(schema.rules, place, part, from)
+    same_fields_follow(schema, from, from_names, part, names)
   }
 
   prove every place, name in schema.fields {
