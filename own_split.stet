@@ -59,6 +59,8 @@ pub fn Schema.invented_rows<V: Key + Copy + Owned>(
   limit: Size,
 ) -> List<List<V>> fails FieldError | WrongSize | Contradictions {
   claim succeeds == (@is_divided_by(parts) and @accepts(rows))
+  claim if fails Contradictions(found) { found.violations == @violations(rows) }
+  claim if fails WrongSize(wrong) { wrong.is_true_of(rows, @fields.size) }
   claim if succeeds {
     result.size <= limit and every row in result { @is_invented(row, parts, rows) }
   }

@@ -19,6 +19,7 @@ pub fn Decomposition.split<V: Key + Copy + Owned>(self, rows: [List<V>]) -> List
   claim succeeds == @schema.accepts(rows)
   claim if have_size(rows, @schema.fields.size) { succeeds or fails Contradictions }
   claim if fails Contradictions(found) { found.violations == @schema.violations(rows) }
+  claim if fails WrongSize(wrong) { wrong.is_true_of(rows, @schema.fields.size) }
   claim if succeeds { @fit(result) and @are_split_from(result, rows) }
 
   @schema.refuse_contradictions(rows)
@@ -30,6 +31,7 @@ fn Schema.refuse_contradictions<V: Key + Copy + Owned>(self, rows: [List<V>])
   claim succeeds == @accepts(rows)
   claim if have_size(rows, @fields.size) { succeeds or fails Contradictions }
   claim if fails Contradictions(found) { found.violations == @violations(rows) }
+  claim if fails WrongSize(wrong) { wrong.is_true_of(rows, @fields.size) }
 
   violations = @violations(rows)
   if not violations.is_empty() { fail Contradictions { violations } }
@@ -67,6 +69,9 @@ pub fn Decomposition.rejoin<V: Key + Copy + Owned>(self, tables: [Table<V>]) -> 
     every row: List<V> { result.has(row) == @hold(tables, row) }
   }
 
+  claim if fails TableError(problem) { @is_misfit(problem, tables) }
+  claim if fails Unmatched(found) { @fit(tables) and @is_unmatched(found, tables) }
+
   rows = @rejoin_matched(tables)
   for at, part in @parts {
     if find_unused(tables[at].rows, rows, part) is some(row) { fail Unmatched { table: at, row } }
@@ -81,6 +86,7 @@ pub fn Decomposition.rejoin_matched<V: Key + Copy + Owned>(
   tables: [Table<V>],
 ) -> List<List<V>> fails TableError {
   claim succeeds == @fit(tables)
+  claim if fails TableError(problem) { @is_misfit(problem, tables) }
   claim if succeeds {
     every row: List<V> { result.has(row) == @hold(tables, row) }
   }

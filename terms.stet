@@ -72,6 +72,10 @@ pub spec fn Schema.accepts<V: Exact + Equal>(self, rows: [List<V>]) -> Bool {
   }
 }
 
+spec fn WrongSize.is_true_of<V: Exact>(self, rows: [List<V>], width: Int) -> Bool {
+  @row < rows.size and @size == rows[@row].size and @expected == width and @size != width
+}
+
 spec fn Schema.is_true_of<V: Exact + Equal>(self, violation: Violation, rows: [List<V>]) -> Bool {
   @dependencies.has(violation.dependency) and every pair in violation.pairs {
     pair.0 < pair.1 < rows.size
@@ -104,6 +108,21 @@ spec fn Decomposition.fit<V: Key + Copy + Owned>(self, tables: [Table<V>]) -> Bo
   }
 }
 
+// The tables really have this problem.
+spec fn Decomposition.is_misfit<V: Key + Copy + Owned>(
+  self,
+  problem: TableError,
+  tables: [Table<V>],
+) -> Bool {
+  match problem {
+    :wrong_count(count) => count == tables.size and count != @types.size
+    :wrong_fields(at) => at < tables.size == @types.size and tables[at].fields != @types[at].fields
+    :wrong_size(at, wrong) => {
+      at < tables.size and wrong.is_true_of(tables[at].rows, tables[at].fields.size)
+    }
+  }
+}
+
 // Each table has the pieces that the rows have in its type's fields, and no others.
 spec fn Decomposition.are_split_from<V: Key + Copy + Owned>(
   self,
@@ -127,6 +146,20 @@ spec fn Decomposition.all_match<V: Key + Copy + Owned>(self, tables: [Table<V>])
     every piece in tables[at].rows {
       any row: List<V> { @hold(tables, row) and is_piece(piece, row, part) }
     }
+  }
+}
+
+// The row that's named is there, and isn't a piece of any wide row that the tables hold.
+spec fn Decomposition.is_unmatched<V: Key + Copy + Owned>(
+  self,
+  found: Unmatched,
+  tables: [Table<V>],
+) -> Bool {
+  part = @parts.get(found.table) else return false
+  named = tables.get(found.table) else return false
+  piece = named.rows.get(found.row) else return false
+  every row: List<V> {
+    if @hold(tables, row) { not is_piece(piece, row, part) }
   }
 }
 

@@ -29,6 +29,7 @@ WrongSize is Shown {
 pub fn Schema.violations<V: Key + Copy + Owned>(self, rows: [List<V>]) -> List<Violation>
     fails WrongSize {
   claim succeeds == have_size(rows, @fields.size)
+  claim if fails WrongSize(wrong) { wrong.is_true_of(rows, @fields.size) }
   claim if succeeds { result.is_empty() == @accepts(rows) }
 
   // Each pair that's reported really breaks a declared dependency.
@@ -60,6 +61,7 @@ pub fn Schema.violations<V: Key + Copy + Owned>(self, rows: [List<V>]) -> List<V
 
 fn wrong_size<V: Key + Copy>(rows: [List<V>], expected: Size) -> WrongSize? {
   claim (result is none) == have_size(rows, expected)
+  claim if result is some(wrong) { wrong.is_true_of(rows, expected) }
 
   row = try rows.find_where(values => values.size != expected)
   WrongSize { row, size: rows[row].size, expected }

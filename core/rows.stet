@@ -64,6 +64,9 @@ pub fn find_unused<V: Key + Copy + Owned>(
   fields: [Size],
 ) -> Int? {
   claim (result is none) == are_used(pieces, rows, fields)
+  claim if result is some(at) {
+    0 <= at < pieces.size and every row in rows { not is_piece(pieces[at], row, fields) }
+  }
 
   used = piece_set(rows, fields)
   pieces.find_where(piece => not used.has(piece))

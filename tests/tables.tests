@@ -106,11 +106,13 @@ test "any tables at all join as the model says" (seed: u32) {
 
   joined = model.join(schema.fields, tables)
   expect proposal.rejoin_matched(tables).sorted() == joined
-  if tables.all(
-    each => Set.of(each.rows) == Set.of(model.pieces(schema.fields, joined, each.fields))
-  ) {
-    expect proposal.rejoin(tables).sorted() == joined
-  } else {
-    expect proposal.rejoin(tables) fails Unmatched { .. }
+  for at, each in tables {
+    matched = model.pieces(schema.fields, joined, each.fields)
+    if each.rows.find_where(piece => not matched.has(piece)) is some(row) {
+      expect proposal.rejoin(tables) fails Unmatched { table: at, row }
+      return
+    }
   }
+
+  expect proposal.rejoin(tables).sorted() == joined
 }
