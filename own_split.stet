@@ -8,6 +8,7 @@ pub type Verdict = lossless(Decomposition) | lossy(Counterexample)
 // Made-up rows that obey every dependency. Splitting and rejoining them also gives `invented`,
 // which isn't one of them. The numbers only show which values in a column are the same.
 pub data Counterexample { fields: List<Text>, rows: List<List<Int>>, invented: List<Int> }
+  where invented.size == fields.size and rows.all(row => row.size == fields.size)
 
 Counterexample is Shown {
   fn text(self) -> Text {
@@ -17,6 +18,8 @@ Counterexample is Shown {
 }
 
 fn labeled(fields: [Text], row: [Int]) -> Text {
+  require row.size == fields.size
+
   "({List.filled_by(fields.size, at => "{fields[at]}={row[at]}").join(", ")})"
 }
 

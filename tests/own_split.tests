@@ -1,3 +1,4 @@
+import normalform { Counterexample }
 import random
 import ./model
 import ./samples {
@@ -65,4 +66,8 @@ test "the package's own proposal passes the check" (seed: u32) {
   var rng = random.new(seed)
   schema = random_schema(edit rng)
   expect schema.check(schema.propose().types.map(each => each.fields)) is :lossless(_)
+}
+
+test "any counterexample that a caller can build can be printed" (example: Counterexample) {
+  expect "{example}".starts_with("rejoining ")
 }
