@@ -15,6 +15,7 @@ pub type Decomposition {
 }
   claim is_split(@schema.fields.size, @parts)
     and is_lossless(@schema.fields.size, @schema.rules, @parts)
+  claim are_within(@kept, @schema.fields.size)
   claim every each in @types {
     @schema.is_key_of(each.key, each.fields) and every dependency in each.dependencies {
       are_among(dependency.from, each.fields) and are_among(dependency.to, each.fields)
@@ -57,6 +58,7 @@ pub fn Decomposition.lost_dependencies(self) -> List<Dependency> {
 }
 
 fn Schema.decomposition(self, parts: [List<Size>], kept: [Rule]) -> Decomposition {
+  proved require are_within(kept, @fields.size)
   proved require is_split(@fields.size, parts) and is_lossless(@fields.size, @rules, parts)
   claim result.schema == self and result.parts == parts
   claim every agreed: List<Text> {
@@ -69,6 +71,7 @@ fn Schema.decomposition(self, parts: [List<Size>], kept: [Rule]) -> Decompositio
 }
 
 fn Schema.record_type(self, part: [Size], kept: [Rule]) -> RecordType {
+  proved require are_below(part, @fields.size)
   claim is_named(@fields, part, result.fields) and @is_key_of(result.key, result.fields)
   claim every each in result.dependencies {
     are_among(each.from, result.fields) and are_among(each.to, result.fields)

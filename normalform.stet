@@ -2,13 +2,17 @@
 
 pub module
 
+must only panic explicitly
+
 part decomposition, own_split, tables, terms, violations, proofs/keys, proofs/names
 
 import ./core/chase { chase, zero_row_is_lossless }
 import ./core/cover { grouped, minimal_cover }
 import ./core/join { join }
 import ./core/lossless { is_lossless, is_pieced_from }
-import ./core/meaning { all_fit, allows, fits, follows, has_all, is_split, is_subset }
+import ./core/meaning {
+  all_fit, allows, are_below, are_within, fits, follows, has_all, is_split, is_subset,
+}
 import ./core/preservation { kept_rules, unmet }
 import ./core/rows {
   agree, conflicts, contradict, find_unused, has_piece, have_size, is_piece, is_projection,
@@ -55,7 +59,7 @@ pub type Schema {
   rules: List<Rule>,
 }
   claim @fields.size > 0 and are_distinct(@fields)
-  claim are_named(@fields, @rules, @dependencies)
+  claim are_within(@rules, @fields.size) and are_named(@fields, @rules, @dependencies)
 
 pub fn Schema.new(fields: [Text], dependencies: [Dependency]) -> Schema fails FieldError {
   claim if succeeds {
@@ -116,12 +120,14 @@ fn Schema.key_names(self, part: [Size], names: ProofOnly<List<Text>>) -> List<Te
 }
 
 fn Schema.names(self, fields: [Size]) -> List<Text> {
+  proved require are_below(fields, @fields.size)
   claim is_named(@fields, fields, result)
 
   fields.map(field => @fields[field])
 }
 
 fn Schema.named(self, rules: [Rule]) -> List<Dependency> {
+  proved require are_within(rules, @fields.size)
   claim are_named(@fields, rules, result)
 
   rules.map(rule => Dependency { from: @names(rule.from), to: @names(rule.to) })

@@ -44,7 +44,13 @@ pub fn Schema.check(self, parts: [List<Text>]) -> Verdict fails FieldError {
     return :lossless(@decomposition(placed, kept_rules(@fields.size, @rules, placed)))
   }
 
-  distinct = Set.of(rows).into_list()
+  var seen = Set<List<Int>>(), distinct = List<List<Int>>()
+  for row in rows {
+    invariant every each in seen { distinct.has(each) }
+
+    if seen.add(row) { distinct.push(row) }
+  }
+
   prove (every row in rows { distinct.has(row) }) and every row in distinct { rows.has(row) }
   proof named_rows_agree(self, distinct)
   prove every at, part in placed { agree(rows[at], invented, part) }

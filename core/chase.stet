@@ -3,6 +3,7 @@
 part proofs/chase
 
 import ./lossless { is_lossless, is_pieced_from, obey_all }
+import ./meaning { are_within }
 import ./rows { agree, conflicts, have_size }
 import ./rules { Rule, reach }
 
@@ -10,6 +11,7 @@ import ./rules { Rule, reach }
 // row that's all 0. Their other values are as different as the rules allow. So the split is
 // lossless if one of them is all 0, and otherwise they show that it isn't.
 pub fn chase(width: Size, rules: [Rule], parts: [List<Size>]) -> List<List<Int>> {
+  proved require are_within(rules, width)
   claim result.size == parts.size and have_size(result, width) and obey_all(result, rules)
   claim start_at_zero(width, parts, result)
   claim is_forced(width, rules, parts, result)
@@ -54,6 +56,7 @@ pub fn chase(width: Size, rules: [Rule], parts: [List<Size>]) -> List<List<Int>>
 
 // Puts each rule before those that it leads to, so that one pass follows a whole chain of them.
 fn upstream_first(width: Size, rules: [Rule]) -> List<Rule> {
+  proved require are_within(rules, width)
   claim (every rule in rules { result.has(rule) }) and every rule in result { rules.has(rule) }
 
   var ranked = rules.map(rule => (reach(width, rules, rule.from), rule))
@@ -64,6 +67,7 @@ fn upstream_first(width: Size, rules: [Rule]) -> List<Rule> {
 // Makes two rows' values for a field the same, wherever they appear. The smaller one stays, so a 0
 // is never replaced.
 fn equate(edit rows: List<List<Int>>, field: Size, first: Size, second: Size) {
+  proved require first < rows.size and second < rows.size and every row in rows { field < row.size }
   claim is_equated(old rows, rows, field, first, second)
 
   kept = min(rows[first][field], rows[second][field])

@@ -1,10 +1,12 @@
 // Removes what's redundant from a list of rules, without changing what they say.
 
-import ./meaning { follows, implies, is_needed, is_reduced, more_rules_say_as_much }
+import ./meaning { are_within, follows, implies, is_needed, is_reduced, more_rules_say_as_much }
 import ./rules { Rule, determines, shrink }
 
 // Returns rules that say the same as these, with nothing to spare.
 pub fn minimal_cover(width: Size, rules: [Rule]) -> List<Rule> {
+  proved require are_within(rules, width)
+  claim are_within(result, width)
   claim implies(rules, result) and implies(result, rules)
   claim every rule in result { is_reduced(rules, rule) and is_needed(result, rule) }
 
@@ -17,6 +19,8 @@ pub fn minimal_cover(width: Size, rules: [Rule]) -> List<Rule> {
 // Makes a rule for each field on the right of a `wanted` one, with as little on its left as the
 // `given` rules allow.
 pub fn reduced(width: Size, given: [Rule], wanted: [Rule]) -> List<Rule> {
+  proved require are_within(given, width) and are_within(wanted, width)
+  claim are_within(result, width)
   claim implies(result, wanted) and every rule in result { is_reduced(given, rule) }
   claim if implies(given, wanted) { implies(given, result) }
 
@@ -42,6 +46,7 @@ pub fn reduced(width: Size, given: [Rule], wanted: [Rule]) -> List<Rule> {
 // last ones first, so that it prefers to keep those that were declared earlier.
 pub fn drop_redundant(width: Size, edit rules: List<Rule>, fixed: Size) {
   require fixed <= rules.size
+  proved require are_within(rules, width)
   claim implies(rules, old rules) and implies(old rules, rules)
   claim rules.size >= fixed and rules[..fixed] == (old rules)[..fixed]
   claim (every rule in rules { (old rules).has(rule) })

@@ -2,10 +2,10 @@
 
 part proofs/join
 
-import ./meaning { has_no_repeats, is_split, is_subset }
+import ./meaning { are_below, are_within, has_no_repeats, is_split, is_subset }
 import ./plan { Step, plan }
-import ./rows { has_piece, have_size, is_piece, project, projection }
-import ./rules { Rule, all_fields, mark }
+import ./rows { by_piece, has_piece, have_size, is_piece, project, projection }
+import ./rules { Rule, all_fields, flagged_columns, mark }
 
 // The pieces of rows that one step can add, by their values for the fields that are filled already.
 type Index<V: Key + Copy + Owned> {
@@ -39,7 +39,7 @@ pub fn join<V: Key + Copy + Owned>(
   tables: [[List<V>]],
   limit: Int,
 ) -> List<List<V>> {
-  proved require is_split(width, parts) and have_shape(tables, parts)
+  proved require are_within(rules, width) and is_split(width, parts) and have_shape(tables, parts)
   claim every row in result { row.size == width and is_joined(parts, tables, row) }
   claim result.size >= limit or every row: List<V> {
     if row.size == width and is_joined(parts, tables, row) { result.has(row) }
@@ -70,7 +70,7 @@ fn indexes_for<V: Key + Copy + Owned>(
   parts: [List<Size>],
   tables: [[List<V>]],
 ) -> List<Index<V>> {
-  proved require is_split(width, parts) and have_shape(tables, parts)
+  proved require are_within(rules, width) and is_split(width, parts) and have_shape(tables, parts)
   claim is_chain(result) and every field in 0..width { is_filled(result, result.size, field) }
   claim every row: List<V> {
     is_joined(parts, tables, row) == every index in result { index.matches(row) }
@@ -94,6 +94,7 @@ fn indexes_for<V: Key + Copy + Owned>(
 fn Index.of_step(step: Step, parts: [List<Size>], tables: [[List<V>]], filled: [Bool]) -> Index<V> {
   proved require step.is_valid(parts)
     and has_no_repeats(parts[step.table])
+    and are_below(parts[step.table], filled.size)
     and have_shape(tables, parts)
   claim every field in result.fields {
     field < filled.size and result.shared.has(field) == filled[field]
@@ -107,7 +108,9 @@ fn Index.of_step(step: Step, parts: [List<Size>], tables: [[List<V>]], filled: [
 }
 
 fn Index.of(fields: [Size], pieces: [List<V>], filled: [Bool]) -> Index<V> {
-  proved require has_no_repeats(fields) and have_size(pieces, fields.size)
+  proved require has_no_repeats(fields)
+    and have_size(pieces, fields.size)
+    and are_below(fields, filled.size)
   claim result.fields == fields
   claim every field in fields {
     field < filled.size and result.shared.has(field) == filled[field]
@@ -115,9 +118,8 @@ fn Index.of(fields: [Size], pieces: [List<V>], filled: [Bool]) -> Index<V> {
 
   claim every row: List<V> { result.matches(row) == has_piece(pieces, row, fields) }
 
-  columns = all_fields(fields.size).filter(column => filled[fields[column]])
-  groups = pieces.group_by(piece => project(piece, columns))
-  Index { fields, shared: project(fields, columns), groups }
+  columns = flagged_columns(fields, filled)
+  Index { fields, shared: project(fields, columns), groups: by_piece(pieces, columns) }
 }
 
 // Adds each way to fill in the rest of the row. It goes depth first, so that it can stop at the
@@ -132,6 +134,7 @@ fn complete<V: Key + Copy + Owned>(
   require depth <= indexes.size
   proved require is_chain(indexes)
     and every field in 0..row.size { is_filled(indexes, indexes.size, field) }
+  proved require every each in indexes { are_below(each.fields, row.size) }
   decreases indexes.size - depth
   claim start_alike(indexes, depth, old row, row)
   claim found.size >= old found.size and every whole in old found { found.has(whole) }
@@ -175,7 +178,9 @@ fn complete<V: Key + Copy + Owned>(
 }
 
 fn write<V: Key + Copy + Owned>(edit row: List<V>, fields: [Size], piece: [V]) {
-  proved require has_no_repeats(fields) and piece.size == fields.size
+  proved require has_no_repeats(fields)
+    and piece.size == fields.size
+    and are_below(fields, row.size)
   claim row.size == old row.size and is_piece(piece, row, fields)
   claim every field in 0..row.size { fields.has(field) or row[field] == (old row)[field] }
 

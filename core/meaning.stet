@@ -40,17 +40,22 @@ pub spec fn has_no_repeats(fields: [Size]) -> Bool {
   }
 }
 
-// Every field is in some part, and no part has one twice.
+// The parts have all of the record's fields and no others, and none has a field twice.
 pub spec fn is_split(width: Size, parts: [List<Size>]) -> Bool {
-  width > 0 and (every part in parts { has_no_repeats(part) }) and every field in 0..width {
-    any part in parts { part.has(field) }
-  }
+  width > 0
+    and (every part in parts { has_no_repeats(part) and are_below(part, width) })
+    and every field in 0..width {
+      any part in parts { part.has(field) }
+    }
 }
 
-pub spec fn are_within(rules: [Rule], width: Size) -> Bool {
-  every rule in rules {
-    every field in rule.to { field < width }
-  }
+pub spec fn are_below(fields: [Size], width: Int) -> Bool {
+  every field in fields { field < width }
+}
+
+// The rules name only fields that a record of this width has.
+pub spec fn are_within(rules: [Rule], width: Int) -> Bool {
+  every rule in rules { are_below(rule.from, width) and are_below(rule.to, width) }
 }
 
 pub spec fn fits(rule: Rule, part: [Size]) -> Bool {

@@ -1,8 +1,8 @@
 // Chooses the order in which a join looks in its tables. Every order gives the same rows, but a bad
 // one tries far more combinations than it keeps.
 
-import ./meaning { has_no_repeats }
-import ./rules { Rule, all_fields, closure, reach }
+import ./meaning { are_below, are_within, has_no_repeats, is_split }
+import ./rules { Rule, all_fields, closure, flagged_columns, reach }
 
 // Looks in one table for the values of some of its columns, given those that earlier steps found.
 pub data Step { table: Size, columns: List<Size> }
@@ -37,6 +37,7 @@ fn Waiting.has_more_settled(self) -> Bool { @settled.size > @shared }
 // Returns steps that include all the columns of each part. If the parts are lossless and keep every
 // rule, then each step after the first finds at most one row.
 pub fn plan(width: Size, rules: [Rule], parts: [List<Size>]) -> List<Step> {
+  proved require are_within(rules, width) and is_split(width, parts)
   claim every step in result { step.is_valid(parts) }
   claim every table in 0..parts.size {
     any step in result { step.table == table and step.is_whole(parts) }
@@ -72,18 +73,20 @@ pub fn plan(width: Size, rules: [Rule], parts: [List<Size>]) -> List<Step> {
 }
 
 fn assess(rules: [Rule], part: [Size], table: Size, filled: [Bool]) -> Waiting {
+  proved require are_within(rules, filled.size) and are_below(part, filled.size)
   claim result.table == table and result.column_count == part.size
   claim has_no_repeats(result.settled) and every column in result.settled { column < part.size }
 
   shared = part.filter(field => filled[field])
   known = closure(filled.size, rules, shared)
-  settled = all_fields(part.size).filter(column => known[part[column]])
+  settled = flagged_columns(part, known)
   Waiting { table, column_count: part.size, shared: shared.size, settled }
 }
 
 // Prefers a step that can find only one row, even if it takes just some of a table's columns. That
 // table then goes on waiting, for the rest.
 fn next_step(edit waiting: List<Waiting>, parts: ProofOnly<List<List<Size>>>) -> Step {
+  require not waiting.is_empty()
   proved require every each in waiting { each.is_valid(parts) }
   claim result.is_valid(parts) and every each in waiting { each.is_valid(parts) }
   claim every each in old waiting {
@@ -91,7 +94,7 @@ fn next_step(edit waiting: List<Waiting>, parts: ProofOnly<List<List<Size>>>) ->
   }
 
   best = waiting.find_max_by(each => (each.is_settled(), each.has_more_settled(), each.shared))
-    else panic("a table is waiting")
+    else never
   if waiting[best].has_more_settled() and not waiting[best].is_settled() {
     return Step { table: waiting[best].table, columns: waiting[best].settled }
   }

@@ -1,12 +1,16 @@
 // Finds the rules that a split's parts can each enforce by themselves.
 
 import ./cover { drop_redundant, reduced }
+import ./meaning { are_below, are_within, is_split }
 import ./rules { Rule, closure, determines }
 
 // Returns true rules that each fit in a part. If any such rules would imply some of the given ones,
 // then these do. Listing all that's true in a part could take exponential time, so it only looks
 // for what leads to a given rule.
 pub fn kept_rules(width: Size, rules: [Rule], parts: [List<Size>]) -> List<Rule> {
+  proved require are_within(rules, width) and is_split(width, parts)
+  claim are_within(result, width)
+
   var wanted = rules.filter(rule => parts.any(part => rule.fits_in(part)))
   for rule in rules {
     if not determines(width, wanted, rule.from, rule.to) {
@@ -21,6 +25,9 @@ pub fn kept_rules(width: Size, rules: [Rule], parts: [List<Size>]) -> List<Rule>
 
 // Finds all that `start` determines by looking in one part at a time, and returns each step.
 fn steps_from(width: Size, rules: [Rule], parts: [List<Size>], start: [Size]) -> List<Rule> {
+  proved require are_within(rules, width) and is_split(width, parts)
+  claim are_within(result, width)
+
   var known = Set.of(start), steps = List<Rule>()
   loop {
     count = steps.size
@@ -38,6 +45,9 @@ fn steps_from(width: Size, rules: [Rule], parts: [List<Size>], start: [Size]) ->
 
 // Returns what each wanted rule says that doesn't follow from the given ones.
 pub fn unmet(width: Size, given: [Rule], wanted: [Rule]) -> List<Rule> {
+  proved require are_within(given, width) and are_within(wanted, width)
+  claim are_within(result, width)
+
   var rest = List<Rule>()
   for rule in wanted {
     known = closure(width, given, rule.from)

@@ -1,5 +1,6 @@
 // Cuts rows into pieces, and finds those that break a rule. A row has one value for each field.
 
+import ./meaning { are_below }
 import ./rules { Rule }
 
 pub spec fn agree<V: Exact + Equal>(a: [V], b: [V], fields: [Size]) -> Bool {
@@ -44,7 +45,12 @@ pub spec fn have_size<V: Exact>(rows: [List<V>], size: Int) -> Bool {
   every row in rows { row.size == size }
 }
 
+pub spec fn have_fields<V: Exact>(rows: [List<V>], fields: [Size]) -> Bool {
+  every row in rows { are_below(fields, row.size) }
+}
+
 pub fn project<V: Key + Copy>(row: [V], fields: [Size]) -> List<V> {
+  proved require are_below(fields, row.size)
   claim is_piece(result, row, fields)
 
   fields.map(field => row[field])
@@ -52,6 +58,7 @@ pub fn project<V: Key + Copy>(row: [V], fields: [Size]) -> List<V> {
 
 // Keeps just these fields of each row, and then each distinct row once.
 pub fn projection<V: Key + Copy + Owned>(rows: [List<V>], fields: [Size]) -> List<List<V>> {
+  proved require have_fields(rows, fields)
   claim is_projection(result, rows, fields)
 
   piece_set(rows, fields).into_list()
@@ -63,6 +70,7 @@ pub fn find_unused<V: Key + Copy + Owned>(
   rows: [List<V>],
   fields: [Size],
 ) -> Int? {
+  proved require have_fields(rows, fields)
   claim (result is none) == are_used(pieces, rows, fields)
   claim if result is some(at) {
     0 <= at < pieces.size and every row in rows { not is_piece(pieces[at], row, fields) }
@@ -73,22 +81,54 @@ pub fn find_unused<V: Key + Copy + Owned>(
 }
 
 fn piece_set<V: Key + Copy + Owned>(rows: [List<V>], fields: [Size]) -> Set<List<V>> {
+  proved require have_fields(rows, fields)
   claim every row in rows {
     any piece in result { is_piece(piece, row, fields) }
   }
 
-  claim every piece in result {
-    any row in rows { is_piece(piece, row, fields) }
+  claim every piece: List<V> {
+    result.has(piece) == any row in rows { is_piece(piece, row, fields) }
   }
 
   var pieces = Set<List<V>>()
   for row in rows { pieces.put(project(row, fields)) }
+
+  // A row has only one piece in these fields.
+  prove every row in rows {
+    every known in pieces {
+      every piece: List<V> {
+        if is_piece(known, row, fields) and is_piece(piece, row, fields) { piece == known }
+      }
+    }
+  }
+
   pieces
+}
+
+// Groups the rows by their values for these fields.
+pub fn by_piece<V: Key + Copy + Owned>(
+  rows: [List<V>],
+  fields: [Size],
+) -> Map<List<V>, List<List<V>>> {
+  proved require have_fields(rows, fields)
+  claim every piece, group in result {
+    every row in group { rows.has(row) and is_piece(piece, row, fields) }
+  }
+
+  claim every row in rows {
+    any _, group in result { group.has(row) }
+  }
+
+  // With `group_by`, the proof takes a long search, which every user would have to repeat.
+  var groups = Map<List<V>, List<List<V>>>()
+  for row in rows { groups.get_or_insert(project(row, fields), []).push(row) }
+  groups
 }
 
 // Pairs each row with the first one that has its values on the rule's left, if the two differ on
 // its right. Listing every such pair would take quadratic space, and show no other mistakes.
 pub fn conflicts<V: Key + Copy + Owned>(rows: [List<V>], rule: Rule) -> List<(Size, Size)> {
+  proved require have_fields(rows, rule.from) and have_fields(rows, rule.to)
   claim every pair in result {
     pair.0 < pair.1 < rows.size and contradict(rule, rows[pair.0], rows[pair.1])
   }

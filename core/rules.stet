@@ -1,7 +1,9 @@
 // Dependencies between fields, and what follows from them. A field is its position in the wide
 // record, and `width` is the number of fields that the record has.
 
-import ./meaning { allows, fits, follows, has_all, has_no_repeats, is_subset, needs_all }
+import ./meaning {
+  allows, are_below, are_within, fits, follows, has_all, has_no_repeats, is_subset, needs_all,
+}
 
 // Two rows that agree on every field of `from` also agree on every field of `to`.
 pub data Rule { from: List<Size>, to: List<Size> }
@@ -19,8 +21,18 @@ pub fn all_fields(width: Size) -> List<Size> {
   List.filled_by(width, field => field)
 }
 
+// Returns the positions in the part of those fields whose flags are set.
+pub fn flagged_columns(part: [Size], flags: [Bool]) -> List<Size> {
+  proved require are_below(part, flags.size)
+  claim has_no_repeats(result) and are_below(result, part.size)
+  claim every column, field in part { result.has(column) == flags[field] }
+
+  all_fields(part.size).filter(column => flags[part[column]])
+}
+
 // Returns a flag for each field, which says whether `start` determines it.
 pub fn closure(width: Size, rules: [Rule], start: [Size]) -> List<Bool> {
+  proved require are_within(rules, width) and are_below(start, width)
   claim result.size == width and has_all(result, start) and allows(rules, result)
   claim is_forced(rules, start, result)
 
@@ -62,6 +74,7 @@ spec fn unknown(known: [Bool]) -> Int { known.count(is_known => not is_known) }
 
 // Sets the flags of these fields, and returns whether any of them was new.
 pub fn mark(edit known: List<Bool>, fields: [Size]) -> Bool {
+  proved require are_below(fields, known.size)
   claim known.size == old known.size and has_all(known, fields)
   claim every field in 0..known.size { known[field] == ((old known)[field] or fields.has(field)) }
   claim if result { unknown(known) < unknown(old known) } else { known == old known }
@@ -78,13 +91,15 @@ pub fn mark(edit known: List<Bool>, fields: [Size]) -> Bool {
 }
 
 // Counts the fields that `start` determines.
-pub fn reach(width: Size, rules: [Rule], start: [Size]) -> Int {
+pub fn reach(width: Size, rules: [Rule], start: [Size]) -> Size {
+  proved require are_within(rules, width) and are_below(start, width)
+
   closure(width, rules, start).count(is_known => is_known)
 }
 
 pub fn determines(width: Size, rules: [Rule], from: [Size], to: [Size]) -> Bool {
+  proved require are_within(rules, width) and are_below(from, width) and are_below(to, width)
   claim result == follows(rules, from, to)
-  claim every field in from { field < width }
 
   known = closure(width, rules, from)
   to.all(field => known[field])
@@ -93,6 +108,7 @@ pub fn determines(width: Size, rules: [Rule], from: [Size], to: [Size]) -> Bool 
 // Drops fields of `from` until each one that's left is needed to determine `to`. It tries the last
 // ones first, so that it prefers to keep those that were listed earlier.
 pub fn shrink(width: Size, rules: [Rule], from: [Size], to: [Size]) -> List<Size> {
+  proved require are_within(rules, width) and are_below(from, width) and are_below(to, width)
   claim if has_no_repeats(from) { has_no_repeats(result) }
   claim is_subset(result, from) and needs_all(rules, result, to)
   claim if follows(rules, from, to) { follows(rules, result, to) }
@@ -120,6 +136,7 @@ pub fn shrink(width: Size, rules: [Rule], from: [Size], to: [Size]) -> List<Size
 
 // Returns some of these fields that determine all of them, with none to spare.
 pub fn key_of(width: Size, rules: [Rule], fields: [Size]) -> List<Size> {
+  proved require are_within(rules, width) and are_below(fields, width)
   claim if has_no_repeats(fields) { has_no_repeats(result) }
   claim is_subset(result, fields)
     and follows(rules, result, fields)

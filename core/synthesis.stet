@@ -4,8 +4,8 @@
 import ./cover { drop_redundant, minimal_cover }
 import ./lossless { is_lossless, kept_key_is_lossless }
 import ./meaning {
-  all_fit, allows, are_within, follows, has_all, has_no_repeats, implies, is_split, is_subset,
-  larger_parts_fit, no_field_is_left_out,
+  all_fit, allows, are_below, are_within, follows, has_all, has_no_repeats, implies, is_split,
+  is_subset, larger_parts_fit, no_field_is_left_out,
 }
 import ./rules { Rule, all_fields, closure, determines, is_forced, key_of }
 import ./third_form {
@@ -16,11 +16,11 @@ import ./third_form {
 pub data Design { parts: List<List<Size>>, kept: List<Rule> }
 
 pub fn synthesize(width: Size, rules: [Rule]) -> Design {
+  proved require width > 0 and are_within(rules, width)
   claim implies(rules, result.kept) and implies(result.kept, rules)
-  claim all_fit(result.kept, result.parts)
+  claim are_within(result.kept, width) and all_fit(result.kept, result.parts)
   claim every part in result.parts { is_third_normal_form(rules, part) }
-  claim if width > 0 { is_split(width, result.parts) }
-  claim if are_within(rules, width) { is_lossless(width, rules, result.parts) }
+  claim is_split(width, result.parts) and is_lossless(width, rules, result.parts)
 
   cover = minimal_cover(width, rules)
 
@@ -41,12 +41,14 @@ pub fn synthesize(width: Size, rules: [Rule]) -> Design {
     same_rules_same_form(rules, kept, part)
   }
 
+  prove every part in parts { are_below(part, width) }
   spec before = parts
   drop_contained(edit parts)
   proof larger_parts_fit(kept, before, parts)
 
   // Without a part that holds a key, nothing says which rows of the other parts go together.
   everything = all_fields(width)
+  prove every part in parts { are_below(part, width) }
   if not parts.any(part => determines(width, rules, part, everything)) {
     key = key_of(width, rules, everything)
     proof key_is_third_normal_form(rules, key, everything)
@@ -57,31 +59,21 @@ pub fn synthesize(width: Size, rules: [Rule]) -> Design {
   prove all_fit(kept, parts)
 
   proof no_field_is_left_out(width, kept, parts, everything)
-  prove if are_within(rules, width) { is_lossless(width, rules, parts) } by {
-    kept_key_is_lossless(width, rules, kept, parts, everything)
-  }
+  proof kept_key_is_lossless(width, rules, kept, parts, everything)
 
   Design { parts, kept }
 }
 
 // Groups the rules whose left sides determine each other.
 fn by_subject(width: Size, rules: [Rule]) -> List<List<Rule>> {
-  claim are_within(rules, width)
-
+  proved require are_within(rules, width)
   claim every rule in rules {
     any group in result { group.has(rule) }
   }
 
   claim every group in result { group.size > 0 and is_subject(rules, group) }
 
-  groups = rules.group_by(rule => closure(width, rules, rule.from))
-  prove every known, group in groups {
-    every rule in group {
-      has_all(known, rule.from) and is_forced(rules, rule.from, known)
-    }
-  }
-
-  prove every known, _ in groups { known.size == width and allows(rules, known) }
+  groups = by_closure(width, rules)
   prove every known, group in groups {
     every other_known, other_group in groups {
       every a in group {
@@ -93,8 +85,32 @@ fn by_subject(width: Size, rules: [Rule]) -> List<List<Rule>> {
   groups.values()
 }
 
+// Groups the rules by all that their left sides determine.
+fn by_closure(width: Size, rules: [Rule]) -> Map<List<Bool>, List<Rule>> {
+  proved require are_within(rules, width)
+  claim every rule in rules {
+    any _, group in result { group.has(rule) }
+  }
+
+  claim every known, group in result {
+    group.size > 0 and known.size == width and allows(rules, known) and every rule in group {
+      rules.has(rule) and has_all(known, rule.from) and is_forced(rules, rule.from, known)
+    }
+  }
+
+  // With `group_by`, the proof takes a long search, which every user would have to repeat.
+  var groups = Map<List<Bool>, List<Rule>>()
+  for rule in rules {
+    groups.get_or_insert(closure(width, rules, rule.from), []).push(rule)
+  }
+
+  groups
+}
+
 // Returns rules that lead from each subject's first key to its other keys, and back.
 fn links_between_keys(width: Size, cover: [Rule]) -> List<Rule> {
+  proved require are_within(cover, width)
+  claim are_within(result, width)
   claim implies(cover, result) and are_links(cover, result) and are_linked(cover, result)
 
   var links = List<Rule>()
@@ -114,7 +130,7 @@ fn links_between_keys(width: Size, cover: [Rule]) -> List<Rule> {
 }
 
 fn links_within(group: [Rule], cover: ProofOnly<List<Rule>>) -> List<Rule> {
-  proved require is_subject(cover, group)
+  proved require group.size > 0 and is_subject(cover, group)
   claim implies(cover, result) and are_links(cover, result)
   claim every a in group {
     every b in group { follows(result, a.from, b.from) }
@@ -151,6 +167,7 @@ fn link(from: [Size], to: [Size]) -> Rule {
 
 // Lists the fields that these rules name, beginning with the first one's left side.
 fn fields_of(group: [Rule]) -> List<Size> {
+  proved require group.size > 0
   claim has_no_repeats(result) and is_made_of(result, group)
 
   named = group.flat_map(rule => rule.from + rule.to)
