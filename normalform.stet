@@ -3,6 +3,7 @@
 pub module
 
 must only panic explicitly
+must terminate
 
 part decomposition, own_split, tables, terms, violations, proofs/keys, proofs/names
 

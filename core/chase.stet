@@ -23,10 +23,13 @@ pub fn chase(width: Size, rules: [Rule], parts: [List<Size>]) -> List<List<Int>>
   ordered = upstream_first(width, rules)
   loop {
     invariant is_forced(width, rules, parts, rows)
+    decreases total(rows)
 
+    spec at_first = total(rows)
     var has_changed = false
     for at, rule in ordered {
       invariant has_changed or obey_all(rows, ordered[..at])
+      invariant total(rows) <= at_first - Int(has_changed)
 
       pairs = conflicts(rows, rule)
       prove every pair in pairs {
@@ -39,8 +42,13 @@ pub fn chase(width: Size, rules: [Rule], parts: [List<Size>]) -> List<List<Int>>
       spec had_changed = has_changed
       for done, (first, second) in pairs {
         invariant has_changed or (done == 0 and rows == before and not had_changed)
+        invariant total(rows) <= at_first - Int(has_changed)
 
-        for field in rule.to {
+        for column, field in rule.to {
+          invariant total(rows) <= at_first
+          invariant total(rows) < at_first
+            or (rows == before and agree(before[first], before[second], rule.to[..column]))
+
           spec was = rows
           equate(edit rows, field, first, second)
           proof equating_is_forced(width, rules, parts, was, rows, field, first, second, rule.to)
@@ -69,6 +77,8 @@ fn upstream_first(width: Size, rules: [Rule]) -> List<Rule> {
 fn equate(edit rows: List<List<Int>>, field: Size, first: Size, second: Size) {
   proved require first < rows.size and second < rows.size and every row in rows { field < row.size }
   claim is_equated(old rows, rows, field, first, second)
+  claim total(rows) < total(old rows)
+    or (rows == old rows and rows[first][field] == rows[second][field])
 
   kept = min(rows[first][field], rows[second][field])
   replaced = max(rows[first][field], rows[second][field])
@@ -76,4 +86,6 @@ fn equate(edit rows: List<List<Int>>, field: Size, first: Size, second: Size) {
   for edit row in rows {
     if row[field] == replaced { row[field] = kept }
   }
+
+  proof equating_lowers_the_total(old rows, rows, field, first, second)
 }

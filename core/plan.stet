@@ -2,7 +2,8 @@
 // one tries far more combinations than it keeps.
 
 import ./meaning { are_below, are_within, has_no_repeats, is_split }
-import ./rules { Rule, all_fields, closure, flagged_columns, reach }
+import ./rows { project }
+import ./rules { Rule, all_fields, closure, flagged_columns, mark, reach, unknown }
 
 // Looks in one table for the values of some of its columns, given those that earlier steps found.
 pub data Step { table: Size, columns: List<Size> }
@@ -28,6 +29,21 @@ spec fn Waiting.is_valid(self, parts: [List<Size>]) -> Bool {
     and @column_count == parts[@table].size
     and has_no_repeats(@settled)
     and every column in @settled { column < @column_count }
+}
+
+// None of the table's columns has been filled since it was assessed.
+spec fn Waiting.is_current(self, parts: [List<Size>], filled: [Bool]) -> Bool {
+  @is_valid(parts)
+    and are_below(parts[@table], filled.size)
+    and count_filled(parts[@table], filled) <= @shared
+}
+
+spec fn count_filled(part: [Size], filled: [Bool]) -> Int {
+  part.count(field => filled.get(field) == true)
+}
+
+spec fn Step.fills_more(self, parts: [List<Size>], filled: [Bool]) -> Bool {
+  @is_valid(parts) and any column in @columns { filled.get(parts[@table][column]) == false }
 }
 
 fn Waiting.is_settled(self) -> Bool { @settled.size == @column_count }
@@ -58,8 +74,13 @@ pub fn plan(width: Size, rules: [Rule], parts: [List<Size>]) -> List<Step> {
         or any each in steps { each.table == table and each.is_whole(parts) }
     }
 
-    step = next_step(edit waiting, proof_only(parts))
-    for column in step.columns { filled[parts[step.table][column]] = true }
+    invariant every each in waiting { each.is_current(parts, filled) }
+
+    // Each step finishes a table or fills a field.
+    decreases waiting.size + unknown(filled)
+
+    step = next_step(edit waiting, proof_only(parts), proof_only(filled))
+    _ = mark(edit filled, project(parts[step.table], step.columns))
     steps.push(step)
     for edit each in waiting {
       part = parts[each.table]
@@ -75,6 +96,7 @@ pub fn plan(width: Size, rules: [Rule], parts: [List<Size>]) -> List<Step> {
 fn assess(rules: [Rule], part: [Size], table: Size, filled: [Bool]) -> Waiting {
   proved require are_within(rules, filled.size) and are_below(part, filled.size)
   claim result.table == table and result.column_count == part.size
+  claim result.shared == count_filled(part, filled)
   claim has_no_repeats(result.settled) and every column in result.settled { column < part.size }
 
   shared = part.filter(field => filled[field])
@@ -85,9 +107,15 @@ fn assess(rules: [Rule], part: [Size], table: Size, filled: [Bool]) -> Waiting {
 
 // Prefers a step that can find only one row, even if it takes just some of a table's columns. That
 // table then goes on waiting, for the rest.
-fn next_step(edit waiting: List<Waiting>, parts: ProofOnly<List<List<Size>>>) -> Step {
+fn next_step(
+  edit waiting: List<Waiting>,
+  parts: ProofOnly<List<List<Size>>>,
+  filled: ProofOnly<List<Bool>>,
+) -> Step {
   require not waiting.is_empty()
-  proved require every each in waiting { each.is_valid(parts) }
+  proved require every each in waiting { each.is_current(parts, filled) }
+  claim waiting.size < old waiting.size
+    or (waiting == old waiting and result.fills_more(parts, filled))
   claim result.is_valid(parts) and every each in waiting { each.is_valid(parts) }
   claim every each in old waiting {
     waiting.has(each) or (result.table == each.table and result.is_whole(parts))
@@ -96,9 +124,27 @@ fn next_step(edit waiting: List<Waiting>, parts: ProofOnly<List<List<Size>>>) ->
   best = waiting.find_max_by(each => (each.is_settled(), each.has_more_settled(), each.shared))
     else never
   if waiting[best].has_more_settled() and not waiting[best].is_settled() {
+    proof one_is_unfilled(parts[waiting[best].table], waiting[best].settled, filled)
     return Step { table: waiting[best].table, columns: waiting[best].settled }
   }
 
   chosen = waiting.remove(best)
   Step { table: chosen.table, columns: all_fields(chosen.column_count) }
+}
+
+proof fn one_is_unfilled(part: [Size], columns: [Size], filled: [Bool]) {
+  require has_no_repeats(columns) and are_below(columns, part.size) and are_below(part, filled.size)
+  require count_filled(part, filled) < columns.size
+  claim any column in columns { filled.get(part[column]) == false }
+
+  done = range_list(0, part.size).filter(column => filled.get(part[column]) == true)
+  prove done.size == count_filled(part, filled)
+  if columns.all(column => filled.get(part[column]) == true) {
+    prove every column in columns {
+      range_list(0, part.size)[column] == column and done.has(column)
+    }
+
+    prove columns.all_distinct(column => Int(column))
+    pigeonhole(columns, column => Int(column), done)
+  }
 }

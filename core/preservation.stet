@@ -2,7 +2,7 @@
 
 import ./cover { drop_redundant, reduced }
 import ./meaning { are_below, are_within, is_split }
-import ./rules { Rule, closure, determines }
+import ./rules { Rule, closure, determines, mark, unknown }
 
 // Returns true rules that each fit in a part. If any such rules would imply some of the given ones,
 // then these do. Listing all that's true in a part could take exponential time, so it only looks
@@ -25,18 +25,27 @@ pub fn kept_rules(width: Size, rules: [Rule], parts: [List<Size>]) -> List<Rule>
 
 // Finds all that `start` determines by looking in one part at a time, and returns each step.
 fn steps_from(width: Size, rules: [Rule], parts: [List<Size>], start: [Size]) -> List<Rule> {
-  proved require are_within(rules, width) and is_split(width, parts)
+  proved require are_within(rules, width) and is_split(width, parts) and are_below(start, width)
   claim are_within(result, width)
 
-  var known = Set.of(start), steps = List<Rule>()
+  var known = List.filled(width, false), steps = List<Rule>()
+  _ = mark(edit known, start)
   loop {
+    decreases unknown(known)
+
+    spec before = known
     count = steps.size
     for part in parts {
-      from = part.filter(field => known.has(field))
+      invariant if steps.size == count {
+        known == before
+      } else {
+        steps.size > count and unknown(known) < unknown(before)
+      }
+
+      from = part.filter(field => known[field])
       determined = closure(width, rules, from)
-      to = part.filter(field => determined[field] and not known.has(field))
-      known.extend(to)
-      if not to.is_empty() { steps.push(Rule { from, to }) }
+      to = part.filter(field => determined[field] and not known[field])
+      if mark(edit known, to) { steps.push(Rule { from, to }) }
     }
 
     if steps.size == count { return steps }

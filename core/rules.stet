@@ -70,7 +70,7 @@ pub spec fn is_forced(rules: [Rule], start: [Size], known: [Bool]) -> Bool {
   }
 }
 
-spec fn unknown(known: [Bool]) -> Int { known.count(is_known => not is_known) }
+pub spec fn unknown(known: [Bool]) -> Int { known.count(is_known => not is_known) }
 
 // Sets the flags of these fields, and returns whether any of them was new.
 pub fn mark(edit known: List<Bool>, fields: [Size]) -> Bool {

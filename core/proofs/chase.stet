@@ -1,4 +1,4 @@
-// Why a split is lossless if the chase ends with a row that's all 0.
+// Why the chase ends, and why a split is lossless if one of its rows is then all 0.
 
 part of chase
 
@@ -74,6 +74,36 @@ spec fn is_equated(
     after[at].size == row.size and every each, value in row {
       after[at][each] == if each == field and value == max(a, b) { min(a, b) } else { value }
     }
+  }
+}
+
+// Each change lowers a value, and none goes below 0, so the chase ends.
+spec fn total(rows: [List<Int>]) -> Int {
+  claim if every row in rows {
+    every value in row { value >= 0 }
+  } {
+    result >= 0
+  }
+
+  rows.sum(row => row.sum())
+}
+
+proof fn equating_lowers_the_total(
+  before: [List<Int>],
+  after: [List<Int>],
+  field: Size,
+  first: Size,
+  second: Size,
+) {
+  require every row in before { field < row.size }
+  require is_equated(before, after, field, first, second)
+    and before[first][field] != before[second][field]
+  claim total(after) < total(before)
+
+  prove every at, row in before {
+    after[at].sum() == row.sum() - row[field] + after[at][field]
+  } by {
+    prove after[at] == row.with_item_at(field, after[at][field])
   }
 }
 
