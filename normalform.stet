@@ -19,7 +19,7 @@ import ./core/rows {
   agree, conflicts, contradict, find_unused, has_piece, have_size, is_piece, is_projection,
   projection,
 }
-import ./core/rules { Rule, all_fields, closure, key_of }
+import ./core/rules { Rule, all_fields, closure, determined_fields, key_of }
 import ./core/synthesis { synthesize }
 import ./core/third_form { is_in_a_key, is_key, is_third_normal_form, needs_a_key }
 
@@ -84,8 +84,22 @@ pub fn Schema.new(fields: [Text], dependencies: [Dependency]) -> Schema fails Fi
 
 // Returns all the fields that these ones determine, including themselves.
 pub fn Schema.determined_by(self, names: [Text]) -> List<Text> fails FieldError {
-  known = closure(@fields.size, @rules, positions(@fields, names))
-  @names(all_fields(@fields.size).filter(field => known[field]))
+  claim succeeds == are_among(names, @fields)
+  claim if succeeds {
+    are_distinct(result)
+      and are_among(result, @fields)
+      and every name in @fields { result.has(name) == entail(@dependencies, names, [name]) }
+  }
+
+  start = positions(@fields, names)
+  determined = determined_fields(@fields.size, @rules, start)
+  prove every place, name in @fields {
+    determined.has(place) == entail(@dependencies, names, [name])
+  } by {
+    same_fields_follow(self, start, names, [place], [name])
+  }
+
+  @names(determined)
 }
 
 // Returns dependencies that say just what the declared ones do, with no field to spare on either

@@ -90,6 +90,15 @@ pub fn mark(edit known: List<Bool>, fields: [Size]) -> Bool {
   has_grown
 }
 
+// Lists the fields that `start` determines.
+pub fn determined_fields(width: Size, rules: [Rule], start: [Size]) -> List<Size> {
+  proved require are_within(rules, width) and are_below(start, width)
+  claim has_no_repeats(result) and are_below(result, width)
+  claim every field in 0..width { result.has(field) == follows(rules, start, [field]) }
+
+  flagged_columns(all_fields(width), closure(width, rules, start))
+}
+
 // Counts the fields that `start` determines.
 pub fn reach(width: Size, rules: [Rule], start: [Size]) -> Size {
   proved require are_within(rules, width) and are_below(start, width)
