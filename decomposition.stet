@@ -15,7 +15,7 @@ pub type Decomposition {
 }
   claim is_split(@schema.fields.size, @parts)
     and is_lossless(@schema.fields.size, @schema.rules, @parts)
-  claim are_within(@kept, @schema.fields.size)
+  claim are_within(@kept, @schema.fields.size) and say_the_same(@schema.fields, @kept, @types)
   claim every each in @types {
     @schema.is_key_of(each.key, each.fields) and every dependency in each.dependencies {
       are_among(dependency.from, each.fields) and are_among(dependency.to, each.fields)
@@ -23,6 +23,11 @@ pub type Decomposition {
   }
   claim @types.size == @parts.size
     and every at, part in @parts { is_named(@schema.fields, part, @types[at].fields) }
+
+  // The types' dependencies follow from the declared ones.
+  claim every agreed: List<Text> {
+    if permit(@schema.dependencies, agreed) { all_permit(@types, agreed) }
+  }
 
 // Proposes record types in third normal form, which keep every declared dependency. Each lists its
 // key's fields first.
@@ -54,20 +59,57 @@ pub fn Schema.propose(self) -> Decomposition {
 // the fields of its `to` that don't. Only a look across tables can enforce them. A proposal has
 // none.
 pub fn Decomposition.lost_dependencies(self) -> List<Dependency> {
-  @schema.named(unmet(@schema.fields.size, @kept, @schema.rules))
+  claim every each in result {
+    each.to.size > 0
+      and any declared in @schema.dependencies { is_lost_part_of(@types, each, declared) }
+  }
+
+  claim every declared in @schema.dependencies {
+    enforce(@types, declared.from, declared.to)
+      or any each in result { is_lost_part_of(@types, each, declared) }
+  }
+
+  rests = unmet(@schema.fields.size, @kept, @schema.rules)
+  lost = @schema.named(rests)
+  prove every i, rest in rests {
+    every j, rule in @schema.rules {
+      if is_rest_of(@kept, rest, rule) { is_lost_part_of(@types, lost[i], @schema.dependencies[j]) }
+    }
+  } by {
+    rest_is_lost(self, rest, lost[i], rule, @schema.dependencies[j])
+  }
+
+  prove every at, declared in @schema.dependencies {
+    follows(@kept, @schema.rules[at].from, @schema.rules[at].to)
+      == enforce(@types, declared.from, declared.to)
+  } by {
+    same_fields_are_enforced(
+      self,
+      @schema.rules[at].from,
+      declared.from,
+      @schema.rules[at].to,
+      declared.to,
+    )
+  }
+
+  lost
 }
 
 fn Schema.decomposition(self, parts: [List<Size>], kept: [Rule]) -> Decomposition {
-  proved require are_within(kept, @fields.size)
+  proved require are_within(kept, @fields.size) and all_fit(kept, parts) and implies(@rules, kept)
   proved require is_split(@fields.size, parts) and is_lossless(@fields.size, @rules, parts)
   claim result.schema == self and result.parts == parts
-  claim every agreed: List<Text> {
-    if all_fit(kept, parts) {
-      all_permit(result.types, agreed) == allows(kept, flags(@fields, agreed))
-    }
+  claim say_the_same(@fields, kept, result.types)
+
+  types = parts.map(part => @record_type(part, kept))
+  prove say_the_same(@fields, kept, types)
+  prove every agreed: List<Text> {
+    if permit(@dependencies, agreed) { all_permit(types, agreed) }
+  } by {
+    named_rules_agree(@fields, @rules, @dependencies, agreed)
   }
 
-  Decomposition { schema: self, types: parts.map(part => @record_type(part, kept)), parts, kept }
+  Decomposition { schema: self, types, parts, kept }
 }
 
 fn Schema.record_type(self, part: [Size], kept: [Rule]) -> RecordType {

@@ -5,16 +5,16 @@ pub module
 must only panic explicitly
 must terminate
 
-part decomposition, own_split, tables, terms, violations, proofs/keys, proofs/names
+part decomposition, own_split, tables, terms, violations, proofs/keys, proofs/lost, proofs/names
 
 import ./core/chase { chase, zero_row_is_lossless }
 import ./core/cover { grouped, minimal_cover }
 import ./core/join { join }
 import ./core/lossless { is_lossless, is_pieced_from }
 import ./core/meaning {
-  all_fit, allows, are_below, are_within, fits, follows, has_all, is_split, is_subset,
+  all_fit, allows, are_below, are_within, fits, follows, has_all, implies, is_split, is_subset,
 }
-import ./core/preservation { kept_rules, unmet }
+import ./core/preservation { is_rest_of, kept_rules, unmet }
 import ./core/rows {
   agree, conflicts, contradict, find_unused, has_piece, have_size, is_piece, is_projection,
   projection,

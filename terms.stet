@@ -52,6 +52,20 @@ spec fn all_permit(types: [RecordType], agreed: [Text]) -> Bool {
   every each in types { permit(each.dependencies, agreed) }
 }
 
+// The dependency follows from those of all the types together.
+spec fn enforce(types: [RecordType], from: [Text], to: [Text]) -> Bool {
+  every agreed: List<Text> {
+    if all_permit(types, agreed) and are_among(from, agreed) { are_among(to, agreed) }
+  }
+}
+
+// `lost` is the declared dependency, with just the fields of its `to` that the types don't enforce.
+spec fn is_lost_part_of(types: [RecordType], lost: Dependency, declared: Dependency) -> Bool {
+  lost.from == declared.from and are_among(lost.to, declared.to) and every name in declared.to {
+    lost.to.has(name) == not enforce(types, declared.from, [name])
+  }
+}
+
 // The two rows have the same values for these names. A row has its values in the order of `fields`.
 spec fn agree_on<V: Exact + Equal>(fields: [Text], a: [V], b: [V], names: [Text]) -> Bool {
   every at, name in fields {

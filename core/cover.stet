@@ -1,6 +1,9 @@
 // Removes what's redundant from a list of rules, without changing what they say.
 
-import ./meaning { are_within, follows, implies, is_needed, is_reduced, more_rules_say_as_much }
+import ./meaning {
+  are_cut_from, are_within, follows, implies, is_needed, is_reduced, is_subset,
+  more_rules_say_as_much,
+}
 import ./rules { Rule, determines, shrink }
 
 // Returns rules that say the same as these, with nothing to spare.
@@ -23,6 +26,7 @@ pub fn reduced(width: Size, given: [Rule], wanted: [Rule]) -> List<Rule> {
   claim are_within(result, width)
   claim implies(result, wanted) and every rule in result { is_reduced(given, rule) }
   claim if implies(given, wanted) { implies(given, result) }
+  claim are_cut_from(result, wanted)
 
   var singles = List<Rule>()
   for at, rule in wanted {
@@ -32,6 +36,7 @@ pub fn reduced(width: Size, given: [Rule], wanted: [Rule]) -> List<Rule> {
     for done, field in rule.to {
       invariant implies(singles, wanted[..at]) and follows(singles, rule.from, rule.to[..done])
       invariant if implies(given, wanted) { implies(given, singles) }
+      invariant are_cut_from(singles, wanted)
 
       if not from.has(field) {
         singles.push(Rule { from: shrink(width, given, from, [field]), to: [field] })

@@ -69,6 +69,15 @@ pub spec fn all_fit(rules: [Rule], parts: [List<Size>]) -> Bool {
   }
 }
 
+// Each rule is one of the larger ones, perhaps with fields left out of either side.
+pub spec fn are_cut_from(rules: [Rule], larger: [Rule]) -> Bool {
+  every rule in rules {
+    any other in larger {
+      is_subset(rule.from, other.from) and is_subset(rule.to, other.to)
+    }
+  }
+}
+
 // No field can be left out of `from`, if it's to determine `to`.
 pub spec fn needs_all(rules: [Rule], from: [Size], to: [Size]) -> Bool {
   every field in from { not follows(rules, from.filter(other => other != field), to) }

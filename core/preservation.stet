@@ -1,7 +1,7 @@
 // Finds the rules that a split's parts can each enforce by themselves.
 
 import ./cover { drop_redundant, reduced }
-import ./meaning { are_below, are_within, is_split }
+import ./meaning { all_fit, are_below, are_within, follows, implies, is_split, is_subset }
 import ./rules { Rule, closure, determines, mark, unknown }
 
 // Returns true rules that each fit in a part. If any such rules would imply some of the given ones,
@@ -9,7 +9,7 @@ import ./rules { Rule, closure, determines, mark, unknown }
 // for what leads to a given rule.
 pub fn kept_rules(width: Size, rules: [Rule], parts: [List<Size>]) -> List<Rule> {
   proved require are_within(rules, width) and is_split(width, parts)
-  claim are_within(result, width)
+  claim are_within(result, width) and all_fit(result, parts) and implies(rules, result)
 
   var wanted = rules.filter(rule => parts.any(part => rule.fits_in(part)))
   for rule in rules {
@@ -26,7 +26,7 @@ pub fn kept_rules(width: Size, rules: [Rule], parts: [List<Size>]) -> List<Rule>
 // Finds all that `start` determines by looking in one part at a time, and returns each step.
 fn steps_from(width: Size, rules: [Rule], parts: [List<Size>], start: [Size]) -> List<Rule> {
   proved require are_within(rules, width) and is_split(width, parts) and are_below(start, width)
-  claim are_within(result, width)
+  claim are_within(result, width) and all_fit(result, parts) and implies(rules, result)
 
   var known = List.filled(width, false), steps = List<Rule>()
   _ = mark(edit known, start)
@@ -56,13 +56,37 @@ fn steps_from(width: Size, rules: [Rule], parts: [List<Size>], start: [Size]) ->
 pub fn unmet(width: Size, given: [Rule], wanted: [Rule]) -> List<Rule> {
   proved require are_within(given, width) and are_within(wanted, width)
   claim are_within(result, width)
+  claim every each in result {
+    each.to.size > 0 and any rule in wanted { is_rest_of(given, each, rule) }
+  }
+
+  claim every rule in wanted {
+    follows(given, rule.from, rule.to) or any each in result { is_rest_of(given, each, rule) }
+  }
 
   var rest = List<Rule>()
   for rule in wanted {
-    known = closure(width, given, rule.from)
-    to = rule.to.filter(field => not known[field])
-    if not to.is_empty() { rest.push(Rule { from: rule.from, to }) }
+    left = rest_of(width, given, rule)
+    if not left.to.is_empty() { rest.push(left) }
   }
 
   rest
+}
+
+fn rest_of(width: Size, given: [Rule], rule: Rule) -> Rule {
+  proved require are_within(given, width)
+    and are_below(rule.from, width)
+    and are_below(rule.to, width)
+  claim is_rest_of(given, result, rule)
+  claim result.to.is_empty() == follows(given, rule.from, rule.to)
+
+  known = closure(width, given, rule.from)
+  Rule { from: rule.from, to: rule.to.filter(field => not known[field]) }
+}
+
+// `rest` is the rule, with just the fields on its right that don't follow from the given ones.
+pub spec fn is_rest_of(given: [Rule], rest: Rule, rule: Rule) -> Bool {
+  rest.from == rule.from
+    and is_subset(rest.to, rule.to)
+    and every field in rule.to { rest.to.has(field) == not follows(given, rule.from, [field]) }
 }

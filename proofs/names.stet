@@ -16,6 +16,12 @@ spec fn are_named(fields: [Text], rules: [Rule], dependencies: [Dependency]) -> 
 
 spec fn flags(fields: [Text], agreed: [Text]) -> [Bool] { fields.map(name => agreed.has(name)) }
 
+spec fn say_the_same(fields: [Text], kept: [Rule], types: [RecordType]) -> Bool {
+  every agreed: List<Text> {
+    all_permit(types, agreed) == allows(kept, flags(fields, agreed))
+  }
+}
+
 proof fn named_rules_agree(
   fields: [Text],
   rules: [Rule],
