@@ -98,7 +98,7 @@ pub fn Decomposition.lost_dependencies(self) -> List<Dependency> {
 fn Schema.decomposition(self, parts: [List<Size>], kept: [Rule]) -> Decomposition {
   proved require are_within(kept, @fields.size) and all_fit(kept, parts) and implies(@rules, kept)
   proved require is_split(@fields.size, parts) and is_lossless(@fields.size, @rules, parts)
-  claim result.schema == self and result.parts == parts
+  claim result.schema == self and result.parts == parts and result.kept == kept
   claim say_the_same(@fields, kept, result.types)
 
   types = parts.map(part => @record_type(part, kept))

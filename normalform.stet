@@ -14,7 +14,9 @@ import ./core/lossless { is_lossless, is_pieced_from }
 import ./core/meaning {
   all_fit, allows, are_below, are_within, fits, follows, has_all, implies, is_split, is_subset,
 }
-import ./core/preservation { is_rest_of, kept_rules, unmet }
+import ./core/preservation {
+  follows_in_parts, is_closed_in, is_rest_of, keeps_most, kept_rules, unmet,
+}
 import ./core/rows {
   agree, conflicts, contradict, find_unused, has_piece, have_size, is_piece, is_projection,
   projection,

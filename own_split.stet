@@ -31,6 +31,9 @@ pub fn Schema.check(self, parts: [List<Text>]) -> Verdict fails FieldError {
     own.schema == self and own.types.map(each => each.fields) == parts
   }
 
+  // A dependency is only lost if no choice of the types' dependencies would keep it.
+  claim if succeeds and result is :lossless(own) { own.enforces_all_it_could() }
+
   // The example's rows obey the dependencies, and rejoining them really gives a new row.
   claim if succeeds and result is :lossy(example) {
     @accepts(example.rows) and @is_invented(example.invented, parts, example.rows)
@@ -41,7 +44,9 @@ pub fn Schema.check(self, parts: [List<Text>]) -> Verdict fails FieldError {
   invented = List.filled(@fields.size, 0)
   if rows.has(invented) {
     proof zero_row_is_lossless(@fields.size, @rules, placed, rows, invented)
-    return :lossless(@decomposition(placed, kept_rules(@fields.size, @rules, placed)))
+    own = @decomposition(placed, kept_rules(@fields.size, @rules, placed))
+    proof most_is_enforced(own)
+    return :lossless(own)
   }
 
   var seen = Set<List<Int>>(), distinct = List<List<Int>>()

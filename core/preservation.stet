@@ -1,8 +1,40 @@
 // Finds the rules that a split's parts can each enforce by themselves.
 
 import ./cover { drop_redundant, reduced }
-import ./meaning { all_fit, are_below, are_within, follows, implies, is_split, is_subset }
-import ./rules { Rule, closure, determines, mark, unknown }
+import ./meaning {
+  all_fit, are_below, are_within, fits, follows, has_all, implies, is_split, is_subset,
+}
+import ./rules { Rule, closure, determines, is_forced, mark, unknown }
+
+// Looking at this part alone, the fields that two rows agree on determine no others.
+pub spec fn is_closed_in(rules: [Rule], part: [Size], agreed: [Bool]) -> Bool {
+  every field in part {
+    if follows(rules, part.filter(each => agreed.get(each) == true), [field]) {
+      agreed.get(field) == true
+    }
+  }
+}
+
+// That `from` determines the field follows from all that the rules say within single parts.
+pub spec fn follows_in_parts(
+  rules: [Rule],
+  parts: [List<Size>],
+  from: [Size],
+  field: Size,
+) -> Bool {
+  every agreed: List<Bool> {
+    if has_all(agreed, from) and every part in parts { is_closed_in(rules, part, agreed) } {
+      agreed.get(field) == true
+    }
+  }
+}
+
+// The kept rules give as much of this one as any true rules that fit in the parts could.
+pub spec fn keeps_most(rules: [Rule], parts: [List<Size>], kept: [Rule], rule: Rule) -> Bool {
+  every field in rule.to {
+    if follows_in_parts(rules, parts, rule.from, field) { follows(kept, rule.from, [field]) }
+  }
+}
 
 // Returns true rules that each fit in a part. If any such rules would imply some of the given ones,
 // then these do. Listing all that's true in a part could take exponential time, so it only looks
@@ -10,9 +42,12 @@ import ./rules { Rule, closure, determines, mark, unknown }
 pub fn kept_rules(width: Size, rules: [Rule], parts: [List<Size>]) -> List<Rule> {
   proved require are_within(rules, width) and is_split(width, parts)
   claim are_within(result, width) and all_fit(result, parts) and implies(rules, result)
+  claim every rule in rules { keeps_most(rules, parts, result, rule) }
 
   var wanted = rules.filter(rule => parts.any(part => rule.fits_in(part)))
-  for rule in rules {
+  for at, rule in rules {
+    invariant every done in rules[..at] { keeps_most(rules, parts, wanted, done) }
+
     if not determines(width, wanted, rule.from, rule.to) {
       wanted.append(steps_from(width, rules, parts, rule.from))
     }
@@ -27,29 +62,46 @@ pub fn kept_rules(width: Size, rules: [Rule], parts: [List<Size>]) -> List<Rule>
 fn steps_from(width: Size, rules: [Rule], parts: [List<Size>], start: [Size]) -> List<Rule> {
   proved require are_within(rules, width) and is_split(width, parts) and are_below(start, width)
   claim are_within(result, width) and all_fit(result, parts) and implies(rules, result)
+  claim every field in 0..width {
+    if follows_in_parts(rules, parts, start, field) { follows(result, start, [field]) }
+  }
 
   var known = List.filled(width, false), steps = List<Rule>()
   _ = mark(edit known, start)
   loop {
+    invariant has_all(known, start) and is_forced(steps, start, known)
     decreases unknown(known)
 
     spec before = known
     count = steps.size
-    for part in parts {
+    for at, part in parts {
+      invariant has_all(known, start) and is_forced(steps, start, known)
+      invariant steps.size > count or every done in parts[..at] { is_closed_in(rules, done, known) }
       invariant if steps.size == count {
         known == before
       } else {
         steps.size > count and unknown(known) < unknown(before)
       }
 
-      from = part.filter(field => known[field])
-      determined = closure(width, rules, from)
-      to = part.filter(field => determined[field] and not known[field])
-      if mark(edit known, to) { steps.push(Rule { from, to }) }
+      step = step_in(rules, part, known)
+      if mark(edit known, step.to) { steps.push(step) }
     }
 
     if steps.size == count { return steps }
   }
+}
+
+// Returns the rule that leads from a part's known fields to the others that they determine.
+fn step_in(rules: [Rule], part: [Size], known: [Bool]) -> Rule {
+  proved require are_within(rules, known.size) and are_below(part, known.size)
+  claim fits(result, part)
+    and has_all(known, result.from)
+    and follows(rules, result.from, result.to)
+  claim if has_all(known, result.to) { is_closed_in(rules, part, known) }
+
+  from = part.filter(field => known[field])
+  determined = closure(known.size, rules, from)
+  Rule { from, to: part.filter(field => determined[field] and not known[field]) }
 }
 
 // Returns what each wanted rule says that doesn't follow from the given ones.

@@ -80,3 +80,68 @@ internal proof fn nothing_is_lost(
     if each.to.size > 0 { each.to.has(each.to[0]) }
   }
 }
+
+proof fn most_is_enforced(own: Decomposition) {
+  require every rule in own.schema.rules { keeps_most(own.schema.rules, own.parts, own.kept, rule) }
+  claim own.enforces_all_it_could()
+
+  prove every at, declared in own.schema.dependencies {
+    every column, name in declared.to {
+      if own.could_enforce(declared.from, name) { enforce(own.types, declared.from, [name]) }
+    }
+  } by {
+    rule = own.schema.rules[at]
+    same_fields_follow_in_parts(own, rule.from, declared.from, rule.to[column], name)
+    same_fields_are_enforced(own, rule.from, declared.from, [rule.to[column]], [name])
+  }
+}
+
+proof fn same_fields_follow_in_parts(
+  own: Decomposition,
+  from: [Size],
+  from_names: [Text],
+  place: Size,
+  name: Text,
+) {
+  require own.schema.are_same(from, from_names) and own.schema.fields.get(place) == name
+  require own.could_enforce(from_names, name)
+  claim follows_in_parts(own.schema.rules, own.parts, from, place)
+
+  schema = own.schema
+  prove every flagged: List<Bool> {
+    if has_all(flagged, from)
+        and every part in own.parts { is_closed_in(schema.rules, part, flagged) } {
+      flagged.get(place) == true
+    }
+  } by {
+    agreed = schema.names_where(flagged)
+    same_fields_agree(schema, from, from_names, flagged, agreed)
+    prove every at, each in own.types { schema.permits_in(each.fields, agreed) } by {
+      closed_part_permits(schema, own.parts[at], each.fields, flagged, agreed)
+    }
+
+    prove agreed.has(name)
+  }
+}
+
+proof fn closed_part_permits(
+  schema: Schema,
+  part: [Size],
+  names: [Text],
+  flagged: [Bool],
+  agreed: [Text],
+) {
+  require is_named(schema.fields, part, names) and is_closed_in(schema.rules, part, flagged)
+  require every place, name in schema.fields { agreed.has(name) == (flagged.get(place) == true) }
+  claim schema.permits_in(names, agreed)
+
+  from = part.filter(each => flagged.get(each) == true)
+  from_names = names.filter(each => agreed.has(each))
+  prove schema.are_same(part, names)
+  prove schema.are_same(from, from_names)
+  prove every at, name in names {
+    follows(schema.rules, from, [part[at]]) == entail(schema.dependencies, from_names, [name])
+  } by {
+    same_fields_follow(schema, from, from_names, [part[at]], [name])
+  }
+}
