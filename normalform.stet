@@ -5,14 +5,23 @@ pub module
 must only panic explicitly
 must terminate
 
-part decomposition, own_split, tables, terms, violations, proofs/keys, proofs/lost, proofs/names
+part decomposition
+part own_split
+part tables
+part terms
+part violations
+part proofs/keys
+part proofs/lost
+part proofs/minimal
+part proofs/names
 
 import ./core/chase { chase, zero_row_is_lossless }
 import ./core/cover { grouped, minimal_cover }
 import ./core/join { join }
 import ./core/lossless { is_lossless, is_pieced_from }
 import ./core/meaning {
-  all_fit, allows, are_below, are_within, fits, follows, has_all, implies, is_split, is_subset,
+  all_fit, allows, are_below, are_within, fits, follows, has_all, has_no_repeats, implies,
+  is_ascending, is_needed, is_reduced, is_split, is_subset, needs_all,
 }
 import ./core/preservation {
   follows_in_parts, is_closed_in, is_rest_of, keeps_most, kept_rules, unmet,
@@ -108,9 +117,27 @@ pub fn Schema.determined_by(self, names: [Text]) -> List<Text> fails FieldError 
 // side. No two of them have the same `from`.
 pub fn Schema.minimal_dependencies(self) -> List<Dependency> {
   claim every agreed: List<Text> { permit(result, agreed) == permit(@dependencies, agreed) }
+  claim every each in result {
+    each.to.size > 0 and are_distinct(each.from) and are_distinct(each.to)
+  }
 
-  cover = grouped(minimal_cover(@fields.size, @rules))
+  claim every at, each in result {
+    every name in each.to {
+      takes_all(@dependencies, each.from, name) and not is_spare(result, at, name)
+    }
+  }
+
+  claim every j, later in result {
+    every earlier in result[..j] {
+      not (are_among(earlier.from, later.from) and are_among(later.from, earlier.from))
+    }
+  }
+
+  singles = minimal_cover(@fields.size, @rules)
+  cover = grouped(singles)
   minimal = @named(cover)
+  proof nothing_is_spare(self, singles, cover, minimal)
+  proof left_sides_differ(self, cover, minimal)
   prove every agreed: List<Text> { permit(minimal, agreed) == permit(@dependencies, agreed) } by {
     named_rules_agree(@fields, cover, minimal, agreed)
   }

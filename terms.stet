@@ -26,6 +26,28 @@ spec fn entail(dependencies: [Dependency], from: [Text], to: [Text]) -> Bool {
   }
 }
 
+// The dependencies would say the same without this name on the right of the one at `at`.
+spec fn is_spare(dependencies: [Dependency], at: Int, name: Text) -> Bool {
+  every agreed: List<Text> {
+    if permit_except(dependencies, at, name, agreed) { permit(dependencies, agreed) }
+  }
+}
+
+spec fn permit_except(dependencies: [Dependency], at: Int, left_out: Text, agreed: [Text]) -> Bool {
+  every i, dependency in dependencies {
+    if are_among(dependency.from, agreed) {
+      every name in dependency.to { agreed.has(name) or (i == at and name == left_out) }
+    }
+  }
+}
+
+// It takes every one of the fields in `from` to determine this one.
+spec fn takes_all(dependencies: [Dependency], from: [Text], name: Text) -> Bool {
+  every each in from {
+    not entail(dependencies, from.filter(other => other != each), [name])
+  }
+}
+
 // The key is among these fields and determines them all, but wouldn't without any one of its own.
 spec fn Schema.is_key_of(self, key: [Text], names: [Text]) -> Bool {
   are_among(key, names) and entail(@dependencies, key, names) and every name in key {

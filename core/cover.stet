@@ -1,8 +1,8 @@
 // Removes what's redundant from a list of rules, without changing what they say.
 
 import ./meaning {
-  are_cut_from, are_within, follows, implies, is_needed, is_reduced, is_subset,
-  more_rules_say_as_much,
+  are_cut_from, are_within, follows, has_no_repeats, implies, is_ascending, is_needed, is_reduced,
+  is_subset, more_rules_say_as_much,
 }
 import ./rules { Rule, determines, shrink }
 
@@ -12,6 +12,7 @@ pub fn minimal_cover(width: Size, rules: [Rule]) -> List<Rule> {
   claim are_within(result, width)
   claim implies(rules, result) and implies(result, rules)
   claim every rule in result { is_reduced(rules, rule) and is_needed(result, rule) }
+  claim every rule in result { is_ascending(rule.from) }
 
   // The left sides go first, since shrinking one can make another rule redundant.
   var cover = reduced(width, rules, rules)
@@ -26,13 +27,11 @@ pub fn reduced(width: Size, given: [Rule], wanted: [Rule]) -> List<Rule> {
   claim are_within(result, width)
   claim implies(result, wanted) and every rule in result { is_reduced(given, rule) }
   claim if implies(given, wanted) { implies(given, result) }
-  claim are_cut_from(result, wanted)
+  claim are_cut_from(result, wanted) and every rule in result { is_ascending(rule.from) }
 
   var singles = List<Rule>()
   for at, rule in wanted {
-    from = Set.of(rule.from).into_list().sorted()
-    prove every field in from { rule.from.has(field) }
-    prove every field in rule.from { from.has(field) }
+    from = ascending(rule.from)
     for done, field in rule.to {
       invariant implies(singles, wanted[..at]) and follows(singles, rule.from, rule.to[..done])
       invariant if implies(given, wanted) { implies(given, singles) }
@@ -45,6 +44,13 @@ pub fn reduced(width: Size, given: [Rule], wanted: [Rule]) -> List<Rule> {
   }
 
   singles
+}
+
+// Lists each field once and in order, so that the same fields always make the same list.
+fn ascending(fields: [Size]) -> List<Size> {
+  claim is_ascending(result) and is_subset(result, fields) and is_subset(fields, result)
+
+  Set.of(fields).into_list().sorted()
 }
 
 // Removes each rule that follows from the rest, apart from the first `fixed` ones. It tries the
@@ -82,11 +88,17 @@ pub fn grouped(rules: [Rule]) -> List<Rule> {
   claim implies(rules, result) and implies(result, rules)
   claim every joined in result {
     (any rule in rules { rule.from == joined.from }) and every field in joined.to {
-      any rule in rules { rule.to.has(field) }
+      any rule in rules { rule.from == joined.from and rule.to.has(field) }
     }
+  }
+
+  claim result.all_distinct(joined => joined.from)
+  claim every joined in result { has_no_repeats(joined.to) }
+  claim if every rule in rules { rule.to.size > 0 } {
+    every joined in result { joined.to.size > 0 }
   }
 
   rules
     .group_by(rule => rule.from)
-    .map((from, group) => Rule { from, to: group.flat_map(rule => rule.to) })
+    .map((from, group) => Rule { from, to: Set.of(group.flat_map(rule => rule.to)).into_list() })
 }

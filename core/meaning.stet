@@ -40,6 +40,12 @@ pub spec fn has_no_repeats(fields: [Size]) -> Bool {
   }
 }
 
+pub spec fn is_ascending(fields: [Size]) -> Bool {
+  every j in 0..fields.size {
+    every i in 0..j { fields[i] < fields[j] }
+  }
+}
+
 // The parts have all of the record's fields and no others, and none has a field twice.
 pub spec fn is_split(width: Size, parts: [List<Size>]) -> Bool {
   width > 0

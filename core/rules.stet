@@ -2,7 +2,8 @@
 // record, and `width` is the number of fields that the record has.
 
 import ./meaning {
-  allows, are_below, are_within, fits, follows, has_all, has_no_repeats, is_subset, needs_all,
+  allows, are_below, are_within, fits, follows, has_all, has_no_repeats, is_ascending, is_subset,
+  needs_all,
 }
 
 // Two rows that agree on every field of `from` also agree on every field of `to`.
@@ -119,6 +120,7 @@ pub fn determines(width: Size, rules: [Rule], from: [Size], to: [Size]) -> Bool 
 pub fn shrink(width: Size, rules: [Rule], from: [Size], to: [Size]) -> List<Size> {
   proved require are_within(rules, width) and are_below(from, width) and are_below(to, width)
   claim if has_no_repeats(from) { has_no_repeats(result) }
+  claim if is_ascending(from) { is_ascending(result) }
   claim is_subset(result, from) and needs_all(rules, result, to)
   claim if follows(rules, from, to) { follows(rules, result, to) }
 

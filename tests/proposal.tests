@@ -37,6 +37,11 @@ test "keys that determine each other share a type, which stays in third normal f
   check_proposal(schema)
 }
 
+test "a field that's in two of a type's keys is named once in a dependency" {
+  types = schema_of("a b c d", "a > b c d; b c > a; b d > a").propose().types
+  expect types.map(each => each.dependencies) == [dependencies("a > b c d; b c > a; b d > a")]
+}
+
 fn check_proposal(schema: Schema) {
   (fields, declared) = (schema.fields, schema.dependencies)
   types = schema.propose().types
