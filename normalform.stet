@@ -17,6 +17,7 @@ part proofs/names
 
 import ./core/chase { chase, zero_row_is_lossless }
 import ./core/cover { grouped, minimal_cover }
+import ./core/invention { inventions }
 import ./core/join { join }
 import ./core/lossless { is_lossless, is_pieced_from }
 import ./core/meaning {
@@ -27,8 +28,8 @@ import ./core/preservation {
   follows_in_parts, is_closed_in, is_rest_of, keeps_most, kept_rules, unmet,
 }
 import ./core/rows {
-  agree, conflicts, contradict, find_unused, has_piece, have_size, is_piece, is_projection,
-  projection,
+  agree, all_differ, conflicts, contradict, find_unused, has_piece, have_size, is_piece,
+  is_projection, projection,
 }
 import ./core/rules { Rule, all_fields, closure, determined_fields, key_of }
 import ./core/synthesis { synthesize }

@@ -79,18 +79,26 @@ pub fn Schema.invented_rows<V: Key + Copy + Owned>(
     result.size <= limit and every row in result { @is_invented(row, parts, rows) }
   }
 
+  // It only leaves one out if it has found `limit` different ones.
+  claim if succeeds { all_differ(result) }
+  claim if succeeds and result.size < limit {
+    every row: List<V> {
+      if @is_invented(row, parts, rows) { result.has(row) }
+    }
+  }
+
   placed = @part_positions(parts)
   @refuse_contradictions(rows)
 
-  tables = placed.map(part => projection(rows, part))
-  real = Set.of(rows)
-  var joined = join(@fields.size, @rules, placed, tables.map(each => each[..]), real.size + limit)
-  prove every row in joined { is_pieced_from(rows, placed, row) }
-  prove every row in joined { @is_pieced_together(row, parts, rows) }
+  found = inventions(@fields.size, @rules, placed, rows, limit)
+  prove every row: List<V> {
+    @is_pieced_together(row, parts, rows)
+      == (row.size == @fields.size and is_pieced_from(rows, placed, row))
+  } by {
+    named_pieces_agree(self, placed, parts, rows, row)
+  }
 
-  joined.retain(row => not real.has(row))
-  joined.truncate(limit)
-  joined
+  found
 }
 
 fn Schema.part_positions(self, parts: [List<Text>]) -> List<List<Size>> fails FieldError {

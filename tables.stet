@@ -21,6 +21,9 @@ pub fn Decomposition.split<V: Key + Copy + Owned>(self, rows: [List<V>]) -> List
   claim if fails Contradictions(found) { found.violations == @schema.violations(rows) }
   claim if fails WrongSize(wrong) { wrong.is_true_of(rows, @schema.fields.size) }
   claim if succeeds { @fit(result) and @are_split_from(result, rows) }
+  claim if succeeds {
+    every each in result { all_differ(each.rows) }
+  }
 
   @schema.refuse_contradictions(rows)
   @parts.map(part => Table { fields: @schema.names(part), rows: projection(rows, part) })
@@ -66,7 +69,7 @@ pub fn Decomposition.rejoin<V: Key + Copy + Owned>(self, tables: [Table<V>]) -> 
     fails TableError | Unmatched {
   claim succeeds == (@fit(tables) and @all_match(tables))
   claim if succeeds {
-    every row: List<V> { result.has(row) == @hold(tables, row) }
+    all_differ(result) and every row: List<V> { result.has(row) == @hold(tables, row) }
   }
 
   claim if fails TableError(problem) { @is_misfit(problem, tables) }
@@ -88,7 +91,7 @@ pub fn Decomposition.rejoin_matched<V: Key + Copy + Owned>(
   claim succeeds == @fit(tables)
   claim if fails TableError(problem) { @is_misfit(problem, tables) }
   claim if succeeds {
-    every row: List<V> { result.has(row) == @hold(tables, row) }
+    all_differ(result) and every row: List<V> { result.has(row) == @hold(tables, row) }
   }
 
   if tables.size != @parts.size { fail :wrong_count(tables.size) }

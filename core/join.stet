@@ -4,7 +4,7 @@ part proofs/join
 
 import ./meaning { are_below, are_within, has_no_repeats, is_split, is_subset }
 import ./plan { Step, plan }
-import ./rows { by_piece, has_piece, have_size, is_piece, project, projection }
+import ./rows { all_differ, by_piece, has_piece, have_size, is_piece, project, projection }
 import ./rules { Rule, all_fields, flagged_columns, mark }
 
 // The pieces of rows that one step can add, by their values for the fields that are filled already.
@@ -15,7 +15,7 @@ type Index<V: Key + Copy + Owned> {
 }
   claim has_no_repeats(@fields) and is_subset(@shared, @fields)
   claim every key, group in @groups {
-    every piece in group { is_keyed(@fields, @shared, key, piece) }
+    all_differ(group) and every piece in group { is_keyed(@fields, @shared, key, piece) }
   }
 
 pub spec fn have_shape<V: Exact>(tables: [[List<V>]], parts: [List<Size>]) -> Bool {
@@ -41,6 +41,7 @@ pub fn join<V: Key + Copy + Owned>(
 ) -> List<List<V>> {
   proved require are_within(rules, width) and is_split(width, parts) and have_shape(tables, parts)
   claim every row in result { row.size == width and is_joined(parts, tables, row) }
+  claim all_differ(result)
   claim result.size >= limit or every row: List<V> {
     if row.size == width and is_joined(parts, tables, row) { result.has(row) }
   }
@@ -111,6 +112,7 @@ fn Index.of(fields: [Size], pieces: [List<V>], filled: [Bool]) -> Index<V> {
   proved require has_no_repeats(fields)
     and have_size(pieces, fields.size)
     and are_below(fields, filled.size)
+  proved require all_differ(pieces)
   claim result.fields == fields
   claim every field in fields {
     field < filled.size and result.shared.has(field) == filled[field]
@@ -135,8 +137,10 @@ fn complete<V: Key + Copy + Owned>(
   proved require is_chain(indexes)
     and every field in 0..row.size { is_filled(indexes, indexes.size, field) }
   proved require every each in indexes { are_below(each.fields, row.size) }
+  proved require all_differ(found)
+    and every whole in found { not completes(indexes, depth, row, whole) }
   decreases indexes.size - depth
-  claim start_alike(indexes, depth, old row, row)
+  claim start_alike(indexes, depth, old row, row) and all_differ(found)
   claim found.size >= old found.size and every whole in old found { found.has(whole) }
   claim every whole in found {
     (old found).has(whole) or completes(indexes, depth, old row, whole)
@@ -162,6 +166,10 @@ fn complete<V: Key + Copy + Owned>(
   pieces = index.groups.get(key) else return
   for at, piece in pieces {
     invariant start_alike(indexes, depth, old row, row)
+    invariant all_differ(found) and every whole in found {
+      if completes(indexes, depth, old row, whole) { has_piece(pieces[..at], whole, index.fields) }
+    }
+
     invariant found.size >= limit or every whole: List<V> {
       if completes(indexes, depth, old row, whole)
           and has_piece(pieces[..at], whole, index.fields) {
@@ -169,6 +177,7 @@ fn complete<V: Key + Copy + Owned>(
       }
     }
 
+    proof piece_is_new(pieces, at, index.fields)
     write(edit row, index.fields, piece)
     proof piece_is_written(indexes, depth, old row, key, piece, row)
 

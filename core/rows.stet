@@ -45,6 +45,12 @@ pub spec fn have_size<V: Exact>(rows: [List<V>], size: Int) -> Bool {
   every row in rows { row.size == size }
 }
 
+pub spec fn all_differ<V: Exact + Equal>(rows: [List<V>]) -> Bool {
+  every j in 0..rows.size {
+    every i in 0..j { rows[i] != rows[j] }
+  }
+}
+
 pub spec fn have_fields<V: Exact>(rows: [List<V>], fields: [Size]) -> Bool {
   every row in rows { are_below(fields, row.size) }
 }
@@ -59,7 +65,7 @@ pub fn project<V: Key + Copy>(row: [V], fields: [Size]) -> List<V> {
 // Keeps just these fields of each row, and then each distinct row once.
 pub fn projection<V: Key + Copy + Owned>(rows: [List<V>], fields: [Size]) -> List<List<V>> {
   proved require have_fields(rows, fields)
-  claim is_projection(result, rows, fields)
+  claim is_projection(result, rows, fields) and all_differ(result)
 
   piece_set(rows, fields).into_list()
 }
@@ -119,9 +125,20 @@ pub fn by_piece<V: Key + Copy + Owned>(
     any _, group in result { group.has(row) }
   }
 
+  claim if all_differ(rows) {
+    every _, group in result { all_differ(group) }
+  }
+
   // With `group_by`, the proof takes a long search, which every user would have to repeat.
   var groups = Map<List<V>, List<List<V>>>()
-  for row in rows { groups.get_or_insert(project(row, fields), []).push(row) }
+  for at, row in rows {
+    invariant every _, group in groups {
+      every each in group { rows[..at].has(each) }
+    }
+
+    groups.get_or_insert(project(row, fields), []).push(row)
+  }
+
   groups
 }
 

@@ -89,3 +89,11 @@ proof fn piece_is_written<V: Key + Copy + Owned>(
       == (completes(indexes, depth, row, whole) and is_piece(piece, whole, indexes[depth].fields))
   }
 }
+
+// A row has only one piece in these fields, so different pieces lead to different rows.
+proof fn piece_is_new<V: Key + Copy + Owned>(pieces: [List<V>], at: Int, fields: [Size]) {
+  require all_differ(pieces) and 0 <= at < pieces.size
+  claim every whole: List<V> {
+    if is_piece(pieces[at], whole, fields) { not has_piece(pieces[..at], whole, fields) }
+  }
+}
