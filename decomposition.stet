@@ -32,6 +32,7 @@ pub type Decomposition {
 // Proposes record types in third normal form, which keep every declared dependency. Each lists its
 // key's fields first.
 pub fn Schema.propose(self) -> Decomposition {
+  claim never panics
   claim result.schema == self
   claim every each in result.types { @has_third_normal_form(each.fields) }
 
@@ -59,6 +60,7 @@ pub fn Schema.propose(self) -> Decomposition {
 // the fields of its `to` that don't. Only a look across tables can enforce them. A proposal has
 // none.
 pub fn Decomposition.lost_dependencies(self) -> List<Dependency> {
+  claim never panics
   claim every each in result {
     each.to.size > 0
       and any declared in @schema.dependencies { is_lost_part_of(@types, each, declared) }

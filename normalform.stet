@@ -2,6 +2,7 @@
 
 pub module
 
+// `must not panic` would refuse the join, which recurses once for each step of its plan.
 must only panic explicitly
 must terminate
 
@@ -75,6 +76,7 @@ pub type Schema {
   claim are_within(@rules, @fields.size) and are_named(@fields, @rules, @dependencies)
 
 pub fn Schema.new(fields: [Text], dependencies: [Dependency]) -> Schema fails FieldError {
+  claim never panics
   claim if succeeds {
     result.fields == fields and result.dependencies == dependencies
   }
@@ -96,6 +98,7 @@ pub fn Schema.new(fields: [Text], dependencies: [Dependency]) -> Schema fails Fi
 
 // Returns all the fields that these ones determine, including themselves.
 pub fn Schema.determined_by(self, names: [Text]) -> List<Text> fails FieldError {
+  claim never panics
   claim succeeds == are_among(names, @fields)
   claim if succeeds {
     are_distinct(result)
@@ -117,6 +120,7 @@ pub fn Schema.determined_by(self, names: [Text]) -> List<Text> fails FieldError 
 // Returns dependencies that say just what the declared ones do, with no field to spare on either
 // side. No two of them have the same `from`.
 pub fn Schema.minimal_dependencies(self) -> List<Dependency> {
+  claim never panics
   claim every agreed: List<Text> { permit(result, agreed) == permit(@dependencies, agreed) }
   claim every each in result {
     each.to.size > 0 and are_distinct(each.from) and are_distinct(each.to)
@@ -149,6 +153,7 @@ pub fn Schema.minimal_dependencies(self) -> List<Dependency> {
 // Returns fields that together determine all the others, with none to spare. Where there's a
 // choice, it does without the fields that were listed last.
 pub fn Schema.key(self) -> List<Text> {
+  claim never panics
   claim @is_key_of(result, @fields)
 
   @key_names(all_fields(@fields.size), proof_only(@fields))

@@ -26,6 +26,7 @@ fn labeled(fields: [Text], row: [Int]) -> Text {
 // Says whether all rows that obey the dependencies would survive this split. If so, the result can
 // split and rejoin them, and its types have the fields of `parts`, in the same order.
 pub fn Schema.check(self, parts: [List<Text>]) -> Verdict fails FieldError {
+  claim never panics
   claim succeeds == @is_divided_by(parts)
   claim if succeeds and result is :lossless(own) {
     own.schema == self and own.types.map(each => each.fields) == parts
@@ -72,6 +73,7 @@ pub fn Schema.invented_rows<V: Key + Copy + Owned>(
   rows: [List<V>],
   limit: Size,
 ) -> List<List<V>> fails FieldError | WrongSize | Contradictions {
+  claim never panics except ["deep recursion"]
   claim succeeds == (@is_divided_by(parts) and @accepts(rows))
   claim if fails Contradictions(found) { found.violations == @violations(rows) }
   claim if fails WrongSize(wrong) { wrong.is_true_of(rows, @fields.size) }

@@ -16,6 +16,7 @@ Contradictions is Shown {
 // rows against all of the declared dependencies.
 pub fn Decomposition.split<V: Key + Copy + Owned>(self, rows: [List<V>]) -> List<Table<V>>
     fails WrongSize | Contradictions {
+  claim never panics
   claim succeeds == @schema.accepts(rows)
   claim if have_size(rows, @schema.fields.size) { succeeds or fails Contradictions }
   claim if fails Contradictions(found) { found.violations == @schema.violations(rows) }
@@ -67,6 +68,7 @@ Unmatched is Shown {
 // dependencies, which `Schema.violations` can do on the result.
 pub fn Decomposition.rejoin<V: Key + Copy + Owned>(self, tables: [Table<V>]) -> List<List<V>>
     fails TableError | Unmatched {
+  claim never panics except ["deep recursion"]
   claim succeeds == (@fit(tables) and @all_match(tables))
   claim if succeeds {
     all_differ(result) and every row: List<V> { result.has(row) == @hold(tables, row) }
@@ -88,6 +90,7 @@ pub fn Decomposition.rejoin_matched<V: Key + Copy + Owned>(
   self,
   tables: [Table<V>],
 ) -> List<List<V>> fails TableError {
+  claim never panics except ["deep recursion"]
   claim succeeds == @fit(tables)
   claim if fails TableError(problem) { @is_misfit(problem, tables) }
   claim if succeeds {

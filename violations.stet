@@ -28,6 +28,7 @@ WrongSize is Shown {
 // first row that has the same values in `from`, and is paired with that one.
 pub fn Schema.violations<V: Key + Copy + Owned>(self, rows: [List<V>]) -> List<Violation>
     fails WrongSize {
+  claim never panics
   claim succeeds == have_size(rows, @fields.size)
   claim if fails WrongSize(wrong) { wrong.is_true_of(rows, @fields.size) }
   claim if succeeds { result.is_empty() == @accepts(rows) }
