@@ -98,7 +98,14 @@ pub fn grouped(rules: [Rule]) -> List<Rule> {
     every joined in result { joined.to.size > 0 }
   }
 
-  rules
-    .group_by(rule => rule.from)
-    .map((from, group) => Rule { from, to: Set.of(group.flat_map(rule => rule.to)).into_list() })
+  rules.group_by(rule => rule.from).map((from, group) => Rule { from, to: right_sides(group) })
+}
+
+fn right_sides(rules: [Rule]) -> List<Size> {
+  claim has_no_repeats(result) and every rule in rules { is_subset(rule.to, result) }
+  claim every field in result {
+    any rule in rules { rule.to.has(field) }
+  }
+
+  Set.of(rules.flat_map(rule => rule.to)).into_list()
 }

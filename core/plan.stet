@@ -82,15 +82,27 @@ pub fn plan(width: Size, rules: [Rule], parts: [List<Size>]) -> List<Step> {
     step = next_step(edit waiting, proof_only(parts), proof_only(filled))
     _ = mark(edit filled, project(parts[step.table], step.columns))
     steps.push(step)
-    for edit each in waiting {
-      part = parts[each.table]
-      if part.count(field => filled[field]) > each.shared {
-        each = assess(rules, part, each.table, filled)
-      }
-    }
+    reassess(rules, parts, edit waiting, filled)
   }
 
   steps
+}
+
+// Assesses each table again, if more of its columns have been filled.
+fn reassess(rules: [Rule], parts: [List<Size>], edit waiting: List<Waiting>, filled: [Bool]) {
+  proved require are_within(rules, filled.size)
+    and every part in parts { are_below(part, filled.size) }
+  proved require every each in waiting { each.is_valid(parts) }
+  claim waiting.size == old waiting.size and every at, each in waiting {
+    each.table == (old waiting)[at].table and each.is_current(parts, filled)
+  }
+
+  for edit each in waiting {
+    part = parts[each.table]
+    if part.count(field => filled[field]) > each.shared {
+      each = assess(rules, part, each.table, filled)
+    }
+  }
 }
 
 fn assess(rules: [Rule], part: [Size], table: Size, filled: [Bool]) -> Waiting {
@@ -132,6 +144,7 @@ fn next_step(
   Step { table: chosen.table, columns: all_fields(chosen.column_count) }
 }
 
+// If there are more of these columns than the part has filled, then one of them isn't filled.
 proof fn one_is_unfilled(part: [Size], columns: [Size], filled: [Bool]) {
   require has_no_repeats(columns) and are_below(columns, part.size) and are_below(part, filled.size)
   require count_filled(part, filled) < columns.size

@@ -46,22 +46,38 @@ pub fn synthesize(width: Size, rules: [Rule]) -> Design {
   drop_contained(edit parts)
   proof larger_parts_fit(kept, before, parts)
 
-  // Without a part that holds a key, nothing says which rows of the other parts go together.
   everything = all_fields(width)
-  prove every part in parts { are_below(part, width) }
-  if not parts.any(part => determines(width, rules, part, everything)) {
-    key = key_of(width, rules, everything)
-    proof key_is_third_normal_form(rules, key, everything)
-    parts.push(key)
-  }
+  add_key(width, rules, edit parts, everything)
 
+  spec unsorted = parts
   parts.sort()
-  prove all_fit(kept, parts)
 
+  // Sorting keeps the same parts.
+  prove (every part in unsorted { parts.has(part) }) and every part in parts { unsorted.has(part) }
+  proof larger_parts_fit(kept, unsorted, parts)
   proof no_field_is_left_out(width, kept, parts, everything)
   proof kept_key_is_lossless(width, rules, kept, parts, everything)
 
   Design { parts, kept }
+}
+
+// Without a part that holds a key, nothing says which rows of the other parts go together.
+fn add_key(width: Size, rules: [Rule], edit parts: List<List<Size>>, everything: [Size]) {
+  proved require are_within(rules, width)
+    and are_below(everything, width)
+    and has_no_repeats(everything)
+  proved require every part in parts { are_below(part, width) }
+  claim every part in old parts { parts.has(part) }
+  claim any part in parts { follows(rules, part, everything) }
+  claim every part in parts {
+    are_below(part, width)
+      and ((old parts).has(part) or (has_no_repeats(part) and is_third_normal_form(rules, part)))
+  }
+
+  if parts.any(part => determines(width, rules, part, everything)) { return }
+  key = key_of(width, rules, everything)
+  proof key_is_third_normal_form(rules, key, everything)
+  parts.push(key)
 }
 
 // Groups the rules whose left sides determine each other.
