@@ -81,19 +81,6 @@ pub fn Decomposition.lost_dependencies(self) -> List<Dependency> {
     rest_is_lost(self, rest, lost[i], rule, @schema.dependencies[j])
   }
 
-  prove every at, declared in @schema.dependencies {
-    follows(@kept, @schema.rules[at].from, @schema.rules[at].to)
-      == enforce(@types, declared.from, declared.to)
-  } by {
-    same_fields_are_enforced(
-      self,
-      @schema.rules[at].from,
-      declared.from,
-      @schema.rules[at].to,
-      declared.to,
-    )
-  }
-
   lost
 }
 
@@ -130,8 +117,6 @@ fn Schema.record_type(self, part: [Size], kept: [Rule]) -> RecordType {
   dependencies = @named(rules)
   prove every agreed: List<Text> {
     permit(dependencies, agreed) == allows(rules, flags(@fields, agreed))
-  } by {
-    named_rules_agree(@fields, rules, dependencies, agreed)
   }
 
   fields = @names(part)

@@ -52,8 +52,6 @@ pub fn Schema.check(self, parts: [List<Text>]) -> Verdict fails FieldError {
 
   var seen = Set<List<Int>>(), distinct = List<List<Int>>()
   for row in rows {
-    invariant every each in seen { distinct.has(each) }
-
     if seen.add(row) { distinct.push(row) }
   }
 
@@ -93,12 +91,6 @@ pub fn Schema.invented_rows<V: Key + Copy + Owned>(
   @refuse_contradictions(rows)
 
   found = inventions(@fields.size, @rules, placed, rows, limit)
-  prove every row: List<V> {
-    @is_pieced_together(row, parts, rows)
-      == (row.size == @fields.size and is_pieced_from(rows, placed, row))
-  } by {
-    named_pieces_agree(self, placed, parts, rows, row)
-  }
 
   found
 }

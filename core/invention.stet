@@ -28,8 +28,6 @@ pub fn inventions<V: Key + Copy + Owned>(
   tables = pieces.map(each => each[..])
   prove every row: List<V> {
     is_joined(parts, tables, row) == is_pieced_from(rows, parts, row)
-  } by {
-    projections_join(parts, tables, rows, row)
   }
 
   real = Set.of(rows)
@@ -52,26 +50,10 @@ fn remove_all<V: Key + Copy + Owned>(edit rows: List<List<V>>, unwanted: Set<Lis
   rows.retain(row => not unwanted.has(row))
 }
 
-proof fn projections_join<V: Exact + Equal>(
-  parts: [List<Size>],
-  tables: [[List<V>]],
-  rows: [List<V>],
-  whole: [V],
-) {
-  require tables.size == parts.size
-    and every at, part in parts { is_projection(tables[at], rows, part) }
-  claim is_joined(parts, tables, whole) == is_pieced_from(rows, parts, whole)
-
-  prove every at, part in parts {
-    has_piece(tables[at], whole, part) == any row in rows { agree(row, whole, part) }
-  }
-}
-
 proof fn few_are_among<V: Exact + Equal>(rows: [List<V>], others: [List<V>]) {
   require all_differ(rows)
   claim rows.filter(row => not others.has(row)).size >= rows.size - others.size
 
   shared = rows.filter(row => others.has(row))
-  prove all_differ(shared)
   pigeonhole(shared, row => row, others)
 }

@@ -136,7 +136,6 @@ pub proof fn no_field_is_left_out(
   }
 
   placed = everything.map(field => parts.any(part => part.has(field)))
-  prove allows(rules, placed)
 
   // Two rows that agree on every part agree on the key's part, and so on everything.
   if parts.first_where(

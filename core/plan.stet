@@ -74,6 +74,7 @@ pub fn plan(width: Size, rules: [Rule], parts: [List<Size>]) -> List<Step> {
         or any each in steps { each.table == table and each.is_whole(parts) }
     }
 
+    // The counts are up to date, so a table that has more settled columns has one to fill.
     invariant every each in waiting { each.is_current(parts, filled) }
 
     // Each step finishes a table or fills a field.
@@ -151,13 +152,11 @@ proof fn one_is_unfilled(part: [Size], columns: [Size], filled: [Bool]) {
   claim any column in columns { filled.get(part[column]) == false }
 
   done = range_list(0, part.size).filter(column => filled.get(part[column]) == true)
-  prove done.size == count_filled(part, filled)
   if columns.all(column => filled.get(part[column]) == true) {
     prove every column in columns {
       range_list(0, part.size)[column] == column and done.has(column)
     }
 
-    prove columns.all_distinct(column => Int(column))
     pigeonhole(columns, column => Int(column), done)
   }
 }

@@ -46,6 +46,7 @@ pub fn kept_rules(width: Size, rules: [Rule], parts: [List<Size>]) -> List<Rule>
 
   var wanted = rules.filter(rule => parts.any(part => rule.fits_in(part)))
   for at, rule in rules {
+    // Adding rules never loses what the earlier ones gave.
     invariant every done in rules[..at] { keeps_most(rules, parts, wanted, done) }
 
     if not determines(width, wanted, rule.from, rule.to) {

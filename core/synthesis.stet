@@ -41,7 +41,9 @@ pub fn synthesize(width: Size, rules: [Rule]) -> Design {
     same_rules_same_form(rules, kept, part)
   }
 
+  // The parts have only fields that the rules name.
   prove every part in parts { are_below(part, width) }
+
   spec before = parts
   drop_contained(edit parts)
   proof larger_parts_fit(kept, before, parts)
@@ -54,7 +56,6 @@ pub fn synthesize(width: Size, rules: [Rule]) -> Design {
 
   // Sorting keeps the same parts.
   prove (every part in unsorted { parts.has(part) }) and every part in parts { unsorted.has(part) }
-  proof larger_parts_fit(kept, unsorted, parts)
   proof no_field_is_left_out(width, kept, parts, everything)
   proof kept_key_is_lossless(width, rules, kept, parts, everything)
 
@@ -132,7 +133,6 @@ fn links_between_keys(width: Size, cover: [Rule]) -> List<Rule> {
   var links = List<Rule>()
   groups = by_subject(width, cover)
   for at, group in groups {
-    invariant implies(cover, links) and are_links(cover, links)
     invariant every done in groups[..at] {
       every a in done {
         every b in done { follows(links, a.from, b.from) }

@@ -27,8 +27,10 @@ proof fn same_fields_agree(
   require every place, name in schema.fields { agreed.has(name) == (flagged.get(place) == true) }
   claim has_all(flagged, places) == are_among(names, agreed)
 
-  // Each position has a name, and each name has a position.
+  // Each position has a name.
   prove every place in places { names.has(schema.fields[place]) }
+
+  // Each name has a position.
   prove every name in names {
     schema.fields.find(name) is some(place) and places.has(place)
   }
@@ -49,6 +51,7 @@ proof fn same_fields_follow(
   require schema.are_same(from, from_names) and schema.are_same(to, to_names)
   claim follows(schema.rules, from, to) == entail(schema.dependencies, from_names, to_names)
 
+  // Any names can stand for flags.
   prove every agreed: List<Text> {
     if follows(schema.rules, from, to)
         and permit(schema.dependencies, agreed)
@@ -56,12 +59,12 @@ proof fn same_fields_follow(
       are_among(to_names, agreed)
     }
   } by {
-    // Names stand for flags, and below, flags stand for names.
     same_rules_agree(schema, flags(schema.fields, agreed), agreed)
     same_fields_agree(schema, from, from_names, flags(schema.fields, agreed), agreed)
     same_fields_agree(schema, to, to_names, flags(schema.fields, agreed), agreed)
   }
 
+  // Any flags can stand for names.
   prove every flagged: List<Bool> {
     if entail(schema.dependencies, from_names, to_names)
         and allows(schema.rules, flagged)
@@ -136,8 +139,10 @@ proof fn same_fields_are_normal(schema: Schema, part: [Size], names: [Text]) {
     from = part.filter(each => from_names.has(schema.fields[each]))
     same_fields_follow(schema, from, from_names, [place], [name])
 
-    // By position, these fields determine the whole part, and so they do by name.
+    // By position, these fields determine the whole part.
     only_a_key_determines(schema.rules, place, part, from)
+
+    // So they do by name too.
     same_fields_follow(schema, from, from_names, part, names)
   }
 

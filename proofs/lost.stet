@@ -22,7 +22,6 @@ proof fn same_fields_are_enforced(
   } by {
     // Names stand for flags, and below, flags stand for names.
     same_fields_agree(schema, from, from_names, flags(schema.fields, agreed), agreed)
-    same_fields_agree(schema, to, to_names, flags(schema.fields, agreed), agreed)
   }
 
   prove every flagged: List<Bool> {
@@ -71,14 +70,6 @@ internal proof fn nothing_is_lost(
       if each.to.size > 0 { not is_lost_part_of(types, each, declared) }
     }
   }
-
-  prove every declared in dependencies {
-    every name in declared.to { enforce(types, declared.from, [name]) }
-  }
-
-  prove every each in lost {
-    if each.to.size > 0 { each.to.has(each.to[0]) }
-  }
 }
 
 proof fn most_is_enforced(own: Decomposition) {
@@ -119,8 +110,6 @@ proof fn same_fields_follow_in_parts(
     prove every at, each in own.types { schema.permits_in(each.fields, agreed) } by {
       closed_part_permits(schema, own.parts[at], each.fields, flagged, agreed)
     }
-
-    prove agreed.has(name)
   }
 }
 
@@ -137,8 +126,6 @@ proof fn closed_part_permits(
 
   from = part.filter(each => flagged.get(each) == true)
   from_names = names.filter(each => agreed.has(each))
-  prove schema.are_same(part, names)
-  prove schema.are_same(from, from_names)
   prove every at, name in names {
     follows(schema.rules, from, [part[at]]) == entail(schema.dependencies, from_names, [name])
   } by {

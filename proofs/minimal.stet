@@ -116,7 +116,6 @@ proof fn left_sides_differ(schema: Schema, joined: [Rule], named: [Dependency]) 
       }
     }
   } by {
-    prove is_subset(joined[i].from, joined[j].from) and is_subset(joined[j].from, joined[i].from)
     same_members_sorted(joined[i].from, joined[j].from, (a, b) => a < b)
   }
 }

@@ -53,12 +53,6 @@ proof fn named_pieces_agree<V: Exact + Equal>(
     and every at, part in placed { is_named(schema.fields, part, parts[at]) }
   claim schema.is_pieced_together(whole, parts, rows)
     == (whole.size == schema.fields.size and is_pieced_from(rows, placed, whole))
-
-  prove every at, part in placed {
-    every row in rows {
-      agree(row, whole, part) == agree_on(schema.fields, row, whole, parts[at])
-    }
-  }
 }
 
 // Tables that were split from acceptable rows hold just those rows.

@@ -100,11 +100,7 @@ proof fn equating_lowers_the_total(
     and before[first][field] != before[second][field]
   claim total(after) < total(before)
 
-  prove every at, row in before {
-    after[at].sum() == row.sum() - row[field] + after[at][field]
-  } by {
-    prove after[at] == row.with_item_at(field, after[at][field])
-  }
+  prove every at, row in before { after[at].sum() == row.sum() - row[field] + after[at][field] }
 }
 
 proof fn rule_applies(
@@ -165,6 +161,5 @@ pub proof fn zero_row_is_lossless(
     joined = Joined { whole, sources }
     prove every row in sources { rows.has(row) }
     prove joined.is_possible(width, rules, parts)
-    prove joined.is_like(width, chased)
   }
 }
