@@ -59,6 +59,8 @@ pub fn Schema.check(self, parts: [List<Text>]) -> Verdict fails FieldError {
   proof named_rows_agree(self, distinct)
   prove every at, part in placed { agree(rows[at], invented, part) }
   proof named_pieces_agree(self, placed, parts, distinct, invented)
+
+  // allow(slow-guard): it tests one size for each part.
   :lossy(Counterexample { fields: @fields, rows: distinct, invented })
 }
 

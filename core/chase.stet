@@ -4,7 +4,7 @@ part proofs/chase
 
 import ./lossless { is_lossless, is_pieced_from, obey_all }
 import ./meaning { are_within }
-import ./rows { agree, conflicts, have_size }
+import ./rows { agree, conflicts, have_size, obey }
 import ./rules { Rule, reach }
 
 // Returns a row for each part, which has 0 in that part's fields, so that rejoining them makes a
@@ -16,50 +16,78 @@ pub fn chase(width: Size, rules: [Rule], parts: [List<Size>]) -> List<List<Int>>
   claim start_at_zero(width, parts, result)
   claim is_forced(width, rules, parts, result)
 
-  var rows = List.filled_by(parts.size, at => {
-    List.filled_by(width, field => if parts[at].has(field) { 0 } else { at + 1 })
-  })
-
+  var rows = first_rows(width, parts)
   ordered = upstream_first(width, rules)
   loop {
-    invariant is_forced(width, rules, parts, rows)
+    invariant start_at_zero(width, parts, rows) and is_forced(width, rules, parts, rows)
     decreases total(rows)
 
     spec at_first = total(rows)
     var has_changed = false
     for at, rule in ordered {
+      invariant start_at_zero(width, parts, rows) and is_forced(width, rules, parts, rows)
       invariant has_changed or obey_all(rows, ordered[..at])
-      invariant total(rows) <= at_first - Int(has_changed)
 
-      pairs = conflicts(rows, rule)
-      prove every pair in pairs {
-        pair.0 < pair.1 < parts.size and must_agree(width, rules, parts, pair.0, pair.1, rule.to)
-      } by {
-        rule_applies(width, rules, parts, rows, rule, pair.0, pair.1)
-      }
+      // A pass that changes anything lowers the total.
+      invariant 0 <= total(rows) <= at_first - Int(has_changed)
 
-      spec before = rows
-      spec had_changed = has_changed
-      for done, (first, second) in pairs {
-        invariant has_changed or (done == 0 and rows == before and not had_changed)
-        invariant total(rows) <= at_first - Int(has_changed)
-
-        for column, field in rule.to {
-          invariant total(rows) <= at_first
-          invariant total(rows) < at_first
-            or (rows == before and agree(before[first], before[second], rule.to[..column]))
-
-          spec was = rows
-          equate(edit rows, field, first, second)
-          proof equating_is_forced(width, rules, parts, was, rows, field, first, second, rule.to)
-        }
-
+      if apply(edit rows, rule, proof_only(width), proof_only(rules), proof_only(parts)) {
         has_changed = true
       }
     }
 
     if not has_changed { return rows }
   }
+}
+
+// Gives each part a row with 0 in its fields, and elsewhere a number that no other row has.
+fn first_rows(width: Size, parts: [List<Size>]) -> List<List<Int>> {
+  claim result.size == parts.size and every at, row in result {
+    row.size == width and every field, value in row {
+      value == if parts[at].has(field) { 0 } else { at + 1 }
+    }
+  }
+
+  List.filled_by(parts.size, at => {
+    List.filled_by(width, field => if parts[at].has(field) { 0 } else { at + 1 })
+  })
+}
+
+// Makes the rows that agree on a rule's left agree on its right, and returns whether any didn't.
+fn apply(
+  edit rows: List<List<Int>>,
+  rule: Rule,
+  width: ProofOnly<Size>,
+  rules: ProofOnly<List<Rule>>,
+  parts: ProofOnly<List<List<Size>>>,
+) -> Bool {
+  proved require are_within(rules, width) and rules.has(rule)
+  proved require start_at_zero(width, parts, rows) and is_forced(width, rules, parts, rows)
+  claim start_at_zero(width, parts, rows) and is_forced(width, rules, parts, rows)
+  claim if result { total(rows) < total(old rows) } else { rows == old rows and obey(rows, rule) }
+
+  pairs = conflicts(rows, rule)
+  prove every pair in pairs {
+    pair.0 < pair.1 < parts.size and must_agree(width, rules, parts, pair.0, pair.1, rule.to)
+  } by {
+    rule_applies(width, rules, parts, rows, rule, pair.0, pair.1)
+  }
+
+  spec before = rows
+  for done, (first, second) in pairs {
+    invariant if done == 0 { rows == before } else { total(rows) < total(before) }
+
+    for column, field in rule.to {
+      invariant total(rows) < total(before)
+        or (rows == before and agree(before[first], before[second], rule.to[..column]))
+
+      spec was = rows
+      equate(edit rows, field, first, second)
+      proof equating_is_forced(width, rules, parts, was, rows, field, first, second, rule.to)
+    }
+  }
+
+  not pairs.is_empty()
 }
 
 // Puts each rule before those that it leads to, so that one pass follows a whole chain of them.
