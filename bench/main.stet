@@ -56,6 +56,16 @@ fn star(width: Size) {
   time_design(Schema(fields, declared))
 }
 
+// A join goes one call deeper for each record type, and no proof covers running out of stack.
+fn many_types(count: Size) {
+  Console.print("{count} record types")
+  schema = Schema(["a", "b"], [])
+  parts: List<List<Text>> = List.filled_by(count, at => [schema.fields[at % 2]])
+  rows: List<List<Int>> = [[0, 0], [1, 1]]
+  invented = timed("invented_rows", () => schema.invented_rows(parts, rows, 9))
+  if invented.sorted() != [[0, 1], [1, 0]] { panic("those aren't the invented rows") }
+}
+
 fn time_design(schema: Schema) {
   proposal = timed("propose", () => schema.propose())
   verdict = timed("check", () => schema.check(proposal.types.map(each => each.fields)))
@@ -72,4 +82,5 @@ fn main() {
   star(2000)
   chain(200)
   chain(600)
+  many_types(10_000)
 }
