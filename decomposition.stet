@@ -21,6 +21,7 @@ pub type Decomposition {
       are_among(dependency.from, each.fields) and are_among(dependency.to, each.fields)
     }
   }
+  claim every each in @types { are_distinct(each.key) }
   claim @types.size == @parts.size
     and every at, part in @parts { is_named(@schema.fields, part, @types[at].fields) }
 
@@ -102,7 +103,8 @@ fn Schema.decomposition(self, parts: [List<Size>], kept: [Rule]) -> Decompositio
 }
 
 fn Schema.record_type(self, part: [Size], kept: [Rule]) -> RecordType {
-  proved require are_below(part, @fields.size)
+  proved require are_below(part, @fields.size) and has_no_repeats(part)
+  claim are_distinct(result.key)
   claim is_named(@fields, part, result.fields) and @is_key_of(result.key, result.fields)
   claim every each in result.dependencies {
     are_among(each.from, result.fields) and are_among(each.to, result.fields)

@@ -154,14 +154,14 @@ pub fn Schema.minimal_dependencies(self) -> List<Dependency> {
 // choice, it does without the fields that were listed last.
 pub fn Schema.key(self) -> List<Text> {
   claim never panics
-  claim @is_key_of(result, @fields)
+  claim @is_key_of(result, @fields) and are_distinct(result)
 
   @key_names(all_fields(@fields.size), proof_only(@fields))
 }
 
 fn Schema.key_names(self, part: [Size], names: ProofOnly<List<Text>>) -> List<Text> {
-  proved require is_named(@fields, part, names)
-  claim @is_key_of(result, names)
+  proved require is_named(@fields, part, names) and has_no_repeats(part)
+  claim @is_key_of(result, names) and are_distinct(result)
 
   key = key_of(@fields.size, @rules, part)
   found = @names(key)

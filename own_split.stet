@@ -37,7 +37,9 @@ pub fn Schema.check(self, parts: [List<Text>]) -> Verdict fails FieldError {
 
   // The example's rows obey the dependencies, and rejoining them really gives a new row.
   claim if succeeds and result is :lossy(example) {
-    @accepts(example.rows) and @is_invented(example.invented, parts, example.rows)
+    example.fields == @fields
+      and @accepts(example.rows)
+      and @is_invented(example.invented, parts, example.rows)
   }
 
   placed = @part_positions(parts)
@@ -91,10 +93,7 @@ pub fn Schema.invented_rows<V: Key + Copy + Owned>(
 
   placed = @part_positions(parts)
   @refuse_contradictions(rows)
-
-  found = inventions(@fields.size, @rules, placed, rows, limit)
-
-  found
+  inventions(@fields.size, @rules, placed, rows, limit)
 }
 
 fn Schema.part_positions(self, parts: [List<Text>]) -> List<List<Size>> fails FieldError {
