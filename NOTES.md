@@ -12,6 +12,10 @@
 5. The key determines every field, and has no field to spare.
 6. Every proposed type is in third normal form.
 7. My own split is accepted only if it can never invent a row. Otherwise I'm shown rows that obey my dependencies, and a row that rejoining them invents.
+8. I'm shown every row that my split invents from my own rows, up to my limit.
+9. My split's types get only dependencies that follow from mine, and I'm told of just those that they can't keep.
+10. A row or a table that a failure names really is at fault.
+11. Every call ends, and none panics unless memory or the stack runs out.
 
 ## Other rules that a user would notice
 - Field names are compared exactly, with their case and spaces. Values are compared with `==`, so none equals none, unlike SQL's NULL.
@@ -23,3 +27,5 @@
 - The user's own split has to have every field, and none twice in one type. It's tested for invented rows and lost dependencies, and not for a normal form.
 - Rows are a set, so a repeated row is stored once. Rows and tables are counted from 0.
 - `rejoin` needs the tables in the order of the types, each with its type's fields in order. It doesn't check edited tables against the dependencies.
+- If several rows have no match, `Unmatched` names the first one in the first table that has any.
+- A `Counterexample` that a caller builds has to have one value for each field in every row.

@@ -52,22 +52,41 @@ A row is a list with one value for each field, in the schema's order. The values
 Everything is done in memory. In bench/main.stet, a million rows of six texts split in about 2 s and rejoin in about 3 s, and 200 record types are proposed for 2,000 fields in about 0.1 s. The time to design grows with up to the cube of the number of dependencies, and a chain of 600 takes about a second.
 
 ## What's proved
+Rows:
 - Rows that obey the dependencies split and rejoin to exactly the same set, with a proposal or with a split of yours that `check` accepted (proved.stet).
-- Every declared dependency follows from those kept in the proposed types. Those name only their own type's fields, and say nothing that the declared ones don't.
 - `split` refuses rows of the right size exactly when two of them break a dependency, and reports them in pairs. Each pair really breaks its dependency, and of any two rows that do, at least one is named.
-- Every proposed type is in third normal form.
-- The schema's key and each type's key determine all of its fields, and have no field to spare.
-- The minimal dependencies say just what the declared ones do.
-- When `check` calls a split lossy, its example obeys the dependencies, and the row that it shows really is invented. So is each row that `invented_rows` returns.
-- `rejoin` and `rejoin_matched` return just the rows that have a piece in every table, even if the tables were edited.
+- `rejoin` and `rejoin_matched` return just the rows that have a piece in every table, even if the tables were edited. They return no row twice, and nor does a table from `split` have one twice.
+- `rejoin` refuses tables of the right shape exactly when one of their rows has no match, and the row that `Unmatched` names is such a row. The row or table that a `WrongSize` or a `TableError` names really has that fault.
 
-The proofs about your rows are checked for values of Text, and the same code runs for other types. They cover calls that return: that no call panics or runs forever is only tested.
+Dependencies and proposals:
+- The minimal dependencies say just what the declared ones do, and taking any field from either side of one would change that. No two have the same fields on the left.
+- `determined_by` returns just the fields that yours determine, each once.
+- The schema's key and each type's key determine all of its fields, and have no field to spare.
+- Every proposed type is in third normal form.
+- Every declared dependency follows from those kept in the proposed types, and a proposal's `lost_dependencies` is empty.
+- In a proposal or a split of yours, a type's dependencies name only its own fields, and say nothing that the declared ones don't.
+
+Your own split:
+- When `check` calls a split lossy, its example obeys the dependencies, and the row that it shows really is invented.
+- `invented_rows` returns every row that your split invents, or `limit` of them if there are more. It returns no other row, and none twice.
+- `lost_dependencies` returns just the declared dependencies that don't follow from the types' own, each with just the fields that don't. No other choice of true dependencies for those types would have kept them.
+
+Every call ends, and none panics, with the exceptions below.
+
+### Where the proofs stop
+- A call can run out of memory, and nothing proves how long it takes.
+- `rejoin`, `rejoin_matched` and `invented_rows` go at least one call deeper for each record type, so they can run out of stack. A native build is tested with 10,000 types. A browser's stack holds only hundreds of calls.
+- That an accepted split rejoins to the same rows is proved for values of Text, and the other claims about your rows for Text and Int. The same code runs for other types.
+- The proofs take the claims of Stet's standard library as given.
+
+`stet add` still reports "2 unproved guards that could panic and 4 loops that may not terminate. Its claims may rule those out." They do, apart from running out of stack. To have your own project check the loops, write `must terminate` above your `main`. Your project repeats many of the package's proofs, so the first `stet add` or `stet prove` takes about 40 s on four cores, or longer if you use several types of value.
 
 ## What's only tested
-These are compared with slow versions of the textbook definitions, on random schemas of up to six fields:
-- The list that `minimal_dependencies` returns has nothing to spare.
-- `determined_by`, `lost_dependencies`, and which dependencies are kept in the types of your own split.
-- `invented_rows` misses none below its limit.
-- No table or rejoined list has a row twice, and no proposed type's fields are all in another.
+- No proposed type's fields are all in another, keys that determine each other share a type, and a proposed type's dependencies name no field twice. These are tested on random schemas of up to 70 fields.
+- So are the order of a proposal's types and fields, the order of what `determined_by` and `lost_dependencies` return, and which key is preferred.
+- `Unmatched` names the first row that has no match, on random tables of up to six fields.
+- The wording of messages, the name in a `FieldError`, and which of several equivalent dependencies are kept, are tested by example.
 
-The wording of messages, and the positions in a failure about a row's size or a table, are tested by example.
+Most of what's proved is also compared with slow versions of the textbook definitions, in tests/.
+
+`stet test --scripts` also adds the package to a new project, where it runs the example above and proves the demo from scratch, since a proof can pass here and fail there. It runs the benchmark too, which checks its answers. After you change or prune a proof, also run slow/other_values.sh, which proves an importer that has its own type of value.
