@@ -55,7 +55,7 @@ Everything is done in memory. In bench/main.stet, a million rows of six texts sp
 Rows:
 - Rows that obey the dependencies split and rejoin to exactly the same set, with a proposal or with a split of yours that `check` accepted (proved.stet).
 - `split` refuses rows of the right size exactly when two of them break a dependency, and reports them in pairs. Each pair really breaks its dependency, and of any two rows that do, at least one is named.
-- `rejoin` and `rejoin_matched` return just the rows that have a piece in every table, even if the tables were edited. They return no row twice, and nor does a table from `split` have one twice.
+- `rejoin` and `rejoin_matched` return just the rows that have a piece in every table, even if the tables were edited. No row is returned twice, by them or in a table from `split`.
 - `rejoin` refuses tables of the right shape exactly when one of their rows has no match, and the row that `Unmatched` names is such a row. The row or table that a `WrongSize` or a `TableError` names really has that fault.
 
 Dependencies and proposals:

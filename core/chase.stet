@@ -69,8 +69,6 @@ fn apply(
   pairs = conflicts(rows, rule)
   prove every pair in pairs {
     pair.0 < pair.1 < parts.size and must_agree(width, rules, parts, pair.0, pair.1, rule.to)
-  } by {
-    rule_applies(width, rules, parts, rows, rule, pair.0, pair.1)
   }
 
   spec before = rows

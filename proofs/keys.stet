@@ -60,7 +60,11 @@ proof fn same_fields_follow(
     }
   } by {
     same_rules_agree(schema, flags(schema.fields, agreed), agreed)
+
+    // The flags have all of `from`.
     same_fields_agree(schema, from, from_names, flags(schema.fields, agreed), agreed)
+
+    // So they have all of `to`, and so do the names.
     same_fields_agree(schema, to, to_names, flags(schema.fields, agreed), agreed)
   }
 
@@ -72,6 +76,7 @@ proof fn same_fields_follow(
       has_all(flagged, to)
     }
   } by {
+    // The dependencies permit those names.
     same_rules_agree(schema, flagged, schema.names_where(flagged))
     same_fields_agree(schema, from, from_names, flagged, schema.names_where(flagged))
     same_fields_agree(schema, to, to_names, flagged, schema.names_where(flagged))

@@ -103,20 +103,6 @@ proof fn equating_lowers_the_total(
   prove every at, row in before { after[at].sum() == row.sum() - row[field] + after[at][field] }
 }
 
-proof fn rule_applies(
-  width: Size,
-  rules: [Rule],
-  parts: [List<Size>],
-  rows: [List<Int>],
-  rule: Rule,
-  first: Size,
-  second: Size,
-) {
-  require rows.size == parts.size and is_forced(width, rules, parts, rows) and rules.has(rule)
-  require first < second < rows.size and agree(rows[first], rows[second], rule.from)
-  claim must_agree(width, rules, parts, first, second, rule.to)
-}
-
 proof fn equating_is_forced(
   width: Size,
   rules: [Rule],
