@@ -37,6 +37,17 @@ test "keys that determine each other share a type, which stays in third normal f
   check_proposal(schema)
 }
 
+test "an e-mail address is stored once, even if a dependency uses it in place of the id" {
+  schema = schema_of(
+    "id email course grade room",
+    "id > email; email > id; id course > grade; email course > room",
+  )
+
+  tables = schema.propose().split(lists("1 ann@x math A 12; 1 ann@x art B 7"))
+  expect tables.map(each => each.fields) == lists("id email; id course grade room")
+  expect tables[0].rows == lists("1 ann@x")
+}
+
 test "a field that's in two of a type's keys is named once in a dependency" {
   types = schema_of("a b c d", "a > b c d; b c > a; b d > a").propose().types
   expect types.map(each => each.dependencies) == [dependencies("a > b c d; b c > a; b d > a")]
