@@ -77,6 +77,22 @@ pub fn is_third_normal_form(fields: [Text], given: [Dependency], part: [Text]) -
   })
 }
 
+// Returns the fields whose values repeat in a part, since less than a key determines them.
+pub fn repeated(fields: [Text], given: [Dependency], part: [Text]) -> List<Text> {
+  part.filter(field => subsets(without(part, field)).any(from => {
+    follows(fields, given, from, [field]) and not follows(fields, given, from, part)
+  }))
+}
+
+// Whether the part's keys would still determine all of its fields if it gave this one up. It can
+// rely on any fact about less than one of its keys, since another part can store that.
+pub fn can_give_up(fields: [Text], given: [Dependency], part: [Text], field: Str) -> Bool {
+  elsewhere =
+    local_dependencies(fields, given, [copy fields]).filter(each => not is_subset(part, each.to))
+  kept = elsewhere + local_dependencies(fields, given, [without(part, field)])
+  all_follow(fields, kept, local_dependencies(fields, given, [copy part]))
+}
+
 // Returns the row's values for these names.
 pub fn values<V: Copy>(fields: [Text], row: [V], names: [Text]) -> List<V> {
   names.map(name => row[fields.find(name) else panic("no such field")])

@@ -1,7 +1,9 @@
 import normalform { RecordType, Schema }
 import random
 import ./model
-import ./samples { dependencies, lists, names, orders, random_schema, schema_of }
+import ./samples {
+  dependencies, lists, names, orders, random_schema, schema_of, schema_with_aliases,
+}
 
 fn proposed(fields: Str, declared: Str) -> Text {
   schema_of(fields, declared).propose().types.map(each => each.fields.join(" ")).join("; ")
@@ -48,6 +50,13 @@ test "an e-mail address is stored once, even if a dependency uses it in place of
   expect tables[0].rows == lists("1 ann@x")
 }
 
+// With "b c -> a", the last type implies "f b -> a", but it repeats that fact for each `d`.
+test "a fact keeps the type that stores it once, even if another type has to repeat it" {
+  schema = schema_of("a b c d f", "a > b c; b c > a; f b > a; d c > a; d b > f")
+  expect schema.propose().types.map(each => each.fields) == lists("a b c; b f a; c d b f")
+  check_proposal(schema)
+}
+
 test "a field that's in two of a type's keys is named once in a dependency" {
   types = schema_of("a b c d", "a > b c d; b c > a; b d > a").propose().types
   expect types.map(each => each.dependencies) == [dependencies("a > b c d; b c > a; b d > a")]
@@ -68,12 +77,20 @@ fn check_proposal(schema: Schema) {
     expect Set.of(each.fields).size == each.fields.size
     expect each.dependencies.all(rule => model.is_subset(rule.from + rule.to, each.fields))
     expect types.count(other => model.is_subset(each.fields, other.fields)) == 1
+    for field in model.repeated(fields, declared, each.fields) {
+      expect not model.can_give_up(fields, declared, each.fields, field)
+    }
   }
 }
 
 test "a proposal is in third normal form, and keeps every dependency" (seed: u32) {
   var rng = random.new(seed)
   for _ in 0..10 { check_proposal(random_schema(edit rng)) }
+}
+
+test "where fields stand for each other, a type repeats only those that it needs" (seed: u32) {
+  var rng = random.new(seed)
+  for _ in 0..3 { check_proposal(schema_with_aliases(edit rng)) }
 }
 
 test "the model knows a type that isn't in third normal form" {

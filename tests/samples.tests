@@ -44,6 +44,22 @@ pub fn random_schema(edit rng: random.Rng) -> Schema {
   Schema(fields, declared)
 }
 
+// Draws a schema in which some fields stand for each other, as an id and an e-mail address do. Its
+// other dependencies have two fields on the left, so its types often have keys that overlap.
+pub fn schema_with_aliases(edit rng: random.Rng) -> Schema {
+  var fields = names("a b c d e f")
+  var declared =
+    dependencies(["a > b; b > a", "a > b c; b c > a", "a > b; b > c; c > a"][rng.below(3)])
+  for _ in 0..2 + rng.below(3) {
+    rng.shuffle(edit fields)
+    declared.push(Dependency(fields[..2], fields[2..3]))
+  }
+
+  rng.shuffle(edit fields)
+  rng.shuffle(edit declared)
+  Schema(fields, declared)
+}
+
 fn random_side(edit rng: random.Rng, fields: [Text]) -> List<Text> {
   var side = List<Text>()
   size = if rng.below(25) == 0 { 0 } else { 1 + rng.below(2) + rng.below(4) / 3 }
