@@ -22,6 +22,7 @@
 - A dependency with nothing on its left says that its fields have the same values in every row. One that says nothing, or names a field twice, is accepted.
 - Where there's a choice of keys or of dependencies to keep, those that were listed earlier are preferred. So a key has no field to spare, but a smaller one may exist.
 - Keys that determine each other, such as a customer's number and e-mail address, share one proposed type.
+- A proposed type doesn't repeat a field that its keys can do without. If `id` and `email` determine each other, then `id, course -> grade` and `email, course -> room` give a type with just the one that the schema lists first.
 - A proposal keeps every dependency, even where a fact then has to repeat: with `street, city -> zip` and `zip -> city`, all three fields stay in one type.
 - Proposed types have no names. Each lists its key first and then its other fields in the schema's order, and they're sorted by those lists.
 - The user's own split has to have every field, and none twice in one type. It's tested for invented rows and lost dependencies, and not for a normal form.

@@ -82,8 +82,9 @@ Every call ends, and none panics, with the exceptions below.
 `stet add` still reports "2 unproved guards that could panic and 4 loops that may not terminate. Its claims may rule those out." They do, apart from running out of stack. To have your own project check the loops, write `must terminate` above your `main`. Your project repeats many of the package's proofs, so the first `stet add` or `stet prove` takes about 40 s on four cores, or longer if you use several types of value.
 
 ## What's only tested
-- No proposed type's fields are all in another, keys that determine each other share a type, and a proposed type's dependencies name no field twice. These are tested on random schemas of up to 70 fields.
+- No proposed type's fields are all in another, no two have keys that determine each other, and a proposed type's dependencies name no field twice. These are tested on random schemas of up to 70 fields.
 - So are the order of a proposal's types and fields, the order of what `determined_by` and `lost_dependencies` return, and which key is preferred.
+- A proposed type repeats no field that its keys could do without, on random schemas of up to six fields. Third normal form alone would let any field of a key repeat.
 - `Unmatched` names the first row that has no match, on random tables of up to six fields.
 - The wording of messages, the name in a `FieldError`, and which of several equivalent dependencies are kept, are tested by example.
 

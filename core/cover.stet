@@ -47,7 +47,7 @@ pub fn reduced(width: Size, given: [Rule], wanted: [Rule]) -> List<Rule> {
 }
 
 // Lists each field once and in order, so that the same fields always make the same list.
-fn ascending(fields: [Size]) -> List<Size> {
+pub fn ascending(fields: [Size]) -> List<Size> {
   claim is_ascending(result) and is_subset(result, fields) and is_subset(fields, result)
 
   Set.of(fields).into_list().sorted()

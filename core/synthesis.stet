@@ -4,14 +4,15 @@
 import ./cover { drop_redundant, minimal_cover }
 import ./lossless { is_lossless, kept_key_is_lossless }
 import ./meaning {
-  all_fit, allows, are_below, are_within, follows, has_all, has_no_repeats, implies, is_split,
-  is_subset, larger_parts_fit, no_field_is_left_out,
+  all_fit, allows, are_below, are_within, follows, has_all, has_no_repeats, implies, is_reduced,
+  is_split, is_subset, larger_parts_fit, no_field_is_left_out,
 }
 import ./rules { Rule, all_fields, closure, determines, is_forced, key_of }
 import ./third_form {
   are_linked, are_links, is_made_of, is_subject, is_third_normal_form, kept_rules_are_tidy,
   key_is_third_normal_form, same_rules_same_form, share_a_subject, subject_is_third_normal_form,
 }
+import ./trimming { trim }
 
 pub data Design { parts: List<List<Size>>, kept: List<Rule> }
 
@@ -22,7 +23,7 @@ pub fn synthesize(width: Size, rules: [Rule]) -> Design {
   claim every part in result.parts { is_third_normal_form(rules, part) }
   claim is_split(width, result.parts) and is_lossless(width, rules, result.parts)
 
-  cover = minimal_cover(width, rules)
+  cover = lean_cover(width, rules)
 
   // Keys that determine each other, such as a customer's number and e-mail address, share a part.
   // The links between them can make other rules redundant, and those have to go, or a part could
@@ -60,6 +61,18 @@ pub fn synthesize(width: Size, rules: [Rule]) -> Design {
   proof kept_key_is_lossless(width, rules, kept, parts, everything)
 
   Design { parts, kept }
+}
+
+// Returns a minimal cover in which no subject names a field that it could do without.
+fn lean_cover(width: Size, rules: [Rule]) -> List<Rule> {
+  proved require are_within(rules, width)
+  claim are_within(result, width) and implies(rules, result) and implies(result, rules)
+  claim every rule in result { is_reduced(rules, rule) }
+
+  cover = minimal_cover(width, rules)
+  var trimmed = copy cover
+  for subject in by_subject(width, cover) { trim(width, edit trimmed, subject) }
+  if trimmed == cover { cover } else { minimal_cover(width, trimmed) }
 }
 
 // Without a part that holds a key, nothing says which rows of the other parts go together.
