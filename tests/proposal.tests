@@ -62,6 +62,13 @@ test "a field that's in two of a type's keys is named once in a dependency" {
   expect types.map(each => each.dependencies) == [dependencies("a > b c d; b c > a; b d > a")]
 }
 
+test "a redundant dependency doesn't come back in a type that has two keys" {
+  // It takes just the flight to give the gate, and not the day too.
+  declared = "flight day > slot; gate slot > flight day; flight > gate"
+  types = schema_of("flight day gate slot", declared).propose().types
+  expect types.map(each => each.dependencies) == [dependencies(declared)]
+}
+
 fn check_proposal(schema: Schema) {
   (fields, declared) = (schema.fields, schema.dependencies)
   types = schema.propose().types
