@@ -22,6 +22,7 @@ pub type Decomposition {
     }
   }
   claim every each in @types { are_distinct(each.key) }
+  claim every each in @types { @schema.has_none_to_spare(each.dependencies) }
   claim @types.size == @parts.size
     and every at, part in @parts { is_named(@schema.fields, part, @types[at].fields) }
 

@@ -126,12 +126,7 @@ pub fn Schema.minimal_dependencies(self) -> List<Dependency> {
     each.to.size > 0 and are_distinct(each.from) and are_distinct(each.to)
   }
 
-  claim every at, each in result {
-    every name in each.to {
-      takes_all(@dependencies, each.from, name) and not is_spare(result, at, name)
-    }
-  }
-
+  claim @has_none_to_spare(result)
   claim every j, later in result {
     every earlier in result[..j] {
       not (are_among(earlier.from, later.from) and are_among(later.from, earlier.from))

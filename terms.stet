@@ -48,6 +48,15 @@ spec fn takes_all(dependencies: [Dependency], from: [Text], name: Text) -> Bool 
   }
 }
 
+// Each field on the right of one of these is needed, and takes all of the fields on its left.
+spec fn Schema.has_none_to_spare(self, kept: [Dependency]) -> Bool {
+  every at, each in kept {
+    every name in each.to {
+      takes_all(@dependencies, each.from, name) and not is_spare(kept, at, name)
+    }
+  }
+}
+
 // The key is among these fields and determines them all, but wouldn't without any one of its own.
 spec fn Schema.is_key_of(self, key: [Text], names: [Text]) -> Bool {
   are_among(key, names) and entail(@dependencies, key, names) and every name in key {

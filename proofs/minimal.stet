@@ -17,11 +17,7 @@ proof fn nothing_is_spare(schema: Schema, singles: [Rule], joined: [Rule], named
   }
 
   require are_joined_from(joined, singles) and are_named(schema.fields, joined, named)
-  claim every at, each in named {
-    every name in each.to {
-      takes_all(schema.dependencies, each.from, name) and not is_spare(named, at, name)
-    }
-  }
+  claim schema.has_none_to_spare(named)
 
   prove every at, each in named {
     every column, name in each.to {

@@ -42,6 +42,7 @@ test "the types keep true dependencies, and lose only those that they must" (see
 
     expect own.lost_dependencies() == lost.filter(each => not each.to.is_empty())
     expect model.all_follow(fields, local, kept)
+    expect model.is_minimal(fields, model.singles(kept))
     for at, each in declared {
       expect model.follows(
         fields,

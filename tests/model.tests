@@ -48,6 +48,13 @@ pub fn is_minimal(fields: [Text], given: [Dependency]) -> Bool {
   true
 }
 
+// Lists each field on the right with its left side, once, since several types may keep the same
+// one.
+pub fn singles(given: [Dependency]) -> List<Dependency> {
+  Set.of(given.flat_map(each => each.to.map(field => Dependency { from: each.from, to: [field] })))
+    .into_list()
+}
+
 // Lists every dependency that follows from the given ones, and names only one part's fields.
 pub fn local_dependencies(
   fields: [Text],
