@@ -8,7 +8,7 @@
 1. Rows that obey my dependencies split and rejoin to exactly the same set.
 2. Every dependency that I declared follows from those kept in the proposed types.
 3. Rows that break a dependency are reported in pairs, and nothing is split.
-4. Removing redundant dependencies doesn't change what mine say, and leaves none that's redundant.
+4. Removing redundant dependencies doesn't change what mine say, and leaves none that's redundant, in a record type either.
 5. The key determines every field, and has no field to spare.
 6. Every proposed type is in third normal form.
 7. My own split is accepted only if it can never invent a row. Otherwise I'm shown rows that obey my dependencies, and a row that rejoining them invents.

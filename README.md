@@ -64,7 +64,7 @@ Dependencies and proposals:
 - The schema's key and each type's key determine all of its fields, and have no field to spare.
 - Every proposed type is in third normal form.
 - Every declared dependency follows from those kept in the proposed types, and a proposal's `lost_dependencies` is empty.
-- In a proposal or a split of yours, a type's dependencies name only its own fields, and say nothing that the declared ones don't.
+- In a proposal or a split of yours, a type's dependencies name only its own fields, say nothing that the declared ones don't, and have no field to spare on either side.
 
 Your own split:
 - When `check` calls a split lossy, its example obeys the dependencies, and the row that it shows really is invented.
@@ -85,6 +85,7 @@ Every call ends, and none panics, with the exceptions below.
 - No proposed type's fields are all in another, no two have keys that determine each other, and a proposed type's dependencies name no field twice. These are tested on random schemas of up to 70 fields.
 - So are the order of a proposal's types and fields, the order of what `determined_by` and `lost_dependencies` return, and which key is preferred.
 - A proposed type repeats no field that its keys could do without, on random schemas of up to six fields. Third normal form alone would let any field of a key repeat.
+- No type has a dependency that follows from different ones in other types, on random schemas of up to six fields. The same dependency is listed in each type that has all of its fields.
 - `Unmatched` names the first row that has no match, on random tables of up to six fields.
 - The wording of messages, the name in a `FieldError`, and which of several equivalent dependencies are kept, are tested by example.
 

@@ -88,6 +88,7 @@ pub fn Decomposition.lost_dependencies(self) -> List<Dependency> {
 
 fn Schema.decomposition(self, parts: [List<Size>], kept: [Rule]) -> Decomposition {
   proved require are_within(kept, @fields.size) and all_fit(kept, parts) and implies(@rules, kept)
+  proved require are_minimal(@rules, kept)
   proved require is_split(@fields.size, parts) and is_lossless(@fields.size, @rules, parts)
   claim result.schema == self and result.parts == parts and result.kept == kept
   claim say_the_same(@fields, kept, result.types)
@@ -104,8 +105,10 @@ fn Schema.decomposition(self, parts: [List<Size>], kept: [Rule]) -> Decompositio
 }
 
 fn Schema.record_type(self, part: [Size], kept: [Rule]) -> RecordType {
-  proved require are_below(part, @fields.size) and has_no_repeats(part)
-  claim are_distinct(result.key)
+  proved require are_below(part, @fields.size)
+    and has_no_repeats(part)
+    and are_minimal(@rules, kept)
+  claim are_distinct(result.key) and @has_none_to_spare(result.dependencies)
   claim is_named(@fields, part, result.fields) and @is_key_of(result.key, result.fields)
   claim every each in result.dependencies {
     are_among(each.from, result.fields) and are_among(each.to, result.fields)
@@ -116,8 +119,14 @@ fn Schema.record_type(self, part: [Size], kept: [Rule]) -> RecordType {
       == allows(kept.filter(rule => fits(rule, part)), flags(@fields, agreed))
   }
 
-  rules = grouped(kept.filter(rule => rule.fits_in(part)))
+  singles = kept.filter(rule => rule.fits_in(part))
+  rules = grouped(singles)
   dependencies = @named(rules)
+  prove @has_none_to_spare(dependencies) by {
+    fewer_rules_are_minimal(@rules, kept, singles)
+    nothing_is_spare(self, singles, rules, dependencies)
+  }
+
   prove every agreed: List<Text> {
     permit(dependencies, agreed) == allows(rules, flags(@fields, agreed))
   }

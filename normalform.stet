@@ -22,8 +22,9 @@ import ./core/invention { inventions }
 import ./core/join { join }
 import ./core/lossless { is_lossless, is_pieced_from }
 import ./core/meaning {
-  all_fit, allows, are_below, are_within, fits, follows, has_all, has_no_repeats, implies,
-  is_ascending, is_needed, is_reduced, is_split, is_subset, needs_all,
+  all_fit, allows, are_below, are_minimal, are_within, fewer_rules_are_minimal, fits, follows,
+  has_all, has_no_repeats, implies, is_ascending, is_needed, is_reduced, is_split, is_subset,
+  needs_all,
 }
 import ./core/preservation {
   follows_in_parts, is_closed_in, is_rest_of, keeps_most, kept_rules, unmet,

@@ -1,8 +1,8 @@
 // Removes what's redundant from a list of rules, without changing what they say.
 
 import ./meaning {
-  are_cut_from, are_within, follows, has_no_repeats, implies, is_ascending, is_needed, is_reduced,
-  is_subset, more_rules_say_as_much,
+  are_cut_from, are_minimal, are_within, follows, has_no_repeats, implies, is_ascending, is_needed,
+  is_reduced, is_subset, more_rules_say_as_much,
 }
 import ./rules { Rule, determines, shrink }
 
@@ -11,18 +11,29 @@ pub fn minimal_cover(width: Size, rules: [Rule]) -> List<Rule> {
   proved require are_within(rules, width)
   claim are_within(result, width)
   claim implies(rules, result) and implies(result, rules)
-  claim every rule in result { is_reduced(rules, rule) and is_needed(result, rule) }
+  claim are_minimal(rules, result)
   claim every rule in result { is_ascending(rule.from) }
 
+  minimized(width, rules, rules)
+}
+
+// Returns rules that say all that the `wanted` ones do, with nothing to spare. They follow from the
+// `given` rules, and fit wherever the wanted ones did.
+pub fn minimized(width: Size, given: [Rule], wanted: [Rule]) -> List<Rule> {
+  proved require are_within(given, width) and are_within(wanted, width) and implies(given, wanted)
+  claim are_within(result, width) and are_cut_from(result, wanted)
+  claim implies(given, result) and implies(result, wanted)
+  claim are_minimal(given, result) and every rule in result { is_ascending(rule.from) }
+
   // The left sides go first, since shrinking one can make another rule redundant.
-  var cover = reduced(width, rules, rules)
+  var cover = reduced(width, given, wanted)
   drop_redundant(width, edit cover, 0)
   cover
 }
 
 // Makes a rule for each field on the right of a `wanted` one, with as little on its left as the
 // `given` rules allow.
-pub fn reduced(width: Size, given: [Rule], wanted: [Rule]) -> List<Rule> {
+fn reduced(width: Size, given: [Rule], wanted: [Rule]) -> List<Rule> {
   proved require are_within(given, width) and are_within(wanted, width)
   claim are_within(result, width)
   claim implies(result, wanted) and every rule in result { is_reduced(given, rule) }

@@ -99,6 +99,25 @@ pub spec fn is_reduced(given: [Rule], rule: Rule) -> Bool {
   rule.to.size == 1 and needs_all(given, rule.from, rule.to)
 }
 
+// No rule, and no field of one, can be left out.
+pub spec fn are_minimal(given: [Rule], rules: [Rule]) -> Bool {
+  every rule in rules { is_reduced(given, rule) and is_needed(rules, rule) }
+}
+
+pub proof fn fewer_rules_are_minimal(given: [Rule], rules: [Rule], fewer: [Rule]) {
+  require are_minimal(given, rules) and every rule in fewer { rules.has(rule) }
+  claim are_minimal(given, fewer)
+
+  prove every rule in fewer { is_needed(fewer, rule) } by {
+    more_rules_say_as_much(
+      fewer.filter(other => other != rule),
+      rules.filter(other => other != rule),
+      rule.from,
+      rule.to,
+    )
+  }
+}
+
 pub proof fn more_rules_say_as_much(rules: [Rule], more: [Rule], from: [Size], to: [Size]) {
   require every rule in rules { more.has(rule) }
   claim if follows(rules, from, to) { follows(more, from, to) }
@@ -111,6 +130,11 @@ pub proof fn larger_parts_fit(rules: [Rule], parts: [List<Size>], larger: [List<
   }
 
   claim all_fit(rules, larger)
+}
+
+pub proof fn smaller_rules_fit(rules: [Rule], smaller: [Rule], parts: [List<Size>]) {
+  require all_fit(rules, parts) and are_cut_from(smaller, rules)
+  claim all_fit(smaller, parts)
 }
 
 proof fn agreement_follows(rules: [Rule], from: [Size], to: [Size], agreed: List<Bool>) {

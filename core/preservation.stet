@@ -1,8 +1,8 @@
 // Finds the rules that a split's parts can each enforce by themselves.
 
-import ./cover { drop_redundant, reduced }
+import ./cover { minimized }
 import ./meaning {
-  all_fit, are_below, are_within, fits, follows, has_all, implies, is_split, is_subset,
+  all_fit, are_below, are_minimal, are_within, fits, follows, has_all, implies, is_split, is_subset,
 }
 import ./rules { Rule, closure, determines, is_forced, mark, unknown }
 
@@ -42,6 +42,7 @@ pub spec fn keeps_most(rules: [Rule], parts: [List<Size>], kept: [Rule], rule: R
 pub fn kept_rules(width: Size, rules: [Rule], parts: [List<Size>]) -> List<Rule> {
   proved require are_within(rules, width) and is_split(width, parts)
   claim are_within(result, width) and all_fit(result, parts) and implies(rules, result)
+  claim are_minimal(rules, result)
   claim every rule in rules { keeps_most(rules, parts, result, rule) }
 
   var wanted = rules.filter(rule => parts.any(part => rule.fits_in(part)))
@@ -54,9 +55,7 @@ pub fn kept_rules(width: Size, rules: [Rule], parts: [List<Size>]) -> List<Rule>
     }
   }
 
-  var kept = reduced(width, rules, wanted)
-  drop_redundant(width, edit kept, 0)
-  kept
+  minimized(width, rules, wanted)
 }
 
 // Finds all that `start` determines by looking in one part at a time, and returns each step.

@@ -1,11 +1,11 @@
 // Proposes parts in third normal form, by Bernstein's synthesis. A part is the list of fields that
 // one smaller record type has.
 
-import ./cover { drop_redundant, minimal_cover }
+import ./cover { drop_redundant, minimal_cover, minimized }
 import ./lossless { is_lossless, kept_key_is_lossless }
 import ./meaning {
-  all_fit, allows, are_below, are_within, follows, has_all, has_no_repeats, implies, is_reduced,
-  is_split, is_subset, larger_parts_fit, no_field_is_left_out,
+  all_fit, allows, are_below, are_minimal, are_within, follows, has_all, has_no_repeats, implies,
+  is_reduced, is_split, is_subset, larger_parts_fit, no_field_is_left_out, smaller_rules_fit,
 }
 import ./rules { Rule, all_fields, closure, determines, is_forced, key_of }
 import ./third_form {
@@ -19,6 +19,7 @@ pub data Design { parts: List<List<Size>>, kept: List<Rule> }
 pub fn synthesize(width: Size, rules: [Rule]) -> Design {
   proved require width > 0 and are_within(rules, width)
   claim implies(rules, result.kept) and implies(result.kept, rules)
+  claim are_minimal(rules, result.kept)
   claim are_within(result.kept, width) and all_fit(result.kept, result.parts)
   claim every part in result.parts { is_third_normal_form(rules, part) }
   claim is_split(width, result.parts) and is_lossless(width, rules, result.parts)
@@ -60,7 +61,10 @@ pub fn synthesize(width: Size, rules: [Rule]) -> Design {
   proof no_field_is_left_out(width, kept, parts, everything)
   proof kept_key_is_lossless(width, rules, kept, parts, everything)
 
-  Design { parts, kept }
+  // The links have shaped the parts, but may say again what other rules do.
+  needed = minimized(width, rules, kept)
+  proof smaller_rules_fit(kept, needed, parts)
+  Design { parts, kept: needed }
 }
 
 // Returns a minimal cover in which no subject names a field that it could do without.

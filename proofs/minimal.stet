@@ -12,10 +12,7 @@ spec fn are_joined_from(joined: [Rule], singles: [Rule]) -> Bool {
 }
 
 proof fn nothing_is_spare(schema: Schema, singles: [Rule], joined: [Rule], named: [Dependency]) {
-  require every single in singles {
-    is_reduced(schema.rules, single) and is_needed(singles, single)
-  }
-
+  require are_minimal(schema.rules, singles)
   require are_joined_from(joined, singles) and are_named(schema.fields, joined, named)
   claim schema.has_none_to_spare(named)
 

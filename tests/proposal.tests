@@ -66,7 +66,7 @@ test "a redundant dependency doesn't come back in a type that has two keys" {
   // It takes just the flight to give the gate, and not the day too.
   declared = "flight day > slot; gate slot > flight day; flight > gate"
   types = schema_of("flight day gate slot", declared).propose().types
-  expect types.map(each => each.dependencies) == [dependencies(declared)]
+  expect types.map(each => Set.of(each.dependencies)) == [Set.of(dependencies(declared))]
 }
 
 fn check_proposal(schema: Schema) {
