@@ -2,8 +2,7 @@
 
 pub module
 
-// `must not panic` would refuse the join, which recurses once for each step of its plan.
-must only panic explicitly
+must not panic
 must terminate
 
 part decomposition

@@ -75,7 +75,7 @@ pub fn Schema.invented_rows<V: Key + Copy + Owned>(
   rows: [List<V>],
   limit: Size,
 ) -> List<List<V>> fails FieldError | WrongSize | Contradictions {
-  claim never panics except ["deep recursion"]
+  claim never panics
   claim succeeds == (@is_divided_by(parts) and @accepts(rows))
   claim if fails Contradictions(found) { found.violations == @violations(rows) }
   claim if fails WrongSize(wrong) { wrong.is_true_of(rows, @fields.size) }

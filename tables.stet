@@ -68,7 +68,7 @@ Unmatched is Shown {
 // dependencies, which `Schema.violations` can do on the result.
 pub fn Decomposition.rejoin<V: Key + Copy + Owned>(self, tables: [Table<V>]) -> List<List<V>>
     fails TableError | Unmatched {
-  claim never panics except ["deep recursion"]
+  claim never panics
   claim succeeds == (@fit(tables) and @all_match(tables))
   claim if succeeds {
     all_differ(result) and every row: List<V> { result.has(row) == @hold(tables, row) }
@@ -90,7 +90,7 @@ pub fn Decomposition.rejoin_matched<V: Key + Copy + Owned>(
   self,
   tables: [Table<V>],
 ) -> List<List<V>> fails TableError {
-  claim never panics except ["deep recursion"]
+  claim never panics
   claim succeeds == @fit(tables)
   claim if fails TableError(problem) { @is_misfit(problem, tables) }
   claim if succeeds {
