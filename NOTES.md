@@ -15,7 +15,7 @@
 8. I'm shown every row that my split invents from my own rows, up to my limit.
 9. My split's types get only dependencies that follow from mine, and I'm told of just those that they can't keep.
 10. A row or a table that a failure names really is at fault.
-11. Every call ends, and none panics unless memory or the stack runs out.
+11. Every call ends, and none panics unless memory runs out, or one of my own values is nested too deeply to compare.
 
 ## Other rules that a user would notice
 - Field names are compared exactly, with their case and spaces. Values are compared with `==`, so none equals none, unlike SQL's NULL.

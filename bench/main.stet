@@ -56,7 +56,6 @@ fn star(width: Size) {
   time_design(Schema(fields, declared))
 }
 
-// A join goes one call deeper for each record type, and no proof covers running out of stack.
 fn many_types(count: Size) {
   Console.print("{count} record types")
   schema = Schema(["a", "b"], [])

@@ -4,7 +4,7 @@ part proofs/join
 
 import ./meaning { are_below, are_within, has_no_repeats, is_split, is_subset }
 import ./plan { Step, plan }
-import ./rows { all_differ, by_piece, has_piece, have_size, is_piece, project, projection }
+import ./rows { agree, all_differ, by_piece, has_piece, have_size, is_piece, project, projection }
 import ./rules { Rule, all_fields, flagged_columns, mark }
 
 // The pieces of rows that one step can add, by their values for the fields that are filled already.
@@ -48,9 +48,7 @@ pub fn join<V: Key + Copy + Owned>(
 
   // Any value will do to start a row with, since each field is filled before it's read.
   filler = any_value(tables) else return []
-  var row = List.filled(width, filler), found = List<List<V>>()
-  complete(indexes_for(width, rules, parts, tables), 0, edit row, edit found, limit)
-  found
+  search(indexes_for(width, rules, parts, tables), List.filled(width, filler), limit)
 }
 
 fn any_value<V: Key + Copy + Owned>(tables: [[List<V>]]) -> V? {
@@ -124,66 +122,82 @@ fn Index.of(fields: [Size], pieces: [List<V>], filled: [Bool]) -> Index<V> {
   Index { fields, shared: project(fields, columns), groups: by_piece(pieces, columns) }
 }
 
-// Adds each way to fill in the rest of the row. It goes depth first, so that it can stop at the
-// limit without having built the rest of what may be a huge join.
-fn complete<V: Key + Copy + Owned>(
+// Returns the pieces that have the row's values for the shared fields.
+fn Index.pieces_for(self, row: [V]) -> [List<V>] {
+  from self
+  proved require are_below(@fields, row.size)
+  claim @offers(result, row) and @offers_no_others(result, row) and result.size <= @piece_count()
+
+  group = @groups.get(project(row, @shared)) else return []
+  group[..]
+}
+
+// Returns each way to fill in the row. It goes depth first, so that it can stop at the limit
+// without having built the rest of what may be a huge join.
+fn search<V: Key + Copy + Owned>(
   indexes: [Index<V>],
-  depth: Size,
-  edit row: List<V>,
-  edit found: List<List<V>>,
+  take row: List<V>,
   limit: Int,
-) {
-  require depth <= indexes.size
-  proved require is_chain(indexes)
-    and every field in 0..row.size { is_filled(indexes, indexes.size, field) }
-  proved require every each in indexes { are_below(each.fields, row.size) }
-  proved require all_differ(found)
-    and every whole in found { not completes(indexes, depth, row, whole) }
-  decreases indexes.size - depth
-  claim start_alike(indexes, depth, old row, row) and all_differ(found)
-  claim found.size >= old found.size and every whole in old found { found.has(whole) }
-  claim every whole in found {
-    (old found).has(whole) or completes(indexes, depth, old row, whole)
+) -> List<List<V>> {
+  proved require indexes.size > 0 and can_fill(indexes, row.size)
+  claim all_differ(result) and every whole in result { matches_all(indexes, old row.size, whole) }
+  claim result.size >= limit or every whole: List<V> {
+    if matches_all(indexes, old row.size, whole) { result.has(whole) }
   }
 
-  claim found.size >= limit or every whole: List<V> {
-    if completes(indexes, depth, old row, whole) { found.has(whole) }
+  // For each index that the search has got to, these are the pieces that it has yet to try.
+  var untried: List<[List<V>]> = [indexes[0].pieces_for(row)]
+  var found = List<List<V>>()
+  while found.size < limit and not untried.is_empty() {
+    invariant row.size == old row.size and is_under_way(indexes, untried, row)
+    invariant all_differ(found) and every whole: List<V> {
+      found.has(whole)
+        == (matches_all(indexes, row.size, whole) and not is_ahead(indexes, untried, row, whole))
+    }
+
+    decreases steps_left(indexes, untried)
+
+    if advance(indexes, edit untried, edit row) { found.push(row) }
   }
 
-  if found.size >= limit { return }
-  index = indexes.get(depth) else {
-    found.push(row)
-    return
+  found
+}
+
+// Writes the next piece into the row, or else goes back to the index before. Returns whether that
+// finished the row.
+fn advance<V: Key + Copy + Owned>(
+  indexes: [Index<V>],
+  edit untried: List<[List<V>]>,
+  edit row: List<V>,
+) -> Bool {
+  from indexes
+  proved require untried.size > 0
+    and can_fill(indexes, row.size)
+    and is_under_way(indexes, untried, row)
+  claim row.size == old row.size and is_under_way(indexes, untried, row)
+  claim steps_left(indexes, untried) < steps_left(indexes, old untried)
+  claim if result {
+    matches_all(indexes, row.size, row) and not is_ahead(indexes, untried, row, row)
   }
 
-  key = project(row, index.shared)
-  prove every whole: List<V> {
-    if completes(indexes, depth, row, whole) {
-      index.groups.get(key) is some(group) and has_piece(group, whole, index.fields)
+  claim every whole: List<V> {
+    if matches_all(indexes, row.size, whole) {
+      is_ahead(indexes, old untried, old row, whole)
+        == (is_ahead(indexes, untried, row, whole) or (result and whole == row))
     }
   }
 
-  pieces = index.groups.get(key) else return
-  for at, piece in pieces {
-    invariant start_alike(indexes, depth, old row, row)
-    invariant all_differ(found) and every whole in found {
-      if completes(indexes, depth, old row, whole) { has_piece(pieces[..at], whole, index.fields) }
-    }
+  pieces = untried.pop() else never
+  piece = pieces.first() else return false
+  write(edit row, indexes[untried.size].fields, piece)
+  untried.push(pieces[1..])
+  proof piece_is_tried(indexes, old untried, old row, untried, row)
 
-    invariant found.size >= limit or every whole: List<V> {
-      if completes(indexes, depth, old row, whole)
-          and has_piece(pieces[..at], whole, index.fields) {
-        found.has(whole)
-      }
-    }
-
-    proof piece_is_new(pieces, at, index.fields)
-    write(edit row, index.fields, piece)
-    proof piece_is_written(indexes, depth, old row, key, piece, row)
-
-    // allow(deep-input): it goes one level deeper for each step of the plan, and not for each row.
-    complete(indexes, depth + 1, edit row, edit found, limit)
-  }
+  next = indexes.get(untried.size) else return true
+  spec before = untried
+  untried.push(next.pieces_for(row))
+  proof search_goes_deeper(indexes, before, untried, row)
+  false
 }
 
 fn write<V: Key + Copy + Owned>(edit row: List<V>, fields: [Size], piece: [V]) {

@@ -5,6 +5,9 @@ set -eu
 . test/new_importer
 
 cat >src/main.stet <<'END'
+must not panic
+must terminate
+
 import shop/normalform { Decomposition, Dependency, Schema }
 
 type Cell = blank | number(Int) | words(Text)

@@ -7,7 +7,7 @@ set -eu
 
 # The README explains this line, so change the two together.
 cat added.txt
-grep -q 'has 2 unproved guards that could panic and 4 loops that may not terminate' added.txt
+grep -q 'has 1 unproved guard that could panic and 5 loops that may not terminate' added.txt
 
 {
   printf 'must terminate\n\n'

@@ -52,48 +52,158 @@ spec fn start_alike<V: Key + Copy + Owned>(
   }
 }
 
-// `whole` is one way to fill in the rest of the row.
-spec fn completes<V: Key + Copy + Owned>(
+// The indexes fill all the fields of a row of this width, and no others.
+spec fn can_fill<V: Key + Copy + Owned>(indexes: [Index<V>], width: Int) -> Bool {
+  is_chain(indexes)
+    and (every index in indexes { are_below(index.fields, width) })
+    and every field in 0..width { is_filled(indexes, indexes.size, field) }
+}
+
+spec fn matches_all<V: Key + Copy + Owned>(indexes: [Index<V>], width: Int, whole: [V]) -> Bool {
+  whole.size == width and every index in indexes { index.matches(whole) }
+}
+
+// These are different pieces of the index's, and have the row's values for its shared fields.
+spec fn Index.offers(self, pieces: [List<V>], row: [V]) -> Bool {
+  all_differ(pieces) and every piece in pieces {
+    piece.size == @fields.size
+      and (any _, group in @groups { group.has(piece) })
+      and every column, field in @fields {
+        if @shared.has(field) { row.get(field) == piece[column] }
+      }
+  }
+}
+
+spec fn Index.offers_no_others(self, pieces: [List<V>], row: [V]) -> Bool {
+  every whole: List<V> {
+    if @matches(whole) and agree(row, whole, @shared) { has_piece(pieces, whole, @fields) }
+  }
+}
+
+// Each index has pieces left that suit the row. Those before the last have put another one in it.
+spec fn is_under_way<V: Key + Copy + Owned>(
   indexes: [Index<V>],
-  depth: Int,
+  untried: [[List<V>]],
+  row: [V],
+) -> Bool {
+  untried.size <= indexes.size and every depth, pieces in untried {
+    indexes[depth].offers(pieces, row)
+      and if depth + 1 < untried.size { indexes[depth].has_tried(pieces, row) }
+  }
+}
+
+spec fn Index.has_tried(self, untried: [List<V>], row: [V]) -> Bool {
+  @matches(row) and not has_piece(untried, row, @fields)
+}
+
+// The search has yet to get to `whole`, which begins as the row does and then has an untried piece.
+spec fn is_ahead<V: Key + Copy + Owned>(
+  indexes: [Index<V>],
+  untried: [[List<V>]],
   row: [V],
   whole: [V],
 ) -> Bool {
-  start_alike(indexes, depth, row, whole) and every at, index in indexes {
-    if at >= depth { index.matches(whole) }
+  untried.size <= indexes.size and any depth, pieces in untried {
+    start_alike(indexes, depth, row, whole) and has_piece(pieces, whole, indexes[depth].fields)
   }
 }
 
-// Writing a piece of that group leaves the filled fields as they were, and then the ways to finish
-// the row are those that have this piece.
-proof fn piece_is_written<V: Key + Copy + Owned>(
+// Once the last index has written a piece, what's ahead loses just the rows that begin like the new
+// one.
+proof fn piece_is_tried<V: Key + Copy + Owned>(
   indexes: [Index<V>],
-  depth: Size,
+  before: [[List<V>]],
   row: [V],
-  key: List<V>,
-  piece: List<V>,
+  after: [[List<V>]],
   next: [V],
 ) {
-  require is_chain(indexes) and depth < indexes.size and is_piece(key, row, indexes[depth].shared)
-  require indexes[depth].groups.get(key) is some(group) and group.has(piece)
-  require next.size == row.size and is_piece(piece, next, indexes[depth].fields)
+  spec depth = before.size - 1
+
+  require can_fill(indexes, row.size) and is_under_way(indexes, before, row)
+  require after.size == before.size > 0 and every at in 0..depth { after[at] == before[at] }
+  require before[depth].size > 0 and after[depth] == before[depth][1..]
+  require next.size == row.size and is_piece(before[depth][0], next, indexes[depth].fields)
   require every field in 0..row.size {
-    if is_filled(indexes, depth, field) and not indexes[depth].fields.has(field) {
-      next[field] == row[field]
+    indexes[depth].fields.has(field) or next[field] == row[field]
+  }
+
+  claim is_under_way(indexes, after, next) and indexes[depth].has_tried(after[depth], next)
+  claim every whole: List<V> {
+    if start_alike(indexes, depth + 1, next, whole) {
+      is_ahead(indexes, before, row, whole) and not is_ahead(indexes, after, next, whole)
+    } else {
+      is_ahead(indexes, before, row, whole) == is_ahead(indexes, after, next, whole)
     }
   }
 
-  claim start_alike(indexes, depth, row, next)
-  claim every whole: List<V> {
-    completes(indexes, depth + 1, next, whole)
-      == (completes(indexes, depth, row, whole) and is_piece(piece, whole, indexes[depth].fields))
+  fields = indexes[depth].fields
+  prove start_alike(indexes, depth, row, next)
+  prove every at in 0..depth { agree(row, next, indexes[at].fields) }
+  prove indexes[depth].has_tried(after[depth], next)
+  prove every at, pieces in after { indexes[at].has_tried(pieces, next) }
+  prove every whole: List<V> {
+    start_alike(indexes, depth + 1, next, whole)
+      == (start_alike(indexes, depth, row, whole) and is_piece(before[depth][0], whole, fields))
+  }
+
+  prove every whole: List<V> {
+    has_piece(before[depth], whole, fields)
+      == (is_piece(before[depth][0], whole, fields) or has_piece(after[depth], whole, fields))
+  }
+
+  prove every whole: List<V> {
+    every at in 0..before.size {
+      start_alike(indexes, at, row, whole) == start_alike(indexes, at, next, whole)
+    }
+  }
+
+  prove every whole: List<V> {
+    if start_alike(indexes, depth + 1, next, whole) {
+      every at, pieces in after { not has_piece(pieces, whole, indexes[at].fields) }
+    }
   }
 }
 
-// A row has only one piece in these fields, so different pieces lead to different rows.
-proof fn piece_is_new<V: Key + Copy + Owned>(pieces: [List<V>], at: Int, fields: [Size]) {
-  require all_differ(pieces) and 0 <= at < pieces.size
+// The next index's pieces lead to each row of the join that begins like this one.
+proof fn search_goes_deeper<V: Key + Copy + Owned>(
+  indexes: [Index<V>],
+  before: [[List<V>]],
+  after: [[List<V>]],
+  row: [V],
+) {
+  spec depth = before.size
+
+  require can_fill(indexes, row.size) and depth < indexes.size
+  require after.size == depth + 1 and every at in 0..depth { after[at] == before[at] }
+  require indexes[depth].offers_no_others(after[depth], row)
+
   claim every whole: List<V> {
-    if is_piece(pieces[at], whole, fields) { not has_piece(pieces[..at], whole, fields) }
+    if matches_all(indexes, row.size, whole) {
+      is_ahead(indexes, after, row, whole)
+        == (is_ahead(indexes, before, row, whole) or start_alike(indexes, depth, row, whole))
+    }
   }
+}
+
+// The most steps that it can take to try one piece at this depth, with all that it leads to.
+spec fn steps_for_piece<V: Key + Copy + Owned>(indexes: [Index<V>], depth: Int) -> Int {
+  claim result >= 1
+  decreases max(indexes.size - depth, 0)
+
+  next = indexes.get(depth + 1) else return 1
+  2 + next.piece_count() * steps_for_piece(indexes, depth + 1)
+}
+
+spec fn Index.piece_count(self) -> Int {
+  claim result >= 0 and every _, group in @groups { group.size <= result }
+
+  @groups.values().sum(group => group.size)
+}
+
+spec fn steps_left<V: Key + Copy + Owned>(indexes: [Index<V>], untried: [[List<V>]]) -> Int {
+  claim result >= 0
+
+  pieces = untried.last() else return 0
+  depth = untried.size - 1
+  steps_left(indexes, untried[..depth]) + 1 + pieces.size * steps_for_piece(indexes, depth)
 }
