@@ -14,7 +14,7 @@
 7. My own split is accepted only if it can never invent a row. Otherwise I'm shown rows that obey my dependencies, and a row that rejoining them invents.
 8. I'm shown every row that my split invents from my own rows, up to my limit.
 9. My split's types get only dependencies that follow from mine, and I'm told of just those that they can't keep.
-10. A row or a table that a failure names really is at fault.
+10. A field, a row or a table that a failure names really is at fault.
 11. Every call ends, and none panics unless memory runs out, or one of my own values is nested too deeply to compare.
 
 ## Other rules that a user would notice

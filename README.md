@@ -60,6 +60,7 @@ Rows:
 
 Dependencies and proposals:
 - The minimal dependencies say just what the declared ones do, and taking any field from either side of one would change that. No two have the same fields on the left.
+- The name in a `FieldError` really is repeated, unknown or left out, as it says.
 - `determined_by` returns just the fields that yours determine, each once.
 - The schema's key and each type's key determine all of its fields, and have no field to spare.
 - Every proposed type is in third normal form.
@@ -87,7 +88,7 @@ Every call ends, and none panics, with the exceptions below.
 - A proposed type repeats no field that its keys could do without, on random schemas of up to six fields. Third normal form alone would let any field of a key repeat.
 - No type has a dependency that follows from different ones in other types, on random schemas of up to six fields. The same dependency is listed in each type that has all of its fields.
 - `Unmatched` names the first row that has no match, on random tables of up to six fields.
-- The wording of messages, the name in a `FieldError`, and which of several equivalent dependencies are kept, are tested by example.
+- The wording of messages, and which of several equivalent dependencies are kept, are tested by example.
 
 Most of what's proved is also compared with slow versions of the textbook definitions, in tests/.
 

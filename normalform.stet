@@ -86,6 +86,8 @@ pub fn Schema.new(fields: [Text], dependencies: [Dependency]) -> Schema fails Fi
       are_among(each.from, fields) and are_among(each.to, fields)
     })
 
+  claim if fails FieldError(problem) { problem.is_true_of_schema(fields, dependencies) }
+
   if fields.is_empty() { fail :no_fields }
   refuse_repeats(fields)
 
@@ -100,6 +102,7 @@ pub fn Schema.new(fields: [Text], dependencies: [Dependency]) -> Schema fails Fi
 pub fn Schema.determined_by(self, names: [Text]) -> List<Text> fails FieldError {
   claim never panics
   claim succeeds == are_among(names, @fields)
+  claim if fails FieldError(problem) { problem.is_unknown_in(names, @fields) }
   claim if succeeds {
     are_distinct(result)
       and are_among(result, @fields)
@@ -180,6 +183,7 @@ fn Schema.named(self, rules: [Rule]) -> List<Dependency> {
 
 fn positions(fields: [Text], names: [Text]) -> List<Size> fails FieldError {
   claim succeeds == are_among(names, fields)
+  claim if fails FieldError(problem) { problem.is_unknown_in(names, fields) }
   claim if succeeds { is_named(fields, result, names) }
 
   names.map(name => Size(fields.find(name) else fail FieldError.unknown(name)))
@@ -187,9 +191,12 @@ fn positions(fields: [Text], names: [Text]) -> List<Size> fails FieldError {
 
 fn refuse_repeats(names: [Text]) fails FieldError {
   claim succeeds == are_distinct(names)
+  claim if fails FieldError(problem) { problem is :repeated(name) and is_repeated(name, names) }
 
   var seen = Set<Text>()
-  for name in names {
+  for at, name in names {
+    invariant every each: Text { seen.has(each) == names[..at].has(each) }
+
     if not seen.add(name) { fail :repeated(name) }
   }
 }

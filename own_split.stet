@@ -28,6 +28,7 @@ fn labeled(fields: [Text], row: [Int]) -> Text {
 pub fn Schema.check(self, parts: [List<Text>]) -> Verdict fails FieldError {
   claim never panics
   claim succeeds == @is_divided_by(parts)
+  claim if fails FieldError(problem) { problem.is_true_of_parts(@fields, parts) }
   claim if succeeds and result is :lossless(own) {
     own.schema == self and own.types.map(each => each.fields) == parts
   }
@@ -77,6 +78,7 @@ pub fn Schema.invented_rows<V: Key + Copy + Owned>(
 ) -> List<List<V>> fails FieldError | WrongSize | Contradictions {
   claim never panics
   claim succeeds == (@is_divided_by(parts) and @accepts(rows))
+  claim if fails FieldError(problem) { problem.is_true_of_parts(@fields, parts) }
   claim if fails Contradictions(found) { found.violations == @violations(rows) }
   claim if fails WrongSize(wrong) { wrong.is_true_of(rows, @fields.size) }
   claim if succeeds {
@@ -98,6 +100,7 @@ pub fn Schema.invented_rows<V: Key + Copy + Owned>(
 
 fn Schema.part_positions(self, parts: [List<Text>]) -> List<List<Size>> fails FieldError {
   claim succeeds == @is_divided_by(parts)
+  claim if fails FieldError(problem) { problem.is_true_of_parts(@fields, parts) }
   claim if succeeds { is_split(@fields.size, result) and result.size == parts.size }
   claim if succeeds {
     every at, part in result { is_named(@fields, part, parts[at]) }
