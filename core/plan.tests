@@ -1,4 +1,6 @@
 import random
+import ./chase { chase }
+import ./preservation { kept_rules, unmet }
 import ./rules { determines }
 import ./synthesis { synthesize }
 
@@ -30,17 +32,42 @@ test "a table is looked in twice, if at first only some of its columns are settl
     == [Step { table: 0, columns: [0, 1] }, Step { table: 1, columns: [1, 2] }]
 }
 
-test "in a proposal, each step after the first can find only one row" (seed: u32) {
-  var rng = random.new(seed), rules = List<Rule>()
+fn random_rules(edit rng: random.Rng) -> List<Rule> {
+  var rules = List<Rule>()
   for _ in 0..rng.below(10) {
     rules.push(rule(List.filled_by(1 + rng.below(2), _ => rng.below(7)), [rng.below(7)]))
   }
 
-  parts = synthesize(7, rules).parts
+  rules
+}
+
+fn check_single_matches(rules: [Rule], parts: [List<Size>]) {
   var filled = List<Size>()
   for at, step in plan(7, rules, parts) {
     fields = step.columns.map(column => parts[step.table][column])
     expect at == 0 or determines(7, rules, fields.filter(field => filled.has(field)), fields)
     filled.extend(fields)
+  }
+}
+
+test "in a proposal, each step after the first can find only one row" (seed: u32) {
+  var rng = random.new(seed)
+  rules = random_rules(edit rng)
+  check_single_matches(rules, synthesize(7, rules).parts)
+}
+
+test "the same goes for any lossless split that keeps every rule" (seed: u32) {
+  var rng = random.new(seed)
+  for _ in 0..20 {
+    rules = random_rules(edit rng)
+    var parts = List.filled(3, List<Size>())
+    for field in all_fields(7) {
+      for _ in 0..3 { parts[rng.below(3)].push_unique(field) }
+    }
+
+    is_lossless = chase(7, rules, parts).has(List.filled(7, 0))
+    if is_lossless and unmet(7, kept_rules(7, rules, parts), rules).is_empty() {
+      check_single_matches(rules, parts)
+    }
   }
 }

@@ -46,6 +46,11 @@ test "every reported pair is a contradiction, and none goes unnoticed" (seed: u3
       expect a < b and model.breaks(schema.fields, each.dependency, rows[a], rows[b])
     }
 
+    // A row is reported once, with the first row that has its determining values.
+    keys = rows.map(row => model.values(schema.fields, row, each.dependency.from))
+    expect each.pairs.all(pair => keys.find(keys[pair.1]) == pair.0)
+    expect Set.of(each.pairs).size == each.pairs.size
+
     // Removing the second row of each pair leaves no contradiction.
     var rest = copy rows
     for (_, second) in reverse each.pairs { _ = rest.remove(second) }
