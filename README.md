@@ -31,7 +31,7 @@ customer, address: 2 rows
 rejoining (order=0, customer=1, address=0) and (order=2, customer=0, address=0) would invent (order=0, customer=0, address=0)
 ```
 
-A row is a list with one value for each field, in the schema's order. The values can be of any one type that can be a Map's key, such as Text, Int, an optional or a variant of your own. demo/main.stet is a longer example.
+A row is a list with one value for each field, in the schema's order. The values can be of any one type that can be a Map's key, such as Text, Int, an optional or a variant of your own, but not a float. demo/main.stet is a longer example.
 
 | Call | What it does |
 |-|-|
@@ -46,10 +46,13 @@ A row is a list with one value for each field, in the schema's order. The values
 | `decomposition.types` | The smaller record types, each with its `fields`, `key` and `dependencies`. |
 | `decomposition.lost_dependencies()` | Returns the declared dependencies that your own types can't enforce by themselves. |
 | `decomposition.split(rows)` | Returns a table for each type. It fails with `Contradictions` if the rows break a dependency. |
-| `decomposition.rejoin(tables)` | Returns the wide rows. It fails with `Unmatched` if a row of an edited table would be left out. |
+| `decomposition.rejoin(tables)` | Returns the wide rows. It fails with `Unmatched` if a row of an edited table would be left out. It doesn't check edits against the dependencies, so call `violations` on the result. |
 | `decomposition.rejoin_matched(tables)` | Returns the wide rows, and leaves such a row out. |
 
-Everything is done in memory. In bench/main.stet, a million rows of six texts split in about 2 s and rejoin in about 3 s, and 200 record types are proposed for 2,000 fields in about 0.1 s. The time to design grows with up to the cube of the number of dependencies, and a chain of 600 takes about a second.
+Everything is done in memory. In bench/main.stet, a million rows of six texts split in about 2 s and rejoin in about 3 s, and 200 record types are proposed for 2,000 fields in about 0.1 s. Some inputs take far longer:
+- The time to design can grow with the fourth power of the schema's size, or faster. A chain of 600 dependencies takes about a second, but `check` can take 20 s on a ring of 400.
+- If a split of yours has `lost_dependencies`, rejoining can take time that grows with the square of the rows, or faster. One split into five types takes 30 s for 20,000 rows.
+- On edited tables, and in `invented_rows`, a join may try many combinations that lead to no row. `limit` doesn't bound those.
 
 ## What's proved
 Rows:
@@ -87,6 +90,8 @@ Every call ends, and none panics, with the exceptions below.
 - So are the order of a proposal's types and fields, the order of what `determined_by` and `lost_dependencies` return, and which key is preferred.
 - A proposed type repeats no field that its keys could do without, on random schemas of up to six fields. Third normal form alone would let any field of a key repeat.
 - No type has a dependency that follows from different ones in other types, on random schemas of up to six fields. The same dependency is listed in each type that has all of its fields.
+- A contradicting row is reported once for each dependency, and paired with the first row that has its determining values.
+- If a split keeps every dependency, rejoining its unedited tables finds one match in each, after the first. This is tested on seven fields.
 - `Unmatched` names the first row that has no match, on random tables of up to six fields.
 - The wording of messages, and which of several equivalent dependencies are kept, are tested by example.
 
