@@ -149,6 +149,7 @@ fn search<V: Key + Copy + Owned>(
   var untried: List<[List<V>]> = [indexes[0].pieces_for(row)]
   var found = List<List<V>>()
   while found.size < limit and not untried.is_empty() {
+    // The pieces left suit the row, and each row of the join is either found or still ahead.
     invariant row.size == old row.size and is_under_way(indexes, untried, row)
     invariant all_differ(found) and every whole: List<V> {
       found.has(whole)

@@ -59,6 +59,7 @@ proof fn same_fields_follow(
       are_among(to_names, agreed)
     }
   } by {
+    // The rules allow those flags.
     same_rules_agree(schema, flags(schema.fields, agreed), agreed)
 
     // The flags have all of `from`.
