@@ -3,8 +3,8 @@
 ## Open questions
 - **Which rows does a lossy split show?** SPEC.md could mean made-up rows that expose the flaw, or the user's own. The package does both: `check` needs no data and makes up an example, and `invented_rows` uses real rows.
 - **Is every pair of contradicting rows reported?** No, since a million rows could make 10^11 pairs. Each row that contradicts the first row with the same determining values is paired with that row, so at least one row of every contradicting pair is named.
-- **Should `rejoin` refuse edited tables that break a dependency?** SPEC.md says nothing of edits, and it doesn't. If Ann is given a second address, each of her orders comes back twice, with no failure. It could fail with `Contradictions` instead, at the cost of another pass over the rows.
-- **Does a split that loses a dependency have to rejoin quickly?** SPEC.md gives no sizes, and it may not. With `a -> c`, `b -> c`, `c -> d`, `d, e -> c` and `c, e -> a`, the types `ad`, `ab`, `be`, `cde` and `ae` take quadratic time for the rows `(i, 0, 0, 0, i)`. Avoiding that would take a second way to join.
+- **Should `rejoin` refuse edited tables that break a dependency?** It accepts them, since SPEC.md says nothing of edits. If Ann is given a second address, each of her orders comes back twice, with no failure. It could fail with `Contradictions` instead, at the cost of another pass over the rows.
+- **Does a split that loses a dependency have to rejoin quickly?** SPEC.md gives no sizes, and some don't. With `a -> c`, `b -> c`, `c -> d`, `d, e -> c` and `c, e -> a`, the types `ad`, `ab`, `be`, `cde` and `ae` take quadratic time for the rows `(i, 0, 0, 0, i)`. Avoiding that would take a second way to join.
 - **Do schemas have hundreds of fields that all determine each other?** The package assumes not, and `check` is slow on those, as README.md says.
 
 ## Rules that must always hold
@@ -23,7 +23,7 @@
 ## Other rules that a user would notice
 - Field names are compared exactly, with their case and spaces. Values are compared with `==`, so none equals none, unlike SQL's NULL.
 - A dependency with nothing on its left says that its fields have the same values in every row. One that says nothing, or names a field twice, is accepted.
-- Where there's a choice of keys or of dependencies to keep, those that were listed earlier are preferred. The schema's key goes by the order of the fields, and a proposed type's by that of the dependencies. So a key has no field to spare, but a smaller one may exist.
+- Where there's a choice of keys or of dependencies to keep, those that were listed earlier are preferred. So a key has no field to spare, but a smaller one may exist. The schema's key goes by the order of the fields, and a proposed type's by that of the dependencies.
 - Keys that determine each other, such as a customer's number and e-mail address, share one proposed type.
 - A proposed type doesn't repeat a field that its keys can do without. If `id` and `email` determine each other, then `id, course -> grade` and `email, course -> room` give a type with just the one that the schema lists first.
 - A proposal keeps every dependency, even where a fact then has to repeat: with `street, city -> zip` and `zip -> city`, all three fields stay in one type.

@@ -50,8 +50,8 @@ A row is a list with one value for each field, in the schema's order. The values
 | `decomposition.rejoin_matched(tables)` | Returns the wide rows, and leaves such a row out. |
 
 Everything is done in memory. In bench/main.stet, a million rows of six texts split in about 2 s and rejoin in about 3 s, and 200 record types are proposed for 2,000 fields in about 0.1 s. Some inputs take far longer:
-- The time to design can grow with the fourth power of the schema's size, or faster. A chain of 600 dependencies takes about a second, but `check` can take 20 s on a ring of 400.
-- If a split of yours has `lost_dependencies`, rejoining can take time that grows with the square of the rows, or faster. One split into five types takes 30 s for 20,000 rows.
+- The time to design can grow with the fourth power of the schema's size, or worse. A chain of 600 dependencies takes about a second, but `check` can take 20 s on a ring of 400.
+- If a split of yours has `lost_dependencies`, rejoining can take time that grows with the square of the rows, or worse. One split into five types takes 30 s for 20,000 rows.
 - On edited tables, and in `invented_rows`, a join may try many combinations that lead to no row. `limit` doesn't bound those.
 
 ## What's proved
@@ -83,7 +83,7 @@ Every call ends, and none panics, with the exceptions below.
 - That an accepted split rejoins to the same rows is proved for values of Text, and the other claims about your rows for Text and Int. The same code runs for other types.
 - The proofs take the claims of Stet's standard library as given.
 
-`stet add` still reports "1 unproved guard that could panic and 5 loops that may not terminate. Its claims may rule those out." They do. To have your own project check that, write `must not panic` and `must terminate` above your `main`. Your project repeats many of the package's proofs, so the first `stet add` or `stet prove` takes about 40 s on four cores, or longer if you use several types of value.
+`stet add` still reports "1 unproved guard that could panic and 5 loops that may not terminate. Its claims may rule those out." They do. To have your own project check that, write `must not panic` and `must terminate` above your `main`. Your project repeats many of the package's proofs, so the first `stet add` or `stet prove` takes up to a minute on four cores, or longer if you use several types of value.
 
 ## What's only tested
 - No proposed type's fields are all in another, no two have keys that determine each other, and a proposed type's dependencies name no field twice. These are tested on random schemas of up to 70 fields.
