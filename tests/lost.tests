@@ -1,12 +1,7 @@
-import normalform { Decomposition, Dependency }
+import normalform { Dependency }
 import random
 import ./model
-import ./samples { dependencies, lists, random_parts, random_schema, schema_of }
-
-fn own_split(fields: Str, declared: Str, parts: Str) -> Decomposition {
-  :lossless(own) = schema_of(fields, declared).check(lists(parts)) else panic("it's lossless")
-  own
-}
+import ./samples { dependencies, own_split, random_parts, random_schema }
 
 test "a lossless split can still lose a dependency" {
   own = own_split("street city zip", "street city > zip; zip > city", "street zip; zip city")

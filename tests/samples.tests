@@ -1,6 +1,6 @@
 // Schemas for the tests, written by hand or drawn at random.
 
-import normalform { Dependency, Schema }
+import normalform { Decomposition, Dependency, Schema }
 import random
 import ./model
 
@@ -23,6 +23,11 @@ pub fn dependencies(text: Str) -> List<Dependency> {
 
 pub fn schema_of(fields: Str, declared: Str) -> Schema {
   Schema(names(fields), dependencies(declared))
+}
+
+pub fn own_split(fields: Str, declared: Str, parts: Str) -> Decomposition {
+  :lossless(own) = schema_of(fields, declared).check(lists(parts)) else panic("it's lossless")
+  own
 }
 
 pub fn orders() -> Schema {
