@@ -74,6 +74,9 @@ pub fn Decomposition.rejoin<V: Key + Copy + Owned>(self, tables: [Table<V>]) -> 
     all_differ(result) and every row: List<V> { result.has(row) == @hold(tables, row) }
   }
 
+  // However the tables were edited, the rows obey every declared dependency.
+  claim if succeeds { @schema.accepts(result) }
+
   claim if fails TableError(problem) { @is_misfit(problem, tables) }
   claim if fails Unmatched(found) { @fit(tables) and @is_unmatched(found, tables) }
 
