@@ -11,7 +11,11 @@ pub type Decomposition {
   pub readonly schema: Schema,
   pub readonly types: List<RecordType>,
   parts: List<List<Size>>,
-  kept: List<Rule>,
+  kept: ProofOnly<List<Rule>>,
+  // What the declared rules say that doesn't follow from the kept ones.
+  lost: List<Rule>,
+  // Each type's dependencies, by the columns of its own table.
+  table_rules: List<List<Rule>>,
 }
   claim is_split(@schema.fields.size, @parts)
     and is_lossless(@schema.fields.size, @schema.rules, @parts)
@@ -25,6 +29,9 @@ pub type Decomposition {
   claim every each in @types { @schema.has_none_to_spare(each.dependencies) }
   claim @types.size == @parts.size
     and every at, part in @parts { is_named(@schema.fields, part, @types[at].fields) }
+  claim are_within(@lost, @schema.fields.size) and are_unmet(@kept, @schema.rules, @lost)
+  claim @table_rules.size == @types.size
+    and every at, each in @types { are_named(each.fields, @table_rules[at], each.dependencies) }
 
   // The types' dependencies follow from the declared ones.
   claim every agreed: List<Text> {
@@ -44,7 +51,7 @@ pub fn Schema.propose(self) -> Decomposition {
   }
 
   design = synthesize(@fields.size, @rules)
-  proposal = @decomposition(design.parts, design.kept)
+  proposal = @decomposition(design.parts, design.kept, lost: [])
   prove every agreed: List<Text> {
     allows(design.kept, flags(@fields, agreed)) == permit(@dependencies, agreed)
   } by {
@@ -73,9 +80,8 @@ pub fn Decomposition.lost_dependencies(self) -> List<Dependency> {
       or any each in result { is_lost_part_of(@types, each, declared) }
   }
 
-  rests = unmet(@schema.fields.size, @kept, @schema.rules)
-  lost = @schema.named(rests)
-  prove every i, rest in rests {
+  lost = @schema.named(@lost)
+  prove every i, rest in @lost {
     every j, rule in @schema.rules {
       if is_rest_of(@kept, rest, rule) { is_lost_part_of(@types, lost[i], @schema.dependencies[j]) }
     }
@@ -86,10 +92,11 @@ pub fn Decomposition.lost_dependencies(self) -> List<Dependency> {
   lost
 }
 
-fn Schema.decomposition(self, parts: [List<Size>], kept: [Rule]) -> Decomposition {
+fn Schema.decomposition(self, parts: [List<Size>], kept: [Rule], lost: [Rule]) -> Decomposition {
   proved require are_within(kept, @fields.size) and all_fit(kept, parts) and implies(@rules, kept)
   proved require are_minimal(@rules, kept)
   proved require is_split(@fields.size, parts) and is_lossless(@fields.size, @rules, parts)
+  proved require are_within(lost, @fields.size) and are_unmet(kept, @rules, lost)
   claim result.schema == self and result.parts == parts and result.kept == kept
   claim say_the_same(@fields, kept, result.types)
 
@@ -101,7 +108,8 @@ fn Schema.decomposition(self, parts: [List<Size>], kept: [Rule]) -> Decompositio
     named_rules_agree(@fields, @rules, @dependencies, agreed)
   }
 
-  Decomposition { schema: self, types, parts, kept }
+  table_rules = types.map(each => rules_of(each.fields, each.dependencies) catch _ { never })
+  Decomposition { schema: self, types, parts, kept: proof_only(kept), lost, table_rules }
 }
 
 fn Schema.record_type(self, part: [Size], kept: [Rule]) -> RecordType {

@@ -26,7 +26,7 @@ import ./core/meaning {
   needs_all,
 }
 import ./core/preservation {
-  follows_in_parts, is_closed_in, is_rest_of, keeps_most, kept_rules, unmet,
+  are_unmet, follows_in_parts, is_closed_in, is_rest_of, keeps_most, kept_rules, unmet,
 }
 import ./core/rows {
   agree, all_differ, conflicts, contradict, find_unused, has_piece, have_size, is_piece,
@@ -90,12 +90,7 @@ pub fn Schema.new(fields: [Text], dependencies: [Dependency]) -> Schema fails Fi
 
   if fields.is_empty() { fail :no_fields }
   refuse_repeats(fields)
-
-  rules = dependencies.map(dependency => {
-    Rule { from: positions(fields, dependency.from), to: positions(fields, dependency.to) }
-  })
-
-  Schema { fields, dependencies, rules }
+  Schema { fields, dependencies, rules: rules_of(fields, dependencies) }
 }
 
 // Returns all the fields that these ones determine, including themselves.
@@ -179,6 +174,18 @@ fn Schema.named(self, rules: [Rule]) -> List<Dependency> {
   claim are_named(@fields, rules, result)
 
   rules.map(rule => Dependency { from: @names(rule.from), to: @names(rule.to) })
+}
+
+fn rules_of(fields: [Text], dependencies: [Dependency]) -> List<Rule> fails FieldError {
+  claim succeeds
+    == every each in dependencies { are_among(each.from, fields) and are_among(each.to, fields) }
+
+  claim if fails FieldError(problem) { problem.is_true_of_schema(fields, dependencies) }
+  claim if succeeds { are_named(fields, result, dependencies) }
+
+  dependencies.map(dependency => {
+    Rule { from: positions(fields, dependency.from), to: positions(fields, dependency.to) }
+  })
 }
 
 fn positions(fields: [Text], names: [Text]) -> List<Size> fails FieldError {

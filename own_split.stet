@@ -48,7 +48,8 @@ pub fn Schema.check(self, parts: [List<Text>]) -> Verdict fails FieldError {
   invented = List.filled(@fields.size, 0)
   if rows.has(invented) {
     proof zero_row_is_lossless(@fields.size, @rules, placed, rows, invented)
-    own = @decomposition(placed, kept_rules(@fields.size, @rules, placed))
+    kept = kept_rules(@fields.size, @rules, placed)
+    own = @decomposition(placed, kept, unmet(@fields.size, kept, @rules))
     proof most_is_enforced(own)
     return :lossless(own)
   }
@@ -59,7 +60,7 @@ pub fn Schema.check(self, parts: [List<Text>]) -> Verdict fails FieldError {
   }
 
   prove (every row in rows { distinct.has(row) }) and every row in distinct { rows.has(row) }
-  proof named_rows_agree(self, distinct)
+  proof named_rows_agree(@fields, @rules, @dependencies, distinct)
   prove every at, part in placed { agree(rows[at], invented, part) }
   proof named_pieces_agree(self, placed, parts, distinct, invented)
 

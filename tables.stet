@@ -63,13 +63,29 @@ Unmatched is Shown {
   }
 }
 
+// Each of a record type's dependencies that its table breaks, in the type's order. The rows are
+// numbered within that table.
+pub data TableContradictions { table: Size, violations: List<Violation> }
+
+TableContradictions is Shown {
+  fn text(self) -> Text {
+    "in table {@table}, {Contradictions { violations: @violations }}"
+  }
+}
+
 // Returns the wide rows that the tables hold, each once. The tables may have been edited since they
-// were split, so it fails if one of their rows would be left out. It doesn't check them against the
-// dependencies, which `Schema.violations` can do on the result.
+// were split, so it fails with the first of these that applies:
+// - TableError, if they have the wrong shape.
+// - TableContradictions, for the first table that breaks a dependency of its own type.
+// - Unmatched, if one of their rows would be left out.
+// - Contradictions, if the wide rows break one of the `lost_dependencies`. Those rows are numbered
+//   as `rejoin_matched` returns them.
 pub fn Decomposition.rejoin<V: Key + Copy + Owned>(self, tables: [Table<V>]) -> List<List<V>>
-    fails TableError | Unmatched {
+    fails TableError | TableContradictions | Unmatched | Contradictions {
   claim never panics
-  claim succeeds == (@fit(tables) and @all_match(tables))
+  claim succeeds
+    == (@fit(tables) and @are_sound(tables) and @all_match(tables) and @hold_no_conflict(tables))
+
   claim if succeeds {
     all_differ(result) and every row: List<V> { result.has(row) == @hold(tables, row) }
   }
@@ -78,17 +94,37 @@ pub fn Decomposition.rejoin<V: Key + Copy + Owned>(self, tables: [Table<V>]) -> 
   claim if succeeds { @schema.accepts(result) }
 
   claim if fails TableError(problem) { @is_misfit(problem, tables) }
-  claim if fails Unmatched(found) { @fit(tables) and @is_unmatched(found, tables) }
+  claim if fails TableContradictions(found) { @fit(tables) and @is_first_unsound(found, tables) }
+  claim if fails Unmatched(found) {
+    @fit(tables) and @are_sound(tables) and @is_unmatched(found, tables)
+  }
+
+  claim if fails Contradictions(found) {
+    @fit(tables)
+      and @are_sound(tables)
+      and @all_match(tables)
+      and found.violations == @schema.violations(@rejoin_matched(tables))
+  }
+
+  // These come before the join, since contradictions multiply its rows.
+  @refuse_misfits(tables)
+  @refuse_unsound(tables)
 
   rows = @rejoin_matched(tables)
   for at, part in @parts {
     if find_unused(tables[at].rows, rows, part) is some(row) { fail Unmatched { table: at, row } }
   }
 
+  // The rows of sound tables can only break a dependency that the split has lost.
+  if @lost.any(rule => not conflicts(rows, rule).is_empty()) {
+    @schema.refuse_contradictions(rows) catch WrongSize(_) { never }
+  }
+
   rows
 }
 
-// Like `rejoin`, but leaves out any row that has no match, as an inner join does in SQL.
+// Joins the tables as an inner join does in SQL, so it leaves out any row that has no match. It
+// checks no dependency, and tables that contradict themselves can give vastly many rows.
 pub fn Decomposition.rejoin_matched<V: Key + Copy + Owned>(
   self,
   tables: [Table<V>],
@@ -100,12 +136,7 @@ pub fn Decomposition.rejoin_matched<V: Key + Copy + Owned>(
     all_differ(result) and every row: List<V> { result.has(row) == @hold(tables, row) }
   }
 
-  if tables.size != @parts.size { fail :wrong_count(tables.size) }
-  for at, part in @parts {
-    if tables[at].fields != @schema.names(part) { fail :wrong_fields(at) }
-    if wrong_size(tables[at].rows, part.size) is some(wrong) { fail :wrong_size(at, wrong) }
-  }
-
+  @refuse_misfits(tables)
   join(
     @schema.fields.size,
     @schema.rules,
@@ -113,4 +144,28 @@ pub fn Decomposition.rejoin_matched<V: Key + Copy + Owned>(
     tables.map(each => each.rows[..]),
     Int.max_value(),
   )
+}
+
+fn Decomposition.refuse_misfits<V: Key + Copy + Owned>(self, tables: [Table<V>]) fails TableError {
+  claim succeeds == @fit(tables)
+  claim if fails TableError(problem) { @is_misfit(problem, tables) }
+
+  if tables.size != @parts.size { fail :wrong_count(tables.size) }
+  for at, part in @parts {
+    if tables[at].fields != @schema.names(part) { fail :wrong_fields(at) }
+    if wrong_size(tables[at].rows, part.size) is some(wrong) { fail :wrong_size(at, wrong) }
+  }
+}
+
+fn Decomposition.refuse_unsound<V: Key + Copy + Owned>(self, tables: [Table<V>])
+    fails TableContradictions {
+  proved require @fit(tables)
+  claim succeeds == @are_sound(tables)
+  claim if fails TableContradictions(found) { @is_first_unsound(found, tables) }
+
+  for at, each in @types {
+    violations =
+      find_violations(proof_only(each.fields), each.dependencies, @table_rules[at], tables[at].rows)
+    if not violations.is_empty() { fail TableContradictions { table: at, violations } }
+  }
 }

@@ -163,35 +163,60 @@ spec fn violate<V: Exact + Equal>(fields: [Text], dependency: Dependency, a: [V]
   agree_on(fields, a, b, dependency.from) and not agree_on(fields, a, b, dependency.to)
 }
 
-// Each row has a value for every field, and no two rows break a declared dependency.
-pub spec fn Schema.accepts<V: Exact + Equal>(self, rows: [List<V>]) -> Bool {
-  have_size(rows, @fields.size) and every dependency in @dependencies {
+// No two rows break one of these dependencies.
+spec fn are_obeyed<V: Exact + Equal>(
+  fields: [Text],
+  dependencies: [Dependency],
+  rows: [List<V>],
+) -> Bool {
+  every dependency in dependencies {
     every a in rows {
-      every b in rows { not violate(@fields, dependency, a, b) }
+      every b in rows { not violate(fields, dependency, a, b) }
     }
   }
+}
+
+// Each row has a value for every field, and no two rows break a declared dependency.
+pub spec fn Schema.accepts<V: Exact + Equal>(self, rows: [List<V>]) -> Bool {
+  have_size(rows, @fields.size) and are_obeyed(@fields, @dependencies, rows)
 }
 
 spec fn WrongSize.is_true_of<V: Exact>(self, rows: [List<V>], width: Int) -> Bool {
   @row < rows.size and @size == rows[@row].size and @expected == width and @size != width
 }
 
-spec fn Schema.is_true_of<V: Exact + Equal>(self, violation: Violation, rows: [List<V>]) -> Bool {
-  @dependencies.has(violation.dependency) and every pair in violation.pairs {
-    pair.0 < pair.1 < rows.size
-      and violate(@fields, violation.dependency, rows[pair.0], rows[pair.1])
+// Each pair that's reported really breaks one of the dependencies. Of any two rows that break one,
+// at least one is reported for it.
+spec fn are_violations<V: Exact + Equal>(
+  fields: [Text],
+  dependencies: [Dependency],
+  rows: [List<V>],
+  violations: [Violation],
+) -> Bool {
+  (every violation in violations { violation.is_true_of(fields, dependencies, rows) })
+    and every dependency in dependencies { is_reported(fields, dependency, rows, violations) }
+}
+
+spec fn Violation.is_true_of<V: Exact + Equal>(
+  self,
+  fields: [Text],
+  dependencies: [Dependency],
+  rows: [List<V>],
+) -> Bool {
+  dependencies.has(@dependency) and every pair in @pairs {
+    pair.0 < pair.1 < rows.size and violate(fields, @dependency, rows[pair.0], rows[pair.1])
   }
 }
 
-spec fn Schema.is_reported<V: Exact + Equal>(
-  self,
+spec fn is_reported<V: Exact + Equal>(
+  fields: [Text],
   dependency: Dependency,
   rows: [List<V>],
   violations: [Violation],
 ) -> Bool {
   every i, a in rows {
     every j, b in rows {
-      if violate(@fields, dependency, a, b) {
+      if violate(fields, dependency, a, b) {
         any violation in violations {
           violation.dependency == dependency
             and any pair in violation.pairs { pair.1 == i or pair.1 == j }
@@ -223,6 +248,28 @@ spec fn Decomposition.is_misfit<V: Key + Copy + Owned>(
   }
 }
 
+// No two of a table's rows break a dependency that its type lists.
+spec fn RecordType.is_obeyed_by<V: Exact + Equal>(self, rows: [List<V>]) -> Bool {
+  are_obeyed(@fields, @dependencies, rows)
+}
+
+spec fn Decomposition.are_sound<V: Key + Copy + Owned>(self, tables: [Table<V>]) -> Bool {
+  tables.size == @types.size and every at, each in @types { each.is_obeyed_by(tables[at].rows) }
+}
+
+// The table that's named is the first that isn't sound, and these are its violations.
+spec fn Decomposition.is_first_unsound<V: Key + Copy + Owned>(
+  self,
+  found: TableContradictions,
+  tables: [Table<V>],
+) -> Bool {
+  own = @types.get(found.table) else return false
+  named = tables.get(found.table) else return false
+  not own.is_obeyed_by(named.rows)
+    and are_violations(own.fields, own.dependencies, named.rows, found.violations)
+    and every at in 0..found.table { @types[at].is_obeyed_by(tables[at].rows) }
+}
+
 // Each table has the pieces that the rows have in its type's fields, and no others.
 spec fn Decomposition.are_split_from<V: Key + Copy + Owned>(
   self,
@@ -238,6 +285,17 @@ spec fn Decomposition.hold<V: Key + Copy + Owned>(self, tables: [Table<V>], row:
   row.size == @schema.fields.size
     and tables.size == @parts.size
     and every at, part in @parts { has_piece(tables[at].rows, row, part) }
+}
+
+// No two of the wide rows that the tables hold break a declared dependency.
+spec fn Decomposition.hold_no_conflict<V: Key + Copy + Owned>(self, tables: [Table<V>]) -> Bool {
+  every a: List<V> {
+    every b: List<V> {
+      if @hold(tables, a) and @hold(tables, b) {
+        every dependency in @schema.dependencies { not violate(@schema.fields, dependency, a, b) }
+      }
+    }
+  }
 }
 
 // Each row of each table is a piece of a wide row that the tables hold.

@@ -1,9 +1,9 @@
-// Checks rows against the declared dependencies.
+// Checks rows against dependencies.
 
 part of normalform
 
-// A declared dependency, and pairs of rows that agree on its `from` but not on its `to`. Rows are
-// counted from 0.
+// A dependency, and pairs of rows that agree on its `from` but not on its `to`. Rows are counted
+// from 0.
 pub data Violation { dependency: Dependency, pairs: List<(Size, Size)> } where pairs.size > 0
 
 Violation is Shown {
@@ -32,28 +32,35 @@ pub fn Schema.violations<V: Key + Copy + Owned>(self, rows: [List<V>]) -> List<V
   claim succeeds == have_size(rows, @fields.size)
   claim if fails WrongSize(wrong) { wrong.is_true_of(rows, @fields.size) }
   claim if succeeds { result.is_empty() == @accepts(rows) }
-
-  // Each pair that's reported really breaks a declared dependency.
-  claim if succeeds {
-    every violation in result { @is_true_of(violation, rows) }
-  }
-
-  // Of any two rows that break one, at least one is reported for it.
-  claim if succeeds {
-    every dependency in @dependencies { @is_reported(dependency, rows, result) }
-  }
+  claim if succeeds { are_violations(@fields, @dependencies, rows, result) }
 
   if wrong_size(rows, @fields.size) is some(wrong) { fail wrong }
+  find_violations(proof_only(@fields), @dependencies, @rules, rows)
+}
+
+// `rules` are the dependencies again, by the positions that their fields have in these rows.
+fn find_violations<V: Key + Copy + Owned>(
+  fields: ProofOnly<List<Text>>,
+  dependencies: [Dependency],
+  rules: [Rule],
+  rows: [List<V>],
+) -> List<Violation> {
+  proved require are_distinct(fields) and are_named(fields, rules, dependencies)
+  proved require have_size(rows, fields.size)
+  claim result.is_empty() == are_obeyed(fields, dependencies, rows)
+  claim are_violations(fields, dependencies, rows, result)
 
   var found = List<Violation>()
-  proof named_rows_agree(self, rows)
-  for at, rule in @rules {
-    invariant every violation in found { @is_true_of(violation, rows) }
-    invariant every dependency in @dependencies[..at] { @is_reported(dependency, rows, found) }
+  proof named_rows_agree(fields, rules, dependencies, rows)
+  for at, rule in rules {
+    invariant every violation in found { violation.is_true_of(fields, dependencies, rows) }
+    invariant every dependency in dependencies[..at] {
+      is_reported(fields, dependency, rows, found)
+    }
 
     pairs = conflicts(rows, rule)
     if not pairs.is_empty() {
-      found.push(Violation { dependency: @dependencies[at], pairs })
+      found.push(Violation { dependency: dependencies[at], pairs })
     }
   }
 

@@ -107,14 +107,7 @@ fn step_in(rules: [Rule], part: [Size], known: [Bool]) -> Rule {
 // Returns what each wanted rule says that doesn't follow from the given ones.
 pub fn unmet(width: Size, given: [Rule], wanted: [Rule]) -> List<Rule> {
   proved require are_within(given, width) and are_within(wanted, width)
-  claim are_within(result, width)
-  claim every each in result {
-    each.to.size > 0 and any rule in wanted { is_rest_of(given, each, rule) }
-  }
-
-  claim every rule in wanted {
-    follows(given, rule.from, rule.to) or any each in result { is_rest_of(given, each, rule) }
-  }
+  claim are_within(result, width) and are_unmet(given, wanted, result)
 
   var rest = List<Rule>()
   for rule in wanted {
@@ -134,6 +127,16 @@ fn rest_of(width: Size, given: [Rule], rule: Rule) -> Rule {
 
   known = closure(width, given, rule.from)
   Rule { from: rule.from, to: rule.to.filter(field => not known[field]) }
+}
+
+// There's a rest for each wanted rule that doesn't follow from the given ones, and for no other.
+pub spec fn are_unmet(given: [Rule], wanted: [Rule], rests: [Rule]) -> Bool {
+  (every rest in rests {
+    rest.to.size > 0 and any rule in wanted { is_rest_of(given, rest, rule) }
+  })
+    and every rule in wanted {
+      follows(given, rule.from, rule.to) or any rest in rests { is_rest_of(given, rest, rule) }
+    }
 }
 
 // `rest` is the rule, with just the fields on its right that don't follow from the given ones.

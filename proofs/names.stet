@@ -32,11 +32,17 @@ proof fn named_rules_agree(
   claim allows(rules, flags(fields, agreed)) == permit(dependencies, agreed)
 }
 
-proof fn named_rows_agree<V: Exact + Equal>(schema: Schema, rows: [List<V>]) {
-  claim every at, rule in schema.rules {
+proof fn named_rows_agree<V: Exact + Equal>(
+  fields: [Text],
+  rules: [Rule],
+  dependencies: [Dependency],
+  rows: [List<V>],
+) {
+  require are_distinct(fields) and are_named(fields, rules, dependencies)
+  claim every at, rule in rules {
     every a in rows {
       every b in rows {
-        contradict(rule, a, b) == violate(schema.fields, schema.dependencies[at], a, b)
+        contradict(rule, a, b) == violate(fields, dependencies[at], a, b)
       }
     }
   }
@@ -65,5 +71,6 @@ internal proof fn split_tables_hold_their_rows(
   claim every row: List<Text> { decomposition.hold(tables, row) == rows.has(row) }
   claim decomposition.all_match(tables)
 
-  named_rows_agree(decomposition.schema, rows)
+  schema = decomposition.schema
+  named_rows_agree(schema.fields, schema.rules, schema.dependencies, rows)
 }

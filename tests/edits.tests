@@ -1,9 +1,14 @@
 // Rejoins tables that were edited, and so may contradict themselves.
 
-import normalform { Decomposition, Table }
+import normalform {
+  Contradictions, Decomposition, Dependency, Schema, Table, TableContradictions, Unmatched,
+  Violation,
+}
 import random
 import ./model
-import ./samples { lists, own_split, random_parts, random_rows, random_schema, schema_of }
+import ./samples {
+  dependencies, lists, own_split, random_parts, random_rows, random_schema, schema_of,
+}
 
 fn addresses() -> Decomposition {
   schema_of("order customer address", "order > customer address; customer > address").propose()
@@ -23,14 +28,89 @@ fn refusal(own: Decomposition, rows: [Str]) -> Text {
   "none, and {joined.size} rows"
 }
 
+fn broken(dependency: Str, pairs: [(Size, Size)]) -> Violation {
+  Violation { dependency: dependencies(dependency)[0], pairs }
+}
+
 test "a customer with two addresses is refused, and her rows are named" {
-  expect refusal(addresses(), ["1 ann; 2 bob; 3 ann", "ann elm; bob oak; ann ash"])
-    == "in table 1, rows 0 and 2 break customer -> address"
+  rows: [Str] = ["1 ann; 2 bob; 3 ann", "ann elm; bob oak; ann ash"]
+  expect refusal(addresses(), rows) == "in table 1, rows 0 and 2 break customer -> address"
+
+  tables = tables_of(addresses(), rows)
+  violations = [broken("customer > address", [(0, 2)])]
+  expect addresses().rejoin(tables) fails TableContradictions { table: 1, violations }
+  expect addresses().rejoin_matched(tables)
+    == lists("1 ann elm; 1 ann ash; 2 bob oak; 3 ann elm; 3 ann ash")
+}
+
+test "a row that's repeated is no contradiction, but it's counted" {
+  var tables = tables_of(addresses(), ["1 ann; 2 bob; 3 ann", "ann elm; bob oak; ann elm"])
+  expect addresses().rejoin(tables) == lists("1 ann elm; 2 bob oak; 3 ann elm")
+
+  tables[1].rows.push(["ann", "ash"])
+  violations = [broken("customer > address", [(0, 3)])]
+  expect addresses().rejoin(tables) fails TableContradictions { table: 1, violations }
+}
+
+test "only the first table that contradicts itself is named" {
+  expect refusal(addresses(), ["1 ann; 2 bob; 1 bob", "ann elm; bob oak; ann ash"])
+    == "in table 0, rows 0 and 2 break order -> customer"
+}
+
+test "a wrong shape in a later table comes before a contradiction" {
+  expect refusal(addresses(), ["1 ann; 1 bob", "ann elm; bob"])
+    == "in table 1, row 1 has 1 value, but needs 2"
+}
+
+test "a contradiction comes before a row that has no match" {
+  expect refusal(addresses(), ["1 ann; 2 cy", "ann elm; bob oak; bob ash"])
+    == "in table 1, rows 1 and 2 break customer -> address"
+
+  tables = tables_of(addresses(), ["1 ann; 2 cy", "ann elm; bob oak"])
+  expect addresses().rejoin(tables) fails Unmatched { table: 0, row: 1 }
+}
+
+test "each of a type's dependencies is checked, and just the broken ones are named" {
+  proposal = schema_of("order id email", "order > id; id > email; email > id").propose()
+  expect refusal(proposal, ["1 7; 2 8", "7 a@x; 8 a@x"])
+    == "in table 1, rows 0 and 1 break email -> id"
+  expect refusal(proposal, ["1 7; 2 8", "7 a@x; 8 a@x; 8 b@x"])
+    == "in table 1, rows 1 and 2 break id -> email; rows 0 and 1 break email -> id"
 }
 
 test "sound tables are refused if their wide rows break a lost dependency" {
-  expect refusal(streets(), ["elm 10; elm 11", "10 york; 11 york"])
-    == "rows 0 and 1 break street, city -> zip"
+  rows: [Str] = ["elm 10; elm 11", "10 york; 11 york"]
+  expect refusal(streets(), rows) == "rows 0 and 1 break street, city -> zip"
+
+  violations = [broken("street city > zip", [(0, 1)])]
+  expect streets().rejoin(tables_of(streets(), rows)) fails Contradictions { violations }
+  expect streets().rejoin(tables_of(streets(), ["elm 10; elm 11", "10 york; 11 leeds"]))
+    == lists("elm york 10; elm leeds 11")
+}
+
+test "a row that has no match comes before a lost dependency" {
+  tables = tables_of(streets(), ["elm 10; elm 11; oak 12", "10 york; 11 york"])
+  expect streets().rejoin(tables) fails Unmatched { table: 0, row: 2 }
+}
+
+test "a dependency that's partly lost is named as it was declared" {
+  own = own_split("a b c d", "a > b d; b > c d", "a b c; a d")
+  expect refusal(own, ["1 x p; 2 x p", "1 m; 2 n"]) == "rows 0 and 1 break b -> c, d"
+}
+
+test "tables that would make 2^40 rows are refused without being joined" {
+  xs = List.filled_by(40, at => "x{at + 1}")
+  ys = List.filled_by(40, at => "y{at + 1}")
+  declared =
+    xs.map(x => Dependency(["id"], [x])) + List.filled_by(40, at => Dependency([xs[at]], [ys[at]]))
+  hub: List<Text> = ["id"] + xs
+  parts: List<List<Text>> = [hub] + List.filled_by(40, at => [xs[at], ys[at]])
+  :lossless(own) = Schema(hub + ys, declared).check(parts) else panic("it's lossless")
+
+  var tables = parts.map(fields => Table { fields, rows: lists("1 a; 1 b") })
+  tables[0].rows = [hub.map(_ => "1")]
+  violations = [broken("x1 > y1", [(0, 1)])]
+  expect own.rejoin(tables) fails TableContradictions { table: 1, violations }
 }
 
 // Draws a proposal or a split that `check` accepts. Where it finds one that loses a dependency, it
@@ -75,5 +155,56 @@ test "rejoined rows obey the dependencies, however the tables were edited" (seed
     own = random_split(edit rng)
     rows = own.rejoin(edited_tables(edit rng, own)) catch _ { continue }
     expect model.obeys(own.schema.fields, own.schema.dependencies, rows)
+  }
+}
+
+test "any tables at all join as the model says" (seed: u32) {
+  var rng = random.new(seed)
+  schema = random_schema(edit rng)
+  proposal = schema.propose()
+  var tables = List<Table<Int>>()
+  for each in proposal.types {
+    rows = random_rows(edit rng, each.fields.size, rng.below(12))
+    tables.push(Table { fields: each.fields, rows })
+  }
+
+  expect proposal.rejoin_matched(tables).sorted() == model.join(schema.fields, tables)
+  expect_rejoin_as_modeled(proposal, tables)
+}
+
+test "edited tables are refused for the first fault that the model finds" (seed: u32) {
+  var rng = random.new(seed)
+  for _ in 0..5 {
+    own = random_split(edit rng)
+    expect_rejoin_as_modeled(own, edited_tables(edit rng, own))
+  }
+}
+
+fn expect_rejoin_as_modeled(own: Decomposition, tables: [Table<Int>]) {
+  for at, each in own.types {
+    violations = model.violations(each.fields, each.dependencies, tables[at].rows)
+    if not violations.is_empty() {
+      expect own.rejoin(tables) fails TableContradictions { table: at, violations }
+      return
+    }
+  }
+
+  fields = own.schema.fields
+  joined = model.join(fields, tables)
+  for at, each in tables {
+    matched = model.pieces(fields, joined, each.fields)
+    if each.rows.find_where(piece => not matched.has(piece)) is some(row) {
+      expect own.rejoin(tables) fails Unmatched { table: at, row }
+      return
+    }
+  }
+
+  rows = own.rejoin_matched(tables)
+  expect rows.sorted() == joined
+  violations = model.violations(fields, own.schema.dependencies, rows)
+  if violations.is_empty() {
+    expect own.rejoin(tables) == rows
+  } else {
+    expect own.rejoin(tables) fails Contradictions { violations }
   }
 }

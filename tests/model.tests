@@ -1,6 +1,6 @@
 // Slow, obvious versions of the textbook definitions. They call nothing of the package's.
 
-import normalform { Dependency, Table }
+import normalform { Dependency, Table, Violation }
 
 pub fn subsets(fields: [Text]) -> List<List<Text>> {
   var found: List<List<Text>> = [[]]
@@ -112,6 +112,23 @@ pub fn breaks<V: Equal + Copy>(fields: [Text], given: Dependency, a: [V], b: [V]
 
 pub fn obeys<V: Equal + Copy>(fields: [Text], given: [Dependency], rows: [List<V>]) -> Bool {
   given.all(each => rows.all(a => rows.all(b => not breaks(fields, each, a, b))))
+}
+
+// Pairs each row with the first that has its determining values, if the two break the dependency.
+pub fn violations(fields: [Text], given: [Dependency], rows: [List<Int>]) -> List<Violation> {
+  var found = List<Violation>()
+  for dependency in given {
+    keys = rows.map(row => values(fields, row, dependency.from))
+    var pairs = List<(Size, Size)>()
+    for at, row in rows {
+      first = keys.find(keys[at]) else panic("it's there")
+      if breaks(fields, dependency, rows[first], row) { pairs.push((first, at)) }
+    }
+
+    if not pairs.is_empty() { found.push(Violation { dependency, pairs }) }
+  }
+
+  found
 }
 
 // Returns the values that the rows have for one part, without repeats.

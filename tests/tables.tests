@@ -93,26 +93,3 @@ test "rows that obey the dependencies rejoin to the same set" (seed: u32) {
     expect proposal.rejoin(proposal.split(rows)).sorted() == Set.of(rows).into_list().sorted()
   }
 }
-
-test "any tables at all join as the model says" (seed: u32) {
-  var rng = random.new(seed)
-  schema = random_schema(edit rng)
-  proposal = schema.propose()
-  var tables = List<Table<Int>>()
-  for each in proposal.types {
-    rows = random_rows(edit rng, each.fields.size, rng.below(12))
-    tables.push(Table { fields: each.fields, rows })
-  }
-
-  joined = model.join(schema.fields, tables)
-  expect proposal.rejoin_matched(tables).sorted() == joined
-  for at, each in tables {
-    matched = model.pieces(schema.fields, joined, each.fields)
-    if each.rows.find_where(piece => not matched.has(piece)) is some(row) {
-      expect proposal.rejoin(tables) fails Unmatched { table: at, row }
-      return
-    }
-  }
-
-  expect proposal.rejoin(tables).sorted() == joined
-}
