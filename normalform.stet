@@ -14,6 +14,7 @@ part proofs/keys
 part proofs/lost
 part proofs/minimal
 part proofs/names
+part proofs/sound
 
 import ./core/chase { chase, zero_row_is_lossless }
 import ./core/cover { grouped, minimal_cover }
@@ -30,7 +31,7 @@ import ./core/preservation {
 }
 import ./core/rows {
   agree, all_differ, conflicts, contradict, find_unused, has_piece, have_size, is_piece,
-  is_projection, projection,
+  is_projection, obey, projection,
 }
 import ./core/rules { Rule, all_fields, closure, determined_fields, key_of }
 import ./core/synthesis { synthesize }

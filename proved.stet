@@ -1,7 +1,8 @@
 // Laws about several calls, which are here only to be proved. Users can't import this file.
 
 import ./normalform {
-  Decomposition, Dependency, Schema, nothing_is_lost, split_tables_hold_their_rows,
+  Decomposition, Dependency, Schema, nothing_is_lost, split_tables_are_sound,
+  split_tables_hold_their_rows,
 }
 
 // Rows that obey the dependencies split and rejoin to exactly the same set.
@@ -13,6 +14,7 @@ pub fn round_trip(decomposition: Decomposition, rows: [List<Text>]) -> List<List
 
   tables = decomposition.split(rows)
   proof split_tables_hold_their_rows(decomposition, tables, rows)
+  proof split_tables_are_sound(decomposition, tables, rows)
   decomposition.rejoin(tables)
 }
 

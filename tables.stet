@@ -116,6 +116,7 @@ pub fn Decomposition.rejoin<V: Key + Copy + Owned>(self, tables: [Table<V>]) -> 
   }
 
   // The rows of sound tables can only break a dependency that the split has lost.
+  proof only_lost_can_break(self, tables, rows)
   if @lost.any(rule => not conflicts(rows, rule).is_empty()) {
     @schema.refuse_contradictions(rows) catch WrongSize(_) { never }
   }
