@@ -27,11 +27,6 @@ proof fn obeyed_is_permitted<V: Exact + Equal>(
   require every each in dependencies { are_among(each.from, fields) and are_among(each.to, fields) }
   claim permit(dependencies, agreed)
     == every each in dependencies { not violate(fields, each, a, b) }
-
-  prove every each in dependencies {
-    agree_on(fields, a, b, each.from) == are_among(each.from, agreed)
-      and agree_on(fields, a, b, each.to) == are_among(each.to, agreed)
-  }
 }
 
 proof fn pieces_agree_as_rows_do<V: Exact + Equal>(
@@ -59,21 +54,15 @@ proof fn held_rows_obey_kept<V: Key + Copy + Owned>(
   require own.are_sound(tables) and own.hold(tables, a) and own.hold(tables, b)
   claim allows(own.kept, own.schema.agreement(a, b))
 
-  fields = own.schema.fields
   agreed = own.schema.names_where(own.schema.agreement(a, b))
-  prove agree_on_just(fields, a, b, agreed)
   prove every at, each in own.types { permit(each.dependencies, agreed) } by {
     part = own.parts[at]
     if tables[at].rows.first_where(piece => is_piece(piece, a, part)) is some(piece_a) {
       if tables[at].rows.first_where(piece => is_piece(piece, b, part)) is some(piece_b) {
-        pieces_agree_as_rows_do(fields, part, each.fields, a, b, piece_a, piece_b, agreed)
         obeyed_is_permitted(each.fields, each.dependencies, piece_a, piece_b, agreed)
       }
     }
   }
-
-  prove allows(own.kept, flags(fields, agreed))
-  prove flags(fields, agreed) == own.schema.agreement(a, b)
 }
 
 // The kept rules and the lost ones together say all that the declared ones do.
