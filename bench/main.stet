@@ -1,6 +1,6 @@
 // Times each call on many rows and on many fields, and checks its answer.
 
-import normalform { Dependency, Schema }
+import normalform { Contradictions, Dependency, Schema }
 
 fn timed<T: Owned, E>(label: Str, work: fn() -> T fails E) -> T fails E {
   start = Clock.monotonic()
@@ -37,6 +37,29 @@ fn many_rows(count: Size) {
   ]
   invented = timed("invented_rows", () => schema.invented_rows(parts, rows, 100))
   if invented.size != 100 { panic("the split is lossy") }
+}
+
+// The split loses `street, city -> zip`, so `rejoin` has to look for it in the wide rows.
+fn many_edited_rows(count: Size) {
+  Console.print("{count} rows of a split that loses a dependency")
+  schema = Schema(
+    ["street", "city", "zip"],
+    [Dependency(["street", "city"], ["zip"]), Dependency(["zip"], ["city"])],
+  )
+
+  :lossless(own) = schema.check([["street", "zip"], ["zip", "city"]]) else panic("it's lossless")
+  rows: List<List<Text>> =
+    List.filled_by(count, at => ["s{at / 1000}", "c{at % 1000}", "z{at % 1000}"])
+  var tables = own.split(rows)
+  if timed("rejoin", () => own.rejoin(tables)) != rows { panic("the rows changed") }
+
+  // Two zips are now in one city, and every street has both.
+  tables[1].rows[1][1] = "c0"
+  _ = timed("rejoin", () => own.rejoin(tables)) catch Contradictions(found) {
+    if found.violations.map(each => each.pairs.size) == [count / 1000] { return }
+  }
+
+  panic("the edit wasn't refused for each street")
 }
 
 // Each field determines the next. Declaring those from the end is the slowest order to follow.
@@ -78,6 +101,7 @@ fn time_design(schema: Schema) {
 
 fn main() {
   many_rows(1_000_000)
+  many_edited_rows(1_000_000)
   star(2000)
   chain(200)
   chain(600)
