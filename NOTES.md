@@ -1,11 +1,7 @@
 # Notes
 
 ## Open questions
-- **Which rows does a lossy split show?** SPEC.md could mean made-up rows that expose the flaw, or the user's own. The package does both: `check` needs no data and makes up an example, and `invented_rows` uses real rows.
-- **Is every pair of contradicting rows reported?** No, since a million rows could make 10^11 pairs. Each row that contradicts the first row with the same determining values is paired with that row, so at least one row of every contradicting pair is named.
-- **Should `rejoin` refuse edited tables that break a dependency?** It accepts them, since SPEC.md says nothing of edits. If Ann is given a second address, each of her orders comes back twice, with no failure. It could fail with `Contradictions` instead, at the cost of another pass over the rows.
-- **Does a split that loses a dependency have to rejoin quickly?** SPEC.md gives no sizes, and some don't. With `a -> c`, `b -> c`, `c -> d`, `d, e -> c` and `c, e -> a`, the types `ad`, `ab`, `be`, `cde` and `ae` take quadratic time for the rows `(i, 0, 0, 0, i)`. Avoiding that would take a second way to join.
-- **Do schemas have hundreds of fields that all determine each other?** The package assumes not, and `check` is slow on those, as README.md says.
+None.
 
 ## Rules that must always hold
 1. Rows that obey my dependencies split and rejoin to exactly the same set.
@@ -17,8 +13,9 @@
 7. My own split is accepted only if it can never invent a row. Otherwise I'm shown rows that obey my dependencies, and a row that rejoining them invents.
 8. I'm shown every row that my split invents from my own rows, up to my limit.
 9. My split's types get only dependencies that follow from mine, and I'm told of just those that they can't keep.
-10. A field, a row or a table that a failure names really is at fault.
-11. Every call ends, and none panics unless memory runs out, or one of my own values is nested too deeply to compare.
+10. Rows that `rejoin` returns obey every dependency that I declared.
+11. A field, a row or a table that a failure names really is at fault, and each pair of rows really breaks the dependency that it's named for.
+12. Every call ends, and none panics unless memory runs out, or one of my own values is nested too deeply to compare.
 
 ## Other rules that a user would notice
 - Field names are compared exactly, with their case and spaces. Values are compared with `==`, so none equals none, unlike SQL's NULL.
@@ -29,7 +26,11 @@
 - A proposal keeps every dependency, even where a fact then has to repeat: with `street, city -> zip` and `zip -> city`, all three fields stay in one type.
 - Proposed types have no names. Each lists its key first and then its other fields in the schema's order, and they're sorted by those lists.
 - The user's own split has to have every field, and none twice in one type. It's tested for invented rows and lost dependencies, and not for a normal form.
+- A lossy split shows both made-up rows and the user's own: `check` needs no data and makes up an example, and `invented_rows` uses real rows.
+- Each row that contradicts the first row with the same determining values is paired with that row. Other pairs aren't listed, since a million rows could make 10^11 of them.
+- A split that loses a dependency may rejoin slowly, and `check` may be slow on hundreds of fields that all determine each other. README.md gives those limits.
 - Rows are a set, so a repeated row is stored once. Rows and tables are counted from 0.
 - `rejoin` needs the tables in the order of the types, each with its type's fields in order.
+- `TableContradictions` names a dependency as the type lists it, which may not be how it was declared. `Contradictions` names it as it was declared, even if only a part of it was lost.
 - If several rows have no match, `Unmatched` names the first one in the first table that has any.
 - A `Counterexample` that a caller builds has to have one value for each field in every row.

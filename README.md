@@ -46,10 +46,16 @@ A row is a list with one value for each field, in the schema's order. The values
 | `decomposition.types` | The smaller record types, each with its `fields`, `key` and `dependencies`. |
 | `decomposition.lost_dependencies()` | Returns the declared dependencies that your own types can't enforce by themselves. |
 | `decomposition.split(rows)` | Returns a table for each type. It fails with `Contradictions` if the rows break a dependency. |
-| `decomposition.rejoin(tables)` | Returns the wide rows. It fails with `Unmatched` if a row of an edited table would be left out. It doesn't check edits against the dependencies, so call `violations` on the result. |
-| `decomposition.rejoin_matched(tables)` | Returns the wide rows, and leaves such a row out. |
+| `decomposition.rejoin(tables)` | Returns the wide rows, which obey your dependencies. It refuses edited tables that contradict themselves or have a row with no match. |
+| `decomposition.rejoin_matched(tables)` | Returns a plain inner join, which leaves out a row that has no match. **It checks no dependency**, so if Ann has two addresses, each of her orders comes back twice. |
 
-Everything is done in memory. In bench/main.stet, a million rows of six texts split in about 2 s and rejoin in about 3 s, and 200 record types are proposed for 2,000 fields in about 0.1 s. Some inputs take far longer:
+`rejoin` fails with the first of these that applies:
+1. `TableError`: the tables don't have the types' shape.
+2. `TableContradictions`: two rows of one table break one of the `dependencies` that its type lists. It gives the first such `table`, and its `violations` in the type's order, as in "in table 1, rows 0 and 2 break customer -> address". Rows are numbered from 0 within that table, as you passed it, and a row that's repeated exactly is no contradiction. This is found before anything is joined.
+3. `Unmatched`: a table's row would be left out.
+4. `Contradictions`: each table is sound, but the wide rows break a declared dependency, as they can if your split has `lost_dependencies`. Look its row numbers up in what `rejoin_matched` returns for the same tables.
+
+Everything is done in memory. In bench/main.stet, a million rows of six texts split in about 2 s and rejoin in about 3 s, and 200 record types are proposed for 2,000 fields in about 0.1 s. `rejoin`'s checks take about as long as a call of `violations`. Some inputs take far longer:
 - The time to design can grow with the fourth power of the schema's size, or worse. A chain of 600 dependencies takes about a second, but `check` can take 20 s on a ring of 400.
 - If a split of yours has `lost_dependencies`, rejoining can take time that grows with the square of the rows, or worse. One split into five types takes 30 s for 20,000 rows.
 - On edited tables, and in `invented_rows`, a join may try many combinations that lead to no row. `limit` doesn't bound those.
@@ -59,7 +65,10 @@ Rows:
 - Rows that obey the dependencies split and rejoin to exactly the same set, with a proposal or with a split of yours that `check` accepted (proved.stet).
 - `split` refuses rows of the right size exactly when two of them break a dependency, and reports them in pairs. Each pair really breaks its dependency, and of any two rows that do, at least one is named.
 - `rejoin` and `rejoin_matched` return just the rows that have a piece in every table, even if the tables were edited. No row is returned twice, by them or in a table from `split`.
-- `rejoin` refuses tables of the right shape exactly when one of their rows has no match, and the row that `Unmatched` names is such a row. The row or table that a `WrongSize` or a `TableError` names really has that fault.
+- The rows that `rejoin` returns obey every declared dependency, however the tables were edited.
+- `rejoin` refuses tables exactly when one of its four failures applies, and fails with the first that does.
+- `TableContradictions` names the first table that breaks one of its type's dependencies. Each pair really breaks the dependency that it's named for, and of any two rows there that break one, at least one is named. A `Contradictions` from `rejoin` holds just what `violations` says of the rows from `rejoin_matched`.
+- The row that `Unmatched` names really has no match. The row or table that a `WrongSize` or a `TableError` names really has that fault.
 
 Dependencies and proposals:
 - The minimal dependencies say just what the declared ones do, and taking any field from either side of one would change that. No two have the same fields on the left.
@@ -90,7 +99,8 @@ Every call ends, and none panics, with the exceptions below.
 - So are the order of a proposal's types and fields, the order of what `determined_by` and `lost_dependencies` return, and which key is preferred.
 - A proposed type repeats no field that its keys could do without, on random schemas of up to six fields. Third normal form alone would let any field of a key repeat.
 - No type has a dependency that follows from different ones in other types, on random schemas of up to six fields. The same dependency is listed in each type that has all of its fields.
-- A contradicting row is reported once for each dependency, and paired with the first row that has its determining values.
+- A contradicting row is reported once for each dependency, and paired with the first row that has its determining values. Broken dependencies come in the schema's order, or in the type's.
+- `rejoin` refuses a table that contradicts itself without joining anything. This is tested on tables that would make 2^40 rows.
 - If a split keeps every dependency, rejoining its unedited tables finds one match in each, after the first. This is tested on seven fields.
 - `Unmatched` names the first row that has no match, on random tables of up to six fields.
 - The wording of messages, and which of several equivalent dependencies are kept, are tested by example.
