@@ -92,7 +92,7 @@ Every call ends, and none panics, with the exceptions below.
 - That an accepted split rejoins to the same rows is proved for values of Text, and the other claims about your rows for Text and Int. The same code runs for other types.
 - The proofs take the claims of Stet's standard library as given.
 
-`stet add` still reports "1 unproved guard that could panic and 5 loops that may not terminate. Its claims may rule those out." They do. To have your own project check that, write `must not panic` and `must terminate` above your `main`. Your project repeats many of the package's proofs, so the first `stet add` or `stet prove` takes up to a minute on four cores, or longer if you use several types of value.
+`stet add` still reports "1 unproved guard that could panic and 5 loops that may not terminate. Its claims may rule those out." They do. To have your own project check that, write `must not panic` and `must terminate` above your `main`. Your project repeats many of the package's proofs, so the first `stet add` or `stet prove` takes a minute or two on four cores, or longer if you use several types of value.
 
 ## What's only tested
 - No proposed type's fields are all in another, no two have keys that determine each other, and a proposed type's dependencies name no field twice. These are tested on random schemas of up to 70 fields.
@@ -107,4 +107,4 @@ Every call ends, and none panics, with the exceptions below.
 
 Most of what's proved is also compared with slow versions of the textbook definitions, in tests/.
 
-`stet test --scripts` also adds the package to a new project, where it runs the example above and proves the demo from scratch, since a proof can pass here and fail there. It runs the benchmark too, which checks its answers, and joins 10,000 tables on Wasm's small stack. After you change or prune a proof, also run slow/other_values.sh, which proves an importer that has its own type of value.
+`stet test --scripts` also adds the package to a new project, where it runs the example above. It runs the benchmark too, which checks its answers, and joins 10,000 tables on Wasm's small stack. A proof can pass here and fail in a user's project, so after you change or prune one, also run slow/importer.sh, which proves the demo there from scratch, and slow/other_values.sh, which proves an importer that has its own type of value.

@@ -1,5 +1,5 @@
 #!/bin/sh
-# Like test/importer.sh, but the user's program makes every call, with a type of value that the
+# Like slow/importer.sh, but the user's program makes every call, with a type of value that the
 # package never uses, and has a claim that rests on the package's. Run it from the package's folder.
 set -eu
 . test/new_importer

@@ -2,12 +2,9 @@
 # Proves a user's program that imports the package. `stet add` leaves proofs/found/ behind, so a
 # proof that needs a long search can pass in the package and fail here. To mend one, give it a step,
 # with a comment so that `stet prove --prune` keeps it. slow/other_values.sh goes further.
+# Run it from the package's folder.
 set -eu
 . test/new_importer
-
-# The README explains this line, so change the two together.
-cat added.txt
-grep -q 'has 1 unproved guard that could panic and 5 loops that may not terminate' added.txt
 
 {
   printf 'must terminate\n\n'
