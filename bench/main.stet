@@ -55,7 +55,7 @@ fn many_edited_rows(count: Size) {
 
   // Two zips are now in one city, and every street has both.
   tables[1].rows[1][1] = "c0"
-  _ = timed("rejoin", () => own.rejoin(tables)) catch Contradictions(found) {
+  _ = own.rejoin(tables) catch Contradictions(found) {
     if found.violations.map(each => each.pairs.size) == [count / 1000] { return }
   }
 
