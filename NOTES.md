@@ -14,8 +14,11 @@ None.
 8. I'm shown every row that my split invents from my own rows, up to my limit.
 9. My split's types get only dependencies that follow from mine, and I'm told of just those that they can't keep.
 10. Rows that `rejoin` returns obey every dependency that I declared.
-11. A field, a row or a table that a failure names really is at fault, and each pair of rows really breaks the dependency that it's named for.
+11. A field, a row, a trusted number or a table that a failure names really is at fault, and each pair of rows really breaks the dependency that it's named for.
 12. Every call ends, and none panics unless memory runs out, or one of my own values is nested too deeply to compare.
+13. The rows that sifting keeps obey every dependency that I declared, and include every row that I trust.
+14. Every row is either kept or set aside, never both, and one that's set aside really contradicts its rival, in the dependency and field named.
+15. Reordering or repeating my rows, with the same ones trusted, never changes which are kept.
 
 ## Other rules that a user would notice
 - Field names are compared exactly, with their case and spaces. Values are compared with `==`, so none equals none, unlike SQL's NULL.
@@ -34,3 +37,11 @@ None.
 - `TableContradictions` names a dependency as the type lists it, which may not be how it was declared. `Contradictions` names it as it was declared, even if only a part of it was lost.
 - If several rows have no match, `Unmatched` names the first one in the first table that has any.
 - A `Counterexample` that a caller builds has to have one value for each field in every row.
+- A dispute is a declared dependency, one field on its right, and a group of rows that agree on its left but differ in that field. Disputes come in the order of the dependencies, then of the fields on the right, then of each group's first row.
+- A field that's named twice on a dependency's right is disputed once. One that's named twice on its left has its shared value twice, and a dependency that's declared twice has its disputes twice, as it has its violations.
+- A value has one vote for each different row that holds it. Values come by most votes, and then by first row.
+- Sifting sets aside the rows that are overruled, then those that are outvoted, and then those that are undecided. Each step judges all the dependencies at once, and sees only the rows that were left when it began.
+- A rival may itself be set aside, in the same step or a later one. A row that's set aside never comes back, even if no kept row contradicts it.
+- The first trusted row in a dispute is the one with the lowest number, whatever the order of my list.
+- Sifting refuses a row of the wrong size, then the first trusted number that isn't a row's, which may be negative, and then trusted rows that contradict each other.
+- On a million rows with a few typos in each thousand, listing the disputes or sifting takes at most a few times as long as splitting clean rows. Neither takes time that grows with the square of the rows.
