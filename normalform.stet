@@ -6,6 +6,7 @@ must not panic
 must terminate
 
 part decomposition
+part disputes
 part own_split
 part tables
 part terms
@@ -17,6 +18,7 @@ part proofs/names
 part proofs/sound
 
 import ./core/chase { chase, zero_row_is_lossless }
+import ./core/contests { Contest, count_votes, find_contests, find_voters }
 import ./core/cover { grouped, minimal_cover }
 import ./core/invention { inventions }
 import ./core/join { join }
@@ -31,7 +33,7 @@ import ./core/preservation {
 }
 import ./core/rows {
   agree, all_differ, conflicts, contradict, find_unused, has_piece, have_size, is_piece,
-  is_projection, obey, projection,
+  is_projection, obey, project, projection,
 }
 import ./core/rules { Rule, all_fields, closure, determined_fields, key_of }
 import ./core/synthesis { synthesize }

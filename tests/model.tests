@@ -1,6 +1,6 @@
 // Slow, obvious versions of the textbook definitions. They call nothing of the package's.
 
-import normalform { Dependency, Table, Violation }
+import normalform { Candidate, Dependency, Dispute, Table, Violation }
 
 pub fn subsets(fields: [Text]) -> List<List<Text>> {
   var found: List<List<Text>> = [[]]
@@ -129,6 +129,48 @@ pub fn violations(fields: [Text], given: [Dependency], rows: [List<Int>]) -> Lis
   }
 
   found
+}
+
+// Lists the disputes among just the rows that have these numbers, which are in ascending order.
+pub fn disputes(
+  fields: [Text],
+  given: [Dependency],
+  rows: [List<Int>],
+  numbers: [Size],
+) -> List<Dispute<Int>> {
+  var found = List<Dispute<Int>>()
+  for dependency in given {
+    for at, field in dependency.to {
+      if dependency.to[..at].has(field) { continue }
+      for first in numbers {
+        shared = values(fields, rows[first], dependency.from)
+        group = numbers.filter(row => values(fields, rows[row], dependency.from) == shared)
+        candidates = candidates_in(fields, rows, group, field)
+        if group[0] == first and candidates.size > 1 {
+          found.push(Dispute { dependency, field, shared, candidates })
+        }
+      }
+    }
+  }
+
+  found
+}
+
+fn candidates_in(
+  fields: [Text],
+  rows: [List<Int>],
+  group: [Size],
+  field: Text,
+) -> List<Candidate<Int>> {
+  var found = List<Candidate<Int>>()
+  for row in group {
+    value = values(fields, rows[row], [field])[0]
+    holders = group.filter(other => values(fields, rows[other], [field]) == [value])
+    votes = pieces(fields, holders.map(other => rows[other]), fields).size
+    found.push_unique(Candidate { value, votes, rows: holders })
+  }
+
+  found.sorted_by(each => (-each.votes, each.rows[0]))
 }
 
 // Returns the values that the rows have for one part, without repeats.

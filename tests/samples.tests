@@ -37,6 +37,15 @@ pub fn orders() -> Schema {
   )
 }
 
+pub fn addresses() -> Schema {
+  schema_of("order customer address", "order > customer address; customer > address")
+}
+
+// Ann has two orders each at Elm and Ash, and one at Fir.
+pub fn tied_rows() -> List<List<Text>> {
+  lists("1 Ann Elm; 2 Ann Ash; 3 Ann Fir; 4 Ann Ash; 5 Ann Elm; 6 Bob Oak")
+}
+
 // Draws up to six fields, so that dependencies often overlap and the model can try every subset. A
 // side of a dependency is sometimes empty, and sometimes names a field twice.
 pub fn random_schema(edit rng: random.Rng) -> Schema {
@@ -91,6 +100,24 @@ pub fn obedient_rows(edit rng: random.Rng, schema: Schema) -> List<List<Int>> {
     if fits { rows.push(row) }
   }
 
+  rows
+}
+
+// Draws rows that obey the dependencies, and then adds exact repeats and repeats with a typo. Some
+// of the time it just draws rows at random, which gives many more disputes.
+pub fn dirty_rows(edit rng: random.Rng, schema: Schema) -> List<List<Int>> {
+  if rng.below(3) == 0 {
+    return random_rows(edit rng, schema.fields.size, rng.below(14))
+  }
+
+  var rows = obedient_rows(edit rng, schema)
+  for _ in 0..rng.below(8) {
+    var row = copy (rng.choice(rows) else break)
+    if rng.below(3) > 0 { row[rng.below(row.size)] = rng.below(5) }
+    rows.push(row)
+  }
+
+  rng.shuffle(edit rows)
   rows
 }
 
