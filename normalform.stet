@@ -8,6 +8,7 @@ must terminate
 part decomposition
 part disputes
 part own_split
+part sifting
 part tables
 part terms
 part violations
@@ -36,6 +37,7 @@ import ./core/rows {
   is_projection, obey, project, projection,
 }
 import ./core/rules { Rule, all_fields, closure, determined_fields, key_of }
+import ./core/rulings { Ruling, find_rulings }
 import ./core/synthesis { synthesize }
 import ./core/third_form { is_in_a_key, is_key, is_third_normal_form, needs_a_key }
 

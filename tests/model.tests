@@ -1,6 +1,6 @@
 // Slow, obvious versions of the textbook definitions. They call nothing of the package's.
 
-import normalform { Candidate, Dependency, Dispute, Table, Violation }
+import normalform { Candidate, Dependency, Dispute, SetAside, Sifted, Step, Table, Violation }
 
 pub fn subsets(fields: [Text]) -> List<List<Text>> {
   var found: List<List<Text>> = [[]]
@@ -171,6 +171,39 @@ fn candidates_in(
   }
 
   found.sorted_by(each => (-each.votes, each.rows[0]))
+}
+
+// Lists the disputes afresh for each step, and then looks through them for each row that's left.
+pub fn sift(fields: [Text], given: [Dependency], rows: [List<Int>]) -> Sifted<Int> {
+  var left: List<Size> = List.filled_by(rows.size, at => at), entries = List<SetAside>()
+  for step in [Step.outvoted, Step.undecided] {
+    found = disputes(fields, given, rows, left)
+    for row in left {
+      dispute = found.first_where(each => rival(step, each, row) is not none) else continue
+      entries.push(SetAside {
+        row,
+        step,
+        dependency: dispute.dependency,
+        field: dispute.field,
+        rival: rival(step, dispute, row) else panic("it has one"),
+      })
+    }
+
+    left.retain(row => not entries.any(entry => entry.row == row))
+  }
+
+  Sifted { kept: left.map(row => rows[row]), set_aside: entries.sorted_by(entry => entry.row) }
+}
+
+// Returns the row's rival, if this dispute puts it out in this step.
+fn rival(step: Step, dispute: Dispute<Int>, row: Size) -> Size? {
+  own = try dispute.candidates.first_where(each => each.rows.has(row))
+  others = dispute.candidates.filter(each => each != own)
+  match step {
+    :outvoted if others.any(each => each.votes > own.votes) => dispute.candidates[0].rows[0]
+    :outvoted => none
+    :undecided => others.flat_map(each => each.rows).min()
+  }
 }
 
 // Returns the values that the rows have for one part, without repeats.
