@@ -174,18 +174,18 @@ fn candidates_in(
 }
 
 // Lists the disputes afresh for each step, and then looks through them for each row that's left.
-pub fn sift(fields: [Text], given: [Dependency], rows: [List<Int>]) -> Sifted<Int> {
+pub fn sift(fields: [Text], given: [Dependency], rows: [List<Int>], trusted: [Int]) -> Sifted<Int> {
   var left: List<Size> = List.filled_by(rows.size, at => at), entries = List<SetAside>()
-  for step in [Step.outvoted, Step.undecided] {
+  for step in [Step.overruled, Step.outvoted, Step.undecided] {
     found = disputes(fields, given, rows, left)
     for row in left {
-      dispute = found.first_where(each => rival(step, each, row) is not none) else continue
+      dispute = found.first_where(each => rival(step, each, trusted, row) is not none) else continue
       entries.push(SetAside {
         row,
         step,
         dependency: dispute.dependency,
         field: dispute.field,
-        rival: rival(step, dispute, row) else panic("it has one"),
+        rival: rival(step, dispute, trusted, row) else panic("it has one"),
       })
     }
 
@@ -196,12 +196,15 @@ pub fn sift(fields: [Text], given: [Dependency], rows: [List<Int>]) -> Sifted<In
 }
 
 // Returns the row's rival, if this dispute puts it out in this step.
-fn rival(step: Step, dispute: Dispute<Int>, row: Size) -> Size? {
+fn rival(step: Step, dispute: Dispute<Int>, trusted: [Int], row: Size) -> Size? {
   own = try dispute.candidates.first_where(each => each.rows.has(row))
   others = dispute.candidates.filter(each => each != own)
   match step {
+    :overruled if others.any(each => each.rows.any(other => trusted.has(other))) => {
+      dispute.candidates.flat_map(each => each.rows).filter(other => trusted.has(other)).min()
+    }
     :outvoted if others.any(each => each.votes > own.votes) => dispute.candidates[0].rows[0]
-    :outvoted => none
+    :overruled | :outvoted => none
     :undecided => others.flat_map(each => each.rows).min()
   }
 }

@@ -1,4 +1,6 @@
-import normalform { Contradictions, Dependency, SetAside, Sifted, Step, WrongSize }
+import normalform {
+  Contradictions, Dependency, NoSuchRow, Schema, SetAside, Sifted, Step, Violation, WrongSize,
+}
 import random
 import ./model
 import ./samples { addresses, dependencies, dirty_rows, lists, random_schema, schema_of, tied_rows }
@@ -81,17 +83,102 @@ test "there's no second vote, and an undecided row's rival is the first that's l
   expect schema_of("a b c", "> b c").sift(rows) == sifted(rows, [], entries)
 }
 
-test "sift refuses a row of the wrong size" {
-  var rows = tied_rows()
-  rows[3].truncate(2)
-  expect addresses().sift(rows) fails WrongSize { row: 3, size: 2, expected: 3 }
+test "a trusted row overrules any number of votes" {
+  rows = tied_rows()
+  expect addresses().sift(rows, trusted: [2])
+    == sifted(rows, [2, 5], [0, 1, 3, 4].map(row => on_address(row, :overruled, 2)))
+
+  expect addresses().sift(rows, trusted: [4, 5, 4])
+    == sifted(rows, [0, 4, 5], [1, 2, 3].map(row => on_address(row, :overruled, 4)))
 }
 
-test "sifting gives what the slow model does, and rows that split" (seed: u32) {
+test "the first trusted row is the one with the lowest number" {
+  expect addresses().sift(tied_rows(), trusted: [4, 0]).set_aside.all(each => each.rival == 0)
+}
+
+test "the rows of a disputed value can be passed as the trusted ones" {
+  ash = addresses().disputes(tied_rows())[0].candidates[1]
+  expect addresses().sift(tied_rows(), trusted: ash.rows).kept
+    == lists("2 Ann Ash; 4 Ann Ash; 6 Bob Oak")
+}
+
+test "overruled rows no longer vote" {
+  rows = lists("1 Ann Ash; 2 Ann Ash; 3 Ann Elm; 4 Ann Elm; 5 Ann Elm; 3 Bob Elm; 4 Cy Elm")
+  entries = [
+    entry(2, :overruled, "order > customer address", "customer", 5),
+    entry(3, :overruled, "order > customer address", "customer", 6),
+    on_address(4, :outvoted, 0),
+  ]
+  expect addresses().sift(rows, trusted: [5, 6]) == sifted(rows, [0, 1, 5, 6], entries)
+}
+
+test "sift refuses a wrong size, then a number that's no row's, then trusted rows that disagree" {
+  var rows = tied_rows()
+  violation = Violation { dependency: Dependency(["customer"], ["address"]), pairs: [(1, 4)] }
+  expect addresses().sift(rows, trusted: [4, 5, 1]) fails Contradictions { violations: [violation] }
+  expect addresses().sift(rows, trusted: [4, 1, 9, 6]) fails NoSuchRow { row: 9 }
+  expect addresses().sift(rows, trusted: [6, 9]) fails NoSuchRow { row: 6 }
+  expect addresses().sift(rows, trusted: [0, -1]) fails NoSuchRow { row: -1 }
+  expect "{NoSuchRow { row: 9 }}" == "there's no row 9 to trust"
+
+  rows[3].truncate(2)
+  for trusted in [List<Int>(), [4, 5, 1], [4, 1, 9, 6]] {
+    expect addresses().sift(rows, trusted) fails WrongSize { row: 3, size: 2, expected: 3 }
+  }
+}
+
+fn random_numbers(edit rng: random.Rng, count: Size) -> List<Int> {
+  if count == 0 { [] } else { List.filled_by(rng.below(5), _ => rng.below(count)) }
+}
+
+// Draws the numbers of rows that don't contradict each other, in any order and with repeats.
+fn random_trust(edit rng: random.Rng, schema: Schema, rows: [List<Int>]) -> List<Int> {
+  var trusted = random_numbers(edit rng, rows.size)
+  while not model.obeys(schema.fields, schema.dependencies, trusted.map(row => rows[row])) {
+    _ = trusted.pop()
+  }
+
+  trusted
+}
+
+test "sifting gives what the slow model does, and keeps trusted rows that split" (seed: u32) {
   var rng = random.new(seed)
   schema = random_schema(edit rng)
   rows = dirty_rows(edit rng, schema)
-  found = schema.sift(rows)
-  expect found == model.sift(schema.fields, schema.dependencies, rows)
+  trusted = random_trust(edit rng, schema, rows)
+  found = schema.sift(rows, trusted)
+  expect found == model.sift(schema.fields, schema.dependencies, rows, trusted)
   expect model.obeys(schema.fields, schema.dependencies, found.kept)
+  expect trusted.all(row => found.kept.has(rows[row]))
+}
+
+test "reordering and repeating rows doesn't change which are kept" (seed: u32) {
+  var rng = random.new(seed)
+  schema = random_schema(edit rng)
+  rows = dirty_rows(edit rng, schema)
+  trusted = random_trust(edit rng, schema, rows)
+  var others = rows + random_numbers(edit rng, rows.size).map(row => rows[row])
+  rng.shuffle(edit others)
+  same_trusted = trusted.map(row => others.find(rows[row]) else panic("it's there"))
+  expect Set.of(schema.sift(others, same_trusted).kept) == Set.of(schema.sift(rows, trusted).kept)
+}
+
+test "trusted rows that disagree fail as splitting them would, by the caller's numbers" (
+  seed: u32,
+) {
+  var rng = random.new(seed)
+  schema = random_schema(edit rng)
+  rows = dirty_rows(edit rng, schema)
+  trusted = random_numbers(edit rng, rows.size) + random_numbers(edit rng, rows.size)
+  numbers = Set.of(trusted).keys().sorted()
+  _ = schema.propose().split(numbers.map(row => rows[row])) catch Contradictions(found) {
+    violations = found.violations.map(each => {
+      Violation { ..each, pairs: each.pairs.map(((a, b)) => (Size(numbers[a]), Size(numbers[b]))) }
+    })
+
+    expect schema.sift(rows, trusted) fails Contradictions { violations }
+    return
+  }
+
+  expect schema.sift(rows, trusted) == model.sift(schema.fields, schema.dependencies, rows, trusted)
 }
