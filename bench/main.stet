@@ -9,9 +9,8 @@ fn timed<T: Owned, E>(label: Str, work: fn() -> T fails E) -> T fails E {
   result
 }
 
-fn many_rows(count: Size) {
-  Console.print("{count} rows of 6 fields")
-  schema = Schema(
+fn order_schema() -> Schema {
+  Schema(
     ["order", "product", "quantity", "customer", "address", "price"],
     [
       Dependency(["order", "product"], ["quantity"]),
@@ -20,13 +19,19 @@ fn many_rows(count: Size) {
       Dependency(["product"], ["price"]),
     ],
   )
+}
 
-  rows: List<List<Text>> = List.filled_by(count, at => {
+fn order_lines(count: Size) -> List<List<Text>> {
+  List.filled_by(count, at => {
     (order, product) = (at / 4, at % 1000)
     customer = order % 50_000
     ["{order}", "p{product}", "{at % 9}", "c{customer}", "{customer} Elm Street", "{product}.99"]
   })
+}
 
+fn many_rows(count: Size) {
+  Console.print("{count} rows of 6 fields")
+  (schema, rows) = (order_schema(), order_lines(count))
   proposal = schema.propose()
   tables = timed("split", () => proposal.split(rows))
   if timed("rejoin", () => proposal.rejoin(tables)) != rows { panic("the rows changed") }
@@ -37,6 +42,55 @@ fn many_rows(count: Size) {
   ]
   invented = timed("invented_rows", () => schema.invented_rows(parts, rows, 100))
   if invented.size != 100 { panic("the split is lossy") }
+}
+
+// Gives a typo to about five rows in each thousand, in any field from `first_field` on.
+fn many_typos(schema: Schema, take rows: List<List<Text>>, first_field: Size) {
+  Console.print("{rows.size} rows of {schema.fields.size} fields, with typos")
+  _ = timed("split before the typos", () => schema.propose().split(rows))
+
+  var spoilt = List<Size>()
+  for at in 0..rows.size by 199 {
+    rows[at][first_field + spoilt.size % (schema.fields.size - first_field)].add("?{at}")
+    spoilt.push(at)
+  }
+
+  disputes = timed("disputes", () => schema.disputes(rows))
+  outliers = disputes.flat_map(each => each.candidates[1..].flat_map(other => other.rows))
+  if outliers.sorted() != spoilt { panic("those aren't the typos") }
+
+  sifted = timed("sift", () => schema.sift(rows))
+  if sifted.set_aside.map(entry => entry.row) != spoilt { panic("those aren't the typos") }
+
+  sound = List.filled_by(rows.size, at => at).filter(at => at % 199 != 0)
+  checked = timed("sift, trusting all the sound rows", () => schema.sift(rows, sound))
+  if checked.kept != sifted.kept { panic("those aren't the sound rows") }
+}
+
+// There are so few groups that every row is in a dispute over every field but the first two.
+fn many_wide_typos(count: Size, width: Size) {
+  fields = List.filled_by(width, at => "f{at}")
+  rows = List.filled_by(count, at => ["{at}"] + List.filled(width - 1, "v{at % 10}"))
+  many_typos(Schema(fields, [Dependency(fields[1..2], fields[2..])]), rows, first_field: 2)
+}
+
+fn one_large_dispute(count: Size) {
+  Console.print("{count} rows in one dispute, with a different value each")
+  schema = Schema(
+    ["order", "customer", "address"],
+    [Dependency(["order"], ["customer", "address"]), Dependency(["customer"], ["address"])],
+  )
+
+  rows: List<List<Text>> = List.filled_by(count, at => ["{at}", "Ann", "{at}"])
+  [dispute] = timed("disputes", () => schema.disputes(rows)) else panic("there's one dispute")
+  if dispute.candidates.map(each => each.value) != rows.map(row => row[2]) {
+    panic("the values aren't in the order of their rows")
+  }
+
+  sifted = timed("sift", () => schema.sift(rows))
+  if sifted.set_aside.count(entry => entry.step == :undecided) != count {
+    panic("every row is undecided")
+  }
 }
 
 // The split loses `street, city -> zip`, so `rejoin` has to look for it in the wide rows.
@@ -101,6 +155,9 @@ fn time_design(schema: Schema) {
 
 fn main() {
   many_rows(1_000_000)
+  many_typos(order_schema(), order_lines(1_000_000), first_field: 4)
+  many_wide_typos(1_000_000, 20)
+  one_large_dispute(1_000_000)
   many_edited_rows(1_000_000)
   star(2000)
   chain(200)

@@ -1,7 +1,7 @@
 // Larger cases than the model can check. bench/ times far larger ones.
 
 import normalform { Dependency, Schema }
-import ./samples { orders }
+import ./samples { addresses, orders }
 
 test "20,000 rows split and rejoin" {
   rows = List.filled_by(20_000, at => {
@@ -13,6 +13,22 @@ test "20,000 rows split and rejoin" {
   tables = proposal.split(rows)
   expect tables.map(each => each.rows.size) == [20_000, 5000, 100, 500]
   expect proposal.rejoin(tables) == rows
+}
+
+test "200,000 rows in one dispute, with a different value each, are all undecided" {
+  set_time_limit(120s)
+  rows: List<List<Text>> = List.filled_by(200_000, at => ["{at}", "Ann", "{at}"])
+  [dispute] = addresses().disputes(rows) else panic("there's one")
+  expect dispute.candidates.size == rows.size
+  for at, each in dispute.candidates {
+    expect each.value == "{at}" and each.votes == 1 and each.rows == [at]
+  }
+
+  sifted = addresses().sift(rows)
+  expect sifted.kept.is_empty() and sifted.set_aside.size == rows.size
+  for at, entry in sifted.set_aside {
+    expect entry.row == at and entry.step == :undecided and entry.rival == Int(at == 0)
+  }
 }
 
 test "a chain of 100 fields becomes 99 record types" {
