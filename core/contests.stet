@@ -13,13 +13,14 @@ pub fn find_contests<V: Key + Copy + Owned>(rows: [List<V>], rules: [Rule]) -> L
   var found = List<Contest>()
   for at, rule in rules {
     firsts = first_alike(rows, rule.from)
-    disputed = disputed_fields(rows, firsts, rule.to)
-    groups = disputed_groups(firsts, disputed)
+    dissent = find_dissent(rows, firsts, rule.to)
+    groups = groups_of(firsts, Set.of(dissent.keys().map(key => key.0)))
     for field in Set.of(rule.to) {
       for first, group in groups {
-        if disputed[first].has(field) {
-          found.push(Contest { rule: at, field, sides: by_value(rows, group, field) })
-        }
+        dissenters = dissent.get((first, field)) else continue
+        with_first = group.filter(row => not dissenters.has(row))
+        sides = [with_first] + by_value(rows, dissenters.keys(), field)
+        found.push(Contest { rule: at, field, sides })
       }
     }
   }
@@ -34,28 +35,30 @@ fn first_alike<V: Key + Copy + Owned>(rows: [List<V>], fields: [Size]) -> List<S
   firsts
 }
 
-// Maps the first row of each group that differs in any of these fields to those that it differs in.
-// It reads each row once, since reading a field at a time is slow on wide rows.
-fn disputed_fields<V: Key + Copy + Owned>(
+// Maps a group's first row and a field to the group's rows that differ from it there, if any do.
+// Only those have to be read again. Reading all of a wide group for each field is far slower.
+fn find_dissent<V: Key + Copy + Owned>(
   rows: [List<V>],
   firsts: [Size],
   fields: [Size],
-) -> Map<Size, Set<Size>> {
-  var disputed = Map<Size, Set<Size>>()
+) -> Map<(Size, Size), Set<Size>> {
+  var dissent = Map<(Size, Size), Set<Size>>()
   for at, first in firsts {
     for field in fields {
-      if rows[at][field] != rows[first][field] { disputed.get_or_insert(first, Set()).add(field) }
+      if rows[at][field] != rows[first][field] {
+        dissent.get_or_insert((first, field), Set()).add(at)
+      }
     }
   }
 
-  disputed
+  dissent
 }
 
-// Maps the first row of each disputed group to all of its rows.
-fn disputed_groups(firsts: [Size], disputed: Map<Size, Set<Size>>) -> Map<Size, List<Size>> {
+// Maps each of the wanted first rows to all the rows of its group.
+fn groups_of(firsts: [Size], wanted: Set<Size>) -> Map<Size, List<Size>> {
   var groups = Map<Size, List<Size>>()
   for at, first in firsts {
-    if disputed.has(first) { groups.get_or_insert(first, []).push(at) }
+    if wanted.has(first) { groups.get_or_insert(first, []).push(at) }
   }
 
   groups
