@@ -20,9 +20,21 @@ pub data Candidate<V: Owned> { value: V, votes: Size, rows: List<Size> }
 // `to`, then of each group's first row.
 pub fn Schema.disputes<V: Key + Copy + Owned>(self, rows: [List<V>]) -> List<Dispute<V>>
     fails WrongSize {
+  claim never panics
+  claim succeeds == have_size(rows, @fields.size)
+  claim if fails WrongSize(wrong) { wrong.is_true_of(rows, @fields.size) }
+  claim if succeeds {
+    every each in result { each.is_true_of(@fields, @dependencies, rows) }
+  }
+
+  claim if succeeds { show_every_clash(@fields, @dependencies, rows, result) }
+
   if wrong_size(rows, @fields.size) is some(wrong) { fail wrong }
   is_voter = find_voters(rows)
-  find_contests(rows, @rules).map(contest => @dispute(contest, rows, is_voter))
+  contests = find_contests(rows, @rules)
+  disputes = contests.map(contest => @dispute(contest, rows, is_voter))
+  proof disputes_show_contests(self, rows, contests, disputes)
+  disputes
 }
 
 fn Schema.dispute<V: Key + Copy + Owned>(
@@ -31,20 +43,43 @@ fn Schema.dispute<V: Key + Copy + Owned>(
   rows: [List<V>],
   is_voter: [Bool],
 ) -> Dispute<V> {
-  var candidates = contest.sides.map(side => {
-    Candidate {
-      value: rows[side[0]][contest.field],
-      votes: count_votes(side, is_voter),
-      rows: side,
-    }
-  })
+  proved require have_size(rows, @fields.size) and are_voters(is_voter, rows)
+  proved require contest.is_true_of(rows, @rules)
+  claim result.is_true_of(@fields, @dependencies, rows) and result.shows(contest, self)
+
+  rule = @rules[contest.rule]
+  shared = project(rows[contest.sides[0][0]], rule.from)
+  var candidates = contest.sides.map(side => candidate(rows, contest.field, side, is_voter))
+  proof names_have_values(@fields, rule.from, @dependencies[contest.rule].from, rows, shared)
+  prove every row in rows {
+    is_piece(shared, row, rule.from) == agree(rows[contest.sides[0][0]], row, rule.from)
+  }
+
+  prove every side in contest.sides { agree(rows[contest.sides[0][0]], rows[side[0]], rule.from) }
+  prove every each in candidates {
+    each.is_true_of(@fields, @dependencies[contest.rule].from, shared, @fields[contest.field], rows)
+  }
 
   // The sort is stable, so ties stay in the order of their first rows.
   candidates.sort_by_int(each => -each.votes)
   Dispute {
     dependency: @dependencies[contest.rule],
     field: @fields[contest.field],
-    shared: project(rows[contest.sides[0][0]], @rules[contest.rule].from),
+    shared,
     candidates,
   }
+}
+
+fn candidate<V: Key + Copy + Owned>(
+  rows: [List<V>],
+  field: Size,
+  side: [Size],
+  is_voter: [Bool],
+) -> Candidate<V> {
+  proved require side.size > 0 and are_below(side, rows.size) and are_voters(is_voter, rows)
+  proved require field < rows[side[0]].size
+  claim result.rows == side and result.value == rows[side[0]][field]
+  claim result.votes == count_different(rows, side)
+
+  Candidate { value: rows[side[0]][field], votes: count_votes(side, is_voter), rows: side }
 }

@@ -12,6 +12,7 @@ part sifting
 part tables
 part terms
 part violations
+part proofs/disputes
 part proofs/keys
 part proofs/lost
 part proofs/minimal
@@ -19,7 +20,9 @@ part proofs/names
 part proofs/sound
 
 import ./core/chase { chase, zero_row_is_lossless }
-import ./core/contests { Contest, count_votes, find_contests, find_voters }
+import ./core/contests {
+  Contest, are_contests, are_voters, clash, count_votes, cover_clashes, find_contests, find_voters,
+}
 import ./core/cover { grouped, minimal_cover }
 import ./core/invention { inventions }
 import ./core/join { join }
