@@ -329,8 +329,13 @@ pub spec fn are_voters<V: Exact + Equal>(is_voter: [Bool], rows: [List<V>]) -> B
   is_voter.size == rows.size and every at, row in rows { is_voter[at] == not rows[..at].has(row) }
 }
 
+pub spec fn votes_of(side: [Size], is_voter: [Bool]) -> Int {
+  side.count(row => is_voter.get(row) == true)
+}
+
 pub fn count_votes(side: [Size], is_voter: [Bool]) -> Size {
   proved require are_below(side, is_voter.size)
+  claim result == votes_of(side, is_voter)
 
   side.count(row => is_voter[row])
 }

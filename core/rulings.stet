@@ -1,6 +1,9 @@
 // Decides which rows to set aside, from the contests that they're in.
 
-import ./contests { Contest, count_votes }
+part proofs/rulings
+
+import ./contests { Contest, are_sides, count_votes, votes_of }
+import ./meaning { are_below }
 
 pub type Step = overruled | outvoted | undecided
 
@@ -26,22 +29,62 @@ fn judge(
   is_voter: [Bool],
   edit rulings: List<Ruling?>,
 ) {
+  proved require is_trusted.size == is_voter.size == rulings.size
+  proved require every each in contests {
+    are_sides(each.sides, rulings.size) and are_apart(each.sides)
+  }
+
+  claim are_judged(step, contests, is_trusted, is_voter, old rulings, rulings)
+
+  spec before = rulings
   is_left = rulings.map(ruling => ruling is none)
-  for contest in contests {
+  for done, contest in contests {
+    invariant are_judged(step, contests[..done], is_trusted, is_voter, before, rulings)
+
     sides = sides_left(contest.sides, is_left)
-    for at, found in rivals(step, sides, is_trusted, is_voter) {
-      rival = found else continue
-      ruling = Ruling { step, rule: contest.rule, field: contest.field, rival }
-      for row in sides[at] {
-        if rulings[row] is none { rulings[row] = ruling }
+    found = rivals(step, sides, is_trusted, is_voter)
+    proof rivals_show_losers(step, contest.sides, is_left, is_trusted, is_voter, sides, found)
+    put_out(step, contest, sides, found, edit rulings)
+  }
+}
+
+// Gives a ruling to each row of a side that has a rival, unless it has one already.
+fn put_out(
+  step: Step,
+  contest: Contest,
+  sides: [List<Size>],
+  found: [Size?],
+  edit rulings: List<Ruling?>,
+) {
+  proved require are_sides(sides, rulings.size) and found.size == sides.size
+  claim are_put_out(step, contest, sides, found, old rulings, rulings)
+
+  spec before = rulings
+  for at, side in sides {
+    invariant are_put_out(step, contest, sides[..at], found[..at], before, rulings)
+
+    rival = found[at] else continue
+    spec earlier = rulings
+    ruling = Ruling { step, rule: contest.rule, field: contest.field, rival }
+    for done, row in side {
+      invariant rulings.size == earlier.size and every each, was in earlier {
+        rulings[each] == if was is none and side[..done].has(each) { ruling } else { was }
       }
+
+      if rulings[row] is none { rulings[row] = ruling }
     }
   }
 }
 
 // Returns the sides that have rows left, with just those rows, in the order of their first ones.
 fn sides_left(sides: [List<Size>], is_left: [Bool]) -> List<List<Size>> {
+  proved require are_sides(sides, is_left.size) and are_apart(sides)
+  claim are_left_of(result, sides, is_left)
+    and are_sides(result, is_left.size)
+    and are_apart(result)
+
   var left = sides.map(side => side.filter(row => is_left[row]))
+  prove every at, side in sides { left[at] == rows_left(side, is_left) }
   left.retain(side => not side.is_empty())
   left.sort_by_int(side => side[0])
   left
@@ -49,29 +92,58 @@ fn sides_left(sides: [List<Size>], is_left: [Bool]) -> List<List<Size>> {
 
 // For each side, returns the row that puts it out in this step, or none if it stays.
 fn rivals(step: Step, sides: [List<Size>], is_trusted: [Bool], is_voter: [Bool]) -> List<Size?> {
+  proved require is_trusted.size == is_voter.size
+    and are_sides(sides, is_voter.size)
+    and are_apart(sides)
+  claim are_rivals(result, step, sides, is_trusted, is_voter)
+
   match step {
-    :overruled => overruling_rivals(sides, is_trusted)
+    :overruled => {
+      speakers = sides.filter_map(side => first_trusted(side, is_trusted))
+      found = first_opponents(sides, speakers)
+      proof opponents_are_rivals(step, sides, is_trusted, is_voter, speakers, found)
+      found
+    }
     :outvoted => outvoting_rivals(sides, is_voter)
-    :undecided => undecided_rivals(sides)
+    :undecided => {
+      speakers = sides.map(side => side[0])
+      found = first_opponents(sides, speakers)
+      proof opponents_are_rivals(step, sides, is_trusted, is_voter, speakers, found)
+      found
+    }
   }
 }
 
-// Trusted rows don't contradict each other, so at most one side has any.
-fn overruling_rivals(sides: [List<Size>], is_trusted: [Bool]) -> List<Size?> {
-  for winner, side in sides {
-    rival = side.first_where(row => is_trusted[row]) else continue
-    return List.filled_by(sides.size, at => if at == winner { none } else { rival })
+fn first_trusted(side: [Size], is_trusted: [Bool]) -> Size? {
+  proved require are_below(side, is_trusted.size)
+  claim match result {
+    some(row) => side.has(row) and is_trusted[row]
+    none => every row in side { not is_trusted[row] }
   }
 
-  List.filled(sides.size, none)
+  side[try side.find_where(row => is_trusted[row])]
+}
+
+// For each side, returns the first speaker that isn't on it. No side has two speakers, so this
+// looks at two at most.
+fn first_opponents(sides: [List<Size>], speakers: [Size]) -> List<Size?> {
+  claim are_opponents(result, sides, speakers)
+
+  sides.map(side => speakers.find_where(row => not side.has(row)).map(at => speakers[at]))
 }
 
 fn outvoting_rivals(sides: [List<Size>], is_voter: [Bool]) -> List<Size?> {
+  proved require are_sides(sides, is_voter.size)
+  claim result.size == sides.size and every at, side in sides {
+    match result[at] {
+      some(rival) => any other in sides {
+        other[0] == rival and votes_of(other, is_voter) > votes_of(side, is_voter)
+      }
+      none => every other in sides { votes_of(other, is_voter) <= votes_of(side, is_voter) }
+    }
+  }
+
   votes = sides.map(side => count_votes(side, is_voter))
   leader = votes.find_max_by(count => count) else return []
   votes.map(count => if count < votes[leader] { sides[leader][0] } else { none })
-}
-
-fn undecided_rivals(sides: [List<Size>]) -> List<Size?> {
-  List.filled_by(sides.size, at => sides.get(if at == 0 { 1 } else { 0 }).map(other => other[0]))
 }
