@@ -44,7 +44,7 @@ pub fn Schema.sift<V: Key + Copy + Owned>(self, rows: [List<V>], trusted: [Int] 
   if wrong_size(rows, @fields.size) is some(wrong) { fail wrong }
   is_trusted = flag_rows(rows.size, trusted)
   @refuse_contradictions_among(rows, is_trusted)
-  @sifted(rows, find_rulings(find_contests(rows, @rules), is_trusted, find_voters(rows)))
+  @sifted(rows, find_rulings(rows, @rules, is_trusted, proof_only(rows_at(rows, trusted))))
 }
 
 fn flag_rows(count: Size, numbers: [Int]) -> List<Bool> fails NoSuchRow {

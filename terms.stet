@@ -321,6 +321,11 @@ spec fn show_every_clash<V: Key + Copy + Owned>(
   }
 }
 
+// The rows that have these numbers.
+spec fn rows_at<V: Exact + Equal>(rows: [List<V>], numbers: [Int]) -> [List<V>] {
+  numbers.map(number => rows.get(number) else [])
+}
+
 // There's a table for each record type, and its rows have that type's fields.
 spec fn Decomposition.fit<V: Key + Copy + Owned>(self, tables: [Table<V>]) -> Bool {
   tables.size == @types.size and every at, each in tables {

@@ -1,22 +1,90 @@
 // Decides which rows to set aside, from the contests that they're in.
 
+part proofs/fates
 part proofs/rulings
 
-import ./contests { Contest, are_sides, count_votes, votes_of }
-import ./meaning { are_below }
+import ./contests {
+  Contest, are_contests, are_sides, are_voters, clash, concur, count_votes, cover_clashes,
+  divide_group, find_contests, find_voters, votes_of,
+}
+import ./fates { backers, beats, fate, loses, same_rows_are_as_many, survivors, without_repeats }
+import ./meaning { are_below, is_ascending }
+import ./rows { agree, all_differ, have_fields }
+import ./rules { Rule }
 
 pub type Step = overruled | outvoted | undecided
 
 // Why a row is set aside. It contradicts its rival in a field of the rule at this position.
 pub data Ruling { step: Step, rule: Size, field: Size, rival: Size }
 
+pub spec fn Ruling.is_true_of<V: Exact + Equal>(
+  self,
+  row: [V],
+  rows: [List<V>],
+  rules: [Rule],
+) -> Bool {
+  @rule < rules.size
+    and rules[@rule].to.has(@field)
+    and @rival < rows.size
+    and clash(row, rows[@rival], rules[@rule].from, @field)
+}
+
+// The flagged rows are the trusted ones, though a repeat of one needn't be flagged.
+pub spec fn are_flagged<V: Exact + Equal>(
+  is_trusted: [Bool],
+  rows: [List<V>],
+  trusted: [List<V>],
+) -> Bool {
+  is_trusted.size == rows.size
+    and (every at, row in rows {
+      if is_trusted[at] { trusted.has(row) }
+    })
+    and every each in trusted {
+      any at, row in rows { is_trusted[at] and row == each }
+    }
+}
+
 // Returns a ruling for each row, or none if it's kept. Setting rows aside can only shrink a
 // contest, so the same ones serve for every step.
-pub fn find_rulings(contests: [Contest], is_trusted: [Bool], is_voter: [Bool]) -> List<Ruling?> {
-  var rulings: List<Ruling?> = List.filled(is_voter.size, none)
+pub fn find_rulings<V: Key + Copy + Owned>(
+  rows: [List<V>],
+  rules: [Rule],
+  is_trusted: [Bool],
+  trusted: ProofOnly<List<List<V>>>,
+) -> List<Ruling?> {
+  proved require every rule in rules { have_fields(rows, rule.from) and have_fields(rows, rule.to) }
+  proved require are_flagged(is_trusted, rows, trusted)
+  claim result.size == rows.size and every at, row in rows {
+    if result[at] is some(ruling) { ruling.is_true_of(row, rows, rules) }
+  }
+
+  claim every at, row in rows { result[at]?.step == fate(rules, trusted, rows, row) }
+
+  (contests, is_voter) = (find_contests(rows, rules), find_voters(rows))
+  prove every each in contests { are_apart(each.sides) } by {
+    sides_are_apart(each.sides, rows, rules[each.rule].from, each.field)
+  }
+
+  var rulings: List<Ruling?> = List.filled(rows.size, none)
+  spec start = rulings
   judge(:overruled, contests, is_trusted, is_voter, edit rulings)
+  spec overruled = rulings
   judge(:outvoted, contests, is_trusted, is_voter, edit rulings)
+  spec outvoted = rulings
   judge(:undecided, contests, is_trusted, is_voter, edit rulings)
+
+  spec first = without_repeats(rows)
+  spec second = survivors(:overruled, rules, trusted, first)
+  spec third = survivors(:outvoted, rules, trusted, second)
+  proof losers_are_put_out(
+    :overruled, rows, rules, contests, is_trusted, is_voter, trusted, first, start, overruled,
+  )
+  proof losers_are_put_out(
+    :outvoted, rows, rules, contests, is_trusted, is_voter, trusted, second, overruled, outvoted,
+  )
+  proof losers_are_put_out(
+    :undecided, rows, rules, contests, is_trusted, is_voter, trusted, third, outvoted, rulings,
+  )
   rulings
 }
 

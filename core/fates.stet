@@ -1,0 +1,209 @@
+// What sifting means, for claims to use. It looks only at the rows' values, and never at their
+// numbers. None of this is built.
+
+import ./contests { clash, concur }
+import ./rows { all_differ, contradict }
+import ./rules { Rule }
+import ./rulings { Step }
+
+pub spec fn have_same_rows<V: Exact + Equal>(these: [List<V>], those: [List<V>]) -> Bool {
+  (every row in these { those.has(row) }) and every row in those { these.has(row) }
+}
+
+pub spec fn without_repeats<V: Exact + Equal>(rows: [List<V>]) -> [List<V>] {
+  claim all_differ(result) and have_same_rows(result, rows)
+
+  last = rows.last() else return []
+  earlier = without_repeats(rows[..rows.size - 1])
+  if earlier.has(last) { earlier } else { earlier + [last] }
+}
+
+// The rows that vote for this row's value. Those that are `left` are all different.
+pub spec fn backers<V: Exact + Equal>(
+  left: [List<V>],
+  row: [V],
+  from: [Size],
+  field: Size,
+) -> [List<V>] {
+  claim every other in result { left.has(other) and concur(row, other, from, field) }
+  claim every other in left { result.has(other) == concur(row, other, from, field) }
+  claim if all_differ(left) { all_differ(result) }
+
+  left.filter(other => concur(row, other, from, field))
+}
+
+pub spec fn beats<V: Exact + Equal>(
+  step: Step,
+  trusted: [List<V>],
+  left: [List<V>],
+  winner: List<V>,
+  loser: List<V>,
+  from: [Size],
+  field: Size,
+) -> Bool {
+  clash(loser, winner, from, field) and match step {
+    :overruled => trusted.has(winner)
+    :outvoted => backers(left, winner, from, field).size > backers(left, loser, from, field).size
+    :undecided => true
+  }
+}
+
+pub spec fn loses<V: Exact + Equal>(
+  step: Step,
+  rules: [Rule],
+  trusted: [List<V>],
+  left: [List<V>],
+  row: List<V>,
+) -> Bool {
+  any rule in rules {
+    any field in rule.to {
+      any other in left { beats(step, trusted, left, other, row, rule.from, field) }
+    }
+  }
+}
+
+pub spec fn survivors<V: Exact + Equal>(
+  step: Step,
+  rules: [Rule],
+  trusted: [List<V>],
+  left: [List<V>],
+) -> [List<V>] {
+  claim every row in result { left.has(row) }
+  claim every row in left {
+    result.has(row) == not loses(step, rules, trusted, left, row)
+  }
+
+  claim if all_differ(left) { all_differ(result) }
+
+  left.filter(row => not loses(step, rules, trusted, left, row))
+}
+
+// The step that sets one of the rows aside, or none if it's kept.
+pub spec fn fate<V: Exact + Equal>(
+  rules: [Rule],
+  trusted: [List<V>],
+  rows: [List<V>],
+  row: List<V>,
+) -> Step? {
+  second = survivors(:overruled, rules, trusted, without_repeats(rows))
+  if not second.has(row) { return :overruled }
+  third = survivors(:outvoted, rules, trusted, second)
+  if not third.has(row) { return :outvoted }
+  if not survivors(:undecided, rules, trusted, third).has(row) { return :undecided }
+  none
+}
+
+pub proof fn same_rows_are_as_many<V: Exact + Equal>(these: [List<V>], those: [List<V>]) {
+  require all_differ(these) and all_differ(those) and have_same_rows(these, those)
+  claim these.size == those.size
+
+  pigeonhole(these, row => row, those)
+  pigeonhole(those, row => row, these)
+}
+
+proof fn same_rows_survive<V: Exact + Equal>(
+  step: Step,
+  rules: [Rule],
+  trusted: [List<V>],
+  left: [List<V>],
+  other_trusted: [List<V>],
+  other_left: [List<V>],
+) {
+  require all_differ(left) and all_differ(other_left)
+  require have_same_rows(left, other_left) and have_same_rows(trusted, other_trusted)
+  claim have_same_rows(
+    survivors(step, rules, trusted, left),
+    survivors(step, rules, other_trusted, other_left),
+  )
+
+  prove every rule in rules {
+    every field in rule.to {
+      every row in left {
+        backers(left, row, rule.from, field).size == backers(other_left, row, rule.from, field).size
+      }
+    }
+  } by {
+    same_rows_are_as_many(
+      backers(left, row, rule.from, field),
+      backers(other_left, row, rule.from, field),
+    )
+  }
+
+  prove every row in left {
+    loses(step, rules, trusted, left, row) == loses(step, rules, other_trusted, other_left, row)
+  }
+}
+
+// Reordering or repeating the rows, or the trusted ones, changes no row's fate.
+pub proof fn same_rows_have_same_fates<V: Exact + Equal>(
+  rules: [Rule],
+  trusted: [List<V>],
+  rows: [List<V>],
+  other_trusted: [List<V>],
+  other_rows: [List<V>],
+) {
+  require have_same_rows(rows, other_rows) and have_same_rows(trusted, other_trusted)
+  claim every row in rows {
+    fate(rules, trusted, rows, row) == fate(rules, other_trusted, other_rows, row)
+  }
+
+  (first, other_first) = (without_repeats(rows), without_repeats(other_rows))
+  same_rows_survive(:overruled, rules, trusted, first, other_trusted, other_first)
+  second = survivors(:overruled, rules, trusted, first)
+  other_second = survivors(:overruled, rules, other_trusted, other_first)
+  same_rows_survive(:outvoted, rules, trusted, second, other_trusted, other_second)
+  third = survivors(:outvoted, rules, trusted, second)
+  other_third = survivors(:outvoted, rules, other_trusted, other_second)
+  same_rows_survive(:undecided, rules, trusted, third, other_trusted, other_third)
+}
+
+// Two rows that are kept don't contradict each other.
+pub proof fn kept_rows_agree<V: Exact + Equal>(
+  rules: [Rule],
+  trusted: [List<V>],
+  rows: [List<V>],
+  a: List<V>,
+  b: List<V>,
+) {
+  require fate(rules, trusted, rows, a) is none and fate(rules, trusted, rows, b) is none
+  claim every rule in rules { not contradict(rule, a, b) }
+
+  third = survivors(
+    :outvoted,
+    rules,
+    trusted,
+    survivors(:overruled, rules, trusted, without_repeats(rows)),
+  )
+  prove every rule in rules {
+    every field in rule.to {
+      not beats(:undecided, trusted, third, b, a, rule.from, field)
+    }
+  }
+}
+
+// The first step takes away all that contradicts a trusted row, so nothing is left to put it out.
+pub proof fn trusted_row_is_kept<V: Exact + Equal>(
+  rules: [Rule],
+  trusted: [List<V>],
+  rows: [List<V>],
+  row: List<V>,
+) {
+  require rows.has(row) and trusted.has(row)
+  require every rule in rules {
+    every other in trusted { not contradict(rule, row, other) }
+  }
+
+  claim fate(rules, trusted, rows, row) is none
+
+  first = without_repeats(rows)
+  second = survivors(:overruled, rules, trusted, first)
+  prove second.has(row)
+  prove every rule in rules {
+    every field in rule.to {
+      every other in second {
+        not beats(:overruled, trusted, first, row, other, rule.from, field)
+          and not clash(row, other, rule.from, field)
+      }
+    }
+  }
+}
