@@ -17,6 +17,7 @@ part proofs/keys
 part proofs/lost
 part proofs/minimal
 part proofs/names
+part proofs/sifting
 part proofs/sound
 
 import ./core/chase { chase, zero_row_is_lossless }
@@ -24,6 +25,7 @@ import ./core/contests {
   Contest, are_contests, are_voters, clash, count_votes, cover_clashes, find_contests, find_voters,
 }
 import ./core/cover { grouped, minimal_cover }
+import ./core/fates { fate, have_same_rows, kept_rows_agree, trusted_row_is_kept }
 import ./core/invention { inventions }
 import ./core/join { join }
 import ./core/lossless { is_lossless, is_pieced_from }
@@ -40,7 +42,7 @@ import ./core/rows {
   is_projection, obey, project, projection,
 }
 import ./core/rules { Rule, all_fields, closure, determined_fields, key_of }
-import ./core/rulings { Ruling, find_rulings }
+import ./core/rulings { Ruling, are_flagged, find_rulings }
 import ./core/synthesis { synthesize }
 import ./core/third_form { is_in_a_key, is_key, is_third_normal_form, needs_a_key }
 

@@ -41,15 +41,56 @@ NoSuchRow is Shown {
 // - Contradictions, if the trusted rows alone couldn't be split.
 pub fn Schema.sift<V: Key + Copy + Owned>(self, rows: [List<V>], trusted: [Int] = []) -> Sifted<V>
     fails WrongSize | NoSuchRow | Contradictions {
+  claim never panics
+  claim succeeds
+    == (have_size(rows, @fields.size)
+      and are_row_numbers(trusted, rows.size)
+      and are_obeyed(@fields, @dependencies, rows_at(rows, trusted)))
+
+  // The kept rows can be split, and no trusted row is lost.
+  claim if succeeds { @accepts(result.kept) }
+  claim if succeeds {
+    every at in trusted { result.kept.has(rows[at]) and not result.sets_aside(at) }
+  }
+
+  claim if succeeds { result.divides(rows) }
+  claim if succeeds {
+    every entry in result.set_aside { entry.is_true_of(@fields, @dependencies, rows) }
+  }
+
+  claim if succeeds { @gives_fates(result, rows, rows_at(rows, trusted)) }
+
+  claim if fails WrongSize(wrong) { wrong.is_true_of(rows, @fields.size) }
+  claim if fails NoSuchRow(missing) {
+    have_size(rows, @fields.size) and missing.is_first_in(trusted, rows.size)
+  }
+
+  claim if fails Contradictions(found) {
+    have_size(rows, @fields.size)
+      and are_row_numbers(trusted, rows.size)
+      and @are_among_trusted(found.violations, rows, trusted)
+  }
+
   if wrong_size(rows, @fields.size) is some(wrong) { fail wrong }
   is_trusted = flag_rows(rows.size, trusted)
-  @refuse_contradictions_among(rows, is_trusted)
-  @sifted(rows, find_rulings(rows, @rules, is_trusted, proof_only(rows_at(rows, trusted))))
+  @refuse_contradictions_among(rows, is_trusted, proof_only(trusted))
+  proof flags_are_trusted_rows(is_trusted, rows, trusted)
+  found = find_rulings(rows, @rules, is_trusted, proof_only(rows_at(rows, trusted)))
+  sifted = @sifted(rows, found)
+  proof fates_are_given(self, rows, rows_at(rows, trusted), found, sifted)
+  proof fates_are_safe(self, rows, rows_at(rows, trusted), sifted)
+  sifted
 }
 
 fn flag_rows(count: Size, numbers: [Int]) -> List<Bool> fails NoSuchRow {
+  claim succeeds == are_row_numbers(numbers, count)
+  claim if fails NoSuchRow(missing) { missing.is_first_in(numbers, count) }
+  claim if succeeds { result.size == count and are_flags_of(result, numbers) }
+
   var flags = List.filled(count, false)
-  for row in numbers {
+  for done, row in numbers {
+    invariant flags.size == count and are_flags_of(flags, numbers[..done])
+
     if not 0 <= row < count { fail NoSuchRow { row } }
     flags[row] = true
   }
@@ -57,35 +98,93 @@ fn flag_rows(count: Size, numbers: [Int]) -> List<Bool> fails NoSuchRow {
   flags
 }
 
+fn flagged_rows(flags: [Bool]) -> List<Size> {
+  claim is_ascending(result) and are_below(result, flags.size)
+  claim every at, flag in flags { result.has(at) == flag }
+
+  var numbers = List<Size>()
+  for at, flag in flags {
+    invariant is_ascending(numbers) and are_below(numbers, at)
+    invariant every i in 0..at { numbers.has(i) == flags[i] }
+
+    if flag { numbers.push(at) }
+  }
+
+  numbers
+}
+
 // Fails as splitting just the trusted rows would, but with the numbers that they have in `rows`.
 fn Schema.refuse_contradictions_among<V: Key + Copy + Owned>(
   self,
   rows: [List<V>],
   is_trusted: [Bool],
+  trusted: ProofOnly<List<Int>>,
 ) fails Contradictions {
-  numbers = List.filled_by(rows.size, at => Size(at)).filter(at => is_trusted[at])
-  found = find_violations(proof_only(@fields), @dependencies, @rules, numbers.map(at => rows[at]))
+  proved require have_size(rows, @fields.size)
+  proved require is_trusted.size == rows.size and are_flags_of(is_trusted, trusted)
+  claim succeeds == are_obeyed(@fields, @dependencies, rows_at(rows, trusted))
+  claim if fails Contradictions(found) { @are_among_trusted(found.violations, rows, trusted) }
+
+  numbers = flagged_rows(is_trusted)
+  prove every at in trusted { numbers.has(at) }
+  chosen = numbers.map(at => rows[at])
+  prove have_same_rows(chosen, rows_at(rows, trusted))
+  found = find_violations(proof_only(@fields), @dependencies, @rules, chosen)
+  prove found.is_empty() == are_obeyed(@fields, @dependencies, rows_at(rows, trusted))
   if found.is_empty() { return }
   fail Contradictions { violations: found.map(violation => violation.renumbered(numbers)) }
 }
 
 fn Violation.renumbered(self, numbers: [Size]) -> Violation {
+  proved require every pair in @pairs { pair.0 < pair.1 < numbers.size }
+  claim result.dependency == @dependency and every pair in result.pairs {
+    any own in @pairs { pair.0 == numbers[own.0] and pair.1 == numbers[own.1] }
+  }
+
   Violation { dependency: @dependency, pairs: @pairs.map(((a, b)) => (numbers[a], numbers[b])) }
 }
 
 fn Schema.sifted<V: Key + Copy + Owned>(self, rows: [List<V>], found: [Ruling?]) -> Sifted<V> {
+  proved require found.size == rows.size and every at, row in rows {
+    if found[at] is some(ruling) { ruling.is_true_of(row, rows, @rules) }
+  }
+
+  claim result.divides(rows) and result.follows(rows, found)
+  claim every entry in result.set_aside { entry.is_true_of(@fields, @dependencies, rows) }
+
   var kept = List<List<V>>(), set_aside = List<SetAside>()
   for at, row in rows {
+    invariant kept == rows_at(rows, range_list(0, at).filter(i => found[i] is none))
+    invariant is_ascending(set_aside.map(entry => entry.row))
+    invariant every entry in set_aside {
+      entry.row < at
+        and found[entry.row]?.step == entry.step
+        and entry.is_true_of(@fields, @dependencies, rows)
+    }
+
+    invariant every i in 0..at {
+      found[i] is none or any entry in set_aside { entry.row == i }
+    }
+
     match found[at] {
       none => kept.push(row)
-      some(ruling) => set_aside.push(@entry(at, ruling))
+      some(ruling) => {
+        proof named_rows_clash(self, ruling.rule, ruling.field, row, rows[ruling.rival])
+        set_aside.push(@entry(at, ruling))
+      }
     }
   }
 
-  Sifted { kept, set_aside }
+  sifted = Sifted { kept, set_aside }
+  prove every i in 0..rows.size { sifted.sets_aside(i) == (found[i] is not none) }
+  prove range_list(0, rows.size).filter(i => found[i] is none)
+    == range_list(0, rows.size).filter(i => not sifted.sets_aside(i))
+  sifted
 }
 
 fn Schema.entry(self, row: Size, ruling: Ruling) -> SetAside {
+  proved require ruling.rule < @dependencies.size and ruling.field < @fields.size
+
   SetAside {
     row,
     step: ruling.step,

@@ -321,9 +321,70 @@ spec fn show_every_clash<V: Key + Copy + Owned>(
   }
 }
 
+spec fn are_row_numbers(numbers: [Int], count: Int) -> Bool {
+  every number in numbers { 0 <= number < count }
+}
+
+spec fn NoSuchRow.is_first_in(self, numbers: [Int], count: Int) -> Bool {
+  numbers.first_where(number => not 0 <= number < count) == @row
+}
+
 // The rows that have these numbers.
-spec fn rows_at<V: Exact + Equal>(rows: [List<V>], numbers: [Int]) -> [List<V>] {
+internal spec fn rows_at<V: Exact + Equal>(rows: [List<V>], numbers: [Int]) -> [List<V>] {
   numbers.map(number => rows.get(number) else [])
+}
+
+// There's a violation, and each of its pairs is two trusted rows that really break its dependency.
+spec fn Schema.are_among_trusted<V: Exact + Equal>(
+  self,
+  violations: [Violation],
+  rows: [List<V>],
+  trusted: [Int],
+) -> Bool {
+  violations.size > 0 and every each in violations {
+    each.is_true_of(@fields, @dependencies, rows)
+      and every pair in each.pairs { trusted.has(pair.0) and trusted.has(pair.1) }
+  }
+}
+
+// The row really contradicts its rival, in the dependency and field that are named.
+spec fn SetAside.is_true_of<V: Exact + Equal>(
+  self,
+  fields: [Text],
+  dependencies: [Dependency],
+  rows: [List<V>],
+) -> Bool {
+  dependencies.has(@dependency)
+    and @row < rows.size
+    and @rival < rows.size
+    and clash_on(fields, @dependency, @field, rows[@row], rows[@rival])
+}
+
+spec fn Sifted.sets_aside<V: Key + Copy + Owned>(self, row: Int) -> Bool {
+  any entry in @set_aside { entry.row == row }
+}
+
+// No row has two entries, and those that have none are the kept ones. Both are in the rows' order.
+spec fn Sifted.divides<V: Key + Copy + Owned>(self, rows: [List<V>]) -> Bool {
+  is_ascending(@set_aside.map(entry => entry.row))
+    and @kept == rows_at(rows, range_list(0, rows.size).filter(at => not @sets_aside(at)))
+}
+
+// A row is kept if it survives all three steps, as core/fates.stet defines them. Otherwise its
+// entry names the step that put it out.
+spec fn Schema.gives_fates<V: Key + Copy + Owned>(
+  self,
+  sifted: Sifted<V>,
+  rows: [List<V>],
+  trusted: [List<V>],
+) -> Bool {
+  (every row in sifted.kept { rows.has(row) })
+    and (every row in rows {
+      sifted.kept.has(row) == (fate(@rules, trusted, rows, row) is none)
+    })
+    and every entry in sifted.set_aside {
+      entry.row < rows.size and fate(@rules, trusted, rows, rows[entry.row]) == entry.step
+    }
 }
 
 // There's a table for each record type, and its rows have that type's fields.

@@ -1,0 +1,69 @@
+// Carries what core/ proves about each row's fate over to what `sift` returns.
+
+part of normalform
+
+// The flags that are set are those at these positions.
+spec fn are_flags_of(flags: [Bool], numbers: [Int]) -> Bool {
+  are_row_numbers(numbers, flags.size) and every at, flag in flags { flag == numbers.has(at) }
+}
+
+proof fn flags_are_trusted_rows<V: Exact + Equal>(
+  is_trusted: [Bool],
+  rows: [List<V>],
+  trusted: [Int],
+) {
+  require is_trusted.size == rows.size and are_flags_of(is_trusted, trusted)
+  claim are_flagged(is_trusted, rows, rows_at(rows, trusted))
+}
+
+// The rows that have a ruling are set aside in its step, and the others are kept.
+spec fn Sifted.follows<V: Key + Copy + Owned>(self, rows: [List<V>], found: [Ruling?]) -> Bool {
+  found.size == rows.size
+    and (every entry in @set_aside {
+      entry.row < rows.size and found[entry.row]?.step == entry.step
+    })
+    and (every at, row in rows { found[at] is not none or @kept.has(row) })
+    and every row in @kept {
+      any at, each in rows { each == row and found[at] is none }
+    }
+}
+
+proof fn fates_are_given<V: Key + Copy + Owned>(
+  schema: Schema,
+  rows: [List<V>],
+  trusted: [List<V>],
+  found: [Ruling?],
+  sifted: Sifted<V>,
+) {
+  require sifted.follows(rows, found)
+  require every at, row in rows { found[at]?.step == fate(schema.rules, trusted, rows, row) }
+  claim schema.gives_fates(sifted, rows, trusted)
+}
+
+// The kept rows obey the dependencies, and include the trusted ones.
+proof fn fates_are_safe<V: Key + Copy + Owned>(
+  schema: Schema,
+  rows: [List<V>],
+  trusted: [List<V>],
+  sifted: Sifted<V>,
+) {
+  require have_size(rows, schema.fields.size) and schema.gives_fates(sifted, rows, trusted)
+  require are_obeyed(schema.fields, schema.dependencies, trusted)
+    and every row in trusted { rows.has(row) }
+  claim schema.accepts(sifted.kept)
+  claim every row in trusted { sifted.kept.has(row) }
+
+  named_rows_agree(schema.fields, schema.rules, schema.dependencies, sifted.kept)
+  prove every a in sifted.kept {
+    every b in sifted.kept {
+      every rule in schema.rules { not contradict(rule, a, b) }
+    }
+  } by {
+    kept_rows_agree(schema.rules, trusted, rows, a, b)
+  }
+
+  named_rows_agree(schema.fields, schema.rules, schema.dependencies, trusted)
+  prove every row in trusted { fate(schema.rules, trusted, rows, row) is none } by {
+    trusted_row_is_kept(schema.rules, trusted, rows, row)
+  }
+}
