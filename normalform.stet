@@ -25,7 +25,9 @@ import ./core/contests {
   Contest, are_contests, are_voters, clash, count_votes, cover_clashes, find_contests, find_voters,
 }
 import ./core/cover { grouped, minimal_cover }
-import ./core/fates { fate, have_same_rows, kept_rows_agree, trusted_row_is_kept }
+import ./core/fates {
+  fate, have_same_rows, kept_rows_agree, same_rows_have_same_fates, trusted_row_is_kept,
+}
 import ./core/invention { inventions }
 import ./core/join { join }
 import ./core/lossless { is_lossless, is_pieced_from }

@@ -1,8 +1,9 @@
 // Laws about several calls, which are here only to be proved. Users can't import this file.
 
+import ./core/fates { have_same_rows }
 import ./normalform {
-  Decomposition, Dependency, Schema, nothing_is_lost, split_tables_are_sound,
-  split_tables_hold_their_rows,
+  Decomposition, Dependency, Schema, nothing_is_lost, rows_at, same_rows_are_kept,
+  split_tables_are_sound, split_tables_hold_their_rows,
 }
 
 // Rows that obey the dependencies split and rejoin to exactly the same set.
@@ -26,4 +27,31 @@ pub fn lost_by_proposal(schema: Schema) -> List<Dependency> {
   lost = proposal.lost_dependencies()
   proof nothing_is_lost(proposal.types, schema.dependencies, lost)
   lost
+}
+
+// Reordering or repeating rows, with the same ones trusted, never changes which are kept.
+pub fn kept_both_ways(
+  schema: Schema,
+  rows: [List<Text>],
+  trusted: [Int],
+  others: [List<Text>],
+  other_trusted: [Int],
+) -> (List<List<Text>>, List<List<Text>>) {
+  claim if succeeds
+      and have_same_rows(rows, others)
+      and have_same_rows(rows_at(rows, trusted), rows_at(others, other_trusted)) {
+    have_same_rows(result.0, result.1)
+  }
+
+  (one, other) = (schema.sift(rows, trusted), schema.sift(others, other_trusted))
+  proof same_rows_are_kept(
+    schema,
+    one,
+    rows,
+    rows_at(rows, trusted),
+    other,
+    others,
+    rows_at(others, other_trusted),
+  )
+  (one.kept, other.kept)
 }

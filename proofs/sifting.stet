@@ -67,3 +67,23 @@ proof fn fates_are_safe<V: Key + Copy + Owned>(
     trusted_row_is_kept(schema.rules, trusted, rows, row)
   }
 }
+
+internal proof fn same_rows_are_kept(
+  schema: Schema,
+  one: Sifted<Text>,
+  rows: [List<Text>],
+  trusted: [List<Text>],
+  other: Sifted<Text>,
+  other_rows: [List<Text>],
+  other_trusted: [List<Text>],
+) {
+  require schema.gives_fates(one, rows, trusted)
+    and schema.gives_fates(other, other_rows, other_trusted)
+  claim if have_same_rows(rows, other_rows) and have_same_rows(trusted, other_trusted) {
+    have_same_rows(one.kept, other.kept)
+  }
+
+  if have_same_rows(rows, other_rows) and have_same_rows(trusted, other_trusted) {
+    same_rows_have_same_fates(schema.rules, trusted, rows, other_trusted, other_rows)
+  }
+}
