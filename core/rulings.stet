@@ -154,7 +154,7 @@ fn sides_left(sides: [List<Size>], is_left: [Bool]) -> List<List<Size>> {
   var left = sides.map(side => side.filter(row => is_left[row]))
   prove every at, side in sides { left[at] == rows_left(side, is_left) }
   left.retain(side => not side.is_empty())
-  left.sort_by_int(side => side[0])
+  left.sort()  // No two sides share a row, so their first rows decide.
   left
 }
 
