@@ -1,5 +1,5 @@
 # normalform
-A wide record that repeats a customer's address on every order invites contradictions. List its fields and say which ones determine others, and this package proposes smaller record types in third normal form. It splits your rows into those types and rejoins them, and it can test a split of your own.
+A wide record that repeats a customer's address on every order invites contradictions. List its fields and say which ones determine others, and this package proposes smaller record types in third normal form. It splits your rows into those types and rejoins them, sets aside those that contradict each other, and can test a split of your own.
 
 Add it to a program with `stet add PATH_TO_THIS_FOLDER shop/normalform`, where `shop` is any scope that you like.
 
@@ -40,6 +40,8 @@ A row is a list with one value for each field, in the schema's order. The values
 | `schema.key()` | Returns fields that determine all the others, with none to spare. |
 | `schema.determined_by(names)` | Returns all the fields that these ones determine. |
 | `schema.violations(rows)` | Returns each dependency that the rows break, with pairs of rows that break it. |
+| `schema.disputes(rows)` | Returns each group of rows that disagree in a field, with the competing values and their votes. |
+| `schema.sift(rows, trusted)` | Returns the rows that are `kept`, which are ready to split, and an entry for each that's `set_aside`. `trusted` is optional. |
 | `schema.propose()` | Returns a `Decomposition` in third normal form. |
 | `schema.check(parts)` | Tests your own split, and returns `:lossless(decomposition)` or `:lossy(counterexample)`. |
 | `schema.invented_rows(parts, rows, limit)` | Returns up to `limit` rows that your split would invent from these real ones. |
@@ -60,6 +62,74 @@ Everything is done in memory. In bench/main.stet, a million rows of six texts sp
 - If a split of yours has `lost_dependencies`, rejoining can take time that grows with the square of the rows, or worse. One split into five types takes 30 s for 20,000 rows.
 - On edited tables, and in `invented_rows`, a join may try many combinations that lead to no row. `limit` doesn't bound those.
 
+## Dirty rows
+One typo stops `split`. `disputes` shows where the rows disagree, and `sift` sets the doubtful ones aside so that you can split the rest.
+
+```stet
+import shop/normalform { Dependency, Schema }
+
+fn main() {
+  schema = Schema(
+    ["order", "customer", "address"],
+    [Dependency(["order"], ["customer", "address"]), Dependency(["customer"], ["address"])],
+  )
+
+  rows: List<List<Text>> = [
+    ["1", "Ann", "Elm Stt"],
+    ["2", "Ann", "Elm St"],
+    ["3", "Bob", "Oak Rd"],
+    ["4", "Ann", "Elm St"],
+    ["5", "Bob", "Oak Rd"],
+    ["6", "Bob", "Ash Ln"],
+  ]
+
+  for dispute in schema.disputes(rows) {
+    Console.print("The {dispute.field} of {dispute.shared.join(", ")} is in dispute:")
+    for each in dispute.candidates {
+      Console.print("  {each.value} has {each.votes.with_noun("vote", "votes")}, from rows {each.rows}")
+    }
+  }
+
+  // Bob has just moved. Row 5 was checked by hand, or his old address would have outvoted it.
+  sifted = schema.sift(rows, trusted: [5])
+  for entry in sifted.set_aside { Console.print("{entry}") }
+
+  tables = schema.propose().split(sifted.kept)
+  for each in tables { Console.print("{each.fields.join(", ")}: {each.rows.size} rows") }
+}
+```
+```text
+The address of Ann is in dispute:
+  Elm St has 2 votes, from rows [1, 3]
+  Elm Stt has 1 vote, from rows [0]
+The address of Bob is in dispute:
+  Oak Rd has 2 votes, from rows [2, 4]
+  Ash Ln has 1 vote, from rows [5]
+row 0 is outvoted: its address differs from row 1's, breaking customer -> address
+row 2 is overruled: its address differs from row 5's, breaking customer -> address
+row 4 is overruled: its address differs from row 5's, breaking customer -> address
+order, customer: 3 rows
+customer, address: 2 rows
+```
+
+**The majority can be wrong.** When a customer has just moved, the old address has more votes than the new one. And a row that's set aside takes its whole order with it, as Bob's two older ones show. So read `set_aside`, mend those rows and sift again.
+
+A `Dispute` has a declared `dependency`, one `field` on its right, the values that its group has `shared` on the left, and the `candidates`. Each of those has a `value`, its `votes` and all of its `rows`. A value has one vote for each different row that holds it, so an exact repeat adds none. Candidates come by most votes, and then by first row. Disputes come in the order of your dependencies, then of the fields on the right, then of each group's first row.
+
+`sift` takes three steps. Each judges all the dependencies at once, and sees only the rows that were left when it began.
+
+| `step` | Sets aside a row that | Its `rival` is |
+|-|-|-|
+| `:overruled` | contradicts a trusted row, whatever the votes | the first trusted row in that dispute |
+| `:outvoted` | has a value with fewer votes than another, in some dispute | the first row of that dispute's first value |
+| `:undecided` | is still in any dispute | that dispute's first row with a different value |
+
+The `kept` rows are unchanged and in your order, with any repeats. Each `SetAside` has its `row` and `step`, and the `dependency`, `field` and `rival` of the first dispute that put it out. Rows are always numbered as you passed them, from 0. A rival may have been set aside too.
+
+Both calls fail with `WrongSize` as `split` does. After that, `sift` fails with `NoSuchRow` for the first trusted number that isn't a row's, and then with `Contradictions` if the trusted rows contradict each other.
+
+In bench/main.stet, with a million rows and five typos in each thousand, each call takes about as long as splitting the clean rows. It takes up to three times as long if nearly all the rows are trusted, or are in disputes over many fields.
+
 ## What's proved
 Rows:
 - Rows that obey the dependencies split and rejoin to exactly the same set, with a proposal or with a split of yours that `check` accepted (proved.stet).
@@ -69,6 +139,14 @@ Rows:
 - `rejoin` refuses tables exactly when one of its four failures applies, and fails with the first that does.
 - `TableContradictions` names the first table that breaks one of its type's dependencies. Each pair really breaks the dependency that it's named for, and of any two rows there that break one, at least one is named. A `Contradictions` from `rejoin` holds just what `violations` says of the rows from `rejoin_matched`.
 - The row that `Unmatched` names really has no match. The row or table that a `WrongSize` or a `TableError` names really has that fault.
+
+Disputes and sifting:
+- Each dispute is a whole group of rows, with two or more different values in order of their votes. Each value lists just the rows that hold it, in ascending order, and has a vote for each different one. Every row that contradicts another is in a dispute over that dependency and field.
+- The kept rows obey every declared dependency, and include every trusted row.
+- Every row is either kept or set aside, never both, and both lists are in your order. A row that's set aside really contradicts its rival, in the dependency and field that are named.
+- A row is set aside exactly when one of the three steps says so, and its entry names that step.
+- Reordering or repeating rows, with the same ones trusted, never changes which are kept (proved.stet).
+- `disputes` fails only for a row of the wrong size. `sift` fails exactly when one of its three failures applies, and with the first that does. `NoSuchRow` names the first number that isn't a row's, and each pair in its `Contradictions` is two trusted rows that really break that dependency.
 
 Dependencies and proposals:
 - The minimal dependencies say just what the declared ones do, and taking any field from either side of one would change that. No two have the same fields on the left.
@@ -89,7 +167,7 @@ Every call ends, and none panics, with the exceptions below.
 ### Where the proofs stop
 - A call can run out of memory, and nothing proves how long it takes.
 - If your values are of a recursive type, comparing a very deep one can run out of stack.
-- That an accepted split rejoins to the same rows is proved for values of Text, and the other claims about your rows for Text and Int. The same code runs for other types.
+- That an accepted split rejoins to the same rows, and that the order of rows doesn't change which are kept, are proved for values of Text, and the other claims about your rows for Text and Int. The same code runs for other types.
 - The proofs take the claims of Stet's standard library as given.
 
 `stet add` still reports "1 unproved guard that could panic and 5 loops that may not terminate. Its claims may rule those out." They do. To have your own project check that, write `must not panic` and `must terminate` above your `main`. Your project repeats many of the package's proofs, so the first `stet add` or `stet prove` takes a minute or two on four cores, or longer if you use several types of value.
@@ -103,8 +181,9 @@ Every call ends, and none panics, with the exceptions below.
 - `rejoin` refuses a table that contradicts itself without joining anything. This is tested on tables that would make 2^40 rows.
 - If a split keeps every dependency, rejoining its unedited tables finds one match in each, after the first. This is tested on seven fields.
 - `Unmatched` names the first row that has no match, on random tables of up to six fields.
+- The order of disputes and of values that have the same votes, that no dispute is listed twice for one dependency, and which dispute and rival an entry names, are compared with a slow model on random rows. So are the pairs that `sift` lists when trusted rows contradict each other, with those from `split`.
 - The wording of messages, and which of several equivalent dependencies are kept, are tested by example.
 
 Most of what's proved is also compared with slow versions of the textbook definitions, in tests/.
 
-`stet test --scripts` also adds the package to a new project, where it runs the example above. It runs the benchmark too, which checks its answers, and joins 10,000 tables on Wasm's small stack. A proof can pass here and fail in a user's project, so after you change or prune one, also run slow/importer.sh, which proves the demo there from scratch, and slow/other_values.sh, which proves an importer that has its own type of value.
+`stet test --scripts` also adds the package to a new project, where it runs the examples above. It runs the benchmark too, which checks its answers, and joins 10,000 tables on Wasm's small stack. A proof can pass here and fail in a user's project, so after you change or prune one, also run slow/importer.sh, which proves the demo there from scratch, and slow/other_values.sh, which proves an importer that has its own type of value.

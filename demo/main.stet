@@ -44,6 +44,16 @@ fn main() {
     Console.print("A mistyped address stops the split: {found}\n")
   }
 
+  for dispute in schema.disputes(rows + [mistyped]) {
+    votes =
+      dispute.candidates.map(each => "{each.value} has {each.votes.with_noun("vote", "votes")}")
+    Console.print("For {dispute.shared.join(", ")}, {votes.join(" and ")}.")
+  }
+
+  Console.print("The votes are tied, but the first four rows were checked by hand, so:")
+  sifted = schema.sift(rows + [mistyped], trusted: [0, 1, 2, 3])
+  for entry in sifted.set_aside { Console.print("  {entry}\n") }
+
   // This split forgets which order each product was on.
   parts: List<List<Text>> = [
     ["order", "customer", "address"],

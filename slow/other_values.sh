@@ -18,10 +18,17 @@ fn round_trip(own: Decomposition, rows: [List<Text>]) -> List<List<Text>> {
   own.rejoin(own.split(rows))
 }
 
+fn sifted(schema: Schema, rows: [List<Text>]) -> List<List<Text>> {
+  claim if succeeds { schema.accepts(result) }
+
+  schema.sift(rows).kept
+}
+
 fn use_rows<V: Key + Copy + Owned>(own: Decomposition, rows: [List<V>]) {
   tables = own.split(rows)
   Console.print("{own.rejoin(tables).size} {own.rejoin_matched(tables).size}")
   Console.print("{own.schema.violations(rows)}")
+  Console.print("{own.schema.disputes(rows).size} {own.schema.sift(rows, [0]).set_aside}")
   Console.print("{own.schema.invented_rows([["a"], ["b"]], rows, 3).size}")
 }
 
@@ -33,7 +40,7 @@ fn main() {
     :lossy(example) => Console.print("{example}")
   }
 
-  use_rows(schema.propose(), round_trip(schema.propose(), [["1", "2"]]))
+  use_rows(schema.propose(), round_trip(schema.propose(), sifted(schema, [["1", "2"]])))
   use_rows<Cell?>(schema.propose(), [[none, Cell.blank], [Cell.number(1), Cell.words("one")]])
 }
 END
