@@ -101,8 +101,8 @@ proof fn rivals_show_losers(
 ) {
   require are_apart(sides) and are_left_of(left, sides, is_left)
   require are_rivals(found, step, left, is_trusted, is_voter)
-  claim every row in 0..is_left.size {
-    if is_left[row] {
+  claim every row: Size {
+    if is_left.get(row) == true {
       has_rival(left, found, row) == is_outranked(step, sides, is_left, is_trusted, is_voter, row)
     }
   }
