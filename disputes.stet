@@ -47,27 +47,35 @@ fn Schema.dispute<V: Key + Copy + Owned>(
   proved require contest.is_true_of(rows, @rules)
   claim result.is_true_of(@fields, @dependencies, rows) and result.shows(contest, self)
 
-  rule = @rules[contest.rule]
-  shared = project(rows[contest.sides[0][0]], rule.from)
-  var candidates = contest.sides.map(side => candidate(rows, contest.field, side, is_voter))
-  proof names_have_values(@fields, rule.from, @dependencies[contest.rule].from, rows, shared)
-  prove every row in rows {
-    is_piece(shared, row, rule.from) == agree(rows[contest.sides[0][0]], row, rule.from)
-  }
-
-  prove every side in contest.sides { agree(rows[contest.sides[0][0]], rows[side[0]], rule.from) }
-  prove every each in candidates {
-    each.is_true_of(@fields, @dependencies[contest.rule].from, shared, @fields[contest.field], rows)
-  }
-
-  // The sort is stable, so ties stay in the order of their first rows.
-  candidates.sort_by_int(each => -each.votes)
-  Dispute {
-    dependency: @dependencies[contest.rule],
+  dependency = @dependencies[contest.rule]
+  shared = project(rows[contest.sides[0][0]], @rules[contest.rule].from)
+  candidates = contest.sides.map(side => candidate(rows, contest.field, side, is_voter))
+  spec unranked = candidates
+  proof sides_have_different_values(
+    rows,
+    @rules[contest.rule].from,
+    contest.field,
+    contest.sides,
+    candidates,
+  )
+  dispute = Dispute {
+    dependency,
     field: @fields[contest.field],
     shared,
-    candidates,
+    candidates: by_votes(candidates),
   }
+
+  proof ranked_candidates_make_dispute(self, contest, rows, unranked, dispute)
+  dispute
+}
+
+// The sort is stable, so ties stay in the order of their first rows.
+fn by_votes<V: Key + Copy + Owned>(take candidates: List<Candidate<V>>) -> List<Candidate<V>> {
+  proved require have_different_values(candidates)
+  claim are_ranked(result, old candidates)
+
+  candidates.sort_by_int(each => -each.votes)
+  candidates
 }
 
 fn candidate<V: Key + Copy + Owned>(
@@ -78,8 +86,7 @@ fn candidate<V: Key + Copy + Owned>(
 ) -> Candidate<V> {
   proved require side.size > 0 and are_below(side, rows.size) and are_voters(is_voter, rows)
   proved require field < rows[side[0]].size
-  claim result.rows == side and result.value == rows[side[0]][field]
-  claim result.votes == count_different(rows, side)
+  claim result.stands_for(side, rows, field)
 
   Candidate { value: rows[side[0]][field], votes: count_votes(side, is_voter), rows: side }
 }

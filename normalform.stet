@@ -22,7 +22,8 @@ part proofs/sound
 
 import ./core/chase { chase, zero_row_is_lossless }
 import ./core/contests {
-  Contest, are_contests, are_voters, clash, count_votes, cover_clashes, find_contests, find_voters,
+  Contest, are_contests, are_voters, clash, count_votes, cover_clashes, divide_group, find_contests,
+  find_voters,
 }
 import ./core/cover { grouped, minimal_cover }
 import ./core/fates {

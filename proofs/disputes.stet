@@ -24,6 +24,134 @@ proof fn names_have_values<V: Exact + Equal>(
   }
 }
 
+spec fn Candidate.stands_for<V: Key + Copy + Owned>(
+  self,
+  side: [Size],
+  rows: [List<V>],
+  field: Size,
+) -> Bool {
+  @rows == side
+    and @votes == count_different(rows, side)
+    and side.size > 0
+    and side[0] < rows.size
+    and rows[side[0]].get(field) == @value
+}
+
+spec fn stand_for<V: Key + Copy + Owned>(
+  candidates: [Candidate<V>],
+  sides: [List<Size>],
+  rows: [List<V>],
+  field: Size,
+) -> Bool {
+  candidates.size == sides.size
+    and every at, each in candidates { each.stands_for(sides[at], rows, field) }
+}
+
+spec fn have_different_values<V: Key + Copy + Owned>(candidates: [Candidate<V>]) -> Bool {
+  every j in 0..candidates.size {
+    every i in 0..j { candidates[i].value != candidates[j].value }
+  }
+}
+
+// These are the same candidates, by most votes.
+spec fn are_ranked<V: Key + Copy + Owned>(
+  ranked: [Candidate<V>],
+  unranked: [Candidate<V>],
+) -> Bool {
+  ranked.size == unranked.size
+    and (every each in ranked {
+      any own in unranked { identical(each, own) }
+    })
+    and (every own in unranked {
+      any each in ranked { each.rows == own.rows }
+    })
+    and have_different_values(ranked)
+    and every j in 0..ranked.size {
+      every i in 0..j { ranked[i].votes >= ranked[j].votes }
+    }
+}
+
+proof fn sides_have_different_values<V: Key + Copy + Owned>(
+  rows: [List<V>],
+  from: [Size],
+  field: Size,
+  sides: [List<Size>],
+  candidates: [Candidate<V>],
+) {
+  require divide_group(sides, rows, from, field) and stand_for(candidates, sides, rows, field)
+  claim have_different_values(candidates)
+}
+
+proof fn name_has_value<V: Exact + Equal>(fields: [Text], place: Size, rows: [List<V>], value: V) {
+  require are_distinct(fields) and place < fields.size
+  claim every row in rows {
+    has_value(fields, row, fields[place], value) == (row.get(place) == value)
+  }
+}
+
+proof fn sides_are_candidates<V: Key + Copy + Owned>(
+  fields: [Text],
+  places: [Size],
+  from: [Text],
+  field: Size,
+  rows: [List<V>],
+  sides: [List<Size>],
+  shared: [V],
+  candidates: [Candidate<V>],
+) {
+  require are_distinct(fields) and is_named(fields, places, from) and field < fields.size
+  require divide_group(sides, rows, places, field) and is_piece(shared, rows[sides[0][0]], places)
+  require stand_for(candidates, sides, rows, field)
+  claim every each in candidates { each.is_true_of(fields, from, shared, fields[field], rows) }
+  claim every at, row in rows {
+    if has_values(fields, row, from, shared) {
+      any each in candidates { each.rows.has(at) }
+    }
+  }
+
+  // Without these steps, the search is too long for some of an importer's types of value.
+  first = rows[sides[0][0]]
+  prove every row in rows {
+    has_values(fields, row, from, shared) == agree(first, row, places)
+  } by {
+    names_have_values(fields, places, from, rows, shared)
+  }
+
+  // As above.
+  prove every i, each in candidates {
+    each.is_true_of(fields, from, shared, fields[field], rows)
+  } by {
+    name_has_value(fields, field, rows, each.value)
+    prove agree(first, rows[sides[i][0]], places)
+  }
+}
+
+proof fn ranked_candidates_make_dispute<V: Key + Copy + Owned>(
+  schema: Schema,
+  contest: Contest,
+  rows: [List<V>],
+  unranked: [Candidate<V>],
+  dispute: Dispute<V>,
+) {
+  require contest.is_true_of(rows, schema.rules)
+    and stand_for(unranked, contest.sides, rows, contest.field)
+  require dispute.dependency == schema.dependencies[contest.rule]
+    and schema.fields.get(contest.field) == dispute.field
+  require is_piece(dispute.shared, rows[contest.sides[0][0]], schema.rules[contest.rule].from)
+  require are_ranked(dispute.candidates, unranked)
+  claim dispute.is_true_of(schema.fields, schema.dependencies, rows)
+  claim dispute.shows(contest, schema)
+
+  (rule, dependency) = (schema.rules[contest.rule], dispute.dependency)
+  sides_are_candidates(
+    schema.fields, rule.from, dependency.from, contest.field, rows, contest.sides, dispute.shared,
+    unranked,
+  )
+
+  // As above.
+  prove is_named(schema.fields, rule.to, dependency.to) and dependency.to.has(dispute.field)
+}
+
 proof fn named_rows_clash<V: Exact + Equal>(
   schema: Schema,
   rule: Int,
