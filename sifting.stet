@@ -74,10 +74,8 @@ pub fn Schema.sift<V: Key + Copy + Owned>(self, rows: [List<V>], trusted: [Int] 
   if wrong_size(rows, @fields.size) is some(wrong) { fail wrong }
   is_trusted = flag_rows(rows.size, trusted)
   @refuse_contradictions_among(rows, is_trusted, proof_only(trusted))
-  proof flags_are_trusted_rows(is_trusted, rows, trusted)
   found = find_rulings(rows, @rules, is_trusted, proof_only(rows_at(rows, trusted)))
   sifted = @sifted(rows, found)
-  proof fates_are_given(self, rows, rows_at(rows, trusted), found, sifted)
   proof fates_are_safe(self, rows, rows_at(rows, trusted), sifted)
   sifted
 }
@@ -88,9 +86,7 @@ fn flag_rows(count: Size, numbers: [Int]) -> List<Bool> fails NoSuchRow {
   claim if succeeds { result.size == count and are_flags_of(result, numbers) }
 
   var flags = List.filled(count, false)
-  for done, row in numbers {
-    invariant flags.size == count and are_flags_of(flags, numbers[..done])
-
+  for row in numbers {
     if not 0 <= row < count { fail NoSuchRow { row } }
     flags[row] = true
   }

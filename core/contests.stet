@@ -228,7 +228,6 @@ fn first_alike<V: Key + Copy + Owned>(rows: [List<V>], fields: [Size]) -> List<S
     every j, b in rows { agree(a, b, fields) == (keys[i] == keys[j]) }
   }
 
-  prove every i, first in firsts { keys[first] == keys[i] }
   firsts
 }
 
@@ -317,7 +316,6 @@ pub fn find_voters<V: Key + Copy + Owned>(rows: [List<V>]) -> List<Bool> {
   var seen = Set<[V]>(), is_voter = List<Bool>()
   for at, row in rows {
     invariant every each: List<V> { seen.has(each[..]) == rows[..at].has(each) }
-    invariant are_voters(is_voter, rows[..at])
 
     is_voter.push(seen.put(row[..]))
   }

@@ -167,18 +167,6 @@ pub proof fn kept_rows_agree<V: Exact + Equal>(
 ) {
   require fate(rules, trusted, rows, a) is none and fate(rules, trusted, rows, b) is none
   claim every rule in rules { not contradict(rule, a, b) }
-
-  third = survivors(
-    :outvoted,
-    rules,
-    trusted,
-    survivors(:overruled, rules, trusted, without_repeats(rows)),
-  )
-  prove every rule in rules {
-    every field in rule.to {
-      not beats(:undecided, trusted, third, b, a, rule.from, field)
-    }
-  }
 }
 
 // The first step takes away all that contradicts a trusted row, so nothing is left to put it out.

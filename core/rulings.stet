@@ -127,10 +127,7 @@ fn put_out(
   proved require are_sides(sides, rulings.size) and found.size == sides.size
   claim are_put_out(step, contest, sides, found, old rulings, rulings)
 
-  spec before = rulings
   for at, side in sides {
-    invariant are_put_out(step, contest, sides[..at], found[..at], before, rulings)
-
     rival = found[at] else continue
     spec earlier = rulings
     ruling = Ruling { step, rule: contest.rule, field: contest.field, rival }
@@ -173,12 +170,7 @@ fn rivals(step: Step, sides: [List<Size>], is_trusted: [Bool], is_voter: [Bool])
       found
     }
     :outvoted => outvoting_rivals(sides, is_voter)
-    :undecided => {
-      speakers = sides.map(side => side[0])
-      found = first_opponents(sides, speakers)
-      proof opponents_are_rivals(step, sides, is_trusted, is_voter, speakers, found)
-      found
-    }
+    :undecided => first_opponents(sides, sides.map(side => side[0]))
   }
 }
 

@@ -11,19 +11,6 @@ spec fn Dispute.shows<V: Key + Copy + Owned>(self, contest: Contest, schema: Sch
     }
 }
 
-proof fn names_have_values<V: Exact + Equal>(
-  fields: [Text],
-  places: [Size],
-  names: [Text],
-  rows: [List<V>],
-  values: [V],
-) {
-  require are_distinct(fields) and is_named(fields, places, names)
-  claim every row in rows {
-    has_values(fields, row, names, values) == is_piece(values, row, places)
-  }
-}
-
 spec fn Candidate.stands_for<V: Key + Copy + Owned>(
   self,
   side: [Size],
@@ -113,8 +100,6 @@ proof fn sides_are_candidates<V: Key + Copy + Owned>(
   first = rows[sides[0][0]]
   prove every row in rows {
     has_values(fields, row, from, shared) == agree(first, row, places)
-  } by {
-    names_have_values(fields, places, from, rows, shared)
   }
 
   // As above.
@@ -191,10 +176,5 @@ proof fn disputes_show_contests<V: Key + Copy + Owned>(
   } by {
     field = schema.rules[i].to[j]
     named_rows_clash(schema, i, field, a, b)
-    prove cover_clashes(contests, rows, i, schema.rules[i].from, field)
-    if contests.find_where(each => each.rule == i and each.field == field and each.has(at))
-        is some(k) {
-      prove disputes[k].lists(at)
-    }
   }
 }

@@ -7,15 +7,6 @@ spec fn are_flags_of(flags: [Bool], numbers: [Int]) -> Bool {
   are_row_numbers(numbers, flags.size) and every at, flag in flags { flag == numbers.has(at) }
 }
 
-proof fn flags_are_trusted_rows<V: Exact + Equal>(
-  is_trusted: [Bool],
-  rows: [List<V>],
-  trusted: [Int],
-) {
-  require is_trusted.size == rows.size and are_flags_of(is_trusted, trusted)
-  claim are_flagged(is_trusted, rows, rows_at(rows, trusted))
-}
-
 // The rows that have a ruling are set aside in its step, and the others are kept.
 spec fn Sifted.follows<V: Key + Copy + Owned>(self, rows: [List<V>], found: [Ruling?]) -> Bool {
   found.size == rows.size
@@ -26,18 +17,6 @@ spec fn Sifted.follows<V: Key + Copy + Owned>(self, rows: [List<V>], found: [Rul
     and every row in @kept {
       any at, each in rows { each == row and found[at] is none }
     }
-}
-
-proof fn fates_are_given<V: Key + Copy + Owned>(
-  schema: Schema,
-  rows: [List<V>],
-  trusted: [List<V>],
-  found: [Ruling?],
-  sifted: Sifted<V>,
-) {
-  require sifted.follows(rows, found)
-  require every at, row in rows { found[at]?.step == fate(schema.rules, trusted, rows, row) }
-  claim schema.gives_fates(sifted, rows, trusted)
 }
 
 // The kept rows obey the dependencies, and include the trusted ones.

@@ -104,8 +104,6 @@ proof fn sides_divide_group<V: Exact + Equal>(
   claim divide_group([with_first] + others, rows, from, field)
 
   prove with_first.has(first)
-  prove concur(rows[first], rows[with_first[0]], from, field)
-  prove dissenters.has(dissenters[0])
   prove others.size > 0
   prove every side in others {
     dissenters.has(side[0]) and clash(rows[first], rows[side[0]], from, field)
