@@ -1,7 +1,10 @@
 # Notes
 
 ## Open questions
-None.
+The ticket "Correct the typo, and keep the order" asks that every overruled or outvoted row be corrected and kept. On some rows that would break rule 13 or 15, which it doesn't name. Is it right that those rules win? For now, a row stays set aside, with its usual entry and no correction, if:
+- Its dispute's lead is tied, as with Elm 2, Ash 2 and Fir 1. Fir's new value would depend on the order of the rows (rule 15).
+- Once corrected, it would contradict a row that's kept without the option, as a row with two typos usually does (rule 13).
+- It passes both of those tests, but once corrected it would contradict another corrected row that does too. Neither is kept, since preferring the first would depend on the order (rules 13 and 15).
 
 ## Rules that must always hold
 1. Rows that obey my dependencies split and rejoin to exactly the same set.
@@ -19,6 +22,8 @@ None.
 13. The rows that sifting keeps obey every dependency that I declared, and include every row that I trust.
 14. Every row is either kept or set aside, never both, and one that's set aside really contradicts its rival, in the dependency and field named.
 15. Reordering or repeating my rows, with the same ones trusted, never changes which are kept.
+16. No value changes without a correction that gives its row, its field, what it was and what it became.
+17. Every row that's kept without correcting is also kept with it, unchanged.
 
 ## Other rules that a user would notice
 - Field names are compared exactly, with their case and spaces. Values are compared with `==`, so none equals none, unlike SQL's NULL.
@@ -41,7 +46,10 @@ None.
 - A field that's named twice on a dependency's right is disputed once. One that's named twice on its left has its shared value twice, and a dependency that's declared twice has its disputes twice, as it has its violations.
 - A value has one vote for each different row that holds it. Values come by most votes, and then by first row.
 - Sifting sets aside the rows that are overruled, then those that are outvoted, and then those that are undecided. Each step judges all the dependencies at once, and sees only the rows that were left when it began.
-- A rival may itself be set aside, in the same step or a later one. A row that's set aside never comes back, even if no kept row contradicts it.
+- A rival may itself be set aside, in the same step or a later one. A row that a step puts out never comes back unless it's corrected, even if no kept row contradicts it.
+- Correcting is off unless I ask for it, and changes neither how the steps judge nor what sifting refuses. An overruled or outvoted row takes its rival's value in the one field that its entry would name, and is kept in its place, apart from the rows in the open question above.
+- The new value is the rival's as I passed it, even if the rival is itself corrected or set aside. A corrected row casts no new vote, and is kept even if it now repeats an undecided one.
+- Corrections come in the order of my rows, and each repeat of a row has its own.
 - The first trusted row in a dispute is the one with the lowest number, whatever the order of my list.
 - Sifting refuses a row of the wrong size, then the first trusted number that isn't a row's, which may be negative, and then trusted rows that contradict each other.
-- On a million rows with a few typos in each thousand, listing the disputes or sifting takes at most a few times as long as splitting clean rows. Neither takes time that grows with the square of the rows.
+- On a million rows with a few typos in each thousand, listing the disputes or sifting, with or without correcting, takes at most a few times as long as splitting clean rows. Neither takes time that grows with the square of the rows.
