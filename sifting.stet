@@ -1,8 +1,8 @@
-// Sets doubtful rows aside, so that the rest can be split.
+// Sets doubtful rows aside or corrects them, so that the rest can be split.
 
 part of normalform
 
-// The step of sifting that set a row aside, which is `:overruled`, `:outvoted` or `:undecided`.
+// The step of sifting that put a row out, which is `:overruled`, `:outvoted` or `:undecided`.
 pub type Step = rulings.Step
 
 // A row that was set aside. It agrees with its rival on the dependency's `from`, but differs in
@@ -15,8 +15,24 @@ SetAside is Shown {
   }
 }
 
-// Each row is in one of these lists, which are both in the order of the rows.
-pub data Sifted<V: Owned> { kept: List<List<V>>, set_aside: List<SetAside> }
+// A row that was kept with its rival's value in one field, instead of being set aside.
+pub data Correction<V: Owned> {
+  row: Size,
+  step: Step,
+  dependency: Dependency,
+  field: Text,
+  rival: Size,
+  old_value: V,
+  new_value: V,
+}
+
+// Each row is either kept or set aside, and a kept one that was changed has a correction. All three
+// lists are in the order of the rows.
+pub data Sifted<V: Owned> {
+  kept: List<List<V>>,
+  set_aside: List<SetAside>,
+  corrections: List<Correction<V>> = [],
+}
 
 // A trusted number that isn't a row's.
 pub data NoSuchRow { row: Int }
@@ -35,12 +51,23 @@ NoSuchRow is Shown {
 //    different value.
 //
 // An entry names the first dispute that put its row out. Rows are always numbered as they were
-// passed, from 0. It fails with the first of these that applies:
+// passed, from 0.
+//
+// With `correct`, an overruled or outvoted row then takes its rival's value in the field that its
+// entry would name, and is kept. A wrong majority overwrites a right value, so read the
+// corrections. The row is still set aside if that dispute's lead is tied, or if it would then
+// contradict a row that's kept anyway, or another corrected row that passes those two tests.
+//
+// It fails with the first of these that applies:
 // - WrongSize, as `split` does.
 // - NoSuchRow, for the first number in `trusted` that isn't a row's.
 // - Contradictions, if the trusted rows alone couldn't be split.
-pub fn Schema.sift<V: Key + Copy + Owned>(self, rows: [List<V>], trusted: [Int] = []) -> Sifted<V>
-    fails WrongSize | NoSuchRow | Contradictions {
+pub fn Schema.sift<V: Key + Copy + Owned>(
+  self,
+  rows: [List<V>],
+  trusted: [Int] = [],
+  correct: Bool = false,
+) -> Sifted<V> fails WrongSize | NoSuchRow | Contradictions {
   claim never panics
   claim succeeds
     == (have_size(rows, @fields.size)
@@ -75,7 +102,8 @@ pub fn Schema.sift<V: Key + Copy + Owned>(self, rows: [List<V>], trusted: [Int] 
   is_trusted = flag_rows(rows.size, trusted)
   @refuse_contradictions_among(rows, is_trusted, proof_only(trusted))
   found = find_rulings(rows, @rules, is_trusted, proof_only(rows_at(rows, trusted)))
-  sifted = @sifted(rows, found)
+  corrected = if correct { find_corrected(rows, @rules, found) } else { Map() }
+  sifted = @sifted(rows, found, corrected)
   proof fates_are_safe(self, rows, rows_at(rows, trusted), sifted)
   sifted
 }
@@ -140,7 +168,12 @@ fn Violation.renumbered(self, numbers: [Size]) -> Violation {
   Violation { dependency: @dependency, pairs: @pairs.map(((a, b)) => (numbers[a], numbers[b])) }
 }
 
-fn Schema.sifted<V: Key + Copy + Owned>(self, rows: [List<V>], found: [Ruling?]) -> Sifted<V> {
+fn Schema.sifted<V: Key + Copy + Owned>(
+  self,
+  rows: [List<V>],
+  found: [Ruling?],
+  corrected: Map<Size, List<V>>,
+) -> Sifted<V> {
   proved require found.size == rows.size and every at, row in rows {
     if found[at] is some(ruling) { ruling.is_true_of(row, rows, @rules) }
   }
@@ -148,7 +181,7 @@ fn Schema.sifted<V: Key + Copy + Owned>(self, rows: [List<V>], found: [Ruling?])
   claim result.divides(rows) and result.follows(rows, found)
   claim every entry in result.set_aside { entry.is_true_of(@fields, @dependencies, rows) }
 
-  var kept = List<List<V>>(), set_aside = List<SetAside>()
+  var kept = List<List<V>>(), set_aside = List<SetAside>(), corrections = List<Correction<V>>()
   for at, row in rows {
     invariant kept == rows_at(rows, range_list(0, at).filter(i => found[i] is none))
     invariant is_ascending(set_aside.map(entry => entry.row))
@@ -166,12 +199,17 @@ fn Schema.sifted<V: Key + Copy + Owned>(self, rows: [List<V>], found: [Ruling?])
       none => kept.push(row)
       some(ruling) => {
         proof named_rows_clash(self, ruling.rule, ruling.field, row, rows[ruling.rival])
-        set_aside.push(@entry(at, ruling))
+        if corrected.get(at) is some(changed) {
+          kept.push(changed)
+          corrections.push(@correction(rows, at, ruling))
+        } else {
+          set_aside.push(@entry(at, ruling))
+        }
       }
     }
   }
 
-  sifted = Sifted { kept, set_aside }
+  sifted = Sifted { kept, set_aside, corrections }
   prove every i in 0..rows.size { sifted.sets_aside(i) == (found[i] is not none) }
   prove range_list(0, rows.size).filter(i => found[i] is none)
     == range_list(0, rows.size).filter(i => not sifted.sets_aside(i))
@@ -187,5 +225,22 @@ fn Schema.entry(self, row: Size, ruling: Ruling) -> SetAside {
     dependency: @dependencies[ruling.rule],
     field: @fields[ruling.field],
     rival: ruling.rival,
+  }
+}
+
+fn Schema.correction<V: Key + Copy + Owned>(
+  self,
+  rows: [List<V>],
+  row: Size,
+  ruling: Ruling,
+) -> Correction<V> {
+  Correction {
+    row,
+    step: ruling.step,
+    dependency: @dependencies[ruling.rule],
+    field: @fields[ruling.field],
+    rival: ruling.rival,
+    old_value: rows[row][ruling.field],
+    new_value: rows[ruling.rival][ruling.field],
   }
 }

@@ -184,3 +184,42 @@ pub fn conflicts<V: Key + Copy + Owned>(rows: [List<V>], rule: Rule) -> List<(Si
 
   pairs
 }
+
+// Keeps the rows that none of the others contradicts. The others may contradict each other.
+pub fn uncontradicted<V: Key + Copy + Owned>(
+  take rows: List<List<V>>,
+  others: [List<V>],
+  rules: [Rule],
+) -> List<List<V>> {
+  for rule in rules {
+    found = witnesses(others, rule, piece_set(rows, rule.from))
+    rows.retain(row => {
+      group = found.get(project(row, rule.from)) else return true
+      group.all(other => are_alike(row, other, rule.to))
+    })
+  }
+
+  rows
+}
+
+// For each of the wanted values on the rule's left, finds up to two rows that have them and differ
+// on its right. A row that contradicts any of that group contradicts one of those two.
+fn witnesses<V: Key + Copy + Owned>(
+  rows: [List<V>],
+  rule: Rule,
+  wanted: Set<List<V>>,
+) -> Map<List<V>, List<List<V>>> {
+  var found = Map<List<V>, List<List<V>>>()
+  for row in rows {
+    key = project(row, rule.from)
+    if not wanted.has(key) { continue }
+    edit group = found.get_or_insert(key, [])
+    if group.size < 2 and not group.any(other => are_alike(row, other, rule.to)) { group.push(row) }
+  }
+
+  found
+}
+
+fn are_alike<V: Key + Copy>(a: [V], b: [V], fields: [Size]) -> Bool {
+  fields.all(field => a[field] == b[field])
+}

@@ -15,7 +15,14 @@ import ./rules { Rule }
 pub type Step = overruled | outvoted | undecided
 
 // Why a row is set aside. It contradicts its rival in a field of the rule at this position.
-pub data Ruling { step: Step, rule: Size, field: Size, rival: Size }
+pub data Ruling {
+  step: Step,
+  rule: Size,
+  field: Size,
+  rival: Size,
+  // Whether the rival's side alone won that contest. In a tie, the rival is just the first.
+  has_winner: Bool,
+}
 
 pub spec fn Ruling.is_true_of<V: Exact + Equal>(
   self,
@@ -127,10 +134,11 @@ fn put_out(
   proved require are_sides(sides, rulings.size) and found.size == sides.size
   claim are_put_out(step, contest, sides, found, old rulings, rulings)
 
+  has_winner = found.count(rival => rival is none) == 1
   for at, side in sides {
     rival = found[at] else continue
     spec earlier = rulings
-    ruling = Ruling { step, rule: contest.rule, field: contest.field, rival }
+    ruling = Ruling { step, rule: contest.rule, field: contest.field, rival, has_winner }
     for done, row in side {
       invariant rulings.size == earlier.size and every each, was in earlier {
         rulings[each] == if was is none and side[..done].has(each) { ruling } else { was }

@@ -1,0 +1,156 @@
+import normalform {
+  Contradictions, Correction, Dependency, NoSuchRow, Schema, Sifted, Step, Violation, WrongSize,
+}
+import ./samples { addresses, lists, schema_of, tied_rows }
+
+fn on_address(
+  row: Size,
+  step: Step,
+  rival: Size,
+  old_value: Str,
+  new_value: Str,
+) -> Correction<Text> {
+  dependency = Dependency(["customer"], ["address"])
+  Correction { row, step, dependency, field: "address", rival, old_value, new_value }
+}
+
+fn on_customer(row: Size, rival: Size, old_value: Str, new_value: Str) -> Correction<Text> {
+  dependency = Dependency(["order"], ["customer"])
+  Correction { row, step: :outvoted, dependency, field: "customer", rival, old_value, new_value }
+}
+
+fn all_kept(kept: [List<Text>], corrections: [Correction<Text>]) -> Sifted<Text> {
+  Sifted { kept, set_aside: [], corrections }
+}
+
+fn entries(sifted: Sifted<Text>) -> List<(Size, Step, Size)> {
+  sifted.set_aside.map(entry => (entry.row, entry.step, entry.rival))
+}
+
+fn order_items() -> Schema {
+  schema_of("order item customer address", "order > customer; customer > address")
+}
+
+const mistyped: List<List<Text>> = [
+  ["1", "Ann", "Elm Stt"],
+  ["2", "Ann", "Elm St"],
+  ["3", "Bob", "Oak Rd"],
+  ["4", "Ann", "Elm St"],
+]
+
+test "a typo is corrected in its place, but only if that's asked for" {
+  var kept = mistyped
+  kept[0][2] = "Elm St"
+  expect addresses().sift(mistyped, correct: true)
+    == all_kept(kept, [on_address(0, :outvoted, 1, "Elm Stt", "Elm St")])
+
+  plain = addresses().sift(mistyped)
+  expect plain.kept == mistyped[1..] and entries(plain) == [(0, :outvoted, 1)]
+  expect plain.corrections.is_empty()
+  expect addresses().sift(lists(""), correct: each(false, true)) == all_kept([], [])
+}
+
+test "a trusted row's value replaces the majority's, and is otherwise replaced by it" {
+  var rows = mistyped
+  rows.append([["5", "Bob", "Oak Rd"], ["6", "Bob", "Ash Ln"]])
+  typo = on_address(0, :outvoted, 1, "Elm Stt", "Elm St")
+
+  var kept = copy rows
+  kept[0][2] = "Elm St"
+  kept[5][2] = "Oak Rd"
+  expect addresses().sift(rows, correct: true)
+    == all_kept(kept, [typo, on_address(5, :outvoted, 2, "Ash Ln", "Oak Rd")])
+
+  for row in [2, 4, 5] { kept[row][2] = "Ash Ln" }
+  moves = [2, 4].map(row => on_address(row, :overruled, 5, "Oak Rd", "Ash Ln"))
+  expect addresses().sift(rows, trusted: [5], correct: true) == all_kept(kept, [typo] + moves)
+}
+
+test "each repeat has its own correction, and a row that now repeats another is kept" {
+  expect addresses().sift(lists("1 Ann Elm; 1 Ann Elmm; 2 Ann Elm; 1 Ann Elmm"), correct: true)
+    == all_kept(
+      lists("1 Ann Elm; 1 Ann Elm; 2 Ann Elm; 1 Ann Elm"),
+      [1, 3].map(row => on_address(row, :outvoted, 0, "Elmm", "Elm")),
+    )
+}
+
+fn tie_and_typo() -> List<List<Text>> {
+  lists("1 Ann Elm; 2 Ann Ash; 3 Bob Oka; 4 Bob Oak; 5 Bob Oak")
+}
+
+test "undecided rows are still set aside, with the same entries" {
+  found = addresses().sift(tie_and_typo(), correct: true)
+  expect found.kept == lists("3 Bob Oak; 4 Bob Oak; 5 Bob Oak")
+  expect found.corrections == [on_address(2, :outvoted, 3, "Oka", "Oak")]
+  expect entries(found) == [(0, :undecided, 1), (1, :undecided, 0)]
+  expect found.set_aside == addresses().sift(tie_and_typo()).set_aside[..2]
+}
+
+test "a field that determines another can be corrected" {
+  rows = lists("1 pen Ann Elm; 1 ink Ann Elm; 1 pad Anne Elm; 2 pen Bob Oak")
+  kept = lists("1 pen Ann Elm; 1 ink Ann Elm; 1 pad Ann Elm; 2 pen Bob Oak")
+  expect order_items().sift(rows, correct: true)
+    == all_kept(kept, [on_customer(2, 0, "Anne", "Ann")])
+}
+
+test "sift refuses the same inputs, whether or not it corrects" {
+  correct = each(false, true)
+  var rows = tie_and_typo()
+  violation = Violation { dependency: Dependency(["customer"], ["address"]), pairs: [(0, 1)] }
+  expect addresses().sift(rows, [1, 0], correct) fails Contradictions { violations: [violation] }
+  expect addresses().sift(rows, [1, 0, 5], correct) fails NoSuchRow { row: 5 }
+
+  rows[3].truncate(2)
+  expect addresses().sift(rows, [1, 0, 5], correct) fails WrongSize { row: 3, size: 2, expected: 3 }
+}
+
+test "a row isn't corrected if its dispute's lead is tied" {
+  rows = each(tied_rows(), tied_rows()[1..] + tied_rows()[..1])
+  expect addresses().sift(rows, correct: true) == addresses().sift(rows)
+}
+
+test "nor if one of the tied values then loses elsewhere, since it may be the rival's" {
+  (elm, ash) = (lists("1 pen Ann Elm; 2 pen Ann Elm"), lists("3 pen Ann Ash; 3 ink Ann Ash"))
+  rest = lists("4 pen Ann Fir; 3 pad Bob Oak; 3 cap Bob Oak; 3 nib Bob Oak")
+  rows = each(elm + ash, ash + elm) + rest
+  expect order_items().sift(rows, correct: true).kept == elm + rest[1..]
+}
+
+test "a row with two typos stays aside, since correcting one would leave the other" {
+  schema = schema_of("order customer name zip", "customer > zip name")
+  rows = lists("1 7 Ann 10; 2 7 Ann 10; 3 7 Anne 11")
+  trusted = each(List<Int>(), [0])
+  expect schema.sift(rows, trusted, correct: true) == schema.sift(rows, trusted)
+}
+
+test "a row stays aside if its new value would make it contradict a kept row" {
+  rows = lists("1 pen Ann Elm; 1 ink Ann Elm; 1 pad Bob Oak; 2 pen Bob Oak")
+  expect order_items().sift(rows, correct: true) == order_items().sift(rows)
+}
+
+fn discounts() -> Schema {
+  schema_of("order item customer price", "order > customer; customer item > price")
+}
+
+test "two rows both stay aside if they would contradict each other once corrected" {
+  rows = lists("1 pen Ann 3; 1 ink Ann 5; 1 pad Anne 7; 1 pad An 8")
+  expect discounts().sift(rows, correct: true) == discounts().sift(rows)
+}
+
+test "a row that a kept one rules out doesn't stop another's correction" {
+  rows = lists("1 pen Ann 3; 1 ink Ann 5; 1 pad Anne 7; 1 pad An 8; 2 pad Ann 7")
+  found = discounts().sift(rows, correct: true)
+  expect found.corrections == [on_customer(2, 0, "Anne", "Ann")]
+  expect entries(found) == [(3, :outvoted, 0)]
+}
+
+test "a row takes the value of a rival that is itself corrected, or set aside" {
+  schema = schema_of("order customer name zip", "customer > zip name")
+  found = schema.sift(lists("1 7 Anne 10; 2 7 Ann 11; 3 7 Ann 10"), correct: true)
+  expect found.kept == lists("1 7 Ann 10; 2 7 Ann 10; 3 7 Ann 10")
+  expect found.corrections.map(one => (one.row, one.rival)) == [(0, 1), (1, 0)]
+
+  tied = schema.sift(lists("1 7 Anne 10; 2 7 An 11; 3 7 Ann 10"), correct: true)
+  expect tied.kept == lists("2 7 An 10")
+  expect entries(tied) == [(0, :undecided, 2), (2, :undecided, 0)]
+}
