@@ -1,7 +1,9 @@
 import normalform {
   Contradictions, Correction, Dependency, NoSuchRow, Schema, Sifted, Step, Violation, WrongSize,
 }
-import ./samples { addresses, lists, schema_of, tied_rows }
+import random
+import ./model
+import ./samples { addresses, dirty_rows, lists, random_schema, random_trust, schema_of, tied_rows }
 
 fn on_address(
   row: Size,
@@ -153,4 +155,30 @@ test "a row takes the value of a rival that is itself corrected, or set aside" {
   tied = schema.sift(lists("1 7 Anne 10; 2 7 An 11; 3 7 Ann 10"), correct: true)
   expect tied.kept == lists("2 7 An 10")
   expect entries(tied) == [(0, :undecided, 2), (2, :undecided, 0)]
+}
+
+// Corrected rows seldom contradict each other, so each seed draws several schemas.
+test "correcting gives what the slow model does, and keeps rows that split" (seed: u32) {
+  var rng = random.new(seed)
+  for _ in 0..5 {
+    schema = random_schema(edit rng)
+    rows = dirty_rows(edit rng, schema)
+    trusted = random_trust(edit rng, schema, rows)
+    found = schema.sift(rows, trusted, correct: true)
+    expect found == model.sift_and_correct(schema.fields, schema.dependencies, rows, trusted)
+    expect model.obeys(schema.fields, schema.dependencies, found.kept)
+  }
+}
+
+test "without a tie, every outvoted row is corrected if the rows would then split" (seed: u32) {
+  var rng = random.new(seed)
+  schema = random_schema(edit rng)
+  rows = dirty_rows(edit rng, schema)
+  put_out = schema.sift(rows).set_aside
+  wanted =
+    model.correct(schema.fields, rows, put_out, put_out.filter(entry => entry.step == :outvoted))
+  has_tie = schema.disputes(rows).any(one => one.candidates[0].votes == one.candidates[1].votes)
+  if not has_tie and model.obeys(schema.fields, schema.dependencies, wanted.kept) {
+    expect schema.sift(rows, correct: true) == wanted
+  }
 }

@@ -1,6 +1,8 @@
 // Slow, obvious versions of the textbook definitions. They call nothing of the package's.
 
-import normalform { Candidate, Dependency, Dispute, SetAside, Sifted, Step, Table, Violation }
+import normalform {
+  Candidate, Correction, Dependency, Dispute, SetAside, Sifted, Step, Table, Violation,
+}
 
 pub fn subsets(fields: [Text]) -> List<List<Text>> {
   var found: List<List<Text>> = [[]]
@@ -207,6 +209,82 @@ fn rival(step: Step, dispute: Dispute<Int>, trusted: [Int], row: Size) -> Size? 
     :overruled | :outvoted => none
     :undecided => others.flat_map(each => each.rows).min()
   }
+}
+
+// Sifts, and then makes each correction that has a clear winner and leaves no contradiction.
+pub fn sift_and_correct(
+  fields: [Text],
+  given: [Dependency],
+  rows: [List<Int>],
+  trusted: [Int],
+) -> Sifted<Int> {
+  plain = sift(fields, given, rows, trusted)
+  voters = numbers_except(rows.size, plain.set_aside.filter(entry => entry.step == :overruled))
+  ties = disputes(fields, given, rows, voters)
+    .filter(each => { each.candidates[0].votes == each.candidates[1].votes })
+
+  fitting = plain.set_aside.filter(entry => {
+    has_winner = match entry.step {
+      :overruled => true
+      :outvoted => not ties.any(tie => is_named_by(tie, entry))
+      :undecided => false
+    }
+
+    has_winner and obeys(fields, given, plain.kept + [corrected_row(fields, rows, entry)])
+  })
+
+  chosen = fitting.filter(entry => {
+    fitting.all(
+      other => obeys(fields, given, [entry, other].map(one => corrected_row(fields, rows, one)))
+    )
+  })
+
+  correct(fields, rows, plain.set_aside, chosen)
+}
+
+fn is_named_by(dispute: Dispute<Int>, entry: SetAside) -> Bool {
+  dispute.dependency == entry.dependency
+    and dispute.field == entry.field
+    and dispute.candidates.any(each => each.rows.has(entry.row))
+}
+
+// Turns the chosen entries into corrections, whatever comes of it.
+pub fn correct(
+  fields: [Text],
+  rows: [List<Int>],
+  entries: [SetAside],
+  chosen: [SetAside],
+) -> Sifted<Int> {
+  var changed = copy rows
+  for entry in chosen { changed[entry.row] = corrected_row(fields, rows, entry) }
+  corrections = chosen.map(entry => Correction {
+    row: entry.row,
+    step: entry.step,
+    dependency: entry.dependency,
+    field: entry.field,
+    rival: entry.rival,
+    old_value: values(fields, rows[entry.row], [entry.field])[0],
+    new_value: values(fields, changed[entry.row], [entry.field])[0],
+  })
+
+  set_aside = entries.filter(entry => not chosen.has(entry))
+  Sifted {
+    kept: numbers_except(rows.size, set_aside).map(row => changed[row]),
+    set_aside,
+    corrections,
+  }
+}
+
+fn corrected_row(fields: [Text], rows: [List<Int>], entry: SetAside) -> List<Int> {
+  List.filled_by(
+    fields.size,
+    at => rows[if fields[at] == entry.field { entry.rival } else { entry.row }][at],
+  )
+}
+
+fn numbers_except(count: Size, entries: [SetAside]) -> List<Size> {
+  numbers: List<Size> = List.filled_by(count, at => at)
+  numbers.filter(row => not entries.any(entry => entry.row == row))
 }
 
 // Returns the values that the rows have for one part, without repeats.

@@ -121,6 +121,20 @@ pub fn dirty_rows(edit rng: random.Rng, schema: Schema) -> List<List<Int>> {
   rows
 }
 
+pub fn random_numbers(edit rng: random.Rng, count: Size) -> List<Int> {
+  if count == 0 { [] } else { List.filled_by(rng.below(5), _ => rng.below(count)) }
+}
+
+// Draws the numbers of rows that don't contradict each other, in any order and with repeats.
+pub fn random_trust(edit rng: random.Rng, schema: Schema, rows: [List<Int>]) -> List<Int> {
+  var trusted = random_numbers(edit rng, rows.size)
+  while not model.obeys(schema.fields, schema.dependencies, trusted.map(row => rows[row])) {
+    _ = trusted.pop()
+  }
+
+  trusted
+}
+
 pub fn order_rows() -> List<List<Text>> {
   lists("1 pen 2 ann elm 3; 1 ink 1 ann elm 5; 2 pen 9 bob oak 3; 3 ink 4 ann elm 5")
 }

@@ -1,9 +1,12 @@
 import normalform {
-  Contradictions, Dependency, NoSuchRow, Schema, SetAside, Sifted, Step, Violation, WrongSize,
+  Contradictions, Dependency, NoSuchRow, SetAside, Sifted, Step, Violation, WrongSize,
 }
 import random
 import ./model
-import ./samples { addresses, dependencies, dirty_rows, lists, random_schema, schema_of, tied_rows }
+import ./samples {
+  addresses, dependencies, dirty_rows, lists, random_numbers, random_schema, random_trust,
+  schema_of, tied_rows,
+}
 
 fn entry(row: Size, step: Step, dependency: Str, field: Str, rival: Size) -> SetAside {
   SetAside { row, step, dependency: dependencies(dependency)[0], field, rival }
@@ -127,20 +130,6 @@ test "sift refuses a wrong size, then a number that's no row's, then trusted row
   }
 }
 
-fn random_numbers(edit rng: random.Rng, count: Size) -> List<Int> {
-  if count == 0 { [] } else { List.filled_by(rng.below(5), _ => rng.below(count)) }
-}
-
-// Draws the numbers of rows that don't contradict each other, in any order and with repeats.
-fn random_trust(edit rng: random.Rng, schema: Schema, rows: [List<Int>]) -> List<Int> {
-  var trusted = random_numbers(edit rng, rows.size)
-  while not model.obeys(schema.fields, schema.dependencies, trusted.map(row => rows[row])) {
-    _ = trusted.pop()
-  }
-
-  trusted
-}
-
 test "sifting gives what the slow model does, and keeps trusted rows that split" (seed: u32) {
   var rng = random.new(seed)
   schema = random_schema(edit rng)
@@ -160,7 +149,12 @@ test "reordering and repeating rows doesn't change which are kept" (seed: u32) {
   var others = rows + random_numbers(edit rng, rows.size).map(row => rows[row])
   rng.shuffle(edit others)
   same_trusted = trusted.map(row => others.find(rows[row]) else panic("it's there"))
-  expect Set.of(schema.sift(others, same_trusted).kept) == Set.of(schema.sift(rows, trusted).kept)
+  for correct in [false, true] {
+    (one, other) = (schema.sift(rows, trusted, correct), schema.sift(others, same_trusted, correct))
+    expect Set.of(other.kept) == Set.of(one.kept)
+    expect Set.of(other.set_aside.map(entry => others[entry.row]))
+      == Set.of(one.set_aside.map(entry => rows[entry.row]))
+  }
 }
 
 test "trusted rows that disagree fail as splitting them would, by the caller's numbers" (
