@@ -45,11 +45,11 @@ fn many_rows(count: Size) {
 }
 
 // Gives a typo to about five rows in each thousand, in any field from `first_field` on.
-fn many_typos(schema: Schema, take rows: List<List<Text>>, first_field: Size) {
-  Console.print("{rows.size} rows of {schema.fields.size} fields, with typos")
-  _ = timed("split before the typos", () => schema.propose().split(rows))
+fn many_typos(schema: Schema, clean: [List<Text>], first_field: Size) {
+  Console.print("{clean.size} rows of {schema.fields.size} fields, with typos")
+  _ = timed("split before the typos", () => schema.propose().split(clean))
 
-  var spoilt = List<Size>()
+  var rows = copy clean, spoilt = List<Size>()
   for at in 0..rows.size by 199 {
     rows[at][first_field + spoilt.size % (schema.fields.size - first_field)].add("?{at}")
     spoilt.push(at)
@@ -61,6 +61,11 @@ fn many_typos(schema: Schema, take rows: List<List<Text>>, first_field: Size) {
 
   sifted = timed("sift", () => schema.sift(rows))
   if sifted.set_aside.map(entry => entry.row) != spoilt { panic("those aren't the typos") }
+
+  corrected = timed("sift, correcting", () => schema.sift(rows, correct: true))
+  if corrected.kept != clean or corrected.corrections.map(each => each.row) != spoilt {
+    panic("the typos weren't corrected")
+  }
 
   sound = List.filled_by(rows.size, at => at).filter(at => at % 199 != 0)
   checked = timed("sift, trusting all the sound rows", () => schema.sift(rows, sound))
@@ -90,6 +95,11 @@ fn one_large_dispute(count: Size) {
   sifted = timed("sift", () => schema.sift(rows))
   if sifted.set_aside.count(entry => entry.step == :undecided) != count {
     panic("every row is undecided")
+  }
+
+  corrected = timed("sift, correcting all to one", () => schema.sift(rows, [0], correct: true))
+  if corrected.kept.count(row => row[2] == "0") != count {
+    panic("every row takes the trusted value")
   }
 }
 

@@ -1,6 +1,6 @@
 // Larger cases than the model can check. bench/ times far larger ones.
 
-import normalform { Dependency, Schema }
+import normalform { Correction, Dependency, Schema }
 import ./samples { addresses, orders }
 
 test "20,000 rows split and rejoin" {
@@ -28,6 +28,29 @@ test "200,000 rows in one dispute, with a different value each, are all undecide
   expect sifted.kept.is_empty() and sifted.set_aside.size == rows.size
   for at, entry in sifted.set_aside {
     expect entry.row == at and entry.step == :undecided and entry.rival == Int(at == 0)
+  }
+}
+
+test "199,998 rows that lose one dispute are all corrected" {
+  set_time_limit(120s)
+  rows: List<List<Text>> =
+    List.filled_by(200_000, at => ["{at}", "Ann", if at < 2 { "Elm" } else { "{at}" }])
+  sifted = addresses().sift(rows, correct: true)
+  expect sifted.kept.size == rows.size and sifted.set_aside.is_empty()
+  for at, row in sifted.kept { expect row == ["{at}", "Ann", "Elm"] }
+
+  expect sifted.corrections.size == 199_998
+  dependency = Dependency(["customer"], ["address"])
+  for row in 2..rows.size {
+    expect sifted.corrections[row - 2] == Correction<Text> {
+      row,
+      step: :outvoted,
+      dependency,
+      field: "address",
+      rival: 0,
+      old_value: "{row}",
+      new_value: "Elm",
+    }
   }
 }
 
