@@ -2,7 +2,7 @@
 
 import ./core/fates { have_same_rows }
 import ./normalform {
-  Decomposition, Dependency, Schema, nothing_is_lost, rows_at, same_rows_are_kept,
+  Decomposition, Dependency, Schema, Sifted, nothing_is_lost, rows_at, same_rows_are_kept,
   split_tables_are_sound, split_tables_hold_their_rows,
 }
 
@@ -54,4 +54,23 @@ pub fn kept_both_ways(
     rows_at(others, other_trusted),
   )
   (one.kept, other.kept)
+}
+
+// Every row that's kept without correcting is also kept with it, unchanged.
+pub fn plain_and_corrected(
+  schema: Schema,
+  rows: [List<Text>],
+  trusted: [Int],
+) -> (Sifted<Text>, Sifted<Text>) {
+  claim if succeeds {
+    every row in result.0.kept { result.1.kept.has(row) }
+  }
+
+  claim if succeeds {
+    every at in 0..rows.size {
+      result.0.sets_aside(at) == (result.1.sets_aside(at) or result.1.corrects(at))
+    }
+  }
+
+  (schema.sift(rows, trusted), schema.sift(rows, trusted, correct: true))
 }

@@ -77,15 +77,24 @@ pub fn Schema.sift<V: Key + Copy + Owned>(
   // The kept rows can be split, and no trusted row is lost.
   claim if succeeds { @accepts(result.kept) }
   claim if succeeds {
-    every at in trusted { result.kept.has(rows[at]) and not result.sets_aside(at) }
+    every at in trusted {
+      result.kept.has(rows[at]) and not result.sets_aside(at) and not result.corrects(at)
+    }
   }
 
-  claim if succeeds { result.divides(rows) }
+  claim if succeeds { result.is_in_order() and result.divides(@fields, rows) }
   claim if succeeds {
     every entry in result.set_aside { entry.is_true_of(@fields, @dependencies, rows) }
   }
 
+  claim if succeeds {
+    every each in result.corrections { each.is_true_of(@fields, @dependencies, rows) }
+  }
+
   claim if succeeds { @gives_fates(result, rows, rows_at(rows, trusted)) }
+  claim if succeeds and not correct {
+    result.corrections.is_empty() and @all_survive(result.kept, rows, rows_at(rows, trusted))
+  }
 
   claim if fails WrongSize(wrong) { wrong.is_true_of(rows, @fields.size) }
   claim if fails NoSuchRow(missing) {
@@ -104,7 +113,9 @@ pub fn Schema.sift<V: Key + Copy + Owned>(
   found = find_rulings(rows, @rules, is_trusted, proof_only(rows_at(rows, trusted)))
   corrected = if correct { find_corrected(rows, @rules, found) } else { Map() }
   sifted = @sifted(rows, found, corrected)
-  proof fates_are_safe(self, rows, rows_at(rows, trusted), sifted)
+  proof rulings_give_fates(self, rows, rows_at(rows, trusted), found, corrected, sifted)
+  proof kept_rows_obey(self, rows, rows_at(rows, trusted), found, corrected, sifted)
+  proof trusted_rows_survive(self, rows, rows_at(rows, trusted))
   sifted
 }
 
@@ -178,22 +189,20 @@ fn Schema.sifted<V: Key + Copy + Owned>(
     if found[at] is some(ruling) { ruling.is_true_of(row, rows, @rules) }
   }
 
-  claim result.divides(rows) and result.follows(rows, found)
+  proved require have_size(rows, @fields.size) and are_drafts(corrected, rows, found)
+  claim result.is_in_order()
+    and result.divides(@fields, rows)
+    and result.follows(rows, found, corrected)
   claim every entry in result.set_aside { entry.is_true_of(@fields, @dependencies, rows) }
+  claim every each in result.corrections { each.is_true_of(@fields, @dependencies, rows) }
 
   var kept = List<List<V>>(), set_aside = List<SetAside>(), corrections = List<Correction<V>>()
   for at, row in rows {
-    invariant kept == rows_at(rows, range_list(0, at).filter(i => found[i] is none))
-    invariant is_ascending(set_aside.map(entry => entry.row))
-    invariant every entry in set_aside {
-      entry.row < at
-        and found[entry.row]?.step == entry.step
-        and entry.is_true_of(@fields, @dependencies, rows)
-    }
-
-    invariant every i in 0..at {
-      found[i] is none or any entry in set_aside { entry.row == i }
-    }
+    invariant are_kept_before(at, kept, rows, found, corrected)
+    invariant are_entries_before(at, set_aside, found, corrected)
+    invariant are_corrections_before(at, corrections, found, corrected)
+    invariant every entry in set_aside { entry.is_true_of(@fields, @dependencies, rows) }
+    invariant every each in corrections { each.describes(self, rows, corrected) }
 
     match found[at] {
       none => kept.push(row)
@@ -210,9 +219,7 @@ fn Schema.sifted<V: Key + Copy + Owned>(
   }
 
   sifted = Sifted { kept, set_aside, corrections }
-  prove every i in 0..rows.size { sifted.sets_aside(i) == (found[i] is not none) }
-  prove range_list(0, rows.size).filter(i => found[i] is none)
-    == range_list(0, rows.size).filter(i => not sifted.sets_aside(i))
+  proof rows_are_divided(self, rows, found, corrected, sifted)
   sifted
 }
 
@@ -234,6 +241,9 @@ fn Schema.correction<V: Key + Copy + Owned>(
   row: Size,
   ruling: Ruling,
 ) -> Correction<V> {
+  proved require have_size(rows, @fields.size) and row < rows.size and ruling.rival < rows.size
+  proved require ruling.rule < @dependencies.size and ruling.field < @fields.size
+
   Correction {
     row,
     step: ruling.step,

@@ -360,31 +360,92 @@ spec fn SetAside.is_true_of<V: Exact + Equal>(
     and clash_on(fields, @dependency, @field, rows[@row], rows[@rival])
 }
 
-spec fn Sifted.sets_aside<V: Key + Copy + Owned>(self, row: Int) -> Bool {
+internal spec fn Sifted.sets_aside<V: Key + Copy + Owned>(self, row: Int) -> Bool {
   any entry in @set_aside { entry.row == row }
 }
 
-// No row has two entries, and those that have none are the kept ones. Both are in the rows' order.
-spec fn Sifted.divides<V: Key + Copy + Owned>(self, rows: [List<V>]) -> Bool {
-  is_ascending(@set_aside.map(entry => entry.row))
-    and @kept == rows_at(rows, range_list(0, rows.size).filter(at => not @sets_aside(at)))
+// The row had the old value, and really contradicted a rival that has the new one.
+spec fn Correction.is_true_of<V: Key + Copy + Owned>(
+  self,
+  fields: [Text],
+  dependencies: [Dependency],
+  rows: [List<V>],
+) -> Bool {
+  dependencies.has(@dependency)
+    and @row < rows.size
+    and @rival < rows.size
+    and clash_on(fields, @dependency, @field, rows[@row], rows[@rival])
+    and has_value(fields, rows[@row], @field, @old_value)
+    and has_value(fields, rows[@rival], @field, @new_value)
 }
 
-// A row is kept if it survives all three steps, as core/fates.stet defines them. Otherwise its
-// entry names the step that put it out.
+// `changed` has the new value in the field that's named, and the row's own in all the others.
+spec fn Correction.turns<V: Key + Copy + Owned>(
+  self,
+  fields: [Text],
+  row: [V],
+  changed: [V],
+) -> Bool {
+  changed.size == row.size == fields.size and every at, name in fields {
+    changed[at] == if name == @field { @new_value } else { row[at] }
+  }
+}
+
+internal spec fn Sifted.corrects<V: Key + Copy + Owned>(self, row: Int) -> Bool {
+  any each in @corrections { each.row == row }
+}
+
+// No row has two entries, two corrections or one of each, and both lists are in the rows' order.
+spec fn Sifted.is_in_order<V: Key + Copy + Owned>(self) -> Bool {
+  is_ascending(@set_aside.map(entry => entry.row))
+    and is_ascending(@corrections.map(each => each.row))
+    and every each in @corrections { not @sets_aside(each.row) }
+}
+
+// The kept rows are those that have no entry, in their order. Each is changed just as its
+// correction says, or else not at all.
+spec fn Sifted.divides<V: Key + Copy + Owned>(self, fields: [Text], rows: [List<V>]) -> Bool {
+  numbers = range_list(0, rows.size).filter(at => not @sets_aside(at))
+  @kept.size == numbers.size and every place, at in numbers {
+    rows.get(at) is some(row)
+      and (@corrects(at) or @kept[place] == row)
+      and every each in @corrections {
+        if each.row == at { each.turns(fields, row, @kept[place]) }
+      }
+  }
+}
+
+// A row is kept as it is if it survives all three steps, as core/fates.stet defines them. Otherwise
+// it has an entry or a correction, which names the step that put it out.
 spec fn Schema.gives_fates<V: Key + Copy + Owned>(
   self,
   sifted: Sifted<V>,
   rows: [List<V>],
   trusted: [List<V>],
 ) -> Bool {
-  (every row in sifted.kept { rows.has(row) })
-    and (every row in rows {
-      sifted.kept.has(row) == (fate(@rules, trusted, rows, row) is none)
-    })
-    and every entry in sifted.set_aside {
-      entry.row < rows.size and fate(@rules, trusted, rows, rows[entry.row]) == entry.step
+  (every at, row in rows {
+    if fate(@rules, trusted, rows, row) is none {
+      sifted.kept.has(row)
+    } else {
+      sifted.sets_aside(at) or sifted.corrects(at)
     }
+  })
+    and (every entry in sifted.set_aside {
+      entry.row < rows.size and fate(@rules, trusted, rows, rows[entry.row]) == entry.step
+    })
+    and every each in sifted.corrections {
+      each.row < rows.size and fate(@rules, trusted, rows, rows[each.row]) == each.step
+    }
+}
+
+// Each of the kept rows is one of those that survive all three steps.
+spec fn Schema.all_survive<V: Exact + Equal>(
+  self,
+  kept: [List<V>],
+  rows: [List<V>],
+  trusted: [List<V>],
+) -> Bool {
+  every row in kept { rows.has(row) and fate(@rules, trusted, rows, row) is none }
 }
 
 // There's a table for each record type, and its rows have that type's fields.

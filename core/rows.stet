@@ -1,5 +1,7 @@
 // Cuts rows into pieces, and finds those that break a rule. A row has one value for each field.
 
+part proofs/rows
+
 import ./meaning { are_below }
 import ./rules { Rule }
 
@@ -15,6 +17,10 @@ pub spec fn obey<V: Exact + Equal>(rows: [List<V>], rule: Rule) -> Bool {
   every a in rows {
     every b in rows { not contradict(rule, a, b) }
   }
+}
+
+pub spec fn are_compatible<V: Exact + Equal>(rules: [Rule], a: [V], b: [V]) -> Bool {
+  every rule in rules { not contradict(rule, a, b) }
 }
 
 // The piece has the row's values for these fields.
@@ -191,15 +197,59 @@ pub fn uncontradicted<V: Key + Copy + Owned>(
   others: [List<V>],
   rules: [Rule],
 ) -> List<List<V>> {
-  for rule in rules {
-    found = witnesses(others, rule, piece_set(rows, rule.from))
-    rows.retain(row => {
-      group = found.get(project(row, rule.from)) else return true
-      group.all(other => are_alike(row, other, rule.to))
-    })
+  proved require every rule in rules { have_fields(rows, rule.from) and have_fields(rows, rule.to) }
+  proved require every rule in rules {
+    have_fields(others, rule.from) and have_fields(others, rule.to)
+  }
+
+  claim every row in result { (old rows).has(row) }
+  claim every row in old rows {
+    result.has(row) == every other in others { are_compatible(rules, row, other) }
+  }
+
+  for done, rule in rules {
+    invariant every row in rows { (old rows).has(row) }
+    invariant every row in old rows {
+      rows.has(row) == every other in others { are_compatible(rules[..done], row, other) }
+    }
+
+    drop_contradicted(edit rows, others, rule)
   }
 
   rows
+}
+
+fn drop_contradicted<V: Key + Copy + Owned>(
+  edit rows: List<List<V>>,
+  others: [List<V>],
+  rule: Rule,
+) {
+  proved require have_fields(rows, rule.from) and have_fields(rows, rule.to)
+  proved require have_fields(others, rule.from) and have_fields(others, rule.to)
+  claim every row in rows { (old rows).has(row) }
+  claim every row in old rows {
+    rows.has(row) == every other in others { not contradict(rule, row, other) }
+  }
+
+  wanted = piece_set(rows, rule.from)
+  found = witnesses(others, rule, wanted)
+  prove every row in rows {
+    is_like_witnesses(row, rule, found)
+      == every other in others { not contradict(rule, row, other) }
+  } by {
+    witnesses_suffice(row, others, rule, wanted, found)
+  }
+
+  rows.retain(row => suits(row, rule, found))
+}
+
+fn suits<V: Key + Copy + Owned>(row: [V], rule: Rule, found: Map<List<V>, List<List<V>>>) -> Bool {
+  proved require are_below(rule.from, row.size) and are_below(rule.to, row.size)
+  proved require every _, group in found { have_fields(group, rule.to) }
+  claim result == is_like_witnesses(row, rule, found)
+
+  group = found.get(project(row, rule.from)) else return true
+  group.all(other => are_alike(row, other, rule.to))
 }
 
 // For each of the wanted values on the rule's left, finds up to two rows that have them and differ
@@ -209,9 +259,15 @@ fn witnesses<V: Key + Copy + Owned>(
   rule: Rule,
   wanted: Set<List<V>>,
 ) -> Map<List<V>, List<List<V>>> {
+  proved require have_fields(rows, rule.from) and have_fields(rows, rule.to)
+  claim are_witnesses(result, rows, rule, wanted)
+
   var found = Map<List<V>, List<List<V>>>()
-  for row in rows {
+  for at, row in rows {
+    invariant are_witnesses(found, rows[..at], rule, wanted)
+
     key = project(row, rule.from)
+    prove every each in wanted { is_piece(each, row, rule.from) == (each == key) }
     if not wanted.has(key) { continue }
     edit group = found.get_or_insert(key, [])
     if group.size < 2 and not group.any(other => are_alike(row, other, rule.to)) { group.push(row) }
@@ -221,5 +277,8 @@ fn witnesses<V: Key + Copy + Owned>(
 }
 
 fn are_alike<V: Key + Copy>(a: [V], b: [V], fields: [Size]) -> Bool {
+  proved require are_below(fields, a.size) and are_below(fields, b.size)
+  claim result == agree(a, b, fields)
+
   fields.all(field => a[field] == b[field])
 }

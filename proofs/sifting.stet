@@ -7,39 +7,164 @@ spec fn are_flags_of(flags: [Bool], numbers: [Int]) -> Bool {
   are_row_numbers(numbers, flags.size) and every at, flag in flags { flag == numbers.has(at) }
 }
 
-// The rows that have a ruling are set aside in its step, and the others are kept.
-spec fn Sifted.follows<V: Key + Copy + Owned>(self, rows: [List<V>], found: [Ruling?]) -> Bool {
-  found.size == rows.size
-    and (every entry in @set_aside {
-      entry.row < rows.size and found[entry.row]?.step == entry.step
+spec fn is_kept<V: Key + Copy + Owned>(
+  at: Int,
+  found: [Ruling?],
+  corrected: Map<Size, List<V>>,
+) -> Bool {
+  0 <= at < found.size and (found[at] is none or corrected.has(at))
+}
+
+spec fn are_kept_before<V: Key + Copy + Owned>(
+  end: Int,
+  kept: [List<V>],
+  rows: [List<V>],
+  found: [Ruling?],
+  corrected: Map<Size, List<V>>,
+) -> Bool {
+  numbers = range_list(0, end).filter(at => is_kept(at, found, corrected))
+  kept.size == numbers.size and every place, at in numbers {
+    0 <= at < rows.size
+      and if corrected.has(at) { corrected.get(at) == kept[place] } else { rows[at] == kept[place] }
+  }
+}
+
+spec fn are_entries_before<V: Key + Copy + Owned>(
+  end: Int,
+  entries: [SetAside],
+  found: [Ruling?],
+  corrected: Map<Size, List<V>>,
+) -> Bool {
+  end <= found.size
+    and is_ascending(entries.map(entry => entry.row))
+    and (every entry in entries {
+      entry.row < end and found[entry.row]?.step == entry.step and not corrected.has(entry.row)
     })
-    and (every at, row in rows { found[at] is not none or @kept.has(row) })
-    and every row in @kept {
-      any at, each in rows { each == row and found[at] is none }
+    and every at in 0..end {
+      is_kept(at, found, corrected) or any entry in entries { entry.row == at }
     }
 }
 
-// The kept rows obey the dependencies, and include the trusted ones.
-proof fn fates_are_safe<V: Key + Copy + Owned>(
+spec fn are_corrections_before<V: Key + Copy + Owned>(
+  end: Int,
+  corrections: [Correction<V>],
+  found: [Ruling?],
+  corrected: Map<Size, List<V>>,
+) -> Bool {
+  end <= found.size
+    and is_ascending(corrections.map(each => each.row))
+    and (every each in corrections {
+      each.row < end and found[each.row]?.step == each.step and corrected.has(each.row)
+    })
+    and every at, _ in corrected {
+      at >= end or any each in corrections { each.row == at }
+    }
+}
+
+spec fn Correction.describes<V: Key + Copy + Owned>(
+  self,
+  schema: Schema,
+  rows: [List<V>],
+  corrected: Map<Size, List<V>>,
+) -> Bool {
+  @is_true_of(schema.fields, schema.dependencies, rows)
+    and corrected.get(@row) is some(changed)
+    and @turns(schema.fields, rows[@row], changed)
+}
+
+// The rows that have a ruling are corrected or set aside in its step, and the others are kept.
+spec fn Sifted.follows<V: Key + Copy + Owned>(
+  self,
+  rows: [List<V>],
+  found: [Ruling?],
+  corrected: Map<Size, List<V>>,
+) -> Bool {
+  found.size == rows.size
+    and are_entries_before(rows.size, @set_aside, found, corrected)
+    and are_corrections_before(rows.size, @corrections, found, corrected)
+    and (every at, row in rows { found[at] is not none or @kept.has(row) })
+    and (every _, changed in corrected { @kept.has(changed) })
+    and every row in @kept {
+      any at, each in rows {
+        (each == row and found[at] is none) or corrected.get(at) == row
+      }
+    }
+}
+
+proof fn rows_are_divided<V: Key + Copy + Owned>(
+  schema: Schema,
+  rows: [List<V>],
+  found: [Ruling?],
+  corrected: Map<Size, List<V>>,
+  sifted: Sifted<V>,
+) {
+  require are_drafts(corrected, rows, found)
+  require are_kept_before(rows.size, sifted.kept, rows, found, corrected)
+  require are_entries_before(rows.size, sifted.set_aside, found, corrected)
+  require are_corrections_before(rows.size, sifted.corrections, found, corrected)
+  require every each in sifted.corrections { each.describes(schema, rows, corrected) }
+  claim sifted.divides(schema.fields, rows)
+  claim sifted.follows(rows, found, corrected)
+
+  prove every at in 0..rows.size { sifted.sets_aside(at) == not is_kept(at, found, corrected) }
+
+  numbers = range_list(0, rows.size).filter(at => is_kept(at, found, corrected))
+  prove numbers == range_list(0, rows.size).filter(at => not sifted.sets_aside(at))
+  prove every at in 0..rows.size { numbers.has(at) == is_kept(at, found, corrected) }
+}
+
+proof fn rulings_give_fates<V: Key + Copy + Owned>(
   schema: Schema,
   rows: [List<V>],
   trusted: [List<V>],
+  found: [Ruling?],
+  corrected: Map<Size, List<V>>,
   sifted: Sifted<V>,
 ) {
-  require have_size(rows, schema.fields.size) and schema.gives_fates(sifted, rows, trusted)
-  require are_obeyed(schema.fields, schema.dependencies, trusted)
-    and every row in trusted { rows.has(row) }
-  claim schema.accepts(sifted.kept)
-  claim every row in trusted { sifted.kept.has(row) }
+  require sifted.follows(rows, found, corrected)
+  require every at, row in rows { found[at]?.step == fate(schema.rules, trusted, rows, row) }
+  claim schema.gives_fates(sifted, rows, trusted)
+  claim if corrected.is_empty() {
+    sifted.corrections.is_empty() and schema.all_survive(sifted.kept, rows, trusted)
+  }
+}
 
-  named_rows_agree(schema.fields, schema.rules, schema.dependencies, sifted.kept)
-  prove every a in sifted.kept {
-    every b in sifted.kept {
-      every rule in schema.rules { not contradict(rule, a, b) }
+proof fn kept_rows_obey<V: Key + Copy + Owned>(
+  schema: Schema,
+  rows: [List<V>],
+  trusted: [List<V>],
+  found: [Ruling?],
+  corrected: Map<Size, List<V>>,
+  sifted: Sifted<V>,
+) {
+  require have_size(rows, schema.fields.size) and sifted.follows(rows, found, corrected)
+  require every at, row in rows { found[at]?.step == fate(schema.rules, trusted, rows, row) }
+  require are_drafts(corrected, rows, found) and are_safe(corrected, rows, schema.rules, found)
+  claim schema.accepts(sifted.kept)
+
+  prove every i, a in rows {
+    every j, b in rows {
+      if found[i] is none and found[j] is none { are_compatible(schema.rules, a, b) }
     }
   } by {
     kept_rows_agree(schema.rules, trusted, rows, a, b)
   }
+
+  prove every a in sifted.kept {
+    every b in sifted.kept { are_compatible(schema.rules, a, b) }
+  }
+
+  named_rows_agree(schema.fields, schema.rules, schema.dependencies, sifted.kept)
+}
+
+proof fn trusted_rows_survive<V: Key + Copy + Owned>(
+  schema: Schema,
+  rows: [List<V>],
+  trusted: [List<V>],
+) {
+  require have_size(rows, schema.fields.size) and every row in trusted { rows.has(row) }
+  require are_obeyed(schema.fields, schema.dependencies, trusted)
+  claim every row in trusted { fate(schema.rules, trusted, rows, row) is none }
 
   named_rows_agree(schema.fields, schema.rules, schema.dependencies, trusted)
   prove every row in trusted { fate(schema.rules, trusted, rows, row) is none } by {
@@ -58,6 +183,8 @@ internal proof fn same_rows_are_kept(
 ) {
   require schema.gives_fates(one, rows, trusted)
     and schema.gives_fates(other, other_rows, other_trusted)
+  require schema.all_survive(one.kept, rows, trusted)
+    and schema.all_survive(other.kept, other_rows, other_trusted)
   claim if have_same_rows(rows, other_rows) and have_same_rows(trusted, other_trusted) {
     have_same_rows(one.kept, other.kept)
   }
