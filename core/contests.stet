@@ -83,15 +83,50 @@ pub spec fn are_contests<V: Exact + Equal>(
   }
 }
 
+// Where a field is first listed.
+pub spec fn rank(fields: [Size], field: Size) -> Int { fields.find(field) else fields.size }
+
+// A contest over this rule's field would come before one over the other rule's.
+pub spec fn precedes(
+  rules: [Rule],
+  rule: Int,
+  field: Size,
+  other_rule: Int,
+  other_field: Size,
+) -> Bool {
+  rule < other_rule
+    or (rule == other_rule
+      and 0 <= rule < rules.size
+      and rank(rules[rule].to, field) < rank(rules[rule].to, other_field))
+}
+
+pub spec fn are_in_order(contests: [Contest], rules: [Rule]) -> Bool {
+  every j in 0..contests.size {
+    every i in 0..j {
+      not precedes(rules, contests[j].rule, contests[j].field, contests[i].rule, contests[i].field)
+    }
+  }
+}
+
+spec fn are_by_field(contests: [Contest], fields: [Size]) -> Bool {
+  every j in 0..contests.size {
+    every i in 0..j {
+      rank(fields, contests[i].field) <= rank(fields, contests[j].field)
+    }
+  }
+}
+
 // Returns the contests in the order of the rules, then of their fields, then of each one's first
 // row. A contest's sides are in the order of their first rows too.
 pub fn find_contests<V: Key + Copy + Owned>(rows: [List<V>], rules: [Rule]) -> List<Contest> {
   proved require every rule in rules { have_fields(rows, rule.from) and have_fields(rows, rule.to) }
   claim are_contests(result, rows, rules)
+  claim are_in_order(result, rules)
 
   var found = List<Contest>()
   for at, rule in rules {
     invariant every each in found { each.is_true_of(rows, rules) }
+    invariant are_in_order(found, rules) and every each in found { each.rule < at }
     invariant every i in 0..at {
       every field in rules[i].to { cover_clashes(found, rows, i, rules[i].from, field) }
     }
@@ -115,11 +150,12 @@ fn contests_of<V: Key + Copy + Owned>(
   }
 
   claim every field in rule.to { cover_clashes(result, rows, position, rule.from, field) }
+  claim are_by_field(result, rule.to)
 
   firsts = first_alike(rows, rule.from)
   dissent = find_dissent(rows, firsts, rule.to)
   groups = groups_of(firsts, Set.of(dissent.keys().map(key => key.0)))
-  fields = Set.of(rule.to).into_list()
+  fields = each_once(rule.to)
   var found = List<Contest>()
   for done, field in fields {
     invariant every each in found {
@@ -132,12 +168,24 @@ fn contests_of<V: Key + Copy + Owned>(
       cover_clashes(found, rows, position, rule.from, earlier)
     }
 
+    invariant are_by_field(found, rule.to)
+      and every each in found { fields[..done].has(each.field) }
+
     found.append(
       contests_over(rows, proof_only(rule), position, field, proof_only(firsts), groups, dissent)
     )
   }
 
   found
+}
+
+fn each_once(fields: [Size]) -> List<Size> {
+  claim every field: Size { result.has(field) == fields.has(field) }
+  claim every j in 0..result.size {
+    every i in 0..j { rank(fields, result[i]) < rank(fields, result[j]) }
+  }
+
+  Set.of(fields).into_list()
 }
 
 fn contests_over<V: Key + Copy + Owned>(
