@@ -2,6 +2,7 @@
 
 part proofs/fates
 part proofs/rulings
+part proofs/winners
 
 import ./contests {
   Contest, are_contests, are_sides, are_voters, clash, concur, count_votes, cover_clashes,
@@ -68,7 +69,7 @@ pub fn find_rulings<V: Key + Copy + Owned>(
   claim every at, row in rows { result[at]?.step == fate(rules, trusted, rows, row) }
 
   (contests, is_voter) = (find_contests(rows, rules), find_voters(rows))
-  prove every each in contests { are_apart(each.sides) } by {
+  prove every each in contests { are_apart(each.sides) and all_differ(each.sides) } by {
     sides_are_apart(each.sides, rows, rules[each.rule].from, each.field)
   }
 
@@ -106,19 +107,28 @@ fn judge(
 ) {
   proved require is_trusted.size == is_voter.size == rulings.size
   proved require every each in contests {
-    are_sides(each.sides, rulings.size) and are_apart(each.sides)
+    are_sides(each.sides, rulings.size) and are_apart(each.sides) and all_differ(each.sides)
   }
 
   claim are_judged(step, contests, is_trusted, is_voter, old rulings, rulings)
+  claim are_from_first_losses(
+    contests,
+    (old rulings).map(ruling => ruling is none),
+    is_trusted,
+    is_voter,
+    rulings,
+  )
 
   spec before = rulings
   is_left = rulings.map(ruling => ruling is none)
   for done, contest in contests {
     invariant are_judged(step, contests[..done], is_trusted, is_voter, before, rulings)
+    invariant are_from_first_losses(contests, is_left, is_trusted, is_voter, rulings)
 
     sides = sides_left(contest.sides, is_left)
     found = rivals(step, sides, is_trusted, is_voter)
     proof rivals_show_losers(step, contest.sides, is_left, is_trusted, is_voter, sides, found)
+    proof rivals_show_winner(step, contest.sides, is_left, is_trusted, is_voter, sides, found)
     put_out(step, contest, sides, found, edit rulings)
   }
 }
@@ -134,7 +144,7 @@ fn put_out(
   proved require are_sides(sides, rulings.size) and found.size == sides.size
   claim are_put_out(step, contest, sides, found, old rulings, rulings)
 
-  has_winner = found.count(rival => rival is none) == 1
+  has_winner = has_one_winner(found)
   for at, side in sides {
     rival = found[at] else continue
     spec earlier = rulings
@@ -149,16 +159,36 @@ fn put_out(
   }
 }
 
+fn has_one_winner(found: [Size?]) -> Bool {
+  claim result == one_stays(found)
+
+  prove if found.find_where(rival => rival is none) is some(first) {
+    found.count(rival => rival is none) == 1 + found[first + 1..].count(rival => rival is none)
+  }
+
+  found.count(rival => rival is none) == 1
+}
+
 // Returns the sides that have rows left, with just those rows, in the order of their first ones.
 fn sides_left(sides: [List<Size>], is_left: [Bool]) -> List<List<Size>> {
-  proved require are_sides(sides, is_left.size) and are_apart(sides)
+  proved require are_sides(sides, is_left.size) and are_apart(sides) and all_differ(sides)
+  claim all_differ(result)
   claim are_left_of(result, sides, is_left)
     and are_sides(result, is_left.size)
     and are_apart(result)
 
   var left = sides.map(side => side.filter(row => is_left[row]))
   prove every at, side in sides { left[at] == rows_left(side, is_left) }
+  prove every j in 0..left.size {
+    every i in 0..j { left[i].is_empty() or left[i] != left[j] }
+  } by {
+    if left[i].first() is some(row) {
+      prove left[i].has(row) and sides[i].has(row) and not sides[j].has(row)
+    }
+  }
+
   left.retain(side => not side.is_empty())
+  prove all_differ(left)
   left.sort()  // No two sides share a row, so their first rows decide.
   left
 }
@@ -169,6 +199,7 @@ fn rivals(step: Step, sides: [List<Size>], is_trusted: [Bool], is_voter: [Bool])
     and are_sides(sides, is_voter.size)
     and are_apart(sides)
   claim are_rivals(result, step, sides, is_trusted, is_voter)
+  claim rivals_stay(sides, result)
 
   match step {
     :overruled => {
@@ -210,6 +241,8 @@ fn outvoting_rivals(sides: [List<Size>], is_voter: [Bool]) -> List<Size?> {
       none => every other in sides { votes_of(other, is_voter) <= votes_of(side, is_voter) }
     }
   }
+
+  claim rivals_stay(sides, result)
 
   votes = sides.map(side => count_votes(side, is_voter))
   leader = votes.find_max_by(count => count) else return []

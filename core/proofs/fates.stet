@@ -30,7 +30,7 @@ proof fn sides_are_apart<V: Exact + Equal>(
   field: Size,
 ) {
   require divide_group(sides, rows, from, field)
-  claim are_apart(sides)
+  claim are_apart(sides) and all_differ(sides)
 }
 
 // Two rows on different sides clash, and each side has all that concur with its row.

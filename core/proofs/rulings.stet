@@ -128,6 +128,7 @@ spec fn are_put_out(
         and ruling.step == step
         and ruling.rule == contest.rule
         and ruling.field == contest.field
+        and ruling.has_winner == one_stays(found)
         and any at, side in sides {
           side.has(row) and at < found.size and found[at] == ruling.rival
         }
