@@ -1,8 +1,8 @@
 // What sifting means, for claims to use. It looks only at the rows' values, and never at their
 // numbers. None of this is built.
 
-import ./contests { clash, concur }
-import ./rows { all_differ, contradict }
+import ./contests { clash, concur, precedes }
+import ./rows { agree, all_differ, contradict }
 import ./rules { Rule }
 import ./rulings { Step }
 
@@ -91,6 +91,70 @@ pub spec fn fate<V: Exact + Equal>(
   if not third.has(row) { return :outvoted }
   if not survivors(:undecided, rules, trusted, third).has(row) { return :undecided }
   none
+}
+
+// The rows that are left when this step begins.
+pub spec fn left_before<V: Exact + Equal>(
+  step: Step,
+  rules: [Rule],
+  trusted: [List<V>],
+  rows: [List<V>],
+) -> [List<V>] {
+  second = survivors(:overruled, rules, trusted, without_repeats(rows))
+  match step {
+    :overruled => without_repeats(rows)
+    :outvoted => second
+    :undecided => survivors(:outvoted, rules, trusted, second)
+  }
+}
+
+pub spec fn is_beaten<V: Exact + Equal>(
+  step: Step,
+  trusted: [List<V>],
+  left: [List<V>],
+  row: List<V>,
+  from: [Size],
+  field: Size,
+) -> Bool {
+  any other in left { beats(step, trusted, left, other, row, from, field) }
+}
+
+// This is the first rule and field in which the row is beaten.
+pub spec fn loses_first<V: Exact + Equal>(
+  step: Step,
+  rules: [Rule],
+  trusted: [List<V>],
+  left: [List<V>],
+  row: List<V>,
+  rule: Int,
+  field: Size,
+) -> Bool {
+  0 <= rule < rules.size
+    and rules[rule].to.has(field)
+    and is_beaten(step, trusted, left, row, rules[rule].from, field)
+    and every at, other in rules {
+      every each in other.to {
+        if precedes(rules, at, each, rule, field) {
+          not is_beaten(step, trusted, left, row, other.from, each)
+        }
+      }
+    }
+}
+
+// The row's value is the only one in its group that isn't beaten.
+pub spec fn wins<V: Exact + Equal>(
+  step: Step,
+  trusted: [List<V>],
+  left: [List<V>],
+  row: List<V>,
+  from: [Size],
+  field: Size,
+) -> Bool {
+  left.has(row) and every other in left {
+    if agree(row, other, from) {
+      is_beaten(step, trusted, left, other, from, field) == clash(row, other, from, field)
+    }
+  }
 }
 
 pub proof fn same_rows_are_as_many<V: Exact + Equal>(these: [List<V>], those: [List<V>]) {

@@ -5,10 +5,13 @@ part proofs/rulings
 part proofs/winners
 
 import ./contests {
-  Contest, are_contests, are_sides, are_voters, clash, concur, count_votes, cover_clashes,
-  divide_group, find_contests, find_voters, votes_of,
+  Contest, are_contests, are_in_order, are_sides, are_voters, clash, concur, count_votes,
+  cover_clashes, divide_group, find_contests, find_voters, precedes, votes_of,
 }
-import ./fates { backers, beats, fate, loses, same_rows_are_as_many, survivors, without_repeats }
+import ./fates {
+  backers, beats, fate, is_beaten, left_before, loses, loses_first, same_rows_are_as_many,
+  survivors, wins, without_repeats,
+}
 import ./meaning { are_below, is_ascending }
 import ./rows { agree, all_differ, have_fields }
 import ./rules { Rule }
@@ -35,6 +38,41 @@ pub spec fn Ruling.is_true_of<V: Exact + Equal>(
     and rules[@rule].to.has(@field)
     and @rival < rows.size
     and clash(row, rows[@rival], rules[@rule].from, @field)
+}
+
+// It names the first rule and field in which the row is beaten. If a value wins there, it says so,
+// and that's the rival's.
+pub spec fn Ruling.is_grounded<V: Exact + Equal>(
+  self,
+  row: List<V>,
+  rows: [List<V>],
+  rules: [Rule],
+  trusted: [List<V>],
+  left: [List<V>],
+) -> Bool {
+  loses_first(@step, rules, trusted, left, row, @rule, @field)
+    and if @has_winner {
+      @rival < rows.size and wins(@step, trusted, left, rows[@rival], rules[@rule].from, @field)
+    } else {
+      every other in left {
+        if agree(row, other, rules[@rule].from) {
+          not wins(@step, trusted, left, other, rules[@rule].from, @field)
+        }
+      }
+    }
+}
+
+pub spec fn are_grounded<V: Exact + Equal>(
+  rulings: [Ruling?],
+  rows: [List<V>],
+  rules: [Rule],
+  trusted: [List<V>],
+) -> Bool {
+  rulings.size == rows.size and every at, row in rows {
+    if rulings[at] is some(ruling) {
+      ruling.is_grounded(row, rows, rules, trusted, left_before(ruling.step, rules, trusted, rows))
+    }
+  }
 }
 
 // The flagged rows are the trusted ones, though a repeat of one needn't be flagged.
@@ -67,6 +105,7 @@ pub fn find_rulings<V: Key + Copy + Owned>(
   }
 
   claim every at, row in rows { result[at]?.step == fate(rules, trusted, rows, row) }
+  claim are_grounded(result, rows, rules, trusted)
 
   (contests, is_voter) = (find_contests(rows, rules), find_voters(rows))
   prove every each in contests { are_apart(each.sides) and all_differ(each.sides) } by {
@@ -92,6 +131,15 @@ pub fn find_rulings<V: Key + Copy + Owned>(
   )
   proof losers_are_put_out(
     :undecided, rows, rules, contests, is_trusted, is_voter, trusted, third, outvoted, rulings,
+  )
+  proof rulings_stay_grounded(
+    :overruled, rows, rules, contests, is_trusted, is_voter, trusted, start, overruled,
+  )
+  proof rulings_stay_grounded(
+    :outvoted, rows, rules, contests, is_trusted, is_voter, trusted, overruled, outvoted,
+  )
+  proof rulings_stay_grounded(
+    :undecided, rows, rules, contests, is_trusted, is_voter, trusted, outvoted, rulings,
   )
   rulings
 }

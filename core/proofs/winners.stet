@@ -151,3 +151,176 @@ proof fn rivals_show_winner(
     winners_stay_alone(step, sides, is_left, is_trusted, is_voter, left, found, row)
   }
 }
+
+proof fn winner_has_winning_value<V: Exact + Equal>(
+  step: Step,
+  rows: [List<V>],
+  from: [Size],
+  field: Size,
+  is_left: [Bool],
+  is_trusted: [Bool],
+  is_voter: [Bool],
+  trusted: [List<V>],
+  left: [List<V>],
+  sides: [List<Size>],
+  at: Size,
+) {
+  require are_left(is_left, rows, left)
+    and are_voters(is_voter, rows)
+    and are_flagged(is_trusted, rows, trusted)
+  require divide_group(sides, rows, from, field) and at < rows.size
+  require any side in sides { side.has(at) }
+  claim is_winner(step, sides, is_left, is_trusted, is_voter, at)
+    == wins(step, trusted, left, rows[at], from, field)
+
+  prove every side in sides {
+    every other in side {
+      is_outranked(step, sides, is_left, is_trusted, is_voter, other)
+        == is_beaten(step, trusted, left, rows[other], from, field)
+    }
+  } by {
+    outranked_row_is_beaten(
+      step, rows, from, field, is_left, is_trusted, is_voter, trusted, left, sides, other,
+    )
+  }
+
+  sides_hold_group(sides, rows, from, field, at)
+}
+
+proof fn sides_hold_group<V: Exact + Equal>(
+  sides: [List<Size>],
+  rows: [List<V>],
+  from: [Size],
+  field: Size,
+  at: Size,
+) {
+  require divide_group(sides, rows, from, field) and at < rows.size
+  require any side in sides { side.has(at) }
+  claim every other, row in rows {
+    agree(rows[at], row, from) == any side in sides { side.has(other) }
+  }
+
+  claim every side in sides {
+    every other in side {
+      side.has(at) == not clash(rows[at], rows[other], from, field)
+    }
+  }
+}
+
+// A row that's outranked in none of the contests before this one isn't beaten in an earlier field.
+proof fn first_contest_is_first_loss<V: Exact + Equal>(
+  step: Step,
+  rows: [List<V>],
+  rules: [Rule],
+  contests: [Contest],
+  is_left: [Bool],
+  is_trusted: [Bool],
+  is_voter: [Bool],
+  trusted: [List<V>],
+  left: [List<V>],
+  at: Size,
+  lost: Int,
+) {
+  require are_left(is_left, rows, left)
+    and are_voters(is_voter, rows)
+    and are_flagged(is_trusted, rows, trusted)
+  require are_contests(contests, rows, rules) and are_in_order(contests, rules)
+  require at < rows.size and 0 <= lost < contests.size
+  require is_outranked(step, contests[lost].sides, is_left, is_trusted, is_voter, at)
+  require every earlier in 0..lost {
+    not is_outranked(step, contests[earlier].sides, is_left, is_trusted, is_voter, at)
+  }
+
+  claim loses_first(step, rules, trusted, left, rows[at], contests[lost].rule, contests[lost].field)
+
+  prove every each in contests {
+    if each.has(at) {
+      is_outranked(step, each.sides, is_left, is_trusted, is_voter, at)
+        == is_beaten(step, trusted, left, rows[at], rules[each.rule].from, each.field)
+    }
+  } by {
+    from = rules[each.rule].from
+    outranked_row_is_beaten(
+      step, rows, from, each.field, is_left, is_trusted, is_voter, trusted, left, each.sides, at,
+    )
+  }
+}
+
+proof fn first_loss_is_grounded<V: Exact + Equal>(
+  ruling: Ruling,
+  rows: [List<V>],
+  rules: [Rule],
+  contests: [Contest],
+  is_left: [Bool],
+  is_trusted: [Bool],
+  is_voter: [Bool],
+  trusted: [List<V>],
+  left: [List<V>],
+  at: Size,
+) {
+  require are_left(is_left, rows, left)
+    and are_voters(is_voter, rows)
+    and are_flagged(is_trusted, rows, trusted)
+  require are_contests(contests, rows, rules) and are_in_order(contests, rules)
+  require at < rows.size and ruling.is_from_first_loss(contests, is_left, is_trusted, is_voter, at)
+  claim ruling.is_grounded(rows[at], rows, rules, trusted, left)
+
+  (step, field) = (ruling.step, ruling.field)
+  lost = contests.find_where(
+    each => is_outranked(step, each.sides, is_left, is_trusted, is_voter, at)
+  ) else return
+  prove contests[lost].rule == ruling.rule and contests[lost].field == field
+  (sides, from) = (contests[lost].sides, rules[ruling.rule].from)
+  prove tells_winner(step, sides, is_left, is_trusted, is_voter, ruling.has_winner, ruling.rival)
+  first_contest_is_first_loss(
+    step, rows, rules, contests, is_left, is_trusted, is_voter, trusted, left, at, lost,
+  )
+  sides_hold_group(sides, rows, from, field, at)
+  prove every side in sides {
+    every other in side {
+      is_winner(step, sides, is_left, is_trusted, is_voter, other)
+        == wins(step, trusted, left, rows[other], from, field)
+    }
+  } by {
+    winner_has_winning_value(
+      step, rows, from, field, is_left, is_trusted, is_voter, trusted, left, sides, other,
+    )
+  }
+}
+
+proof fn rulings_stay_grounded<V: Exact + Equal>(
+  step: Step,
+  rows: [List<V>],
+  rules: [Rule],
+  contests: [Contest],
+  is_trusted: [Bool],
+  is_voter: [Bool],
+  trusted: [List<V>],
+  before: [Ruling?],
+  after: [Ruling?],
+) {
+  spec is_left = before.map(ruling => ruling is none)
+  spec left = left_before(step, rules, trusted, rows)
+
+  require are_left(is_left, rows, left)
+    and are_voters(is_voter, rows)
+    and are_flagged(is_trusted, rows, trusted)
+  require are_contests(contests, rows, rules) and are_in_order(contests, rules)
+  require are_judged(step, contests, is_trusted, is_voter, before, after)
+  require are_from_first_losses(contests, is_left, is_trusted, is_voter, after)
+  require are_grounded(before, rows, rules, trusted)
+
+  claim are_grounded(after, rows, rules, trusted)
+
+  prove every at: Size {
+    if at < rows.size and is_left[at] and after[at] is some(ruling) {
+      ruling.is_grounded(rows[at], rows, rules, trusted, left)
+    }
+  } by {
+    if after[at] is some(ruling) {
+      first_loss_is_grounded(
+        ruling, rows, rules, contests, is_left, is_trusted, is_voter, trusted, left, at,
+      )
+    }
+  }
+}
