@@ -25,8 +25,9 @@ import ./core/contests {
   Contest, are_contests, are_voters, clash, count_votes, cover_clashes, divide_group, find_contests,
   find_voters,
 }
-import ./core/corrections { are_drafts, are_safe, find_corrected, takes_value }
+import ./core/corrections { are_drafts, find_corrected }
 import ./core/cover { grouped, minimal_cover }
+import ./core/drafts { correction_of, is_outcome, outcomes_agree }
 import ./core/fates {
   fate, have_same_rows, kept_rows_agree, same_rows_have_same_fates, trusted_row_is_kept,
 }

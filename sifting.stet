@@ -96,6 +96,8 @@ pub fn Schema.sift<V: Key + Copy + Owned>(
     result.corrections.is_empty() and @all_survive(result.kept, rows, rows_at(rows, trusted))
   }
 
+  claim if succeeds and correct { @corrects_all_it_can(result, rows, rows_at(rows, trusted)) }
+
   claim if fails WrongSize(wrong) { wrong.is_true_of(rows, @fields.size) }
   claim if fails NoSuchRow(missing) {
     have_size(rows, @fields.size) and missing.is_first_in(trusted, rows.size)
@@ -111,10 +113,19 @@ pub fn Schema.sift<V: Key + Copy + Owned>(
   is_trusted = flag_rows(rows.size, trusted)
   @refuse_contradictions_among(rows, is_trusted, proof_only(trusted))
   found = find_rulings(rows, @rules, is_trusted, proof_only(rows_at(rows, trusted)))
-  corrected = if correct { find_corrected(rows, @rules, found) } else { Map() }
+  corrected = if correct {
+    find_corrected(rows, @rules, found, proof_only(rows_at(rows, trusted)))
+  } else {
+    Map()
+  }
+
   sifted = @sifted(rows, found, corrected)
   proof rulings_give_fates(self, rows, rows_at(rows, trusted), found, corrected, sifted)
-  proof kept_rows_obey(self, rows, rows_at(rows, trusted), found, corrected, sifted)
+  prove if correct { @corrects_all_it_can(sifted, rows, rows_at(rows, trusted)) } by {
+    outcomes_are_kept(self, rows, rows_at(rows, trusted), found, corrected, sifted)
+  }
+
+  proof kept_rows_obey(self, rows, rows_at(rows, trusted), sifted.kept)
   proof trusted_rows_survive(self, rows, rows_at(rows, trusted))
   sifted
 }

@@ -448,6 +448,23 @@ spec fn Schema.all_survive<V: Exact + Equal>(
   every row in kept { rows.has(row) and fate(@rules, trusted, rows, row) is none }
 }
 
+// Just the rows that core/drafts.stet calls for are corrected and kept, and none was undecided.
+spec fn Schema.corrects_all_it_can<V: Key + Copy + Owned>(
+  self,
+  sifted: Sifted<V>,
+  rows: [List<V>],
+  trusted: [List<V>],
+) -> Bool {
+  (every row in sifted.kept { is_outcome(@rules, trusted, rows, row) })
+    and (every at, row in rows {
+      match correction_of(@rules, trusted, rows, row) {
+        some(changed) => sifted.corrects(at) and sifted.kept.has(changed)
+        none => not sifted.corrects(at)
+      }
+    })
+    and every each in sifted.corrections { each.step != :undecided }
+}
+
 // There's a table for each record type, and its rows have that type's fields.
 spec fn Decomposition.fit<V: Key + Copy + Owned>(self, tables: [Table<V>]) -> Bool {
   tables.size == @types.size and every at, each in tables {

@@ -191,6 +191,17 @@ pub fn conflicts<V: Key + Copy + Owned>(rows: [List<V>], rule: Rule) -> List<(Si
   pairs
 }
 
+pub spec fn are_uncontradicted<V: Exact + Equal>(
+  kept: [List<V>],
+  rows: [List<V>],
+  others: [List<V>],
+  rules: [Rule],
+) -> Bool {
+  (every row in kept { rows.has(row) }) and every row in rows {
+    kept.has(row) == every other in others { are_compatible(rules, row, other) }
+  }
+}
+
 // Keeps the rows that none of the others contradicts. The others may contradict each other.
 pub fn uncontradicted<V: Key + Copy + Owned>(
   take rows: List<List<V>>,
@@ -202,16 +213,10 @@ pub fn uncontradicted<V: Key + Copy + Owned>(
     have_fields(others, rule.from) and have_fields(others, rule.to)
   }
 
-  claim every row in result { (old rows).has(row) }
-  claim every row in old rows {
-    result.has(row) == every other in others { are_compatible(rules, row, other) }
-  }
+  claim are_uncontradicted(result, old rows, others, rules)
 
   for done, rule in rules {
-    invariant every row in rows { (old rows).has(row) }
-    invariant every row in old rows {
-      rows.has(row) == every other in others { are_compatible(rules[..done], row, other) }
-    }
+    invariant are_uncontradicted(rows, old rows, others, rules[..done])
 
     drop_contradicted(edit rows, others, rule)
   }

@@ -129,7 +129,7 @@ proof fn rulings_give_fates<V: Key + Copy + Owned>(
   }
 }
 
-proof fn kept_rows_obey<V: Key + Copy + Owned>(
+proof fn outcomes_are_kept<V: Key + Copy + Owned>(
   schema: Schema,
   rows: [List<V>],
   trusted: [List<V>],
@@ -137,24 +137,39 @@ proof fn kept_rows_obey<V: Key + Copy + Owned>(
   corrected: Map<Size, List<V>>,
   sifted: Sifted<V>,
 ) {
-  require have_size(rows, schema.fields.size) and sifted.follows(rows, found, corrected)
+  require sifted.follows(rows, found, corrected)
   require every at, row in rows { found[at]?.step == fate(schema.rules, trusted, rows, row) }
-  require are_drafts(corrected, rows, found) and are_safe(corrected, rows, schema.rules, found)
-  claim schema.accepts(sifted.kept)
+  require every at, row in rows {
+    corrected.get(at) == correction_of(schema.rules, trusted, rows, row)
+  }
 
-  prove every i, a in rows {
-    every j, b in rows {
-      if found[i] is none and found[j] is none { are_compatible(schema.rules, a, b) }
-    }
+  claim schema.corrects_all_it_can(sifted, rows, trusted)
+
+  prove every at in 0..rows.size { sifted.corrects(at) == corrected.has(at) }
+  prove every row in sifted.kept { is_outcome(schema.rules, trusted, rows, row) }
+  prove every each in sifted.corrections { each.step != :undecided }
+  prove every at, row in rows {
+    if correction_of(schema.rules, trusted, rows, row) is some(changed) { sifted.kept.has(changed) }
+  }
+}
+
+proof fn kept_rows_obey<V: Key + Copy + Owned>(
+  schema: Schema,
+  rows: [List<V>],
+  trusted: [List<V>],
+  kept: [List<V>],
+) {
+  require have_size(rows, schema.fields.size)
+  require every row in kept { is_outcome(schema.rules, trusted, rows, row) }
+  claim schema.accepts(kept)
+
+  prove every a in kept {
+    every b in kept { are_compatible(schema.rules, a, b) }
   } by {
-    kept_rows_agree(schema.rules, trusted, rows, a, b)
+    outcomes_agree(schema.rules, trusted, rows, a, b)
   }
 
-  prove every a in sifted.kept {
-    every b in sifted.kept { are_compatible(schema.rules, a, b) }
-  }
-
-  named_rows_agree(schema.fields, schema.rules, schema.dependencies, sifted.kept)
+  named_rows_agree(schema.fields, schema.rules, schema.dependencies, kept)
 }
 
 proof fn trusted_rows_survive<V: Key + Copy + Owned>(

@@ -1,0 +1,176 @@
+// What correcting means, for claims to use. Like fates.stet, it looks only at the rows' values.
+// None of this is built.
+
+import ./fates { fate, have_same_rows, is_beaten, kept_rows_agree, left_before, wins }
+import ./rows { agree, are_compatible, are_uncontradicted }
+import ./rules { Rule }
+import ./rulings { Step }
+
+// The row, but with the other's value in this field.
+pub spec fn with_value_of<V: Exact + Equal>(row: [V], other: [V], field: Size) -> List<V> {
+  if field < row.size and field < other.size { row.with_item_at(field, other[field]) } else { row }
+}
+
+// The row, but with the value that wins in the first field where its own is beaten.
+pub spec fn with_winner<V: Exact + Equal>(
+  step: Step,
+  rules: [Rule],
+  trusted: [List<V>],
+  left: [List<V>],
+  row: List<V>,
+) -> List<V>? {
+  claim if result is some(changed) { changed.size == row.size }
+
+  // In the last step, a value that beats another is beaten by it too.
+  claim if step == :undecided and left.has(row) { result is none }
+
+  rule = rules[
+    try rules.find_where(
+      each => each.to.any(field => is_beaten(step, trusted, left, row, each.from, field))
+    )
+  ]
+  field =
+    rule.to[try rule.to.find_where(each => is_beaten(step, trusted, left, row, rule.from, each))]
+  winner = try left.find_where(
+    other => agree(row, other, rule.from) and wins(step, trusted, left, other, rule.from, field)
+  )
+  with_value_of(row, left[winner], field)
+}
+
+// What a row would become, if that contradicted nothing.
+pub spec fn draft_of<V: Exact + Equal>(
+  rules: [Rule],
+  trusted: [List<V>],
+  rows: [List<V>],
+  row: List<V>,
+) -> List<V>? {
+  claim if fate(rules, trusted, rows, row) == Step.undecided { result is none }
+
+  step = try fate(rules, trusted, rows, row)
+  with_winner(step, rules, trusted, left_before(step, rules, trusted, rows), row)
+}
+
+pub spec fn all_drafts<V: Exact + Equal>(
+  rules: [Rule],
+  trusted: [List<V>],
+  rows: [List<V>],
+) -> [List<V>] {
+  claim every changed in result {
+    any row in rows { draft_of(rules, trusted, rows, row) == changed }
+  }
+
+  claim every row in rows {
+    if draft_of(rules, trusted, rows, row) is some(changed) { result.has(changed) }
+  }
+
+  rows.filter_map(row => draft_of(rules, trusted, rows, row))
+}
+
+// The rows that survive all three steps.
+pub spec fn all_sound<V: Exact + Equal>(
+  rules: [Rule],
+  trusted: [List<V>],
+  rows: [List<V>],
+) -> [List<V>] {
+  claim every row in result { rows.has(row) }
+  claim every row in rows { result.has(row) == (fate(rules, trusted, rows, row) is none) }
+
+  rows.filter(row => fate(rules, trusted, rows, row) is none)
+}
+
+pub spec fn compatible_with<V: Exact + Equal>(
+  rules: [Rule],
+  rows: [List<V>],
+  others: [List<V>],
+) -> [List<V>] {
+  claim are_uncontradicted(result, rows, others, rules)
+
+  rows.filter(row => every other in others { are_compatible(rules, row, other) })
+}
+
+// A draft fits if it contradicts no sound row, and is safe if it also contradicts none that fits.
+pub spec fn all_safe<V: Exact + Equal>(
+  rules: [Rule],
+  drafts: [List<V>],
+  sound: [List<V>],
+) -> [List<V>] {
+  fitting = compatible_with(rules, drafts, sound)
+  compatible_with(rules, fitting, fitting)
+}
+
+pub spec fn is_safe<V: Exact + Equal>(
+  rules: [Rule],
+  trusted: [List<V>],
+  rows: [List<V>],
+  changed: List<V>,
+) -> Bool {
+  all_safe(rules, all_drafts(rules, trusted, rows), all_sound(rules, trusted, rows)).has(changed)
+}
+
+// What the row is corrected to, if anything.
+pub spec fn correction_of<V: Exact + Equal>(
+  rules: [Rule],
+  trusted: [List<V>],
+  rows: [List<V>],
+  row: List<V>,
+) -> List<V>? {
+  changed = try draft_of(rules, trusted, rows, row)
+  if is_safe(rules, trusted, rows, changed) { changed } else { none }
+}
+
+// It's among the rows that are kept when correcting.
+pub spec fn is_outcome<V: Exact + Equal>(
+  rules: [Rule],
+  trusted: [List<V>],
+  rows: [List<V>],
+  row: List<V>,
+) -> Bool {
+  (rows.has(row) and fate(rules, trusted, rows, row) is none) or is_safe(rules, trusted, rows, row)
+}
+
+pub proof fn outcomes_agree<V: Exact + Equal>(
+  rules: [Rule],
+  trusted: [List<V>],
+  rows: [List<V>],
+  a: List<V>,
+  b: List<V>,
+) {
+  require is_outcome(rules, trusted, rows, a) and is_outcome(rules, trusted, rows, b)
+  claim are_compatible(rules, a, b)
+
+  if is_safe(rules, trusted, rows, b) {
+    prove are_compatible(rules, b, a)
+  } else if not is_safe(rules, trusted, rows, a) {
+    kept_rows_agree(rules, trusted, rows, a, b)
+  }
+}
+
+pub proof fn same_drafts_are_safe<V: Exact + Equal>(
+  rules: [Rule],
+  drafts: [List<V>],
+  sound: [List<V>],
+  other_drafts: [List<V>],
+  other_sound: [List<V>],
+) {
+  require have_same_rows(drafts, other_drafts) and have_same_rows(sound, other_sound)
+  claim have_same_rows(all_safe(rules, drafts, sound), all_safe(rules, other_drafts, other_sound))
+
+  same_rows_are_compatible(rules, drafts, sound, other_drafts, other_sound)
+  fitting = compatible_with(rules, drafts, sound)
+  other_fitting = compatible_with(rules, other_drafts, other_sound)
+  same_rows_are_compatible(rules, fitting, fitting, other_fitting, other_fitting)
+}
+
+proof fn same_rows_are_compatible<V: Exact + Equal>(
+  rules: [Rule],
+  rows: [List<V>],
+  others: [List<V>],
+  same_rows: [List<V>],
+  same_others: [List<V>],
+) {
+  require have_same_rows(rows, same_rows) and have_same_rows(others, same_others)
+  claim have_same_rows(
+    compatible_with(rules, rows, others),
+    compatible_with(rules, same_rows, same_others),
+  )
+}
