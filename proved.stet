@@ -2,8 +2,8 @@
 
 import ./core/fates { have_same_rows }
 import ./normalform {
-  Decomposition, Dependency, Schema, Sifted, nothing_is_lost, rows_at, same_rows_are_kept,
-  split_tables_are_sound, split_tables_hold_their_rows,
+  Decomposition, Dependency, Schema, Sifted, are_sifted_alike, nothing_is_lost, rows_at,
+  same_rows_are_kept, split_tables_are_sound, split_tables_hold_their_rows,
 }
 
 // Rows that obey the dependencies split and rejoin to exactly the same set.
@@ -36,14 +36,15 @@ pub fn kept_both_ways(
   trusted: [Int],
   others: [List<Text>],
   other_trusted: [Int],
-) -> (List<List<Text>>, List<List<Text>>) {
+  correct: Bool,
+) -> (Sifted<Text>, Sifted<Text>) {
   claim if succeeds
       and have_same_rows(rows, others)
       and have_same_rows(rows_at(rows, trusted), rows_at(others, other_trusted)) {
-    have_same_rows(result.0, result.1)
+    are_sifted_alike(result.0, rows, result.1, others)
   }
 
-  (one, other) = (schema.sift(rows, trusted), schema.sift(others, other_trusted))
+  (one, other) = (schema.sift(rows, trusted, correct), schema.sift(others, other_trusted, correct))
   proof same_rows_are_kept(
     schema,
     one,
@@ -52,8 +53,9 @@ pub fn kept_both_ways(
     other,
     others,
     rows_at(others, other_trusted),
+    correct,
   )
-  (one.kept, other.kept)
+  (one, other)
 }
 
 // Every row that's kept without correcting is also kept with it, unchanged.

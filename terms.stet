@@ -465,6 +465,20 @@ spec fn Schema.corrects_all_it_can<V: Key + Copy + Owned>(
     and every each in sifted.corrections { each.step != :undecided }
 }
 
+// The same rows are set aside, and the kept ones have the same values.
+internal spec fn are_sifted_alike(
+  one: Sifted<Text>,
+  rows: [List<Text>],
+  other: Sifted<Text>,
+  other_rows: [List<Text>],
+) -> Bool {
+  have_same_rows(one.kept, other.kept) and every i, a in rows {
+    every j, b in other_rows {
+      if a == b { one.sets_aside(i) == other.sets_aside(j) }
+    }
+  }
+}
+
 // There's a table for each record type, and its rows have that type's fields.
 spec fn Decomposition.fit<V: Key + Copy + Owned>(self, tables: [Table<V>]) -> Bool {
   tables.size == @types.size and every at, each in tables {

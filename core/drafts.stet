@@ -1,14 +1,34 @@
 // What correcting means, for claims to use. Like fates.stet, it looks only at the rows' values.
 // None of this is built.
 
-import ./fates { fate, have_same_rows, is_beaten, kept_rows_agree, left_before, wins }
-import ./rows { agree, are_compatible, are_uncontradicted }
+part proofs/drafts
+
+import ./fates {
+  backers, fate, have_same_rows, is_beaten, kept_rows_agree, left_before, same_rows_are_as_many,
+  same_rows_have_same_fates, same_rows_survive, survivors, wins, without_repeats,
+}
+import ./rows { agree, all_differ, are_compatible, are_uncontradicted }
 import ./rules { Rule }
 import ./rulings { Step }
 
 // The row, but with the other's value in this field.
 pub spec fn with_value_of<V: Exact + Equal>(row: [V], other: [V], field: Size) -> List<V> {
   if field < row.size and field < other.size { row.with_item_at(field, other[field]) } else { row }
+}
+
+// The row, but with the value that wins in this field of its group, if one does.
+spec fn with_winner_in<V: Exact + Equal>(
+  step: Step,
+  trusted: [List<V>],
+  left: [List<V>],
+  row: List<V>,
+  from: [Size],
+  field: Size,
+) -> List<V>? {
+  winner = try left.find_where(
+    other => agree(row, other, from) and wins(step, trusted, left, other, from, field)
+  )
+  with_value_of(row, left[winner], field)
 }
 
 // The row, but with the value that wins in the first field where its own is beaten.
@@ -31,10 +51,7 @@ pub spec fn with_winner<V: Exact + Equal>(
   ]
   field =
     rule.to[try rule.to.find_where(each => is_beaten(step, trusted, left, row, rule.from, each))]
-  winner = try left.find_where(
-    other => agree(row, other, rule.from) and wins(step, trusted, left, other, rule.from, field)
-  )
-  with_value_of(row, left[winner], field)
+  with_winner_in(step, trusted, left, row, rule.from, field)
 }
 
 // What a row would become, if that contradicted nothing.
@@ -125,7 +142,8 @@ pub spec fn is_outcome<V: Exact + Equal>(
   rows: [List<V>],
   row: List<V>,
 ) -> Bool {
-  (rows.has(row) and fate(rules, trusted, rows, row) is none) or is_safe(rules, trusted, rows, row)
+  (rows.has(row) and fate(rules, trusted, rows, row) is none)
+    or any each in rows { correction_of(rules, trusted, rows, each) == row }
 }
 
 pub proof fn outcomes_agree<V: Exact + Equal>(
@@ -143,34 +161,4 @@ pub proof fn outcomes_agree<V: Exact + Equal>(
   } else if not is_safe(rules, trusted, rows, a) {
     kept_rows_agree(rules, trusted, rows, a, b)
   }
-}
-
-pub proof fn same_drafts_are_safe<V: Exact + Equal>(
-  rules: [Rule],
-  drafts: [List<V>],
-  sound: [List<V>],
-  other_drafts: [List<V>],
-  other_sound: [List<V>],
-) {
-  require have_same_rows(drafts, other_drafts) and have_same_rows(sound, other_sound)
-  claim have_same_rows(all_safe(rules, drafts, sound), all_safe(rules, other_drafts, other_sound))
-
-  same_rows_are_compatible(rules, drafts, sound, other_drafts, other_sound)
-  fitting = compatible_with(rules, drafts, sound)
-  other_fitting = compatible_with(rules, other_drafts, other_sound)
-  same_rows_are_compatible(rules, fitting, fitting, other_fitting, other_fitting)
-}
-
-proof fn same_rows_are_compatible<V: Exact + Equal>(
-  rules: [Rule],
-  rows: [List<V>],
-  others: [List<V>],
-  same_rows: [List<V>],
-  same_others: [List<V>],
-) {
-  require have_same_rows(rows, same_rows) and have_same_rows(others, same_others)
-  claim have_same_rows(
-    compatible_with(rules, rows, others),
-    compatible_with(rules, same_rows, same_others),
-  )
 }

@@ -165,7 +165,7 @@ pub proof fn same_rows_are_as_many<V: Exact + Equal>(these: [List<V>], those: [L
   pigeonhole(those, row => row, these)
 }
 
-proof fn same_rows_survive<V: Exact + Equal>(
+pub proof fn same_rows_survive<V: Exact + Equal>(
   step: Step,
   rules: [Rule],
   trusted: [List<V>],

@@ -148,7 +148,7 @@ proof fn outcomes_are_kept<V: Key + Copy + Owned>(
   prove every at in 0..rows.size { sifted.corrects(at) == corrected.has(at) }
   prove every row in sifted.kept { is_outcome(schema.rules, trusted, rows, row) }
   prove every each in sifted.corrections { each.step != :undecided }
-  prove every at, row in rows {
+  prove every row in rows {
     if correction_of(schema.rules, trusted, rows, row) is some(changed) { sifted.kept.has(changed) }
   }
 }
@@ -187,6 +187,38 @@ proof fn trusted_rows_survive<V: Key + Copy + Owned>(
   }
 }
 
+// What `sift` claims about which rows go where.
+spec fn Schema.sifts_to(
+  self,
+  sifted: Sifted<Text>,
+  rows: [List<Text>],
+  trusted: [List<Text>],
+  correct: Bool,
+) -> Bool {
+  sifted.is_in_order()
+    and @gives_fates(sifted, rows, trusted)
+    and if correct {
+      @corrects_all_it_can(sifted, rows, trusted)
+    } else {
+      sifted.corrections.is_empty() and @all_survive(sifted.kept, rows, trusted)
+    }
+}
+
+proof fn entries_follow_values(
+  schema: Schema,
+  sifted: Sifted<Text>,
+  rows: [List<Text>],
+  trusted: [List<Text>],
+  correct: Bool,
+) {
+  require schema.sifts_to(sifted, rows, trusted, correct)
+  claim every at, row in rows {
+    sifted.sets_aside(at)
+      == (fate(schema.rules, trusted, rows, row) is not none
+        and (not correct or correction_of(schema.rules, trusted, rows, row) is none))
+  }
+}
+
 internal proof fn same_rows_are_kept(
   schema: Schema,
   one: Sifted<Text>,
@@ -195,16 +227,18 @@ internal proof fn same_rows_are_kept(
   other: Sifted<Text>,
   other_rows: [List<Text>],
   other_trusted: [List<Text>],
+  correct: Bool,
 ) {
-  require schema.gives_fates(one, rows, trusted)
-    and schema.gives_fates(other, other_rows, other_trusted)
-  require schema.all_survive(one.kept, rows, trusted)
-    and schema.all_survive(other.kept, other_rows, other_trusted)
+  require schema.sifts_to(one, rows, trusted, correct)
+  require schema.sifts_to(other, other_rows, other_trusted, correct)
   claim if have_same_rows(rows, other_rows) and have_same_rows(trusted, other_trusted) {
-    have_same_rows(one.kept, other.kept)
+    are_sifted_alike(one, rows, other, other_rows)
   }
 
   if have_same_rows(rows, other_rows) and have_same_rows(trusted, other_trusted) {
+    entries_follow_values(schema, one, rows, trusted, correct)
+    entries_follow_values(schema, other, other_rows, other_trusted, correct)
+    same_rows_have_same_corrections(schema.rules, trusted, rows, other_trusted, other_rows)
     same_rows_have_same_fates(schema.rules, trusted, rows, other_trusted, other_rows)
   }
 }

@@ -1,0 +1,188 @@
+// Why reordering or repeating rows changes no correction.
+
+part of drafts
+
+pub proof fn same_drafts_are_safe<V: Exact + Equal>(
+  rules: [Rule],
+  drafts: [List<V>],
+  sound: [List<V>],
+  other_drafts: [List<V>],
+  other_sound: [List<V>],
+) {
+  require have_same_rows(drafts, other_drafts) and have_same_rows(sound, other_sound)
+  claim have_same_rows(all_safe(rules, drafts, sound), all_safe(rules, other_drafts, other_sound))
+
+  same_rows_are_compatible(rules, drafts, sound, other_drafts, other_sound)
+  fitting = compatible_with(rules, drafts, sound)
+  other_fitting = compatible_with(rules, other_drafts, other_sound)
+  same_rows_are_compatible(rules, fitting, fitting, other_fitting, other_fitting)
+}
+
+proof fn same_rows_are_compatible<V: Exact + Equal>(
+  rules: [Rule],
+  rows: [List<V>],
+  others: [List<V>],
+  same_rows: [List<V>],
+  same_others: [List<V>],
+) {
+  require have_same_rows(rows, same_rows) and have_same_rows(others, same_others)
+  claim have_same_rows(
+    compatible_with(rules, rows, others),
+    compatible_with(rules, same_rows, same_others),
+  )
+}
+
+proof fn same_rows_are_left<V: Exact + Equal>(
+  step: Step,
+  rules: [Rule],
+  trusted: [List<V>],
+  rows: [List<V>],
+  other_trusted: [List<V>],
+  other_rows: [List<V>],
+) {
+  require have_same_rows(rows, other_rows) and have_same_rows(trusted, other_trusted)
+  claim all_differ(left_before(step, rules, trusted, rows))
+  claim all_differ(left_before(step, rules, other_trusted, other_rows))
+  claim have_same_rows(
+    left_before(step, rules, trusted, rows),
+    left_before(step, rules, other_trusted, other_rows),
+  )
+
+  (first, other_first) = (without_repeats(rows), without_repeats(other_rows))
+  same_rows_survive(:overruled, rules, trusted, first, other_trusted, other_first)
+  second = survivors(:overruled, rules, trusted, first)
+  other_second = survivors(:overruled, rules, other_trusted, other_first)
+  same_rows_survive(:outvoted, rules, trusted, second, other_trusted, other_second)
+}
+
+proof fn same_rows_are_beaten<V: Exact + Equal>(
+  step: Step,
+  trusted: [List<V>],
+  left: [List<V>],
+  other_trusted: [List<V>],
+  other_left: [List<V>],
+  from: [Size],
+  field: Size,
+) {
+  require all_differ(left) and all_differ(other_left)
+  require have_same_rows(left, other_left) and have_same_rows(trusted, other_trusted)
+  claim every row in left {
+    is_beaten(step, trusted, left, row, from, field)
+      == is_beaten(step, other_trusted, other_left, row, from, field)
+  }
+
+  prove every row in left {
+    backers(left, row, from, field).size == backers(other_left, row, from, field).size
+  } by {
+    same_rows_are_as_many(backers(left, row, from, field), backers(other_left, row, from, field))
+  }
+}
+
+proof fn same_value_wins<V: Exact + Equal>(
+  step: Step,
+  trusted: [List<V>],
+  left: [List<V>],
+  other_trusted: [List<V>],
+  other_left: [List<V>],
+  row: List<V>,
+  from: [Size],
+  field: Size,
+) {
+  require all_differ(left) and all_differ(other_left)
+  require have_same_rows(left, other_left) and have_same_rows(trusted, other_trusted)
+  claim with_winner_in(step, trusted, left, row, from, field)
+    == with_winner_in(step, other_trusted, other_left, row, from, field)
+
+  same_rows_are_beaten(step, trusted, left, other_trusted, other_left, from, field)
+  prove every each in left {
+    wins(step, trusted, left, each, from, field)
+      == wins(step, other_trusted, other_left, each, from, field)
+  }
+
+  prove every a in left {
+    every b in left {
+      if agree(a, b, from)
+          and wins(step, trusted, left, a, from, field)
+          and wins(step, trusted, left, b, from, field) {
+        with_value_of(row, a, field) == with_value_of(row, b, field)
+      }
+    }
+  }
+}
+
+proof fn same_field_is_lost<V: Exact + Equal>(
+  step: Step,
+  rules: [Rule],
+  trusted: [List<V>],
+  left: [List<V>],
+  other_trusted: [List<V>],
+  other_left: [List<V>],
+  row: List<V>,
+) {
+  require all_differ(left) and all_differ(other_left)
+  require have_same_rows(left, other_left) and have_same_rows(trusted, other_trusted)
+  require left.has(row)
+  claim with_winner(step, rules, trusted, left, row)
+    == with_winner(step, rules, other_trusted, other_left, row)
+
+  prove every rule in rules {
+    every field in rule.to {
+      is_beaten(step, trusted, left, row, rule.from, field)
+          == is_beaten(step, other_trusted, other_left, row, rule.from, field)
+        and with_winner_in(step, trusted, left, row, rule.from, field)
+          == with_winner_in(step, other_trusted, other_left, row, rule.from, field)
+    }
+  } by {
+    same_rows_are_beaten(step, trusted, left, other_trusted, other_left, rule.from, field)
+    same_value_wins(step, trusted, left, other_trusted, other_left, row, rule.from, field)
+  }
+}
+
+proof fn same_rows_have_same_draft<V: Exact + Equal>(
+  rules: [Rule],
+  trusted: [List<V>],
+  rows: [List<V>],
+  other_trusted: [List<V>],
+  other_rows: [List<V>],
+  row: List<V>,
+) {
+  require have_same_rows(rows, other_rows) and have_same_rows(trusted, other_trusted)
+  require rows.has(row)
+  claim draft_of(rules, trusted, rows, row) == draft_of(rules, other_trusted, other_rows, row)
+
+  same_rows_have_same_fates(rules, trusted, rows, other_trusted, other_rows)
+  step = fate(rules, trusted, rows, row) else return
+  same_rows_are_left(step, rules, trusted, rows, other_trusted, other_rows)
+  left = left_before(step, rules, trusted, rows)
+  other_left = left_before(step, rules, other_trusted, other_rows)
+  same_field_is_lost(step, rules, trusted, left, other_trusted, other_left, row)
+}
+
+pub proof fn same_rows_have_same_corrections<V: Exact + Equal>(
+  rules: [Rule],
+  trusted: [List<V>],
+  rows: [List<V>],
+  other_trusted: [List<V>],
+  other_rows: [List<V>],
+) {
+  require have_same_rows(rows, other_rows) and have_same_rows(trusted, other_trusted)
+  claim every row in rows {
+    correction_of(rules, trusted, rows, row) == correction_of(rules, other_trusted, other_rows, row)
+  }
+
+  (sound, other_sound) =
+    (all_sound(rules, trusted, rows), all_sound(rules, other_trusted, other_rows))
+  prove have_same_rows(sound, other_sound) by {
+    same_rows_have_same_fates(rules, trusted, rows, other_trusted, other_rows)
+  }
+
+  prove every row in rows {
+    draft_of(rules, trusted, rows, row) == draft_of(rules, other_trusted, other_rows, row)
+  } by {
+    same_rows_have_same_draft(rules, trusted, rows, other_trusted, other_rows, row)
+  }
+
+  (drafts, other_drafts) =
+    (all_drafts(rules, trusted, rows), all_drafts(rules, other_trusted, other_rows))
+  same_drafts_are_safe(rules, drafts, sound, other_drafts, other_sound)
+}
