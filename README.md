@@ -1,5 +1,5 @@
 # normalform
-A wide record that repeats a customer's address on every order invites contradictions. List its fields and say which ones determine others, and this package proposes smaller record types in third normal form. It splits your rows into those types and rejoins them, sets aside those that contradict each other, and can test a split of your own.
+A wide record that repeats a customer's address on every order invites contradictions. List its fields and say which ones determine others, and this package proposes smaller record types in third normal form. It splits your rows into those types and rejoins them, corrects or sets aside those that contradict each other, and can test a split of your own.
 
 Add it to a program with `stet add PATH_TO_THIS_FOLDER shop/normalform`, where `shop` is any scope that you like.
 
@@ -41,7 +41,7 @@ A row is a list with one value for each field, in the schema's order. The values
 | `schema.determined_by(names)` | Returns all the fields that these ones determine. |
 | `schema.violations(rows)` | Returns each dependency that the rows break, with pairs of rows that break it. |
 | `schema.disputes(rows)` | Returns each group of rows that disagree in a field, with the competing values and their votes. |
-| `schema.sift(rows, trusted)` | Returns the rows that are `kept`, which are ready to split, and an entry for each that's `set_aside`. `trusted` is optional. |
+| `schema.sift(rows, trusted, correct)` | Returns the rows that are `kept`, which are ready to split, an entry for each that's `set_aside`, and any `corrections`. By default, no row is trusted and none is corrected. |
 | `schema.propose()` | Returns a `Decomposition` in third normal form. |
 | `schema.check(parts)` | Tests your own split, and returns `:lossless(decomposition)` or `:lossy(counterexample)`. |
 | `schema.invented_rows(parts, rows, limit)` | Returns up to `limit` rows that your split would invent from these real ones. |
@@ -112,7 +112,7 @@ order, customer: 3 rows
 customer, address: 2 rows
 ```
 
-**The majority can be wrong.** When a customer has just moved, the old address has more votes than the new one. And a row that's set aside takes its whole order with it, as Bob's two older ones show. So read `set_aside`, mend those rows and sift again.
+**The majority can be wrong.** When a customer has just moved, the old address has more votes than the new one. And a row that's set aside takes its whole order with it, as Bob's two older ones show. So read `set_aside`, mend those rows and sift again, or have `sift` correct them, as shown below.
 
 A `Dispute` has a declared `dependency`, one `field` on its right, the values that its group has `shared` on the left, and the `candidates`. Each of those has a `value`, its `votes` and all of its `rows`. A value has one vote for each different row that holds it, so an exact repeat adds none. Candidates come by most votes, and then by first row. Disputes come in the order of your dependencies, then of the fields on the right, then of each group's first row.
 
@@ -124,11 +124,61 @@ A `Dispute` has a declared `dependency`, one `field` on its right, the values th
 | `:outvoted` | has a value with fewer votes than another, in some dispute | the first row of that dispute's first value |
 | `:undecided` | is still in any dispute | that dispute's first row with a different value |
 
-The `kept` rows are unchanged and in your order, with any repeats. Each `SetAside` has its `row` and `step`, and the `dependency`, `field` and `rival` of the first dispute that put it out. Rows are always numbered as you passed them, from 0. A rival may have been set aside too.
+The `kept` rows are in your order, with any repeats, and are unchanged unless you ask for corrections. Each `SetAside` has its `row` and `step`, and the `dependency`, `field` and `rival` of the first dispute that put it out. Rows are always numbered as you passed them, from 0. A rival may have been set aside too.
 
 Both calls fail with `WrongSize` as `split` does. After that, `sift` fails with `NoSuchRow` for the first trusted number that isn't a row's, and then with `Contradictions` if the trusted rows contradict each other.
 
 In bench/main.stet, with a million rows and five typos in each thousand, each call takes about as long as splitting the clean rows. It takes up to three times as long if nearly all the rows are trusted, or are in disputes over many fields.
+
+### Correcting the typos
+With `correct: true`, the three steps judge your rows in the same way. A row that's overruled or outvoted then takes its rival's value in the field that its entry would have named, and is kept in its place. An undecided row is still set aside.
+
+```stet
+import shop/normalform { Dependency, Schema }
+
+fn main() {
+  schema = Schema(
+    ["order", "customer", "address"],
+    [Dependency(["order"], ["customer", "address"]), Dependency(["customer"], ["address"])],
+  )
+
+  rows: List<List<Text>> = [
+    ["1", "Ann", "Elm Stt"],
+    ["2", "Ann", "Elm St"],
+    ["3", "Bob", "Oak Rd"],
+    ["4", "Ann", "Elm St"],
+    ["5", "Bob", "Oak Rd"],
+    ["6", "Bob", "Ash Ln"],
+  ]
+
+  sifted = schema.sift(rows, correct: true)
+  for each in sifted.corrections {
+    Console.print("row {each.row}'s {each.field} was {each.old_value}, and is now {each.new_value}")
+  }
+
+  for entry in sifted.set_aside { Console.print("{entry}") }
+
+  tables = schema.propose().split(sifted.kept)
+  for each in tables { Console.print("{each.fields.join(", ")}: {each.rows.size} rows") }
+}
+```
+```text
+row 0's address was Elm Stt, and is now Elm St
+row 5's address was Ash Ln, and is now Oak Rd
+order, customer: 6 rows
+customer, address: 2 rows
+```
+
+**A wrong majority now overwrites a right value, so read the `corrections`.** Bob had moved, and his new address has just been replaced by his old one. With `trusted: [5]`, his two older orders would have been corrected instead.
+
+Each `Correction` has the `row`, `step`, `dependency`, `field` and `rival` that its entry would have had, with the `old_value` and the `new_value`. They come in the order of your rows, and each repeat of a row has its own. The new value is the rival's as you passed it, even if the rival is itself corrected or set aside.
+
+The kept rows still have to split, and not depend on the order of yours. So an overruled or outvoted row stays in `set_aside`, with its usual entry, if:
+1. The lead in its dispute is tied, as with two votes each for Elm and Ash and one for its own Fir.
+2. Once corrected, it would contradict a row that's kept without the option. A row with two typos usually does, since only one field is changed.
+3. Once corrected, it would contradict another corrected row that passes those two tests. Then both stay aside.
+
+On the million rows in bench/main.stet, sifting with corrections takes under twice as long as splitting the clean rows, or about three times as long with 20 fields that are nearly all in dispute. Correcting every one of a million rows takes about 4 s.
 
 ## What's proved
 Rows:
@@ -142,10 +192,13 @@ Rows:
 
 Disputes and sifting:
 - Each dispute is a whole group of rows, with two or more different values in order of their votes. Each value lists just the rows that hold it, in ascending order, and has a vote for each different one. Every row that contradicts another is in a dispute over that dependency and field.
-- The kept rows obey every declared dependency, and include every trusted row.
+- The kept rows obey every declared dependency, with or without corrections, and include every trusted row unchanged.
 - Every row is either kept or set aside, never both, and both lists are in your order. A row that's set aside really contradicts its rival, in the dependency and field that are named.
-- A row is set aside exactly when one of the three steps says so, and its entry names that step.
-- Reordering or repeating rows, with the same ones trusted, never changes which are kept (proved.stet).
+- A row is set aside or corrected exactly when one of the three steps says so, and its entry or correction names that step.
+- No value changes without a correction that gives its row, its field, what it was and what it became. Corrections are in your order, at most one for a row. Each one's row is kept with the value of a rival that it really contradicted.
+- With the option off, there are no corrections. With it on, an overruled or outvoted row is corrected exactly when none of the three exceptions applies, and an undecided one never is.
+- Every row that's kept without the option is also kept with it, unchanged (proved.stet).
+- Reordering or repeating rows, with the same ones trusted, never changes which are kept, or the set of rows that correcting gives (proved.stet).
 - `disputes` fails only for a row of the wrong size. `sift` fails exactly when one of its three failures applies, and with the first that does. `NoSuchRow` names the first number that isn't a row's, and each pair in its `Contradictions` is two trusted rows that really break that dependency.
 
 Dependencies and proposals:
@@ -167,7 +220,7 @@ Every call ends, and none panics, with the exceptions below.
 ### Where the proofs stop
 - A call can run out of memory, and nothing proves how long it takes.
 - If your values are of a recursive type, comparing a very deep one can run out of stack.
-- That an accepted split rejoins to the same rows, and that the order of rows doesn't change which are kept, are proved for values of Text, and the other claims about your rows for Text and Int. The same code runs for other types.
+- That an accepted split rejoins to the same rows, that the order of rows doesn't change which are kept, and that correcting loses no kept row, are proved for values of Text, and the other claims about your rows for Text and Int. The same code runs for other types.
 - The proofs take the claims of Stet's standard library as given.
 
 `stet add` still reports "1 unproved guard that could panic and 5 loops that may not terminate. Its claims may rule those out." They do. To have your own project check that, write `must not panic` and `must terminate` above your `main`. Your project repeats many of the package's proofs, so the first `stet add` or `stet prove` takes a minute or two on four cores, or longer if you use several types of value.
@@ -181,7 +234,7 @@ Every call ends, and none panics, with the exceptions below.
 - `rejoin` refuses a table that contradicts itself without joining anything. This is tested on tables that would make 2^40 rows.
 - If a split keeps every dependency, rejoining its unedited tables finds one match in each, after the first. This is tested on seven fields.
 - `Unmatched` names the first row that has no match, on random tables of up to six fields.
-- The order of disputes and of values that have the same votes, that no dispute is listed twice for one dependency, and which dispute and rival an entry names, are compared with a slow model on random rows. So are the pairs that `sift` lists when trusted rows contradict each other, with those from `split`.
+- The order of disputes and of values that have the same votes, that no dispute is listed twice for one dependency, and which dispute and rival an entry or a correction names, are compared with a slow model on random rows. So are the pairs that `sift` lists when trusted rows contradict each other, with those from `split`.
 - The wording of messages, and which of several equivalent dependencies are kept, are tested by example.
 
 Most of what's proved is also compared with slow versions of the textbook definitions, in tests/.
