@@ -245,6 +245,20 @@ fn drop_contradicted<V: Key + Copy + Owned>(
     witnesses_suffice(row, others, rule, wanted, found)
   }
 
+  keep_suited(edit rows, rule, found)
+}
+
+// An importer's short search can't prove this as a part of `drop_contradicted`.
+fn keep_suited<V: Key + Copy + Owned>(
+  edit rows: List<List<V>>,
+  rule: Rule,
+  found: Map<List<V>, List<List<V>>>,
+) {
+  proved require have_fields(rows, rule.from) and have_fields(rows, rule.to)
+  proved require every _, group in found { have_fields(group, rule.to) }
+  claim every row in rows { (old rows).has(row) }
+  claim every row in old rows { rows.has(row) == is_like_witnesses(row, rule, found) }
+
   rows.retain(row => suits(row, rule, found))
 }
 

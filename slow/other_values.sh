@@ -18,10 +18,10 @@ fn round_trip(own: Decomposition, rows: [List<Text>]) -> List<List<Text>> {
   own.rejoin(own.split(rows))
 }
 
-fn sifted(schema: Schema, rows: [List<Text>]) -> List<List<Text>> {
+fn sifted(schema: Schema, rows: [List<Text>], correct: Bool) -> List<List<Text>> {
   claim if succeeds { schema.accepts(result) }
 
-  schema.sift(rows).kept
+  schema.sift(rows, [], correct).kept
 }
 
 fn use_rows<V: Key + Copy + Owned>(own: Decomposition, rows: [List<V>]) {
@@ -29,6 +29,7 @@ fn use_rows<V: Key + Copy + Owned>(own: Decomposition, rows: [List<V>]) {
   Console.print("{own.rejoin(tables).size} {own.rejoin_matched(tables).size}")
   Console.print("{own.schema.violations(rows)}")
   Console.print("{own.schema.disputes(rows).size} {own.schema.sift(rows, [0]).set_aside}")
+  Console.print("{own.schema.sift(rows, correct: true).corrections.size}")
   Console.print("{own.schema.invented_rows([["a"], ["b"]], rows, 3).size}")
 }
 
@@ -40,7 +41,7 @@ fn main() {
     :lossy(example) => Console.print("{example}")
   }
 
-  use_rows(schema.propose(), round_trip(schema.propose(), sifted(schema, [["1", "2"]])))
+  use_rows(schema.propose(), round_trip(schema.propose(), sifted(schema, [["1", "2"]], true)))
   use_rows<Cell?>(schema.propose(), [[none, Cell.blank], [Cell.number(1), Cell.words("one")]])
 }
 END
