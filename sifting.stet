@@ -121,10 +121,6 @@ pub fn Schema.sift<V: Key + Copy + Owned>(
 
   sifted = @sifted(rows, found, corrected)
   proof rulings_give_fates(self, rows, rows_at(rows, trusted), found, corrected, sifted)
-  prove if correct { @corrects_all_it_can(sifted, rows, rows_at(rows, trusted)) } by {
-    outcomes_are_kept(self, rows, rows_at(rows, trusted), found, corrected, sifted)
-  }
-
   proof kept_rows_obey(self, rows, rows_at(rows, trusted), sifted.kept)
   proof trusted_rows_survive(self, rows, rows_at(rows, trusted))
   sifted

@@ -88,12 +88,10 @@ fn safe_drafts<V: Key + Copy + Owned>(
 // Returns the rows that have no ruling.
 fn sound_rows<V: Key + Copy + Owned>(rows: [List<V>], rulings: [Ruling?]) -> List<List<V>> {
   proved require rulings.size == rows.size
-  claim are_sound_before(rows.size, result, rows, rulings)
+  claim are_unruled(result, rows, rulings)
 
   var sound = List<List<V>>()
   for at, row in rows {
-    invariant are_sound_before(at, sound, rows, rulings)
-
     if rulings[at] is none { sound.push(row) }
   }
 
@@ -107,12 +105,10 @@ fn find_drafts<V: Key + Copy + Owned>(rows: [List<V>], rulings: [Ruling?]) -> Ma
     }
   }
 
-  claim are_drafts(result, rows, rulings) and are_drafted_before(rows.size, result, rulings)
+  claim are_drafts(result, rows, rulings) and have_drafts(rulings, result)
 
   var drafts = Map<Size, List<V>>()
   for at, row in rows {
-    invariant are_drafts(drafts, rows, rulings) and are_drafted_before(at, drafts, rulings)
-
     if rulings[at] is some(ruling) and ruling.has_winner {
       drafts[at] = draft(row, rows[ruling.rival], ruling.field)
     }

@@ -215,11 +215,7 @@ pub fn uncontradicted<V: Key + Copy + Owned>(
 
   claim are_uncontradicted(result, old rows, others, rules)
 
-  for done, rule in rules {
-    invariant are_uncontradicted(rows, old rows, others, rules[..done])
-
-    drop_contradicted(edit rows, others, rule)
-  }
+  for rule in rules { drop_contradicted(edit rows, others, rule) }
 
   rows
 }

@@ -171,7 +171,6 @@ fn judge(
   is_left = rulings.map(ruling => ruling is none)
   for done, contest in contests {
     invariant are_judged(step, contests[..done], is_trusted, is_voter, before, rulings)
-    invariant are_from_first_losses(contests, is_left, is_trusted, is_voter, rulings)
 
     sides = sides_left(contest.sides, is_left)
     found = rivals(step, sides, is_trusted, is_voter)

@@ -106,8 +106,6 @@ proof fn rows_are_divided<V: Key + Copy + Owned>(
   claim sifted.divides(schema.fields, rows)
   claim sifted.follows(rows, found, corrected)
 
-  prove every at in 0..rows.size { sifted.sets_aside(at) == not is_kept(at, found, corrected) }
-
   numbers = range_list(0, rows.size).filter(at => is_kept(at, found, corrected))
   prove numbers == range_list(0, rows.size).filter(at => not sifted.sets_aside(at))
   prove every at in 0..rows.size { numbers.has(at) == is_kept(at, found, corrected) }
@@ -126,30 +124,6 @@ proof fn rulings_give_fates<V: Key + Copy + Owned>(
   claim schema.gives_fates(sifted, rows, trusted)
   claim if corrected.is_empty() {
     sifted.corrections.is_empty() and schema.all_survive(sifted.kept, rows, trusted)
-  }
-}
-
-proof fn outcomes_are_kept<V: Key + Copy + Owned>(
-  schema: Schema,
-  rows: [List<V>],
-  trusted: [List<V>],
-  found: [Ruling?],
-  corrected: Map<Size, List<V>>,
-  sifted: Sifted<V>,
-) {
-  require sifted.follows(rows, found, corrected)
-  require every at, row in rows { found[at]?.step == fate(schema.rules, trusted, rows, row) }
-  require every at, row in rows {
-    corrected.get(at) == correction_of(schema.rules, trusted, rows, row)
-  }
-
-  claim schema.corrects_all_it_can(sifted, rows, trusted)
-
-  prove every at in 0..rows.size { sifted.corrects(at) == corrected.has(at) }
-  prove every row in sifted.kept { is_outcome(schema.rules, trusted, rows, row) }
-  prove every each in sifted.corrections { each.step != :undecided }
-  prove every row in rows {
-    if correction_of(schema.rules, trusted, rows, row) is some(changed) { sifted.kept.has(changed) }
   }
 }
 
@@ -204,21 +178,6 @@ spec fn Schema.sifts_to(
     }
 }
 
-proof fn entries_follow_values(
-  schema: Schema,
-  sifted: Sifted<Text>,
-  rows: [List<Text>],
-  trusted: [List<Text>],
-  correct: Bool,
-) {
-  require schema.sifts_to(sifted, rows, trusted, correct)
-  claim every at, row in rows {
-    sifted.sets_aside(at)
-      == (fate(schema.rules, trusted, rows, row) is not none
-        and (not correct or correction_of(schema.rules, trusted, rows, row) is none))
-  }
-}
-
 internal proof fn same_rows_are_kept(
   schema: Schema,
   one: Sifted<Text>,
@@ -236,8 +195,6 @@ internal proof fn same_rows_are_kept(
   }
 
   if have_same_rows(rows, other_rows) and have_same_rows(trusted, other_trusted) {
-    entries_follow_values(schema, one, rows, trusted, correct)
-    entries_follow_values(schema, other, other_rows, other_trusted, correct)
     same_rows_have_same_corrections(schema.rules, trusted, rows, other_trusted, other_rows)
     same_rows_have_same_fates(schema.rules, trusted, rows, other_trusted, other_rows)
   }

@@ -17,30 +17,23 @@ spec fn are_rulings<V: Exact + Equal>(
     }
 }
 
-spec fn are_sound_before<V: Exact + Equal>(
-  end: Int,
+spec fn are_unruled<V: Exact + Equal>(
   sound: [List<V>],
   rows: [List<V>],
   rulings: [Ruling?],
 ) -> Bool {
-  end <= rows.size == rulings.size
-    and (every at in 0..end {
-      if rulings[at] is none { sound.has(rows[at]) }
+  rows.size == rulings.size
+    and (every at, row in rows {
+      if rulings[at] is none { sound.has(row) }
     })
-    and every row in sound {
-      any at in 0..end { rulings[at] is none and rows[at] == row }
+    and every each in sound {
+      any at, row in rows { rulings[at] is none and row == each }
     }
 }
 
-spec fn are_drafted_before<V: Key + Copy + Owned>(
-  end: Int,
-  drafts: Map<Size, List<V>>,
-  rulings: [Ruling?],
-) -> Bool {
-  every at: Size {
-    if at < end and at < rulings.size and rulings[at] is some(ruling) and ruling.has_winner {
-      drafts.has(at)
-    }
+spec fn have_drafts<V: Key + Copy + Owned>(rulings: [Ruling?], drafts: Map<Size, List<V>>) -> Bool {
+  every at, each in rulings {
+    if each is some(ruling) and ruling.has_winner { drafts.has(at) }
   }
 }
 

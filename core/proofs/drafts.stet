@@ -12,9 +12,12 @@ pub proof fn same_drafts_are_safe<V: Exact + Equal>(
   require have_same_rows(drafts, other_drafts) and have_same_rows(sound, other_sound)
   claim have_same_rows(all_safe(rules, drafts, sound), all_safe(rules, other_drafts, other_sound))
 
+  // The same drafts fit.
   same_rows_are_compatible(rules, drafts, sound, other_drafts, other_sound)
   fitting = compatible_with(rules, drafts, sound)
   other_fitting = compatible_with(rules, other_drafts, other_sound)
+
+  // So the same ones contradict none that fits.
   same_rows_are_compatible(rules, fitting, fitting, other_fitting, other_fitting)
 }
 

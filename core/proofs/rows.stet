@@ -46,12 +46,4 @@ proof fn witnesses_suffice<V: Key + Copy + Owned>(
     and any key in wanted { is_piece(key, row, rule.from) }
   claim is_like_witnesses(row, rule, found)
     == every other in others { not contradict(rule, row, other) }
-
-  prove every key in wanted {
-    every other in others {
-      if is_piece(key, row, rule.from) {
-        is_piece(key, other, rule.from) == agree(row, other, rule.from)
-      }
-    }
-  }
 }

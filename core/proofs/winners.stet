@@ -112,11 +112,7 @@ proof fn winners_stay_alone(
     }
   } by {
     rivals_show_losers(step, sides, is_left, is_trusted, is_voter, left, found)
-    prove is_left.get(other) == true
-    prove has_rival(left, found, other) == (found[at] is not none)
   }
-
-  prove every rest in left { rest.has(rest[0]) }
 }
 
 proof fn rivals_show_winner(
