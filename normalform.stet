@@ -28,9 +28,7 @@ import ./core/contests {
 import ./core/corrections { are_drafts, find_corrected }
 import ./core/cover { grouped, minimal_cover }
 import ./core/drafts { correction_of, is_outcome, outcomes_agree, same_rows_have_same_corrections }
-import ./core/fates {
-  fate, have_same_rows, kept_rows_agree, same_rows_have_same_fates, trusted_row_is_kept,
-}
+import ./core/fates { fate, have_same_rows, same_rows_have_same_fates, trusted_row_is_kept }
 import ./core/invention { inventions }
 import ./core/join { join }
 import ./core/lossless { is_lossless, is_pieced_from }

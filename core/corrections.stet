@@ -7,8 +7,8 @@ import ./drafts {
   all_drafts, all_safe, all_sound, compatible_with, correction_of, draft_of, is_safe,
   same_drafts_are_safe, with_value_of, with_winner,
 }
-import ./fates { fate, have_same_rows, is_beaten, left_before, loses_first, wins }
-import ./rows { agree, are_compatible, are_uncontradicted, have_fields, uncontradicted }
+import ./fates { fate, have_same_rows, is_beaten, left_before, wins }
+import ./rows { agree, have_fields, uncontradicted }
 import ./rules { Rule }
 import ./rulings { Ruling, are_grounded }
 

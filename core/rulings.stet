@@ -6,7 +6,7 @@ part proofs/winners
 
 import ./contests {
   Contest, are_contests, are_in_order, are_sides, are_voters, clash, concur, count_votes,
-  cover_clashes, divide_group, find_contests, find_voters, precedes, votes_of,
+  cover_clashes, divide_group, find_contests, find_voters, votes_of,
 }
 import ./fates {
   backers, beats, fate, is_beaten, left_before, loses, loses_first, same_rows_are_as_many,
