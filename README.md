@@ -184,7 +184,7 @@ On the million rows in bench/main.stet, sifting with corrections takes under twi
 Rows:
 - Rows that obey the dependencies split and rejoin to exactly the same set, with a proposal or with a split of yours that `check` accepted (proved.stet).
 - `split` refuses rows of the right size exactly when two of them break a dependency, and reports them in pairs. Each pair really breaks its dependency, and of any two rows that do, at least one is named.
-- `rejoin` and `rejoin_matched` return just the rows that have a piece in every table, even if the tables were edited. No row is returned twice, by them or in a table from `split`.
+- `rejoin` and `rejoin_matched` return just the wide rows that match a row of every table, even if the tables were edited. Neither returns a row twice, and no table from `split` repeats one.
 - The rows that `rejoin` returns obey every declared dependency, however the tables were edited.
 - `rejoin` refuses tables exactly when one of its four failures applies, and fails with the first that does.
 - `TableContradictions` names the first table that breaks one of its type's dependencies. Each pair really breaks the dependency that it's named for, and of any two rows there that break one, at least one is named. A `Contradictions` from `rejoin` holds just what `violations` says of the rows from `rejoin_matched`.
@@ -194,19 +194,19 @@ Disputes and sifting:
 - Each dispute is a whole group of rows, with two or more different values in order of their votes. Each value lists just the rows that hold it, in ascending order, and has a vote for each different one. Every row that contradicts another is in a dispute over that dependency and field.
 - The kept rows obey every declared dependency, with or without corrections, and include every trusted row unchanged.
 - Every row is either kept or set aside, never both, and both lists are in your order. A row that's set aside really contradicts its rival, in the dependency and field that are named.
-- A row is set aside or corrected exactly when one of the three steps says so, and its entry or correction names that step.
-- No value changes without a correction that gives its row, its field, what it was and what it became. Corrections are in your order, at most one for a row. Each one's row is kept with the value of a rival that it really contradicted.
-- With the option off, there are no corrections. With it on, an overruled or outvoted row is corrected exactly when none of the three exceptions applies, and an undecided one never is.
-- Every row that's kept without the option is also kept with it, unchanged (proved.stet).
-- Reordering or repeating rows, with the same ones trusted, never changes which are kept, or the set of rows that correcting gives (proved.stet).
+- A row is set aside or corrected exactly when it's overruled, outvoted or undecided, and its entry or correction says which.
+- No value changes without a correction that gives its row, its field, what it was and what it became. Corrections are in your order, at most one for a row. A corrected row takes the value of a rival that it really contradicted.
+- Without `correct: true`, there are no corrections. With it, an overruled or outvoted row is corrected exactly when none of the three exceptions under "Correcting the typos" applies. An undecided row never is.
+- Every row that's kept without `correct: true` is also kept with it, unchanged (proved.stet).
+- Reordering or repeating rows, with the same ones trusted, never changes which are kept, or the set of rows that correcting gives (proved.stet). Reordering your dependencies can change what's corrected.
 - `disputes` fails only for a row of the wrong size. `sift` fails exactly when one of its three failures applies, and with the first that does. `NoSuchRow` names the first number that isn't a row's, and each pair in its `Contradictions` is two trusted rows that really break that dependency.
 
 Dependencies and proposals:
 - The minimal dependencies say just what the declared ones do, and taking any field from either side of one would change that. No two have the same fields on the left.
 - The name in a `FieldError` really is repeated, unknown or left out, as it says.
-- `determined_by` returns just the fields that yours determine, each once.
-- The schema's key and each type's key determine all of its fields, and have no field to spare.
-- Every proposed type is in third normal form.
+- `determined_by` returns just the fields that are determined by those you pass, each once.
+- By your declared dependencies, the schema's key determines every field, and each type's key determines that type's fields. No key has a field to spare.
+- Every proposed type is in third normal form. That doesn't mean that every fact is stored once: with `street, city -> zip` and `zip -> city`, a zip's city is repeated for each street.
 - Every declared dependency follows from those kept in the proposed types, and a proposal's `lost_dependencies` is empty.
 - In a proposal or a split of yours, a type's dependencies name only its own fields, say nothing that the declared ones don't, and have no field to spare on either side.
 
@@ -218,9 +218,10 @@ Your own split:
 Every call ends, and none panics, with the exceptions below.
 
 ### Where the proofs stop
+- The kept rows are proved to agree with each other, and not to be right. If the typo is in an order's number, correcting can give that row another order's customer.
 - A call can run out of memory, and nothing proves how long it takes.
 - If your values are of a recursive type, comparing a very deep one can run out of stack.
-- That an accepted split rejoins to the same rows, that the order of rows doesn't change which are kept, and that correcting loses no kept row, are proved for values of Text, and the other claims about your rows for Text and Int. The same code runs for other types.
+- The rules about rows are proved for values of Text and Int, except that those marked "proved.stet" are proved only for Text. The same code runs for other types.
 - The proofs take the claims of Stet's standard library as given.
 
 `stet add` still reports "1 unproved guard that could panic and 5 loops that may not terminate. Its claims may rule those out." They do. To have your own project check that, write `must not panic` and `must terminate` above your `main`. Your project repeats many of the package's proofs, so the first `stet add` or `stet prove` takes a minute or two on four cores, or longer if you use several types of value.
