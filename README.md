@@ -180,6 +180,40 @@ The kept rows still have to split, and not depend on the order of yours. So an o
 
 On the million rows in bench/main.stet, sifting with corrections takes under twice as long as splitting the clean rows, or about three times as long with 20 fields that are nearly all in dispute. Correcting every one of a million rows takes about 4 s.
 
+**Correcting can lose a sale, even when the majority is right.** If Bob's order number is mistyped as Ann's, his row takes her name. If it then repeats one of hers, both are in `kept`, but `split` stores them once. The rows can't tell this from a line that was entered twice, once with the wrong name. To notice it, look for kept rows that are the same, but were different as you passed them, and check those by hand before you split:
+
+```stet
+import shop/normalform { Dependency, Schema }
+
+fn main() {
+  schema = Schema(["order", "item", "customer"], [Dependency(["order"], ["customer"])])
+  rows: List<List<Text>> = [
+    ["1", "pen", "Ann"],
+    ["1", "ink", "Ann"],
+    ["1", "pen", "Bob"],  // This was meant to be order 7.
+    ["7", "ink", "Bob"],
+  ]
+
+  sifted = schema.sift(rows, correct: true)
+  aside = Set.of(sifted.set_aside.map(entry => Int(entry.row)))
+  kept_numbers = List.filled_by(rows.size, row => Int(row)).filter(row => not aside.has(row))
+
+  var firsts = Map<List<Text>, Int>()
+  for place, row in kept_numbers {
+    first = firsts.get_or_insert(sifted.kept[place], row)
+    if rows[first] != rows[row] { Console.print("rows {first} and {row} will be stored as one") }
+  }
+
+  proposal = schema.propose()
+  rejoined = proposal.rejoin(proposal.split(sifted.kept))
+  Console.print("{sifted.kept.size} rows were kept, and {rejoined.size} came back")
+}
+```
+```text
+rows 0 and 2 will be stored as one
+4 rows were kept, and 3 came back
+```
+
 ## What's proved
 Rows:
 - Rows that obey the dependencies split and rejoin to exactly the same set, with a proposal or with a split of yours that `check` accepted (proved.stet).
@@ -218,7 +252,7 @@ Your own split:
 Every call ends, and none panics, with the exceptions below.
 
 ### Where the proofs stop
-- The kept rows are proved to agree with each other, and not to be right. If the typo is in an order's number, correcting can give that row another order's customer.
+- The kept rows are proved to agree with each other, and not to be right. If the typo is in an order's number, correcting can give that row another order's customer, and so lose a sale.
 - A call can run out of memory, and nothing proves how long it takes.
 - If your values are of a recursive type, comparing a very deep one can run out of stack.
 - The rules about rows are proved for values of Text and Int, except that those marked "proved.stet" are proved only for Text. The same code runs for other types.

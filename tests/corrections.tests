@@ -76,6 +76,16 @@ test "each repeat has its own correction, and a row that now repeats another is 
     )
 }
 
+test "a row that's corrected into a repeat of another is stored once, as the README warns" {
+  schema = schema_of("order item customer", "order > customer")
+  found = schema.sift(lists("1 pen Ann; 1 ink Ann; 1 pen Bob; 7 ink Bob"), correct: true)
+  kept = lists("1 pen Ann; 1 ink Ann; 1 pen Ann; 7 ink Bob")
+  expect found == all_kept(kept, [on_customer(2, 0, "Bob", "Ann")])
+
+  proposal = schema.propose()
+  expect proposal.rejoin(proposal.split(found.kept)) == lists("1 pen Ann; 1 ink Ann; 7 ink Bob")
+}
+
 fn tie_and_typo() -> List<List<Text>> {
   lists("1 Ann Elm; 2 Ann Ash; 3 Bob Oka; 4 Bob Oak; 5 Bob Oak")
 }
