@@ -1,0 +1,62 @@
+// Corrects rows that a trusted one overrules in several fields, as when a customer has moved.
+
+import normalform { Correction, Schema, SetAside, Sifted }
+import ./samples { dependencies, lists, schema_of }
+
+// Reads changes such as "street Oak Ash; zip 11 22", which row 2 makes by overruling this one.
+fn moved(row: Size, declared: Str, changes: Str) -> List<Correction<Text>> {
+  lists(changes).map(change => Correction {
+    row,
+    step: :overruled,
+    dependency: dependencies(declared)[0],
+    field: change[0],
+    rival: 2,
+    old_value: change[1],
+    new_value: change[2],
+  })
+}
+
+test "a move changes both the street and the zip" {
+  declared = "customer > street zip"
+  schema = schema_of("order customer street zip", "order > customer; {declared}")
+  rows = lists("1 Bob Oak 11; 2 Bob Oak 11; 3 Bob Ash 22")
+  expect schema.sift(rows, trusted: [2], correct: true) == Sifted {
+    kept: lists("1 Bob Ash 22; 2 Bob Ash 22; 3 Bob Ash 22"),
+    set_aside: [],
+    corrections: [0, 1].flat_map(row => moved(row, declared, "street Oak Ash; zip 11 22")),
+  }
+}
+
+fn cities() -> Schema {
+  schema_of("order customer street city zip", "order > customer; customer > zip street; zip > city")
+}
+
+test "it changes what those determine too, and its corrections are in the schema's order" {
+  declared = "customer > zip street"
+  rows = lists("1 Bob Oak York 11; 2 Ann Elm York 11; 3 Bob Ash Hull 22; 4 Bob Ash York 11")
+  expect cities().sift(rows, trusted: [2], correct: true) == Sifted {
+    kept: lists("1 Bob Ash Hull 22; 2 Ann Elm York 11; 3 Bob Ash Hull 22; 4 Bob Ash Hull 22"),
+    set_aside: [],
+    corrections: moved(0, declared, "street Oak Ash; city York Hull; zip 11 22")
+      + moved(3, declared, "city York Hull; zip 11 22"),
+  }
+}
+
+test "an outvoted row may change in just one field, so it stays aside" {
+  rows = lists("1 Bob Oak York 11; 2 Bob Oak York 11; 3 Bob Ash Hull 22")
+  dependency = cities().dependencies[1]
+  entry = SetAside { row: 2, step: :outvoted, dependency, field: "zip", rival: 0 }
+  expect cities().sift(rows, correct: true) == Sifted<Text> { kept: rows[..2], set_aside: [entry] }
+}
+
+test "a row has no correction if it would contradict a kept one, with all its changes made" {
+  declared = "customer > street zip"
+  schema = schema_of("order customer street zip day van", "{declared}; zip day > van")
+  rows = lists("1 Bob Oak 11 Mon A; 2 Bob Oak 11 Tue A; 3 Bob Ash 22 Mon B")
+  dependency = schema.dependencies[0]
+  expect schema.sift(rows, trusted: [2], correct: true) == Sifted {
+    kept: lists("2 Bob Ash 22 Tue A; 3 Bob Ash 22 Mon B"),
+    set_aside: [SetAside { row: 0, step: :overruled, dependency, field: "street", rival: 2 }],
+    corrections: moved(1, declared, "street Oak Ash; zip 11 22"),
+  }
+}
