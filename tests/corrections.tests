@@ -128,11 +128,11 @@ test "nor if one of the tied values then loses elsewhere, since it may be the ri
   expect order_items().sift(rows, correct: true).kept == elm + rest[1..]
 }
 
-test "a row with two typos stays aside, since correcting one would leave the other" {
+test "a row with two typos stays aside, unless its rival is trusted" {
   schema = schema_of("order customer name zip", "customer > zip name")
   rows = lists("1 7 Ann 10; 2 7 Ann 10; 3 7 Anne 11")
-  trusted = each(List<Int>(), [0])
-  expect schema.sift(rows, trusted, correct: true) == schema.sift(rows, trusted)
+  expect schema.sift(rows, correct: true) == schema.sift(rows)
+  expect schema.sift(rows, [0], correct: true).kept == lists("1 7 Ann 10; 2 7 Ann 10; 3 7 Ann 10")
 }
 
 test "a row stays aside if its new value would make it contradict a kept row" {
@@ -185,8 +185,8 @@ test "without a tie, every outvoted row is corrected if the rows would then spli
   schema = random_schema(edit rng)
   rows = dirty_rows(edit rng, schema)
   put_out = schema.sift(rows).set_aside
-  wanted =
-    model.correct(schema.fields, rows, put_out, put_out.filter(entry => entry.step == :outvoted))
+  outvoted = put_out.filter(entry => entry.step == :outvoted)
+  wanted = model.correct(schema.fields, schema.dependencies, rows, put_out, outvoted)
   has_tie = schema.disputes(rows).any(one => one.candidates[0].votes == one.candidates[1].votes)
   if not has_tie and model.obeys(schema.fields, schema.dependencies, wanted.kept) {
     expect schema.sift(rows, correct: true) == wanted

@@ -230,16 +230,16 @@ pub fn sift_and_correct(
       :undecided => false
     }
 
-    has_winner and obeys(fields, given, plain.kept + [corrected_row(fields, rows, entry)])
+    has_winner and obeys(fields, given, plain.kept + [corrected_row(fields, given, rows, entry)])
   })
 
+  drafts = fitting.map(entry => corrected_row(fields, given, rows, entry))
   chosen = fitting.filter(entry => {
-    fitting.all(
-      other => obeys(fields, given, [entry, other].map(one => corrected_row(fields, rows, one)))
-    )
+    own = corrected_row(fields, given, rows, entry)
+    drafts.all(other => obeys(fields, given, [own, other]))
   })
 
-  correct(fields, rows, plain.set_aside, chosen)
+  correct(fields, given, rows, plain.set_aside, chosen)
 }
 
 fn is_named_by(dispute: Dispute<Int>, entry: SetAside) -> Bool {
@@ -251,21 +251,33 @@ fn is_named_by(dispute: Dispute<Int>, entry: SetAside) -> Bool {
 // Turns the chosen entries into corrections, whatever comes of it.
 pub fn correct(
   fields: [Text],
+  given: [Dependency],
   rows: [List<Int>],
   entries: [SetAside],
   chosen: [SetAside],
 ) -> Sifted<Int> {
   var changed = copy rows
-  for entry in chosen { changed[entry.row] = corrected_row(fields, rows, entry) }
-  corrections = chosen.map(entry => Correction {
-    row: entry.row,
-    step: entry.step,
-    dependency: entry.dependency,
-    field: entry.field,
-    rival: entry.rival,
-    old_value: values(fields, rows[entry.row], [entry.field])[0],
-    new_value: values(fields, changed[entry.row], [entry.field])[0],
-  })
+  for entry in chosen {
+    changed[entry.row] = corrected_row(fields, given, rows, entry)
+  }
+
+  var corrections = List<Correction<Int>>()
+  for entry in chosen {
+    SetAside { row, step, dependency, .. } = entry
+    for at, field in fields {
+      (old_value, new_value) = (rows[row][at], changed[row][at])
+      if old_value == new_value { continue }
+      corrections.push(Correction {
+        row,
+        step,
+        dependency,
+        field,
+        rival: entry.rival,
+        old_value,
+        new_value,
+      })
+    }
+  }
 
   set_aside = entries.filter(entry => not chosen.has(entry))
   Sifted {
@@ -275,11 +287,21 @@ pub fn correct(
   }
 }
 
-fn corrected_row(fields: [Text], rows: [List<Int>], entry: SetAside) -> List<Int> {
-  List.filled_by(
-    fields.size,
-    at => rows[if fields[at] == entry.field { entry.rival } else { entry.row }][at],
-  )
+fn corrected_row(
+  fields: [Text],
+  given: [Dependency],
+  rows: [List<Int>],
+  entry: SetAside,
+) -> List<Int> {
+  List.filled_by(fields.size, at => {
+    is_taken = if entry.step == :overruled {
+      follows(fields, given, entry.dependency.from, [fields[at]])
+    } else {
+      fields[at] == entry.field
+    }
+
+    rows[if is_taken { entry.rival } else { entry.row }][at]
+  })
 }
 
 fn numbers_except(count: Size, entries: [SetAside]) -> List<Size> {

@@ -1,6 +1,7 @@
 // Corrects rows that a trusted one overrules in several fields, as when a customer has moved.
 
-import normalform { Correction, Schema, SetAside, Sifted }
+import normalform { Correction, Dependency, Schema, SetAside, Sifted }
+import random
 import ./samples { dependencies, lists, schema_of }
 
 // Reads changes such as "street Oak Ash; zip 11 22", which row 2 makes by overruling this one.
@@ -59,4 +60,30 @@ test "a row has no correction if it would contradict a kept one, with all its ch
     set_aside: [SetAside { row: 0, step: :overruled, dependency, field: "street", rival: 2 }],
     corrections: moved(1, declared, "street Oak Ash; zip 11 22"),
   }
+}
+
+// Each field is determined by an earlier one. One subject then gets new values for all that it
+// determines, but only the trusted row has been told.
+test "whatever a move changes, trusting one row brings all the others up to date" (seed: u32) {
+  var rng = random.new(seed)
+  fields = List.filled_by(3 + rng.below(6), at => "f{at}")
+  (subject, newest) = (1 + rng.below(2), rng.below(12))
+  var declared = List<Dependency>(), changed = List<Int>()
+  var rows: List<List<Int>> = List.filled_by(12, at => [at])
+  for field in 1..fields.size {
+    (parent, divisor) = (rng.below(field), 1 + rng.below(3))
+    declared.push(Dependency([fields[parent]], [fields[field]]))
+    for edit row in rows { row.push(row[parent] / divisor) }
+    if parent == subject or changed.has(parent) { changed.push(field) }
+  }
+
+  var current = copy rows
+  for edit row in current {
+    if row[subject] != rows[newest][subject] { continue }
+    for field in changed { row[field] += 100 }
+  }
+
+  rows[newest] = current[newest]
+  rng.shuffle(edit declared)
+  expect Schema(fields, declared).sift(rows, [newest], correct: true).kept == current
 }
