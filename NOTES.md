@@ -1,10 +1,7 @@
 # Notes
 
 ## Open questions
-The ticket "Correct the typo, and keep the order" asks that every overruled or outvoted row be corrected and kept. On some rows that would break rule 13 or 15, which it doesn't name. Is it right that those rules win? For now, a row stays set aside, with its usual entry and no correction, if:
-- Its dispute's lead is tied, as with Elm 2, Ash 2 and Fir 1. Fir's new value would depend on the order of the rows (rule 15).
-- Once corrected, it would contradict a row that's kept without the option, as a row with two typos usually does (rule 13).
-- It passes both of those tests, but once corrected it would contradict another corrected row that does too. Neither is kept, since preferring the first would depend on the order (rules 13 and 15).
+None.
 
 ## Rules that must always hold
 1. Rows that obey my dependencies split and rejoin to exactly the same set.
@@ -47,9 +44,10 @@ The ticket "Correct the typo, and keep the order" asks that every overruled or o
 - A value has one vote for each different row that holds it. Values come by most votes, and then by first row.
 - Sifting sets aside the rows that are overruled, then those that are outvoted, and then those that are undecided. Each step judges all the dependencies at once, and sees only the rows that were left when it began.
 - A rival may itself be set aside, in the same step or a later one. A row that a step puts out never comes back unless it's corrected, even if no kept row contradicts it.
-- Correcting is off unless I ask for it, and changes neither how the steps judge nor what sifting refuses. An overruled or outvoted row takes its rival's value in the one field that its entry would name, and is kept in its place, apart from the rows in the open question above.
-- The new value is the rival's as I passed it, even if the rival is itself corrected or set aside. A corrected row casts no new vote, and is kept even if it now repeats an undecided one.
-- Corrections come in the order of my rows, and each repeat of a row has its own.
+- Correcting is off unless I ask for it, and changes neither how the steps judge nor what sifting refuses. An overruled row takes its trusted rival's value in every field that the left of its entry's dependency determines, directly or through my other dependencies. An outvoted row takes its rival's value in just the field that its entry would name.
+- A corrected row is kept in its place. But it stays aside, with its usual entry and no correction, if its dispute's lead is tied, or if with all of its changes made it would contradict a row that's kept without correcting, or another corrected row that passes those two tests (rules 13 and 15).
+- A new value is the rival's as I passed it, even if the rival is itself corrected or set aside. A corrected row casts no new vote, and is kept even if it now repeats an undecided one.
+- Each field that changes has its own correction, with the step, dependency and rival of the row's entry, so its field needn't be on that dependency's right. Corrections come by row, and then in the schema's order of fields. Each repeat of a row has its own.
 - The first trusted row in a dispute is the one with the lowest number, whatever the order of my list.
 - Sifting refuses a row of the wrong size, then the first trusted number that isn't a row's, which may be negative, and then trusted rows that contradict each other.
 - On a million rows with a few typos in each thousand, listing the disputes or sifting, with or without correcting, takes at most a few times as long as splitting clean rows. Neither takes time that grows with the square of the rows.

@@ -131,7 +131,9 @@ Both calls fail with `WrongSize` as `split` does. After that, `sift` fails with 
 In bench/main.stet, with a million rows and five typos in each thousand, each call takes about as long as splitting the clean rows. It takes up to three times as long if nearly all the rows are trusted, or are in disputes over many fields.
 
 ### Correcting the typos
-With `correct: true`, the three steps judge your rows in the same way. A row that's overruled or outvoted then takes its rival's value in the field that its entry would have named, and is kept in its place. An undecided row is still set aside.
+With `correct: true`, the three steps judge your rows in the same way. A row that's overruled or outvoted is then corrected, and kept in its place. An undecided row is still set aside.
+- An overruled row takes its trusted rival's value in every field that the left of its entry's dependency determines, directly or through your other dependencies. With `customer -> street, zip` and `zip -> city`, trusting Bob's newest row gives his older ones its street, zip and city.
+- An outvoted row changes in just one field, which is the one that its entry would have named, since nobody has checked its rival.
 
 ```stet
 import shop/normalform { Dependency, Schema }
@@ -171,12 +173,12 @@ customer, address: 2 rows
 
 **A wrong majority now overwrites a right value, so read the `corrections`.** Bob had moved, and his new address has just been replaced by his old one. With `trusted: [5]`, his two older orders would have been corrected instead.
 
-Each `Correction` has the `row`, `step`, `dependency`, `field` and `rival` that its entry would have had, with the `old_value` and the `new_value`. They come in the order of your rows, and each repeat of a row has its own. The new value is the rival's as you passed it, even if the rival is itself corrected or set aside.
+Each `field` that changes has a `Correction`, with its `old_value` and `new_value`, and the `row`, `step`, `dependency` and `rival` that the row's entry would have had. They come by row, and then in the schema's order of fields. Each repeat of a row has its own. The new value is the rival's as you passed it, even if the rival is itself corrected or set aside.
 
-The kept rows still have to split, and not depend on the order of yours. So an overruled or outvoted row stays in `set_aside`, with its usual entry, if:
+The kept rows still have to split, and not depend on the order of yours. So an overruled or outvoted row stays in `set_aside`, with its usual entry and no correction, if:
 1. The lead in its dispute is tied, as with two votes each for Elm and Ash and one for its own Fir.
-2. Once corrected, it would contradict a row that's kept without the option. A row with two typos usually does, since only one field is changed.
-3. Once corrected, it would contradict another corrected row that passes those two tests. Then both stay aside.
+2. With all of its changes made, it would contradict a row that's kept without the option. An outvoted row with two typos usually does, since only one field is changed.
+3. With all of its changes made, it would contradict another corrected row that passes those two tests. Then both stay aside.
 
 On the million rows in bench/main.stet, sifting with corrections takes under twice as long as splitting the clean rows, or about three times as long with 20 fields that are nearly all in dispute. Correcting every one of a million rows takes about 4 s.
 
@@ -229,7 +231,8 @@ Disputes and sifting:
 - The kept rows obey every declared dependency, with or without corrections, and include every trusted row unchanged.
 - Every row is either kept or set aside, never both, and both lists are in your order. A row that's set aside really contradicts its rival, in the dependency and field that are named.
 - A row is set aside or corrected exactly when it's overruled, outvoted or undecided, and its entry or correction says which.
-- No value changes without a correction that gives its row, its field, what it was and what it became. Corrections are in your order, at most one for a row. A corrected row takes the value of a rival that it really contradicted.
+- No value changes without a correction that gives its row, its field, what it was and what it became. Corrections come by row and then by field, and each really changes a value, to that of a rival that the row really contradicted.
+- An overruled row that's corrected takes a trusted row's values in just the fields that are determined by the left of the first dependency that overrules it. An outvoted one changes in just one field.
 - Without `correct: true`, there are no corrections. With it, an overruled or outvoted row is corrected exactly when none of the three exceptions under "Correcting the typos" applies. An undecided row never is.
 - Every row that's kept without `correct: true` is also kept with it, unchanged (proved.stet).
 - Reordering or repeating rows, with the same ones trusted, never changes which are kept, or the set of rows that correcting gives (proved.stet). Reordering your dependencies can change what's corrected.

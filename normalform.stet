@@ -25,9 +25,12 @@ import ./core/contests {
   Contest, are_contests, are_voters, clash, count_votes, cover_clashes, divide_group, find_contests,
   find_voters,
 }
-import ./core/corrections { are_drafts, find_corrected }
+import ./core/corrections { are_drafts, draft_differs, drafted, find_corrected }
 import ./core/cover { grouped, minimal_cover }
-import ./core/drafts { correction_of, is_outcome, outcomes_agree, same_rows_have_same_corrections }
+import ./core/drafts {
+  compatible_rows_speak_as_one, correction_of, is_outcome, outcomes_agree,
+  same_rows_have_same_corrections, speak_as_one,
+}
 import ./core/fates { fate, have_same_rows, same_rows_have_same_fates, trusted_row_is_kept }
 import ./core/invention { inventions }
 import ./core/join { join }
@@ -41,8 +44,8 @@ import ./core/preservation {
   are_unmet, follows_in_parts, is_closed_in, is_rest_of, keeps_most, kept_rules, unmet,
 }
 import ./core/rows {
-  agree, all_differ, are_compatible, conflicts, contradict, find_unused, has_piece, have_size,
-  is_piece, is_projection, obey, project, projection,
+  agree, all_differ, are_compatible, conflicts, contradict, differing_fields, find_unused,
+  has_piece, have_size, is_piece, is_projection, obey, project, projection,
 }
 import ./core/rules { Rule, all_fields, closure, determined_fields, key_of }
 import ./core/rulings { Ruling, are_flagged, find_rulings }

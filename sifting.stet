@@ -15,7 +15,8 @@ SetAside is Shown {
   }
 }
 
-// A row that was kept with its rival's value in one field, instead of being set aside.
+// One field in which a row took its rival's value, instead of being set aside. For an overruled
+// row, that can be any field that the dependency's `from` determines.
 pub data Correction<V: Owned> {
   row: Size,
   step: Step,
@@ -26,8 +27,9 @@ pub data Correction<V: Owned> {
   new_value: V,
 }
 
-// Each row is either kept or set aside, and a kept one that was changed has a correction. All three
-// lists are in the order of the rows.
+// Each row is either kept or set aside, and a kept one has a correction for each field that
+// changed. All three lists are in the order of the rows, and a row's corrections in that of the
+// fields.
 pub data Sifted<V: Owned> {
   kept: List<List<V>>,
   set_aside: List<SetAside>,
@@ -53,10 +55,14 @@ NoSuchRow is Shown {
 // An entry names the first dispute that put its row out. Rows are always numbered as they were
 // passed, from 0.
 //
-// With `correct`, an overruled or outvoted row then takes its rival's value in the field that its
-// entry would name, and is kept. A wrong majority overwrites a right value, so read the
-// corrections. The row is still set aside if that dispute's lead is tied, or if it would then
-// contradict a row that's kept anyway, or another corrected row that passes those two tests.
+// With `correct`, an overruled or outvoted row then takes values from its rival, and is kept. An
+// overruled one takes every field that the left of its entry's dependency determines, and an
+// outvoted one just the field that its entry would name. The row is still set aside if that
+// dispute's lead is tied, or if it would then contradict a row that's kept anyway, or another
+// corrected row that passes those two tests.
+//
+// Read the corrections. A wrong majority overwrites a right value, and a row that's corrected into
+// a repeat of another is stored once when it's split.
 //
 // It fails with the first of these that applies:
 // - WrongSize, as `split` does.
@@ -82,7 +88,10 @@ pub fn Schema.sift<V: Key + Copy + Owned>(
     }
   }
 
-  claim if succeeds { result.is_in_order() and result.divides(@fields, rows) }
+  claim if succeeds {
+    result.is_in_order(@fields) and result.divides(@fields, rows)
+  }
+
   claim if succeeds {
     every entry in result.set_aside { entry.is_true_of(@fields, @dependencies, rows) }
   }
@@ -112,9 +121,10 @@ pub fn Schema.sift<V: Key + Copy + Owned>(
   if wrong_size(rows, @fields.size) is some(wrong) { fail wrong }
   is_trusted = flag_rows(rows.size, trusted)
   @refuse_contradictions_among(rows, is_trusted, proof_only(trusted))
+  proof trusted_rows_speak_as_one(self, rows_at(rows, trusted))
   found = find_rulings(rows, @rules, is_trusted, proof_only(rows_at(rows, trusted)))
   corrected = if correct {
-    find_corrected(rows, @rules, found, proof_only(rows_at(rows, trusted)))
+    find_corrected(@fields.size, rows, @rules, found, proof_only(rows_at(rows, trusted)))
   } else {
     Map()
   }
@@ -196,8 +206,8 @@ fn Schema.sifted<V: Key + Copy + Owned>(
     if found[at] is some(ruling) { ruling.is_true_of(row, rows, @rules) }
   }
 
-  proved require have_size(rows, @fields.size) and are_drafts(corrected, rows, found)
-  claim result.is_in_order()
+  proved require have_size(rows, @fields.size) and are_drafts(corrected, rows, @rules, found)
+  claim result.is_in_order(@fields)
     and result.divides(@fields, rows)
     and result.follows(rows, found, corrected)
   claim every entry in result.set_aside { entry.is_true_of(@fields, @dependencies, rows) }
@@ -209,7 +219,11 @@ fn Schema.sifted<V: Key + Copy + Owned>(
     invariant are_entries_before(at, set_aside, found, corrected)
     invariant are_corrections_before(at, corrections, found, corrected)
     invariant every entry in set_aside { entry.is_true_of(@fields, @dependencies, rows) }
-    invariant every each in corrections { each.describes(self, rows, corrected) }
+    invariant every each in corrections { each.is_true_of(@fields, @dependencies, rows) }
+    invariant come_in_order(@fields, corrections)
+    invariant every number, changed in corrected {
+      number >= at or turn(corrections, @fields, number, rows[number], changed)
+    }
 
     match found[at] {
       none => kept.push(row)
@@ -217,7 +231,7 @@ fn Schema.sifted<V: Key + Copy + Owned>(
         proof named_rows_clash(self, ruling.rule, ruling.field, row, rows[ruling.rival])
         if corrected.get(at) is some(changed) {
           kept.push(changed)
-          corrections.push(@correction(rows, at, ruling))
+          corrections.append(@corrections(rows, at, ruling, changed))
         } else {
           set_aside.push(@entry(at, ruling))
         }
@@ -242,22 +256,47 @@ fn Schema.entry(self, row: Size, ruling: Ruling) -> SetAside {
   }
 }
 
+// Returns a correction for each field in which the row has changed.
+fn Schema.corrections<V: Key + Copy + Owned>(
+  self,
+  rows: [List<V>],
+  row: Size,
+  ruling: Ruling,
+  changed: List<V>,
+) -> List<Correction<V>> {
+  proved require have_size(rows, @fields.size) and row < rows.size
+  proved require ruling.is_true_of(rows[row], rows, @rules)
+  proved require drafted(rows[row], ruling, rows, @rules) == changed
+  claim result.size > 0 and every each in result {
+    each.row == row and each.step == ruling.step and each.is_true_of(@fields, @dependencies, rows)
+  }
+
+  claim come_in_order(@fields, result) and turn(result, @fields, row, rows[row], changed)
+
+  fields = differing_fields(rows[row], changed)
+  proof draft_differs(rows[row], ruling, rows, @rules, changed, fields)
+  proof taken_fields_are_determined(self, ruling, fields)
+  proof named_rows_clash(self, ruling.rule, ruling.field, rows[row], rows[ruling.rival])
+  fields.map(field => @correction(rows, row, ruling, field))
+}
+
 fn Schema.correction<V: Key + Copy + Owned>(
   self,
   rows: [List<V>],
   row: Size,
   ruling: Ruling,
+  field: Size,
 ) -> Correction<V> {
   proved require have_size(rows, @fields.size) and row < rows.size and ruling.rival < rows.size
-  proved require ruling.rule < @dependencies.size and ruling.field < @fields.size
+  proved require ruling.rule < @dependencies.size and field < @fields.size
 
   Correction {
     row,
     step: ruling.step,
     dependency: @dependencies[ruling.rule],
-    field: @fields[ruling.field],
+    field: @fields[field],
     rival: ruling.rival,
-    old_value: rows[row][ruling.field],
-    new_value: rows[ruling.rival][ruling.field],
+    old_value: rows[row][field],
+    new_value: rows[ruling.rival][field],
   }
 }

@@ -364,7 +364,8 @@ internal spec fn Sifted.sets_aside<V: Key + Copy + Owned>(self, row: Int) -> Boo
   any entry in @set_aside { entry.row == row }
 }
 
-// The row had the old value, and really contradicted a rival that has the new one.
+// The row had the old value, and really contradicted a rival that has the new one. The dependency's
+// left determines the field, and unless the row was overruled, the field is on its right.
 spec fn Correction.is_true_of<V: Key + Copy + Owned>(
   self,
   fields: [Text],
@@ -374,43 +375,75 @@ spec fn Correction.is_true_of<V: Key + Copy + Owned>(
   dependencies.has(@dependency)
     and @row < rows.size
     and @rival < rows.size
-    and clash_on(fields, @dependency, @field, rows[@row], rows[@rival])
+    and violate(fields, @dependency, rows[@row], rows[@rival])
+    and fields.has(@field)
+    and entail(dependencies, @dependency.from, [@field])
+    and (@step == :overruled or @dependency.to.has(@field))
+    and @old_value != @new_value
     and has_value(fields, rows[@row], @field, @old_value)
     and has_value(fields, rows[@rival], @field, @new_value)
 }
 
-// `changed` has the new value in the field that's named, and the row's own in all the others.
-spec fn Correction.turns<V: Key + Copy + Owned>(
-  self,
+// `changed` has the new value of each correction for the row of this number, and the row's own in
+// all the other fields.
+spec fn turn<V: Key + Copy + Owned>(
+  corrections: [Correction<V>],
   fields: [Text],
+  number: Int,
   row: [V],
   changed: [V],
 ) -> Bool {
-  changed.size == row.size == fields.size and every at, name in fields {
-    changed[at] == if name == @field { @new_value } else { row[at] }
-  }
+  changed.size == row.size == fields.size
+    and (every each in corrections {
+      if each.row == number { has_value(fields, changed, each.field, each.new_value) }
+    })
+    and every at, name in fields {
+      changed[at] == row[at]
+        or any each in corrections { each.row == number and each.field == name }
+    }
 }
 
 internal spec fn Sifted.corrects<V: Key + Copy + Owned>(self, row: Int) -> Bool {
   any each in @corrections { each.row == row }
 }
 
-// No row has two entries, two corrections or one of each, and both lists are in the rows' order.
-spec fn Sifted.is_in_order<V: Key + Copy + Owned>(self) -> Bool {
+// Corrections come by row, and then by field. Only an overruled row has several, and they all name
+// the same dependency and rival.
+spec fn Correction.precedes<V: Key + Copy + Owned>(
+  self,
+  later: Correction<V>,
+  fields: [Text],
+) -> Bool {
+  if @row != later.row { return @row < later.row }
+  @step == :overruled
+    and @dependency == later.dependency
+    and @rival == later.rival
+    and any at, name in fields { name == later.field and fields[..at].has(@field) }
+}
+
+spec fn come_in_order<V: Key + Copy + Owned>(fields: [Text], corrections: [Correction<V>]) -> Bool {
+  every j in 0..corrections.size {
+    every i in 0..j { corrections[i].precedes(corrections[j], fields) }
+  }
+}
+
+// No row has two entries, or an entry and a correction, and both lists are in order.
+spec fn Sifted.is_in_order<V: Key + Copy + Owned>(self, fields: [Text]) -> Bool {
   is_ascending(@set_aside.map(entry => entry.row))
-    and is_ascending(@corrections.map(each => each.row))
+    and come_in_order(fields, @corrections)
     and every each in @corrections { not @sets_aside(each.row) }
 }
 
 // The kept rows are those that have no entry, in their order. Each is changed just as its
-// correction says, or else not at all.
+// corrections say, or else not at all.
 spec fn Sifted.divides<V: Key + Copy + Owned>(self, fields: [Text], rows: [List<V>]) -> Bool {
   numbers = range_list(0, rows.size).filter(at => not @sets_aside(at))
   @kept.size == numbers.size and every place, at in numbers {
     rows.get(at) is some(row)
-      and (@corrects(at) or @kept[place] == row)
-      and every each in @corrections {
-        if each.row == at { each.turns(fields, row, @kept[place]) }
+      and if @corrects(at) {
+        turn(@corrections, fields, at, row, @kept[place])
+      } else {
+        @kept[place] == row
       }
   }
 }

@@ -5,41 +5,54 @@ part proofs/corrections
 import ./contests { rank }
 import ./drafts {
   all_drafts, all_safe, all_sound, compatible_with, correction_of, draft_of, is_safe,
-  same_drafts_are_safe, with_value_of, with_winner,
+  same_drafts_are_safe, with_values_of, with_winner, speak_as_one, is_taken,
 }
 import ./fates { fate, have_same_rows, is_beaten, left_before, wins }
-import ./rows { agree, have_fields, uncontradicted }
-import ./rules { Rule }
-import ./rulings { Ruling, are_grounded }
+import ./meaning { are_below, are_within, follows }
+import ./rows { agree, differ_in_just, have_fields, have_size, uncontradicted }
+import ./rules { Rule, determined_fields }
+import ./rulings { Ruling, are_grounded, have_trusted_rivals }
 
-// Each of these rows has a ruling with a winner, and takes its rival's value.
+// Each of these rows has a ruling with a winner, and takes its rival's values.
 pub spec fn are_drafts<V: Key + Copy + Owned>(
   drafts: Map<Size, List<V>>,
   rows: [List<V>],
+  rules: [Rule],
   rulings: [Ruling?],
 ) -> Bool {
   rulings.size == rows.size and every at, changed in drafts {
     at < rows.size
       and rulings[at] is some(ruling)
       and ruling.has_winner
-      and ruling.rival < rows.size
-      and changed == with_value_of(rows[at], rows[ruling.rival], ruling.field)
+      and drafted(rows[at], ruling, rows, rules) == changed
   }
+}
+
+// What the row becomes by this ruling.
+pub spec fn drafted<V: Exact + Equal>(
+  row: List<V>,
+  ruling: Ruling,
+  rows: [List<V>],
+  rules: [Rule],
+) -> List<V>? {
+  (rival, rule) = (try rows.get(ruling.rival), try rules.get(ruling.rule))
+  with_values_of(row, rival, ruling.step, rules, rule.from, ruling.field)
 }
 
 // Maps the number of each row that can be corrected to what it becomes.
 pub fn find_corrected<V: Key + Copy + Owned>(
+  width: Size,
   rows: [List<V>],
   rules: [Rule],
   rulings: [Ruling?],
   trusted: ProofOnly<List<List<V>>>,
 ) -> Map<Size, List<V>> {
-  proved require every rule in rules { have_fields(rows, rule.from) and have_fields(rows, rule.to) }
-  proved require are_rulings(rulings, rows, rules, trusted)
-  claim are_drafts(result, rows, rulings)
+  proved require are_within(rules, width) and have_size(rows, width)
+  proved require are_rulings(rulings, rows, rules, trusted) and speak_as_one(rules, trusted)
+  claim are_drafts(result, rows, rules, rulings)
   claim every at, row in rows { result.get(at) == correction_of(rules, trusted, rows, row) }
 
-  var drafts = find_drafts(rows, rulings)
+  var drafts = find_drafts(width, rows, rules, rulings)
   prove every at, row in rows { drafts.get(at) == draft_of(rules, trusted, rows, row) } by {
     ruling_gives_draft(rows, rules, trusted, rulings, at)
   }
@@ -98,29 +111,50 @@ fn sound_rows<V: Key + Copy + Owned>(rows: [List<V>], rulings: [Ruling?]) -> Lis
   sound
 }
 
-fn find_drafts<V: Key + Copy + Owned>(rows: [List<V>], rulings: [Ruling?]) -> Map<Size, List<V>> {
+fn find_drafts<V: Key + Copy + Owned>(
+  width: Size,
+  rows: [List<V>],
+  rules: [Rule],
+  rulings: [Ruling?],
+) -> Map<Size, List<V>> {
+  proved require are_within(rules, width) and have_size(rows, width)
   proved require rulings.size == rows.size and every each in rulings {
     if each is some(ruling) {
-      ruling.rival < rows.size and every row in rows { ruling.field < row.size }
+      ruling.rival < rows.size and ruling.rule < rules.size and ruling.field < width
     }
   }
 
-  claim are_drafts(result, rows, rulings) and have_drafts(rulings, result)
+  claim are_drafts(result, rows, rules, rulings) and have_drafts(rulings, result)
 
-  var drafts = Map<Size, List<V>>()
+  var drafts = Map<Size, List<V>>(), determined = Map<Size, List<Size>>()
   for at, row in rows {
+    invariant are_drafts(drafts, rows, rules, rulings) and have_drafts(rulings[..at], drafts)
+    invariant every rule, fields in determined {
+      rule < rules.size and are_determined(fields, width, rules, rules[rule].from)
+    }
+
     if rulings[at] is some(ruling) and ruling.has_winner {
-      drafts[at] = draft(row, rows[ruling.rival], ruling.field)
+      // Nobody has checked the rival of an outvoted row, so it only gives the value that won.
+      drafts[at] = if ruling.step == :overruled {
+        from = rules[ruling.rule].from
+        fields =
+          determined.get_or_insert_by(ruling.rule, () => determined_fields(width, rules, from))
+        draft(row, rows[ruling.rival], fields)
+      } else {
+        draft(row, rows[ruling.rival], [ruling.field])
+      }
     }
   }
 
   drafts
 }
 
-fn draft<V: Key + Copy + Owned>(take row: List<V>, rival: [V], field: Size) -> List<V> {
-  proved require field < row.size and field < rival.size
-  claim result == with_value_of(old row, rival, field)
+fn draft<V: Key + Copy + Owned>(take row: List<V>, rival: [V], fields: [Size]) -> List<V> {
+  proved require are_below(fields, row.size) and rival.size == row.size
+  claim result.size == rival.size and every field, value in result {
+    value == if fields.has(field) { rival[field] } else { (old row)[field] }
+  }
 
-  row[field] = rival[field]
+  for field in fields { row[field] = rival[field] }
   row
 }

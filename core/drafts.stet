@@ -7,31 +7,82 @@ import ./fates {
   backers, fate, have_same_rows, is_beaten, kept_rows_agree, left_before, same_rows_are_as_many,
   same_rows_have_same_fates, same_rows_survive, survivors, wins, without_repeats,
 }
+import ./meaning { agreement_follows, are_within, follows }
 import ./rows { agree, all_differ, are_compatible, are_uncontradicted }
 import ./rules { Rule }
 import ./rulings { Step }
 
-// The row, but with the other's value in this field.
-pub spec fn with_value_of<V: Exact + Equal>(row: [V], other: [V], field: Size) -> List<V> {
-  if field < row.size and field < other.size { row.with_item_at(field, other[field]) } else { row }
+// The fields that change in a row that's beaten in this one. Only a trusted rival has been checked,
+// so only that gives all that `from` determines.
+pub spec fn is_taken(step: Step, rules: [Rule], from: [Size], lost: Size, at: Int) -> Bool {
+  field = Size.of(at) else return false
+  if step == :overruled { follows(rules, from, [field]) } else { field == lost }
 }
 
-// The row, but with the value that wins in this field of its group, if one does.
+// The row, but with its rival's values in the fields that it takes.
+pub spec fn with_values_of<V: Exact + Equal>(
+  row: List<V>,
+  rival: [V],
+  step: Step,
+  rules: [Rule],
+  from: [Size],
+  lost: Size,
+) -> List<V> {
+  claim result.size == row.size and every field, value in result {
+    value
+      == if field < rival.size and is_taken(step, rules, from, lost, field) {
+        rival[field]
+      } else {
+        row[field]
+      }
+  }
+
+  own = row.last() else return []
+  last = row.size - 1
+  value = if last < rival.size and is_taken(step, rules, from, lost, last) {
+    rival[last]
+  } else {
+    own
+  }
+
+  with_values_of(row[..last], rival, step, rules, from, lost) + [value]
+}
+
+// Any two of these rows that agree on a rule's left also agree on all that it determines.
+pub spec fn speak_as_one<V: Exact + Equal>(rules: [Rule], trusted: [List<V>]) -> Bool {
+  every a in trusted {
+    every b in trusted {
+      every rule in rules {
+        every field: Size {
+          if agree(a, b, rule.from) and follows(rules, rule.from, [field]) {
+            a.get(field) == b.get(field)
+          }
+        }
+      }
+    }
+  }
+}
+
+// The row, but corrected by one that wins in this field of its group, if one does.
 spec fn with_winner_in<V: Exact + Equal>(
   step: Step,
+  rules: [Rule],
   trusted: [List<V>],
   left: [List<V>],
   row: List<V>,
   from: [Size],
   field: Size,
 ) -> List<V>? {
-  winner = try left.find_where(
-    other => agree(row, other, from) and wins(step, trusted, left, other, from, field)
-  )
-  with_value_of(row, left[winner], field)
+  winner = try left.find_where(other => {
+    agree(row, other, from)
+      and wins(step, trusted, left, other, from, field)
+      and (step != :overruled or trusted.has(other))
+  })
+
+  with_values_of(row, left[winner], step, rules, from, field)
 }
 
-// The row, but with the value that wins in the first field where its own is beaten.
+// The row, but corrected by one that wins in the first field where it's beaten.
 pub spec fn with_winner<V: Exact + Equal>(
   step: Step,
   rules: [Rule],
@@ -51,7 +102,7 @@ pub spec fn with_winner<V: Exact + Equal>(
   ]
   field =
     rule.to[try rule.to.find_where(each => is_beaten(step, trusted, left, row, rule.from, each))]
-  with_winner_in(step, trusted, left, row, rule.from, field)
+  with_winner_in(step, rules, trusted, left, row, rule.from, field)
 }
 
 // What a row would become, if that contradicted nothing.

@@ -137,7 +137,7 @@ pub proof fn smaller_rules_fit(rules: [Rule], smaller: [Rule], parts: [List<Size
   claim all_fit(smaller, parts)
 }
 
-proof fn agreement_follows(rules: [Rule], from: [Size], to: [Size], agreed: List<Bool>) {
+pub proof fn agreement_follows(rules: [Rule], from: [Size], to: [Size], agreed: List<Bool>) {
   require follows(rules, from, to) and allows(rules, agreed) and has_all(agreed, from)
   claim has_all(agreed, to)
 }

@@ -2,7 +2,7 @@
 
 part proofs/rows
 
-import ./meaning { are_below }
+import ./meaning { are_below, is_ascending }
 import ./rules { Rule }
 
 pub spec fn agree<V: Exact + Equal>(a: [V], b: [V], fields: [Size]) -> Bool {
@@ -296,4 +296,25 @@ fn are_alike<V: Key + Copy>(a: [V], b: [V], fields: [Size]) -> Bool {
   claim result == agree(a, b, fields)
 
   fields.all(field => a[field] == b[field])
+}
+
+pub spec fn differ_in_just<V: Exact + Equal>(a: [V], b: [V], fields: [Size]) -> Bool {
+  a.size == b.size
+    and are_below(fields, a.size)
+    and every field in 0..a.size { fields.has(field) == (a[field] != b[field]) }
+}
+
+pub fn differing_fields<V: Key + Copy>(a: [V], b: [V]) -> List<Size> {
+  proved require a.size == b.size
+  claim is_ascending(result) and differ_in_just(a, b, result)
+
+  var fields = List<Size>()
+  for field, value in a {
+    invariant is_ascending(fields) and are_below(fields, field)
+    invariant every done in 0..field { fields.has(done) == (a[done] != b[done]) }
+
+    if value != b[field] { fields.push(field) }
+  }
+
+  fields
 }

@@ -75,6 +75,19 @@ pub spec fn are_grounded<V: Exact + Equal>(
   }
 }
 
+// Each overruled row's rival is trusted.
+pub spec fn have_trusted_rivals<V: Exact + Equal>(
+  rulings: [Ruling?],
+  rows: [List<V>],
+  trusted: [List<V>],
+) -> Bool {
+  every each in rulings {
+    if each is some(ruling) and ruling.step == :overruled {
+      ruling.rival < rows.size and trusted.has(rows[ruling.rival])
+    }
+  }
+}
+
 // The flagged rows are the trusted ones, though a repeat of one needn't be flagged.
 pub spec fn are_flagged<V: Exact + Equal>(
   is_trusted: [Bool],
@@ -106,6 +119,7 @@ pub fn find_rulings<V: Key + Copy + Owned>(
 
   claim every at, row in rows { result[at]?.step == fate(rules, trusted, rows, row) }
   claim are_grounded(result, rows, rules, trusted)
+  claim have_trusted_rivals(result, rows, trusted)
 
   (contests, is_voter) = (find_contests(rows, rules), find_voters(rows))
   prove every each in contests { are_apart(each.sides) and all_differ(each.sides) } by {
@@ -166,11 +180,15 @@ fn judge(
     is_voter,
     rulings,
   )
+  claim if have_flagged_rivals(old rulings, is_trusted) { have_flagged_rivals(rulings, is_trusted) }
 
   spec before = rulings
   is_left = rulings.map(ruling => ruling is none)
   for done, contest in contests {
     invariant are_judged(step, contests[..done], is_trusted, is_voter, before, rulings)
+    invariant if have_flagged_rivals(before, is_trusted) {
+      have_flagged_rivals(rulings, is_trusted)
+    }
 
     sides = sides_left(contest.sides, is_left)
     found = rivals(step, sides, is_trusted, is_voter)
@@ -247,6 +265,9 @@ fn rivals(step: Step, sides: [List<Size>], is_trusted: [Bool], is_voter: [Bool])
     and are_apart(sides)
   claim are_rivals(result, step, sides, is_trusted, is_voter)
   claim rivals_stay(sides, result)
+  claim every each in result {
+    if step == :overruled and each is some(rival) { is_trusted.get(rival) == true }
+  }
 
   match step {
     :overruled => {

@@ -52,24 +52,12 @@ spec fn are_corrections_before<V: Key + Copy + Owned>(
   corrected: Map<Size, List<V>>,
 ) -> Bool {
   end <= found.size
-    and is_ascending(corrections.map(each => each.row))
     and (every each in corrections {
       each.row < end and found[each.row]?.step == each.step and corrected.has(each.row)
     })
     and every at, _ in corrected {
       at >= end or any each in corrections { each.row == at }
     }
-}
-
-spec fn Correction.describes<V: Key + Copy + Owned>(
-  self,
-  schema: Schema,
-  rows: [List<V>],
-  corrected: Map<Size, List<V>>,
-) -> Bool {
-  @is_true_of(schema.fields, schema.dependencies, rows)
-    and corrected.get(@row) is some(changed)
-    and @turns(schema.fields, rows[@row], changed)
 }
 
 // The rows that have a ruling are corrected or set aside in its step, and the others are kept.
@@ -91,6 +79,20 @@ spec fn Sifted.follows<V: Key + Copy + Owned>(
     }
 }
 
+proof fn taken_fields_are_determined(schema: Schema, ruling: Ruling, fields: [Size]) {
+  require ruling.rule < schema.rules.size and are_below(fields, schema.fields.size)
+  require every field in fields {
+    follows(schema.rules, schema.rules[ruling.rule].from, [field])
+  }
+
+  claim every field in fields {
+    entail(schema.dependencies, schema.dependencies[ruling.rule].from, [schema.fields[field]])
+  } by {
+    (rule, dependency) = (schema.rules[ruling.rule], schema.dependencies[ruling.rule])
+    same_fields_follow(schema, rule.from, dependency.from, [field], [schema.fields[field]])
+  }
+}
+
 proof fn rows_are_divided<V: Key + Copy + Owned>(
   schema: Schema,
   rows: [List<V>],
@@ -98,11 +100,14 @@ proof fn rows_are_divided<V: Key + Copy + Owned>(
   corrected: Map<Size, List<V>>,
   sifted: Sifted<V>,
 ) {
-  require are_drafts(corrected, rows, found)
+  require are_drafts(corrected, rows, schema.rules, found)
   require are_kept_before(rows.size, sifted.kept, rows, found, corrected)
   require are_entries_before(rows.size, sifted.set_aside, found, corrected)
   require are_corrections_before(rows.size, sifted.corrections, found, corrected)
-  require every each in sifted.corrections { each.describes(schema, rows, corrected) }
+  require every at, changed in corrected {
+    turn(sifted.corrections, schema.fields, at, rows[at], changed)
+  }
+
   claim sifted.divides(schema.fields, rows)
   claim sifted.follows(rows, found, corrected)
 
@@ -161,6 +166,14 @@ proof fn trusted_rows_survive<V: Key + Copy + Owned>(
   }
 }
 
+proof fn trusted_rows_speak_as_one<V: Key + Copy + Owned>(schema: Schema, trusted: [List<V>]) {
+  require are_obeyed(schema.fields, schema.dependencies, trusted)
+  claim speak_as_one(schema.rules, trusted)
+
+  named_rows_agree(schema.fields, schema.rules, schema.dependencies, trusted)
+  compatible_rows_speak_as_one(schema.fields.size, schema.rules, trusted)
+}
+
 // What `sift` claims about which rows go where.
 spec fn Schema.sifts_to(
   self,
@@ -169,7 +182,7 @@ spec fn Schema.sifts_to(
   trusted: [List<Text>],
   correct: Bool,
 ) -> Bool {
-  sifted.is_in_order()
+  sifted.is_in_order(@fields)
     and @gives_fates(sifted, rows, trusted)
     and if correct {
       @corrects_all_it_can(sifted, rows, trusted)
@@ -188,6 +201,7 @@ internal proof fn same_rows_are_kept(
   other_trusted: [List<Text>],
   correct: Bool,
 ) {
+  require are_obeyed(schema.fields, schema.dependencies, trusted)
   require schema.sifts_to(one, rows, trusted, correct)
   require schema.sifts_to(other, other_rows, other_trusted, correct)
   claim if have_same_rows(rows, other_rows) and have_same_rows(trusted, other_trusted) {
@@ -195,6 +209,7 @@ internal proof fn same_rows_are_kept(
   }
 
   if have_same_rows(rows, other_rows) and have_same_rows(trusted, other_trusted) {
+    trusted_rows_speak_as_one(schema, trusted)
     same_rows_have_same_corrections(schema.rules, trusted, rows, other_trusted, other_rows)
     same_rows_have_same_fates(schema.rules, trusted, rows, other_trusted, other_rows)
   }

@@ -11,6 +11,7 @@ spec fn are_rulings<V: Exact + Equal>(
 ) -> Bool {
   rulings.size == rows.size
     and are_grounded(rulings, rows, rules, trusted)
+    and have_trusted_rivals(rulings, rows, trusted)
     and (every at, row in rows { rulings[at]?.step == fate(rules, trusted, rows, row) })
     and every at, row in rows {
       if rulings[at] is some(ruling) { ruling.is_true_of(row, rows, rules) }
@@ -37,7 +38,13 @@ spec fn have_drafts<V: Key + Copy + Owned>(rulings: [Ruling?], drafts: Map<Size,
   }
 }
 
-// A row has only one first loss, and only one value can win there.
+spec fn are_determined(fields: [Size], width: Size, rules: [Rule], from: [Size]) -> Bool {
+  are_below(fields, width)
+    and every field in 0..width { fields.has(field) == follows(rules, from, [field]) }
+}
+
+// A row has only one first loss, and only one value can win there. The trusted rows that hold it
+// agree on all else that the row takes.
 proof fn rival_is_winner<V: Exact + Equal>(
   ruling: Ruling,
   row: List<V>,
@@ -48,8 +55,10 @@ proof fn rival_is_winner<V: Exact + Equal>(
 ) {
   require ruling.is_true_of(row, rows, rules)
     and ruling.is_grounded(row, rows, rules, trusted, left)
+  require speak_as_one(rules, trusted)
+  require ruling.step != :overruled or trusted.has(rows[ruling.rival])
   claim with_winner(ruling.step, rules, trusted, left, row)
-    == if ruling.has_winner { with_value_of(row, rows[ruling.rival], ruling.field) } else { none }
+    == if ruling.has_winner { drafted(row, ruling, rows, rules) } else { none }
 
   (step, rule) = (ruling.step, rules[ruling.rule])
   prove rules.find_where(
@@ -59,8 +68,17 @@ proof fn rival_is_winner<V: Exact + Equal>(
     == rank(rule.to, ruling.field)
   prove every winner in left {
     if agree(row, winner, rule.from)
-        and wins(step, trusted, left, winner, rule.from, ruling.field) {
-      ruling.has_winner and winner.get(ruling.field) == rows[ruling.rival].get(ruling.field)
+        and wins(step, trusted, left, winner, rule.from, ruling.field)
+        and (step != :overruled or trusted.has(winner)) {
+      ruling.has_winner
+        and drafted(row, ruling, rows, rules)
+          == with_values_of(row, winner, step, rules, rule.from, ruling.field)
+    }
+  } by {
+    prove every field: Size {
+      if is_taken(step, rules, rule.from, ruling.field, field) {
+        winner.get(field) == rows[ruling.rival].get(field)
+      }
     }
   }
 }
@@ -73,9 +91,9 @@ proof fn ruling_gives_draft<V: Exact + Equal>(
   at: Int,
 ) {
   require are_rulings(rulings, rows, rules, trusted) and 0 <= at < rows.size
+  require speak_as_one(rules, trusted)
   claim if rulings[at] is some(ruling) and ruling.has_winner {
-    draft_of(rules, trusted, rows, rows[at])
-      == with_value_of(rows[at], rows[ruling.rival], ruling.field)
+    draft_of(rules, trusted, rows, rows[at]) == drafted(rows[at], ruling, rows, rules)
   } else {
     draft_of(rules, trusted, rows, rows[at]) is none
   }
@@ -89,5 +107,25 @@ proof fn ruling_gives_draft<V: Exact + Equal>(
       trusted,
       left_before(ruling.step, rules, trusted, rows),
     )
+  }
+}
+
+// A draft always differs from its row in the field that was lost, and only where it has the rival's
+// value.
+pub proof fn draft_differs<V: Exact + Equal>(
+  row: List<V>,
+  ruling: Ruling,
+  rows: [List<V>],
+  rules: [Rule],
+  changed: List<V>,
+  fields: [Size],
+) {
+  require ruling.is_true_of(row, rows, rules) and have_size(rows, row.size)
+  require drafted(row, ruling, rows, rules) == changed and differ_in_just(row, changed, fields)
+  claim fields.has(ruling.field)
+  claim every field in fields {
+    changed[field] == rows[ruling.rival][field]
+      and follows(rules, rules[ruling.rule].from, [field])
+      and (ruling.step == :overruled or field == ruling.field)
   }
 }

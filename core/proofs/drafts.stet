@@ -81,21 +81,52 @@ proof fn same_rows_are_beaten<V: Exact + Equal>(
   }
 }
 
+pub proof fn compatible_rows_speak_as_one<V: Exact + Equal>(
+  width: Size,
+  rules: [Rule],
+  trusted: [List<V>],
+) {
+  require are_within(rules, width) and width <= 1 << 48
+  require every a in trusted {
+    every b in trusted { are_compatible(rules, a, b) }
+  }
+
+  claim speak_as_one(rules, trusted)
+
+  prove every a in trusted {
+    every b in trusted {
+      every rule in rules {
+        every field: Size {
+          if agree(a, b, rule.from) and follows(rules, rule.from, [field]) {
+            a.get(field) == b.get(field)
+          }
+        }
+      }
+    }
+  } by {
+    agreed = range_list(0, width).map(each => a.get(each) == b.get(each))
+    agreement_follows(rules, rule.from, [field], agreed)
+  }
+}
+
 proof fn same_value_wins<V: Exact + Equal>(
   step: Step,
+  rules: [Rule],
   trusted: [List<V>],
   left: [List<V>],
   other_trusted: [List<V>],
   other_left: [List<V>],
   row: List<V>,
-  from: [Size],
+  rule: Rule,
   field: Size,
 ) {
   require all_differ(left) and all_differ(other_left)
   require have_same_rows(left, other_left) and have_same_rows(trusted, other_trusted)
-  claim with_winner_in(step, trusted, left, row, from, field)
-    == with_winner_in(step, other_trusted, other_left, row, from, field)
+  require rules.has(rule) and speak_as_one(rules, trusted)
+  claim with_winner_in(step, rules, trusted, left, row, rule.from, field)
+    == with_winner_in(step, rules, other_trusted, other_left, row, rule.from, field)
 
+  from = rule.from
   same_rows_are_beaten(step, trusted, left, other_trusted, other_left, from, field)
   prove every each in left {
     wins(step, trusted, left, each, from, field)
@@ -106,9 +137,15 @@ proof fn same_value_wins<V: Exact + Equal>(
     every b in left {
       if agree(a, b, from)
           and wins(step, trusted, left, a, from, field)
-          and wins(step, trusted, left, b, from, field) {
-        with_value_of(row, a, field) == with_value_of(row, b, field)
+          and wins(step, trusted, left, b, from, field)
+          and (step != :overruled or (trusted.has(a) and trusted.has(b))) {
+        with_values_of(row, a, step, rules, from, field)
+          == with_values_of(row, b, step, rules, from, field)
       }
+    }
+  } by {
+    prove every each: Size {
+      if is_taken(step, rules, from, field, each) { a.get(each) == b.get(each) }
     }
   }
 }
@@ -124,7 +161,7 @@ proof fn same_field_is_lost<V: Exact + Equal>(
 ) {
   require all_differ(left) and all_differ(other_left)
   require have_same_rows(left, other_left) and have_same_rows(trusted, other_trusted)
-  require left.has(row)
+  require left.has(row) and speak_as_one(rules, trusted)
   claim with_winner(step, rules, trusted, left, row)
     == with_winner(step, rules, other_trusted, other_left, row)
 
@@ -132,12 +169,12 @@ proof fn same_field_is_lost<V: Exact + Equal>(
     every field in rule.to {
       is_beaten(step, trusted, left, row, rule.from, field)
           == is_beaten(step, other_trusted, other_left, row, rule.from, field)
-        and with_winner_in(step, trusted, left, row, rule.from, field)
-          == with_winner_in(step, other_trusted, other_left, row, rule.from, field)
+        and with_winner_in(step, rules, trusted, left, row, rule.from, field)
+          == with_winner_in(step, rules, other_trusted, other_left, row, rule.from, field)
     }
   } by {
     same_rows_are_beaten(step, trusted, left, other_trusted, other_left, rule.from, field)
-    same_value_wins(step, trusted, left, other_trusted, other_left, row, rule.from, field)
+    same_value_wins(step, rules, trusted, left, other_trusted, other_left, row, rule, field)
   }
 }
 
@@ -150,7 +187,7 @@ proof fn same_rows_have_same_draft<V: Exact + Equal>(
   row: List<V>,
 ) {
   require have_same_rows(rows, other_rows) and have_same_rows(trusted, other_trusted)
-  require rows.has(row)
+  require rows.has(row) and speak_as_one(rules, trusted)
   claim draft_of(rules, trusted, rows, row) == draft_of(rules, other_trusted, other_rows, row)
 
   same_rows_have_same_fates(rules, trusted, rows, other_trusted, other_rows)
@@ -169,6 +206,7 @@ pub proof fn same_rows_have_same_corrections<V: Exact + Equal>(
   other_rows: [List<V>],
 ) {
   require have_same_rows(rows, other_rows) and have_same_rows(trusted, other_trusted)
+  require speak_as_one(rules, trusted)
   claim every row in rows {
     correction_of(rules, trusted, rows, row) == correction_of(rules, other_trusted, other_rows, row)
   }

@@ -164,6 +164,12 @@ spec fn are_judged(
   }
 }
 
+spec fn have_flagged_rivals(rulings: [Ruling?], is_trusted: [Bool]) -> Bool {
+  every each in rulings {
+    if each is some(ruling) and ruling.step == :overruled { is_trusted.get(ruling.rival) == true }
+  }
+}
+
 spec fn are_opponents(found: [Size?], sides: [List<Size>], speakers: [Size]) -> Bool {
   found.size == sides.size and every at, side in sides {
     match found[at] {
