@@ -1,7 +1,7 @@
 # Notes
 
 ## Open questions
-None.
+The ticket "Five faults" asks that the split (order, status), (status, item), (order, item) take time in proportion to the rows. Is it enough that it does whenever some order of its parts would? It's still quadratic if no order is good, as when a third of the rows share an order, a third an item and a third a status, and all their other values differ. That takes 5 s for 20,000 rows.
 
 ## Rules that must always hold
 1. Rows that obey my dependencies split and rejoin to exactly the same set.
@@ -33,7 +33,8 @@ None.
 - The user's own split has to have every field, and none twice in one type. It's tested for invented rows and lost dependencies, and not for a normal form.
 - A lossy split shows both made-up rows and the user's own: `check` needs no data and makes up an example, and `invented_rows` uses real rows.
 - Each row that contradicts the first row with the same determining values is paired with that row. Other pairs aren't listed, since a million rows could make 10^11 of them.
-- A split that loses a dependency may rejoin slowly, and `check` may be slow on hundreds of fields that all determine each other. README.md gives those limits.
+- If a split is lossy or loses a dependency, the order of its joined rows, and which ones fall within my limit, can depend on how many matches its tables have.
+- Such a split may still join slowly, and `check` may be slow on hundreds of fields that all determine each other. README.md gives those limits.
 - Rows are a set, so a repeated row is stored once. Rows and tables are counted from 0.
 - `rejoin` needs the tables in the order of the types, each with its type's fields in order.
 - `TableContradictions` names a dependency as the type lists it, which may not be how it was declared. `Contradictions` names it as it was declared, even if only a part of it was lost.

@@ -59,7 +59,7 @@ A row is a list with one value for each field, in the schema's order. The values
 
 Everything is done in memory. In bench/main.stet, a million rows of six texts split in about 2 s and rejoin in about 3 s, and 200 record types are proposed for 2,000 fields in about 0.1 s. `rejoin`'s checks take about as long as a call of `violations`. Some inputs take far longer:
 - The time to design can grow with the fourth power of the schema's size, or worse. A chain of 600 dependencies takes about a second, but `check` can take 20 s on a ring of 400.
-- If a split of yours has `lost_dependencies`, rejoining can take time that grows with the square of the rows, or worse. One split into five types takes 30 s for 20,000 rows.
+- If a split of yours is lossy or has `lost_dependencies`, a join counts the matches in your rows to choose an order for its tables. Where it finds no good order, the time can still grow with the square of the rows, or worse. Take the parts (a, b), (b, c), (c, d), (d, a), with no dependencies, and the rows (x, 0, 0, 0), (1, x, 1, 1), (2, 2, x, 2), (3, 3, 3, x), (x, 4, 4, 4) and so on. `invented_rows` takes about 12 s for 20,000 of those.
 - On edited tables, and in `invented_rows`, a join may try many combinations that lead to no row. `limit` doesn't bound those.
 
 ## Dirty rows
@@ -271,6 +271,7 @@ Every call ends, and none panics, with the exceptions below.
 - A contradicting row is reported once for each dependency, and paired with the first row that has its determining values. Broken dependencies come in the schema's order, or in the type's.
 - `rejoin` refuses a table that contradicts itself without joining anything. This is tested on tables that would make 2^40 rows.
 - If a split keeps every dependency, rejoining its unedited tables finds one match in each, after the first. This is tested on seven fields.
+- A join finds a quick order for its tables, however the parts and fields are listed. This is tested on rings of three to five parts, with 20,000 to 60,000 rows.
 - `Unmatched` names the first row that has no match, on random tables of up to six fields.
 - The order of disputes and of values that have the same votes, that no dispute is listed twice for one dependency, and which dispute and rival an entry or a correction names, are compared with a slow model on random rows. So are the pairs that `sift` lists when trusted rows contradict each other, with those from `split`.
 - The wording of messages, and which of several equivalent dependencies are kept, are tested by example.

@@ -126,6 +126,16 @@ fn many_edited_rows(count: Size) {
   panic("the edit wasn't refused for each street")
 }
 
+// Joining the first two parts by their status would try every order with every item.
+fn one_status(count: Size) {
+  Console.print("{count} rows of a split whose parts form a ring")
+  schema = Schema(["order", "item", "status"], [])
+  parts: List<List<Text>> = [["order", "status"], ["status", "item"], ["order", "item"]]
+  rows: List<List<Text>> = List.filled_by(count, at => ["{at}", "{at}", "open"])
+  invented = timed("invented_rows", () => schema.invented_rows(parts, rows, 10))
+  if not invented.is_empty() { panic("no row is invented") }
+}
+
 // Each field determines the next. Declaring those from the end is the slowest order to follow.
 fn chain(width: Size) {
   Console.print("a chain of {width} fields, declared backward")
@@ -169,6 +179,7 @@ fn main() {
   many_wide_typos(1_000_000, 20)
   one_large_dispute(1_000_000)
   many_edited_rows(1_000_000)
+  one_status(1_000_000)
   star(2000)
   chain(200)
   chain(600)

@@ -2,8 +2,9 @@
 
 part proofs/join
 
+import ./costs { cheapest_plan }
 import ./meaning { are_below, are_within, has_no_repeats, is_split, is_subset }
-import ./plan { Step, plan }
+import ./plan { Step }
 import ./rows { agree, all_differ, by_piece, has_piece, have_size, is_piece, project, projection }
 import ./rules { Rule, all_fields, flagged_columns, mark }
 
@@ -76,7 +77,7 @@ fn indexes_for<V: Key + Copy + Owned>(
   }
 
   var made = List<Index<V>>(), filled = List.filled(width, false)
-  steps = plan(width, rules, parts)
+  steps = cheapest_plan(width, rules, parts, tables)
   for at, step in steps {
     invariant made.size == at and filled.size == width and is_chain(made)
     invariant every field in 0..width { filled[field] == is_filled(made, at, field) }

@@ -1,12 +1,15 @@
 // Chooses the order in which a join looks in its tables. Every order gives the same rows, but a bad
 // one tries far more combinations than it keeps.
 
+import ./join { have_shape }
+import ./lookups { Lookup, matches }
 import ./meaning { are_below, are_within, has_no_repeats, is_split }
 import ./rows { project }
-import ./rules { Rule, all_fields, closure, flagged_columns, mark, reach, unknown }
+import ./rules { Rule, all_fields, closure, flagged_columns, mark, unknown }
 
 // Looks in one table for the values of some of its columns, given those that earlier steps found.
-pub data Step { table: Size, columns: List<Size> }
+// It's settled if the rules let it find only one row.
+pub data Step { table: Size, columns: List<Size>, is_settled: Bool }
 
 pub spec fn Step.is_valid(self, parts: [List<Size>]) -> Bool {
   @table < parts.size
@@ -18,6 +21,13 @@ pub spec fn Step.is_whole(self, parts: [List<Size>]) -> Bool {
   @table < parts.size
     and @columns.size == parts[@table].size
     and every at, column in @columns { column == at }
+}
+
+// The steps include all the columns of each part.
+pub spec fn is_plan(steps: [Step], parts: [List<Size>]) -> Bool {
+  (every step in steps { step.is_valid(parts) }) and every table in 0..parts.size {
+    any step in steps { step.table == table and step.is_whole(parts) }
+  }
 }
 
 // A table that hasn't been joined yet. Earlier steps have filled `shared` of its columns, and their
@@ -50,18 +60,25 @@ fn Waiting.is_settled(self) -> Bool { @settled.size == @column_count }
 
 fn Waiting.has_more_settled(self) -> Bool { @settled.size > @shared }
 
-// Returns steps that include all the columns of each part. If the parts are lossless and keep every
-// rule, then each step after the first finds at most one row.
-pub fn plan(width: Size, rules: [Rule], parts: [List<Size>]) -> List<Step> {
-  proved require are_within(rules, width) and is_split(width, parts)
-  claim every step in result { step.is_valid(parts) }
-  claim every table in 0..parts.size {
-    any step in result { step.table == table and step.is_whole(parts) }
-  }
+// Returns steps that begin with the `first` table. If that holds a key, and the parts are lossless
+// and keep every rule, then each later step is settled. Of tables that look equally good, it takes
+// the first, or with `weighs_ties`, the one that has the fewest matches.
+pub fn plan<V: Key + Copy + Owned>(
+  width: Size,
+  rules: [Rule],
+  parts: [List<Size>],
+  first: Size,
+  tables: [[List<V>]],
+  edit known: Map<Lookup, F64>,
+  weighs_ties: Bool,
+) -> List<Step> {
+  proved require are_within(rules, width) and is_split(width, parts) and first < parts.size
+  proved require have_shape(tables, parts)
+  claim is_plan(result, parts)
 
-  // The part that determines the most goes first. In a lossless split, it holds a key.
-  first = parts.find_max_by(part => reach(width, rules, part)) else return []
-  var steps: List<Step> = [Step { table: first, columns: all_fields(parts[first].size) }]
+  var steps: List<Step> = [
+    Step { table: first, columns: all_fields(parts[first].size), is_settled: false },
+  ]
   var filled = List.filled(width, false)
   for field in parts[first] { filled[field] = true }
   var waiting = all_fields(parts.size)
@@ -80,7 +97,12 @@ pub fn plan(width: Size, rules: [Rule], parts: [List<Size>]) -> List<Step> {
     // Each step finishes a table or fills a field.
     decreases waiting.size + unknown(filled)
 
-    step = next_step(edit waiting, proof_only(parts), proof_only(filled))
+    var best = best_of(waiting)
+    if weighs_ties {
+      best = break_tie(waiting, best, steps, parts, tables, edit known)
+    }
+
+    step = next_step(edit waiting, best, proof_only(parts), proof_only(filled))
     _ = mark(edit filled, project(parts[step.table], step.columns))
     steps.push(step)
     reassess(rules, parts, edit waiting, filled)
@@ -118,14 +140,51 @@ fn assess(rules: [Rule], part: [Size], table: Size, filled: [Bool]) -> Waiting {
   Waiting { table, column_count: part.size, shared: shared.size, settled }
 }
 
-// Prefers a step that can find only one row, even if it takes just some of a table's columns. That
-// table then goes on waiting, for the rest.
+// Prefers a table that can give only one row, even in just some of its columns, and then one that
+// shares the most fields.
+fn best_of(waiting: [Waiting]) -> Size {
+  proved require waiting.size > 0
+  claim result < waiting.size
+
+  waiting.find_max_by(each => (each.is_settled(), each.has_more_settled(), each.shared)) else never
+}
+
+// Of the tables that look as good as the best, returns the one that has the fewest matches.
+fn break_tie<V: Key + Copy + Owned>(
+  waiting: [Waiting],
+  best: Size,
+  steps: [Step],
+  parts: [List<Size>],
+  tables: [[List<V>]],
+  edit known: Map<Lookup, F64>,
+) -> Size {
+  proved require best < waiting.size and every each in waiting { each.table < parts.size }
+  proved require have_shape(tables, parts) and every step in steps { step.is_valid(parts) }
+  claim result < waiting.size
+
+  if waiting[best].is_settled() or waiting[best].has_more_settled() { return best }
+  var chosen = best, fewest = F64.infinity()
+  for at, each in waiting {
+    if each.shared != waiting[best].shared { continue }
+    found = matches(steps, each.table, parts, tables, edit known)
+    if found < fewest {
+      chosen = at
+      fewest = found
+    }
+  }
+
+  chosen
+}
+
+// If just some more of the table's columns are settled, it takes those, and goes on waiting for the
+// rest.
 fn next_step(
   edit waiting: List<Waiting>,
+  best: Size,
   parts: ProofOnly<List<List<Size>>>,
   filled: ProofOnly<List<Bool>>,
 ) -> Step {
-  require not waiting.is_empty()
+  proved require best < waiting.size
   proved require every each in waiting { each.is_current(parts, filled) }
   claim waiting.size < old waiting.size
     or (waiting == old waiting and result.fills_more(parts, filled))
@@ -134,15 +193,17 @@ fn next_step(
     waiting.has(each) or (result.table == each.table and result.is_whole(parts))
   }
 
-  best = waiting.find_max_by(each => (each.is_settled(), each.has_more_settled(), each.shared))
-    else never
   if waiting[best].has_more_settled() and not waiting[best].is_settled() {
     proof one_is_unfilled(parts[waiting[best].table], waiting[best].settled, filled)
-    return Step { table: waiting[best].table, columns: waiting[best].settled }
+    return Step { table: waiting[best].table, columns: waiting[best].settled, is_settled: true }
   }
 
   chosen = waiting.remove(best)
-  Step { table: chosen.table, columns: all_fields(chosen.column_count) }
+  Step {
+    table: chosen.table,
+    columns: all_fields(chosen.column_count),
+    is_settled: chosen.is_settled(),
+  }
 }
 
 // If there are more of these columns than the part has filled, then one of them isn't filled.

@@ -1,13 +1,19 @@
 import random
 import ./chase { chase }
+import ./costs { cheapest_plan }
 import ./preservation { kept_rules, unmet }
 import ./rules { determines }
 import ./synthesis { synthesize }
 
 fn rule(take from: List<Size>, take to: List<Size>) -> Rule { Rule { from, to } }
 
+fn plan_of(width: Size, rules: [Rule], parts: [List<Size>]) -> List<Step> {
+  no_rows = List<List<Int>>()
+  cheapest_plan(width, rules, parts, parts.map(_ => no_rows[..]))
+}
+
 fn tables_in_order(width: Size, rules: [Rule], parts: [List<Size>]) -> List<Size> {
-  plan(width, rules, parts).map(step => step.table)
+  plan_of(width, rules, parts).map(step => step.table)
 }
 
 test "a join begins at the key, and follows the rules from there" {
@@ -28,8 +34,10 @@ test "without rules, tables that share fields are joined in turn" {
 // city, but joining all of that table would try every street that has this zip code.
 test "a table is looked in twice, if at first only some of its columns are settled" {
   rules = [rule([4, 2], [0]), rule([0], [2]), rule([2], [3]), rule([3, 1], [4])]
-  expect plan(5, rules, [[0, 1], [4, 2, 0], [2, 3], [3, 1, 4]])[..2]
-    == [Step { table: 0, columns: [0, 1] }, Step { table: 1, columns: [1, 2] }]
+  expect plan_of(5, rules, [[0, 1], [4, 2, 0], [2, 3], [3, 1, 4]])[..2] == [
+    Step { table: 0, columns: [0, 1], is_settled: false },
+    Step { table: 1, columns: [1, 2], is_settled: true },
+  ]
 }
 
 fn random_rules(edit rng: random.Rng) -> List<Rule> {
@@ -43,9 +51,10 @@ fn random_rules(edit rng: random.Rng) -> List<Rule> {
 
 fn check_single_matches(rules: [Rule], parts: [List<Size>]) {
   var filled = List<Size>()
-  for at, step in plan(7, rules, parts) {
+  for at, step in plan_of(7, rules, parts) {
     fields = step.columns.map(column => parts[step.table][column])
     expect at == 0 or determines(7, rules, fields.filter(field => filled.has(field)), fields)
+    expect step.is_settled == (at > 0)
     filled.extend(fields)
   }
 }

@@ -18,7 +18,17 @@ test "60,000 open orders invent no row, in any order of the parts" {
 }
 
 test "60,000 streets of one city split and rejoin, in any order of the parts" {
-  rows: List<List<Text>> = List.filled_by(60_000, at => ["{at}", "X", "{at}"])
+  expect_round_trip(List.filled_by(60_000, at => names("{at} X {at}")))
+}
+
+// Beginning with (street, city) is slow here, whichever table comes next.
+test "so do a large city, a street that's in many cities and a large zip, all at once" {
+  expect_round_trip(
+    List.filled_by(60_000, at => lists("{at} X {at}; Elm {at} {at}; {at} Y Z")[at % 3])
+  )
+}
+
+fn expect_round_trip(rows: [List<Text>]) {
   schema = schema_of("street city zip", "street city > zip; zip > city")
   parts = each_order(lists("street city; zip city; street zip"))
   :lossless(own) = schema.check(parts) else panic("it's lossless")
