@@ -4,6 +4,13 @@
 import normalform { Dependency, Schema }
 import unix { Process }
 
+// Whether half of the fields determine the rest, and whether each has a dependency of its own.
+table Shape    | has_wide_left: Bool | is_declared_apart: Bool {
+  narrow_key   | false               | false
+  wide_key     | true                | false
+  repeated_key | true                | true
+}
+
 // Each pair of rows agrees on the first `left` fields, and differs in all the others.
 fn paired_rows(count: Size, width: Size, left: Size) -> List<List<Text>> {
   List.filled_by(count, row => {
@@ -29,11 +36,14 @@ fn correct(schema: Schema, rows: [List<Text>], expected: Int) {
 fn size_of(text: [u8]) -> Size { Size(text.to_int() else panic("that isn't a number")) }
 
 fn main() {
-  [call, row_count, field_count] = Env.args() else panic("give a call and two sizes")
+  [call, shape_name, row_count, field_count] =
+    Env.args() else panic("give a call, a shape and two sizes")
+  shape = Shape.from_name(shape_name.utf8_lossy()) else panic("that isn't a shape")
   (count, width) = (size_of(row_count), size_of(field_count))
   fields = List.filled_by(width, at => "f{at}")
-  left = 1
-  schema = Schema(fields, [Dependency(fields[..left], fields[left..])])
+  left = if shape.has_wide_left { width / 2 } else { 1 }
+  rights = fields[left..].chunks(if shape.is_declared_apart { 1 } else { width })
+  schema = Schema(fields, rights.map(to => Dependency(fields[..left], to)))
   (rows, expected) = (paired_rows(count, width, left), count / 2 * (width - left))
   if call == "disputes" {
     list_disputes(schema, rows, expected)
