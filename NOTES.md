@@ -52,3 +52,4 @@ The ticket "Five faults" asks that the split (order, status), (status, item), (o
 - The first trusted row in a dispute is the one with the lowest number, whatever the order of my list.
 - Sifting refuses a row of the wrong size, then the first trusted number that isn't a row's, which may be negative, and then trusted rows that contradict each other.
 - On a million rows with a few typos in each thousand, listing the disputes or sifting, with or without correcting, takes at most a few times as long as splitting clean rows. Neither takes time that grows with the square of the rows.
+- Disputes and corrections take memory in proportion to the fields, on either side of a dependency. With 2,000 rows of 400 fields that are all in dispute, each call takes under 1 GB.

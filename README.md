@@ -216,6 +216,37 @@ rows 0 and 2 will be stored as one
 4 rows were kept, and 3 came back
 ```
 
+### Wide rows
+Disputes and corrections take memory in proportion to the fields. For that, the `dependency` of each, and a dispute's `shared` values, are `Frozen`, so that many can hold one copy. You can read, print, index and pass those as if they weren't. To compare one with a plain value, add `.value`, and to build one, use `Frozen.of`.
+
+```stet
+import shop/normalform { Dependency, Schema }
+
+fn main() {
+  home = Dependency(["customer"], ["street", "zip"])
+  schema = Schema(["customer", "street", "zip"], [home])
+  rows: List<List<Text>> = [["Bob", "Oak", "11"], ["Bob", "Ash", "22"]]
+
+  for each in schema.disputes(rows) {
+    if each.dependency.value == home and each.shared.value == ["Bob"] {
+      Console.print("{each.dependency.from[0]} {each.shared[0]} has a disputed {each.field}")
+    }
+  }
+
+  for each in schema.sift(rows, trusted: [1], correct: true).corrections {
+    if each.dependency.value == home {
+      Console.print("{each.old_value} became {each.new_value}, by {each.dependency}")
+    }
+  }
+}
+```
+```text
+customer Bob has a disputed street
+customer Bob has a disputed zip
+Oak became Ash, by customer -> street, zip
+11 became 22, by customer -> street, zip
+```
+
 ## What's proved
 Rows:
 - Rows that obey the dependencies split and rejoin to exactly the same set, with a proposal or with a split of yours that `check` accepted (proved.stet).
@@ -278,4 +309,4 @@ Every call ends, and none panics, with the exceptions below.
 
 Most of what's proved is also compared with slow versions of the textbook definitions, in tests/.
 
-`stet test --scripts` also adds the package to a new project, where it runs the examples above. It runs the benchmark too, which checks its answers, and joins 10,000 tables on Wasm's small stack. A proof can pass here and fail in a user's project, so after you change or prune one, also run slow/importer.sh, which proves the demo there from scratch, and slow/other_values.sh, which proves an importer that has its own type of value.
+`stet test --scripts` also adds the package to a new project, where it runs the examples above. It runs the benchmark too, which checks its answers, measures the memory that disputes and corrections take on up to 400 fields, and joins 10,000 tables on Wasm's small stack. A proof can pass here and fail in a user's project, so after you change or prune one, also run slow/importer.sh, which proves the demo there from scratch, and slow/other_values.sh, which proves an importer that has its own type of value.

@@ -2,12 +2,13 @@
 
 part of normalform
 
-// A group of rows that agree on a dependency's `from`, but differ in one field of its `to`.
+// A group of rows that agree on a dependency's `from`, but differ in one field of its `to`. There
+// can be one for each field, so whatever grows with the fields is frozen, and stored once.
 pub data Dispute<V: Owned> {
-  dependency: Dependency,
+  dependency: Frozen<Dependency>,
   field: Text,
   // The values that the group shares, in the order of the dependency's `from`.
-  shared: List<V>,
+  shared: Frozen<List<V>>,
   // These come by most votes, and then by first row.
   candidates: List<Candidate<V>>,
 }
@@ -32,7 +33,16 @@ pub fn Schema.disputes<V: Key + Copy + Owned>(self, rows: [List<V>]) -> List<Dis
   if wrong_size(rows, @fields.size) is some(wrong) { fail wrong }
   is_voter = find_voters(rows)
   contests = find_contests(rows, @rules)
-  disputes = contests.map(contest => @dispute(contest, rows, is_voter))
+  (dependencies, shared) = (@frozen_dependencies(), shared_values(contests, rows, @rules))
+  var disputes = List<Dispute<V>>()
+  for at, contest in contests {
+    invariant disputes.size == at and every done, each in disputes {
+      each.is_true_of(@fields, @dependencies, rows) and each.shows(contests[done], self)
+    }
+
+    disputes.push(@dispute(contest, dependencies[contest.rule], shared[at], rows, is_voter))
+  }
+
   proof disputes_show_contests(self, rows, contests, disputes)
   disputes
 }
@@ -40,15 +50,17 @@ pub fn Schema.disputes<V: Key + Copy + Owned>(self, rows: [List<V>]) -> List<Dis
 fn Schema.dispute<V: Key + Copy + Owned>(
   self,
   contest: Contest,
+  dependency: Frozen<Dependency>,
+  shared: Frozen<List<V>>,
   rows: [List<V>],
   is_voter: [Bool],
 ) -> Dispute<V> {
   proved require have_size(rows, @fields.size) and are_voters(is_voter, rows)
   proved require contest.is_true_of(rows, @rules)
+  proved require dependency.value == @dependencies[contest.rule]
+    and contest.shares(shared.value, rows, @rules)
   claim result.is_true_of(@fields, @dependencies, rows) and result.shows(contest, self)
 
-  dependency = @dependencies[contest.rule]
-  shared = project(rows[contest.sides[0][0]], @rules[contest.rule].from)
   candidates = contest.sides.map(side => candidate(rows, contest.field, side, is_voter))
   spec unranked = candidates
   proof sides_have_different_values(

@@ -23,7 +23,7 @@ part proofs/sound
 import ./core/chase { chase, zero_row_is_lossless }
 import ./core/contests {
   Contest, are_contests, are_voters, clash, count_votes, cover_clashes, divide_group, find_contests,
-  find_voters,
+  find_voters, shared_values,
 }
 import ./core/corrections { are_drafts, draft_differs, drafted, find_corrected }
 import ./core/cover { grouped, minimal_cover }
@@ -190,6 +190,14 @@ fn Schema.named(self, rules: [Rule]) -> List<Dependency> {
   claim are_named(@fields, rules, result)
 
   rules.map(rule => Dependency { from: @names(rule.from), to: @names(rule.to) })
+}
+
+// Many answers can hold one of these, without each copying all of its names.
+fn Schema.frozen_dependencies(self) -> List<Frozen<Dependency>> {
+  claim result.size == @dependencies.size
+    and every at, each in result { each.value == @dependencies[at] }
+
+  @dependencies.map(each => Frozen.of(each))
 }
 
 fn rules_of(fields: [Text], dependencies: [Dependency]) -> List<Rule> fails FieldError {

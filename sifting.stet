@@ -20,7 +20,8 @@ SetAside is Shown {
 pub data Correction<V: Owned> {
   row: Size,
   step: Step,
-  dependency: Dependency,
+  // It's stored once, since it may name every field, and each may have a correction.
+  dependency: Frozen<Dependency>,
   field: Text,
   rival: Size,
   old_value: V,
@@ -213,6 +214,7 @@ fn Schema.sifted<V: Key + Copy + Owned>(
   claim every entry in result.set_aside { entry.is_true_of(@fields, @dependencies, rows) }
   claim every each in result.corrections { each.is_true_of(@fields, @dependencies, rows) }
 
+  dependencies = @frozen_dependencies()
   var kept = List<List<V>>(), set_aside = List<SetAside>(), corrections = List<Correction<V>>()
   for at, row in rows {
     invariant are_kept_before(at, kept, rows, found, corrected)
@@ -231,7 +233,7 @@ fn Schema.sifted<V: Key + Copy + Owned>(
         proof named_rows_clash(self, ruling.rule, ruling.field, row, rows[ruling.rival])
         if corrected.get(at) is some(changed) {
           kept.push(changed)
-          corrections.append(@corrections(rows, at, ruling, changed))
+          corrections.append(@corrections(rows, at, ruling, dependencies[ruling.rule], changed))
         } else {
           set_aside.push(@entry(at, ruling))
         }
@@ -262,10 +264,12 @@ fn Schema.corrections<V: Key + Copy + Owned>(
   rows: [List<V>],
   row: Size,
   ruling: Ruling,
+  dependency: Frozen<Dependency>,
   changed: List<V>,
 ) -> List<Correction<V>> {
   proved require have_size(rows, @fields.size) and row < rows.size
   proved require ruling.is_true_of(rows[row], rows, @rules)
+  proved require dependency.value == @dependencies[ruling.rule]
   proved require drafted(rows[row], ruling, rows, @rules) == changed
   claim result.size > 0 and every each in result {
     each.row == row and each.step == ruling.step and each.is_true_of(@fields, @dependencies, rows)
@@ -277,7 +281,7 @@ fn Schema.corrections<V: Key + Copy + Owned>(
   proof draft_differs(rows[row], ruling, rows, @rules, changed, fields)
   proof taken_fields_are_determined(self, ruling, fields)
   proof named_rows_clash(self, ruling.rule, ruling.field, rows[row], rows[ruling.rival])
-  fields.map(field => @correction(rows, row, ruling, field))
+  fields.map(field => @correction(rows, row, ruling, dependency, field))
 }
 
 fn Schema.correction<V: Key + Copy + Owned>(
@@ -285,15 +289,16 @@ fn Schema.correction<V: Key + Copy + Owned>(
   rows: [List<V>],
   row: Size,
   ruling: Ruling,
+  dependency: Frozen<Dependency>,
   field: Size,
 ) -> Correction<V> {
   proved require have_size(rows, @fields.size) and row < rows.size and ruling.rival < rows.size
-  proved require ruling.rule < @dependencies.size and field < @fields.size
+  proved require field < @fields.size
 
   Correction {
     row,
     step: ruling.step,
-    dependency: @dependencies[ruling.rule],
+    dependency,
     field: @fields[field],
     rival: ruling.rival,
     old_value: rows[row][field],

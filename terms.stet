@@ -285,7 +285,7 @@ spec fn Dispute.is_true_of<V: Key + Copy + Owned>(
   dependencies: [Dependency],
   rows: [List<V>],
 ) -> Bool {
-  dependencies.has(@dependency)
+  dependencies.has(@dependency.value)
     and @dependency.to.has(@field)
     and @candidates.size > 1
     and (every each in @candidates {
@@ -313,7 +313,7 @@ spec fn show_every_clash<V: Key + Copy + Owned>(
       every at, a in rows {
         if any b in rows { clash_on(fields, dependency, name, a, b) } {
           any each in disputes {
-            each.dependency == dependency and each.field == name and each.lists(at)
+            each.dependency.value == dependency and each.field == name and each.lists(at)
           }
         }
       }
@@ -416,7 +416,7 @@ spec fn Correction.precedes<V: Key + Copy + Owned>(
 ) -> Bool {
   if @row != later.row { return @row < later.row }
   @step == :overruled
-    and @dependency == later.dependency
+    and @dependency.value == later.dependency.value
     and @rival == later.rival
     and any at, name in fields { name == later.field and fields[..at].has(@field) }
 }

@@ -56,6 +56,20 @@ pub spec fn Contest.has(self, row: Int) -> Bool {
   any side in @sides { side.has(row) }
 }
 
+// These are the values that the contest's rows have on its rule's left.
+pub spec fn Contest.shares<V: Exact + Equal>(
+  self,
+  values: [V],
+  rows: [List<V>],
+  rules: [Rule],
+) -> Bool {
+  @is_within(rows, rules) and is_piece(values, rows[@sides[0][0]], rules[@rule].from)
+}
+
+pub spec fn Contest.is_within<V: Exact>(self, rows: [List<V>], rules: [Rule]) -> Bool {
+  @rule < rules.size and @sides.size > 0 and @sides[0].size > 0 and @sides[0][0] < rows.size
+}
+
 // Each row that clashes with another in this field is in one of the rule's contests over it.
 pub spec fn cover_clashes<V: Exact + Equal>(
   contests: [Contest],
@@ -355,6 +369,34 @@ fn by_value<V: Key + Copy + Owned>(
   }
 
   sides.values()
+}
+
+// Returns the values that each contest's group shares. They're stored once for each group, even if
+// several rules have the same left.
+pub fn shared_values<V: Key + Copy + Owned>(
+  contests: [Contest],
+  rows: [List<V>],
+  rules: [Rule],
+) -> List<Frozen<List<V>>> {
+  proved require every rule in rules { have_fields(rows, rule.from) }
+  proved require every each in contests { each.is_within(rows, rules) }
+  claim result.size == contests.size
+    and every at, values in result { contests[at].shares(values.value, rows, rules) }
+
+  var known = Map<([Size], Size), Frozen<List<V>>>(), found = List<Frozen<List<V>>>()
+  for at, contest in contests {
+    invariant every key, values in known {
+      key.1 < rows.size and is_piece(values.value, rows[key.1], key.0)
+    }
+
+    invariant found.size == at
+      and every done, values in found { contests[done].shares(values.value, rows, rules) }
+
+    (from, first) = (rules[contest.rule].from[..], contest.sides[0][0])
+    found.push(known.get_or_insert_by((from, first), () => Frozen.of(project(rows[first], from))))
+  }
+
+  found
 }
 
 // Flags the rows that have a vote, which are those that don't repeat an earlier one.

@@ -4,7 +4,7 @@ part of normalform
 
 // The dispute is over the contest's dependency and field, and has all of its rows.
 spec fn Dispute.shows<V: Key + Copy + Owned>(self, contest: Contest, schema: Schema) -> Bool {
-  schema.dependencies.get(contest.rule) == @dependency
+  schema.dependencies.get(contest.rule) == @dependency.value
     and schema.fields.get(contest.field) == @field
     and every side in contest.sides {
       any each in @candidates { each.rows == side }
@@ -120,14 +120,14 @@ proof fn ranked_candidates_make_dispute<V: Key + Copy + Owned>(
 ) {
   require contest.is_true_of(rows, schema.rules)
     and stand_for(unranked, contest.sides, rows, contest.field)
-  require dispute.dependency == schema.dependencies[contest.rule]
+  require dispute.dependency.value == schema.dependencies[contest.rule]
     and schema.fields.get(contest.field) == dispute.field
   require is_piece(dispute.shared, rows[contest.sides[0][0]], schema.rules[contest.rule].from)
   require are_ranked(dispute.candidates, unranked)
   claim dispute.is_true_of(schema.fields, schema.dependencies, rows)
   claim dispute.shows(contest, schema)
 
-  (rule, dependency) = (schema.rules[contest.rule], dispute.dependency)
+  (rule, dependency) = (schema.rules[contest.rule], dispute.dependency.value)
   sides_are_candidates(
     schema.fields, rule.from, dependency.from, contest.field, rows, contest.sides, dispute.shared,
     unranked,
@@ -167,7 +167,7 @@ proof fn disputes_show_contests<V: Key + Copy + Owned>(
         every b in rows {
           if clash_on(schema.fields, dependency, name, a, b) {
             any each in disputes {
-              each.dependency == dependency and each.field == name and each.lists(at)
+              each.dependency.value == dependency and each.field == name and each.lists(at)
             }
           }
         }

@@ -12,12 +12,12 @@ fn on_address(
   old_value: Str,
   new_value: Str,
 ) -> Correction<Text> {
-  dependency = Dependency(["customer"], ["address"])
+  dependency = Frozen.of(Dependency(["customer"], ["address"]))
   Correction { row, step, dependency, field: "address", rival, old_value, new_value }
 }
 
 fn on_customer(row: Size, rival: Size, old_value: Str, new_value: Str) -> Correction<Text> {
-  dependency = Dependency(["order"], ["customer"])
+  dependency = Frozen.of(Dependency(["order"], ["customer"]))
   Correction { row, step: :outvoted, dependency, field: "customer", rival, old_value, new_value }
 }
 

@@ -8,8 +8,8 @@ fn candidate(value: Str, votes: Size, rows: [Size]) -> Candidate<Text> {
 }
 
 fn over_address(customer: Text, candidates: [Candidate<Text>]) -> Dispute<Text> {
-  dependency = Dependency(["customer"], ["address"])
-  Dispute { dependency, field: "address", shared: [customer], candidates }
+  dependency = Frozen.of(Dependency(["customer"], ["address"]))
+  Dispute { dependency, field: "address", shared: Frozen.of([customer]), candidates }
 }
 
 test "a typo makes one dispute, and clean rows make none" {
@@ -41,9 +41,9 @@ test "disputes come in the order of the dependencies" {
   schema = schema_of("order item customer address", "order > customer; customer > address")
   rows = lists("1 pen Ann Elm; 1 ink Ann Elm; 1 pad Bob Elm; 2 pen Bob Oak")
   over_customer = Dispute<Text> {
-    dependency: Dependency(["order"], ["customer"]),
+    dependency: Frozen.of(Dependency(["order"], ["customer"])),
     field: "customer",
-    shared: ["1"],
+    shared: Frozen.of(["1"]),
     candidates: [candidate("Ann", 2, [0, 1]), candidate("Bob", 1, [2])],
   }
 
@@ -61,7 +61,7 @@ test "a dependency's disputes come in the order of its right, where a field coun
 
 test "groups come by their first rows, and share values in the order of the left" {
   found = schema_of("a b c", "b a > c").disputes(lists("1 x p; 2 y p; 2 y q; 1 x q"))
-  expect found.map(dispute => dispute.shared) == lists("x 1; y 2")
+  expect found.map(dispute => dispute.shared.value) == lists("x 1; y 2")
 }
 
 test "none can compete like any other value" {

@@ -149,7 +149,12 @@ pub fn disputes(
         group = numbers.filter(row => values(fields, rows[row], dependency.from) == shared)
         candidates = candidates_in(fields, rows, group, field)
         if group[0] == first and candidates.size > 1 {
-          found.push(Dispute { dependency, field, shared, candidates })
+          found.push(Dispute {
+            dependency: Frozen.of(dependency),
+            field,
+            shared: Frozen.of(shared),
+            candidates,
+          })
         }
       }
     }
@@ -185,7 +190,7 @@ pub fn sift(fields: [Text], given: [Dependency], rows: [List<Int>], trusted: [In
       entries.push(SetAside {
         row,
         step,
-        dependency: dispute.dependency,
+        dependency: dispute.dependency.value,
         field: dispute.field,
         rival: rival(step, dispute, trusted, row) else panic("it has one"),
       })
@@ -243,7 +248,7 @@ pub fn sift_and_correct(
 }
 
 fn is_named_by(dispute: Dispute<Int>, entry: SetAside) -> Bool {
-  dispute.dependency == entry.dependency
+  dispute.dependency.value == entry.dependency
     and dispute.field == entry.field
     and dispute.candidates.any(each => each.rows.has(entry.row))
 }
@@ -263,7 +268,7 @@ pub fn correct(
 
   var corrections = List<Correction<Int>>()
   for entry in chosen {
-    SetAside { row, step, dependency, .. } = entry
+    (row, step, dependency) = (entry.row, entry.step, Frozen.of(entry.dependency))
     for at, field in fields {
       (old_value, new_value) = (rows[row][at], changed[row][at])
       if old_value == new_value { continue }

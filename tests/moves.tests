@@ -9,7 +9,7 @@ fn moved(row: Size, declared: Str, changes: Str) -> List<Correction<Text>> {
   lists(changes).map(change => Correction {
     row,
     step: :overruled,
-    dependency: dependencies(declared)[0],
+    dependency: Frozen.of(dependencies(declared)[0]),
     field: change[0],
     rival: 2,
     old_value: change[1],

@@ -40,7 +40,7 @@ test "199,998 rows that lose one dispute are all corrected" {
   for at, row in sifted.kept { expect row == ["{at}", "Ann", "Elm"] }
 
   expect sifted.corrections.size == 199_998
-  dependency = Dependency(["customer"], ["address"])
+  dependency = Frozen.of(Dependency(["customer"], ["address"]))
   for row in 2..rows.size {
     expect sifted.corrections[row - 2] == Correction<Text> {
       row,
