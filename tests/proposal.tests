@@ -69,6 +69,26 @@ test "a redundant dependency doesn't come back in a type that has two keys" {
   expect types.map(each => Set.of(each.dependencies)) == [Set.of(dependencies(declared))]
 }
 
+test "a type lists the dependency that it was made for, so rejoining shows the pair" {
+  proposal = schema_of(
+    "street city zip city_code route",
+    "zip > city_code; city > city_code; city_code > city; street city > zip; street zip > route",
+  ).propose()
+
+  expect proposal.types.map(each => each.fields)
+    == lists("street city zip route; city city_code; zip city_code")
+  expect proposal.types.map(each => each.dependencies) == [
+    dependencies("street city > zip; street zip > route"),
+    dependencies("city > city_code; city_code > city"),
+    dependencies("zip > city_code"),
+  ]
+
+  var tables = proposal.split(lists("Elm York 10 YRK A; Oak Leeds 20 LDS B"))
+  tables[2].rows.push(["10", "LDS"])
+  refusal = ("{proposal.rejoin(tables)}") catch e { "{e}" }
+  expect refusal == "in table 2, rows 0 and 2 break zip -> city_code"
+}
+
 fn check_proposal(schema: Schema) {
   (fields, declared) = (schema.fields, schema.dependencies)
   types = schema.propose().types
