@@ -1,7 +1,7 @@
 // Slow, obvious versions of the textbook definitions. They call nothing of the package's.
 
 import normalform {
-  Candidate, Correction, Dependency, Dispute, SetAside, Sifted, Step, Table, Violation,
+  Candidate, Correction, Dependency, Dispute, RecordType, SetAside, Sifted, Step, Table, Violation,
 }
 
 pub fn subsets(fields: [Text]) -> List<List<Text>> {
@@ -55,6 +55,20 @@ pub fn is_minimal(fields: [Text], given: [Dependency]) -> Bool {
 pub fn singles(given: [Dependency]) -> List<Dependency> {
   Set.of(given.flat_map(each => each.to.map(field => Dependency { from: each.from, to: [field] })))
     .into_list()
+}
+
+// If each of the minimal dependencies fits in some type, then every type lists just those that fit
+// in it.
+pub fn list_what_fits(types: [RecordType], minimal: [Dependency]) -> Bool {
+  wanted = singles(minimal)
+  wanted.any(one => not types.any(each => fits(one, each)))
+    or types.all(
+      each => Set.of(singles(each.dependencies)) == Set.of(wanted.filter(one => fits(one, each)))
+    )
+}
+
+fn fits(dependency: Dependency, record: RecordType) -> Bool {
+  is_subset(dependency.from + dependency.to, record.fields)
 }
 
 // Lists every dependency that follows from the given ones, and names only one part's fields.

@@ -95,6 +95,7 @@ fn check_proposal(schema: Schema) {
   kept = types.flat_map(each => each.dependencies)
   expect model.all_follow(fields, kept, declared) and model.all_follow(fields, declared, kept)
   expect model.is_minimal(fields, model.singles(kept))
+  expect model.list_what_fits(types, schema.minimal_dependencies())
   expect schema.propose().lost_dependencies().is_empty()
   expect fields.all(field => types.any(each => each.fields.has(field)))
 

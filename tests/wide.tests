@@ -141,6 +141,7 @@ test "a proposal for many fields is in order, and has one type for each subject"
   var rng = random.new(seed)
   schema = wide_schema(edit rng)
   types = schema.propose().types
+  expect model.list_what_fits(types, schema.minimal_dependencies())
   expect schema.check(types.map(each => each.fields)) is :lossless(_)
   expect types.map(each => each.fields.filter_map(name => schema.fields.find(name))).is_sorted()
 
