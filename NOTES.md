@@ -29,6 +29,7 @@ The ticket "Five faults" asks that the split (order, status), (status, item), (o
 - Keys that determine each other, such as a customer's number and e-mail address, share one proposed type.
 - A proposed type doesn't repeat a field that its keys can do without. If `id` and `email` determine each other, then `id, course -> grade` and `email, course -> room` give a type with just the one that the schema lists first.
 - A proposal keeps every dependency, even where a fact then has to repeat: with `street, city -> zip` and `zip -> city`, all three fields stay in one type.
+- If each minimal dependency fits in some proposed type, taking one field on its right at a time, then every type lists just those that fit in it. Otherwise a type may list one that I didn't declare, or none. So may a type of my own split.
 - Proposed types have no names. Each lists its key first and then its other fields in the schema's order, and they're sorted by those lists.
 - The user's own split has to have every field, and none twice in one type. It's tested for invented rows and lost dependencies, and not for a normal form.
 - A lossy split shows both made-up rows and the user's own: `check` needs no data and makes up an example, and `invented_rows` uses real rows.

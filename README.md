@@ -51,6 +51,8 @@ A row is a list with one value for each field, in the schema's order. The values
 | `decomposition.rejoin(tables)` | Returns the wide rows, which obey your dependencies. It refuses edited tables that contradict themselves or have a row with no match. |
 | `decomposition.rejoin_matched(tables)` | Returns a plain inner join, which leaves out a row that has no match. **It checks no dependency**, so if Ann has two addresses, each of her orders comes back twice. |
 
+Take the `minimal_dependencies`, one field on the right at a time. If each fits in some proposed type, then every type lists just those that fit in it. Otherwise the types list others that together say the same, so a type may list a dependency that you didn't declare, or none.
+
 `rejoin` fails with the first of these that applies:
 1. `TableError`: the tables don't have the types' shape.
 2. `TableContradictions`: two rows of one table break one of the `dependencies` that its type lists. It gives the first such `table`, and its `violations` in the type's order, as in "in table 1, rows 0 and 2 break customer -> address". Rows are numbered from 0 within that table, as you passed it, and a row that's repeated exactly is no contradiction. This is found before anything is joined.
@@ -297,6 +299,7 @@ Every call ends, and none panics, with the exceptions below.
 ## What's only tested
 - No proposed type's fields are all in another, no two have keys that determine each other, and a proposed type's dependencies name no field twice. These are tested on random schemas of up to 70 fields.
 - So are the order of a proposal's types and fields, the order of what `determined_by` and `lost_dependencies` return, and which key is preferred.
+- So is the rule that proposed types list just the minimal dependencies, if those all fit.
 - A proposed type repeats no field that its keys could do without, on random schemas of up to six fields. Third normal form alone would let any field of a key repeat.
 - No type has a dependency that follows from different ones in other types, on random schemas of up to six fields. The same dependency is listed in each type that has all of its fields.
 - A contradicting row is reported once for each dependency, and paired with the first row that has its determining values. Broken dependencies come in the schema's order, or in the type's.

@@ -24,7 +24,8 @@ pub fn synthesize(width: Size, rules: [Rule]) -> Design {
   claim every part in result.parts { is_third_normal_form(rules, part) }
   claim is_split(width, result.parts) and is_lossless(width, rules, result.parts)
 
-  cover = lean_cover(width, rules)
+  declared = minimal_cover(width, rules)
+  cover = lean_cover(width, proof_only(rules), declared)
 
   // Keys that determine each other, such as a customer's number and e-mail address, share a part.
   // The links between them can make other rules redundant, and those have to go, or a part could
@@ -61,19 +62,24 @@ pub fn synthesize(width: Size, rules: [Rule]) -> Design {
   proof no_field_is_left_out(width, kept, parts, everything)
   proof kept_key_is_lossless(width, rules, kept, parts, everything)
 
+  // The user knows the declared rules, so the restated ones only stand in if those don't all fit.
+  if declared.all(rule => parts.any(part => rule.fits_in(part))) {
+    return Design { parts, kept: declared }
+  }
+
   // The links have shaped the parts, but may say again what other rules do.
   needed = minimized(width, rules, kept)
   proof smaller_rules_fit(kept, needed, parts)
   Design { parts, kept: needed }
 }
 
-// Returns a minimal cover in which no subject names a field that it could do without.
-fn lean_cover(width: Size, rules: [Rule]) -> List<Rule> {
-  proved require are_within(rules, width)
+// Restates a minimal cover of the rules, so that no subject names a field that it could do without.
+fn lean_cover(width: Size, rules: ProofOnly<List<Rule>>, cover: [Rule]) -> List<Rule> {
+  proved require are_within(cover, width) and implies(rules, cover) and implies(cover, rules)
+  proved require every rule in cover { is_reduced(rules, rule) }
   claim are_within(result, width) and implies(rules, result) and implies(result, rules)
   claim every rule in result { is_reduced(rules, rule) }
 
-  cover = minimal_cover(width, rules)
   var trimmed = copy cover
   for subject in by_subject(width, cover) { trim(width, edit trimmed, subject) }
   if trimmed == cover { cover } else { minimal_cover(width, trimmed) }
