@@ -36,10 +36,6 @@ pub fn Schema.disputes<V: Key + Copy + Owned>(self, rows: [List<V>]) -> List<Dis
   (dependencies, shared) = (@frozen_dependencies(), shared_values(contests, rows, @rules))
   var disputes = List<Dispute<V>>()
   for at, contest in contests {
-    invariant disputes.size == at and every done, each in disputes {
-      each.is_true_of(@fields, @dependencies, rows) and each.shows(contests[done], self)
-    }
-
     disputes.push(@dispute(contest, dependencies[contest.rule], shared[at], rows, is_voter))
   }
 

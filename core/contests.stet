@@ -384,13 +384,10 @@ pub fn shared_values<V: Key + Copy + Owned>(
     and every at, values in result { contests[at].shares(values.value, rows, rules) }
 
   var known = Map<([Size], Size), Frozen<List<V>>>(), found = List<Frozen<List<V>>>()
-  for at, contest in contests {
+  for contest in contests {
     invariant every key, values in known {
       key.1 < rows.size and is_piece(values.value, rows[key.1], key.0)
     }
-
-    invariant found.size == at
-      and every done, values in found { contests[done].shares(values.value, rows, rules) }
 
     (from, first) = (rules[contest.rule].from[..], contest.sides[0][0])
     found.push(known.get_or_insert_by((from, first), () => Frozen.of(project(rows[first], from))))

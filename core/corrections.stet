@@ -128,7 +128,6 @@ fn find_drafts<V: Key + Copy + Owned>(
 
   var drafts = Map<Size, List<V>>(), determined = Map<Size, List<Size>>()
   for at, row in rows {
-    invariant are_drafts(drafts, rows, rules, rulings) and have_drafts(rulings[..at], drafts)
     invariant every rule, fields in determined {
       rule < rules.size and are_determined(fields, width, rules, rules[rule].from)
     }

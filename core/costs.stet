@@ -31,8 +31,6 @@ pub fn cheapest_plan<V: Key + Copy + Owned>(
   enough = 2.0 * F64(tables[largest[0]].size) * F64(best.size)
   var least = rows_tried(best, parts, tables, edit known)
   for start in [Size(first)] + largest.first_items(max_starts) {
-    invariant is_plan(best, parts)
-
     if least <= enough { break }
     steps = plan(width, rules, parts, start, tables, edit known, weighs_ties: true)
     tried = rows_tried(steps, parts, tables, edit known)

@@ -310,9 +310,6 @@ pub fn differing_fields<V: Key + Copy>(a: [V], b: [V]) -> List<Size> {
 
   var fields = List<Size>()
   for field, value in a {
-    invariant is_ascending(fields) and are_below(fields, field)
-    invariant every done in 0..field { fields.has(done) == (a[done] != b[done]) }
-
     if value != b[field] { fields.push(field) }
   }
 

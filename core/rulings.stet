@@ -185,6 +185,7 @@ fn judge(
   spec before = rulings
   is_left = rulings.map(ruling => ruling is none)
   for done, contest in contests {
+    // The rulings are those that the contests so far call for.
     invariant are_judged(step, contests[..done], is_trusted, is_voter, before, rulings)
     invariant if have_flagged_rivals(before, is_trusted) {
       have_flagged_rivals(rulings, is_trusted)

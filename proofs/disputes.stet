@@ -96,8 +96,9 @@ proof fn sides_are_candidates<V: Key + Copy + Owned>(
     }
   }
 
-  // Without these steps, the search is too long for some of an importer's types of value.
   first = rows[sides[0][0]]
+
+  // Without these steps, the search is too long for some of an importer's types of value.
   prove every row in rows {
     has_values(fields, row, from, shared) == agree(first, row, places)
   }
@@ -106,6 +107,7 @@ proof fn sides_are_candidates<V: Key + Copy + Owned>(
   prove every i, each in candidates {
     each.is_true_of(fields, from, shared, fields[field], rows)
   } by {
+    // As above.
     name_has_value(fields, field, rows, each.value)
     prove agree(first, rows[sides[i][0]], places)
   }

@@ -105,10 +105,13 @@ proof fn sides_divide_group<V: Exact + Equal>(
 
   prove with_first.has(first)
   prove others.size > 0
+
+  // Each other side clashes with the first.
   prove every side in others {
     dissenters.has(side[0]) and clash(rows[first], rows[side[0]], from, field)
   }
 
+  // And each has all the rows that hold its value.
   prove every side in others {
     every at, row in rows { side.has(at) == concur(rows[side[0]], row, from, field) }
   }

@@ -111,6 +111,7 @@ proof fn winners_stay_alone(
       (found[at] is not none) == is_outranked(step, sides, is_left, is_trusted, is_voter, other)
     }
   } by {
+    // A side has a rival exactly when it's outranked.
     rivals_show_losers(step, sides, is_left, is_trusted, is_voter, left, found)
   }
 }
