@@ -372,10 +372,10 @@ spec fn Correction.is_true_of<V: Key + Copy + Owned>(
   dependencies: [Dependency],
   rows: [List<V>],
 ) -> Bool {
-  dependencies.has(@dependency)
+  dependencies.has(@dependency.value)
     and @row < rows.size
     and @rival < rows.size
-    and violate(fields, @dependency, rows[@row], rows[@rival])
+    and violate(fields, @dependency.value, rows[@row], rows[@rival])
     and fields.has(@field)
     and entail(dependencies, @dependency.from, [@field])
     and (@step == :overruled or @dependency.to.has(@field))

@@ -5,7 +5,7 @@ part proofs/corrections
 import ./contests { rank }
 import ./drafts {
   all_drafts, all_safe, all_sound, compatible_with, correction_of, draft_of, is_safe,
-  same_drafts_are_safe, with_values_of, with_winner, speak_as_one, is_taken,
+  same_drafts_are_safe, speak_as_one, winners_give_same_values, with_values_of, with_winner,
 }
 import ./fates { fate, have_same_rows, is_beaten, left_before, wins }
 import ./meaning { are_below, are_within, follows }

@@ -15,8 +15,8 @@ import ./rulings { Step }
 // The fields that change in a row that's beaten in this one. Only a trusted rival has been checked,
 // so only that gives all that `from` determines.
 pub spec fn is_taken(step: Step, rules: [Rule], from: [Size], lost: Size, at: Int) -> Bool {
-  field = Size.of(at) else return false
-  if step == :overruled { follows(rules, from, [field]) } else { field == lost }
+  // With a call such as `Size.of` here, an importer couldn't prove `must not panic`.
+  if step == :overruled { 0 <= at < 1 << 48 and follows(rules, from, [at]) } else { at == lost }
 }
 
 // The row, but with its rival's values in the fields that it takes.

@@ -273,6 +273,9 @@ fn rivals(step: Step, sides: [List<Size>], is_trusted: [Bool], is_voter: [Bool])
   match step {
     :overruled => {
       speakers = sides.filter_map(side => first_trusted(side, is_trusted))
+
+      // An importer's short search needs this step.
+      prove every row in speakers { is_trusted.get(row) == true }
       found = first_opponents(sides, speakers)
       proof opponents_are_rivals(step, sides, is_trusted, is_voter, speakers, found)
       found

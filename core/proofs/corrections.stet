@@ -75,11 +75,17 @@ proof fn rival_is_winner<V: Exact + Equal>(
           == with_values_of(row, winner, step, rules, rule.from, ruling.field)
     }
   } by {
-    prove every field: Size {
-      if is_taken(step, rules, rule.from, ruling.field, field) {
-        winner.get(field) == rows[ruling.rival].get(field)
-      }
-    }
+    winners_give_same_values(
+      step,
+      rules,
+      trusted,
+      left,
+      row,
+      rule,
+      ruling.field,
+      winner,
+      rows[ruling.rival],
+    )
   }
 }
 

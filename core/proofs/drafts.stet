@@ -109,6 +109,33 @@ pub proof fn compatible_rows_speak_as_one<V: Exact + Equal>(
   }
 }
 
+pub proof fn winners_give_same_values<V: Exact + Equal>(
+  step: Step,
+  rules: [Rule],
+  trusted: [List<V>],
+  left: [List<V>],
+  row: List<V>,
+  rule: Rule,
+  lost: Size,
+  a: List<V>,
+  b: List<V>,
+) {
+  require rules.has(rule) and speak_as_one(rules, trusted) and agree(a, b, rule.from)
+  require wins(step, trusted, left, a, rule.from, lost)
+    and wins(step, trusted, left, b, rule.from, lost)
+  require step != :overruled or (trusted.has(a) and trusted.has(b))
+  claim with_values_of(row, a, step, rules, rule.from, lost)
+    == with_values_of(row, b, step, rules, rule.from, lost)
+
+  // Only one value can win.
+  prove a.get(lost) == b.get(lost)
+
+  // Trusted rows agree on all else that's taken.
+  prove every at in 0..row.size {
+    if is_taken(step, rules, rule.from, lost, at) { a.get(at) == b.get(at) }
+  }
+}
+
 proof fn same_value_wins<V: Exact + Equal>(
   step: Step,
   rules: [Rule],
@@ -144,9 +171,7 @@ proof fn same_value_wins<V: Exact + Equal>(
       }
     }
   } by {
-    prove every each: Size {
-      if is_taken(step, rules, from, field, each) { a.get(each) == b.get(each) }
-    }
+    winners_give_same_values(step, rules, trusted, left, row, rule, field, a, b)
   }
 }
 
