@@ -1,6 +1,7 @@
 // Times each call on many rows and on many fields, and checks its answer.
 
 import normalform { Contradictions, Dependency, Schema }
+import ./memory
 
 fn timed<T: Owned, E>(label: Str, work: fn() -> T fails E) -> T fails E {
   start = Clock.monotonic()
@@ -174,6 +175,10 @@ fn time_design(schema: Schema) {
 }
 
 fn main() {
+  if Env.args().is_empty() { time_all() } else { memory.measure() }
+}
+
+fn time_all() {
   many_rows(1_000_000)
   many_typos(order_schema(), order_lines(1_000_000), first_field: 4)
   many_wide_typos(1_000_000, 20)

@@ -1,5 +1,5 @@
 // Makes one call on wide rows that are all in dispute, checks its answer, and prints the peak
-// memory in megabytes. test/memory.sh runs it.
+// memory in megabytes. test/memory.sh gives the benchmark the arguments that say which.
 
 import normalform { Dependency, Schema }
 import unix { Process }
@@ -35,7 +35,7 @@ fn correct(schema: Schema, rows: [List<Text>], expected: Int) {
 
 fn size_of(text: [u8]) -> Size { Size(text.to_int() else panic("that isn't a number")) }
 
-fn main() {
+pub fn measure() {
   [call, shape_name, row_count, field_count] =
     Env.args() else panic("give a call, a shape and two sizes")
   shape = Shape.from_name(shape_name.utf8_lossy()) else panic("that isn't a shape")

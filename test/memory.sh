@@ -2,7 +2,7 @@
 # Measures the memory that disputes and corrections take on wide rows.
 set -eu
 
-stet build bench/memory.stet -o tmp/memory
+stet build bench/main.stet -o tmp/memory
 
 for call in disputes corrections; do
   peak=$(tmp/memory $call narrow_key 2000 400)
