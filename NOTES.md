@@ -1,8 +1,5 @@
 # Notes
 
-## Open questions
-The ticket "Five faults" asks that the split (order, status), (status, item), (order, item) take time in proportion to the rows. Is it enough that it does whenever some order of its parts would? It's still quadratic if no order is good, as when a third of the rows share an order, a third an item and a third a status, and all their other values differ. That takes 5 s for 20,000 rows.
-
 ## Rules that must always hold
 1. Rows that obey my dependencies split and rejoin to exactly the same set.
 2. Every dependency that I declared follows from those kept in the proposed types.
@@ -52,5 +49,5 @@ The ticket "Five faults" asks that the split (order, status), (status, item), (o
 - Each field that changes has its own correction, with the step, dependency and rival of the row's entry, so its field needn't be on that dependency's right. Corrections come by row, and then in the schema's order of fields. Each repeat of a row has its own.
 - The first trusted row in a dispute is the one with the lowest number, whatever the order of my list.
 - Sifting refuses a row of the wrong size, then the first trusted number that isn't a row's, which may be negative, and then trusted rows that contradict each other.
-- On a million rows with a few typos in each thousand, listing the disputes or sifting, with or without correcting, takes at most a few times as long as splitting clean rows. Neither takes time that grows with the square of the rows.
+- On a million rows with a few typos in each thousand, listing the disputes or sifting, with or without correcting, takes at most a few times as long as splitting clean rows. On very wide rows, such as 200 Ints in one group, sifting or correcting may take up to about nine times as long. Neither takes time that grows with the square of the rows.
 - Disputes and corrections take memory in proportion to the fields, on either side of a dependency. With 2,000 rows of 400 fields that are all in dispute, each call takes under 1 GB.

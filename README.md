@@ -62,6 +62,7 @@ Take the `minimal_dependencies`, one field on the right at a time. If each fits 
 Everything is done in memory. In bench/main.stet, a million rows of six texts split in about 2 s and rejoin in about 3 s, and 200 record types are proposed for 2,000 fields in about 0.1 s. `rejoin`'s checks take about as long as a call of `violations`. Some inputs take far longer:
 - The time to design can grow with the fourth power of the schema's size, or worse. A chain of 600 dependencies takes about a second, but `check` can take 20 s on a ring of 400.
 - If a split of yours is lossy or has `lost_dependencies`, a join counts the matches in your rows to choose an order for its tables. Where it finds no good order, the time can still grow with the square of the rows, or worse. Take the parts (a, b), (b, c), (c, d), (d, a), with no dependencies, and the rows (x, 0, 0, 0), (1, x, 1, 1), (2, 2, x, 2), (3, 3, 3, x), (x, 4, 4, 4) and so on. `invented_rows` takes about 12 s for 20,000 of those.
+- The split (order, status), (status, item), (order, item) joins quickly whenever some order of its parts would. No order is good if a third of the rows share an order, a third an item and a third a status, and all their other values differ. That takes about 5 s for 20,000 rows.
 - On edited tables, and in `invented_rows`, a join may try many combinations that lead to no row. `limit` doesn't bound those.
 
 ## Dirty rows
