@@ -3,22 +3,9 @@ import normalform {
 }
 import random
 import ./model
-import ./samples { addresses, dirty_rows, lists, random_schema, random_trust, schema_of, tied_rows }
-
-fn on_address(
-  row: Size,
-  step: Step,
-  rival: Size,
-  old_value: Str,
-  new_value: Str,
-) -> Correction<Text> {
-  dependency = Frozen.of(Dependency(["customer"], ["address"]))
-  Correction { row, step, dependency, field: "address", rival, old_value, new_value }
-}
-
-fn on_customer(row: Size, rival: Size, old_value: Str, new_value: Str) -> Correction<Text> {
-  dependency = Frozen.of(Dependency(["order"], ["customer"]))
-  Correction { row, step: :outvoted, dependency, field: "customer", rival, old_value, new_value }
+import ./samples {
+  addresses, corrections_of, dirty_rows, lists, mistyped_rows, order_items, random_schema,
+  schema_of, sifting_input, tied_rows,
 }
 
 fn all_kept(kept: [List<Text>], corrections: [Correction<Text>]) -> Sifted<Text> {
@@ -29,58 +16,51 @@ fn entries(sifted: Sifted<Text>) -> List<(Size, Step, Size)> {
   sifted.set_aside.map(entry => (entry.row, entry.step, entry.rival))
 }
 
-fn order_items() -> Schema {
-  schema_of("order item customer address", "order > customer; customer > address")
-}
-
-const mistyped: List<List<Text>> = [
-  ["1", "Ann", "Elm Stt"],
-  ["2", "Ann", "Elm St"],
-  ["3", "Bob", "Oak Rd"],
-  ["4", "Ann", "Elm St"],
-]
-
 test "a typo is corrected in its place, but only if that's asked for" {
-  var kept = mistyped
+  rows = mistyped_rows()
+  var kept = copy rows
   kept[0][2] = "Elm St"
-  expect addresses().sift(mistyped, correct: true)
-    == all_kept(kept, [on_address(0, :outvoted, 1, "Elm Stt", "Elm St")])
+  typo = corrections_of(0, :outvoted, "customer > address", 1, "address: Elm Stt > Elm St")
+  expect addresses().sift(rows, correct: true) == all_kept(kept, typo)
 
-  plain = addresses().sift(mistyped)
-  expect plain.kept == mistyped[1..] and entries(plain) == [(0, :outvoted, 1)]
+  plain = addresses().sift(rows)
+  expect plain.kept == rows[1..] and entries(plain) == [(0, :outvoted, 1)]
   expect plain.corrections.is_empty()
   expect addresses().sift(lists(""), correct: each(false, true)) == all_kept([], [])
 }
 
 test "a trusted row's value replaces the majority's, and is otherwise replaced by it" {
-  var rows = mistyped
+  var rows = mistyped_rows()
   rows.append([["5", "Bob", "Oak Rd"], ["6", "Bob", "Ash Ln"]])
-  typo = on_address(0, :outvoted, 1, "Elm Stt", "Elm St")
+  typo = corrections_of(0, :outvoted, "customer > address", 1, "address: Elm Stt > Elm St")
 
   var kept = copy rows
   kept[0][2] = "Elm St"
   kept[5][2] = "Oak Rd"
-  expect addresses().sift(rows, correct: true)
-    == all_kept(kept, [typo, on_address(5, :outvoted, 2, "Ash Ln", "Oak Rd")])
+  undone = corrections_of(5, :outvoted, "customer > address", 2, "address: Ash Ln > Oak Rd")
+  expect addresses().sift(rows, correct: true) == all_kept(kept, typo + undone)
 
   for row in [2, 4, 5] { kept[row][2] = "Ash Ln" }
-  moves = [2, 4].map(row => on_address(row, :overruled, 5, "Oak Rd", "Ash Ln"))
-  expect addresses().sift(rows, trusted: [5], correct: true) == all_kept(kept, [typo] + moves)
+  moves = [2, 4].flat_map(
+    row => corrections_of(row, :overruled, "customer > address", 5, "address: Oak Rd > Ash Ln")
+  )
+  expect addresses().sift(rows, trusted: [5], correct: true) == all_kept(kept, typo + moves)
 }
 
 test "each repeat has its own correction, and a row that now repeats another is kept" {
+  typos = [1, 3].flat_map(
+    row => corrections_of(row, :outvoted, "customer > address", 0, "address: Elmm > Elm")
+  )
   expect addresses().sift(lists("1 Ann Elm; 1 Ann Elmm; 2 Ann Elm; 1 Ann Elmm"), correct: true)
-    == all_kept(
-      lists("1 Ann Elm; 1 Ann Elm; 2 Ann Elm; 1 Ann Elm"),
-      [1, 3].map(row => on_address(row, :outvoted, 0, "Elmm", "Elm")),
-    )
+    == all_kept(lists("1 Ann Elm; 1 Ann Elm; 2 Ann Elm; 1 Ann Elm"), typos)
 }
 
 test "a row that's corrected into a repeat of another is stored once, as the README warns" {
   schema = schema_of("order item customer", "order > customer")
   found = schema.sift(lists("1 pen Ann; 1 ink Ann; 1 pen Bob; 7 ink Bob"), correct: true)
   kept = lists("1 pen Ann; 1 ink Ann; 1 pen Ann; 7 ink Bob")
-  expect found == all_kept(kept, [on_customer(2, 0, "Bob", "Ann")])
+  expect found
+    == all_kept(kept, corrections_of(2, :outvoted, "order > customer", 0, "customer: Bob > Ann"))
 
   proposal = schema.propose()
   expect proposal.rejoin(proposal.split(found.kept)) == lists("1 pen Ann; 1 ink Ann; 7 ink Bob")
@@ -93,7 +73,8 @@ fn tie_and_typo() -> List<List<Text>> {
 test "undecided rows are still set aside, with the same entries" {
   found = addresses().sift(tie_and_typo(), correct: true)
   expect found.kept == lists("3 Bob Oak; 4 Bob Oak; 5 Bob Oak")
-  expect found.corrections == [on_address(2, :outvoted, 3, "Oka", "Oak")]
+  expect found.corrections
+    == corrections_of(2, :outvoted, "customer > address", 3, "address: Oka > Oak")
   expect entries(found) == [(0, :undecided, 1), (1, :undecided, 0)]
   expect found.set_aside == addresses().sift(tie_and_typo()).set_aside[..2]
 }
@@ -102,7 +83,7 @@ test "a field that determines another can be corrected" {
   rows = lists("1 pen Ann Elm; 1 ink Ann Elm; 1 pad Anne Elm; 2 pen Bob Oak")
   kept = lists("1 pen Ann Elm; 1 ink Ann Elm; 1 pad Ann Elm; 2 pen Bob Oak")
   expect order_items().sift(rows, correct: true)
-    == all_kept(kept, [on_customer(2, 0, "Anne", "Ann")])
+    == all_kept(kept, corrections_of(2, :outvoted, "order > customer", 0, "customer: Anne > Ann"))
 }
 
 test "sift refuses the same inputs, whether or not it corrects" {
@@ -152,7 +133,8 @@ test "two rows both stay aside if they would contradict each other once correcte
 test "a row that a kept one rules out doesn't stop another's correction" {
   rows = lists("1 pen Ann 3; 1 ink Ann 5; 1 pad Anne 7; 1 pad An 8; 2 pad Ann 7")
   found = discounts().sift(rows, correct: true)
-  expect found.corrections == [on_customer(2, 0, "Anne", "Ann")]
+  expect found.corrections
+    == corrections_of(2, :outvoted, "order > customer", 0, "customer: Anne > Ann")
   expect entries(found) == [(3, :outvoted, 0)]
 }
 
@@ -171,9 +153,7 @@ test "a row takes the value of a rival that is itself corrected, or set aside" {
 test "correcting gives what the slow model does, and keeps rows that split" (seed: u32) {
   var rng = random.new(seed)
   for _ in 0..5 {
-    schema = random_schema(edit rng)
-    rows = dirty_rows(edit rng, schema)
-    trusted = random_trust(edit rng, schema, rows)
+    (schema, rows, trusted) = sifting_input(edit rng)
     found = schema.sift(rows, trusted, correct: true)
     expect found == model.sift_and_correct(schema.fields, schema.dependencies, rows, trusted)
     expect model.obeys(schema.fields, schema.dependencies, found.kept)

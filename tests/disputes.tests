@@ -1,7 +1,9 @@
 import normalform { Candidate, Dependency, Dispute, WrongSize }
 import random
 import ./model
-import ./samples { addresses, dirty_rows, lists, random_schema, schema_of, tied_rows }
+import ./samples {
+  addresses, dirty_rows, lists, mistyped_rows, order_items, random_schema, schema_of, tied_rows,
+}
 
 fn candidate(value: Str, votes: Size, rows: [Size]) -> Candidate<Text> {
   Candidate { value, votes, rows }
@@ -13,12 +15,7 @@ fn over_address(customer: Text, candidates: [Candidate<Text>]) -> Dispute<Text> 
 }
 
 test "a typo makes one dispute, and clean rows make none" {
-  rows: List<List<Text>> = [
-    ["1", "Ann", "Elm Stt"],
-    ["2", "Ann", "Elm St"],
-    ["3", "Bob", "Oak Rd"],
-    ["4", "Ann", "Elm St"],
-  ]
+  rows = mistyped_rows()
   expect addresses().disputes(rows)
     == [over_address("Ann", [candidate("Elm St", 2, [1, 3]), candidate("Elm Stt", 1, [0])])]
 
@@ -38,7 +35,6 @@ test "values with the same votes come by their first rows" {
 }
 
 test "disputes come in the order of the dependencies" {
-  schema = schema_of("order item customer address", "order > customer; customer > address")
   rows = lists("1 pen Ann Elm; 1 ink Ann Elm; 1 pad Bob Elm; 2 pen Bob Oak")
   over_customer = Dispute<Text> {
     dependency: Frozen.of(Dependency(["order"], ["customer"])),
@@ -47,7 +43,7 @@ test "disputes come in the order of the dependencies" {
     candidates: [candidate("Ann", 2, [0, 1]), candidate("Bob", 1, [2])],
   }
 
-  expect schema.disputes(rows)
+  expect order_items().disputes(rows)
     == [over_customer, over_address("Bob", [candidate("Elm", 1, [2]), candidate("Oak", 1, [3])])]
 }
 

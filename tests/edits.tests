@@ -7,16 +7,13 @@ import normalform {
 import random
 import ./model
 import ./samples {
-  dependencies, lists, own_split, random_parts, random_rows, random_schema, schema_of,
+  addresses, dependencies, lists, own_split, random_parts, random_rows, random_schema, schema_of,
+  streets,
 }
 
-fn addresses() -> Decomposition {
-  schema_of("order customer address", "order > customer address; customer > address").propose()
-}
+fn address_split() -> Decomposition { addresses().propose() }
 
-fn streets() -> Decomposition {
-  own_split("street city zip", "street city > zip; zip > city", "street zip; zip city")
-}
+fn street_split() -> Decomposition { own_split(streets(), "street zip; zip city") }
 
 // Reads a table's rows for each of the types.
 fn tables_of(own: Decomposition, rows: [Str]) -> List<Table<Text>> {
@@ -34,40 +31,40 @@ fn broken(dependency: Str, pairs: [(Size, Size)]) -> Violation {
 
 test "a customer with two addresses is refused, and her rows are named" {
   rows: [Str] = ["1 ann; 2 bob; 3 ann", "ann elm; bob oak; ann ash"]
-  expect refusal(addresses(), rows) == "in table 1, rows 0 and 2 break customer -> address"
+  expect refusal(address_split(), rows) == "in table 1, rows 0 and 2 break customer -> address"
 
-  tables = tables_of(addresses(), rows)
+  tables = tables_of(address_split(), rows)
   violations = [broken("customer > address", [(0, 2)])]
-  expect addresses().rejoin(tables) fails TableContradictions { table: 1, violations }
-  expect addresses().rejoin_matched(tables)
+  expect address_split().rejoin(tables) fails TableContradictions { table: 1, violations }
+  expect address_split().rejoin_matched(tables)
     == lists("1 ann elm; 1 ann ash; 2 bob oak; 3 ann elm; 3 ann ash")
 }
 
 test "a row that's repeated is no contradiction, but it's counted" {
-  var tables = tables_of(addresses(), ["1 ann; 2 bob; 3 ann", "ann elm; bob oak; ann elm"])
-  expect addresses().rejoin(tables) == lists("1 ann elm; 2 bob oak; 3 ann elm")
+  var tables = tables_of(address_split(), ["1 ann; 2 bob; 3 ann", "ann elm; bob oak; ann elm"])
+  expect address_split().rejoin(tables) == lists("1 ann elm; 2 bob oak; 3 ann elm")
 
   tables[1].rows.push(["ann", "ash"])
   violations = [broken("customer > address", [(0, 3)])]
-  expect addresses().rejoin(tables) fails TableContradictions { table: 1, violations }
+  expect address_split().rejoin(tables) fails TableContradictions { table: 1, violations }
 }
 
 test "only the first table that contradicts itself is named" {
-  expect refusal(addresses(), ["1 ann; 2 bob; 1 bob", "ann elm; bob oak; ann ash"])
+  expect refusal(address_split(), ["1 ann; 2 bob; 1 bob", "ann elm; bob oak; ann ash"])
     == "in table 0, rows 0 and 2 break order -> customer"
 }
 
 test "a wrong shape in a later table comes before a contradiction" {
-  expect refusal(addresses(), ["1 ann; 1 bob", "ann elm; bob"])
+  expect refusal(address_split(), ["1 ann; 1 bob", "ann elm; bob"])
     == "in table 1, row 1 has 1 value, but needs 2"
 }
 
 test "a contradiction comes before a row that has no match" {
-  expect refusal(addresses(), ["1 ann; 2 cy", "ann elm; bob oak; bob ash"])
+  expect refusal(address_split(), ["1 ann; 2 cy", "ann elm; bob oak; bob ash"])
     == "in table 1, rows 1 and 2 break customer -> address"
 
-  tables = tables_of(addresses(), ["1 ann; 2 cy", "ann elm; bob oak"])
-  expect addresses().rejoin(tables) fails Unmatched { table: 0, row: 1 }
+  tables = tables_of(address_split(), ["1 ann; 2 cy", "ann elm; bob oak"])
+  expect address_split().rejoin(tables) fails Unmatched { table: 0, row: 1 }
 }
 
 test "each of a type's dependencies is checked, and just the broken ones are named" {
@@ -80,21 +77,21 @@ test "each of a type's dependencies is checked, and just the broken ones are nam
 
 test "sound tables are refused if their wide rows break a lost dependency" {
   rows: [Str] = ["elm 10; elm 11", "10 york; 11 york"]
-  expect refusal(streets(), rows) == "rows 0 and 1 break street, city -> zip"
+  expect refusal(street_split(), rows) == "rows 0 and 1 break street, city -> zip"
 
   violations = [broken("street city > zip", [(0, 1)])]
-  expect streets().rejoin(tables_of(streets(), rows)) fails Contradictions { violations }
-  expect streets().rejoin(tables_of(streets(), ["elm 10; elm 11", "10 york; 11 leeds"]))
+  expect street_split().rejoin(tables_of(street_split(), rows)) fails Contradictions { violations }
+  expect street_split().rejoin(tables_of(street_split(), ["elm 10; elm 11", "10 york; 11 leeds"]))
     == lists("elm york 10; elm leeds 11")
 }
 
 test "a row that has no match comes before a lost dependency" {
-  tables = tables_of(streets(), ["elm 10; elm 11; oak 12", "10 york; 11 york"])
-  expect streets().rejoin(tables) fails Unmatched { table: 0, row: 2 }
+  tables = tables_of(street_split(), ["elm 10; elm 11; oak 12", "10 york; 11 york"])
+  expect street_split().rejoin(tables) fails Unmatched { table: 0, row: 2 }
 }
 
 test "a dependency that's partly lost is named as it was declared" {
-  own = own_split("a b c d", "a > b d; b > c d", "a b c; a d")
+  own = own_split(schema_of("a b c d", "a > b d; b > c d"), "a b c; a d")
   expect refusal(own, ["1 x p; 2 x p", "1 m; 2 n"]) == "rows 0 and 1 break b -> c, d"
 }
 

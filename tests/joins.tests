@@ -2,7 +2,7 @@
 
 import normalform { Schema }
 import random
-import ./samples { lists, names, schema_of }
+import ./samples { lists, names, schema_of, streets }
 
 // Tries all six orders of three items.
 fn each_order<T: Copy + Owned>(take items: List<T>) -> List<T> {
@@ -29,9 +29,8 @@ test "so do a large city, a street that's in many cities and a large zip, all at
 }
 
 fn expect_round_trip(rows: [List<Text>]) {
-  schema = schema_of("street city zip", "street city > zip; zip > city")
   parts = each_order(lists("street city; zip city; street zip"))
-  :lossless(own) = schema.check(parts) else panic("it's lossless")
+  :lossless(own) = streets().check(parts) else panic("it's lossless")
   expect Set.of(own.rejoin(own.split(rows))) == Set.of(rows)
 }
 

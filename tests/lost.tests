@@ -1,20 +1,20 @@
 import normalform { Dependency }
 import random
 import ./model
-import ./samples { dependencies, own_split, random_parts, random_schema }
+import ./samples { dependencies, own_split, random_parts, random_schema, schema_of, streets }
 
 test "a lossless split can still lose a dependency" {
-  own = own_split("street city zip", "street city > zip; zip > city", "street zip; zip city")
+  own = own_split(streets(), "street zip; zip city")
   expect own.lost_dependencies() == dependencies("street city > zip")
 }
 
 test "only the part of a dependency that's lost is reported" {
-  own = own_split("a b c d", "a > b d; b > c d", "a b c; a d")
+  own = own_split(schema_of("a b c d", "a > b d; b > c d"), "a b c; a d")
   expect own.lost_dependencies() == dependencies("b > d")
 }
 
 test "a dependency that fits in no type may follow from ones that weren't declared" {
-  own = own_split("a b c", "a > b; b > c; c > a", "a b; b c")
+  own = own_split(schema_of("a b c", "a > b; b > c; c > a"), "a b; b c")
   expect own.lost_dependencies().is_empty()
   expect own.types.map(each => each.dependencies)
     == [dependencies("a > b; b > a"), dependencies("b > c; c > b")]

@@ -1,21 +1,8 @@
 // Corrects rows that a trusted one overrules in several fields, as when a customer has moved.
 
-import normalform { Correction, Dependency, Schema, SetAside, Sifted }
+import normalform { Dependency, Schema, SetAside, Sifted }
 import random
-import ./samples { dependencies, lists, schema_of }
-
-// Reads changes such as "street Oak Ash; zip 11 22", which row 2 makes by overruling this one.
-fn moved(row: Size, declared: Str, changes: Str) -> List<Correction<Text>> {
-  lists(changes).map(change => Correction {
-    row,
-    step: :overruled,
-    dependency: Frozen.of(dependencies(declared)[0]),
-    field: change[0],
-    rival: 2,
-    old_value: change[1],
-    new_value: change[2],
-  })
-}
+import ./samples { corrections_of, lists, schema_of }
 
 test "a move changes both the street and the zip" {
   declared = "customer > street zip"
@@ -24,7 +11,9 @@ test "a move changes both the street and the zip" {
   expect schema.sift(rows, trusted: [2], correct: true) == Sifted {
     kept: lists("1 Bob Ash 22; 2 Bob Ash 22; 3 Bob Ash 22"),
     set_aside: [],
-    corrections: [0, 1].flat_map(row => moved(row, declared, "street Oak Ash; zip 11 22")),
+    corrections: [0, 1].flat_map(
+      row => corrections_of(row, :overruled, declared, 2, "street: Oak > Ash; zip: 11 > 22")
+    ),
   }
 }
 
@@ -35,11 +24,13 @@ fn cities() -> Schema {
 test "it changes what those determine too, and its corrections are in the schema's order" {
   declared = "customer > zip street"
   rows = lists("1 Bob Oak York 11; 2 Ann Elm York 11; 3 Bob Ash Hull 22; 4 Bob Ash York 11")
+  first =
+    corrections_of(0, :overruled, declared, 2, "street: Oak > Ash; city: York > Hull; zip: 11 > 22")
+  last = corrections_of(3, :overruled, declared, 2, "city: York > Hull; zip: 11 > 22")
   expect cities().sift(rows, trusted: [2], correct: true) == Sifted {
     kept: lists("1 Bob Ash Hull 22; 2 Ann Elm York 11; 3 Bob Ash Hull 22; 4 Bob Ash Hull 22"),
     set_aside: [],
-    corrections: moved(0, declared, "street Oak Ash; city York Hull; zip 11 22")
-      + moved(3, declared, "city York Hull; zip 11 22"),
+    corrections: first + last,
   }
 }
 
@@ -58,7 +49,7 @@ test "a row has no correction if it would contradict a kept one, with all its ch
   expect schema.sift(rows, trusted: [2], correct: true) == Sifted {
     kept: lists("2 Bob Ash 22 Tue A; 3 Bob Ash 22 Mon B"),
     set_aside: [SetAside { row: 0, step: :overruled, dependency, field: "street", rival: 2 }],
-    corrections: moved(1, declared, "street Oak Ash; zip 11 22"),
+    corrections: corrections_of(1, :overruled, declared, 2, "street: Oak > Ash; zip: 11 > 22"),
   }
 }
 

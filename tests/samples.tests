@@ -1,6 +1,6 @@
-// Schemas for the tests, written by hand or drawn at random.
+// Schemas, rows and expected answers for the tests, written by hand or drawn at random.
 
-import normalform { Decomposition, Dependency, Schema }
+import normalform { Correction, Decomposition, Dependency, Schema, SetAside, Step }
 import random
 import ./model
 
@@ -25,9 +25,36 @@ pub fn schema_of(fields: Str, declared: Str) -> Schema {
   Schema(names(fields), dependencies(declared))
 }
 
-pub fn own_split(fields: Str, declared: Str, parts: Str) -> Decomposition {
-  :lossless(own) = schema_of(fields, declared).check(lists(parts)) else panic("it's lossless")
+pub fn own_split(schema: Schema, parts: Str) -> Decomposition {
+  :lossless(own) = schema.check(lists(parts)) else panic("it's lossless")
   own
+}
+
+pub fn entry_of(row: Size, step: Step, declared: Str, rival: Size, field: Str) -> SetAside {
+  SetAside { row, step, dependency: dependencies(declared)[0], field, rival }
+}
+
+// Reads one row's changes, such as "street: Oak Rd > Ash Ln; zip: 11 > 22".
+pub fn corrections_of(
+  row: Size,
+  step: Step,
+  declared: Str,
+  rival: Size,
+  changes: Str,
+) -> List<Correction<Text>> {
+  changes.split(';').map(change => {
+    (field, values) = change.cut(':')
+    (old_value, new_value) = (values else panic("a change needs a :")).cut('>')
+    Correction<Text> {
+      row,
+      step,
+      dependency: Frozen.of(dependencies(declared)[0]),
+      field: field.trim(),
+      rival,
+      old_value: old_value.trim(),
+      new_value: (new_value else panic("a change needs a >")).trim(),
+    }
+  })
 }
 
 pub fn orders() -> Schema {
@@ -39,6 +66,19 @@ pub fn orders() -> Schema {
 
 pub fn addresses() -> Schema {
   schema_of("order customer address", "order > customer address; customer > address")
+}
+
+pub fn order_items() -> Schema {
+  schema_of("order item customer address", "order > customer; customer > address")
+}
+
+pub fn streets() -> Schema {
+  schema_of("street city zip", "street city > zip; zip > city")
+}
+
+// Ann's address has a typo in row 0.
+pub fn mistyped_rows() -> List<List<Text>> {
+  [["1", "Ann", "Elm Stt"], ["2", "Ann", "Elm St"], ["3", "Bob", "Oak Rd"], ["4", "Ann", "Elm St"]]
 }
 
 // Ann has two orders each at Elm and Ash, and one at Fir.
@@ -126,13 +166,21 @@ pub fn random_numbers(edit rng: random.Rng, count: Size) -> List<Int> {
 }
 
 // Draws the numbers of rows that don't contradict each other, in any order and with repeats.
-pub fn random_trust(edit rng: random.Rng, schema: Schema, rows: [List<Int>]) -> List<Int> {
+fn random_trust(edit rng: random.Rng, schema: Schema, rows: [List<Int>]) -> List<Int> {
   var trusted = random_numbers(edit rng, rows.size)
   while not model.obeys(schema.fields, schema.dependencies, trusted.map(row => rows[row])) {
     _ = trusted.pop()
   }
 
   trusted
+}
+
+// Draws a schema, dirty rows, and the numbers of some that can be trusted.
+pub fn sifting_input(edit rng: random.Rng) -> (Schema, List<List<Int>>, List<Int>) {
+  schema = random_schema(edit rng)
+  rows = dirty_rows(edit rng, schema)
+  trusted = random_trust(edit rng, schema, rows)
+  (schema, rows, trusted)
 }
 
 pub fn order_rows() -> List<List<Text>> {

@@ -4,16 +4,12 @@ import normalform {
 import random
 import ./model
 import ./samples {
-  addresses, dependencies, dirty_rows, lists, random_numbers, random_schema, random_trust,
-  schema_of, tied_rows,
+  addresses, dirty_rows, entry_of, lists, mistyped_rows, order_items, random_numbers, random_schema,
+  schema_of, sifting_input, tied_rows,
 }
 
-fn entry(row: Size, step: Step, dependency: Str, field: Str, rival: Size) -> SetAside {
-  SetAside { row, step, dependency: dependencies(dependency)[0], field, rival }
-}
-
-fn on_address(row: Size, step: Step, rival: Size) -> SetAside {
-  entry(row, step, "customer > address", "address", rival)
+fn address_entry(row: Size, step: Step, rival: Size) -> SetAside {
+  entry_of(row, step, "customer > address", rival, "address")
 }
 
 fn sifted(rows: [List<Text>], kept: [Size], set_aside: [SetAside]) -> Sifted<Text> {
@@ -21,14 +17,9 @@ fn sifted(rows: [List<Text>], kept: [Size], set_aside: [SetAside]) -> Sifted<Tex
 }
 
 test "a typo is outvoted, and the other rows split and rejoin" {
-  rows: List<List<Text>> = [
-    ["1", "Ann", "Elm Stt"],
-    ["2", "Ann", "Elm St"],
-    ["3", "Bob", "Oak Rd"],
-    ["4", "Ann", "Elm St"],
-  ]
+  rows = mistyped_rows()
   found = addresses().sift(rows)
-  expect found == sifted(rows, [1, 2, 3], [on_address(0, :outvoted, 1)])
+  expect found == sifted(rows, [1, 2, 3], [address_entry(0, :outvoted, 1)])
   expect "{found.set_aside[0]}"
     == "row 0 is outvoted: its address differs from row 1's, breaking customer -> address"
 
@@ -41,35 +32,38 @@ test "a typo is outvoted, and the other rows split and rejoin" {
 
 test "repeats win no vote, and are all kept or all set aside" {
   rows = lists("1 Ann Ash; 1 Ann Ash; 1 Ann Ash; 2 Ann Elm; 3 Ann Elm; 3 Ann Elm")
-  entries = [on_address(0, :outvoted, 3), on_address(1, :outvoted, 3), on_address(2, :outvoted, 3)]
+  entries = [
+    address_entry(0, :outvoted, 3),
+    address_entry(1, :outvoted, 3),
+    address_entry(2, :outvoted, 3),
+  ]
   expect addresses().sift(rows) == sifted(rows, [3, 4, 5], entries)
 }
 
 test "a tie leaves both sides undecided" {
   entries = [
-    on_address(0, :undecided, 1),
-    on_address(1, :undecided, 0),
-    on_address(2, :outvoted, 0),
-    on_address(3, :undecided, 0),
-    on_address(4, :undecided, 1),
+    address_entry(0, :undecided, 1),
+    address_entry(1, :undecided, 0),
+    address_entry(2, :outvoted, 0),
+    address_entry(3, :undecided, 0),
+    address_entry(4, :undecided, 1),
   ]
   expect addresses().sift(tied_rows()) == sifted(tied_rows(), [5], entries)
 }
 
 test "a row that's outvoted on one dependency ends a tie on another" {
-  schema = schema_of("order item customer address", "order > customer; customer > address")
   rows = lists("1 pen Ann Elm; 1 ink Ann Elm; 1 pad Bob Elm; 2 pen Bob Oak")
-  expect schema.sift(rows)
-    == sifted(rows, [0, 1, 3], [entry(2, :outvoted, "order > customer", "customer", 0)])
+  expect order_items().sift(rows)
+    == sifted(rows, [0, 1, 3], [entry_of(2, :outvoted, "order > customer", 0, "customer")])
 }
 
 test "a step judges all fields at once, and an entry names the first that put its row out" {
   declared = "customer > zip name"
   rows = lists("1 7 Anne 10; 2 7 Ann 11; 3 7 Ann 10; 4 7 An 12")
   entries = [
-    entry(0, :outvoted, declared, "name", 1),
-    entry(1, :outvoted, declared, "zip", 0),
-    entry(3, :outvoted, declared, "zip", 0),
+    entry_of(0, :outvoted, declared, 1, "name"),
+    entry_of(1, :outvoted, declared, 0, "zip"),
+    entry_of(3, :outvoted, declared, 0, "zip"),
   ]
   expect schema_of("order customer name zip", declared).sift(rows) == sifted(rows, [2], entries)
 }
@@ -78,10 +72,10 @@ test "there's no second vote, and an undecided row's rival is the first that's l
   // Row 0 loses on b. That turns a tie on c into 2 votes to 1, and row 1 becomes the first.
   rows = lists("0 x p; 1 y q; 2 y q; 3 y p")
   entries = [
-    entry(0, :outvoted, "> b c", "b", 1),
-    entry(1, :undecided, "> b c", "c", 3),
-    entry(2, :undecided, "> b c", "c", 3),
-    entry(3, :undecided, "> b c", "c", 1),
+    entry_of(0, :outvoted, "> b c", 1, "b"),
+    entry_of(1, :undecided, "> b c", 3, "c"),
+    entry_of(2, :undecided, "> b c", 3, "c"),
+    entry_of(3, :undecided, "> b c", 1, "c"),
   ]
   expect schema_of("a b c", "> b c").sift(rows) == sifted(rows, [], entries)
 }
@@ -89,10 +83,10 @@ test "there's no second vote, and an undecided row's rival is the first that's l
 test "a trusted row overrules any number of votes" {
   rows = tied_rows()
   expect addresses().sift(rows, trusted: [2])
-    == sifted(rows, [2, 5], [0, 1, 3, 4].map(row => on_address(row, :overruled, 2)))
+    == sifted(rows, [2, 5], [0, 1, 3, 4].map(row => address_entry(row, :overruled, 2)))
 
   expect addresses().sift(rows, trusted: [4, 5, 4])
-    == sifted(rows, [0, 4, 5], [1, 2, 3].map(row => on_address(row, :overruled, 4)))
+    == sifted(rows, [0, 4, 5], [1, 2, 3].map(row => address_entry(row, :overruled, 4)))
 }
 
 test "the first trusted row is the one with the lowest number" {
@@ -108,9 +102,9 @@ test "the rows of a disputed value can be passed as the trusted ones" {
 test "overruled rows no longer vote" {
   rows = lists("1 Ann Ash; 2 Ann Ash; 3 Ann Elm; 4 Ann Elm; 5 Ann Elm; 3 Bob Elm; 4 Cy Elm")
   entries = [
-    entry(2, :overruled, "order > customer address", "customer", 5),
-    entry(3, :overruled, "order > customer address", "customer", 6),
-    on_address(4, :outvoted, 0),
+    entry_of(2, :overruled, "order > customer address", 5, "customer"),
+    entry_of(3, :overruled, "order > customer address", 6, "customer"),
+    address_entry(4, :outvoted, 0),
   ]
   expect addresses().sift(rows, trusted: [5, 6]) == sifted(rows, [0, 1, 5, 6], entries)
 }
@@ -132,9 +126,7 @@ test "sift refuses a wrong size, then a number that's no row's, then trusted row
 
 test "sifting gives what the slow model does, and keeps trusted rows that split" (seed: u32) {
   var rng = random.new(seed)
-  schema = random_schema(edit rng)
-  rows = dirty_rows(edit rng, schema)
-  trusted = random_trust(edit rng, schema, rows)
+  (schema, rows, trusted) = sifting_input(edit rng)
   found = schema.sift(rows, trusted)
   expect found == model.sift(schema.fields, schema.dependencies, rows, trusted)
   expect model.obeys(schema.fields, schema.dependencies, found.kept)
@@ -143,9 +135,7 @@ test "sifting gives what the slow model does, and keeps trusted rows that split"
 
 test "reordering and repeating rows doesn't change which are kept" (seed: u32) {
   var rng = random.new(seed)
-  schema = random_schema(edit rng)
-  rows = dirty_rows(edit rng, schema)
-  trusted = random_trust(edit rng, schema, rows)
+  (schema, rows, trusted) = sifting_input(edit rng)
   var others = rows + random_numbers(edit rng, rows.size).map(row => rows[row])
   rng.shuffle(edit others)
   same_trusted = trusted.map(row => others.find(rows[row]) else panic("it's there"))
