@@ -4,7 +4,7 @@ import normalform {
 import random
 import ./model
 import ./samples {
-  addresses, corrections_of, dirty_rows, lists, mistyped_rows, order_items, random_schema,
+  addresses, corrections_of, dirty_rows, entry_of, lists, mistyped_rows, order_items, random_schema,
   schema_of, sifting_input, tied_rows,
 }
 
@@ -147,6 +147,45 @@ test "a row takes the value of a rival that is itself corrected, or set aside" {
   tied = schema.sift(lists("1 7 Anne 10; 2 7 An 11; 3 7 Ann 10"), correct: true)
   expect tied.kept == lists("2 7 An 10")
   expect entries(tied) == [(0, :undecided, 2), (2, :undecided, 0)]
+}
+
+test "a corrected row is kept, even if it now repeats an undecided one" {
+  schema = schema_of("order item customer price", "order > customer; item > price")
+  rows = lists("1 pen Ann 3; 1 ink Ann 5; 1 pen Anne 3; 2 pen Bob 4; 3 pen Cy 4")
+  expect schema.sift(rows, correct: true) == Sifted {
+    kept: lists("1 ink Ann 5; 1 pen Ann 3"),
+    set_aside: [
+      entry_of(0, :undecided, "item > price", 3, "price"),
+      entry_of(3, :undecided, "item > price", 0, "price"),
+      entry_of(4, :undecided, "item > price", 0, "price"),
+    ],
+    corrections: corrections_of(2, :outvoted, "order > customer", 0, "customer: Anne > Ann"),
+  }
+}
+
+test "whether a row is corrected can depend on the order of the dependencies" {
+  rows = lists("1 pen Ann Elm; 1 ink Ann Elm; 1 pad Bob Elm; 2 pen Bob Oak; 3 pen Bob Oak")
+  kept = lists("1 pen Ann Elm; 1 ink Ann Elm; 1 pad Ann Elm; 2 pen Bob Oak; 3 pen Bob Oak")
+  expect order_items().sift(rows, correct: true)
+    == all_kept(kept, corrections_of(2, :outvoted, "order > customer", 0, "customer: Bob > Ann"))
+
+  swapped = Schema(order_items().fields, order_items().dependencies.reversed())
+  expect swapped.sift(rows, correct: true) == Sifted<Text> {
+    kept: rows[..2] + rows[3..],
+    set_aside: [entry_of(2, :outvoted, "customer > address", 3, "address")],
+  }
+}
+
+test "a right row stays aside, even if those that outvoted it are corrected to its value" {
+  schema = schema_of("order item customer address", "order > customer address; customer > address")
+  rows = lists("1 pen Ann Elmm; 1 ink Ann Elmm; 1 pad Ann Elm; 2 pen Ann Elm; 3 pen Ann Elm")
+  expect schema.sift(rows, correct: true) == Sifted {
+    kept: lists("1 pen Ann Elm; 1 ink Ann Elm; 2 pen Ann Elm; 3 pen Ann Elm"),
+    set_aside: [entry_of(2, :outvoted, "order > customer address", 0, "address")],
+    corrections: [0, 1].flat_map(
+      row => corrections_of(row, :outvoted, "customer > address", 2, "address: Elmm > Elm")
+    ),
+  }
 }
 
 // Corrected rows seldom contradict each other, so each seed draws several schemas.

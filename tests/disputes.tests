@@ -1,4 +1,4 @@
-import normalform { Candidate, Dependency, Dispute, WrongSize }
+import normalform { Candidate, Dependency, Dispute, Violation, WrongSize }
 import random
 import ./model
 import ./samples {
@@ -58,6 +58,24 @@ test "a dependency's disputes come in the order of its right, where a field coun
 test "groups come by their first rows, and share values in the order of the left" {
   found = schema_of("a b c", "b a > c").disputes(lists("1 x p; 2 y p; 2 y q; 1 x q"))
   expect found.map(dispute => dispute.shared.value) == lists("x 1; y 2")
+}
+
+test "a dependency that's declared twice is disputed twice, and a field named twice is shared twice" {
+  schema =
+    schema_of("order customer address", "customer customer > address; customer customer > address")
+  rows = lists("1 Ann Elm; 2 Ann Ash; 3 Ann Elm")
+  dependency = Dependency(["customer", "customer"], ["address"])
+  dispute = Dispute<Text> {
+    dependency: Frozen.of(dependency),
+    field: "address",
+    shared: Frozen.of(["Ann", "Ann"]),
+    candidates: [candidate("Elm", 2, [0, 2]), candidate("Ash", 1, [1])],
+  }
+
+  expect schema.disputes(rows) == [dispute, dispute]
+
+  violation = Violation { dependency, pairs: [(0, 1)] }
+  expect schema.violations(rows) == [violation, violation]
 }
 
 test "none can compete like any other value" {

@@ -95,6 +95,13 @@ test "a dependency that's partly lost is named as it was declared" {
   expect refusal(own, ["1 x p; 2 x p", "1 m; 2 n"]) == "rows 0 and 1 break b -> c, d"
 }
 
+test "a table that breaks a key that its type doesn't list is refused only as unmatched" {
+  own = own_split(addresses(), "order customer; customer address; order address")
+  expect own.types[2].key == ["order"] and own.types[2].dependencies.is_empty()
+  expect refusal(own, ["1 Ann", "Ann Elm", "1 Elm; 1 Oak"])
+    == "in table 2, row 1 has no match in the other tables"
+}
+
 test "tables that would make 2^40 rows are refused without being joined" {
   xs = List.filled_by(40, at => "x{at + 1}")
   ys = List.filled_by(40, at => "y{at + 1}")

@@ -34,6 +34,17 @@ test "it changes what those determine too, and its corrections are in the schema
   }
 }
 
+test "a field that's determined through another is corrected by the dependency that overruled" {
+  schema = schema_of("order item customer street", "order > customer; customer > street")
+  rows = lists("1 pen Bob Oak; 1 ink Ann Elm; 2 pen Ann Elm")
+  changes = "customer: Ann > Bob; street: Elm > Oak"
+  expect schema.sift(rows, trusted: [0], correct: true) == Sifted {
+    kept: lists("1 pen Bob Oak; 1 ink Bob Oak; 2 pen Ann Elm"),
+    set_aside: [],
+    corrections: corrections_of(1, :overruled, "order > customer", 0, changes),
+  }
+}
+
 test "an outvoted row may change in just one field, so it stays aside" {
   rows = lists("1 Bob Oak York 11; 2 Bob Oak York 11; 3 Bob Ash Hull 22")
   dependency = cities().dependencies[1]

@@ -50,6 +50,17 @@ test "an e-mail address is stored once, even if a dependency uses it in place of
   expect tables[0].rows == lists("1 ann@x")
 }
 
+test "if a minimal dependency fits in no type, the types list others that say the same" {
+  declared = "id > email; email > id; id course > grade; email course > room"
+  schema = schema_of("id email course grade room", declared)
+  expect schema.minimal_dependencies() == dependencies(declared)
+
+  types = schema.propose().types
+  expect types.map(each => each.fields) == lists("id email; id course grade room")
+  expect types.map(each => each.dependencies)
+    == [dependencies("id > email; email > id"), dependencies("id course > grade room")]
+}
+
 // With "b c -> a", the last type implies "f b -> a", but it repeats that fact for each `d`.
 test "a fact keeps the type that stores it once, even if another type has to repeat it" {
   schema = schema_of("a b c d f", "a > b c; b c > a; f b > a; d c > a; d b > f")
