@@ -2,10 +2,12 @@
 
 part proofs/join
 
-import ./costs { cheapest_plan }
+import ./costs { choose_plan }
 import ./meaning { are_below, are_within, has_no_repeats, is_split, is_subset }
-import ./plan { Step }
-import ./rows { agree, all_differ, by_piece, has_piece, have_size, is_piece, project, projection }
+import ./plan { JoinStep }
+import ./rows {
+  agree, all_differ, by_piece, has_piece, have_shape, have_size, is_piece, project, projection,
+}
 import ./rules { Rule, all_fields, flagged_columns, mark }
 
 // The pieces of rows that one step can add, by their values for the fields that are filled already.
@@ -18,10 +20,6 @@ type Index<V: Key + Copy + Owned> {
   claim every key, group in @groups {
     all_differ(group) and every piece in group { is_keyed(@fields, @shared, key, piece) }
   }
-
-pub spec fn have_shape<V: Exact>(tables: [[List<V>]], parts: [List<Size>]) -> Bool {
-  tables.size == parts.size and every at, part in parts { have_size(tables[at], part.size) }
-}
 
 pub spec fn is_joined<V: Exact + Equal>(
   parts: [List<Size>],
@@ -77,7 +75,7 @@ fn indexes_for<V: Key + Copy + Owned>(
   }
 
   var made = List<Index<V>>(), filled = List.filled(width, false)
-  steps = cheapest_plan(width, rules, parts, tables)
+  steps = choose_plan(width, rules, parts, tables)
   for at, step in steps {
     invariant made.size == at and filled.size == width and is_chain(made)
     invariant every field in 0..width { filled[field] == is_filled(made, at, field) }
@@ -91,7 +89,12 @@ fn indexes_for<V: Key + Copy + Owned>(
   made
 }
 
-fn Index.of_step(step: Step, parts: [List<Size>], tables: [[List<V>]], filled: [Bool]) -> Index<V> {
+fn Index.of_step(
+  step: JoinStep,
+  parts: [List<Size>],
+  tables: [[List<V>]],
+  filled: [Bool],
+) -> Index<V> {
   proved require step.is_valid(parts)
     and has_no_repeats(parts[step.table])
     and are_below(parts[step.table], filled.size)

@@ -1,15 +1,14 @@
 // Counts how many rows a step of a join would find. That only guides the choice of a plan.
 
-import ./join { have_shape }
 import ./meaning { are_below, is_subset }
-import ./plan { Step }
-import ./rows { have_fields, project }
+import ./plan { JoinStep }
+import ./rows { have_fields, have_shape, project }
 
 // The fields by which a step looks in its table. If one earlier step has them all, its table is the
 // `source`, and then there's always a match unless the tables were edited.
 pub data Lookup { table: Size, fields: List<Size>, source: Size? }
 
-pub fn lookup_after(earlier: [Step], table: Size, parts: [List<Size>]) -> Lookup {
+pub fn lookup_after(earlier: [JoinStep], table: Size, parts: [List<Size>]) -> Lookup {
   proved require table < parts.size and every step in earlier { step.is_valid(parts) }
   claim is_subset(result.fields, parts[table])
   claim if result.source is some(source) {
@@ -28,37 +27,45 @@ pub fn lookup_after(earlier: [Step], table: Size, parts: [List<Size>]) -> Lookup
   Lookup { table, fields, source: none }
 }
 
-fn fills(step: Step, fields: [Size], parts: [List<Size>]) -> Bool {
+fn fills(step: JoinStep, fields: [Size], parts: [List<Size>]) -> Bool {
   proved require step.is_valid(parts)
   claim if result { is_subset(fields, parts[step.table]) }
 
   fields.all(field => step.columns.any(column => parts[step.table][column] == field))
 }
 
-// Returns how many rows of the table match an average row of its source, or else of its own. Each
-// answer takes a pass over those tables, so it's kept in `known`.
-pub fn matches<V: Key + Copy + Owned>(
-  earlier: [Step],
-  table: Size,
-  parts: [List<Size>],
+// Counts matches in a join's tables. Each count takes a pass over two of them, so it's kept.
+pub type MatchCounter<V: Key + Copy + Owned> {
+  pub readonly parts: [List<Size>],
   tables: [[List<V>]],
-  edit known: Map<Lookup, F64>,
-) -> F64 {
-  proved require table < parts.size and every step in earlier { step.is_valid(parts) }
-  proved require have_shape(tables, parts)
+  averages: Map<Lookup, F64>,
+}
+  claim have_shape(@tables, @parts)
 
-  lookup = lookup_after(earlier, table, parts)
-  if lookup.fields.is_empty() { return F64(tables[table].size) }
-  if known.get(lookup) is some(average) { return average }
+pub fn MatchCounter.new(parts: [List<Size>], tables: [[List<V>]]) -> MatchCounter<V> {
+  proved require have_shape(tables, parts)
+  claim result.parts == parts
+
+  MatchCounter { parts, tables, averages: Map() }
+}
+
+// Returns how many rows of the table match an average row of its source, or else of its own.
+pub fn MatchCounter.matches(edit self, earlier: [JoinStep], table: Size) -> F64 {
+  proved require table < @parts.size and every step in earlier { step.is_valid(@parts) }
+  claim @parts == old @parts
+
+  lookup = lookup_after(earlier, table, @parts)
+  if lookup.fields.is_empty() { return F64(@tables[table].size) }
+  if @averages.get(lookup) is some(average) { return average }
 
   source = lookup.source else table
   average = average_matches(
-    tables[table],
-    columns_of(parts[table], lookup.fields),
-    tables[source],
-    columns_of(parts[source], lookup.fields),
+    @tables[table],
+    columns_of(@parts[table], lookup.fields),
+    @tables[source],
+    columns_of(@parts[source], lookup.fields),
   )
-  known[lookup] = average
+  @averages[lookup] = average
   average
 }
 

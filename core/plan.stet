@@ -1,30 +1,29 @@
-// Chooses the order in which a join looks in its tables. Every order gives the same rows, but a bad
-// one tries far more combinations than it keeps.
+// Plans the order in which a join looks in its tables, by what the rules say. Every order gives the
+// same rows, but a bad one tries far more combinations than it keeps. Where the rules leave a
+// choice, costs.stet can make it by what the tables hold.
 
-import ./join { have_shape }
-import ./lookups { Lookup, matches }
 import ./meaning { are_below, are_within, has_no_repeats, is_split }
 import ./rows { project }
 import ./rules { Rule, all_fields, closure, flagged_columns, mark, unknown }
 
 // Looks in one table for the values of some of its columns, given those that earlier steps found.
 // It's settled if the rules let it find only one row.
-pub data Step { table: Size, columns: List<Size>, is_settled: Bool }
+pub data JoinStep { table: Size, columns: List<Size>, is_settled: Bool }
 
-pub spec fn Step.is_valid(self, parts: [List<Size>]) -> Bool {
+pub spec fn JoinStep.is_valid(self, parts: [List<Size>]) -> Bool {
   @table < parts.size
     and has_no_repeats(@columns)
     and every column in @columns { column < parts[@table].size }
 }
 
-pub spec fn Step.is_whole(self, parts: [List<Size>]) -> Bool {
+pub spec fn JoinStep.is_whole(self, parts: [List<Size>]) -> Bool {
   @table < parts.size
     and @columns.size == parts[@table].size
     and every at, column in @columns { column == at }
 }
 
 // The steps include all the columns of each part.
-pub spec fn is_plan(steps: [Step], parts: [List<Size>]) -> Bool {
+pub spec fn is_plan(steps: [JoinStep], parts: [List<Size>]) -> Bool {
   (every step in steps { step.is_valid(parts) }) and every table in 0..parts.size {
     any step in steps { step.table == table and step.is_whole(parts) }
   }
@@ -52,7 +51,7 @@ spec fn count_filled(part: [Size], filled: [Bool]) -> Int {
   part.count(field => filled.get(field) == true)
 }
 
-spec fn Step.fills_more(self, parts: [List<Size>], filled: [Bool]) -> Bool {
+spec fn JoinStep.fills_more(self, parts: [List<Size>], filled: [Bool]) -> Bool {
   @is_valid(parts) and any column in @columns { filled.get(parts[@table][column]) == false }
 }
 
@@ -60,55 +59,95 @@ fn Waiting.is_settled(self) -> Bool { @settled.size == @column_count }
 
 fn Waiting.has_more_settled(self) -> Bool { @settled.size > @shared }
 
+// A plan that's being made, one step at a time. Its user chooses each from the `best_tables`.
+pub type Planner {
+  rules: [Rule],
+  pub readonly parts: [List<Size>],
+  pub readonly steps: List<JoinStep>,
+  filled: List<Bool>,
+  waiting: List<Waiting>,
+}
+  claim are_within(@rules, @filled.size) and every part in @parts { are_below(part, @filled.size) }
+  claim every step in @steps { step.is_valid(@parts) }
+  claim every table in 0..@parts.size {
+    (any each in @waiting { each.table == table })
+      or any each in @steps { each.table == table and each.is_whole(@parts) }
+  }
+
+  // The counts are up to date, so a table that has more settled columns has one to fill.
+  claim every each in @waiting { each.is_current(@parts, @filled) }
+
+pub spec fn Planner.is_waiting_for(self, table: Size) -> Bool {
+  table < @parts.size and any each in @waiting { each.table == table }
+}
+
+// Each step finishes a table or fills a field.
+pub spec fn Planner.work_left(self) -> Int { @waiting.size + unknown(@filled) }
+
 // Returns steps that begin with the `first` table. If that holds a key, and the parts are lossless
 // and keep every rule, then each later step is settled. Of tables that look equally good, it takes
-// the first, or with `weighs_ties`, the one that has the fewest matches.
-pub fn plan<V: Key + Copy + Owned>(
+// the one that's listed first.
+pub fn plan_by_rules(
   width: Size,
   rules: [Rule],
   parts: [List<Size>],
   first: Size,
-  tables: [[List<V>]],
-  edit known: Map<Lookup, F64>,
-  weighs_ties: Bool,
-) -> List<Step> {
+) -> List<JoinStep> {
   proved require are_within(rules, width) and is_split(width, parts) and first < parts.size
-  proved require have_shape(tables, parts)
   claim is_plan(result, parts)
 
-  var steps: List<Step> = [
-    Step { table: first, columns: all_fields(parts[first].size), is_settled: false },
-  ]
-  var filled = List.filled(width, false)
-  for field in parts[first] { filled[field] = true }
-  var waiting = all_fields(parts.size)
-    .filter(table => table != first)
-    .map(table => assess(rules, parts[table], table, filled))
+  var planner = Planner(width, rules, parts, first)
+  while not planner.is_done() {
+    decreases planner.work_left()
 
-  while not waiting.is_empty() {
-    invariant every table in 0..parts.size {
-      (any each in waiting { each.table == table })
-        or any each in steps { each.table == table and each.is_whole(parts) }
-    }
-
-    // The counts are up to date, so a table that has more settled columns has one to fill.
-    invariant every each in waiting { each.is_current(parts, filled) }
-
-    // Each step finishes a table or fills a field.
-    decreases waiting.size + unknown(filled)
-
-    var best = best_of(waiting)
-    if weighs_ties {
-      best = break_tie(waiting, best, steps, parts, tables, edit known)
-    }
-
-    step = next_step(edit waiting, best, proof_only(parts), proof_only(filled))
-    _ = mark(edit filled, project(parts[step.table], step.columns))
-    steps.push(step)
-    reassess(rules, parts, edit waiting, filled)
+    planner.add_step(planner.best_tables()[0])
   }
 
-  steps
+  planner.steps
+}
+
+// Begins a plan with all of the `first` table.
+pub fn Planner.new(width: Size, rules: [Rule], parts: [List<Size>], first: Size) -> Planner {
+  proved require are_within(rules, width) and is_split(width, parts) and first < parts.size
+  claim result.parts == parts
+
+  var filled = List.filled(width, false)
+  for field in parts[first] { filled[field] = true }
+  waiting = all_fields(parts.size)
+    .filter(table => table != first)
+    .map(table => assess(rules, parts[table], table, filled))
+  step = JoinStep { table: first, columns: all_fields(parts[first].size), is_settled: false }
+  Planner { rules, parts, steps: [step], filled, waiting }
+}
+
+pub fn Planner.is_done(self) -> Bool {
+  claim if result { is_plan(@steps, @parts) }
+
+  @waiting.is_empty()
+}
+
+// Returns the tables that the rules make best to look in next, in the order that they're listed. If
+// one can give only one row, even in just some of its columns, it's the only choice. Otherwise
+// they're all those that share the most fields with the earlier steps.
+pub fn Planner.best_tables(self) -> List<Size> {
+  proved require not @is_done()
+  claim result.size > 0 and every table in result { @is_waiting_for(table) }
+
+  best =
+    @waiting.max_by(each => (each.is_settled(), each.has_more_settled(), each.shared)) else never
+  if best.is_settled() or best.has_more_settled() { return [best.table] }
+  @waiting.filter_map(each => if each.shared == best.shared { each.table } else { none })
+}
+
+pub fn Planner.add_step(edit self, table: Size) {
+  proved require @is_waiting_for(table)
+  claim @parts == old @parts and @work_left() < (old self).work_left()
+
+  choice = @waiting.find_where(each => each.table == table) else never
+  step = next_step(edit @waiting, choice, proof_only(@parts), proof_only(@filled))
+  _ = mark(edit @filled, project(@parts[step.table], step.columns))
+  @steps.push(step)
+  reassess(@rules, @parts, edit @waiting, @filled)
 }
 
 // Assesses each table again, if more of its columns have been filled.
@@ -135,56 +174,20 @@ fn assess(rules: [Rule], part: [Size], table: Size, filled: [Bool]) -> Waiting {
   claim has_no_repeats(result.settled) and every column in result.settled { column < part.size }
 
   shared = part.filter(field => filled[field])
-  known = closure(filled.size, rules, shared)
-  settled = flagged_columns(part, known)
+  determined = closure(filled.size, rules, shared)
+  settled = flagged_columns(part, determined)
   Waiting { table, column_count: part.size, shared: shared.size, settled }
-}
-
-// Prefers a table that can give only one row, even in just some of its columns, and then one that
-// shares the most fields.
-fn best_of(waiting: [Waiting]) -> Size {
-  proved require waiting.size > 0
-  claim result < waiting.size
-
-  waiting.find_max_by(each => (each.is_settled(), each.has_more_settled(), each.shared)) else never
-}
-
-// Of the tables that look as good as the best, returns the one that has the fewest matches.
-fn break_tie<V: Key + Copy + Owned>(
-  waiting: [Waiting],
-  best: Size,
-  steps: [Step],
-  parts: [List<Size>],
-  tables: [[List<V>]],
-  edit known: Map<Lookup, F64>,
-) -> Size {
-  proved require best < waiting.size and every each in waiting { each.table < parts.size }
-  proved require have_shape(tables, parts) and every step in steps { step.is_valid(parts) }
-  claim result < waiting.size
-
-  if waiting[best].is_settled() or waiting[best].has_more_settled() { return best }
-  var chosen = best, fewest = F64.infinity()
-  for at, each in waiting {
-    if each.shared != waiting[best].shared { continue }
-    found = matches(steps, each.table, parts, tables, edit known)
-    if found < fewest {
-      chosen = at
-      fewest = found
-    }
-  }
-
-  chosen
 }
 
 // If just some more of the table's columns are settled, it takes those, and goes on waiting for the
 // rest.
 fn next_step(
   edit waiting: List<Waiting>,
-  best: Size,
+  choice: Size,
   parts: ProofOnly<List<List<Size>>>,
   filled: ProofOnly<List<Bool>>,
-) -> Step {
-  proved require best < waiting.size
+) -> JoinStep {
+  proved require choice < waiting.size
   proved require every each in waiting { each.is_current(parts, filled) }
   claim waiting.size < old waiting.size
     or (waiting == old waiting and result.fills_more(parts, filled))
@@ -193,13 +196,17 @@ fn next_step(
     waiting.has(each) or (result.table == each.table and result.is_whole(parts))
   }
 
-  if waiting[best].has_more_settled() and not waiting[best].is_settled() {
-    proof one_is_unfilled(parts[waiting[best].table], waiting[best].settled, filled)
-    return Step { table: waiting[best].table, columns: waiting[best].settled, is_settled: true }
+  if waiting[choice].has_more_settled() and not waiting[choice].is_settled() {
+    proof one_is_unfilled(parts[waiting[choice].table], waiting[choice].settled, filled)
+    return JoinStep {
+      table: waiting[choice].table,
+      columns: waiting[choice].settled,
+      is_settled: true,
+    }
   }
 
-  chosen = waiting.remove(best)
-  Step {
+  chosen = waiting.remove(choice)
+  JoinStep {
     table: chosen.table,
     columns: all_fields(chosen.column_count),
     is_settled: chosen.is_settled(),

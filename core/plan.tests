@@ -1,15 +1,15 @@
 import random
 import ./chase { chase }
-import ./costs { cheapest_plan }
+import ./costs { choose_plan }
 import ./preservation { kept_rules, unmet }
 import ./rules { determines }
 import ./synthesis { synthesize }
 
 fn rule(take from: List<Size>, take to: List<Size>) -> Rule { Rule { from, to } }
 
-fn plan_of(width: Size, rules: [Rule], parts: [List<Size>]) -> List<Step> {
+fn plan_of(width: Size, rules: [Rule], parts: [List<Size>]) -> List<JoinStep> {
   no_rows = List<List<Int>>()
-  cheapest_plan(width, rules, parts, parts.map(_ => no_rows[..]))
+  choose_plan(width, rules, parts, parts.map(_ => no_rows[..]))
 }
 
 fn tables_in_order(width: Size, rules: [Rule], parts: [List<Size>]) -> List<Size> {
@@ -35,8 +35,8 @@ test "without rules, tables that share fields are joined in turn" {
 test "a table is looked in twice, if at first only some of its columns are settled" {
   rules = [rule([4, 2], [0]), rule([0], [2]), rule([2], [3]), rule([3, 1], [4])]
   expect plan_of(5, rules, [[0, 1], [4, 2, 0], [2, 3], [3, 1, 4]])[..2] == [
-    Step { table: 0, columns: [0, 1], is_settled: false },
-    Step { table: 1, columns: [1, 2], is_settled: true },
+    JoinStep { table: 0, columns: [0, 1], is_settled: false },
+    JoinStep { table: 1, columns: [1, 2], is_settled: true },
   ]
 }
 

@@ -51,6 +51,11 @@ pub spec fn have_size<V: Exact>(rows: [List<V>], size: Int) -> Bool {
   every row in rows { row.size == size }
 }
 
+// There's a table for each part, and its rows have a value for each of that part's fields.
+pub spec fn have_shape<V: Exact>(tables: [[List<V>]], parts: [List<Size>]) -> Bool {
+  tables.size == parts.size and every at, part in parts { have_size(tables[at], part.size) }
+}
+
 pub spec fn all_differ<V: Exact + Equal>(rows: [List<V>]) -> Bool {
   every j in 0..rows.size {
     every i in 0..j { rows[i] != rows[j] }

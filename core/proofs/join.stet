@@ -17,7 +17,7 @@ spec fn Index.matches(self, row: [V]) -> Bool {
 
 // The index matches each row that has a piece in the step's table. If it has all of that table's
 // columns, it matches no others.
-spec fn Index.stands_for(self, step: Step, parts: [List<Size>], tables: [[List<V>]]) -> Bool {
+spec fn Index.stands_for(self, step: JoinStep, parts: [List<Size>], tables: [[List<V>]]) -> Bool {
   step.table < parts.size
     and tables.size == parts.size
     and (if step.is_whole(parts) { @fields == parts[step.table] })
