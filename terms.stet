@@ -454,20 +454,20 @@ spec fn Schema.gives_fates<V: Key + Copy + Owned>(
   self,
   sifted: Sifted<V>,
   rows: [List<V>],
-  trusted: [List<V>],
+  trusted_rows: [List<V>],
 ) -> Bool {
   (every at, row in rows {
-    if fate(@rules, trusted, rows, row) is none {
+    if fate(@rules, trusted_rows, rows, row) is none {
       sifted.kept.has(row)
     } else {
       sifted.sets_aside(at) or sifted.corrects(at)
     }
   })
     and (every entry in sifted.set_aside {
-      entry.row < rows.size and fate(@rules, trusted, rows, rows[entry.row]) == entry.step
+      entry.row < rows.size and fate(@rules, trusted_rows, rows, rows[entry.row]) == entry.step
     })
     and every each in sifted.corrections {
-      each.row < rows.size and fate(@rules, trusted, rows, rows[each.row]) == each.step
+      each.row < rows.size and fate(@rules, trusted_rows, rows, rows[each.row]) == each.step
     }
 }
 
@@ -476,9 +476,11 @@ spec fn Schema.all_survive<V: Exact + Equal>(
   self,
   kept: [List<V>],
   rows: [List<V>],
-  trusted: [List<V>],
+  trusted_rows: [List<V>],
 ) -> Bool {
-  every row in kept { rows.has(row) and fate(@rules, trusted, rows, row) is none }
+  every row in kept {
+    rows.has(row) and fate(@rules, trusted_rows, rows, row) is none
+  }
 }
 
 // Just the rows that core/drafts.stet calls for are corrected and kept, and none was undecided.
@@ -486,11 +488,11 @@ spec fn Schema.corrects_all_it_can<V: Key + Copy + Owned>(
   self,
   sifted: Sifted<V>,
   rows: [List<V>],
-  trusted: [List<V>],
+  trusted_rows: [List<V>],
 ) -> Bool {
-  (every row in sifted.kept { is_outcome(@rules, trusted, rows, row) })
+  (every row in sifted.kept { is_outcome(@rules, trusted_rows, rows, row) })
     and (every at, row in rows {
-      match correction_of(@rules, trusted, rows, row) {
+      match correction_of(@rules, trusted_rows, rows, row) {
         some(changed) => sifted.corrects(at) and sifted.kept.has(changed)
         none => not sifted.corrects(at)
       }

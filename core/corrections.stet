@@ -45,30 +45,33 @@ pub fn find_corrected<V: Key + Copy + Owned>(
   rows: [List<V>],
   rules: [Rule],
   rulings: [Ruling?],
-  trusted: ProofOnly<List<List<V>>>,
+  trusted_rows: ProofOnly<List<List<V>>>,
 ) -> Map<Size, List<V>> {
   proved require are_within(rules, width) and have_size(rows, width)
-  proved require are_rulings(rulings, rows, rules, trusted) and speak_as_one(rules, trusted)
+  proved require are_rulings(rulings, rows, rules, trusted_rows)
+    and speak_as_one(rules, trusted_rows)
   claim are_drafts(result, rows, rules, rulings)
-  claim every at, row in rows { result.get(at) == correction_of(rules, trusted, rows, row) }
+  claim every at, row in rows {
+    result.get(at) == correction_of(rules, trusted_rows, rows, row)
+  }
 
   var drafts = find_drafts(width, rows, rules, rulings)
-  prove every at, row in rows { drafts.get(at) == draft_of(rules, trusted, rows, row) } by {
-    ruling_gives_draft(rows, rules, trusted, rulings, at)
+  prove every at, row in rows { drafts.get(at) == draft_of(rules, trusted_rows, rows, row) } by {
+    ruling_gives_draft(rows, rules, trusted_rows, rulings, at)
   }
 
   (changed, sound) = (drafts.values(), sound_rows(rows, rulings))
-  prove have_same_rows(changed, all_drafts(rules, trusted, rows))
-  prove have_same_rows(sound, all_sound(rules, trusted, rows))
+  prove have_same_rows(changed, all_drafts(rules, trusted_rows, rows))
+  prove have_same_rows(sound, all_sound(rules, trusted_rows, rows))
   proof same_drafts_are_safe(
     rules,
     changed,
     sound,
-    all_drafts(rules, trusted, rows),
-    all_sound(rules, trusted, rows),
+    all_drafts(rules, trusted_rows, rows),
+    all_sound(rules, trusted_rows, rows),
   )
   safe = safe_drafts(changed, sound, rules)
-  prove every _, row in drafts { safe.has(row) == is_safe(rules, trusted, rows, row) }
+  prove every _, row in drafts { safe.has(row) == is_safe(rules, trusted_rows, rows, row) }
   drafts.retain((_, row) => safe.has(row))
   drafts
 }

@@ -49,9 +49,9 @@ pub spec fn with_values_of<V: Exact + Equal>(
 }
 
 // Any two of these rows that agree on a rule's left also agree on all that it determines.
-pub spec fn speak_as_one<V: Exact + Equal>(rules: [Rule], trusted: [List<V>]) -> Bool {
-  every a in trusted {
-    every b in trusted {
+pub spec fn speak_as_one<V: Exact + Equal>(rules: [Rule], trusted_rows: [List<V>]) -> Bool {
+  every a in trusted_rows {
+    every b in trusted_rows {
       every rule in rules {
         every field: Size {
           if agree(a, b, rule.from) and follows(rules, rule.from, [field]) {
@@ -67,7 +67,7 @@ pub spec fn speak_as_one<V: Exact + Equal>(rules: [Rule], trusted: [List<V>]) ->
 spec fn with_winner_in<V: Exact + Equal>(
   step: Step,
   rules: [Rule],
-  trusted: [List<V>],
+  trusted_rows: [List<V>],
   left: [List<V>],
   row: List<V>,
   from: [Size],
@@ -75,8 +75,8 @@ spec fn with_winner_in<V: Exact + Equal>(
 ) -> List<V>? {
   winner = try left.find_where(other => {
     agree(row, other, from)
-      and wins(step, trusted, left, other, from, field)
-      and (step != :overruled or trusted.has(other))
+      and wins(step, trusted_rows, left, other, from, field)
+      and (step != :overruled or trusted_rows.has(other))
   })
 
   with_values_of(row, left[winner], step, rules, from, field)
@@ -86,7 +86,7 @@ spec fn with_winner_in<V: Exact + Equal>(
 pub spec fn with_winner<V: Exact + Equal>(
   step: Step,
   rules: [Rule],
-  trusted: [List<V>],
+  trusted_rows: [List<V>],
   left: [List<V>],
   row: List<V>,
 ) -> List<V>? {
@@ -97,53 +97,56 @@ pub spec fn with_winner<V: Exact + Equal>(
 
   rule = rules[
     try rules.find_where(
-      each => each.to.any(field => is_beaten(step, trusted, left, row, each.from, field))
+      each => each.to.any(field => is_beaten(step, trusted_rows, left, row, each.from, field))
     )
   ]
-  field =
-    rule.to[try rule.to.find_where(each => is_beaten(step, trusted, left, row, rule.from, each))]
-  with_winner_in(step, rules, trusted, left, row, rule.from, field)
+  field = rule.to[
+    try rule.to.find_where(each => is_beaten(step, trusted_rows, left, row, rule.from, each))
+  ]
+  with_winner_in(step, rules, trusted_rows, left, row, rule.from, field)
 }
 
 // What a row would become, if that contradicted nothing.
 pub spec fn draft_of<V: Exact + Equal>(
   rules: [Rule],
-  trusted: [List<V>],
+  trusted_rows: [List<V>],
   rows: [List<V>],
   row: List<V>,
 ) -> List<V>? {
-  claim if fate(rules, trusted, rows, row) == Step.undecided { result is none }
+  claim if fate(rules, trusted_rows, rows, row) == Step.undecided { result is none }
 
-  step = try fate(rules, trusted, rows, row)
-  with_winner(step, rules, trusted, left_before(step, rules, trusted, rows), row)
+  step = try fate(rules, trusted_rows, rows, row)
+  with_winner(step, rules, trusted_rows, left_before(step, rules, trusted_rows, rows), row)
 }
 
 pub spec fn all_drafts<V: Exact + Equal>(
   rules: [Rule],
-  trusted: [List<V>],
+  trusted_rows: [List<V>],
   rows: [List<V>],
 ) -> [List<V>] {
   claim every changed in result {
-    any row in rows { draft_of(rules, trusted, rows, row) == changed }
+    any row in rows { draft_of(rules, trusted_rows, rows, row) == changed }
   }
 
   claim every row in rows {
-    if draft_of(rules, trusted, rows, row) is some(changed) { result.has(changed) }
+    if draft_of(rules, trusted_rows, rows, row) is some(changed) { result.has(changed) }
   }
 
-  rows.filter_map(row => draft_of(rules, trusted, rows, row))
+  rows.filter_map(row => draft_of(rules, trusted_rows, rows, row))
 }
 
 // The rows that survive all three steps.
 pub spec fn all_sound<V: Exact + Equal>(
   rules: [Rule],
-  trusted: [List<V>],
+  trusted_rows: [List<V>],
   rows: [List<V>],
 ) -> [List<V>] {
   claim every row in result { rows.has(row) }
-  claim every row in rows { result.has(row) == (fate(rules, trusted, rows, row) is none) }
+  claim every row in rows {
+    result.has(row) == (fate(rules, trusted_rows, rows, row) is none)
+  }
 
-  rows.filter(row => fate(rules, trusted, rows, row) is none)
+  rows.filter(row => fate(rules, trusted_rows, rows, row) is none)
 }
 
 pub spec fn compatible_with<V: Exact + Equal>(
@@ -168,48 +171,49 @@ pub spec fn all_safe<V: Exact + Equal>(
 
 pub spec fn is_safe<V: Exact + Equal>(
   rules: [Rule],
-  trusted: [List<V>],
+  trusted_rows: [List<V>],
   rows: [List<V>],
   changed: List<V>,
 ) -> Bool {
-  all_safe(rules, all_drafts(rules, trusted, rows), all_sound(rules, trusted, rows)).has(changed)
+  all_safe(rules, all_drafts(rules, trusted_rows, rows), all_sound(rules, trusted_rows, rows))
+    .has(changed)
 }
 
 // What the row is corrected to, if anything.
 pub spec fn correction_of<V: Exact + Equal>(
   rules: [Rule],
-  trusted: [List<V>],
+  trusted_rows: [List<V>],
   rows: [List<V>],
   row: List<V>,
 ) -> List<V>? {
-  changed = try draft_of(rules, trusted, rows, row)
-  if is_safe(rules, trusted, rows, changed) { changed } else { none }
+  changed = try draft_of(rules, trusted_rows, rows, row)
+  if is_safe(rules, trusted_rows, rows, changed) { changed } else { none }
 }
 
 // It's among the rows that are kept when correcting.
 pub spec fn is_outcome<V: Exact + Equal>(
   rules: [Rule],
-  trusted: [List<V>],
+  trusted_rows: [List<V>],
   rows: [List<V>],
   row: List<V>,
 ) -> Bool {
-  (rows.has(row) and fate(rules, trusted, rows, row) is none)
-    or any each in rows { correction_of(rules, trusted, rows, each) == row }
+  (rows.has(row) and fate(rules, trusted_rows, rows, row) is none)
+    or any each in rows { correction_of(rules, trusted_rows, rows, each) == row }
 }
 
 pub proof fn outcomes_agree<V: Exact + Equal>(
   rules: [Rule],
-  trusted: [List<V>],
+  trusted_rows: [List<V>],
   rows: [List<V>],
   a: List<V>,
   b: List<V>,
 ) {
-  require is_outcome(rules, trusted, rows, a) and is_outcome(rules, trusted, rows, b)
+  require is_outcome(rules, trusted_rows, rows, a) and is_outcome(rules, trusted_rows, rows, b)
   claim are_compatible(rules, a, b)
 
-  if is_safe(rules, trusted, rows, b) {
+  if is_safe(rules, trusted_rows, rows, b) {
     prove are_compatible(rules, b, a)
-  } else if not is_safe(rules, trusted, rows, a) {
-    kept_rows_agree(rules, trusted, rows, a, b)
+  } else if not is_safe(rules, trusted_rows, rows, a) {
+    kept_rows_agree(rules, trusted_rows, rows, a, b)
   }
 }

@@ -47,16 +47,17 @@ pub spec fn Ruling.is_grounded<V: Exact + Equal>(
   row: List<V>,
   rows: [List<V>],
   rules: [Rule],
-  trusted: [List<V>],
+  trusted_rows: [List<V>],
   left: [List<V>],
 ) -> Bool {
-  loses_first(@step, rules, trusted, left, row, @rule, @field)
+  loses_first(@step, rules, trusted_rows, left, row, @rule, @field)
     and if @has_winner {
-      @rival < rows.size and wins(@step, trusted, left, rows[@rival], rules[@rule].from, @field)
+      @rival < rows.size
+        and wins(@step, trusted_rows, left, rows[@rival], rules[@rule].from, @field)
     } else {
       every other in left {
         if agree(row, other, rules[@rule].from) {
-          not wins(@step, trusted, left, other, rules[@rule].from, @field)
+          not wins(@step, trusted_rows, left, other, rules[@rule].from, @field)
         }
       }
     }
@@ -66,11 +67,17 @@ pub spec fn are_grounded<V: Exact + Equal>(
   rulings: [Ruling?],
   rows: [List<V>],
   rules: [Rule],
-  trusted: [List<V>],
+  trusted_rows: [List<V>],
 ) -> Bool {
   rulings.size == rows.size and every at, row in rows {
     if rulings[at] is some(ruling) {
-      ruling.is_grounded(row, rows, rules, trusted, left_before(ruling.step, rules, trusted, rows))
+      ruling.is_grounded(
+        row,
+        rows,
+        rules,
+        trusted_rows,
+        left_before(ruling.step, rules, trusted_rows, rows),
+      )
     }
   }
 }
@@ -79,11 +86,11 @@ pub spec fn are_grounded<V: Exact + Equal>(
 pub spec fn have_trusted_rivals<V: Exact + Equal>(
   rulings: [Ruling?],
   rows: [List<V>],
-  trusted: [List<V>],
+  trusted_rows: [List<V>],
 ) -> Bool {
   every each in rulings {
     if each is some(ruling) and ruling.step == :overruled {
-      ruling.rival < rows.size and trusted.has(rows[ruling.rival])
+      ruling.rival < rows.size and trusted_rows.has(rows[ruling.rival])
     }
   }
 }
@@ -92,13 +99,13 @@ pub spec fn have_trusted_rivals<V: Exact + Equal>(
 pub spec fn are_flagged<V: Exact + Equal>(
   is_trusted: [Bool],
   rows: [List<V>],
-  trusted: [List<V>],
+  trusted_rows: [List<V>],
 ) -> Bool {
   is_trusted.size == rows.size
     and (every at, row in rows {
-      if is_trusted[at] { trusted.has(row) }
+      if is_trusted[at] { trusted_rows.has(row) }
     })
-    and every each in trusted {
+    and every each in trusted_rows {
       any at, row in rows { is_trusted[at] and row == each }
     }
 }
@@ -109,17 +116,17 @@ pub fn find_rulings<V: Key + Copy + Owned>(
   rows: [List<V>],
   rules: [Rule],
   is_trusted: [Bool],
-  trusted: ProofOnly<List<List<V>>>,
+  trusted_rows: ProofOnly<List<List<V>>>,
 ) -> List<Ruling?> {
   proved require every rule in rules { have_fields(rows, rule.from) and have_fields(rows, rule.to) }
-  proved require are_flagged(is_trusted, rows, trusted)
+  proved require are_flagged(is_trusted, rows, trusted_rows)
   claim result.size == rows.size and every at, row in rows {
     if result[at] is some(ruling) { ruling.is_true_of(row, rows, rules) }
   }
 
-  claim every at, row in rows { result[at]?.step == fate(rules, trusted, rows, row) }
-  claim are_grounded(result, rows, rules, trusted)
-  claim have_trusted_rivals(result, rows, trusted)
+  claim every at, row in rows { result[at]?.step == fate(rules, trusted_rows, rows, row) }
+  claim are_grounded(result, rows, rules, trusted_rows)
+  claim have_trusted_rivals(result, rows, trusted_rows)
 
   (contests, is_voter) = (find_contests(rows, rules), find_voters(rows))
   prove every each in contests { are_apart(each.sides) and all_differ(each.sides) } by {
@@ -135,25 +142,26 @@ pub fn find_rulings<V: Key + Copy + Owned>(
   judge(:undecided, contests, is_trusted, is_voter, edit rulings)
 
   spec first = without_repeats(rows)
-  spec second = survivors(:overruled, rules, trusted, first)
-  spec third = survivors(:outvoted, rules, trusted, second)
+  spec second = survivors(:overruled, rules, trusted_rows, first)
+  spec third = survivors(:outvoted, rules, trusted_rows, second)
   proof losers_are_put_out(
-    :overruled, rows, rules, contests, is_trusted, is_voter, trusted, first, start, overruled,
-  )
-  proof losers_are_put_out(
-    :outvoted, rows, rules, contests, is_trusted, is_voter, trusted, second, overruled, outvoted,
+    :overruled, rows, rules, contests, is_trusted, is_voter, trusted_rows, first, start, overruled,
   )
   proof losers_are_put_out(
-    :undecided, rows, rules, contests, is_trusted, is_voter, trusted, third, outvoted, rulings,
+    :outvoted, rows, rules, contests, is_trusted, is_voter, trusted_rows, second, overruled,
+    outvoted,
+  )
+  proof losers_are_put_out(
+    :undecided, rows, rules, contests, is_trusted, is_voter, trusted_rows, third, outvoted, rulings,
   )
   proof rulings_stay_grounded(
-    :overruled, rows, rules, contests, is_trusted, is_voter, trusted, start, overruled,
+    :overruled, rows, rules, contests, is_trusted, is_voter, trusted_rows, start, overruled,
   )
   proof rulings_stay_grounded(
-    :outvoted, rows, rules, contests, is_trusted, is_voter, trusted, overruled, outvoted,
+    :outvoted, rows, rules, contests, is_trusted, is_voter, trusted_rows, overruled, outvoted,
   )
   proof rulings_stay_grounded(
-    :undecided, rows, rules, contests, is_trusted, is_voter, trusted, outvoted, rulings,
+    :undecided, rows, rules, contests, is_trusted, is_voter, trusted_rows, outvoted, rulings,
   )
   rulings
 }

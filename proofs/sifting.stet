@@ -119,33 +119,36 @@ proof fn rows_are_divided<V: Key + Copy + Owned>(
 proof fn rulings_give_fates<V: Key + Copy + Owned>(
   schema: Schema,
   rows: [List<V>],
-  trusted: [List<V>],
+  trusted_rows: [List<V>],
   found: [Ruling?],
   corrected: Map<Size, List<V>>,
   sifted: Sifted<V>,
 ) {
   require sifted.follows(rows, found, corrected)
-  require every at, row in rows { found[at]?.step == fate(schema.rules, trusted, rows, row) }
-  claim schema.gives_fates(sifted, rows, trusted)
+  require every at, row in rows {
+    found[at]?.step == fate(schema.rules, trusted_rows, rows, row)
+  }
+
+  claim schema.gives_fates(sifted, rows, trusted_rows)
   claim if corrected.is_empty() {
-    sifted.corrections.is_empty() and schema.all_survive(sifted.kept, rows, trusted)
+    sifted.corrections.is_empty() and schema.all_survive(sifted.kept, rows, trusted_rows)
   }
 }
 
 proof fn kept_rows_obey<V: Key + Copy + Owned>(
   schema: Schema,
   rows: [List<V>],
-  trusted: [List<V>],
+  trusted_rows: [List<V>],
   kept: [List<V>],
 ) {
   require have_size(rows, schema.fields.size)
-  require every row in kept { is_outcome(schema.rules, trusted, rows, row) }
+  require every row in kept { is_outcome(schema.rules, trusted_rows, rows, row) }
   claim schema.accepts(kept)
 
   prove every a in kept {
     every b in kept { are_compatible(schema.rules, a, b) }
   } by {
-    outcomes_agree(schema.rules, trusted, rows, a, b)
+    outcomes_agree(schema.rules, trusted_rows, rows, a, b)
   }
 
   named_rows_agree(schema.fields, schema.rules, schema.dependencies, kept)
@@ -154,24 +157,24 @@ proof fn kept_rows_obey<V: Key + Copy + Owned>(
 proof fn trusted_rows_survive<V: Key + Copy + Owned>(
   schema: Schema,
   rows: [List<V>],
-  trusted: [List<V>],
+  trusted_rows: [List<V>],
 ) {
-  require have_size(rows, schema.fields.size) and every row in trusted { rows.has(row) }
-  require are_obeyed(schema.fields, schema.dependencies, trusted)
-  claim every row in trusted { fate(schema.rules, trusted, rows, row) is none }
+  require have_size(rows, schema.fields.size) and every row in trusted_rows { rows.has(row) }
+  require are_obeyed(schema.fields, schema.dependencies, trusted_rows)
+  claim every row in trusted_rows { fate(schema.rules, trusted_rows, rows, row) is none }
 
-  named_rows_agree(schema.fields, schema.rules, schema.dependencies, trusted)
-  prove every row in trusted { fate(schema.rules, trusted, rows, row) is none } by {
-    trusted_row_is_kept(schema.rules, trusted, rows, row)
+  named_rows_agree(schema.fields, schema.rules, schema.dependencies, trusted_rows)
+  prove every row in trusted_rows { fate(schema.rules, trusted_rows, rows, row) is none } by {
+    trusted_row_is_kept(schema.rules, trusted_rows, rows, row)
   }
 }
 
-proof fn trusted_rows_speak_as_one<V: Key + Copy + Owned>(schema: Schema, trusted: [List<V>]) {
-  require are_obeyed(schema.fields, schema.dependencies, trusted)
-  claim speak_as_one(schema.rules, trusted)
+proof fn trusted_rows_speak_as_one<V: Key + Copy + Owned>(schema: Schema, trusted_rows: [List<V>]) {
+  require are_obeyed(schema.fields, schema.dependencies, trusted_rows)
+  claim speak_as_one(schema.rules, trusted_rows)
 
-  named_rows_agree(schema.fields, schema.rules, schema.dependencies, trusted)
-  compatible_rows_speak_as_one(schema.fields.size, schema.rules, trusted)
+  named_rows_agree(schema.fields, schema.rules, schema.dependencies, trusted_rows)
+  compatible_rows_speak_as_one(schema.fields.size, schema.rules, trusted_rows)
 }
 
 // What `sift` claims about which rows go where.
@@ -179,15 +182,15 @@ spec fn Schema.sifts_to(
   self,
   sifted: Sifted<Text>,
   rows: [List<Text>],
-  trusted: [List<Text>],
+  trusted_rows: [List<Text>],
   correct: Bool,
 ) -> Bool {
   sifted.is_in_order(@fields)
-    and @gives_fates(sifted, rows, trusted)
+    and @gives_fates(sifted, rows, trusted_rows)
     and if correct {
-      @corrects_all_it_can(sifted, rows, trusted)
+      @corrects_all_it_can(sifted, rows, trusted_rows)
     } else {
-      sifted.corrections.is_empty() and @all_survive(sifted.kept, rows, trusted)
+      sifted.corrections.is_empty() and @all_survive(sifted.kept, rows, trusted_rows)
     }
 }
 
@@ -195,22 +198,24 @@ internal proof fn same_rows_are_kept(
   schema: Schema,
   one: Sifted<Text>,
   rows: [List<Text>],
-  trusted: [List<Text>],
+  trusted_rows: [List<Text>],
   other: Sifted<Text>,
   other_rows: [List<Text>],
-  other_trusted: [List<Text>],
+  other_trusted_rows: [List<Text>],
   correct: Bool,
 ) {
-  require are_obeyed(schema.fields, schema.dependencies, trusted)
-  require schema.sifts_to(one, rows, trusted, correct)
-  require schema.sifts_to(other, other_rows, other_trusted, correct)
-  claim if have_same_rows(rows, other_rows) and have_same_rows(trusted, other_trusted) {
+  require are_obeyed(schema.fields, schema.dependencies, trusted_rows)
+  require schema.sifts_to(one, rows, trusted_rows, correct)
+  require schema.sifts_to(other, other_rows, other_trusted_rows, correct)
+  claim if have_same_rows(rows, other_rows) and have_same_rows(trusted_rows, other_trusted_rows) {
     are_sifted_alike(one, rows, other, other_rows)
   }
 
-  if have_same_rows(rows, other_rows) and have_same_rows(trusted, other_trusted) {
-    trusted_rows_speak_as_one(schema, trusted)
-    same_rows_have_same_corrections(schema.rules, trusted, rows, other_trusted, other_rows)
-    same_rows_have_same_fates(schema.rules, trusted, rows, other_trusted, other_rows)
+  if have_same_rows(rows, other_rows) and have_same_rows(trusted_rows, other_trusted_rows) {
+    trusted_rows_speak_as_one(schema, trusted_rows)
+    same_rows_have_same_corrections(
+      schema.rules, trusted_rows, rows, other_trusted_rows, other_rows,
+    )
+    same_rows_have_same_fates(schema.rules, trusted_rows, rows, other_trusted_rows, other_rows)
   }
 }

@@ -7,12 +7,12 @@ spec fn are_rulings<V: Exact + Equal>(
   rulings: [Ruling?],
   rows: [List<V>],
   rules: [Rule],
-  trusted: [List<V>],
+  trusted_rows: [List<V>],
 ) -> Bool {
   rulings.size == rows.size
-    and are_grounded(rulings, rows, rules, trusted)
-    and have_trusted_rivals(rulings, rows, trusted)
-    and (every at, row in rows { rulings[at]?.step == fate(rules, trusted, rows, row) })
+    and are_grounded(rulings, rows, rules, trusted_rows)
+    and have_trusted_rivals(rulings, rows, trusted_rows)
+    and (every at, row in rows { rulings[at]?.step == fate(rules, trusted_rows, rows, row) })
     and every at, row in rows {
       if rulings[at] is some(ruling) { ruling.is_true_of(row, rows, rules) }
     }
@@ -50,26 +50,26 @@ proof fn rival_is_winner<V: Exact + Equal>(
   row: List<V>,
   rows: [List<V>],
   rules: [Rule],
-  trusted: [List<V>],
+  trusted_rows: [List<V>],
   left: [List<V>],
 ) {
   require ruling.is_true_of(row, rows, rules)
-    and ruling.is_grounded(row, rows, rules, trusted, left)
-  require speak_as_one(rules, trusted)
-  require ruling.step != :overruled or trusted.has(rows[ruling.rival])
-  claim with_winner(ruling.step, rules, trusted, left, row)
+    and ruling.is_grounded(row, rows, rules, trusted_rows, left)
+  require speak_as_one(rules, trusted_rows)
+  require ruling.step != :overruled or trusted_rows.has(rows[ruling.rival])
+  claim with_winner(ruling.step, rules, trusted_rows, left, row)
     == if ruling.has_winner { drafted(row, ruling, rows, rules) } else { none }
 
   (step, rule) = (ruling.step, rules[ruling.rule])
   prove rules.find_where(
-    each => each.to.any(field => is_beaten(step, trusted, left, row, each.from, field))
+    each => each.to.any(field => is_beaten(step, trusted_rows, left, row, each.from, field))
   ) == ruling.rule
-  prove rule.to.find_where(each => is_beaten(step, trusted, left, row, rule.from, each))
+  prove rule.to.find_where(each => is_beaten(step, trusted_rows, left, row, rule.from, each))
     == rank(rule.to, ruling.field)
   prove every winner in left {
     if agree(row, winner, rule.from)
-        and wins(step, trusted, left, winner, rule.from, ruling.field)
-        and (step != :overruled or trusted.has(winner)) {
+        and wins(step, trusted_rows, left, winner, rule.from, ruling.field)
+        and (step != :overruled or trusted_rows.has(winner)) {
       ruling.has_winner
         and drafted(row, ruling, rows, rules)
           == with_values_of(row, winner, step, rules, rule.from, ruling.field)
@@ -78,7 +78,7 @@ proof fn rival_is_winner<V: Exact + Equal>(
     winners_give_same_values(
       step,
       rules,
-      trusted,
+      trusted_rows,
       left,
       row,
       rule,
@@ -92,16 +92,16 @@ proof fn rival_is_winner<V: Exact + Equal>(
 proof fn ruling_gives_draft<V: Exact + Equal>(
   rows: [List<V>],
   rules: [Rule],
-  trusted: [List<V>],
+  trusted_rows: [List<V>],
   rulings: [Ruling?],
   at: Int,
 ) {
-  require are_rulings(rulings, rows, rules, trusted) and 0 <= at < rows.size
-  require speak_as_one(rules, trusted)
+  require are_rulings(rulings, rows, rules, trusted_rows) and 0 <= at < rows.size
+  require speak_as_one(rules, trusted_rows)
   claim if rulings[at] is some(ruling) and ruling.has_winner {
-    draft_of(rules, trusted, rows, rows[at]) == drafted(rows[at], ruling, rows, rules)
+    draft_of(rules, trusted_rows, rows, rows[at]) == drafted(rows[at], ruling, rows, rules)
   } else {
-    draft_of(rules, trusted, rows, rows[at]) is none
+    draft_of(rules, trusted_rows, rows, rows[at]) is none
   }
 
   if rulings[at] is some(ruling) {
@@ -110,8 +110,8 @@ proof fn ruling_gives_draft<V: Exact + Equal>(
       rows[at],
       rows,
       rules,
-      trusted,
-      left_before(ruling.step, rules, trusted, rows),
+      trusted_rows,
+      left_before(ruling.step, rules, trusted_rows, rows),
     )
   }
 }

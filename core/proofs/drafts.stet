@@ -38,40 +38,40 @@ proof fn same_rows_are_compatible<V: Exact + Equal>(
 proof fn same_rows_are_left<V: Exact + Equal>(
   step: Step,
   rules: [Rule],
-  trusted: [List<V>],
+  trusted_rows: [List<V>],
   rows: [List<V>],
-  other_trusted: [List<V>],
+  other_trusted_rows: [List<V>],
   other_rows: [List<V>],
 ) {
-  require have_same_rows(rows, other_rows) and have_same_rows(trusted, other_trusted)
-  claim all_differ(left_before(step, rules, trusted, rows))
-  claim all_differ(left_before(step, rules, other_trusted, other_rows))
+  require have_same_rows(rows, other_rows) and have_same_rows(trusted_rows, other_trusted_rows)
+  claim all_differ(left_before(step, rules, trusted_rows, rows))
+  claim all_differ(left_before(step, rules, other_trusted_rows, other_rows))
   claim have_same_rows(
-    left_before(step, rules, trusted, rows),
-    left_before(step, rules, other_trusted, other_rows),
+    left_before(step, rules, trusted_rows, rows),
+    left_before(step, rules, other_trusted_rows, other_rows),
   )
 
   (first, other_first) = (without_repeats(rows), without_repeats(other_rows))
-  same_rows_survive(:overruled, rules, trusted, first, other_trusted, other_first)
-  second = survivors(:overruled, rules, trusted, first)
-  other_second = survivors(:overruled, rules, other_trusted, other_first)
-  same_rows_survive(:outvoted, rules, trusted, second, other_trusted, other_second)
+  same_rows_survive(:overruled, rules, trusted_rows, first, other_trusted_rows, other_first)
+  second = survivors(:overruled, rules, trusted_rows, first)
+  other_second = survivors(:overruled, rules, other_trusted_rows, other_first)
+  same_rows_survive(:outvoted, rules, trusted_rows, second, other_trusted_rows, other_second)
 }
 
 proof fn same_rows_are_beaten<V: Exact + Equal>(
   step: Step,
-  trusted: [List<V>],
+  trusted_rows: [List<V>],
   left: [List<V>],
-  other_trusted: [List<V>],
+  other_trusted_rows: [List<V>],
   other_left: [List<V>],
   from: [Size],
   field: Size,
 ) {
   require all_differ(left) and all_differ(other_left)
-  require have_same_rows(left, other_left) and have_same_rows(trusted, other_trusted)
+  require have_same_rows(left, other_left) and have_same_rows(trusted_rows, other_trusted_rows)
   claim every row in left {
-    is_beaten(step, trusted, left, row, from, field)
-      == is_beaten(step, other_trusted, other_left, row, from, field)
+    is_beaten(step, trusted_rows, left, row, from, field)
+      == is_beaten(step, other_trusted_rows, other_left, row, from, field)
   }
 
   prove every row in left {
@@ -84,17 +84,17 @@ proof fn same_rows_are_beaten<V: Exact + Equal>(
 pub proof fn compatible_rows_speak_as_one<V: Exact + Equal>(
   width: Size,
   rules: [Rule],
-  trusted: [List<V>],
+  trusted_rows: [List<V>],
 ) {
   require are_within(rules, width) and width <= 1 << 48
-  require every a in trusted {
-    every b in trusted { are_compatible(rules, a, b) }
+  require every a in trusted_rows {
+    every b in trusted_rows { are_compatible(rules, a, b) }
   }
 
-  claim speak_as_one(rules, trusted)
+  claim speak_as_one(rules, trusted_rows)
 
-  prove every a in trusted {
-    every b in trusted {
+  prove every a in trusted_rows {
+    every b in trusted_rows {
       every rule in rules {
         every field: Size {
           if agree(a, b, rule.from) and follows(rules, rule.from, [field]) {
@@ -112,7 +112,7 @@ pub proof fn compatible_rows_speak_as_one<V: Exact + Equal>(
 pub proof fn winners_give_same_values<V: Exact + Equal>(
   step: Step,
   rules: [Rule],
-  trusted: [List<V>],
+  trusted_rows: [List<V>],
   left: [List<V>],
   row: List<V>,
   rule: Rule,
@@ -120,10 +120,10 @@ pub proof fn winners_give_same_values<V: Exact + Equal>(
   a: List<V>,
   b: List<V>,
 ) {
-  require rules.has(rule) and speak_as_one(rules, trusted) and agree(a, b, rule.from)
-  require wins(step, trusted, left, a, rule.from, lost)
-    and wins(step, trusted, left, b, rule.from, lost)
-  require step != :overruled or (trusted.has(a) and trusted.has(b))
+  require rules.has(rule) and speak_as_one(rules, trusted_rows) and agree(a, b, rule.from)
+  require wins(step, trusted_rows, left, a, rule.from, lost)
+    and wins(step, trusted_rows, left, b, rule.from, lost)
+  require step != :overruled or (trusted_rows.has(a) and trusted_rows.has(b))
   claim with_values_of(row, a, step, rules, rule.from, lost)
     == with_values_of(row, b, step, rules, rule.from, lost)
 
@@ -139,116 +139,120 @@ pub proof fn winners_give_same_values<V: Exact + Equal>(
 proof fn same_value_wins<V: Exact + Equal>(
   step: Step,
   rules: [Rule],
-  trusted: [List<V>],
+  trusted_rows: [List<V>],
   left: [List<V>],
-  other_trusted: [List<V>],
+  other_trusted_rows: [List<V>],
   other_left: [List<V>],
   row: List<V>,
   rule: Rule,
   field: Size,
 ) {
   require all_differ(left) and all_differ(other_left)
-  require have_same_rows(left, other_left) and have_same_rows(trusted, other_trusted)
-  require rules.has(rule) and speak_as_one(rules, trusted)
-  claim with_winner_in(step, rules, trusted, left, row, rule.from, field)
-    == with_winner_in(step, rules, other_trusted, other_left, row, rule.from, field)
+  require have_same_rows(left, other_left) and have_same_rows(trusted_rows, other_trusted_rows)
+  require rules.has(rule) and speak_as_one(rules, trusted_rows)
+  claim with_winner_in(step, rules, trusted_rows, left, row, rule.from, field)
+    == with_winner_in(step, rules, other_trusted_rows, other_left, row, rule.from, field)
 
   from = rule.from
-  same_rows_are_beaten(step, trusted, left, other_trusted, other_left, from, field)
+  same_rows_are_beaten(step, trusted_rows, left, other_trusted_rows, other_left, from, field)
   prove every each in left {
-    wins(step, trusted, left, each, from, field)
-      == wins(step, other_trusted, other_left, each, from, field)
+    wins(step, trusted_rows, left, each, from, field)
+      == wins(step, other_trusted_rows, other_left, each, from, field)
   }
 
   prove every a in left {
     every b in left {
       if agree(a, b, from)
-          and wins(step, trusted, left, a, from, field)
-          and wins(step, trusted, left, b, from, field)
-          and (step != :overruled or (trusted.has(a) and trusted.has(b))) {
+          and wins(step, trusted_rows, left, a, from, field)
+          and wins(step, trusted_rows, left, b, from, field)
+          and (step != :overruled or (trusted_rows.has(a) and trusted_rows.has(b))) {
         with_values_of(row, a, step, rules, from, field)
           == with_values_of(row, b, step, rules, from, field)
       }
     }
   } by {
-    winners_give_same_values(step, rules, trusted, left, row, rule, field, a, b)
+    winners_give_same_values(step, rules, trusted_rows, left, row, rule, field, a, b)
   }
 }
 
 proof fn same_field_is_lost<V: Exact + Equal>(
   step: Step,
   rules: [Rule],
-  trusted: [List<V>],
+  trusted_rows: [List<V>],
   left: [List<V>],
-  other_trusted: [List<V>],
+  other_trusted_rows: [List<V>],
   other_left: [List<V>],
   row: List<V>,
 ) {
   require all_differ(left) and all_differ(other_left)
-  require have_same_rows(left, other_left) and have_same_rows(trusted, other_trusted)
-  require left.has(row) and speak_as_one(rules, trusted)
-  claim with_winner(step, rules, trusted, left, row)
-    == with_winner(step, rules, other_trusted, other_left, row)
+  require have_same_rows(left, other_left) and have_same_rows(trusted_rows, other_trusted_rows)
+  require left.has(row) and speak_as_one(rules, trusted_rows)
+  claim with_winner(step, rules, trusted_rows, left, row)
+    == with_winner(step, rules, other_trusted_rows, other_left, row)
 
   prove every rule in rules {
     every field in rule.to {
-      is_beaten(step, trusted, left, row, rule.from, field)
-          == is_beaten(step, other_trusted, other_left, row, rule.from, field)
-        and with_winner_in(step, rules, trusted, left, row, rule.from, field)
-          == with_winner_in(step, rules, other_trusted, other_left, row, rule.from, field)
+      is_beaten(step, trusted_rows, left, row, rule.from, field)
+          == is_beaten(step, other_trusted_rows, other_left, row, rule.from, field)
+        and with_winner_in(step, rules, trusted_rows, left, row, rule.from, field)
+          == with_winner_in(step, rules, other_trusted_rows, other_left, row, rule.from, field)
     }
   } by {
-    same_rows_are_beaten(step, trusted, left, other_trusted, other_left, rule.from, field)
-    same_value_wins(step, rules, trusted, left, other_trusted, other_left, row, rule, field)
+    same_rows_are_beaten(step, trusted_rows, left, other_trusted_rows, other_left, rule.from, field)
+    same_value_wins(
+      step, rules, trusted_rows, left, other_trusted_rows, other_left, row, rule, field,
+    )
   }
 }
 
 proof fn same_rows_have_same_draft<V: Exact + Equal>(
   rules: [Rule],
-  trusted: [List<V>],
+  trusted_rows: [List<V>],
   rows: [List<V>],
-  other_trusted: [List<V>],
+  other_trusted_rows: [List<V>],
   other_rows: [List<V>],
   row: List<V>,
 ) {
-  require have_same_rows(rows, other_rows) and have_same_rows(trusted, other_trusted)
-  require rows.has(row) and speak_as_one(rules, trusted)
-  claim draft_of(rules, trusted, rows, row) == draft_of(rules, other_trusted, other_rows, row)
+  require have_same_rows(rows, other_rows) and have_same_rows(trusted_rows, other_trusted_rows)
+  require rows.has(row) and speak_as_one(rules, trusted_rows)
+  claim draft_of(rules, trusted_rows, rows, row)
+    == draft_of(rules, other_trusted_rows, other_rows, row)
 
-  same_rows_have_same_fates(rules, trusted, rows, other_trusted, other_rows)
-  step = fate(rules, trusted, rows, row) else return
-  same_rows_are_left(step, rules, trusted, rows, other_trusted, other_rows)
-  left = left_before(step, rules, trusted, rows)
-  other_left = left_before(step, rules, other_trusted, other_rows)
-  same_field_is_lost(step, rules, trusted, left, other_trusted, other_left, row)
+  same_rows_have_same_fates(rules, trusted_rows, rows, other_trusted_rows, other_rows)
+  step = fate(rules, trusted_rows, rows, row) else return
+  same_rows_are_left(step, rules, trusted_rows, rows, other_trusted_rows, other_rows)
+  left = left_before(step, rules, trusted_rows, rows)
+  other_left = left_before(step, rules, other_trusted_rows, other_rows)
+  same_field_is_lost(step, rules, trusted_rows, left, other_trusted_rows, other_left, row)
 }
 
 pub proof fn same_rows_have_same_corrections<V: Exact + Equal>(
   rules: [Rule],
-  trusted: [List<V>],
+  trusted_rows: [List<V>],
   rows: [List<V>],
-  other_trusted: [List<V>],
+  other_trusted_rows: [List<V>],
   other_rows: [List<V>],
 ) {
-  require have_same_rows(rows, other_rows) and have_same_rows(trusted, other_trusted)
-  require speak_as_one(rules, trusted)
+  require have_same_rows(rows, other_rows) and have_same_rows(trusted_rows, other_trusted_rows)
+  require speak_as_one(rules, trusted_rows)
   claim every row in rows {
-    correction_of(rules, trusted, rows, row) == correction_of(rules, other_trusted, other_rows, row)
+    correction_of(rules, trusted_rows, rows, row)
+      == correction_of(rules, other_trusted_rows, other_rows, row)
   }
 
   (sound, other_sound) =
-    (all_sound(rules, trusted, rows), all_sound(rules, other_trusted, other_rows))
+    (all_sound(rules, trusted_rows, rows), all_sound(rules, other_trusted_rows, other_rows))
   prove have_same_rows(sound, other_sound) by {
-    same_rows_have_same_fates(rules, trusted, rows, other_trusted, other_rows)
+    same_rows_have_same_fates(rules, trusted_rows, rows, other_trusted_rows, other_rows)
   }
 
   prove every row in rows {
-    draft_of(rules, trusted, rows, row) == draft_of(rules, other_trusted, other_rows, row)
+    draft_of(rules, trusted_rows, rows, row) == draft_of(rules, other_trusted_rows, other_rows, row)
   } by {
-    same_rows_have_same_draft(rules, trusted, rows, other_trusted, other_rows, row)
+    same_rows_have_same_draft(rules, trusted_rows, rows, other_trusted_rows, other_rows, row)
   }
 
   (drafts, other_drafts) =
-    (all_drafts(rules, trusted, rows), all_drafts(rules, other_trusted, other_rows))
+    (all_drafts(rules, trusted_rows, rows), all_drafts(rules, other_trusted_rows, other_rows))
   same_drafts_are_safe(rules, drafts, sound, other_drafts, other_sound)
 }

@@ -87,18 +87,19 @@ proof fn outranked_row_is_beaten<V: Exact + Equal>(
   is_left: [Bool],
   is_trusted: [Bool],
   is_voter: [Bool],
-  trusted: [List<V>],
+  trusted_rows: [List<V>],
   left: [List<V>],
   sides: [List<Size>],
   at: Size,
 ) {
   require are_left(is_left, rows, left)
     and are_voters(is_voter, rows)
-    and are_flagged(is_trusted, rows, trusted)
+    and are_flagged(is_trusted, rows, trusted_rows)
   require divide_group(sides, rows, from, field) and at < rows.size
   require any side in sides { side.has(at) }
-  claim is_outranked(step, sides, is_left, is_trusted, is_voter, at)
-    == any winner in left { beats(step, trusted, left, winner, rows[at], from, field) }
+  claim is_outranked(step, sides, is_left, is_trusted, is_voter, at) == any winner in left {
+    beats(step, trusted_rows, left, winner, rows[at], from, field)
+  }
 
   prove every side in sides {
     every other in sides {
@@ -129,20 +130,22 @@ proof fn outranked_row_is_beaten<V: Exact + Equal>(
             is_trusted,
             is_voter,
           ) {
-        any winner in left { beats(step, trusted, left, winner, rows[at], from, field) }
+        any winner in left {
+          beats(step, trusted_rows, left, winner, rows[at], from, field)
+        }
       }
     }
   } by {
     winners = rows_left(other, is_left)
     b = winners.first_where(each => is_trusted.get(each) == true) else winners[0]
     prove winners.has(b) and other.has(b) and left.has(rows[b])
-    prove beats(step, trusted, left, rows[b], rows[at], from, field)
+    prove beats(step, trusted_rows, left, rows[b], rows[at], from, field)
   }
 
   prove every b, winner in rows {
     if is_left[b]
         and (step != :overruled or is_trusted[b])
-        and beats(step, trusted, left, winner, rows[at], from, field) {
+        and beats(step, trusted_rows, left, winner, rows[at], from, field) {
       is_outranked(step, sides, is_left, is_trusted, is_voter, at)
     }
   } by {
@@ -160,18 +163,18 @@ proof fn losers_are_put_out<V: Exact + Equal>(
   contests: [Contest],
   is_trusted: [Bool],
   is_voter: [Bool],
-  trusted: [List<V>],
+  trusted_rows: [List<V>],
   left: [List<V>],
   before: [Ruling?],
   after: [Ruling?],
 ) {
   require are_contests(contests, rows, rules)
     and are_voters(is_voter, rows)
-    and are_flagged(is_trusted, rows, trusted)
+    and are_flagged(is_trusted, rows, trusted_rows)
   require are_left(before.map(ruling => ruling is none), rows, left)
   require are_judged(step, contests, is_trusted, is_voter, before, after)
   claim after.size == rows.size and every at, row in rows {
-    if left.has(row) and loses(step, rules, trusted, left, row) {
+    if left.has(row) and loses(step, rules, trusted_rows, left, row) {
       after[at] is some(ruling) and ruling.step == step and ruling.is_true_of(row, rows, rules)
     } else {
       after[at] == before[at]
@@ -183,7 +186,7 @@ proof fn losers_are_put_out<V: Exact + Equal>(
     every at, row in rows {
       if each.has(at) {
         is_outranked(step, each.sides, is_left, is_trusted, is_voter, at) == any winner in left {
-          beats(step, trusted, left, winner, row, rules[each.rule].from, each.field)
+          beats(step, trusted_rows, left, winner, row, rules[each.rule].from, each.field)
         }
       }
     }
@@ -196,7 +199,7 @@ proof fn losers_are_put_out<V: Exact + Equal>(
       is_left,
       is_trusted,
       is_voter,
-      trusted,
+      trusted_rows,
       left,
       each.sides,
       at,
@@ -204,7 +207,7 @@ proof fn losers_are_put_out<V: Exact + Equal>(
   }
 
   prove every at, row in rows {
-    loses(step, rules, trusted, left, row) == any each in contests {
+    loses(step, rules, trusted_rows, left, row) == any each in contests {
       is_outranked(step, each.sides, is_left, is_trusted, is_voter, at)
     }
   }

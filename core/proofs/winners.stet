@@ -157,27 +157,27 @@ proof fn winner_has_winning_value<V: Exact + Equal>(
   is_left: [Bool],
   is_trusted: [Bool],
   is_voter: [Bool],
-  trusted: [List<V>],
+  trusted_rows: [List<V>],
   left: [List<V>],
   sides: [List<Size>],
   at: Size,
 ) {
   require are_left(is_left, rows, left)
     and are_voters(is_voter, rows)
-    and are_flagged(is_trusted, rows, trusted)
+    and are_flagged(is_trusted, rows, trusted_rows)
   require divide_group(sides, rows, from, field) and at < rows.size
   require any side in sides { side.has(at) }
   claim is_winner(step, sides, is_left, is_trusted, is_voter, at)
-    == wins(step, trusted, left, rows[at], from, field)
+    == wins(step, trusted_rows, left, rows[at], from, field)
 
   prove every side in sides {
     every other in side {
       is_outranked(step, sides, is_left, is_trusted, is_voter, other)
-        == is_beaten(step, trusted, left, rows[other], from, field)
+        == is_beaten(step, trusted_rows, left, rows[other], from, field)
     }
   } by {
     outranked_row_is_beaten(
-      step, rows, from, field, is_left, is_trusted, is_voter, trusted, left, sides, other,
+      step, rows, from, field, is_left, is_trusted, is_voter, trusted_rows, left, sides, other,
     )
   }
 
@@ -213,14 +213,14 @@ proof fn first_contest_is_first_loss<V: Exact + Equal>(
   is_left: [Bool],
   is_trusted: [Bool],
   is_voter: [Bool],
-  trusted: [List<V>],
+  trusted_rows: [List<V>],
   left: [List<V>],
   at: Size,
   lost: Int,
 ) {
   require are_left(is_left, rows, left)
     and are_voters(is_voter, rows)
-    and are_flagged(is_trusted, rows, trusted)
+    and are_flagged(is_trusted, rows, trusted_rows)
   require are_contests(contests, rows, rules) and are_in_order(contests, rules)
   require at < rows.size and 0 <= lost < contests.size
   require is_outranked(step, contests[lost].sides, is_left, is_trusted, is_voter, at)
@@ -228,17 +228,26 @@ proof fn first_contest_is_first_loss<V: Exact + Equal>(
     not is_outranked(step, contests[earlier].sides, is_left, is_trusted, is_voter, at)
   }
 
-  claim loses_first(step, rules, trusted, left, rows[at], contests[lost].rule, contests[lost].field)
+  claim loses_first(
+    step,
+    rules,
+    trusted_rows,
+    left,
+    rows[at],
+    contests[lost].rule,
+    contests[lost].field,
+  )
 
   prove every each in contests {
     if each.has(at) {
       is_outranked(step, each.sides, is_left, is_trusted, is_voter, at)
-        == is_beaten(step, trusted, left, rows[at], rules[each.rule].from, each.field)
+        == is_beaten(step, trusted_rows, left, rows[at], rules[each.rule].from, each.field)
     }
   } by {
     from = rules[each.rule].from
     outranked_row_is_beaten(
-      step, rows, from, each.field, is_left, is_trusted, is_voter, trusted, left, each.sides, at,
+      step, rows, from, each.field, is_left, is_trusted, is_voter, trusted_rows, left, each.sides,
+      at,
     )
   }
 }
@@ -251,16 +260,16 @@ proof fn first_loss_is_grounded<V: Exact + Equal>(
   is_left: [Bool],
   is_trusted: [Bool],
   is_voter: [Bool],
-  trusted: [List<V>],
+  trusted_rows: [List<V>],
   left: [List<V>],
   at: Size,
 ) {
   require are_left(is_left, rows, left)
     and are_voters(is_voter, rows)
-    and are_flagged(is_trusted, rows, trusted)
+    and are_flagged(is_trusted, rows, trusted_rows)
   require are_contests(contests, rows, rules) and are_in_order(contests, rules)
   require at < rows.size and ruling.is_from_first_loss(contests, is_left, is_trusted, is_voter, at)
-  claim ruling.is_grounded(rows[at], rows, rules, trusted, left)
+  claim ruling.is_grounded(rows[at], rows, rules, trusted_rows, left)
 
   (step, field) = (ruling.step, ruling.field)
   lost = contests.find_where(
@@ -270,17 +279,17 @@ proof fn first_loss_is_grounded<V: Exact + Equal>(
   (sides, from) = (contests[lost].sides, rules[ruling.rule].from)
   prove tells_winner(step, sides, is_left, is_trusted, is_voter, ruling.has_winner, ruling.rival)
   first_contest_is_first_loss(
-    step, rows, rules, contests, is_left, is_trusted, is_voter, trusted, left, at, lost,
+    step, rows, rules, contests, is_left, is_trusted, is_voter, trusted_rows, left, at, lost,
   )
   sides_hold_group(sides, rows, from, field, at)
   prove every side in sides {
     every other in side {
       is_winner(step, sides, is_left, is_trusted, is_voter, other)
-        == wins(step, trusted, left, rows[other], from, field)
+        == wins(step, trusted_rows, left, rows[other], from, field)
     }
   } by {
     winner_has_winning_value(
-      step, rows, from, field, is_left, is_trusted, is_voter, trusted, left, sides, other,
+      step, rows, from, field, is_left, is_trusted, is_voter, trusted_rows, left, sides, other,
     )
   }
 }
@@ -292,31 +301,31 @@ proof fn rulings_stay_grounded<V: Exact + Equal>(
   contests: [Contest],
   is_trusted: [Bool],
   is_voter: [Bool],
-  trusted: [List<V>],
+  trusted_rows: [List<V>],
   before: [Ruling?],
   after: [Ruling?],
 ) {
   spec is_left = before.map(ruling => ruling is none)
-  spec left = left_before(step, rules, trusted, rows)
+  spec left = left_before(step, rules, trusted_rows, rows)
 
   require are_left(is_left, rows, left)
     and are_voters(is_voter, rows)
-    and are_flagged(is_trusted, rows, trusted)
+    and are_flagged(is_trusted, rows, trusted_rows)
   require are_contests(contests, rows, rules) and are_in_order(contests, rules)
   require are_judged(step, contests, is_trusted, is_voter, before, after)
   require are_from_first_losses(contests, is_left, is_trusted, is_voter, after)
-  require are_grounded(before, rows, rules, trusted)
+  require are_grounded(before, rows, rules, trusted_rows)
 
-  claim are_grounded(after, rows, rules, trusted)
+  claim are_grounded(after, rows, rules, trusted_rows)
 
   prove every at: Size {
     if at < rows.size and is_left[at] and after[at] is some(ruling) {
-      ruling.is_grounded(rows[at], rows, rules, trusted, left)
+      ruling.is_grounded(rows[at], rows, rules, trusted_rows, left)
     }
   } by {
     if after[at] is some(ruling) {
       first_loss_is_grounded(
-        ruling, rows, rules, contests, is_left, is_trusted, is_voter, trusted, left, at,
+        ruling, rows, rules, contests, is_left, is_trusted, is_voter, trusted_rows, left, at,
       )
     }
   }
