@@ -44,11 +44,11 @@ import ./core/preservation {
   are_unmet, follows_in_parts, is_closed_in, is_rest_of, keeps_most, kept_rules, unmet,
 }
 import ./core/rows {
-  agree, all_differ, are_compatible, conflicts, contradict, differing_fields, find_unused,
-  has_piece, have_size, is_piece, is_projection, obey, project, projection,
+  agree, all_differ, are_compatible, are_row_numbers, conflicts, contradict, differing_fields,
+  find_unused, has_piece, have_size, is_piece, is_projection, obey, project, projection, rows_at,
 }
 import ./core/rules { Rule, all_fields, closure, determined_fields, key_of }
-import ./core/rulings { Ruling, are_flagged, find_rulings }
+import ./core/rulings { Ruling, find_rulings }
 import ./core/synthesis { synthesize }
 import ./core/third_form { is_in_a_key, is_key, is_third_normal_form, needs_a_key }
 

@@ -1,9 +1,10 @@
 // Laws about several calls, which are here only to be proved. Users can't import this file.
 
 import ./core/fates { have_same_rows }
+import ./core/rows { rows_at }
 import ./normalform {
-  Decomposition, Dependency, Schema, Sifted, are_sifted_alike, nothing_is_lost, rows_at,
-  same_rows_are_kept, split_tables_are_sound, split_tables_hold_their_rows,
+  Decomposition, Dependency, Schema, Sifted, are_sifted_alike, nothing_is_lost, same_rows_are_kept,
+  split_tables_are_sound, split_tables_hold_their_rows,
 }
 
 // Rows that obey the dependencies split and rejoin to exactly the same set.
@@ -38,22 +39,18 @@ pub fn kept_both_ways(
   other_trusted: [Int],
   correct: Bool,
 ) -> (Sifted<Text>, Sifted<Text>) {
+  spec trusted_rows = rows_at(rows, trusted)
+  spec other_trusted_rows = rows_at(others, other_trusted)
+
   claim if succeeds
       and have_same_rows(rows, others)
-      and have_same_rows(rows_at(rows, trusted), rows_at(others, other_trusted)) {
+      and have_same_rows(trusted_rows, other_trusted_rows) {
     are_sifted_alike(result.0, rows, result.1, others)
   }
 
   (one, other) = (schema.sift(rows, trusted, correct), schema.sift(others, other_trusted, correct))
   proof same_rows_are_kept(
-    schema,
-    one,
-    rows,
-    rows_at(rows, trusted),
-    other,
-    others,
-    rows_at(others, other_trusted),
-    correct,
+    schema, one, rows, trusted_rows, other, others, other_trusted_rows, correct,
   )
   (one, other)
 }

@@ -75,11 +75,13 @@ pub fn Schema.sift<V: Key + Copy + Owned>(
   trusted: [Int] = [],
   correct: Bool = false,
 ) -> Sifted<V> fails WrongSize | NoSuchRow | Contradictions {
+  spec trusted_rows = rows_at(rows, trusted)
+
   claim never panics
   claim succeeds
     == (have_size(rows, @fields.size)
       and are_row_numbers(trusted, rows.size)
-      and are_obeyed(@fields, @dependencies, rows_at(rows, trusted)))
+      and are_obeyed(@fields, @dependencies, trusted_rows))
 
   // The kept rows can be split, and no trusted row is lost.
   claim if succeeds { @accepts(result.kept) }
@@ -101,12 +103,12 @@ pub fn Schema.sift<V: Key + Copy + Owned>(
     every each in result.corrections { each.is_true_of(@fields, @dependencies, rows) }
   }
 
-  claim if succeeds { @gives_fates(result, rows, rows_at(rows, trusted)) }
+  claim if succeeds { @gives_fates(result, rows, trusted_rows) }
   claim if succeeds and not correct {
-    result.corrections.is_empty() and @all_survive(result.kept, rows, rows_at(rows, trusted))
+    result.corrections.is_empty() and @all_survive(result.kept, rows, trusted_rows)
   }
 
-  claim if succeeds and correct { @corrects_all_it_can(result, rows, rows_at(rows, trusted)) }
+  claim if succeeds and correct { @corrects_all_it_can(result, rows, trusted_rows) }
 
   claim if fails WrongSize(wrong) { wrong.is_true_of(rows, @fields.size) }
   claim if fails NoSuchRow(missing) {
@@ -120,72 +122,51 @@ pub fn Schema.sift<V: Key + Copy + Owned>(
   }
 
   if wrong_size(rows, @fields.size) is some(wrong) { fail wrong }
-  is_trusted = flag_rows(rows.size, trusted)
-  @refuse_contradictions_among(rows, is_trusted, proof_only(trusted))
-  proof trusted_rows_speak_as_one(self, rows_at(rows, trusted))
-  found = find_rulings(rows, @rules, is_trusted, proof_only(rows_at(rows, trusted)))
+  if trusted.first_where(row => not 0 <= row < rows.size) is some(row) { fail NoSuchRow { row } }
+  @refuse_contradictions_among(rows, trusted)
+  proof trusted_rows_speak_as_one(self, trusted_rows)
+  found = find_rulings(rows, @rules, trusted)
   corrected = if correct {
-    find_corrected(@fields.size, rows, @rules, found, proof_only(rows_at(rows, trusted)))
+    find_corrected(@fields.size, rows, @rules, found, proof_only(trusted_rows))
   } else {
     Map()
   }
 
   sifted = @sifted(rows, found, corrected)
-  proof rulings_give_fates(self, rows, rows_at(rows, trusted), found, corrected, sifted)
-  proof kept_rows_obey(self, rows, rows_at(rows, trusted), sifted.kept)
-  proof trusted_rows_survive(self, rows, rows_at(rows, trusted))
+  proof rulings_give_fates(self, rows, trusted_rows, found, corrected, sifted)
+  proof kept_rows_obey(self, rows, trusted_rows, sifted.kept)
+  proof trusted_rows_survive(self, rows, trusted_rows)
   sifted
 }
 
-fn flag_rows(count: Size, numbers: [Int]) -> List<Bool> fails NoSuchRow {
-  claim succeeds == are_row_numbers(numbers, count)
-  claim if fails NoSuchRow(missing) { missing.is_first_in(numbers, count) }
-  claim if succeeds { result.size == count and are_flags_of(result, numbers) }
-
-  var flags = List.filled(count, false)
-  for row in numbers {
-    if not 0 <= row < count { fail NoSuchRow { row } }
-    flags[row] = true
-  }
-
-  flags
-}
-
-fn flagged_rows(flags: [Bool]) -> List<Size> {
-  claim is_ascending(result) and are_below(result, flags.size)
-  claim every at, flag in flags { result.has(at) == flag }
-
-  var numbers = List<Size>()
-  for at, flag in flags {
-    invariant is_ascending(numbers) and are_below(numbers, at)
-    invariant every i in 0..at { numbers.has(i) == flags[i] }
-
-    if flag { numbers.push(at) }
-  }
-
-  numbers
-}
-
 // Fails as splitting just the trusted rows would, but with the numbers that they have in `rows`.
-fn Schema.refuse_contradictions_among<V: Key + Copy + Owned>(
-  self,
-  rows: [List<V>],
-  is_trusted: [Bool],
-  trusted: ProofOnly<List<Int>>,
-) fails Contradictions {
-  proved require have_size(rows, @fields.size)
-  proved require is_trusted.size == rows.size and are_flags_of(is_trusted, trusted)
-  claim succeeds == are_obeyed(@fields, @dependencies, rows_at(rows, trusted))
+fn Schema.refuse_contradictions_among<V: Key + Copy + Owned>(self, rows: [List<V>], trusted: [Int])
+    fails Contradictions {
+  spec trusted_rows = rows_at(rows, trusted)
+
+  proved require have_size(rows, @fields.size) and are_row_numbers(trusted, rows.size)
+  claim succeeds == are_obeyed(@fields, @dependencies, trusted_rows)
   claim if fails Contradictions(found) { @are_among_trusted(found.violations, rows, trusted) }
 
-  numbers = flagged_rows(is_trusted)
+  numbers = each_once_in_order(trusted, proof_only(rows.size))
   prove every at in trusted { numbers.has(at) }
   chosen = numbers.map(at => rows[at])
-  prove have_same_rows(chosen, rows_at(rows, trusted))
+  prove have_same_rows(chosen, trusted_rows)
   found = find_violations(proof_only(@fields), @dependencies, @rules, chosen)
-  prove found.is_empty() == are_obeyed(@fields, @dependencies, rows_at(rows, trusted))
+  prove found.is_empty() == are_obeyed(@fields, @dependencies, trusted_rows)
   if found.is_empty() { return }
   fail Contradictions { violations: found.map(violation => violation.renumbered(numbers)) }
+}
+
+fn each_once_in_order(trusted: [Int], count: ProofOnly<Size>) -> List<Size> {
+  proved require are_row_numbers(trusted, count)
+  claim is_ascending(result) and are_below(result, count)
+  claim (every at in trusted { result.has(at) }) and every at in result { trusted.has(at) }
+
+  var numbers = trusted.map(at => Size(at))
+  numbers.sort()
+  numbers.dedup()
+  numbers
 }
 
 fn Violation.renumbered(self, numbers: [Size]) -> Violation {

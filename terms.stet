@@ -321,17 +321,8 @@ spec fn show_every_clash<V: Key + Copy + Owned>(
   }
 }
 
-spec fn are_row_numbers(numbers: [Int], count: Int) -> Bool {
-  every number in numbers { 0 <= number < count }
-}
-
 spec fn NoSuchRow.is_first_in(self, numbers: [Int], count: Int) -> Bool {
   numbers.first_where(number => not 0 <= number < count) == @row
-}
-
-// The rows that have these numbers.
-internal spec fn rows_at<V: Exact + Equal>(rows: [List<V>], numbers: [Int]) -> [List<V>] {
-  numbers.map(number => rows.get(number) else [])
 }
 
 // There's a violation, and each of its pairs is two trusted rows that really break its dependency.

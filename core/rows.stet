@@ -66,6 +66,15 @@ pub spec fn have_fields<V: Exact>(rows: [List<V>], fields: [Size]) -> Bool {
   every row in rows { are_below(fields, row.size) }
 }
 
+pub spec fn are_row_numbers(numbers: [Int], count: Int) -> Bool {
+  every number in numbers { 0 <= number < count }
+}
+
+// The rows that have these numbers.
+pub spec fn rows_at<V: Exact + Equal>(rows: [List<V>], numbers: [Int]) -> [List<V>] {
+  numbers.map(number => rows.get(number) else [])
+}
+
 pub fn project<V: Key + Copy>(row: [V], fields: [Size]) -> List<V> {
   proved require are_below(fields, row.size)
   claim is_piece(result, row, fields)

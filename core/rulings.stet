@@ -13,7 +13,7 @@ import ./fates {
   survivors, wins, without_repeats,
 }
 import ./meaning { are_below, is_ascending }
-import ./rows { agree, all_differ, have_fields }
+import ./rows { agree, all_differ, are_row_numbers, have_fields, rows_at }
 import ./rules { Rule }
 
 pub type Step = overruled | outvoted | undecided
@@ -95,31 +95,17 @@ pub spec fn have_trusted_rivals<V: Exact + Equal>(
   }
 }
 
-// The flagged rows are the trusted ones, though a repeat of one needn't be flagged.
-pub spec fn are_flagged<V: Exact + Equal>(
-  is_trusted: [Bool],
-  rows: [List<V>],
-  trusted_rows: [List<V>],
-) -> Bool {
-  is_trusted.size == rows.size
-    and (every at, row in rows {
-      if is_trusted[at] { trusted_rows.has(row) }
-    })
-    and every each in trusted_rows {
-      any at, row in rows { is_trusted[at] and row == each }
-    }
-}
-
 // Returns a ruling for each row, or none if it's kept. Setting rows aside can only shrink a
 // contest, so the same ones serve for every step.
 pub fn find_rulings<V: Key + Copy + Owned>(
   rows: [List<V>],
   rules: [Rule],
-  is_trusted: [Bool],
-  trusted_rows: ProofOnly<List<List<V>>>,
+  trusted: [Int],
 ) -> List<Ruling?> {
+  spec trusted_rows = rows_at(rows, trusted)
+
   proved require every rule in rules { have_fields(rows, rule.from) and have_fields(rows, rule.to) }
-  proved require are_flagged(is_trusted, rows, trusted_rows)
+  proved require are_row_numbers(trusted, rows.size)
   claim result.size == rows.size and every at, row in rows {
     if result[at] is some(ruling) { ruling.is_true_of(row, rows, rules) }
   }
@@ -129,6 +115,7 @@ pub fn find_rulings<V: Key + Copy + Owned>(
   claim have_trusted_rivals(result, rows, trusted_rows)
 
   (contests, is_voter) = (find_contests(rows, rules), find_voters(rows))
+  is_trusted = flag_trusted(rows, trusted)
   prove every each in contests { are_apart(each.sides) and all_differ(each.sides) } by {
     sides_are_apart(each.sides, rows, rules[each.rule].from, each.field)
   }
@@ -164,6 +151,15 @@ pub fn find_rulings<V: Key + Copy + Owned>(
     :undecided, rows, rules, contests, is_trusted, is_voter, trusted_rows, outvoted, rulings,
   )
   rulings
+}
+
+fn flag_trusted<V: Key + Copy + Owned>(rows: [List<V>], trusted: [Int]) -> List<Bool> {
+  proved require are_row_numbers(trusted, rows.size)
+  claim are_flagged(result, rows, rows_at(rows, trusted))
+
+  var is_trusted = List.filled(rows.size, false)
+  for row in trusted { is_trusted[row] = true }
+  is_trusted
 }
 
 // Takes one step. Every contest is judged on the rows that were left when it began, and a row keeps

@@ -2,11 +2,6 @@
 
 part of normalform
 
-// The flags that are set are those at these positions.
-spec fn are_flags_of(flags: [Bool], numbers: [Int]) -> Bool {
-  are_row_numbers(numbers, flags.size) and every at, flag in flags { flag == numbers.has(at) }
-}
-
 spec fn is_kept<V: Key + Copy + Owned>(
   at: Int,
   found: [Ruling?],

@@ -10,6 +10,21 @@ spec fn are_left<V: Exact + Equal>(is_left: [Bool], rows: [List<V>], left: [List
     and every at, row in rows { is_left[at] == left.has(row) }
 }
 
+// The flagged rows are the trusted ones, though a repeat of one needn't be flagged.
+spec fn are_flagged<V: Exact + Equal>(
+  is_trusted: [Bool],
+  rows: [List<V>],
+  trusted_rows: [List<V>],
+) -> Bool {
+  is_trusted.size == rows.size
+    and (every at, row in rows {
+      if is_trusted[at] { trusted_rows.has(row) }
+    })
+    and every each in trusted_rows {
+      any at, row in rows { is_trusted[at] and row == each }
+    }
+}
+
 // The side has just the rows that concur with this one.
 spec fn is_side_of<V: Exact + Equal>(
   side: [Size],
