@@ -25,11 +25,11 @@ import ./core/contests {
   Contest, are_contests, are_voters, clash, count_votes, cover_clashes, divide_group, find_contests,
   find_voters, shared_values,
 }
-import ./core/corrections { are_drafts, draft_differs, drafted, find_corrected }
+import ./core/corrections { draft_differs, with_corrections }
 import ./core/cover { grouped, minimal_cover }
 import ./core/drafts {
-  compatible_rows_speak_as_one, correction_of, is_outcome, outcomes_agree,
-  same_rows_have_same_corrections, speak_as_one,
+  compatible_rows_speak_as_one, correction_of, is_kept_when_correcting,
+  rows_kept_when_correcting_agree, same_rows_have_same_corrections, speak_as_one,
 }
 import ./core/fates { fate, have_same_rows, same_rows_have_same_fates, trusted_row_is_kept }
 import ./core/invention { inventions }
@@ -40,6 +40,7 @@ import ./core/meaning {
   has_all, has_no_repeats, implies, is_ascending, is_needed, is_reduced, is_split, is_subset,
   needs_all,
 }
+import ./core/outcomes { Outcome, are_outcomes, drafted, without_corrections }
 import ./core/preservation {
   are_unmet, follows_in_parts, is_closed_in, is_rest_of, keeps_most, kept_rules, unmet,
 }
@@ -194,8 +195,7 @@ fn Schema.named(self, rules: [Rule]) -> List<Dependency> {
 
 // Many answers can hold one of these, without each copying all of its names.
 fn Schema.frozen_dependencies(self) -> List<Frozen<Dependency>> {
-  claim result.size == @dependencies.size
-    and every at, each in result { each.value == @dependencies[at] }
+  claim are_frozen(result, @dependencies)
 
   @dependencies.map(each => Frozen.of(each))
 }

@@ -125,15 +125,16 @@ pub fn Schema.sift<V: Key + Copy + Owned>(
   if trusted.first_where(row => not 0 <= row < rows.size) is some(row) { fail NoSuchRow { row } }
   @refuse_contradictions_among(rows, trusted)
   proof trusted_rows_speak_as_one(self, trusted_rows)
-  found = find_rulings(rows, @rules, trusted)
-  corrected = if correct {
-    find_corrected(@fields.size, rows, @rules, found, proof_only(trusted_rows))
+  rulings = find_rulings(rows, @rules, trusted)
+  outcomes = if correct {
+    with_corrections(@fields.size, rows, @rules, rulings, proof_only(trusted_rows))
   } else {
-    Map()
+    without_corrections<V>(rulings)
   }
 
-  sifted = @sifted(rows, found, corrected)
-  proof rulings_give_fates(self, rows, trusted_rows, found, corrected, sifted)
+  spec decided = outcomes
+  sifted = @sifted(rows, outcomes)
+  proof outcomes_give_fates(self, rows, trusted_rows, decided, sifted)
   proof kept_rows_obey(self, rows, trusted_rows, sifted.kept)
   proof trusted_rows_survive(self, rows, trusted_rows)
   sifted
@@ -178,52 +179,49 @@ fn Violation.renumbered(self, numbers: [Size]) -> Violation {
   Violation { dependency: @dependency, pairs: @pairs.map(((a, b)) => (numbers[a], numbers[b])) }
 }
 
+// Turns each row's outcome into a kept row, an entry, or a kept row and its corrections.
 fn Schema.sifted<V: Key + Copy + Owned>(
   self,
   rows: [List<V>],
-  found: [Ruling?],
-  corrected: Map<Size, List<V>>,
+  take outcomes: List<Outcome<V>>,
 ) -> Sifted<V> {
-  proved require found.size == rows.size and every at, row in rows {
-    if found[at] is some(ruling) { ruling.is_true_of(row, rows, @rules) }
-  }
-
-  proved require have_size(rows, @fields.size) and are_drafts(corrected, rows, @rules, found)
+  proved require have_size(rows, @fields.size) and are_outcomes(outcomes, rows, @rules)
   claim result.is_in_order(@fields)
     and result.divides(@fields, rows)
-    and result.follows(rows, found, corrected)
+    and result.reports(rows, old outcomes)
   claim every entry in result.set_aside { entry.is_true_of(@fields, @dependencies, rows) }
   claim every each in result.corrections { each.is_true_of(@fields, @dependencies, rows) }
 
-  dependencies = @frozen_dependencies()
+  frozen = @frozen_dependencies()
   var kept = List<List<V>>(), set_aside = List<SetAside>(), corrections = List<Correction<V>>()
-  for at, row in rows {
-    invariant are_kept_before(at, kept, rows, found, corrected)
-    invariant are_entries_before(at, set_aside, found, corrected)
-    invariant are_corrections_before(at, corrections, found, corrected)
+  for at, outcome in take outcomes {
+    invariant are_kept_before(at, kept, rows, old outcomes)
+    invariant are_entries_before(at, set_aside, old outcomes)
+    invariant are_corrections_before(at, corrections, old outcomes)
     invariant every entry in set_aside { entry.is_true_of(@fields, @dependencies, rows) }
     invariant every each in corrections { each.is_true_of(@fields, @dependencies, rows) }
     invariant come_in_order(@fields, corrections)
-    invariant every number, changed in corrected {
-      number >= at or turn(corrections, @fields, number, rows[number], changed)
+    invariant every done in 0..at {
+      if (old outcomes)[done] is :corrected(_, changed) {
+        turn(corrections, @fields, done, rows[done], changed)
+      }
     }
 
-    match found[at] {
-      none => kept.push(row)
-      some(ruling) => {
-        proof named_rows_clash(self, ruling.rule, ruling.field, row, rows[ruling.rival])
-        if corrected.get(at) is some(changed) {
-          kept.push(changed)
-          corrections.append(@corrections(rows, at, ruling, dependencies[ruling.rule], changed))
-        } else {
-          set_aside.push(@entry(at, ruling))
-        }
+    match take outcome {
+      :kept => kept.push(rows[at])
+      :set_aside(ruling) => {
+        proof named_rows_clash(self, ruling.rule, ruling.field, rows[at], rows[ruling.rival])
+        set_aside.push(@entry(at, ruling))
+      }
+      :corrected(ruling, changed) => {
+        corrections.append(@corrections(rows, at, ruling, changed, frozen))
+        kept.push(changed)
       }
     }
   }
 
   sifted = Sifted { kept, set_aside, corrections }
-  proof rows_are_divided(self, rows, found, corrected, sifted)
+  proof rows_are_divided(self, rows, old outcomes, sifted)
   sifted
 }
 
@@ -239,18 +237,19 @@ fn Schema.entry(self, row: Size, ruling: Ruling) -> SetAside {
   }
 }
 
-// Returns a correction for each field in which the row has changed.
+// Returns a correction for each field in which the row has changed. The caller freezes the schema's
+// dependencies once for all the rows, since a copy for each could take as much memory as the row.
 fn Schema.corrections<V: Key + Copy + Owned>(
   self,
   rows: [List<V>],
   row: Size,
   ruling: Ruling,
-  dependency: Frozen<Dependency>,
   changed: List<V>,
+  frozen: [Frozen<Dependency>],
 ) -> List<Correction<V>> {
   proved require have_size(rows, @fields.size) and row < rows.size
   proved require ruling.is_true_of(rows[row], rows, @rules)
-  proved require dependency.value == @dependencies[ruling.rule]
+  proved require are_frozen(frozen, @dependencies)
   proved require drafted(rows[row], ruling, rows, @rules) == changed
   claim result.size > 0 and every each in result {
     each.row == row and each.step == ruling.step and each.is_true_of(@fields, @dependencies, rows)
@@ -262,27 +261,13 @@ fn Schema.corrections<V: Key + Copy + Owned>(
   proof draft_differs(rows[row], ruling, rows, @rules, changed, fields)
   proof taken_fields_are_determined(self, ruling, fields)
   proof named_rows_clash(self, ruling.rule, ruling.field, rows[row], rows[ruling.rival])
-  fields.map(field => @correction(rows, row, ruling, dependency, field))
-}
-
-fn Schema.correction<V: Key + Copy + Owned>(
-  self,
-  rows: [List<V>],
-  row: Size,
-  ruling: Ruling,
-  dependency: Frozen<Dependency>,
-  field: Size,
-) -> Correction<V> {
-  proved require have_size(rows, @fields.size) and row < rows.size and ruling.rival < rows.size
-  proved require field < @fields.size
-
-  Correction {
+  fields.map(field => Correction {
     row,
     step: ruling.step,
-    dependency,
+    dependency: frozen[ruling.rule],
     field: @fields[field],
     rival: ruling.rival,
     old_value: rows[row][field],
     new_value: rows[ruling.rival][field],
-  }
+  })
 }

@@ -481,7 +481,7 @@ spec fn Schema.corrects_all_it_can<V: Key + Copy + Owned>(
   rows: [List<V>],
   trusted_rows: [List<V>],
 ) -> Bool {
-  (every row in sifted.kept { is_outcome(@rules, trusted_rows, rows, row) })
+  (every row in sifted.kept { is_kept_when_correcting(@rules, trusted_rows, rows, row) })
     and (every at, row in rows {
       match correction_of(@rules, trusted_rows, rows, row) {
         some(changed) => sifted.corrects(at) and sifted.kept.has(changed)

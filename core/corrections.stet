@@ -9,58 +9,36 @@ import ./drafts {
 }
 import ./fates { fate, have_same_rows, is_beaten, left_before, wins }
 import ./meaning { are_below, are_within, follows }
+import ./outcomes { Outcome, are_outcomes, drafted, without_corrections }
 import ./rows { agree, differ_in_just, have_fields, have_size, uncontradicted }
 import ./rules { Rule, determined_fields }
 import ./rulings { Ruling, are_grounded, have_trusted_rivals }
 
-// Each of these rows has a ruling with a winner, and takes its rival's values.
-pub spec fn are_drafts<V: Key + Copy + Owned>(
-  drafts: Map<Size, List<V>>,
-  rows: [List<V>],
-  rules: [Rule],
-  rulings: [Ruling?],
-) -> Bool {
-  rulings.size == rows.size and every at, changed in drafts {
-    at < rows.size
-      and rulings[at] is some(ruling)
-      and ruling.has_winner
-      and drafted(rows[at], ruling, rows, rules) == changed
-  }
-}
-
-// What the row becomes by this ruling.
-pub spec fn drafted<V: Exact + Equal>(
-  row: List<V>,
-  ruling: Ruling,
-  rows: [List<V>],
-  rules: [Rule],
-) -> List<V>? {
-  (rival, rule) = (try rows.get(ruling.rival), try rules.get(ruling.rule))
-  with_values_of(row, rival, ruling.step, rules, rule.from, ruling.field)
-}
-
-// Maps the number of each row that can be corrected to what it becomes.
-pub fn find_corrected<V: Key + Copy + Owned>(
+// Corrects each row that has a ruling if it can, and otherwise sets it aside.
+pub fn with_corrections<V: Key + Copy + Owned>(
   width: Size,
   rows: [List<V>],
   rules: [Rule],
   rulings: [Ruling?],
   trusted_rows: ProofOnly<List<List<V>>>,
-) -> Map<Size, List<V>> {
+) -> List<Outcome<V>> {
   proved require are_within(rules, width) and have_size(rows, width)
   proved require are_rulings(rulings, rows, rules, trusted_rows)
     and speak_as_one(rules, trusted_rows)
-  claim are_drafts(result, rows, rules, rulings)
+  claim are_outcomes(result, rows, rules)
   claim every at, row in rows {
-    result.get(at) == correction_of(rules, trusted_rows, rows, row)
+    result[at].step() == rulings[at]?.step
+      and result[at].corrected_row() == correction_of(rules, trusted_rows, rows, row)
   }
 
-  var drafts = find_drafts(width, rows, rules, rulings)
-  prove every at, row in rows { drafts.get(at) == draft_of(rules, trusted_rows, rows, row) } by {
+  var outcomes = with_drafts(width, rows, rules, rulings)
+  prove every at, row in rows {
+    outcomes[at].corrected_row() == draft_of(rules, trusted_rows, rows, row)
+  } by {
     ruling_gives_draft(rows, rules, trusted_rows, rulings, at)
   }
 
-  (changed, sound) = (drafts.values(), sound_rows(rows, rulings))
+  (changed, sound) = (outcomes.filter_map(each => each.corrected_row()), sound_rows(rows, rulings))
   prove have_same_rows(changed, all_drafts(rules, trusted_rows, rows))
   prove have_same_rows(sound, all_sound(rules, trusted_rows, rows))
   proof same_drafts_are_safe(
@@ -71,9 +49,15 @@ pub fn find_corrected<V: Key + Copy + Owned>(
     all_sound(rules, trusted_rows, rows),
   )
   safe = safe_drafts(changed, sound, rules)
-  prove every _, row in drafts { safe.has(row) == is_safe(rules, trusted_rows, rows, row) }
-  drafts.retain((_, row) => safe.has(row))
-  drafts
+  prove every each in outcomes {
+    if each is :corrected(_, row) { safe.has(row) == is_safe(rules, trusted_rows, rows, row) }
+  }
+
+  for edit each in outcomes {
+    if each is :corrected(ruling, row) and not safe.has(row) { each = :set_aside(ruling) }
+  }
+
+  outcomes
 }
 
 // The kept rows have to obey the rules, so a draft is dropped if it contradicts a sound row. Of
@@ -114,22 +98,22 @@ fn sound_rows<V: Key + Copy + Owned>(rows: [List<V>], rulings: [Ruling?]) -> Lis
   sound
 }
 
-fn find_drafts<V: Key + Copy + Owned>(
+// Corrects each row whose ruling has a winner, whatever its draft then contradicts.
+fn with_drafts<V: Key + Copy + Owned>(
   width: Size,
   rows: [List<V>],
   rules: [Rule],
   rulings: [Ruling?],
-) -> Map<Size, List<V>> {
+) -> List<Outcome<V>> {
   proved require are_within(rules, width) and have_size(rows, width)
-  proved require rulings.size == rows.size and every each in rulings {
-    if each is some(ruling) {
-      ruling.rival < rows.size and ruling.rule < rules.size and ruling.field < width
-    }
+  proved require rulings.size == rows.size and every at, row in rows {
+    if rulings[at] is some(ruling) { ruling.is_true_of(row, rows, rules) }
   }
 
-  claim are_drafts(result, rows, rules, rulings) and have_drafts(rulings, result)
+  claim result.size == rows.size
+    and every at, outcome in result { is_drafted(outcome, rows[at], rulings[at], rows, rules) }
 
-  var drafts = Map<Size, List<V>>(), determined = Map<Size, List<Size>>()
+  var outcomes = without_corrections<V>(rulings), determined = Map<Size, List<Size>>()
   for at, row in rows {
     invariant every rule, fields in determined {
       rule < rules.size and are_determined(fields, width, rules, rules[rule].from)
@@ -137,7 +121,7 @@ fn find_drafts<V: Key + Copy + Owned>(
 
     if rulings[at] is some(ruling) and ruling.has_winner {
       // Nobody has checked the rival of an outvoted row, so it only gives the value that won.
-      drafts[at] = if ruling.step == :overruled {
+      changed = if ruling.step == :overruled {
         from = rules[ruling.rule].from
         fields =
           determined.get_or_insert_by(ruling.rule, () => determined_fields(width, rules, from))
@@ -145,10 +129,12 @@ fn find_drafts<V: Key + Copy + Owned>(
       } else {
         draft(row, rows[ruling.rival], [ruling.field])
       }
+
+      outcomes[at] = :corrected(ruling, changed)
     }
   }
 
-  drafts
+  outcomes
 }
 
 fn draft<V: Key + Copy + Owned>(take row: List<V>, rival: [V], fields: [Size]) -> List<V> {

@@ -190,8 +190,8 @@ pub spec fn correction_of<V: Exact + Equal>(
   if is_safe(rules, trusted_rows, rows, changed) { changed } else { none }
 }
 
-// It's among the rows that are kept when correcting.
-pub spec fn is_outcome<V: Exact + Equal>(
+// It survives all three steps, or else it's what some row is corrected to.
+pub spec fn is_kept_when_correcting<V: Exact + Equal>(
   rules: [Rule],
   trusted_rows: [List<V>],
   rows: [List<V>],
@@ -201,14 +201,15 @@ pub spec fn is_outcome<V: Exact + Equal>(
     or any each in rows { correction_of(rules, trusted_rows, rows, each) == row }
 }
 
-pub proof fn outcomes_agree<V: Exact + Equal>(
+pub proof fn rows_kept_when_correcting_agree<V: Exact + Equal>(
   rules: [Rule],
   trusted_rows: [List<V>],
   rows: [List<V>],
   a: List<V>,
   b: List<V>,
 ) {
-  require is_outcome(rules, trusted_rows, rows, a) and is_outcome(rules, trusted_rows, rows, b)
+  require is_kept_when_correcting(rules, trusted_rows, rows, a)
+    and is_kept_when_correcting(rules, trusted_rows, rows, b)
   claim are_compatible(rules, a, b)
 
   if is_safe(rules, trusted_rows, rows, b) {

@@ -14,6 +14,10 @@ spec fn are_named(fields: [Text], rules: [Rule], dependencies: [Dependency]) -> 
   }
 }
 
+spec fn are_frozen(frozen: [Frozen<Dependency>], dependencies: [Dependency]) -> Bool {
+  frozen.size == dependencies.size and every at, each in frozen { each.value == dependencies[at] }
+}
+
 spec fn flags(fields: [Text], agreed: [Text]) -> [Bool] { fields.map(name => agreed.has(name)) }
 
 spec fn say_the_same(fields: [Text], kept: [Rule], types: [RecordType]) -> Bool {

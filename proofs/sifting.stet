@@ -2,74 +2,67 @@
 
 part of normalform
 
-spec fn is_kept<V: Key + Copy + Owned>(
-  at: Int,
-  found: [Ruling?],
-  corrected: Map<Size, List<V>>,
-) -> Bool {
-  0 <= at < found.size and (found[at] is none or corrected.has(at))
+// The row that has this number is kept, whether or not it's corrected.
+spec fn is_kept<V: Key + Copy + Owned>(at: Int, outcomes: [Outcome<V>]) -> Bool {
+  0 <= at < outcomes.size and outcomes[at] is not :set_aside(_)
 }
 
 spec fn are_kept_before<V: Key + Copy + Owned>(
   end: Int,
   kept: [List<V>],
   rows: [List<V>],
-  found: [Ruling?],
-  corrected: Map<Size, List<V>>,
+  outcomes: [Outcome<V>],
 ) -> Bool {
-  numbers = range_list(0, end).filter(at => is_kept(at, found, corrected))
-  kept.size == numbers.size and every place, at in numbers {
-    0 <= at < rows.size
-      and if corrected.has(at) { corrected.get(at) == kept[place] } else { rows[at] == kept[place] }
+  numbers = range_list(0, end).filter(at => is_kept(at, outcomes))
+  outcomes.size == rows.size and kept.size == numbers.size and every place, at in numbers {
+    0 <= at < rows.size and kept[place] == (outcomes[at].corrected_row() else rows[at])
   }
 }
 
 spec fn are_entries_before<V: Key + Copy + Owned>(
   end: Int,
   entries: [SetAside],
-  found: [Ruling?],
-  corrected: Map<Size, List<V>>,
+  outcomes: [Outcome<V>],
 ) -> Bool {
-  end <= found.size
+  end <= outcomes.size
     and is_ascending(entries.map(entry => entry.row))
     and (every entry in entries {
-      entry.row < end and found[entry.row]?.step == entry.step and not corrected.has(entry.row)
+      entry.row < end and outcomes[entry.row] is :set_aside(ruling) and ruling.step == entry.step
     })
     and every at in 0..end {
-      is_kept(at, found, corrected) or any entry in entries { entry.row == at }
+      is_kept(at, outcomes) or any entry in entries { entry.row == at }
     }
 }
 
 spec fn are_corrections_before<V: Key + Copy + Owned>(
   end: Int,
   corrections: [Correction<V>],
-  found: [Ruling?],
-  corrected: Map<Size, List<V>>,
+  outcomes: [Outcome<V>],
 ) -> Bool {
-  end <= found.size
+  end <= outcomes.size
     and (every each in corrections {
-      each.row < end and found[each.row]?.step == each.step and corrected.has(each.row)
+      each.row < end and outcomes[each.row] is :corrected(ruling, _) and ruling.step == each.step
     })
-    and every at, _ in corrected {
-      at >= end or any each in corrections { each.row == at }
+    and every at in 0..end {
+      outcomes[at] is not :corrected(_, _) or any each in corrections { each.row == at }
     }
 }
 
-// The rows that have a ruling are corrected or set aside in its step, and the others are kept.
-spec fn Sifted.follows<V: Key + Copy + Owned>(
+// Each row is kept, set aside or corrected as its outcome says, and no other row is kept.
+spec fn Sifted.reports<V: Key + Copy + Owned>(
   self,
   rows: [List<V>],
-  found: [Ruling?],
-  corrected: Map<Size, List<V>>,
+  outcomes: [Outcome<V>],
 ) -> Bool {
-  found.size == rows.size
-    and are_entries_before(rows.size, @set_aside, found, corrected)
-    and are_corrections_before(rows.size, @corrections, found, corrected)
-    and (every at, row in rows { found[at] is not none or @kept.has(row) })
-    and (every _, changed in corrected { @kept.has(changed) })
-    and every row in @kept {
-      any at, each in rows {
-        (each == row and found[at] is none) or corrected.get(at) == row
+  outcomes.size == rows.size
+    and are_entries_before(rows.size, @set_aside, outcomes)
+    and are_corrections_before(rows.size, @corrections, outcomes)
+    and (every at, row in rows {
+      if is_kept(at, outcomes) { @kept.has(outcomes[at].corrected_row() else row) }
+    })
+    and every each in @kept {
+      any at, row in rows {
+        is_kept(at, outcomes) and each == (outcomes[at].corrected_row() else row)
       }
     }
 }
@@ -91,41 +84,40 @@ proof fn taken_fields_are_determined(schema: Schema, ruling: Ruling, fields: [Si
 proof fn rows_are_divided<V: Key + Copy + Owned>(
   schema: Schema,
   rows: [List<V>],
-  found: [Ruling?],
-  corrected: Map<Size, List<V>>,
+  outcomes: [Outcome<V>],
   sifted: Sifted<V>,
 ) {
-  require are_drafts(corrected, rows, schema.rules, found)
-  require are_kept_before(rows.size, sifted.kept, rows, found, corrected)
-  require are_entries_before(rows.size, sifted.set_aside, found, corrected)
-  require are_corrections_before(rows.size, sifted.corrections, found, corrected)
-  require every at, changed in corrected {
-    turn(sifted.corrections, schema.fields, at, rows[at], changed)
+  require are_kept_before(rows.size, sifted.kept, rows, outcomes)
+  require are_entries_before(rows.size, sifted.set_aside, outcomes)
+  require are_corrections_before(rows.size, sifted.corrections, outcomes)
+  require every at, row in rows {
+    if outcomes[at] is :corrected(_, changed) {
+      turn(sifted.corrections, schema.fields, at, row, changed)
+    }
   }
 
   claim sifted.divides(schema.fields, rows)
-  claim sifted.follows(rows, found, corrected)
+  claim sifted.reports(rows, outcomes)
 
-  numbers = range_list(0, rows.size).filter(at => is_kept(at, found, corrected))
+  numbers = range_list(0, rows.size).filter(at => is_kept(at, outcomes))
   prove numbers == range_list(0, rows.size).filter(at => not sifted.sets_aside(at))
-  prove every at in 0..rows.size { numbers.has(at) == is_kept(at, found, corrected) }
+  prove every at in 0..rows.size { numbers.has(at) == is_kept(at, outcomes) }
 }
 
-proof fn rulings_give_fates<V: Key + Copy + Owned>(
+proof fn outcomes_give_fates<V: Key + Copy + Owned>(
   schema: Schema,
   rows: [List<V>],
   trusted_rows: [List<V>],
-  found: [Ruling?],
-  corrected: Map<Size, List<V>>,
+  outcomes: [Outcome<V>],
   sifted: Sifted<V>,
 ) {
-  require sifted.follows(rows, found, corrected)
+  require sifted.reports(rows, outcomes)
   require every at, row in rows {
-    found[at]?.step == fate(schema.rules, trusted_rows, rows, row)
+    outcomes[at].step() == fate(schema.rules, trusted_rows, rows, row)
   }
 
   claim schema.gives_fates(sifted, rows, trusted_rows)
-  claim if corrected.is_empty() {
+  claim if every each in outcomes { each.corrected_row() is none } {
     sifted.corrections.is_empty() and schema.all_survive(sifted.kept, rows, trusted_rows)
   }
 }
@@ -137,13 +129,16 @@ proof fn kept_rows_obey<V: Key + Copy + Owned>(
   kept: [List<V>],
 ) {
   require have_size(rows, schema.fields.size)
-  require every row in kept { is_outcome(schema.rules, trusted_rows, rows, row) }
+  require every row in kept {
+    is_kept_when_correcting(schema.rules, trusted_rows, rows, row)
+  }
+
   claim schema.accepts(kept)
 
   prove every a in kept {
     every b in kept { are_compatible(schema.rules, a, b) }
   } by {
-    outcomes_agree(schema.rules, trusted_rows, rows, a, b)
+    rows_kept_when_correcting_agree(schema.rules, trusted_rows, rows, a, b)
   }
 
   named_rows_agree(schema.fields, schema.rules, schema.dependencies, kept)

@@ -32,9 +32,20 @@ spec fn are_unruled<V: Exact + Equal>(
     }
 }
 
-spec fn have_drafts<V: Key + Copy + Owned>(rulings: [Ruling?], drafts: Map<Size, List<V>>) -> Bool {
-  every at, each in rulings {
-    if each is some(ruling) and ruling.has_winner { drafts.has(at) }
+// The outcome has the row's ruling, and has its draft exactly when that ruling has a winner.
+spec fn is_drafted<V: Key + Copy + Owned>(
+  outcome: Outcome<V>,
+  row: List<V>,
+  ruling: Ruling?,
+  rows: [List<V>],
+  rules: [Rule],
+) -> Bool {
+  match outcome {
+    :kept => ruling is none
+    :set_aside(own) => ruling == own and not own.has_winner
+    :corrected(own, changed) => {
+      ruling == own and own.has_winner and drafted(row, own, rows, rules) == changed
+    }
   }
 }
 
