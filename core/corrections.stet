@@ -12,7 +12,7 @@ import ./meaning { are_below, are_within, follows }
 import ./outcomes { Outcome, are_outcomes, drafted, without_corrections }
 import ./rows { agree, differ_in_just, have_fields, have_size, uncontradicted }
 import ./rules { Rule, determined_fields }
-import ./rulings { Ruling, are_grounded, have_trusted_rivals }
+import ./rulings { Ruling, are_rulings }
 
 // Corrects each row that has a ruling if it can, and otherwise sets it aside.
 pub fn with_corrections<V: Key + Copy + Owned>(

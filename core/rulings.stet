@@ -9,13 +9,14 @@ import ./contests {
   cover_clashes, divide_group, find_contests, find_voters, votes_of,
 }
 import ./fates {
-  backers, beats, fate, is_beaten, left_before, loses, loses_first, same_rows_are_as_many,
-  survivors, wins, without_repeats,
+  backers, beats, fate, fate_follows_from_left, is_beaten, left_before, loses, loses_first,
+  same_rows_are_as_many, survivors, wins, without_repeats,
 }
 import ./meaning { are_below, is_ascending }
 import ./rows { agree, all_differ, are_row_numbers, have_fields, rows_at }
 import ./rules { Rule }
 
+// The steps of sifting, in the order that they're taken.
 pub type Step = overruled | outvoted | undecided
 
 // Why a row is set aside. It contradicts its rival in a field of the rule at this position.
@@ -41,7 +42,7 @@ pub spec fn Ruling.is_true_of<V: Exact + Equal>(
 }
 
 // It names the first rule and field in which the row is beaten. If a value wins there, it says so,
-// and that's the rival's.
+// and that's the rival's. An overruled row's rival is trusted.
 pub spec fn Ruling.is_grounded<V: Exact + Equal>(
   self,
   row: List<V>,
@@ -51,9 +52,10 @@ pub spec fn Ruling.is_grounded<V: Exact + Equal>(
   left: [List<V>],
 ) -> Bool {
   loses_first(@step, rules, trusted_rows, left, row, @rule, @field)
+    and @rival < rows.size
+    and (@step != :overruled or trusted_rows.has(rows[@rival]))
     and if @has_winner {
-      @rival < rows.size
-        and wins(@step, trusted_rows, left, rows[@rival], rules[@rule].from, @field)
+      wins(@step, trusted_rows, left, rows[@rival], rules[@rule].from, @field)
     } else {
       every other in left {
         if agree(row, other, rules[@rule].from) {
@@ -63,36 +65,35 @@ pub spec fn Ruling.is_grounded<V: Exact + Equal>(
     }
 }
 
-pub spec fn are_grounded<V: Exact + Equal>(
+// The first `count` steps have been taken. Just the rows whose fate is one of those have a ruling,
+// which is from that step, and is true and grounded.
+spec fn are_rulings_after<V: Exact + Equal>(
+  count: Int,
   rulings: [Ruling?],
   rows: [List<V>],
   rules: [Rule],
   trusted_rows: [List<V>],
 ) -> Bool {
   rulings.size == rows.size and every at, row in rows {
-    if rulings[at] is some(ruling) {
-      ruling.is_grounded(
-        row,
-        rows,
-        rules,
-        trusted_rows,
-        left_before(ruling.step, rules, trusted_rows, rows),
-      )
+    if fate(rules, trusted_rows, rows, row) is some(step) and Int(step) < count {
+      left = left_before(step, rules, trusted_rows, rows)
+      rulings[at] is some(ruling)
+        and ruling.step == step
+        and ruling.is_true_of(row, rows, rules)
+        and ruling.is_grounded(row, rows, rules, trusted_rows, left)
+    } else {
+      rulings[at] is none
     }
   }
 }
 
-// Each overruled row's rival is trusted.
-pub spec fn have_trusted_rivals<V: Exact + Equal>(
+pub spec fn are_rulings<V: Exact + Equal>(
   rulings: [Ruling?],
   rows: [List<V>],
+  rules: [Rule],
   trusted_rows: [List<V>],
 ) -> Bool {
-  every each in rulings {
-    if each is some(ruling) and ruling.step == :overruled {
-      ruling.rival < rows.size and trusted_rows.has(rows[ruling.rival])
-    }
-  }
+  are_rulings_after(Step.all.size, rulings, rows, rules, trusted_rows)
 }
 
 // Returns a ruling for each row, or none if it's kept. Setting rows aside can only shrink a
@@ -106,13 +107,7 @@ pub fn find_rulings<V: Key + Copy + Owned>(
 
   proved require every rule in rules { have_fields(rows, rule.from) and have_fields(rows, rule.to) }
   proved require are_row_numbers(trusted, rows.size)
-  claim result.size == rows.size and every at, row in rows {
-    if result[at] is some(ruling) { ruling.is_true_of(row, rows, rules) }
-  }
-
-  claim every at, row in rows { result[at]?.step == fate(rules, trusted_rows, rows, row) }
-  claim are_grounded(result, rows, rules, trusted_rows)
-  claim have_trusted_rivals(result, rows, trusted_rows)
+  claim are_rulings(result, rows, rules, trusted_rows)
 
   (contests, is_voter) = (find_contests(rows, rules), find_voters(rows))
   is_trusted = flag_trusted(rows, trusted)
@@ -121,35 +116,15 @@ pub fn find_rulings<V: Key + Copy + Owned>(
   }
 
   var rulings: List<Ruling?> = List.filled(rows.size, none)
-  spec start = rulings
-  judge(:overruled, contests, is_trusted, is_voter, edit rulings)
-  spec overruled = rulings
-  judge(:outvoted, contests, is_trusted, is_voter, edit rulings)
-  spec outvoted = rulings
-  judge(:undecided, contests, is_trusted, is_voter, edit rulings)
+  for done, step in Step.all {
+    invariant are_rulings_after(done, rulings, rows, rules, trusted_rows)
 
-  spec first = without_repeats(rows)
-  spec second = survivors(:overruled, rules, trusted_rows, first)
-  spec third = survivors(:outvoted, rules, trusted_rows, second)
-  proof losers_are_put_out(
-    :overruled, rows, rules, contests, is_trusted, is_voter, trusted_rows, first, start, overruled,
-  )
-  proof losers_are_put_out(
-    :outvoted, rows, rules, contests, is_trusted, is_voter, trusted_rows, second, overruled,
-    outvoted,
-  )
-  proof losers_are_put_out(
-    :undecided, rows, rules, contests, is_trusted, is_voter, trusted_rows, third, outvoted, rulings,
-  )
-  proof rulings_stay_grounded(
-    :overruled, rows, rules, contests, is_trusted, is_voter, trusted_rows, start, overruled,
-  )
-  proof rulings_stay_grounded(
-    :outvoted, rows, rules, contests, is_trusted, is_voter, trusted_rows, overruled, outvoted,
-  )
-  proof rulings_stay_grounded(
-    :undecided, rows, rules, contests, is_trusted, is_voter, trusted_rows, outvoted, rulings,
-  )
+    spec before = rulings
+    judge = Judge { step, is_left: rulings.map(ruling => ruling is none), is_trusted, is_voter }
+    judge.rule_on(contests, edit rulings)
+    proof step_gives_rulings(judge, contests, rows, rules, trusted_rows, before, rulings)
+  }
+
   rulings
 }
 
@@ -162,44 +137,35 @@ fn flag_trusted<V: Key + Copy + Owned>(rows: [List<V>], trusted: [Int]) -> List<
   is_trusted
 }
 
-// Takes one step. Every contest is judged on the rows that were left when it began, and a row keeps
-// the first ruling that it gets.
-fn judge(
+// Judges the contests in one step. It knows a row only by its number and these flags.
+type Judge {
   step: Step,
-  contests: [Contest],
+  // Whether the row had no ruling when the step began.
+  is_left: List<Bool>,
   is_trusted: [Bool],
   is_voter: [Bool],
-  edit rulings: List<Ruling?>,
-) {
-  proved require is_trusted.size == is_voter.size == rulings.size
+}
+  claim @is_left.size == @is_trusted.size == @is_voter.size
+
+// Every contest is judged on the rows that were left when the step began, and a row keeps the first
+// ruling that it gets.
+fn Judge.rule_on(self, contests: [Contest], edit rulings: List<Ruling?>) {
+  proved require @is_left == rulings.map(ruling => ruling is none)
   proved require every each in contests {
     are_sides(each.sides, rulings.size) and are_apart(each.sides) and all_differ(each.sides)
   }
 
-  claim are_judged(step, contests, is_trusted, is_voter, old rulings, rulings)
-  claim are_from_first_losses(
-    contests,
-    (old rulings).map(ruling => ruling is none),
-    is_trusted,
-    is_voter,
-    rulings,
-  )
-  claim if have_flagged_rivals(old rulings, is_trusted) { have_flagged_rivals(rulings, is_trusted) }
+  claim @has_judged(contests, old rulings, rulings)
 
-  spec before = rulings
-  is_left = rulings.map(ruling => ruling is none)
   for done, contest in contests {
     // The rulings are those that the contests so far call for.
-    invariant are_judged(step, contests[..done], is_trusted, is_voter, before, rulings)
-    invariant if have_flagged_rivals(before, is_trusted) {
-      have_flagged_rivals(rulings, is_trusted)
-    }
+    invariant @has_judged(contests[..done], old rulings, rulings)
 
-    sides = sides_left(contest.sides, is_left)
-    found = rivals(step, sides, is_trusted, is_voter)
-    proof rivals_show_losers(step, contest.sides, is_left, is_trusted, is_voter, sides, found)
-    proof rivals_show_winner(step, contest.sides, is_left, is_trusted, is_voter, sides, found)
-    put_out(step, contest, sides, found, edit rulings)
+    sides = sides_left(contest.sides, @is_left)
+    found = @rivals(sides)
+    proof rivals_show_losers(self, contest.sides, sides, found)
+    proof rivals_show_winner(self, contest.sides, sides, found)
+    put_out(@step, contest, sides, found, edit rulings)
   }
 }
 
@@ -264,27 +230,21 @@ fn sides_left(sides: [List<Size>], is_left: [Bool]) -> List<List<Size>> {
 }
 
 // For each side, returns the row that puts it out in this step, or none if it stays.
-fn rivals(step: Step, sides: [List<Size>], is_trusted: [Bool], is_voter: [Bool]) -> List<Size?> {
-  proved require is_trusted.size == is_voter.size
-    and are_sides(sides, is_voter.size)
-    and are_apart(sides)
-  claim are_rivals(result, step, sides, is_trusted, is_voter)
-  claim rivals_stay(sides, result)
-  claim every each in result {
-    if step == :overruled and each is some(rival) { is_trusted.get(rival) == true }
-  }
+fn Judge.rivals(self, sides: [List<Size>]) -> List<Size?> {
+  proved require are_sides(sides, @is_left.size) and are_apart(sides)
+  claim @are_rivals(result, sides) and rivals_stay(sides, result)
 
-  match step {
+  match @step {
     :overruled => {
-      speakers = sides.filter_map(side => first_trusted(side, is_trusted))
+      speakers = sides.filter_map(side => first_trusted(side, @is_trusted))
 
       // An importer's short search needs this step.
-      prove every row in speakers { is_trusted.get(row) == true }
+      prove every row in speakers { @is_trusted.get(row) == true }
       found = first_opponents(sides, speakers)
-      proof opponents_are_rivals(step, sides, is_trusted, is_voter, speakers, found)
+      proof opponents_are_rivals(self, sides, speakers, found)
       found
     }
-    :outvoted => outvoting_rivals(sides, is_voter)
+    :outvoted => outvoting_rivals(sides, @is_voter)
     :undecided => first_opponents(sides, sides.map(side => side[0]))
   }
 }

@@ -2,22 +2,6 @@
 
 part of corrections
 
-// All that `find_rulings` claims.
-spec fn are_rulings<V: Exact + Equal>(
-  rulings: [Ruling?],
-  rows: [List<V>],
-  rules: [Rule],
-  trusted_rows: [List<V>],
-) -> Bool {
-  rulings.size == rows.size
-    and are_grounded(rulings, rows, rules, trusted_rows)
-    and have_trusted_rivals(rulings, rows, trusted_rows)
-    and (every at, row in rows { rulings[at]?.step == fate(rules, trusted_rows, rows, row) })
-    and every at, row in rows {
-      if rulings[at] is some(ruling) { ruling.is_true_of(row, rows, rules) }
-    }
-}
-
 spec fn are_unruled<V: Exact + Equal>(
   sound: [List<V>],
   rows: [List<V>],
@@ -67,7 +51,6 @@ proof fn rival_is_winner<V: Exact + Equal>(
   require ruling.is_true_of(row, rows, rules)
     and ruling.is_grounded(row, rows, rules, trusted_rows, left)
   require speak_as_one(rules, trusted_rows)
-  require ruling.step != :overruled or trusted_rows.has(rows[ruling.rival])
   claim with_winner(ruling.step, rules, trusted_rows, left, row)
     == if ruling.has_winner { drafted(row, ruling, rows, rules) } else { none }
 

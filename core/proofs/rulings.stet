@@ -29,53 +29,36 @@ spec fn are_left_of(left: [List<Size>], sides: [List<Size>], is_left: [Bool]) ->
 }
 
 // These rows would put out another side of their contest, in this step.
-spec fn outrank(
-  step: Step,
-  winners: [Size],
-  side: [Size],
-  is_trusted: [Bool],
-  is_voter: [Bool],
-) -> Bool {
-  winners.size > 0 and match step {
-    :overruled => any row in winners { is_trusted.get(row) == true }
-    :outvoted => votes_of(winners, is_voter) > votes_of(side, is_voter)
+spec fn Judge.outrank(self, winners: [Size], side: [Size]) -> Bool {
+  winners.size > 0 and match @step {
+    :overruled => any row in winners { @is_trusted.get(row) == true }
+    :outvoted => votes_of(winners, @is_voter) > votes_of(side, @is_voter)
     :undecided => true
   }
 }
 
+// Only a trusted row overrules another.
+spec fn Judge.can_be_rival(self, row: Int) -> Bool {
+  @step != :overruled or @is_trusted.get(row) == true
+}
+
 // A side has a rival exactly when another outranks it, and the rival is on another side.
-spec fn are_rivals(
-  found: [Size?],
-  step: Step,
-  sides: [List<Size>],
-  is_trusted: [Bool],
-  is_voter: [Bool],
-) -> Bool {
+spec fn Judge.are_rivals(self, found: [Size?], sides: [List<Size>]) -> Bool {
   found.size == sides.size and every at, side in sides {
     match found[at] {
-      some(rival) => not side.has(rival) and any other in sides {
-        other.has(rival) and outrank(step, other, side, is_trusted, is_voter)
-      }
-      none => every other in sides {
-        other == side or not outrank(step, other, side, is_trusted, is_voter)
-      }
+      some(rival) => @can_be_rival(rival)
+        and not side.has(rival)
+        and any other in sides { other.has(rival) and @outrank(other, side) }
+      none => every other in sides { other == side or not @outrank(other, side) }
     }
   }
 }
 
 // What's left of another side outranks what's left of the row's.
-spec fn is_outranked(
-  step: Step,
-  sides: [List<Size>],
-  is_left: [Bool],
-  is_trusted: [Bool],
-  is_voter: [Bool],
-  row: Int,
-) -> Bool {
+spec fn Judge.is_outranked(self, sides: [List<Size>], row: Int) -> Bool {
   any side in sides {
     side.has(row) and any other in sides {
-      other != side
-        and outrank(step, rows_left(other, is_left), rows_left(side, is_left), is_trusted, is_voter)
+      other != side and @outrank(rows_left(other, @is_left), rows_left(side, @is_left))
     }
   }
 }
@@ -90,20 +73,12 @@ spec fn has_rival(sides: [List<Size>], found: [Size?], row: Int) -> Bool {
   any at, side in sides { side.has(row) and at < found.size and found[at] is not none }
 }
 
-proof fn rivals_show_losers(
-  step: Step,
-  sides: [List<Size>],
-  is_left: [Bool],
-  is_trusted: [Bool],
-  is_voter: [Bool],
-  left: [List<Size>],
-  found: [Size?],
-) {
-  require are_apart(sides) and are_left_of(left, sides, is_left)
-  require are_rivals(found, step, left, is_trusted, is_voter)
+proof fn rivals_show_losers(judge: Judge, sides: [List<Size>], left: [List<Size>], found: [Size?]) {
+  require are_apart(sides) and are_left_of(left, sides, judge.is_left)
+  require judge.are_rivals(found, left)
   claim every row: Size {
-    if is_left.get(row) == true {
-      has_rival(left, found, row) == is_outranked(step, sides, is_left, is_trusted, is_voter, row)
+    if judge.is_left.get(row) == true {
+      has_rival(left, found, row) == judge.is_outranked(sides, row)
     }
   }
 
@@ -138,35 +113,34 @@ spec fn are_put_out(
   }
 }
 
-// Each row that was left and is outranked in a contest now has a ruling, which names a rival on
-// another side of one. No other row's has changed.
-spec fn are_judged(
-  step: Step,
-  contests: [Contest],
-  is_trusted: [Bool],
-  is_voter: [Bool],
-  before: [Ruling?],
-  after: [Ruling?],
-) -> Bool {
-  is_left = before.map(ruling => ruling is none)
-  after.size == before.size and every row, was in before {
-    if was is none and any each in contests {
-      is_outranked(step, each.sides, is_left, is_trusted, is_voter, row)
-    } {
-      after[row] is some(ruling) and ruling.step == step and any each in contests {
-        each.rule == ruling.rule
-          and each.field == ruling.field
-          and are_opposed(each.sides, row, ruling.rival)
-      }
-    } else {
-      after[row] == was
-    }
+// The row is outranked in this contest, and the ruling says how.
+spec fn Judge.explains(self, ruling: Ruling, contest: Contest, row: Int) -> Bool {
+  ruling.step == @step
+    and ruling.rule == contest.rule
+    and ruling.field == contest.field
+    and @is_outranked(contest.sides, row)
+    and are_opposed(contest.sides, row, ruling.rival)
+    and @can_be_rival(ruling.rival)
+    and @tells_winner(contest.sides, ruling.has_winner, ruling.rival)
+}
+
+// The ruling is from the first contest in which the row is outranked.
+spec fn Judge.explains_first_loss(self, ruling: Ruling, contests: [Contest], row: Int) -> Bool {
+  any at, each in contests {
+    @explains(ruling, each, row)
+      and every earlier in 0..at { not @is_outranked(contests[earlier].sides, row) }
   }
 }
 
-spec fn have_flagged_rivals(rulings: [Ruling?], is_trusted: [Bool]) -> Bool {
-  every each in rulings {
-    if each is some(ruling) and ruling.step == :overruled { is_trusted.get(ruling.rival) == true }
+// Each row that was left and is outranked in a contest now has a ruling, from the first such
+// contest. No other row's has changed.
+spec fn Judge.has_judged(self, contests: [Contest], before: [Ruling?], after: [Ruling?]) -> Bool {
+  after.size == before.size and every row, was in before {
+    if was is none and any each in contests { @is_outranked(each.sides, row) } {
+      after[row] is some(ruling) and @explains_first_loss(ruling, contests, row)
+    } else {
+      after[row] == was
+    }
   }
 }
 
@@ -180,26 +154,17 @@ spec fn are_opponents(found: [Size?], sides: [List<Size>], speakers: [Size]) -> 
 }
 
 // Without a vote, a side outranks all the others or none. Those that do have a speaker.
-proof fn opponents_are_rivals(
-  step: Step,
-  sides: [List<Size>],
-  is_trusted: [Bool],
-  is_voter: [Bool],
-  speakers: [Size],
-  found: [Size?],
-) {
-  require step != :outvoted and are_apart(sides) and are_opponents(found, sides, speakers)
+proof fn opponents_are_rivals(judge: Judge, sides: [List<Size>], speakers: [Size], found: [Size?]) {
+  require judge.step != :outvoted and are_apart(sides) and are_opponents(found, sides, speakers)
   require every row in speakers {
-    any side in sides {
-      side.has(row) and outrank(step, side, [], is_trusted, is_voter)
-    }
+    judge.can_be_rival(row) and any side in sides { side.has(row) and judge.outrank(side, []) }
   }
 
   require every side in sides {
-    if outrank(step, side, [], is_trusted, is_voter) {
+    if judge.outrank(side, []) {
       any row in speakers { side.has(row) }
     }
   }
 
-  claim are_rivals(found, step, sides, is_trusted, is_voter)
+  claim judge.are_rivals(found, sides)
 }

@@ -24,114 +24,47 @@ spec fn one_stays(found: [Size?]) -> Bool {
 }
 
 // The row is left, and just those that are left on the other sides are outranked.
-spec fn is_winner(
-  step: Step,
-  sides: [List<Size>],
-  is_left: [Bool],
-  is_trusted: [Bool],
-  is_voter: [Bool],
-  row: Size,
-) -> Bool {
-  is_left.get(row) == true and (any side in sides { side.has(row) }) and every side in sides {
+spec fn Judge.is_winner(self, sides: [List<Size>], row: Size) -> Bool {
+  @is_left.get(row) == true and (any side in sides { side.has(row) }) and every side in sides {
     every other in side {
-      if is_left.get(other) == true {
-        is_outranked(step, sides, is_left, is_trusted, is_voter, other) == not side.has(row)
-      }
+      if @is_left.get(other) == true { @is_outranked(sides, other) == not side.has(row) }
     }
   }
 }
 
-spec fn tells_winner(
-  step: Step,
-  sides: [List<Size>],
-  is_left: [Bool],
-  is_trusted: [Bool],
-  is_voter: [Bool],
-  has_winner: Bool,
-  rival: Size,
-) -> Bool {
+spec fn Judge.tells_winner(self, sides: [List<Size>], has_winner: Bool, rival: Size) -> Bool {
   if has_winner {
-    is_winner(step, sides, is_left, is_trusted, is_voter, rival)
+    @is_winner(sides, rival)
   } else {
-    every row: Size {
-      not is_winner(step, sides, is_left, is_trusted, is_voter, row)
-    }
-  }
-}
-
-spec fn Ruling.is_from_first_loss(
-  self,
-  contests: [Contest],
-  is_left: [Bool],
-  is_trusted: [Bool],
-  is_voter: [Bool],
-  row: Int,
-) -> Bool {
-  any at, each in contests {
-    each.rule == @rule
-      and each.field == @field
-      and is_outranked(@step, each.sides, is_left, is_trusted, is_voter, row)
-      and tells_winner(@step, each.sides, is_left, is_trusted, is_voter, @has_winner, @rival)
-      and every earlier in 0..at {
-        not is_outranked(@step, contests[earlier].sides, is_left, is_trusted, is_voter, row)
-      }
-  }
-}
-
-spec fn are_from_first_losses(
-  contests: [Contest],
-  is_left: [Bool],
-  is_trusted: [Bool],
-  is_voter: [Bool],
-  rulings: [Ruling?],
-) -> Bool {
-  rulings.size == is_left.size and every row, each in rulings {
-    if is_left[row] and each is some(ruling) {
-      ruling.is_from_first_loss(contests, is_left, is_trusted, is_voter, row)
-    }
+    every row: Size { not @is_winner(sides, row) }
   }
 }
 
 proof fn winners_stay_alone(
-  step: Step,
+  judge: Judge,
   sides: [List<Size>],
-  is_left: [Bool],
-  is_trusted: [Bool],
-  is_voter: [Bool],
   left: [List<Size>],
   found: [Size?],
   row: Size,
 ) {
-  require are_apart(sides) and are_apart(left) and are_left_of(left, sides, is_left)
-  require are_sides(left, is_left.size) and are_rivals(found, step, left, is_trusted, is_voter)
-  claim is_winner(step, sides, is_left, is_trusted, is_voter, row) == stays_alone(left, found, row)
+  require are_apart(sides) and are_apart(left) and are_left_of(left, sides, judge.is_left)
+  require are_sides(left, judge.is_left.size) and judge.are_rivals(found, left)
+  claim judge.is_winner(sides, row) == stays_alone(left, found, row)
 
   prove every at, rest in left {
-    every other in rest {
-      (found[at] is not none) == is_outranked(step, sides, is_left, is_trusted, is_voter, other)
-    }
+    every other in rest { (found[at] is not none) == judge.is_outranked(sides, other) }
   } by {
     // A side has a rival exactly when it's outranked.
-    rivals_show_losers(step, sides, is_left, is_trusted, is_voter, left, found)
+    rivals_show_losers(judge, sides, left, found)
   }
 }
 
-proof fn rivals_show_winner(
-  step: Step,
-  sides: [List<Size>],
-  is_left: [Bool],
-  is_trusted: [Bool],
-  is_voter: [Bool],
-  left: [List<Size>],
-  found: [Size?],
-) {
-  require are_apart(sides) and are_apart(left) and are_left_of(left, sides, is_left)
-  require are_sides(left, is_left.size) and are_rivals(found, step, left, is_trusted, is_voter)
+proof fn rivals_show_winner(judge: Judge, sides: [List<Size>], left: [List<Size>], found: [Size?]) {
+  require are_apart(sides) and are_apart(left) and are_left_of(left, sides, judge.is_left)
+  require are_sides(left, judge.is_left.size) and judge.are_rivals(found, left)
   require all_differ(left) and rivals_stay(left, found)
   claim every each in found {
-    if each is some(rival) {
-      tells_winner(step, sides, is_left, is_trusted, is_voter, one_stays(found), rival)
-    }
+    if each is some(rival) { judge.tells_winner(sides, one_stays(found), rival) }
   }
 
   prove every row: Size {
@@ -142,46 +75,31 @@ proof fn rivals_show_winner(
     if each is some(rival) and one_stays(found) { stays_alone(left, found, rival) }
   }
 
-  prove every row: Size {
-    is_winner(step, sides, is_left, is_trusted, is_voter, row) == stays_alone(left, found, row)
-  } by {
-    winners_stay_alone(step, sides, is_left, is_trusted, is_voter, left, found, row)
+  prove every row: Size { judge.is_winner(sides, row) == stays_alone(left, found, row) } by {
+    winners_stay_alone(judge, sides, left, found, row)
   }
 }
 
-proof fn winner_has_winning_value<V: Exact + Equal>(
-  step: Step,
-  rows: [List<V>],
+proof fn Hearing.winner_has_winning_value(
+  self,
+  sides: [List<Size>],
   from: [Size],
   field: Size,
-  is_left: [Bool],
-  is_trusted: [Bool],
-  is_voter: [Bool],
-  trusted_rows: [List<V>],
-  left: [List<V>],
-  sides: [List<Size>],
   at: Size,
 ) {
-  require are_left(is_left, rows, left)
-    and are_voters(is_voter, rows)
-    and are_flagged(is_trusted, rows, trusted_rows)
-  require divide_group(sides, rows, from, field) and at < rows.size
+  require divide_group(sides, @rows, from, field) and at < @rows.size
   require any side in sides { side.has(at) }
-  claim is_winner(step, sides, is_left, is_trusted, is_voter, at)
-    == wins(step, trusted_rows, left, rows[at], from, field)
+  claim @judge.is_winner(sides, at) == @wins(@rows[at], from, field)
 
   prove every side in sides {
     every other in side {
-      is_outranked(step, sides, is_left, is_trusted, is_voter, other)
-        == is_beaten(step, trusted_rows, left, rows[other], from, field)
+      @judge.is_outranked(sides, other) == @is_beaten(@rows[other], from, field)
     }
   } by {
-    outranked_row_is_beaten(
-      step, rows, from, field, is_left, is_trusted, is_voter, trusted_rows, left, sides, other,
-    )
+    @outranked_row_is_beaten(sides, from, field, other)
   }
 
-  sides_hold_group(sides, rows, from, field, at)
+  sides_hold_group(sides, @rows, from, field, at)
 }
 
 proof fn sides_hold_group<V: Exact + Equal>(
@@ -205,128 +123,117 @@ proof fn sides_hold_group<V: Exact + Equal>(
 }
 
 // A row that's outranked in none of the contests before this one isn't beaten in an earlier field.
-proof fn first_contest_is_first_loss<V: Exact + Equal>(
-  step: Step,
-  rows: [List<V>],
-  rules: [Rule],
+proof fn Hearing.first_contest_is_first_loss(
+  self,
   contests: [Contest],
-  is_left: [Bool],
-  is_trusted: [Bool],
-  is_voter: [Bool],
-  trusted_rows: [List<V>],
-  left: [List<V>],
+  rules: [Rule],
   at: Size,
   lost: Int,
 ) {
-  require are_left(is_left, rows, left)
-    and are_voters(is_voter, rows)
-    and are_flagged(is_trusted, rows, trusted_rows)
-  require are_contests(contests, rows, rules) and are_in_order(contests, rules)
-  require at < rows.size and 0 <= lost < contests.size
-  require is_outranked(step, contests[lost].sides, is_left, is_trusted, is_voter, at)
-  require every earlier in 0..lost {
-    not is_outranked(step, contests[earlier].sides, is_left, is_trusted, is_voter, at)
-  }
-
+  require are_contests(contests, @rows, rules) and are_in_order(contests, rules)
+  require at < @rows.size and 0 <= lost < contests.size
+  require @judge.is_outranked(contests[lost].sides, at)
+  require every earlier in 0..lost { not @judge.is_outranked(contests[earlier].sides, at) }
   claim loses_first(
-    step,
+    @judge.step,
     rules,
-    trusted_rows,
-    left,
-    rows[at],
+    @trusted_rows,
+    @left,
+    @rows[at],
     contests[lost].rule,
     contests[lost].field,
   )
 
   prove every each in contests {
     if each.has(at) {
-      is_outranked(step, each.sides, is_left, is_trusted, is_voter, at)
-        == is_beaten(step, trusted_rows, left, rows[at], rules[each.rule].from, each.field)
+      @judge.is_outranked(each.sides, at)
+        == @is_beaten(@rows[at], rules[each.rule].from, each.field)
     }
   } by {
-    from = rules[each.rule].from
-    outranked_row_is_beaten(
-      step, rows, from, each.field, is_left, is_trusted, is_voter, trusted_rows, left, each.sides,
-      at,
-    )
+    @outranked_row_is_beaten(each.sides, rules[each.rule].from, each.field, at)
   }
 }
 
-proof fn first_loss_is_grounded<V: Exact + Equal>(
-  ruling: Ruling,
-  rows: [List<V>],
-  rules: [Rule],
-  contests: [Contest],
-  is_left: [Bool],
-  is_trusted: [Bool],
-  is_voter: [Bool],
-  trusted_rows: [List<V>],
-  left: [List<V>],
+// The side that wins the contest has the value that wins, so the ruling tells of that truly.
+proof fn Hearing.ruling_tells_winning_value(
+  self,
+  sides: [List<Size>],
+  from: [Size],
   at: Size,
+  ruling: Ruling,
 ) {
-  require are_left(is_left, rows, left)
-    and are_voters(is_voter, rows)
-    and are_flagged(is_trusted, rows, trusted_rows)
-  require are_contests(contests, rows, rules) and are_in_order(contests, rules)
-  require at < rows.size and ruling.is_from_first_loss(contests, is_left, is_trusted, is_voter, at)
-  claim ruling.is_grounded(rows[at], rows, rules, trusted_rows, left)
+  require divide_group(sides, @rows, from, ruling.field) and at < @rows.size
+  require are_opposed(sides, at, ruling.rival)
+  require @judge.tells_winner(sides, ruling.has_winner, ruling.rival)
+  claim ruling.rival < @rows.size and clash(@rows[at], @rows[ruling.rival], from, ruling.field)
+  claim if ruling.has_winner {
+    @wins(@rows[ruling.rival], from, ruling.field)
+  } else {
+    every other in @left {
+      if agree(@rows[at], other, from) { not @wins(other, from, ruling.field) }
+    }
+  }
 
-  (step, field) = (ruling.step, ruling.field)
-  lost = contests.find_where(
-    each => is_outranked(step, each.sides, is_left, is_trusted, is_voter, at)
-  ) else return
-  prove contests[lost].rule == ruling.rule and contests[lost].field == field
-  (sides, from) = (contests[lost].sides, rules[ruling.rule].from)
-  prove tells_winner(step, sides, is_left, is_trusted, is_voter, ruling.has_winner, ruling.rival)
-  first_contest_is_first_loss(
-    step, rows, rules, contests, is_left, is_trusted, is_voter, trusted_rows, left, at, lost,
-  )
-  sides_hold_group(sides, rows, from, field, at)
+  sides_hold_group(sides, @rows, from, ruling.field, at)
   prove every side in sides {
     every other in side {
-      is_winner(step, sides, is_left, is_trusted, is_voter, other)
-        == wins(step, trusted_rows, left, rows[other], from, field)
+      @judge.is_winner(sides, other) == @wins(@rows[other], from, ruling.field)
     }
   } by {
-    winner_has_winning_value(
-      step, rows, from, field, is_left, is_trusted, is_voter, trusted_rows, left, sides, other,
-    )
+    @winner_has_winning_value(sides, from, ruling.field, other)
   }
 }
 
-proof fn rulings_stay_grounded<V: Exact + Equal>(
-  step: Step,
+proof fn Hearing.first_loss_is_grounded(
+  self,
+  contests: [Contest],
+  rules: [Rule],
+  at: Size,
+  ruling: Ruling,
+) {
+  require are_contests(contests, @rows, rules) and are_in_order(contests, rules)
+  require at < @rows.size and @judge.explains_first_loss(ruling, contests, at)
+  claim ruling.is_true_of(@rows[at], @rows, rules)
+  claim ruling.is_grounded(@rows[at], @rows, rules, @trusted_rows, @left)
+
+  lost = contests.find_where(each => @judge.is_outranked(each.sides, at)) else return
+  prove @judge.explains(ruling, contests[lost], at)
+  @first_contest_is_first_loss(contests, rules, at, lost)
+  @ruling_tells_winning_value(contests[lost].sides, rules[ruling.rule].from, at, ruling)
+}
+
+// Judging the contests takes the rulings one step further.
+proof fn step_gives_rulings<V: Exact + Equal>(
+  judge: Judge,
+  contests: [Contest],
   rows: [List<V>],
   rules: [Rule],
-  contests: [Contest],
-  is_trusted: [Bool],
-  is_voter: [Bool],
   trusted_rows: [List<V>],
   before: [Ruling?],
   after: [Ruling?],
 ) {
-  spec is_left = before.map(ruling => ruling is none)
-  spec left = left_before(step, rules, trusted_rows, rows)
-
-  require are_left(is_left, rows, left)
-    and are_voters(is_voter, rows)
-    and are_flagged(is_trusted, rows, trusted_rows)
   require are_contests(contests, rows, rules) and are_in_order(contests, rules)
-  require are_judged(step, contests, is_trusted, is_voter, before, after)
-  require are_from_first_losses(contests, is_left, is_trusted, is_voter, after)
-  require are_grounded(before, rows, rules, trusted_rows)
+  require are_voters(judge.is_voter, rows) and are_flagged(judge.is_trusted, rows, trusted_rows)
+  require are_rulings_after(Int(judge.step), before, rows, rules, trusted_rows)
+  require judge.is_left == before.map(ruling => ruling is none)
+  require judge.has_judged(contests, before, after)
+  claim are_rulings_after(Int(judge.step) + 1, after, rows, rules, trusted_rows)
 
-  claim are_grounded(after, rows, rules, trusted_rows)
+  // The rows that have no ruling yet are those that the earlier steps left.
+  left = left_before(judge.step, rules, trusted_rows, rows)
+  fate_follows_from_left(judge.step, rules, trusted_rows, rows)
+  hearing = Hearing { judge, rows, trusted_rows, left }
 
-  prove every at: Size {
-    if at < rows.size and is_left[at] and after[at] is some(ruling) {
-      ruling.is_grounded(rows[at], rows, rules, trusted_rows, left)
+  // Just those of them that lose get one.
+  hearing.outranked_rows_lose(contests, rules)
+
+  // It's true, and names the row's first loss.
+  prove every at, row in rows {
+    if before[at] is none and after[at] is some(ruling) {
+      ruling.is_true_of(row, rows, rules)
+        and ruling.is_grounded(row, rows, rules, trusted_rows, left)
     }
   } by {
-    if after[at] is some(ruling) {
-      first_loss_is_grounded(
-        ruling, rows, rules, contests, is_left, is_trusted, is_voter, trusted_rows, left, at,
-      )
-    }
+    if after[at] is some(ruling) { hearing.first_loss_is_grounded(contests, rules, at, ruling) }
   }
 }
