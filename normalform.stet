@@ -38,7 +38,7 @@ import ./core/lossless { is_lossless, is_pieced_from }
 import ./core/meaning {
   all_fit, allows, are_below, are_minimal, are_within, fewer_rules_are_minimal, fits, follows,
   has_all, has_no_repeats, implies, is_ascending, is_needed, is_reduced, is_split, is_subset,
-  needs_all,
+  max_items, needs_all,
 }
 import ./core/outcomes { Outcome, are_outcomes, drafted, without_corrections }
 import ./core/preservation {
@@ -48,7 +48,7 @@ import ./core/rows {
   agree, all_differ, are_compatible, are_row_numbers, conflicts, contradict, differing_fields,
   find_unused, has_piece, have_size, is_piece, is_projection, obey, project, projection, rows_at,
 }
-import ./core/rules { Rule, all_fields, closure, determined_fields, key_of }
+import ./core/rules { Rule, all_positions, closure, determined_fields, key_of }
 import ./core/rulings { Ruling, find_rulings }
 import ./core/synthesis { synthesize }
 import ./core/third_form { is_in_a_key, is_key, is_third_normal_form, needs_a_key }
@@ -166,7 +166,7 @@ pub fn Schema.key(self) -> List<Text> {
   claim never panics
   claim @is_key_of(result, @fields) and are_distinct(result)
 
-  @key_names(all_fields(@fields.size), proof_only(@fields))
+  @key_names(all_positions(@fields.size), proof_only(@fields))
 }
 
 fn Schema.key_names(self, part: [Size], names: ProofOnly<List<Text>>) -> List<Text> {

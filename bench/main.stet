@@ -68,9 +68,9 @@ fn many_typos(schema: Schema, clean: [List<Text>], first_field: Size) {
     panic("the typos weren't corrected")
   }
 
-  sound = List.filled_by(rows.size, at => at).filter(at => at % 199 != 0)
-  checked = timed("sift, trusting all the sound rows", () => schema.sift(rows, sound))
-  if checked.kept != sifted.kept { panic("those aren't the sound rows") }
+  unspoilt = List.filled_by(rows.size, at => at).filter(at => at % 199 != 0)
+  checked = timed("sift, trusting all the unspoilt rows", () => schema.sift(rows, unspoilt))
+  if checked.kept != sifted.kept { panic("those aren't the unspoilt rows") }
 }
 
 // There are so few groups that every row is in a dispute over every field but the first two.

@@ -14,18 +14,18 @@ pub fn chase(width: Size, rules: [Rule], parts: [List<Size>]) -> List<List<Int>>
   proved require are_within(rules, width)
   claim result.size == parts.size and have_size(result, width) and obey_all(result, rules)
   claim start_at_zero(width, parts, result)
-  claim is_forced(width, rules, parts, result)
+  claim holds_in_every_join(width, rules, parts, result)
 
   var rows = first_rows(width, parts)
   ordered = upstream_first(width, rules)
   loop {
-    invariant start_at_zero(width, parts, rows) and is_forced(width, rules, parts, rows)
+    invariant start_at_zero(width, parts, rows) and holds_in_every_join(width, rules, parts, rows)
     decreases total(rows)
 
     spec at_first = total(rows)
     var has_changed = false
     for at, rule in ordered {
-      invariant start_at_zero(width, parts, rows) and is_forced(width, rules, parts, rows)
+      invariant start_at_zero(width, parts, rows) and holds_in_every_join(width, rules, parts, rows)
       invariant has_changed or obey_all(rows, ordered[..at])
 
       // A pass that changes anything lowers the total.
@@ -62,8 +62,9 @@ fn apply(
   parts: ProofOnly<List<List<Size>>>,
 ) -> Bool {
   proved require are_within(rules, width) and rules.has(rule)
-  proved require start_at_zero(width, parts, rows) and is_forced(width, rules, parts, rows)
-  claim start_at_zero(width, parts, rows) and is_forced(width, rules, parts, rows)
+  proved require start_at_zero(width, parts, rows)
+    and holds_in_every_join(width, rules, parts, rows)
+  claim start_at_zero(width, parts, rows) and holds_in_every_join(width, rules, parts, rows)
   claim if result { total(rows) < total(old rows) } else { rows == old rows and obey(rows, rule) }
 
   pairs = conflicts(rows, rule)
@@ -81,7 +82,9 @@ fn apply(
 
       spec was = rows
       equate(edit rows, field, first, second)
-      proof equating_is_forced(width, rules, parts, was, rows, field, first, second, rule.to)
+      proof equating_holds_in_every_join(
+        width, rules, parts, was, rows, field, first, second, rule.to,
+      )
     }
   }
 

@@ -4,7 +4,7 @@ part proofs/corrections
 
 import ./contests { rank }
 import ./drafts {
-  all_drafts, all_safe, all_sound, compatible_with, correction_of, draft_of, is_safe,
+  all_drafts, all_safe, all_surviving, compatible_with, correction_of, draft_of, is_safe,
   same_drafts_are_safe, speak_as_one, winners_give_same_values, with_values_of, with_winner,
 }
 import ./fates { fate, have_same_rows, is_beaten, left_before, wins }
@@ -38,17 +38,18 @@ pub fn with_corrections<V: Key + Copy + Owned>(
     ruling_gives_draft(rows, rules, trusted_rows, rulings, at)
   }
 
-  (changed, sound) = (outcomes.filter_map(each => each.corrected_row()), sound_rows(rows, rulings))
+  changed = outcomes.filter_map(each => each.corrected_row())
+  surviving = surviving_rows(rows, rulings)
   prove have_same_rows(changed, all_drafts(rules, trusted_rows, rows))
-  prove have_same_rows(sound, all_sound(rules, trusted_rows, rows))
+  prove have_same_rows(surviving, all_surviving(rules, trusted_rows, rows))
   proof same_drafts_are_safe(
     rules,
     changed,
-    sound,
+    surviving,
     all_drafts(rules, trusted_rows, rows),
-    all_sound(rules, trusted_rows, rows),
+    all_surviving(rules, trusted_rows, rows),
   )
-  safe = safe_drafts(changed, sound, rules)
+  safe = safe_drafts(changed, surviving, rules)
   prove every each in outcomes {
     if each is :corrected(_, row) { safe.has(row) == is_safe(rules, trusted_rows, rows, row) }
   }
@@ -60,12 +61,12 @@ pub fn with_corrections<V: Key + Copy + Owned>(
   outcomes
 }
 
-// The kept rows have to obey the rules, so a draft is dropped if it contradicts a sound row. Of
+// The kept rows have to obey the rules, so a draft is dropped if it contradicts a surviving row. Of
 // those that are left, any two that contradict each other are both dropped, so that order doesn't
 // matter.
 fn safe_drafts<V: Key + Copy + Owned>(
   take drafts: List<List<V>>,
-  sound: [List<V>],
+  surviving: [List<V>],
   rules: [Rule],
 ) -> Set<List<V>> {
   proved require every rule in rules {
@@ -73,29 +74,29 @@ fn safe_drafts<V: Key + Copy + Owned>(
   }
 
   proved require every rule in rules {
-    have_fields(sound, rule.from) and have_fields(sound, rule.to)
+    have_fields(surviving, rule.from) and have_fields(surviving, rule.to)
   }
 
   claim every row in old drafts {
-    result.has(row) == all_safe(rules, old drafts, sound).has(row)
+    result.has(row) == all_safe(rules, old drafts, surviving).has(row)
   }
 
-  fitting = uncontradicted(drafts, sound, rules)
-  prove have_same_rows(fitting, compatible_with(rules, old drafts, sound))
+  fitting = uncontradicted(drafts, surviving, rules)
+  prove have_same_rows(fitting, compatible_with(rules, old drafts, surviving))
   Set.of(uncontradicted(fitting, fitting, rules))
 }
 
 // Returns the rows that have no ruling.
-fn sound_rows<V: Key + Copy + Owned>(rows: [List<V>], rulings: [Ruling?]) -> List<List<V>> {
+fn surviving_rows<V: Key + Copy + Owned>(rows: [List<V>], rulings: [Ruling?]) -> List<List<V>> {
   proved require rulings.size == rows.size
   claim are_unruled(result, rows, rulings)
 
-  var sound = List<List<V>>()
+  var surviving = List<List<V>>()
   for at, row in rows {
-    if rulings[at] is none { sound.push(row) }
+    if rulings[at] is none { surviving.push(row) }
   }
 
-  sound
+  surviving
 }
 
 // Corrects each row whose ruling has a winner, whatever its draft then contradicts.

@@ -5,7 +5,7 @@ import ./lookups { MatchCounter, lookup_after }
 import ./meaning { are_below, are_within, is_split }
 import ./plan { JoinStep, Planner, is_plan, plan_by_rules }
 import ./rows { have_shape }
-import ./rules { Rule, all_fields, reach }
+import ./rules { Rule, all_positions, reach }
 
 // A plan for each of hundreds of tables would take far longer than the join.
 const max_starts = 8
@@ -80,7 +80,7 @@ fn with_fewest_matches<V: Key + Copy + Owned>(
 fn largest_first<V: Key + Copy + Owned>(tables: [[List<V>]]) -> List<Size> {
   claim result.size == tables.size and every table in result { table < tables.size }
 
-  all_fields(tables.size).map(table => (-tables[table].size, table)).sorted().map(pair => pair.1)
+  all_positions(tables.size).map(table => (-tables[table].size, table)).sorted().map(pair => pair.1)
 }
 
 // It takes one step that multiplies the rows, and one that may then find no match for them.

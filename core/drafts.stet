@@ -7,7 +7,7 @@ import ./fates {
   backers, fate, have_same_rows, is_beaten, kept_rows_agree, left_before, same_rows_are_as_many,
   same_rows_have_same_fates, same_rows_survive, survivors, wins, without_repeats,
 }
-import ./meaning { agreement_follows, are_within, follows }
+import ./meaning { agreement_follows, are_within, follows, max_items }
 import ./rows { agree, all_differ, are_compatible, are_uncontradicted }
 import ./rules { Rule }
 import ./rulings { Step }
@@ -16,7 +16,7 @@ import ./rulings { Step }
 // so only that gives all that `from` determines.
 pub spec fn is_taken(step: Step, rules: [Rule], from: [Size], lost: Size, at: Int) -> Bool {
   // With a call such as `Size.of` here, an importer couldn't prove `must not panic`.
-  if step == :overruled { 0 <= at < 1 << 48 and follows(rules, from, [at]) } else { at == lost }
+  if step == :overruled { 0 <= at < max_items and follows(rules, from, [at]) } else { at == lost }
 }
 
 // The row, but with its rival's values in the fields that it takes.
@@ -136,7 +136,7 @@ pub spec fn all_drafts<V: Exact + Equal>(
 }
 
 // The rows that survive all three steps.
-pub spec fn all_sound<V: Exact + Equal>(
+pub spec fn all_surviving<V: Exact + Equal>(
   rules: [Rule],
   trusted_rows: [List<V>],
   rows: [List<V>],
@@ -159,13 +159,14 @@ pub spec fn compatible_with<V: Exact + Equal>(
   rows.filter(row => every other in others { are_compatible(rules, row, other) })
 }
 
-// A draft fits if it contradicts no sound row, and is safe if it also contradicts none that fits.
+// A draft fits if it contradicts no surviving row, and is safe if it also contradicts none that
+// fits.
 pub spec fn all_safe<V: Exact + Equal>(
   rules: [Rule],
   drafts: [List<V>],
-  sound: [List<V>],
+  surviving: [List<V>],
 ) -> [List<V>] {
-  fitting = compatible_with(rules, drafts, sound)
+  fitting = compatible_with(rules, drafts, surviving)
   compatible_with(rules, fitting, fitting)
 }
 
@@ -175,7 +176,7 @@ pub spec fn is_safe<V: Exact + Equal>(
   rows: [List<V>],
   changed: List<V>,
 ) -> Bool {
-  all_safe(rules, all_drafts(rules, trusted_rows, rows), all_sound(rules, trusted_rows, rows))
+  all_safe(rules, all_drafts(rules, trusted_rows, rows), all_surviving(rules, trusted_rows, rows))
     .has(changed)
 }
 

@@ -8,7 +8,7 @@ import ./plan { JoinStep }
 import ./rows {
   agree, all_differ, by_piece, has_piece, have_shape, have_size, is_piece, project, projection,
 }
-import ./rules { Rule, all_fields, flagged_columns, mark }
+import ./rules { Rule, all_positions, flagged_columns, mark }
 
 // The pieces of rows that one step can add, by their values for the fields that are filled already.
 type Index<V: Key + Copy + Owned> {

@@ -5,6 +5,9 @@
 
 import ./rules { Rule }
 
+// The most items that code's lists can have, as `Size.max_items()` says. A proof's have no limit.
+pub const max_items = 1 << 48
+
 pub spec fn has_all(agreed: [Bool], fields: [Size]) -> Bool {
   every field in fields { agreed.get(field) == true }
 }
@@ -149,7 +152,7 @@ pub proof fn no_field_is_left_out(
   parts: [List<Size>],
   everything: [Size],
 ) {
-  require everything.size == width <= 1 << 48 and every at, field in everything { field == at }
+  require everything.size == width <= max_items and every at, field in everything { field == at }
   require are_within(rules, width) and all_fit(rules, parts)
   require any part in parts {
     follows(rules, part, everything) and every field in part { field < width }

@@ -4,7 +4,7 @@
 
 import ./meaning { are_below, are_within, has_no_repeats, is_split }
 import ./rows { project }
-import ./rules { Rule, all_fields, closure, flagged_columns, mark, unknown }
+import ./rules { Rule, all_positions, closure, flagged_columns, mark, unknown }
 
 // Looks in one table for the values of some of its columns, given those that earlier steps found.
 // It's settled if the rules let it find only one row.
@@ -113,10 +113,10 @@ pub fn Planner.new(width: Size, rules: [Rule], parts: [List<Size>], first: Size)
 
   var filled = List.filled(width, false)
   for field in parts[first] { filled[field] = true }
-  waiting = all_fields(parts.size)
+  waiting = all_positions(parts.size)
     .filter(table => table != first)
     .map(table => assess(rules, parts[table], table, filled))
-  step = JoinStep { table: first, columns: all_fields(parts[first].size), is_settled: false }
+  step = JoinStep { table: first, columns: all_positions(parts[first].size), is_settled: false }
   Planner { rules, parts, steps: [step], filled, waiting }
 }
 
@@ -208,7 +208,7 @@ fn next_step(
   chosen = waiting.remove(choice)
   JoinStep {
     table: chosen.table,
-    columns: all_fields(chosen.column_count),
+    columns: all_positions(chosen.column_count),
     is_settled: chosen.is_settled(),
   }
 }

@@ -70,7 +70,7 @@ test "the same goes for any lossless split that keeps every rule" (seed: u32) {
   for _ in 0..20 {
     rules = random_rules(edit rng)
     var parts = List.filled(3, List<Size>())
-    for field in all_fields(7) {
+    for field in all_positions(7) {
       for _ in 0..3 { parts[rng.below(3)].push_unique(field) }
     }
 

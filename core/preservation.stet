@@ -4,7 +4,7 @@ import ./cover { minimized }
 import ./meaning {
   all_fit, are_below, are_minimal, are_within, fits, follows, has_all, implies, is_split, is_subset,
 }
-import ./rules { Rule, closure, determines, is_forced, mark, unknown }
+import ./rules { Rule, closure, determines, flags_follow, mark, unknown }
 
 // Looking at this part alone, the fields that two rows agree on determine no others.
 pub spec fn is_closed_in(rules: [Rule], part: [Size], agreed: [Bool]) -> Bool {
@@ -69,13 +69,13 @@ fn steps_from(width: Size, rules: [Rule], parts: [List<Size>], start: [Size]) ->
   var known = List.filled(width, false), steps = List<Rule>()
   _ = mark(edit known, start)
   loop {
-    invariant has_all(known, start) and is_forced(steps, start, known)
+    invariant has_all(known, start) and flags_follow(steps, start, known)
     decreases unknown(known)
 
     spec before = known
     count = steps.size
     for at, part in parts {
-      invariant has_all(known, start) and is_forced(steps, start, known)
+      invariant has_all(known, start) and flags_follow(steps, start, known)
       invariant steps.size > count or every done in parts[..at] { is_closed_in(rules, done, known) }
       invariant if steps.size == count {
         known == before

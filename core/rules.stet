@@ -16,10 +16,11 @@ pub fn Rule.fits_in(self, part: [Size]) -> Bool {
   @from.all(field => part.has(field)) and @to.all(field => part.has(field))
 }
 
-pub fn all_fields(width: Size) -> List<Size> {
-  claim result.size == width and every at, field in result { field == at }
+// Lists the positions of this many fields, columns or tables, from 0.
+pub fn all_positions(count: Size) -> List<Size> {
+  claim result.size == count and every at, position in result { position == at }
 
-  List.filled_by(width, field => field)
+  List.filled_by(count, at => at)
 }
 
 // Returns the positions in the part of those fields whose flags are set.
@@ -28,25 +29,25 @@ pub fn flagged_columns(part: [Size], flags: [Bool]) -> List<Size> {
   claim has_no_repeats(result) and are_below(result, part.size)
   claim every column, field in part { result.has(column) == flags[field] }
 
-  all_fields(part.size).filter(column => flags[part[column]])
+  all_positions(part.size).filter(column => flags[part[column]])
 }
 
 // Returns a flag for each field, which says whether `start` determines it.
 pub fn closure(width: Size, rules: [Rule], start: [Size]) -> List<Bool> {
   proved require are_within(rules, width) and are_below(start, width)
   claim result.size == width and has_all(result, start) and allows(rules, result)
-  claim is_forced(rules, start, result)
+  claim flags_follow(rules, start, result)
 
   var known = List.filled(width, false)
   _ = mark(edit known, start)
   loop {
-    invariant known.size == width and has_all(known, start) and is_forced(rules, start, known)
+    invariant known.size == width and has_all(known, start) and flags_follow(rules, start, known)
     decreases unknown(known)
 
     spec before = known
     var has_grown = false
     for at, rule in rules {
-      invariant known.size == width and has_all(known, start) and is_forced(rules, start, known)
+      invariant known.size == width and has_all(known, start) and flags_follow(rules, start, known)
       invariant if has_grown {
         unknown(known) < unknown(before)
       } else {
@@ -61,7 +62,7 @@ pub fn closure(width: Size, rules: [Rule], start: [Size]) -> List<Bool> {
 }
 
 // Any two rows that obey the rules and agree on `start` also agree on each known field.
-pub spec fn is_forced(rules: [Rule], start: [Size], known: [Bool]) -> Bool {
+pub spec fn flags_follow(rules: [Rule], start: [Size], known: [Bool]) -> Bool {
   every agreed: List<Bool> {
     if allows(rules, agreed) and has_all(agreed, start) {
       every field in 0..known.size {
@@ -97,7 +98,7 @@ pub fn determined_fields(width: Size, rules: [Rule], start: [Size]) -> List<Size
   claim has_no_repeats(result) and are_below(result, width)
   claim every field in 0..width { result.has(field) == follows(rules, start, [field]) }
 
-  flagged_columns(all_fields(width), closure(width, rules, start))
+  flagged_columns(all_positions(width), closure(width, rules, start))
 }
 
 // Counts the fields that `start` determines.

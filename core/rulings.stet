@@ -1,8 +1,9 @@
 // Decides which rows to set aside, from the contests that they're in.
 
-part proofs/fates
-part proofs/rulings
-part proofs/winners
+part proofs/rulings/judging
+part proofs/rulings/losers
+part proofs/rulings/steps
+part proofs/rulings/winners
 
 import ./contests {
   Contest, are_contests, are_in_order, are_sides, are_voters, clash, concur, count_votes,

@@ -7,7 +7,7 @@ import ./meaning {
   all_fit, allows, are_below, are_minimal, are_within, follows, has_all, has_no_repeats, implies,
   is_reduced, is_split, is_subset, larger_parts_fit, no_field_is_left_out, smaller_rules_fit,
 }
-import ./rules { Rule, all_fields, closure, determines, is_forced, key_of }
+import ./rules { Rule, all_positions, closure, determines, flags_follow, key_of }
 import ./third_form {
   are_linked, are_links, is_made_of, is_subject, is_third_normal_form, kept_rules_are_tidy,
   key_is_third_normal_form, same_rules_same_form, share_a_subject, subject_is_third_normal_form,
@@ -24,18 +24,18 @@ pub fn synthesize(width: Size, rules: [Rule]) -> Design {
   claim every part in result.parts { is_third_normal_form(rules, part) }
   claim is_split(width, result.parts) and is_lossless(width, rules, result.parts)
 
-  declared = minimal_cover(width, rules)
-  cover = lean_cover(width, proof_only(rules), declared)
+  minimal = minimal_cover(width, rules)
+  restated = lean_cover(width, proof_only(rules), minimal)
 
   // Keys that determine each other, such as a customer's number and e-mail address, share a part.
   // The links between them can make other rules redundant, and those have to go, or a part could
   // hold a field that depends on its keys only by way of another field.
-  links = links_between_keys(width, cover)
-  spec minimal = cover
-  var kept = links + cover
+  links = links_between_keys(width, restated)
+  spec unlinked = restated
+  var kept = links + restated
   drop_redundant(width, edit kept, links.size)
 
-  proof kept_rules_are_tidy(rules, minimal, links, kept)
+  proof kept_rules_are_tidy(rules, unlinked, links, kept)
   groups = by_subject(width, kept)
   var parts = groups.map(group => fields_of(group))
 
@@ -51,7 +51,7 @@ pub fn synthesize(width: Size, rules: [Rule]) -> Design {
   drop_contained(edit parts)
   proof larger_parts_fit(kept, before, parts)
 
-  everything = all_fields(width)
+  everything = all_positions(width)
   add_key(width, rules, edit parts, everything)
 
   spec unsorted = parts
@@ -62,9 +62,9 @@ pub fn synthesize(width: Size, rules: [Rule]) -> Design {
   proof no_field_is_left_out(width, kept, parts, everything)
   proof kept_key_is_lossless(width, rules, kept, parts, everything)
 
-  // The user knows the declared rules, so the restated ones only stand in if those don't all fit.
-  if declared.all(rule => parts.any(part => rule.fits_in(part))) {
-    return Design { parts, kept: declared }
+  // The user knows the minimal cover, so the restated rules only stand in if it doesn't all fit.
+  if minimal.all(rule => parts.any(part => rule.fits_in(part))) {
+    return Design { parts, kept: minimal }
   }
 
   // The links have shaped the parts, but may say again what other rules do.
@@ -134,7 +134,7 @@ fn by_closure(width: Size, rules: [Rule]) -> Map<List<Bool>, List<Rule>> {
 
   claim every known, group in result {
     group.size > 0 and known.size == width and allows(rules, known) and every rule in group {
-      rules.has(rule) and has_all(known, rule.from) and is_forced(rules, rule.from, known)
+      rules.has(rule) and has_all(known, rule.from) and flags_follow(rules, rule.from, known)
     }
   }
 

@@ -98,16 +98,17 @@ proof fn sides_are_candidates<V: Key + Copy + Owned>(
 
   first = rows[sides[0][0]]
 
-  // Without these steps, the search is too long for some of an importer's types of value.
+  // Without the steps below, the search is too long for some of an importer's types of value.
+  // The rows that have the shared values are those of the first row's group.
   prove every row in rows {
     has_values(fields, row, from, shared) == agree(first, row, places)
   }
 
-  // As above.
+  // So each candidate lists just the rows of that group that have its value.
   prove every i, each in candidates {
     each.is_true_of(fields, from, shared, fields[field], rows)
   } by {
-    // As above.
+    // A value is the same by its field's name as by its position.
     name_has_value(fields, field, rows, each.value)
     prove agree(first, rows[sides[i][0]], places)
   }
@@ -135,7 +136,7 @@ proof fn ranked_candidates_make_dispute<V: Key + Copy + Owned>(
     unranked,
   )
 
-  // As above.
+  // The field is on the dependency's right. An importer's short search needs this step.
   prove is_named(schema.fields, rule.to, dependency.to) and dependency.to.has(dispute.field)
 }
 

@@ -118,7 +118,7 @@ proof fn only_a_key_determines(rules: [Rule], field: Size, part: [Size], from: L
 }
 
 proof fn same_fields_are_normal(schema: Schema, part: [Size], names: [Text]) {
-  require part.size <= 1 << 48
+  require part.size <= max_items
     and schema.are_same(part, names)
     and is_third_normal_form(schema.rules, part)
   claim schema.has_third_normal_form(names)

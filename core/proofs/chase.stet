@@ -40,7 +40,12 @@ spec fn Joined.is_like(self, width: Size, rows: [List<Int>]) -> Bool {
 }
 
 // The chase has only made values the same if they're the same in every real join.
-pub spec fn is_forced(width: Size, rules: [Rule], parts: [List<Size>], rows: [List<Int>]) -> Bool {
+pub spec fn holds_in_every_join(
+  width: Size,
+  rules: [Rule],
+  parts: [List<Size>],
+  rows: [List<Int>],
+) -> Bool {
   every joined: Joined {
     if joined.is_possible(width, rules, parts) { joined.is_like(width, rows) }
   }
@@ -103,7 +108,7 @@ proof fn equating_lowers_the_total(
   prove every at, row in before { after[at].sum() == row.sum() - row[field] + after[at][field] }
 }
 
-proof fn equating_is_forced(
+proof fn equating_holds_in_every_join(
   width: Size,
   rules: [Rule],
   parts: [List<Size>],
@@ -114,10 +119,10 @@ proof fn equating_is_forced(
   second: Size,
   fields: [Size],
 ) {
-  require start_at_zero(width, parts, before) and is_forced(width, rules, parts, before)
+  require start_at_zero(width, parts, before) and holds_in_every_join(width, rules, parts, before)
   require must_agree(width, rules, parts, first, second, fields) and fields.has(field)
   require is_equated(before, after, field, first, second)
-  claim start_at_zero(width, parts, after) and is_forced(width, rules, parts, after)
+  claim start_at_zero(width, parts, after) and holds_in_every_join(width, rules, parts, after)
 }
 
 pub proof fn zero_row_is_lossless(
@@ -129,7 +134,7 @@ pub proof fn zero_row_is_lossless(
 ) {
   require chased.size == parts.size
     and have_size(chased, width)
-    and is_forced(width, rules, parts, chased)
+    and holds_in_every_join(width, rules, parts, chased)
   require chased.has(zeros) and every value in zeros { value == 0 }
   claim is_lossless(width, rules, parts)
 

@@ -3,15 +3,15 @@
 part of corrections
 
 spec fn are_unruled<V: Exact + Equal>(
-  sound: [List<V>],
+  surviving: [List<V>],
   rows: [List<V>],
   rulings: [Ruling?],
 ) -> Bool {
   rows.size == rulings.size
     and (every at, row in rows {
-      if rulings[at] is none { sound.has(row) }
+      if rulings[at] is none { surviving.has(row) }
     })
-    and every each in sound {
+    and every each in surviving {
       any at, row in rows { rulings[at] is none and row == each }
     }
 }

@@ -5,17 +5,20 @@ part of drafts
 pub proof fn same_drafts_are_safe<V: Exact + Equal>(
   rules: [Rule],
   drafts: [List<V>],
-  sound: [List<V>],
+  surviving: [List<V>],
   other_drafts: [List<V>],
-  other_sound: [List<V>],
+  other_surviving: [List<V>],
 ) {
-  require have_same_rows(drafts, other_drafts) and have_same_rows(sound, other_sound)
-  claim have_same_rows(all_safe(rules, drafts, sound), all_safe(rules, other_drafts, other_sound))
+  require have_same_rows(drafts, other_drafts) and have_same_rows(surviving, other_surviving)
+  claim have_same_rows(
+    all_safe(rules, drafts, surviving),
+    all_safe(rules, other_drafts, other_surviving),
+  )
 
   // The same drafts fit.
-  same_rows_are_compatible(rules, drafts, sound, other_drafts, other_sound)
-  fitting = compatible_with(rules, drafts, sound)
-  other_fitting = compatible_with(rules, other_drafts, other_sound)
+  same_rows_are_compatible(rules, drafts, surviving, other_drafts, other_surviving)
+  fitting = compatible_with(rules, drafts, surviving)
+  other_fitting = compatible_with(rules, other_drafts, other_surviving)
 
   // So the same ones contradict none that fits.
   same_rows_are_compatible(rules, fitting, fitting, other_fitting, other_fitting)
@@ -86,7 +89,7 @@ pub proof fn compatible_rows_speak_as_one<V: Exact + Equal>(
   rules: [Rule],
   trusted_rows: [List<V>],
 ) {
-  require are_within(rules, width) and width <= 1 << 48
+  require are_within(rules, width) and width <= max_items
   require every a in trusted_rows {
     every b in trusted_rows { are_compatible(rules, a, b) }
   }
@@ -240,9 +243,9 @@ pub proof fn same_rows_have_same_corrections<V: Exact + Equal>(
       == correction_of(rules, other_trusted_rows, other_rows, row)
   }
 
-  (sound, other_sound) =
-    (all_sound(rules, trusted_rows, rows), all_sound(rules, other_trusted_rows, other_rows))
-  prove have_same_rows(sound, other_sound) by {
+  (surviving, other_surviving) =
+    (all_surviving(rules, trusted_rows, rows), all_surviving(rules, other_trusted_rows, other_rows))
+  prove have_same_rows(surviving, other_surviving) by {
     same_rows_have_same_fates(rules, trusted_rows, rows, other_trusted_rows, other_rows)
   }
 
@@ -254,5 +257,5 @@ pub proof fn same_rows_have_same_corrections<V: Exact + Equal>(
 
   (drafts, other_drafts) =
     (all_drafts(rules, trusted_rows, rows), all_drafts(rules, other_trusted_rows, other_rows))
-  same_drafts_are_safe(rules, drafts, sound, other_drafts, other_sound)
+  same_drafts_are_safe(rules, drafts, surviving, other_drafts, other_surviving)
 }

@@ -1,4 +1,4 @@
-// Why judging the contests gives each row the fate that its values call for.
+// Why the rows that are outranked in a contest are just those that lose by their values.
 
 part of rulings
 
