@@ -10,8 +10,19 @@ part disputes
 part own_split
 part sifting
 part tables
-part terms
 part violations
+
+// The terms that the claims use, in the user's own field names. None of this is built.
+part terms/decomposition
+part terms/dependencies
+part terms/disputes
+part terms/names
+part terms/own_split
+part terms/sifting
+part terms/tables
+part terms/violations
+
+// These carry what core/ proves about positions over to those terms.
 part proofs/disputes
 part proofs/keys
 part proofs/lost
