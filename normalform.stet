@@ -36,7 +36,7 @@ import ./core/contests {
   Contest, are_contests, are_voters, clash, count_votes, cover_clashes, divide_group, find_contests,
   find_voters, shared_values,
 }
-import ./core/corrections { draft_differs, with_corrections }
+import ./core/corrections { differing_fields, draft_differs, with_corrections }
 import ./core/cover { grouped, minimal_cover }
 import ./core/drafts {
   compatible_rows_speak_as_one, correction_of, is_kept_when_correcting,
@@ -56,8 +56,8 @@ import ./core/preservation {
   are_unmet, follows_in_parts, is_closed_in, is_rest_of, keeps_most, kept_rules, unmet,
 }
 import ./core/rows {
-  agree, all_differ, are_compatible, are_row_numbers, conflicts, contradict, differing_fields,
-  find_unused, has_piece, have_size, is_piece, is_projection, obey, project, projection, rows_at,
+  agree, all_differ, are_compatible, are_row_numbers, conflicts, contradict, find_unused, has_piece,
+  have_size, is_piece, is_projection, obey, project, projection, rows_at,
 }
 import ./core/rules { Rule, all_positions, closure, determined_fields, key_of }
 import ./core/rulings { Ruling, find_rulings }

@@ -2,15 +2,16 @@
 
 part proofs/corrections
 
+import ./compatible { uncontradicted }
 import ./contests { rank }
 import ./drafts {
   all_drafts, all_safe, all_surviving, compatible_with, correction_of, draft_of, is_safe,
   same_drafts_are_safe, speak_as_one, winners_give_same_values, with_values_of, with_winner,
 }
 import ./fates { fate, have_same_rows, is_beaten, left_before, wins }
-import ./meaning { are_below, are_within, follows }
+import ./meaning { are_below, are_within, follows, is_ascending }
 import ./outcomes { Outcome, are_outcomes, drafted, without_corrections }
-import ./rows { agree, differ_in_just, have_fields, have_size, uncontradicted }
+import ./rows { agree, have_fields, have_size }
 import ./rules { Rule, determined_fields }
 import ./rulings { Ruling, are_rulings }
 
@@ -146,4 +147,23 @@ fn draft<V: Key + Copy + Owned>(take row: List<V>, rival: [V], fields: [Size]) -
 
   for field in fields { row[field] = rival[field] }
   row
+}
+
+spec fn differ_in_just<V: Exact + Equal>(a: [V], b: [V], fields: [Size]) -> Bool {
+  a.size == b.size
+    and are_below(fields, a.size)
+    and every field in 0..a.size { fields.has(field) == (a[field] != b[field]) }
+}
+
+// Lists the fields in which a row and its draft differ, each of which has a correction.
+pub fn differing_fields<V: Key + Copy>(a: [V], b: [V]) -> List<Size> {
+  proved require a.size == b.size
+  claim is_ascending(result) and differ_in_just(a, b, result)
+
+  var fields = List<Size>()
+  for field, value in a {
+    if value != b[field] { fields.push(field) }
+  }
+
+  fields
 }

@@ -3,12 +3,13 @@
 
 part proofs/drafts
 
+import ./compatible { are_uncontradicted }
 import ./fates {
   backers, fate, have_same_rows, is_beaten, kept_rows_agree, left_before, same_rows_are_as_many,
   same_rows_have_same_fates, same_rows_survive, survivors, wins, without_repeats,
 }
 import ./meaning { agreement_follows, are_within, follows, max_items }
-import ./rows { agree, all_differ, are_compatible, are_uncontradicted }
+import ./rows { agree, all_differ, are_compatible }
 import ./rules { Rule }
 import ./rulings { Step }
 

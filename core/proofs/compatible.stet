@@ -1,6 +1,6 @@
 // Why two witnesses can stand for a whole group of rows.
 
-part of rows
+part of compatible
 
 // A wanted group has two witnesses that differ, or else one that's like all of its rows.
 spec fn are_witnesses<V: Key + Copy + Owned>(
