@@ -16,6 +16,11 @@ import ./trimming { trim }
 
 pub data Design { parts: List<List<Size>>, kept: List<Rule> }
 
+// The cover names only the record's fields, and says just what the rules do.
+spec fn is_cover(width: Size, rules: [Rule], cover: [Rule]) -> Bool {
+  are_within(cover, width) and implies(rules, cover) and implies(cover, rules)
+}
+
 pub fn synthesize(width: Size, rules: [Rule]) -> Design {
   proved require width > 0 and are_within(rules, width)
   claim implies(rules, result.kept) and implies(result.kept, rules)
@@ -25,6 +30,19 @@ pub fn synthesize(width: Size, rules: [Rule]) -> Design {
   claim is_split(width, result.parts) and is_lossless(width, rules, result.parts)
 
   minimal = minimal_cover(width, rules)
+  (parts, shaping) = shape_parts(width, rules, minimal)
+  kept = rules_to_list(width, rules, parts, minimal, shaping)
+  Design { parts, kept }
+}
+
+// Returns the parts, and the restated rules that shaped them.
+fn shape_parts(width: Size, rules: [Rule], minimal: [Rule]) -> (List<List<Size>>, List<Rule>) {
+  proved require width > 0 and are_within(rules, width)
+  proved require is_cover(width, rules, minimal) and are_minimal(rules, minimal)
+  claim is_cover(width, rules, result.1) and all_fit(result.1, result.0)
+  claim every part in result.0 { is_third_normal_form(rules, part) }
+  claim is_split(width, result.0) and is_lossless(width, rules, result.0)
+
   restated = lean_cover(width, proof_only(rules), minimal)
 
   // Keys that determine each other, such as a customer's number and e-mail address, share a part.
@@ -61,16 +79,31 @@ pub fn synthesize(width: Size, rules: [Rule]) -> Design {
   prove (every part in unsorted { parts.has(part) }) and every part in parts { unsorted.has(part) }
   proof no_field_is_left_out(width, kept, parts, everything)
   proof kept_key_is_lossless(width, rules, kept, parts, everything)
+  (parts, kept)
+}
 
-  // The user knows the minimal cover, so the restated rules only stand in if it doesn't all fit.
+// Chooses the rules that the parts list. The user knows the minimal cover, so the rules that shaped
+// the parts only stand in if it doesn't all fit.
+fn rules_to_list(
+  width: Size,
+  rules: [Rule],
+  parts: [List<Size>],
+  minimal: [Rule],
+  shaping: [Rule],
+) -> List<Rule> {
+  proved require are_within(rules, width)
+  proved require is_cover(width, rules, minimal) and are_minimal(rules, minimal)
+  proved require is_cover(width, rules, shaping) and all_fit(shaping, parts)
+  claim is_cover(width, rules, result) and are_minimal(rules, result) and all_fit(result, parts)
+
   if minimal.all(rule => parts.any(part => rule.fits_in(part))) {
-    return Design { parts, kept: minimal }
+    minimal
+  } else {
+    // The links between keys may say again what other rules do.
+    needed = minimized(width, rules, shaping)
+    proof smaller_rules_fit(shaping, needed, parts)
+    needed
   }
-
-  // The links have shaped the parts, but may say again what other rules do.
-  needed = minimized(width, rules, kept)
-  proof smaller_rules_fit(kept, needed, parts)
-  Design { parts, kept: needed }
 }
 
 // Restates a minimal cover of the rules, so that no subject names a field that it could do without.
