@@ -1,7 +1,8 @@
 # normalform
-A wide record that repeats a customer's address on every order invites contradictions. List its fields and say which ones determine others, and this package proposes smaller record types in third normal form. It splits your rows into those types and rejoins them, corrects or sets aside those that contradict each other, and can test a split of your own.
+A wide record that repeats a customer's address on every order invites contradictions. You list its fields and say which ones determine others, and this package proposes smaller record types in third normal form. It splits your rows into those types and rejoins them. It can also correct or set aside rows that contradict each other, and test a split of your own.
 
-Add it to a program with `stet add PATH_TO_THIS_FOLDER shop/normalform`, where `shop` is any scope that you like.
+## Splitting your rows
+Add the package to your program with `stet add PATH_TO_THIS_FOLDER shop/normalform`, where `shop` is any scope that you like. Then put this in src/main.stet, and run it with `stet run`.
 
 ```stet
 import shop/normalform { Dependency, Schema }
@@ -31,45 +32,41 @@ customer, address: 2 rows
 rejoining (order=0, customer=1, address=0) and (order=2, customer=0, address=0) would invent (order=0, customer=0, address=0)
 ```
 
-A row is a list with one value for each field, in the schema's order. The values can be of any one type that can be a Map's key, such as Text, Int, an optional or a variant of your own, but not a float. demo/main.stet is a longer example.
+A row is a list with one value for each field, in the schema's order. Rows and tables are numbered from 0, as you passed them. The values can be of any one type that can be a Map's key, such as Text, Int or a variant of your own, but not a float. demo/main.stet is a longer example.
 
 | Call | What it does |
 |-|-|
-| `Schema(fields, dependencies)` | Declares the wide record. It fails if there are no fields, or a name is repeated or unknown. |
-| `schema.minimal_dependencies()` | Returns the dependencies without what's redundant. |
-| `schema.key()` | Returns fields that determine all the others, with none to spare. |
-| `schema.determined_by(names)` | Returns all the fields that these ones determine. |
-| `schema.violations(rows)` | Returns each dependency that the rows break, with pairs of rows that break it. |
-| `schema.disputes(rows)` | Returns each group of rows that disagree in a field, with the competing values and their votes. |
-| `schema.sift(rows, trusted, correct)` | Returns the rows that are `kept`, which are ready to split, an entry for each that's `set_aside`, and any `corrections`. By default, no row is trusted and none is corrected. |
-| `schema.propose()` | Returns a `Decomposition` in third normal form. |
-| `schema.check(parts)` | Tests your own split, and returns `:lossless(decomposition)` or `:lossy(counterexample)`. |
-| `schema.invented_rows(parts, rows, limit)` | Returns up to `limit` rows that your split would invent from these real ones. |
-| `decomposition.types` | The smaller record types, each with its `fields`, `key` and `dependencies`. |
-| `decomposition.lost_dependencies()` | Returns the declared dependencies that your own types can't enforce by themselves. |
-| `decomposition.split(rows)` | Returns a table for each type. It fails with `Contradictions` if the rows break a dependency. |
-| `decomposition.rejoin(tables)` | Returns the wide rows, which obey your dependencies. It refuses edited tables that contradict themselves or have a row with no match. |
-| `decomposition.rejoin_matched(tables)` | Returns a plain inner join, which leaves out a row that has no match. **It checks no dependency**, so if Ann has two addresses, each of her orders comes back twice. |
+| `Schema(fields, dependencies)` | It declares the wide record, and fails if there are no fields, or a name is repeated or unknown. |
+| `schema.propose()` | It returns a `Decomposition`, whose `types` each have `fields`, a `key` and `dependencies`. |
+| `decomposition.split(rows)` | It returns a table for each type, or fails with `Contradictions` if the rows break a dependency. |
+| `decomposition.rejoin(tables)` | It returns the wide rows, or refuses edited tables as described below. |
+| `decomposition.rejoin_matched(tables)` | It returns a plain inner join, which leaves out a row that has no match. **It checks no dependency**, so if Ann has two addresses, each of her orders comes back twice. |
+| `schema.minimal_dependencies()` | It returns the dependencies without what's redundant. |
+| `schema.key()` | It returns fields that determine all the others. |
+| `schema.determined_by(names)` | It returns all the fields that these ones determine. |
+| `schema.violations(rows)` | It returns each dependency that the rows break, with pairs of rows that break it. |
+| `schema.disputes(rows)` | It returns each group of rows that disagree in a field, with the competing values and their votes. |
+| `schema.sift(rows, trusted, correct)` | It returns the rows that are `kept`, an entry for each that's `set_aside`, and any `corrections`. By default, no row is trusted or corrected. |
+| `schema.check(parts)` | It tests your own split, and returns `:lossless(decomposition)` or `:lossy(counterexample)`. |
+| `schema.invented_rows(parts, rows, limit)` | It returns up to `limit` rows that your split would invent from these real ones. |
+| `decomposition.lost_dependencies()` | It returns the declared dependencies that your own types can't enforce by themselves. |
 
-Take the `minimal_dependencies`, one field on the right at a time. If each fits in some proposed type, then every type lists just those that fit in it. Otherwise the types list others that together say the same, so a type may list a dependency that you didn't declare, or none.
-
-`rejoin` fails with the first of these that applies:
-1. `TableError`: the tables don't have the types' shape.
-2. `TableContradictions`: two rows of one table break one of the `dependencies` that its type lists. It gives the first such `table`, and its `violations` in the type's order, as in "in table 1, rows 0 and 2 break customer -> address". Rows are numbered from 0 within that table, as you passed it, and a row that's repeated exactly is no contradiction. This is found before anything is joined.
-3. `Unmatched`: a table's row would be left out.
-4. `Contradictions`: each table is sound, but the wide rows break a declared dependency, as they can if your split has `lost_dependencies`. Look its row numbers up in what `rejoin_matched` returns for the same tables.
-
-Everything is done in memory. In bench/main.stet, a million rows of six texts split in about 2 s and rejoin in about 3 s, and 200 record types are proposed for 2,000 fields in about 0.1 s. `rejoin`'s checks take about as long as a call of `violations`. Some inputs take far longer:
-- The time to design can grow with the fourth power of the schema's size, or worse. A chain of 600 dependencies takes about a second, but `check` can take 20 s on a ring of 400.
-- If a split of yours is lossy or has `lost_dependencies`, a join counts the matches in your rows to choose an order for its tables. Where it finds no good order, the time can still grow with the square of the rows, or worse. Take the parts (a, b), (b, c), (c, d), (d, a), with no dependencies, and the rows (x, 0, 0, 0), (1, x, 1, 1), (2, 2, x, 2), (3, 3, 3, x), (x, 4, 4, 4) and so on. `invented_rows` takes about 12 s for 20,000 of those.
-- The split (order, status), (status, item), (order, item) joins quickly whenever some order of its parts would. No order is good if a third of the rows share an order, a third an item and a third a status, and all their other values differ. That takes about 5 s for 20,000 rows.
-- On edited tables, and in `invented_rows`, a join may try many combinations that lead to no row. `limit` doesn't bound those.
+You can edit the tables before you rejoin them, so `rejoin` fails with the first of these that applies:
+1. `TableError` means that the tables don't have the types' shape.
+2. `TableContradictions` means that two rows of one table break a dependency that its type lists.
+3. `Unmatched` means that a table's row would be left out.
+4. `Contradictions` means that the wide rows break a declared dependency, as they can if your split has `lost_dependencies`. Look its row numbers up in what `rejoin_matched` returns for the same tables.
 
 ## Dirty rows
-One typo stops `split`. `disputes` shows where the rows disagree, and `sift` sets the doubtful ones aside so that you can split the rest.
+One typo stops `split`. `disputes` shows where the rows disagree, and `sift` sets the doubtful ones aside or corrects them, so that you can split the rest.
 
 ```stet
 import shop/normalform { Dependency, Schema }
+
+fn print_split(schema: Schema, rows: [List<Text>]) {
+  tables = schema.propose().split(rows)
+  for each in tables { Console.print("{each.fields.join(", ")}: {each.rows.size} rows") }
+}
 
 fn main() {
   schema = Schema(
@@ -96,9 +93,15 @@ fn main() {
   // Bob has just moved. Row 5 was checked by hand, or his old address would have outvoted it.
   sifted = schema.sift(rows, trusted: [5])
   for entry in sifted.set_aside { Console.print("{entry}") }
+  print_split(schema, sifted.kept)
 
-  tables = schema.propose().split(sifted.kept)
-  for each in tables { Console.print("{each.fields.join(", ")}: {each.rows.size} rows") }
+  // This corrects rows instead of setting them aside. Nothing is trusted, so it undoes Bob's move.
+  corrected = schema.sift(rows, correct: true)
+  for each in corrected.corrections {
+    Console.print("row {each.row}'s {each.field} was {each.old_value}, and is now {each.new_value}")
+  }
+
+  print_split(schema, corrected.kept)
 }
 ```
 ```text
@@ -113,79 +116,28 @@ row 2 is overruled: its address differs from row 5's, breaking customer -> addre
 row 4 is overruled: its address differs from row 5's, breaking customer -> address
 order, customer: 3 rows
 customer, address: 2 rows
-```
-
-**The majority can be wrong.** When a customer has just moved, the old address has more votes than the new one. And a row that's set aside takes its whole order with it, as Bob's two older ones show. So read `set_aside`, mend those rows and sift again, or have `sift` correct them, as shown below.
-
-A `Dispute` has a declared `dependency`, one `field` on its right, the values that its group has `shared` on the left, and the `candidates`. Each of those has a `value`, its `votes` and all of its `rows`. A value has one vote for each different row that holds it, so an exact repeat adds none. Candidates come by most votes, and then by first row. Disputes come in the order of your dependencies, then of the fields on the right, then of each group's first row.
-
-`sift` takes three steps. Each judges all the dependencies at once, and sees only the rows that were left when it began.
-
-| `step` | Sets aside a row that | Its `rival` is |
-|-|-|-|
-| `:overruled` | contradicts a trusted row, whatever the votes | the first trusted row in that dispute |
-| `:outvoted` | has a value with fewer votes than another, in some dispute | the first row of that dispute's first value |
-| `:undecided` | is still in any dispute | that dispute's first row with a different value |
-
-The `kept` rows are in your order, with any repeats, and are unchanged unless you ask for corrections. Each `SetAside` has its `row` and `step`, and the `dependency`, `field` and `rival` of the first dispute that put it out. Rows are always numbered as you passed them, from 0. A rival may have been set aside too.
-
-Both calls fail with `WrongSize` as `split` does. After that, `sift` fails with `NoSuchRow` for the first trusted number that isn't a row's, and then with `Contradictions` if the trusted rows contradict each other.
-
-In bench/main.stet, with a million rows and five typos in each thousand, each call takes about as long as splitting the clean rows. It takes up to three times as long if nearly all the rows are trusted, or are in disputes over many fields.
-
-### Correcting the typos
-With `correct: true`, the three steps judge your rows in the same way. A row that's overruled or outvoted is then corrected, and kept in its place. An undecided row is still set aside.
-- An overruled row takes its trusted rival's value in every field that the left of its entry's dependency determines, directly or through your other dependencies. With `customer -> street, zip` and `zip -> city`, trusting Bob's newest row gives his older ones its street, zip and city.
-- An outvoted row changes in just one field, which is the one that its entry would have named, since nobody has checked its rival.
-
-```stet
-import shop/normalform { Dependency, Schema }
-
-fn main() {
-  schema = Schema(
-    ["order", "customer", "address"],
-    [Dependency(["order"], ["customer", "address"]), Dependency(["customer"], ["address"])],
-  )
-
-  rows: List<List<Text>> = [
-    ["1", "Ann", "Elm Stt"],
-    ["2", "Ann", "Elm St"],
-    ["3", "Bob", "Oak Rd"],
-    ["4", "Ann", "Elm St"],
-    ["5", "Bob", "Oak Rd"],
-    ["6", "Bob", "Ash Ln"],
-  ]
-
-  sifted = schema.sift(rows, correct: true)
-  for each in sifted.corrections {
-    Console.print("row {each.row}'s {each.field} was {each.old_value}, and is now {each.new_value}")
-  }
-
-  for entry in sifted.set_aside { Console.print("{entry}") }
-
-  tables = schema.propose().split(sifted.kept)
-  for each in tables { Console.print("{each.fields.join(", ")}: {each.rows.size} rows") }
-}
-```
-```text
 row 0's address was Elm Stt, and is now Elm St
 row 5's address was Ash Ln, and is now Oak Rd
 order, customer: 6 rows
 customer, address: 2 rows
 ```
 
-**A wrong majority now overwrites a right value, so read the `corrections`.** Bob had moved, and his new address has just been replaced by his old one. With `trusted: [5]`, his two older orders would have been corrected instead.
+A value has one vote for each different row that holds it. `sift` takes three steps, and gives each row that it puts out a `rival`, which is a row that it contradicts.
+1. A row is *overruled* if it contradicts a trusted row, whatever the votes.
+2. A row is *outvoted* if its value has fewer votes than another in some dispute.
+3. A row is *undecided* if it's still in any dispute.
 
-Each `field` that changes has a `Correction`, with its `old_value` and `new_value`, and the `row`, `step`, `dependency` and `rival` that the row's entry would have had. They come by row, and then in the schema's order of fields. Each repeat of a row has its own. The new value is the rival's as you passed it, even if the rival is itself corrected or set aside.
+**The majority can be wrong.** When a customer has just moved, the old address has more votes than the new one. And a row that's set aside takes its whole order with it, as Bob's two older ones show. So read `set_aside`, and then mend those rows or have `sift` correct them.
 
-The kept rows still have to split, and not depend on the order of yours. So an overruled or outvoted row stays in `set_aside`, with its usual entry and no correction, if:
-1. The lead in its dispute is tied, as with two votes each for Elm and Ash and one for its own Fir.
-2. With all of its changes made, it would contradict a row that's kept without the option. An outvoted row with two typos usually does, since only one field is changed.
+### Correcting
+With `correct: true`, an overruled row takes its rival's value in every field that's determined by the left of the first dependency that overrules it, directly or through your other dependencies. An outvoted row changes in just one field, since nobody has checked its rival. The row is then kept in its place, unless one of these holds:
+1. The lead in its dispute is tied.
+2. With all of its changes made, it would contradict a row that's kept without correcting. An outvoted row with two typos usually does.
 3. With all of its changes made, it would contradict another corrected row that passes those two tests. Then both stay aside.
 
-On the million rows in bench/main.stet, sifting with corrections takes under twice as long as splitting the clean rows, or about three times as long with 20 fields that are nearly all in dispute. Correcting every one of a million rows takes about 4 s.
+**A wrong majority overwrites a right value, so read the `corrections`.** In the example, Bob's new address was replaced by his old one. With `trusted: [5]`, his two older orders would have been corrected instead.
 
-**Correcting can lose a sale, even when the majority is right.** If Bob's order number is mistyped as Ann's, his row takes her name. If it then repeats one of hers, both are in `kept`, but `split` stores them once. The rows can't tell this from a line that was entered twice, once with the wrong name. To notice it, look for kept rows that are the same, but were different as you passed them, and check those by hand before you split:
+**Correcting can lose a sale, even when the majority is right.** If Bob's order number is mistyped as Ann's, his row takes her name. If it then repeats one of hers, `split` stores the two as one. The rows can't tell this from a line that was entered twice. So before you split, check by hand any kept rows that are the same, but were different as you passed them. This finds them:
 
 ```stet
 import shop/normalform { Dependency, Schema }
@@ -219,98 +171,66 @@ rows 0 and 2 will be stored as one
 4 rows were kept, and 3 came back
 ```
 
-### Wide rows
-Disputes and corrections take memory in proportion to the fields. For that, the `dependency` of each, and a dispute's `shared` values, are `Frozen`, so that many can hold one copy. You can read, print, index and pass those as if they weren't. To compare one with a plain value, add `.value`, and to build one, use `Frozen.of`.
-
-```stet
-import shop/normalform { Dependency, Schema }
-
-fn main() {
-  home = Dependency(["customer"], ["street", "zip"])
-  schema = Schema(["customer", "street", "zip"], [home])
-  rows: List<List<Text>> = [["Bob", "Oak", "11"], ["Bob", "Ash", "22"]]
-
-  for each in schema.disputes(rows) {
-    if each.dependency.value == home and each.shared.value == ["Bob"] {
-      Console.print("{each.dependency.from[0]} {each.shared[0]} has a disputed {each.field}")
-    }
-  }
-
-  for each in schema.sift(rows, trusted: [1], correct: true).corrections {
-    if each.dependency.value == home {
-      Console.print("{each.old_value} became {each.new_value}, by {each.dependency}")
-    }
-  }
-}
-```
-```text
-customer Bob has a disputed street
-customer Bob has a disputed zip
-Oak became Ash, by customer -> street, zip
-11 became 22, by customer -> street, zip
-```
+To save memory, a dispute's `dependency` and `shared` values, and a correction's `dependency`, are `Frozen`. You can read and print them as usual. To compare one with a plain value, add `.value`, as in `dispute.shared.value == ["Bob"]`, and to build one, use `Frozen.of`.
 
 ## What's proved
-Rows:
-- Rows that obey the dependencies split and rejoin to exactly the same set, with a proposal or with a split of yours that `check` accepted (proved.stet).
-- `split` refuses rows of the right size exactly when two of them break a dependency, and reports them in pairs. Each pair really breaks its dependency, and of any two rows that do, at least one is named.
-- `rejoin` and `rejoin_matched` return just the wide rows that match a row of every table, even if the tables were edited. Neither returns a row twice, and no table from `split` repeats one.
-- The rows that `rejoin` returns obey every declared dependency, however the tables were edited.
-- `rejoin` refuses tables exactly when one of its four failures applies, and fails with the first that does.
-- `TableContradictions` names the first table that breaks one of its type's dependencies. Each pair really breaks the dependency that it's named for, and of any two rows there that break one, at least one is named. A `Contradictions` from `rejoin` holds just what `violations` says of the rows from `rejoin_matched`.
-- The row that `Unmatched` names really has no match. The row or table that a `WrongSize` or a `TableError` names really has that fault.
+About splitting and rejoining:
+- Rows that obey the dependencies split and rejoin to exactly the same set, with a proposal or with a split of yours that `check` accepted.
+- `split` refuses rows of the right size exactly when two of them break a dependency. Each pair that it reports really does, and of any two rows that do, at least one is named.
+- `rejoin` and `rejoin_matched` return just the wide rows that match a row of every table, each once. No table from `split` repeats a row.
+- However the tables were edited, the rows that `rejoin` returns obey every declared dependency. It fails exactly when one of its four failures applies, and with the first that does.
+- A field, a row, a trusted number or a table that any failure names really has that fault.
 
-Disputes and sifting:
-- Each dispute is a whole group of rows, with two or more different values in order of their votes. Each value lists just the rows that hold it, in ascending order, and has a vote for each different one. Every row that contradicts another is in a dispute over that dependency and field.
-- The kept rows obey every declared dependency, with or without corrections, and include every trusted row unchanged.
-- Every row is either kept or set aside, never both, and both lists are in your order. A row that's set aside really contradicts its rival, in the dependency and field that are named.
-- A row is set aside or corrected exactly when it's overruled, outvoted or undecided, and its entry or correction says which.
-- No value changes without a correction that gives its row, its field, what it was and what it became. Corrections come by row and then by field, and each really changes a value, to that of a rival that the row really contradicted.
-- An overruled row that's corrected takes a trusted row's values in just the fields that are determined by the left of the first dependency that overrules it. An outvoted one changes in just one field.
-- Without `correct: true`, there are no corrections. With it, an overruled or outvoted row is corrected exactly when none of the three exceptions under "Correcting the typos" applies. An undecided row never is.
-- Every row that's kept without `correct: true` is also kept with it, unchanged (proved.stet).
-- Reordering or repeating rows, with the same ones trusted, never changes which are kept, or the set of rows that correcting gives (proved.stet). Reordering your dependencies can change what's corrected.
-- `disputes` fails only for a row of the wrong size. `sift` fails exactly when one of its three failures applies, and with the first that does. `NoSuchRow` names the first number that isn't a row's, and each pair in its `Contradictions` is two trusted rows that really break that dependency.
-
-Dependencies and proposals:
-- The minimal dependencies say just what the declared ones do, and taking any field from either side of one would change that. No two have the same fields on the left.
-- The name in a `FieldError` really is repeated, unknown or left out, as it says.
-- `determined_by` returns just the fields that are determined by those you pass, each once.
-- By your declared dependencies, the schema's key determines every field, and each type's key determines that type's fields. No key has a field to spare.
-- Every proposed type is in third normal form. That doesn't mean that every fact is stored once: with `street, city -> zip` and `zip -> city`, a zip's city is repeated for each street.
-- Every declared dependency follows from those kept in the proposed types, and a proposal's `lost_dependencies` is empty.
-- In a proposal or a split of yours, a type's dependencies name only its own fields, say nothing that the declared ones don't, and have no field to spare on either side.
-
-Your own split:
+About the design:
+- The minimal dependencies say just what the declared ones do, and have no field to spare on either side. No two have the same left.
+- `determined_by` returns just the fields that are determined. The schema's key determines every field, each type's key determines that type's fields, and no key has a field to spare.
+- Every proposed type is in third normal form, and every declared dependency follows from those that the proposed types list.
+- In any split, a type's dependencies name only its own fields, follow from the declared ones, and have no field to spare.
 - When `check` calls a split lossy, its example obeys the dependencies, and the row that it shows really is invented.
-- `invented_rows` returns every row that your split invents, or `limit` of them if there are more. It returns no other row, and none twice.
-- `lost_dependencies` returns just the declared dependencies that don't follow from the types' own, each with just the fields that don't. No other choice of true dependencies for those types would have kept them.
+- `invented_rows` returns just the rows that your split invents, each once, up to `limit`.
+- `lost_dependencies` returns just what doesn't follow from the types' own dependencies. No other choice of true dependencies for those types would have kept it.
 
-Every call ends, and none panics, with the exceptions below.
+About dirty rows:
+- Each dispute is a whole group of rows, with its values in order of their votes. Every row that contradicts another is in a dispute over that dependency and field.
+- The kept rows obey every declared dependency, and include every trusted row unchanged.
+- Every row is either kept or set aside, never both, and both lists are in your order. A row that's set aside really contradicts its rival, in the dependency and field that are named.
+- Just the rows that are overruled, outvoted or undecided are set aside or corrected. They're corrected only if you ask, and then exactly as "Correcting" says. An undecided row never is.
+- No value changes without a correction that gives its row, its field, what it was and what it became.
+- Every row that's kept without correcting is also kept with it, unchanged.
+- Reordering or repeating rows, with the same ones trusted, never changes which are kept, or the set of rows that correcting gives.
+- `disputes` fails only for a row of the wrong size. `sift` fails only for that, for a trusted number that isn't a row's, or for trusted rows that contradict each other.
 
-### Where the proofs stop
-- The kept rows are proved to agree with each other, and not to be right. If the typo is in an order's number, correcting can give that row another order's customer, and so lose a sale.
-- A call can run out of memory, and nothing proves how long it takes.
-- If your values are of a recursive type, comparing a very deep one can run out of stack.
-- The rules about rows are proved for values of Text and Int, except that those marked "proved.stet" are proved only for Text. The same code runs for other types.
-- The proofs take the claims of Stet's standard library as given.
+Every call ends, and none panics unless memory runs out, or a value of your own recursive type is too deep to compare.
 
-`stet add` still reports "1 unproved guard that could panic and 5 loops that may not terminate. Its claims may rule those out." They do. To have your own project check that, write `must not panic` and `must terminate` above your `main`. Your project repeats many of the package's proofs, so the first `stet add` or `stet prove` takes a minute or two on four cores, or longer if you use several types of value.
+The rules about rows are proved for values of Text and Int, and the same code runs for other types. The round trip and the two rules that compare calls of `sift` are proved only for Text, in proved.stet. The proofs take the claims of Stet's standard library as given.
 
 ## What's only tested
-- No proposed type's fields are all in another, no two have keys that determine each other, and a proposed type's dependencies name no field twice. These are tested on random schemas of up to 70 fields.
-- So are the order of a proposal's types and fields, the order of what `determined_by` and `lost_dependencies` return, and which key is preferred.
-- So is the rule that proposed types list just the minimal dependencies, if those all fit.
-- A proposed type repeats no field that its keys could do without, on random schemas of up to six fields. Third normal form alone would let any field of a key repeat.
-- No type has a dependency that follows from different ones in other types, on random schemas of up to six fields. The same dependency is listed in each type that has all of its fields.
-- A contradicting row is reported once for each dependency, and paired with the first row that has its determining values. Broken dependencies come in the schema's order, or in the type's.
-- `rejoin` refuses a table that contradicts itself without joining anything. This is tested on tables that would make 2^40 rows.
-- If a split keeps every dependency, rejoining its unedited tables finds one match in each, after the first. This is tested on seven fields.
-- A join finds a quick order for its tables, however the parts and fields are listed. This is tested on rings of three to five parts, with 20,000 to 60,000 rows.
-- `Unmatched` names the first row that has no match, on random tables of up to six fields.
-- The order of disputes and of values that have the same votes, that no dispute is listed twice for one dependency, and which dispute and rival an entry or a correction names, are compared with a slow model on random rows. So are the pairs that `sift` lists when trusted rows contradict each other, with those from `split`.
+- The order of a proposal's types and fields is tested on random schemas, as are the order of other lists of fields or dependencies, and which key is preferred.
+- So is the tidiness of a proposal. No type's fields are all in another, no two types have keys that determine each other, and no type repeats a field that its keys could do without.
+- So is which dependencies a type lists. None follows from different ones in other types. In a proposal, none names a field twice, and if the minimal dependencies all fit, each type lists just those that fit in it.
+- Which pairs a failure reports, which row `Unmatched` names, the order of disputes and of tied values, and which dispute and rival an entry or a correction names, are compared with a slow model on random rows.
 - The wording of messages, and which of several equivalent dependencies are kept, are tested by example.
+- Speed and memory are only tested, on up to a million rows. The tests show that a join chooses a quick order, that it finds one match in each later table if the split keeps every dependency, and that a table that contradicts itself is refused before anything is joined.
 
-Most of what's proved is also compared with slow versions of the textbook definitions, in tests/.
+Most of what's proved is also compared with slow versions of the textbook definitions, in tests/. `stet test --scripts` runs those tests, the examples above and the benchmark in bench/.
 
-`stet test --scripts` also adds the package to a new project, where it runs the examples above. It runs the benchmark too, which checks its answers, measures the memory that disputes and corrections take on up to 400 fields, and joins 10,000 tables on Wasm's small stack. A proof can pass here and fail in a user's project, so after you change or prune one, also run slow/importer.sh, which proves the demo there from scratch, and slow/other_values.sh, which proves an importer that has its own type of value.
+## Limits
+The answers have these limits:
+- The kept rows agree with each other, but they may not be right, as the warnings above show.
+- A right row that's outvoted stays aside, even if the rows that outvoted it are corrected to its value.
+- Reordering your dependencies can change what's corrected.
+- Third normal form can still repeat a fact. With `street, city -> zip` and `zip -> city`, all three fields stay in one type, which repeats a zip's city for each street.
+- A type may list a dependency that you didn't declare, or none. That can happen in your own split, and in a proposal if one of the minimal dependencies fits in no type.
+- If a table breaks its key, but its type lists no such dependency, `rejoin` refuses it only as `Unmatched`, and shows no pair of rows.
+
+Everything is done in memory. A million rows of six texts split in about 2 s and rejoin in about 3 s. If they have a few typos in each thousand, listing the disputes, sifting or correcting takes up to about three times as long as a clean split. Proposing 200 types for 2,000 fields takes about 0.1 s. These inputs take far longer:
+- On a million rows of 200 Ints in one group, sifting or correcting takes up to about nine times as long as a clean split.
+- The time to design can grow with the fourth power of the schema's size, or worse. A chain of 600 dependencies takes about a second, but `check` can take 20 s on a ring of 400.
+- Designing is slow for tens of thousands of dependencies, as a tool might mine from your rows, even on few fields. `propose` takes about 30 s for 30,000 of them on 18 fields.
+- If your split is lossy or loses a dependency, a join looks for a good order for its tables. Where it finds none, the time can grow with the square of the rows, or worse. Here are two such splits, with no dependencies:
+  - The split (order, status), (status, item), (order, item) is quick whenever some order of its parts would be. None is if a third of the rows share an order, a third an item and a third a status, and all their other values differ. That takes about 5 s for 20,000 rows.
+  - The split (a, b), (b, c), (c, d), (d, a) takes about 12 s in `invented_rows` for the 20,000 rows (x, 0, 0, 0), (1, x, 1, 1), (2, 2, x, 2), (3, 3, 3, x), (x, 4, 4, 4) and so on.
+- On edited tables, and in `invented_rows`, a join may try many combinations that lead to no row. `limit` doesn't bound those.
+- Refusing tables that break a key that their types don't list can take exponential time. Take `id -> xN, yN` and `xN -> yN`, for N from 1 to 27. List each part (id, yN) first, with the rows (1, 1) and (1, 2), and then each (id, xN) and (xN, yN), with the row (1, 1). `rejoin` takes about 70 s to refuse those 108 rows, and each further N doubles that.
+
+Your project repeats many of the package's proofs, so the first `stet add` or `stet prove` takes a few minutes, or longer if you use several types of value. `stet add` also reports "1 unproved guard that could panic and 5 loops that may not terminate. Its claims may rule those out." They do, and your project checks that if you write `must not panic` and `must terminate` above your `main`.

@@ -16,7 +16,7 @@ block() {
   ' "$package/README.md"
 }
 
-for example in 1 2 3 4 5; do
+for example in 1 2 3; do
   block stet $example >src/main.stet
   block text $example >expected.txt
   stet run >printed.txt

@@ -45,6 +45,22 @@ test "a field that's determined through another is corrected by the dependency t
   }
 }
 
+test "a caller can read, print and compare what's frozen in a dispute or a correction" {
+  home = Dependency(["customer"], ["street", "zip"])
+  schema = Schema(["customer", "street", "zip"], [home])
+  rows = lists("Bob Oak 11; Bob Ash 22")
+
+  disputes = schema.disputes(rows)
+  expect disputes.all(one => one.dependency.value == home and one.shared.value == ["Bob"])
+  expect disputes.map(one => "{one.dependency.from[0]} {one.shared[0]}: {one.field}")
+    == ["customer Bob: street", "customer Bob: zip"]
+
+  corrections = schema.sift(rows, trusted: [1], correct: true).corrections
+  expect corrections.all(one => one.dependency.value == home)
+  expect corrections.map(one => "{one.old_value} became {one.new_value}, by {one.dependency}")
+    == ["Oak became Ash, by customer -> street, zip", "11 became 22, by customer -> street, zip"]
+}
+
 test "an outvoted row may change in just one field, so it stays aside" {
   rows = lists("1 Bob Oak York 11; 2 Bob Oak York 11; 3 Bob Ash Hull 22")
   dependency = cities().dependencies[1]
