@@ -77,6 +77,8 @@ pub type Planner {
   // The counts are up to date, so a table that has more settled columns has one to fill.
   claim every each in @waiting { each.is_current(@parts, @filled) }
 
+pub spec fn Planner.has_waiting(self) -> Bool { @waiting.size > 0 }
+
 pub spec fn Planner.is_waiting_for(self, table: Size) -> Bool {
   table < @parts.size and any each in @waiting { each.table == table }
 }
@@ -121,7 +123,7 @@ pub fn Planner.new(width: Size, rules: [Rule], parts: [List<Size>], first: Size)
 }
 
 pub fn Planner.is_done(self) -> Bool {
-  claim if result { is_plan(@steps, @parts) }
+  claim if result { is_plan(@steps, @parts) } else { @has_waiting() }
 
   @waiting.is_empty()
 }
@@ -130,7 +132,7 @@ pub fn Planner.is_done(self) -> Bool {
 // one can give only one row, even in just some of its columns, it's the only choice. Otherwise
 // they're all those that share the most fields with the earlier steps.
 pub fn Planner.best_tables(self) -> List<Size> {
-  proved require not @is_done()
+  proved require @has_waiting()
   claim result.size > 0 and every table in result { @is_waiting_for(table) }
 
   best =
