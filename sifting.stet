@@ -202,7 +202,7 @@ fn Schema.sifted<V: Key + Copy + Owned>(
     invariant every each in corrections { each.is_true_of(@fields, @dependencies, rows) }
     invariant come_in_order(@fields, corrections)
     invariant every done in 0..at {
-      if (old outcomes)[done] is :corrected(_, changed) {
+      if (old outcomes)[done] is :corrected((_, changed)) {
         turn(corrections, @fields, done, rows[done], changed)
       }
     }
@@ -213,7 +213,7 @@ fn Schema.sifted<V: Key + Copy + Owned>(
         proof named_rows_clash(self, ruling.rule, ruling.field, rows[at], rows[ruling.rival])
         set_aside.push(@entry(at, ruling))
       }
-      :corrected(ruling, changed) => {
+      :corrected((ruling, changed)) => {
         corrections.append(@corrections(rows, at, ruling, changed, frozen))
         kept.push(changed)
       }

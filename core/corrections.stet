@@ -20,7 +20,7 @@ pub fn with_corrections<V: Key + Copy + Owned>(
   width: Size,
   rows: [List<V>],
   rules: [Rule],
-  rulings: [Ruling?],
+  rulings: [Frozen<Ruling>?],
   trusted_rows: ProofOnly<List<List<V>>>,
 ) -> List<Outcome<V>> {
   proved require are_within(rules, width) and have_size(rows, width)
@@ -39,7 +39,7 @@ pub fn with_corrections<V: Key + Copy + Owned>(
     ruling_gives_draft(rows, rules, trusted_rows, rulings, at)
   }
 
-  changed = outcomes.filter_map(each => each.corrected_row())
+  changed = outcomes.filter_map(each => if each is :corrected((_, row)) { copy row } else { none })
   surviving = surviving_rows(rows, rulings)
   prove have_same_rows(changed, all_drafts(rules, trusted_rows, rows))
   prove have_same_rows(surviving, all_surviving(rules, trusted_rows, rows))
@@ -52,11 +52,11 @@ pub fn with_corrections<V: Key + Copy + Owned>(
   )
   safe = safe_drafts(changed, surviving, rules)
   prove every each in outcomes {
-    if each is :corrected(_, row) { safe.has(row) == is_safe(rules, trusted_rows, rows, row) }
+    if each is :corrected((_, row)) { safe.has(row) == is_safe(rules, trusted_rows, rows, row) }
   }
 
   for edit each in outcomes {
-    if each is :corrected(ruling, row) and not safe.has(row) { each = :set_aside(ruling) }
+    if each is :corrected((ruling, row)) and not safe.has(row) { each = :set_aside(ruling) }
   }
 
   outcomes
@@ -88,7 +88,10 @@ fn safe_drafts<V: Key + Copy + Owned>(
 }
 
 // Returns the rows that have no ruling.
-fn surviving_rows<V: Key + Copy + Owned>(rows: [List<V>], rulings: [Ruling?]) -> List<List<V>> {
+fn surviving_rows<V: Key + Copy + Owned>(
+  rows: [List<V>],
+  rulings: [Frozen<Ruling>?],
+) -> List<List<V>> {
   proved require rulings.size == rows.size
   claim are_unruled(result, rows, rulings)
 
@@ -105,7 +108,7 @@ fn with_drafts<V: Key + Copy + Owned>(
   width: Size,
   rows: [List<V>],
   rules: [Rule],
-  rulings: [Ruling?],
+  rulings: [Frozen<Ruling>?],
 ) -> List<Outcome<V>> {
   proved require are_within(rules, width) and have_size(rows, width)
   proved require rulings.size == rows.size and every at, row in rows {
@@ -132,7 +135,7 @@ fn with_drafts<V: Key + Copy + Owned>(
         draft(row, rows[ruling.rival], [ruling.field])
       }
 
-      outcomes[at] = :corrected(ruling, changed)
+      outcomes[at] = :corrected(Box.of((ruling, changed)))
     }
   }
 

@@ -4,18 +4,22 @@ import ./drafts { with_values_of }
 import ./rules { Rule }
 import ./rulings { Ruling, Step }
 
-// A row that has a ruling is either set aside, or corrected to the row that's given.
-pub type Outcome<V: Key + Copy + Owned> = kept | set_aside(Ruling) | corrected(Ruling, List<V>)
+// A row that has a ruling is either set aside, or corrected to the row that's given. Every row has
+// an outcome and few are corrected, so that case is boxed to keep the list small.
+pub type Outcome<V: Key + Copy + Owned> =
+  | kept
+  | set_aside(Frozen<Ruling>)
+  | corrected(Box<(Frozen<Ruling>, List<V>)>)
 
 pub spec fn Outcome.step(self) -> Step? {
   match self {
     :kept => none
-    :set_aside(ruling) | :corrected(ruling, _) => ruling.step
+    :set_aside(ruling) | :corrected((ruling, _)) => ruling.step
   }
 }
 
-pub fn Outcome.corrected_row(self) -> List<V>? {
-  if self is :corrected(_, changed) { changed } else { none }
+pub spec fn Outcome.corrected_row(self) -> List<V>? {
+  if self is :corrected((_, changed)) { changed } else { none }
 }
 
 // What the row becomes by this ruling.
@@ -39,7 +43,7 @@ pub spec fn are_outcomes<V: Key + Copy + Owned>(
     match outcomes[at] {
       :kept => true
       :set_aside(ruling) => ruling.is_true_of(row, rows, rules)
-      :corrected(ruling, changed) => {
+      :corrected((ruling, changed)) => {
         ruling.is_true_of(row, rows, rules)
           and ruling.has_winner
           and drafted(row, ruling, rows, rules) == changed
@@ -49,6 +53,6 @@ pub spec fn are_outcomes<V: Key + Copy + Owned>(
 }
 
 // Sets aside each row that has a ruling.
-pub fn without_corrections<V: Key + Copy + Owned>(rulings: [Ruling?]) -> List<Outcome<V>> {
+pub fn without_corrections<V: Key + Copy + Owned>(rulings: [Frozen<Ruling>?]) -> List<Outcome<V>> {
   rulings.map(each => if each is some(ruling) { :set_aside(ruling) } else { :kept })
 }

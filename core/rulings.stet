@@ -70,7 +70,7 @@ pub spec fn Ruling.is_grounded<V: Exact + Equal>(
 // which is from that step, and is true and grounded.
 spec fn are_rulings_after<V: Exact + Equal>(
   count: Int,
-  rulings: [Ruling?],
+  rulings: [Frozen<Ruling>?],
   rows: [List<V>],
   rules: [Rule],
   trusted_rows: [List<V>],
@@ -89,7 +89,7 @@ spec fn are_rulings_after<V: Exact + Equal>(
 }
 
 pub spec fn are_rulings<V: Exact + Equal>(
-  rulings: [Ruling?],
+  rulings: [Frozen<Ruling>?],
   rows: [List<V>],
   rules: [Rule],
   trusted_rows: [List<V>],
@@ -97,13 +97,14 @@ pub spec fn are_rulings<V: Exact + Equal>(
   are_rulings_after(Step.all.size, rulings, rows, rules, trusted_rows)
 }
 
-// Returns a ruling for each row, or none if it's kept. Setting rows aside can only shrink a
-// contest, so the same ones serve for every step.
+// Returns a ruling for each row, or none if it's kept. The rows of one side share a frozen ruling,
+// which keeps the list small. Setting rows aside can only shrink a contest, so the same ones serve
+// for every step.
 pub fn find_rulings<V: Key + Copy + Owned>(
   rows: [List<V>],
   rules: [Rule],
   trusted: [Int],
-) -> List<Ruling?> {
+) -> List<Frozen<Ruling>?> {
   spec trusted_rows = rows_at(rows, trusted)
 
   proved require every rule in rules { have_fields(rows, rule.from) and have_fields(rows, rule.to) }
@@ -116,7 +117,7 @@ pub fn find_rulings<V: Key + Copy + Owned>(
     sides_are_apart(each.sides, rows, rules[each.rule].from, each.field)
   }
 
-  var rulings: List<Ruling?> = List.filled(rows.size, none)
+  var rulings: List<Frozen<Ruling>?> = List.filled(rows.size, none)
   for done, step in Step.all {
     invariant are_rulings_after(done, rulings, rows, rules, trusted_rows)
 
@@ -150,7 +151,7 @@ type Judge {
 
 // Every contest is judged on the rows that were left when the step began, and a row keeps the first
 // ruling that it gets.
-fn Judge.rule_on(self, contests: [Contest], edit rulings: List<Ruling?>) {
+fn Judge.rule_on(self, contests: [Contest], edit rulings: List<Frozen<Ruling>?>) {
   proved require @is_left == rulings.map(ruling => ruling is none)
   proved require every each in contests {
     are_sides(each.sides, rulings.size) and are_apart(each.sides) and all_differ(each.sides)
@@ -176,7 +177,7 @@ fn put_out(
   contest: Contest,
   sides: [List<Size>],
   found: [Size?],
-  edit rulings: List<Ruling?>,
+  edit rulings: List<Frozen<Ruling>?>,
 ) {
   proved require are_sides(sides, rulings.size) and found.size == sides.size
   claim are_put_out(step, contest, sides, found, old rulings, rulings)
@@ -185,7 +186,7 @@ fn put_out(
   for at, side in sides {
     rival = found[at] else continue
     spec earlier = rulings
-    ruling = Ruling { step, rule: contest.rule, field: contest.field, rival, has_winner }
+    ruling = Frozen.of(Ruling { step, rule: contest.rule, field: contest.field, rival, has_winner })
     for done, row in side {
       invariant rulings.size == earlier.size and every each, was in earlier {
         rulings[each] == if was is none and side[..done].has(each) { ruling } else { was }

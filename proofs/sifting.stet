@@ -41,10 +41,10 @@ spec fn are_corrections_before<V: Key + Copy + Owned>(
 ) -> Bool {
   end <= outcomes.size
     and (every each in corrections {
-      each.row < end and outcomes[each.row] is :corrected(ruling, _) and ruling.step == each.step
+      each.row < end and outcomes[each.row] is :corrected((ruling, _)) and ruling.step == each.step
     })
     and every at in 0..end {
-      outcomes[at] is not :corrected(_, _) or any each in corrections { each.row == at }
+      outcomes[at] is not :corrected(_) or any each in corrections { each.row == at }
     }
 }
 
@@ -91,7 +91,7 @@ proof fn rows_are_divided<V: Key + Copy + Owned>(
   require are_entries_before(rows.size, sifted.set_aside, outcomes)
   require are_corrections_before(rows.size, sifted.corrections, outcomes)
   require every at, row in rows {
-    if outcomes[at] is :corrected(_, changed) {
+    if outcomes[at] is :corrected((_, changed)) {
       turn(sifted.corrections, schema.fields, at, row, changed)
     }
   }

@@ -5,7 +5,7 @@ part of corrections
 spec fn are_unruled<V: Exact + Equal>(
   surviving: [List<V>],
   rows: [List<V>],
-  rulings: [Ruling?],
+  rulings: [Frozen<Ruling>?],
 ) -> Bool {
   rows.size == rulings.size
     and (every at, row in rows {
@@ -20,14 +20,14 @@ spec fn are_unruled<V: Exact + Equal>(
 spec fn is_drafted<V: Key + Copy + Owned>(
   outcome: Outcome<V>,
   row: List<V>,
-  ruling: Ruling?,
+  ruling: Frozen<Ruling>?,
   rows: [List<V>],
   rules: [Rule],
 ) -> Bool {
   match outcome {
     :kept => ruling is none
     :set_aside(own) => ruling == own and not own.has_winner
-    :corrected(own, changed) => {
+    :corrected((own, changed)) => {
       ruling == own and own.has_winner and drafted(row, own, rows, rules) == changed
     }
   }
@@ -87,7 +87,7 @@ proof fn ruling_gives_draft<V: Exact + Equal>(
   rows: [List<V>],
   rules: [Rule],
   trusted_rows: [List<V>],
-  rulings: [Ruling?],
+  rulings: [Frozen<Ruling>?],
   at: Int,
 ) {
   require are_rulings(rulings, rows, rules, trusted_rows) and 0 <= at < rows.size

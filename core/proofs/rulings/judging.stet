@@ -94,8 +94,8 @@ spec fn are_put_out(
   contest: Contest,
   sides: [List<Size>],
   found: [Size?],
-  before: [Ruling?],
-  after: [Ruling?],
+  before: [Frozen<Ruling>?],
+  after: [Frozen<Ruling>?],
 ) -> Bool {
   after.size == before.size and every row, was in before {
     if was is none and has_rival(sides, found, row) {
@@ -134,7 +134,12 @@ spec fn Judge.explains_first_loss(self, ruling: Ruling, contests: [Contest], row
 
 // Each row that was left and is outranked in a contest now has a ruling, from the first such
 // contest. No other row's has changed.
-spec fn Judge.has_judged(self, contests: [Contest], before: [Ruling?], after: [Ruling?]) -> Bool {
+spec fn Judge.has_judged(
+  self,
+  contests: [Contest],
+  before: [Frozen<Ruling>?],
+  after: [Frozen<Ruling>?],
+) -> Bool {
   after.size == before.size and every row, was in before {
     if was is none and any each in contests { @is_outranked(each.sides, row) } {
       after[row] is some(ruling) and @explains_first_loss(ruling, contests, row)

@@ -11,8 +11,8 @@ proof fn step_gives_rulings<V: Exact + Equal>(
   rows: [List<V>],
   rules: [Rule],
   trusted_rows: [List<V>],
-  before: [Ruling?],
-  after: [Ruling?],
+  before: [Frozen<Ruling>?],
+  after: [Frozen<Ruling>?],
 ) {
   require are_contests(contests, rows, rules) and are_in_order(contests, rules)
   require are_voters(judge.is_voter, rows) and are_flagged(judge.is_trusted, rows, trusted_rows)
