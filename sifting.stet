@@ -150,11 +150,8 @@ fn Schema.refuse_contradictions_among<V: Key + Copy + Owned>(self, rows: [List<V
   claim if fails Contradictions(found) { @are_among_trusted(found.violations, rows, trusted) }
 
   numbers = each_once_in_order(trusted, proof_only(rows.size))
-  prove every at in trusted { numbers.has(at) }
   chosen = numbers.map(at => rows[at])
-  prove have_same_rows(chosen, trusted_rows)
   found = find_violations(proof_only(@fields), @dependencies, @rules, chosen)
-  prove found.is_empty() == are_obeyed(@fields, @dependencies, trusted_rows)
   if found.is_empty() { return }
   fail Contradictions { violations: found.map(violation => violation.renumbered(numbers)) }
 }
@@ -195,12 +192,12 @@ fn Schema.sifted<V: Key + Copy + Owned>(
   frozen = @frozen_dependencies()
   var kept = List<List<V>>(), set_aside = List<SetAside>(), corrections = List<Correction<V>>()
   for at, outcome in take outcomes {
+    // The three lists report the outcomes so far.
     invariant are_kept_before(at, kept, rows, old outcomes)
-    invariant are_entries_before(at, set_aside, old outcomes)
-    invariant are_corrections_before(at, corrections, old outcomes)
-    invariant every entry in set_aside { entry.is_true_of(@fields, @dependencies, rows) }
-    invariant every each in corrections { each.is_true_of(@fields, @dependencies, rows) }
-    invariant come_in_order(@fields, corrections)
+      and are_entries_before(at, set_aside, old outcomes)
+      and are_corrections_before(at, corrections, old outcomes)
+
+    // Each corrected row is changed just as its corrections say.
     invariant every done in 0..at {
       if (old outcomes)[done] is :corrected((_, changed)) {
         turn(corrections, @fields, done, rows[done], changed)

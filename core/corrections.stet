@@ -41,8 +41,10 @@ pub fn with_corrections<V: Key + Copy + Owned>(
 
   changed = outcomes.filter_map(each => if each is :corrected((_, row)) { copy row } else { none })
   surviving = surviving_rows(rows, rulings)
+
+  // These are the rows that drafts.stet calls for, so the same drafts are safe.
   prove have_same_rows(changed, all_drafts(rules, trusted_rows, rows))
-  prove have_same_rows(surviving, all_surviving(rules, trusted_rows, rows))
+    and have_same_rows(surviving, all_surviving(rules, trusted_rows, rows))
   proof same_drafts_are_safe(
     rules,
     changed,

@@ -159,27 +159,6 @@ pub spec fn wins<V: Exact + Equal>(
   }
 }
 
-// A row is left when a step begins unless an earlier one is its fate. This step is its fate if it
-// then loses.
-pub proof fn fate_follows_from_left<V: Exact + Equal>(
-  step: Step,
-  rules: [Rule],
-  trusted_rows: [List<V>],
-  rows: [List<V>],
-) {
-  spec left = left_before(step, rules, trusted_rows, rows)
-
-  claim all_differ(left) and every row in left { rows.has(row) }
-  claim every row in rows {
-    left.has(row)
-      == not (fate(rules, trusted_rows, rows, row) is some(own) and Int(own) < Int(step))
-  }
-
-  claim every row in left {
-    (fate(rules, trusted_rows, rows, row) == step) == loses(step, rules, trusted_rows, left, row)
-  }
-}
-
 pub proof fn same_rows_are_as_many<V: Exact + Equal>(these: [List<V>], those: [List<V>]) {
   require all_differ(these) and all_differ(those) and have_same_rows(these, those)
   claim these.size == those.size

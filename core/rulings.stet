@@ -10,8 +10,8 @@ import ./contests {
   cover_clashes, divide_group, find_contests, find_voters, votes_of,
 }
 import ./fates {
-  backers, beats, fate, fate_follows_from_left, is_beaten, left_before, loses, loses_first,
-  same_rows_are_as_many, survivors, wins, without_repeats,
+  backers, beats, fate, is_beaten, left_before, loses, loses_first, same_rows_are_as_many,
+  survivors, wins, without_repeats,
 }
 import ./meaning { are_below, is_ascending }
 import ./rows { agree, all_differ, are_row_numbers, have_fields, rows_at }

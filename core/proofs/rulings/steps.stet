@@ -23,7 +23,6 @@ proof fn step_gives_rulings<V: Exact + Equal>(
 
   // The rows that have no ruling yet are those that the earlier steps left.
   left = left_before(judge.step, rules, trusted_rows, rows)
-  fate_follows_from_left(judge.step, rules, trusted_rows, rows)
   hearing = Hearing { judge, rows, trusted_rows, left }
 
   // Just those of them that lose get one.
