@@ -27,7 +27,7 @@ pub fn trim(width: Size, edit rules: List<Rule>, subject: [Rule]) {
     fewer = needed.filter(other => other != field)
     restated = restated_with(fewer, reached, proof_only(width))
     leaner = copy others + restated
-    if flags_follow(width, leaner, by_key) and flags_follow(width, rules, restated) {
+    if all_follow(width, leaner, by_key) and all_follow(width, rules, restated) {
       rules = leaner
       needed = fewer
     }
@@ -44,7 +44,7 @@ fn restated_with(fields: [Size], reached: [List<Bool>], width: ProofOnly<Size>) 
   keys.map(key => Rule { from: key, to: if key == keys[0] { fields } else { keys[0] } })
 }
 
-fn flags_follow(width: Size, given: [Rule], wanted: [Rule]) -> Bool {
+fn all_follow(width: Size, given: [Rule], wanted: [Rule]) -> Bool {
   proved require are_within(given, width) and are_within(wanted, width)
   claim result == implies(given, wanted)
 
