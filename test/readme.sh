@@ -5,7 +5,7 @@ set -eu
 
 # The README explains this line, so change the two together.
 cat added.txt
-grep -q 'has 1 unproved guard that could panic and 5 loops that may not terminate' added.txt
+grep -q 'has 1 unproved guard that could panic and 6 loops that may not terminate' added.txt
 
 # Prints the README's block in language $1 that has the number $2, from 1.
 block() {
