@@ -147,9 +147,9 @@ pub fn Planner.add_step(edit self, table: Size) {
 
   choice = @waiting.find_where(each => each.table == table) else never
   step = next_step(edit @waiting, choice, proof_only(@parts), proof_only(@filled))
-  _ = mark(edit @filled, project(@parts[step.table], step.columns))
+  has_filled_more = mark(edit @filled, project(@parts[step.table], step.columns))
   @steps.push(step)
-  reassess(@rules, @parts, edit @waiting, @filled)
+  if has_filled_more { reassess(@rules, @parts, edit @waiting, @filled) }
 }
 
 // Assesses each table again, if more of its columns have been filled.
@@ -193,7 +193,7 @@ fn next_step(
   proved require every each in waiting { each.is_current(parts, filled) }
   claim waiting.size < old waiting.size
     or (waiting == old waiting and result.fills_more(parts, filled))
-  claim result.is_valid(parts) and every each in waiting { each.is_valid(parts) }
+  claim result.is_valid(parts) and every each in waiting { each.is_current(parts, filled) }
   claim every each in old waiting {
     waiting.has(each) or (result.table == each.table and result.is_whole(parts))
   }
