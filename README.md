@@ -231,6 +231,6 @@ Everything is done in memory. A million rows of six texts split in about 2 s and
   - The split (order, status), (status, item), (order, item) is quick whenever some order of its parts would be. None is if a third of the rows share an order, a third an item and a third a status, and all their other values differ. That takes about 5 s for 20,000 rows.
   - The split (a, b), (b, c), (c, d), (d, a) takes about 12 s in `invented_rows` for the 20,000 rows (x, 0, 0, 0), (1, x, 1, 1), (2, 2, x, 2), (3, 3, 3, x), (x, 4, 4, 4) and so on.
 - On edited tables, and in `invented_rows`, a join may try many combinations that lead to no row. `limit` doesn't bound those.
-- Refusing tables that break a key that their types don't list can take exponential time. Take `id -> xN, yN` and `xN -> yN`, for N from 1 to 27. List each part (id, yN) first, with the rows (1, 1) and (1, 2), and then each (id, xN) and (xN, yN), with the row (1, 1). `rejoin` takes about 70 s to refuse those 108 rows, and each further N doubles that.
+- Refusing tables that break a key that their types don't list can take exponential time. Take `id -> xN, yN` and `xN -> yN`, for N from 1 to 27. List each part (id, yN) first, with the rows (1, 1) and (1, 2), and then each (id, xN) and (xN, yN), with the row (1, 1). `rejoin` takes over a minute to refuse those 108 rows, and each further N doubles that.
 
 Your project repeats many of the package's proofs, so the first `stet add` or `stet prove` takes a few minutes, or longer if you use several types of value. `stet add` also reports "1 unproved guard that could panic and 6 loops that may not terminate. Its claims may rule those out." They do, and your project checks that if you write `must not panic` and `must terminate` above your `main`.
